@@ -1,0 +1,27 @@
+# Notes
+
+## Open questions
+- **Does the torch go home after the last seam?** The spec only names a start position, so the tour
+  ends at the last seam, and no way back is counted.
+- **Which seams are timed "as the number of seams grows"?** The engineer's own: the first part of
+  the job, doubling in size up to all of it.
+- **What are the units, and how large can a cell be?** The spec gives neither. Any one unit will do.
+  Each air move is rounded to a billionth of it, so that totals are exact and rounding can't keep an
+  improver going. To fit that, a coordinate has to be within a billion units of zero.
+
+## Rules that must always hold
+1. Every seam is welded exactly once, in one direction.
+2. Reversing a stretch reverses its order and flips every seam inside it, and touches no other seam.
+3. A move is taken only when it shortens the total air distance by more than the tolerance, so my
+   tour never gets longer.
+4. An improver always stops, and only when no reversal is left that's worth taking.
+5. Both improvers give me the same tour.
+6. The air distances that I'm told are those of the tour that I gave and the tour that I get.
+
+## Other rules
+- The first tour is the seams in the order given, each welded from its first point to its second.
+- The order of tries is fixed. A sweep tries each first position in turn, and for each, every last
+  position from there on. It takes a good move at once, and goes on with the next try. Sweeps are
+  repeated until one takes no move.
+- A stretch may be one seam long, which only flips that seam.
+- A job may have no seams. A seam's ends may be one point (a spot weld), and two seams may be alike.
