@@ -1,0 +1,45 @@
+// Points in the welding cell, and the distances between them.
+
+pub data Vec3 { x: F64, y: F64, z: F64 }
+
+pub Vec3 is vector
+
+pub fn Vec3.length(self) -> F64 { (@x * @x + @y * @y + @z * @z).sqrt() }
+
+// The corners of the smallest box that holds both points.
+pub fn low_corner(a: Vec3, b: Vec3) -> Vec3 {
+  Vec3 { x: min(a.x, b.x), y: min(a.y, b.y), z: min(a.z, b.z) }
+}
+
+pub fn high_corner(a: Vec3, b: Vec3) -> Vec3 {
+  Vec3 { x: max(a.x, b.x), y: max(a.y, b.y), z: max(a.z, b.z) }
+}
+
+// Lengths are whole numbers of ticks, so that adding and comparing them never rounds.
+pub const ticks_per_unit = 1_000_000_000
+
+// With this limit, the sum of two distances fits in an Int.
+pub const max_coordinate = 1e9
+const max_distance = 4_000_000_000 * ticks_per_unit
+
+pub type Position = Vec3
+  where it.x.abs() <= max_coordinate, it.y.abs() <= max_coordinate, it.z.abs() <= max_coordinate
+
+pub type Ticks = Int where 0 <= it <= max_distance
+
+// Rounds to the nearest tick. Returns none for a length that's negative or too long.
+pub fn to_ticks(units: F64) -> Ticks? {
+  if units < 0.0 { return none }
+  (units * F64(ticks_per_unit)).round_half_even().to_int(0, max_distance)
+}
+
+// It measures the diagonal of the points' box, which is plainly the same from either end.
+pub fn distance(from: Position, to: Position) -> Ticks {
+  diagonal = high_corner(from, to) - low_corner(from, to)
+  to_ticks(diagonal.length()) else panic("the distance between two positions always fits")
+}
+
+// Reversing a stretch leaves the air moves inside it as long as they were.
+pub proof fn distance_is_symmetric(a: Position, b: Position) {
+  claim distance(a, b) == distance(b, a)
+}
