@@ -1,4 +1,4 @@
-fn at(x: F64, y: F64, z: F64) -> Position { Vec3 { x, y, z } }
+import ./helpers { at }
 
 test "a distance is a straight line, to the nearest tick" {
   expect distance(at(1, 1, 1), at(3, 4, 7)) == 7 * ticks_per_unit

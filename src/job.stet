@@ -1,0 +1,67 @@
+// A job is a start position and the seams to weld. This module reads one from text:
+//
+//     start X Y Z
+//     seam X1 Y1 Z1  X2 Y2 Z2  # a comment
+import ./geometry { Position, Vec3 }
+
+pub data Seam { first: Position, second: Position }
+pub data Job { start: Position, seams: List<Seam> }
+
+pub table Problem | message: LogLine {
+  unknown_word    | "a line has to begin with start or seam"
+  bad_start       | "a start needs three coordinates"
+  bad_seam        | "a seam needs six coordinates"
+  not_a_number    | "a coordinate isn't a number"
+  out_of_range    | "a coordinate is more than a billion from zero"
+  second_start    | "the job already has a start"
+}
+
+pub type Invalid = bad_line(line_number: Int, problem: Problem) | no_start
+
+pub Invalid is Shown {
+  fn text(self) -> LogLine {
+    match self {
+      :bad_line(line_number, problem) => "line {line_number}: {problem.message}"
+      :no_start => "the job has no start line"
+    }
+  }
+}
+
+// Collects a job one line at a time.
+pub type Parser { start: Position?, seams: List<Seam>, line_count: Int }
+
+pub fn Parser.new() -> Parser { Parser { start: none, seams: [], line_count: 0 } }
+
+pub fn Parser.add_line(edit self, line: [u8]) {
+  @line_count += 1
+  (content, _) = line.cut('#')
+  @add_words(content.words().list()) catch problem { fail Invalid.bad_line(@line_count, problem) }
+}
+
+fn Parser.add_words(edit self, words: [[u8]]) {
+  keyword = words.first() else return
+  if keyword == "start".bytes {
+    if words.size != 4 { fail Problem.bad_start }
+    if @start is not none { fail Problem.second_start }
+    @start = parse_position(words[1..])
+  } else if keyword == "seam".bytes {
+    if words.size != 7 { fail Problem.bad_seam }
+    @seams.push(Seam { first: parse_position(words[1..4]), second: parse_position(words[4..]) })
+  } else {
+    fail Problem.unknown_word
+  }
+}
+
+pub fn Parser.finish(take self) -> Job {
+  start = @start else fail Invalid.no_start
+  Job { start, seams: take @seams }
+}
+
+fn parse_position(words: [[u8]]) -> Position {
+  require words.size == 3
+
+  x = words[0].to_float() else fail Problem.not_a_number
+  y = words[1].to_float() else fail Problem.not_a_number
+  z = words[2].to_float() else fail Problem.not_a_number
+  Position.of(Vec3 { x, y, z }) else fail Problem.out_of_range
+}

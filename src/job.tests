@@ -1,0 +1,44 @@
+import ./helpers { at, parse }
+
+const example = "# A bracket\n\nseam 1 2 3  4.5 -5 6e2 # top\n\tstart 0 0 +10\nseam 7 7 7 7 7 7"
+
+test "a job is read, apart from its comments and blank lines" {
+  expect parse(example) == Job {
+    start: at(0, 0, 10),
+    seams: [
+      Seam { first: at(1, 2, 3), second: at(4.5, -5, 600) },
+      Seam { first: at(7, 7, 7), second: at(7, 7, 7) },
+    ],
+  }
+}
+
+test "a job needs a start, but no seams" {
+  expect parse("start 1 2 3") == Job { start: at(1, 2, 3), seams: [] }
+  expect parse(each("", "seam 0 0 0 1 1 1")) fails Invalid.no_start
+}
+
+test "a mistake is reported with its line" {
+  (line, problem) = each(
+    ("weld 0 0 0", Problem.unknown_word),
+    ("start 0 0", Problem.bad_start),
+    ("start 0 0 0 0", Problem.bad_start),
+    ("start 0 0 0", Problem.second_start),
+    ("seam 0 0 0 1 1", Problem.bad_seam),
+    ("seam 0 0 0 1 1 1 1", Problem.bad_seam),
+    ("seam 0 0 0 1 1,5 1", Problem.not_a_number),
+    ("seam nan 0 0 1 1 1", Problem.not_a_number),
+    ("seam 0 0 inf 1 1 1", Problem.not_a_number),
+    ("seam 0 0 0 1 1 -1000000001", Problem.out_of_range),
+  )
+
+  expect parse("start 0 0 0\n\n{line}") fails Invalid.bad_line(3, problem)
+}
+
+// Changes one byte of a valid job, or cuts it off there.
+test "damaged input is read or refused, and never panics" (position: u16, new_byte: u8?) {
+  var input = copy example.bytes
+  index = Int(position) % input.size
+  if new_byte is some(byte) { input[index] = byte } else { input.truncate(index) }
+  damaged = parse(input) catch _ { return }
+  expect damaged.seams.size <= 2
+}
