@@ -1,0 +1,48 @@
+// A tour is an order for a job's seams, with a direction for each.
+
+// `seam` is a position in the job's list. A flipped seam is welded from its second point.
+pub data Visit { seam: Size, is_flipped: Bool }
+
+pub fn Visit.flipped(self) -> Visit { Visit { seam: @seam, is_flipped: not @is_flipped } }
+
+pub type Tour { pub readonly visits: List<Visit> }
+  // Every seam is welded exactly once.
+  claim every visit in @visits { visit.seam < @visits.size }
+  claim every seam in 0..@visits.size { times_welded(@visits, seam) == 1 }
+
+spec fn times_welded(visits: [Visit], seam: Int) -> Int {
+  visits.count(visit => visit.seam == seam)
+}
+
+pub fn Tour.as_given(seam_count: Size) -> Tour {
+  claim result.visits.size == seam_count
+  claim every at, visit in result.visits { visit.seam == at and not visit.is_flipped }
+
+  var visits = List<Visit>()
+  for seam in 0..seam_count {
+    invariant every other: Int { times_welded(visits, other) == Int(0 <= other < seam) }
+
+    visits.push(Visit { seam, is_flipped: false })
+  }
+
+  Tour { visits }
+}
+
+// Reverses the stretch from `first` to `last`, which includes both.
+pub fn Tour.reverse(edit self, first: Size, last: Size) {
+  require first <= last < @visits.size
+
+  claim @visits.size == old @visits.size
+  claim every at in 0..@visits.size {
+    if first <= at <= last {
+      mirror = (old @visits)[first + last - at]
+      @visits[at].seam == mirror.seam and @visits[at].is_flipped != mirror.is_flipped
+    } else {
+      @visits[at] == (old @visits)[at]
+    }
+  }
+
+  edit stretch = @visits[first..last + 1]
+  stretch.reverse()
+  for edit visit in stretch { visit = visit.flipped() }
+}

@@ -1,0 +1,23 @@
+// Writes a tour as in "0 2' 1'", where a mark means flipped.
+fn Tour.sketch(self) -> Text {
+  @visits.map(visit => if visit.is_flipped { "{visit.seam}'" } else { "{visit.seam}" }).join(" ")
+}
+
+test "a reversal flips every seam in the stretch, and no other" {
+  var tour = Tour.as_given(5)
+  tour.reverse(1, 3)
+  expect tour.sketch() == "0 3' 2' 1' 4"
+  tour.reverse(0, 1)
+  expect tour.sketch() == "3 0' 2' 1' 4"
+  tour.reverse(4, 4)
+  expect tour.sketch() == "3 0' 2' 1' 4'"
+}
+
+test "a second reversal undoes the first" {
+  first = each(0..5)
+  last = each(first..5)
+  var tour = Tour.as_given(5)
+  tour.reverse(first, last)
+  tour.reverse(first, last)
+  expect tour == Tour.as_given(5)
+}
