@@ -1,0 +1,30 @@
+import ./geometry { ticks_per_unit }
+import ./helpers { GridJob, parse }
+
+test "only the moves between seams count, and there's no way back" {
+  job = parse("start 0 0 0\nseam 3 4 0  100 0 0\nseam 100 0 2  3 4 1")
+  var tour = Tour.as_given(2)
+  expect total(job, tour) == (5 + 2) * ticks_per_unit
+  tour.reverse(0, 0)
+  tour.reverse(1, 1)
+  expect total(job, tour) == (100 + 1) * ticks_per_unit
+}
+
+expect total(parse("start 1 2 3"), Tour.as_given(0)) == 0
+
+test "a total may be larger than an Int" {
+  job = parse("start -1e9 0 0" + "\nseam 1e9 0 0  -1e9 0 0".repeat(10))
+  expect total(job, Tour.as_given(10)) == i128(20_000_000_000) * ticks_per_unit
+}
+
+test "a saving is what the reversal takes off the total" (grid: GridJob) {
+  job = grid.job()
+  var tour = Tour.as_given(job.seams.size)
+  for first in 0..job.seams.size {
+    for last in first..job.seams.size {
+      expected = total(job, tour) - saving(job, tour, first, last)
+      tour.reverse(first, last)
+      expect total(job, tour) == expected
+    }
+  }
+}
