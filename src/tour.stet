@@ -46,3 +46,6 @@ pub fn Tour.reverse(edit self, first: Size, last: Size) {
   stretch.reverse()
   for edit visit in stretch { visit = visit.flipped() }
 }
+
+// What an improver returns: its tour, and how many reversals it took to get there.
+pub data Improved { tour: Tour, moves: Int }

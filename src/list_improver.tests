@@ -1,0 +1,76 @@
+import ./geometry { Vec3, ticks_per_unit }
+import ./helpers { GridJob, parse }
+import ./tour { Visit }
+
+// The model follows the spec's words, and calls none of the program's code. It carries each seam's
+// ends with it, and measures the whole tour for every try.
+data Weld { visit: Visit, from: Vec3, to: Vec3 }
+
+fn model_air(start: Vec3, welds: [Weld]) -> Int {
+  var torch = start, ticks = 0
+  for weld in welds {
+    gap = weld.from - torch
+    length = (gap.x * gap.x + gap.y * gap.y + gap.z * gap.z).sqrt()
+    ticks += (length * 1e9).round().to_int() else panic("the grid is small")
+    torch = weld.to
+  }
+
+  ticks
+}
+
+fn model_reversal(welds: [Weld], first: Int, last: Int) -> List<Weld> {
+  List.filled_by(welds.size, at => {
+    if at < first or at > last { return welds[at] }
+    weld = welds[first + last - at]
+    visit = Visit { seam: weld.visit.seam, is_flipped: not weld.visit.is_flipped }
+    Weld { visit, from: weld.to, to: weld.from }
+  })
+}
+
+fn model_improve(job: Job, tolerance: Int) -> (List<Visit>, Int) {
+  var moves = 0
+  var welds = List.filled_by(job.seams.size, seam => Weld {
+    visit: Visit { seam, is_flipped: false },
+    from: job.seams[seam].first,
+    to: job.seams[seam].second,
+  })
+
+  loop {
+    moves_before = moves
+    for first in 0..welds.size {
+      for last in first..welds.size {
+        tried = model_reversal(welds, first, last)
+        if model_air(job.start, welds) - model_air(job.start, tried) > tolerance {
+          welds = tried
+          moves += 1
+        }
+      }
+    }
+
+    if moves == moves_before { return (welds.map(weld => weld.visit), moves) }
+  }
+}
+
+test "it agrees with a model that measures the whole tour for every try" (grid: GridJob) {
+  tolerance = each(0, ticks_per_unit / 3, ticks_per_unit)
+  improved = improve(grid.job(), tolerance)
+  expect (improved.tour.visits, improved.moves) == model_improve(grid.job(), tolerance)
+}
+
+test "seams given from the far end are welded from the near one" {
+  job = parse("start 0 0 0\nseam 9 0 0  7 0 0\nseam 6 0 0  4 0 0\nseam 3 0 0  1 0 0")
+  improved = improve(job, 0)
+  expect improved.tour.visits == [2, 1, 0].map(seam => Visit { seam, is_flipped: true })
+  expect air.total(job, improved.tour) == 3 * ticks_per_unit
+}
+
+test "a move that saves exactly the tolerance isn't taken" {
+  job = parse("start 0 0 0\nseam 3 0 0  1 0 0")
+  expect improve(job, 2 * ticks_per_unit).moves == 0
+  expect improve(job, 2 * ticks_per_unit - 1).moves == 1
+}
+
+test "ties don't keep it going, even with no tolerance" {
+  job = parse("start 0 0 0" + "\nseam 0.1 0.2 0.3  0.1 0.2 0.3".repeat(each(0, 1, 5)))
+  expect improve(job, 0).moves == 0
+}
