@@ -6,6 +6,9 @@ pub Vec3 is vector
 
 pub fn Vec3.length(self) -> F64 { (@x * @x + @y * @y + @z * @z).sqrt() }
 
+// Writes "X Y Z", with all the digits that it takes to read the same point back.
+pub fn Vec3.words(self) -> Text { "{@x} {@y} {@z}" }
+
 // The corners of the smallest box that holds both points.
 pub fn low_corner(a: Vec3, b: Vec3) -> Vec3 {
   Vec3 { x: min(a.x, b.x), y: min(a.y, b.y), z: min(a.z, b.z) }
