@@ -1,4 +1,4 @@
-// A job is a start position and the seams to weld. This module reads one from text:
+// A job is a start position and the seams to weld. This module reads and writes its text:
 //
 //     start X Y Z
 //     seam X1 Y1 Z1  X2 Y2 Z2  # a comment
@@ -6,6 +6,15 @@ import ./geometry { Position, Vec3 }
 
 pub data Seam { first: Position, second: Position }
 pub data Job { start: Position, seams: List<Seam> }
+
+pub fn Job.file_text(self) -> Text {
+  var text = "start {@start.words()}\n"
+  for seam in @seams {
+    text.add("seam {seam.first.words()}  {seam.second.words()}\n")
+  }
+
+  text
+}
 
 pub table Problem | message: LogLine {
   unknown_word    | "a line has to begin with start or seam"

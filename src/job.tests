@@ -12,6 +12,12 @@ test "a job is read, apart from its comments and blank lines" {
   }
 }
 
+test "a job's text reads back with every digit" {
+  odd = at(0.1 + 0.2, -5e-324, 999_999_999.999_999_9)
+  job = Job { start: odd, seams: [Seam { first: at(1e9, -1e9, 1e-7), second: odd }] }
+  expect parse(job.file_text()) == job
+}
+
 test "a job needs a start, but no seams" {
   expect parse("start 1 2 3") == Job { start: at(1, 2, 3), seams: [] }
   expect parse(each("", "seam 0 0 0 1 1 1")) fails Invalid.no_start

@@ -5,12 +5,14 @@ import ./geometry { Ticks }
 import ./job { Invalid, Job, Parser }
 import ./list_improver
 import ./report
+import ./sample
 
 // Shortens the air moves between a welding program's seams.
 //
 // A job has a line "start X Y Z", and a line "seam X1 Y1 Z1 X2 Y2 Z2" for each seam.
 type Command =
   | tune(Input)  // improve a job's tour, and print it with the air distance before and after
+  | sample(seams: Size, Sample)  // print a job of random seams
 
 Command is cli.Cli
 
@@ -22,6 +24,12 @@ data Input {
 }
 
 Input is cli.Cli { file as "FILE", tolerance as "-t --tolerance DISTANCE" }
+
+data Sample {
+  seed: Int = 1,  // the same seed gives the same job
+}
+
+Sample is cli.Cli
 
 fn Input.read_job(self) -> Job {
   var parser = Parser.new()
@@ -39,6 +47,7 @@ fn run(command: Command) -> Text {
       job = input.read_job()
       report.tuning(job, list_improver.improve(job, input.tolerance_ticks()))
     }
+    :sample(seams, options) => sample.random_job(seams, options.seed).file_text()
   }
 }
 

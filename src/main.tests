@@ -44,6 +44,16 @@ test "a job with no seams has nothing to save" with scenarios {
   })
 }
 
+test "sample prints a job that tune can read" with scenarios {
+  with_tool(() => {
+    job = run_command("sample 12").stdout
+    expect job.count("seam ") == 12
+    expect job != run_command("sample 12 --seed 2").stdout
+    expect run_command("tune", input: job).stdout.contains("% shorter")
+    expect run_command("sample -1").exit_code == 2
+  })
+}
+
 test "a mistake in the job exits with 1" with scenarios {
   with_tool(() => {
     expect run_command("tune", input: "start 0 0 0\nseam 1 2 3")
