@@ -1,4 +1,5 @@
 // Jobs for the other modules' tests.
+import random
 import ./geometry { Position, Vec3 }
 import ./job { Job, Parser, Seam }
 
@@ -23,4 +24,30 @@ pub fn GridJob.job(self) -> Job {
     start: @start.position(),
     seams: @seams.map(((a, b)) => Seam { first: a.position(), second: b.position() }),
   }
+}
+
+// Cells that are hard on rough arithmetic, and an ordinary one. Points are spread over `size` on
+// each axis from `corner`, and the torch starts at `start` on each axis.
+pub table Cell   | corner: F64 | size: Vec3                            | start: F64 {
+  ordinary       | 0           | Vec3 { x: 2000, y: 1200, z: 600 }     | 0
+  rail           | 0           | Vec3 { x: 1000, y: 0, z: 0 }          | 0
+  tiny           | 0           | Vec3 { x: 1e-8, y: 1e-8, z: 1e-8 }    | 0
+  small          | 0           | Vec3 { x: 0.005, y: 0.005, z: 0.005 } | 0
+  widest         | -1e9        | Vec3 { x: 2e9, y: 2e9, z: 2e9 }       | -1e9
+  far_from_zero  | 9e8         | Vec3 { x: 1, y: 1, z: 1 }             | 9e8
+  far_from_start | 1e6         | Vec3 { x: 10, y: 10, z: 10 }          | 0
+}
+
+pub fn Cell.job(self, seam_count: Size, seed: Int) -> Job {
+  var rng = random.new(seed), seams = List<Seam>()
+  for _ in 0..seam_count {
+    seams.push(Seam { first: @any_point(edit rng), second: @any_point(edit rng) })
+  }
+
+  Job { start: at(@start, @start, @start), seams }
+}
+
+fn Cell.any_point(self, edit rng: random.Rng) -> Position {
+  (x, y, z) = (rng.float(), rng.float(), rng.float())
+  at(@corner + x * @size.x, @corner + y * @size.y, @corner + z * @size.z)
 }

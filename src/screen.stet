@@ -1,0 +1,142 @@
+// Rules out hopeless reversals, many at a time, on a rough copy of the tour in flat arrays of F32s.
+//
+// It may let a useless try through, which only costs time. It must never rule out one that saves
+// more than the tolerance.
+import ./geometry { Ticks, Vec3, high_corner, low_corner, ticks_per_unit }
+import ./job { Job }
+
+// How many tries are screened at once. Each array ends with this much padding.
+const lanes = 32
+
+// The rough copy is scaled so that no distance is over 1. F32s then misjudge a saving by less than
+// 3e-6, and the screen lets through whatever comes this close to the tolerance.
+const margin = 1e-5
+
+// A tiny job isn't magnified more than this allows, so the margin covers rounding to ticks too.
+const min_scale = 0.01
+
+data Rough { x: F32, y: F32, z: F32 }
+
+fn rough(point: Vec3) -> Rough { Rough { x: F32(point.x), y: F32(point.y), z: F32(point.z) } }
+
+inline fn squared_distance(a: Rough, b: Rough) -> F32 {
+  (x, y, z) = (a.x - b.x, a.y - b.y, a.z - b.z)
+  x.mul_add(x, y.mul_add(y, z * z))
+}
+
+// Whether sqrt(a) + sqrt(b) <= budget. Squaring both sides twice saves the slow square roots.
+inline fn roots_fit(a: F32, b: F32, budget: F32) -> Bool {
+  room = budget * budget.abs() - a - b
+  room * room.abs() >= 4 * a * b
+}
+
+// A list of points, with an array for each axis.
+type Columns { x: List<F32>, y: List<F32>, z: List<F32> }
+
+fn Columns.new(points: [Rough]) -> Columns {
+  padding = List.filled(lanes, F32(0))
+  Columns {
+    x: points.map(point => point.x) + padding,
+    y: points.map(point => point.y) + padding,
+    z: points.map(point => point.z) + padding,
+  }
+}
+
+inline fn Columns.get(self, at: Size) -> Rough { Rough { x: @x[at], y: @y[at], z: @z[at] } }
+
+// The points in `lanes` positions, borrowed so that a loop over them needs no guards.
+data Window { x: [F32], y: [F32], z: [F32] }
+
+inline fn Columns.window(self, at: Size) -> Window {
+  Window { x: @x[at..at + lanes], y: @y[at..at + lanes], z: @z[at..at + lanes] }
+}
+
+inline fn Window.get(self, lane: Size) -> Rough { Rough { x: @x[lane], y: @y[lane], z: @z[lane] } }
+
+// Each array is in the order of the tour.
+pub type Screen {
+  size: Size,
+  start: Rough,
+  entries: Columns,  // Where the torch starts to weld each seam
+  exits: Columns,    // Where it stops
+  legs: List<F32>,   // The length of the air move to each seam
+  threshold: F32,    // A try that seems to save less than this is ruled out.
+}
+
+// Begins with the tour as given.
+pub fn Screen.new(job: Job, tolerance: Ticks) -> Screen {
+  var low: Vec3 = job.start, high: Vec3 = job.start
+  for seam in job.seams {
+    low = low_corner(low, low_corner(seam.first, seam.second))
+    high = high_corner(high, high_corner(seam.first, seam.second))
+  }
+
+  scale = max((high - low).length(), min_scale)
+  var screen = Screen {
+    size: job.seams.size,
+    start: rough((job.start - low) / scale),
+    entries: Columns.new(job.seams.map(seam => rough((seam.first - low) / scale))),
+    exits: Columns.new(job.seams.map(seam => rough((seam.second - low) / scale))),
+    legs: List.filled(job.seams.size + lanes, F32(0)),
+    threshold: F32(F64(tolerance) / F64(ticks_per_unit) / scale - margin),
+  }
+
+  for at in 0..screen.size { screen.measure_leg(at) }
+  screen
+}
+
+inline fn Screen.torch_before(self, at: Size) -> Rough {
+  if at == 0 { @start } else { @exits.get(at - 1) }
+}
+
+fn Screen.measure_leg(edit self, at: Size) {
+  @legs[at] = squared_distance(@torch_before(at), @entries.get(at)).sqrt()
+}
+
+// Of the stretches that begin at `first` and end at `from` or later, returns where the shortest
+// one ends that might be worth reversing. The one that ends the tour has no air move out of it, so
+// it's never ruled out.
+pub simd fn Screen.next_hopeful(self, first: Size, from: Size) -> Size {
+  require first <= from < @size
+
+  before = @torch_before(first)
+  head = @entries.get(first)
+  budget = @legs[first] - @threshold
+  for at in from..@size - 1 by lanes {
+    tails = @exits.window(at)
+    afters = @entries.window(at + 1)
+    legs_out = @legs[at + 1..at + 1 + lanes]
+    var hopeful: u32 = 0
+    for lane in 0..lanes {
+      going_in = squared_distance(before, tails.get(lane))
+      going_out = squared_distance(head, afters.get(lane))
+      fits = roots_fit(going_in, going_out, budget + legs_out[lane])
+      hopeful |= if fits { u32(1) << lane } else { 0 }
+    }
+
+    // A lane past the end only saw padding.
+    if hopeful != 0 { return min(at + hopeful.trailing_zeros(), @size - 1) }
+  }
+
+  @size - 1
+}
+
+// Reverses the stretch from `first` to `last`. Its entries become its exits, which flips its seams.
+pub simd fn Screen.reverse(edit self, first: Size, last: Size) {
+  require first <= last < @size
+
+  end = last + 1
+  swap_backward(edit @entries.x[first..end], edit @exits.x[first..end])
+  swap_backward(edit @entries.y[first..end], edit @exits.y[first..end])
+  swap_backward(edit @entries.z[first..end], edit @exits.z[first..end])
+  @legs[first + 1..end].reverse()
+  @measure_leg(first)
+  if end < @size { @measure_leg(end) }
+}
+
+// Leaves each slice with the other's items, in the opposite order.
+inline fn swap_backward(edit a: [F32], edit b: [F32]) {
+  require a.size == b.size
+
+  for at in 0..a.size { swap(edit a[at], edit b[b.size - 1 - at]) }
+}
