@@ -1,6 +1,7 @@
 // The seamtune command. It reads the arguments and the job, and prints what the other modules make.
 import cli
 import io
+import ./flat_improver
 import ./geometry { Ticks }
 import ./job { Invalid, Job, Parser }
 import ./list_improver
@@ -45,7 +46,9 @@ fn run(command: Command) -> Text {
   match command {
     :tune(input) => {
       job = input.read_job()
-      report.tuning(job, list_improver.improve(job, input.tolerance_ticks()))
+      by_list = list_improver.improve(job, input.tolerance_ticks())
+      by_flat = flat_improver.improve(job, input.tolerance_ticks())
+      report.tuning(job, by_list, by_flat)
     }
     :sample(seams, options) => sample.random_job(seams, options.seed).file_text()
   }

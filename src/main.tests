@@ -12,8 +12,9 @@ const tuned_rail = """
   tour           air distance  moves
   as given             13.000
   list improver         3.500      2
+  flat improver         3.500      2
 
-  The air distance is 73.1% shorter.
+  The air distance is 73.1% shorter. Both improvers returned this tour.
 
   step  seam  direction  from   to
      1     3  as given   1 0 0  2.5 0 0

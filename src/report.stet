@@ -5,17 +5,21 @@ import ./geometry { ticks_per_unit }
 import ./job { Job }
 import ./tour { Improved, Tour }
 
-pub fn tuning(job: Job, by_list: Improved) -> Text {
+pub fn tuning(job: Job, by_list: Improved, by_flat: Improved) -> Text {
+  require by_list == by_flat, "the improvers disagree, which is a bug"
+
   before = air.total(job, Tour.as_given(job.seams.size))
   after = air.total(job, by_list.tour)
   rows: List<List<Text>> = [
     ["tour", "air distance", "moves"],
     ["as given", in_units(before)],
     ["list improver", in_units(after), "{by_list.moves}"],
+    ["flat improver", in_units(air.total(job, by_flat.tour)), "{by_flat.moves}"],
   ]
 
   distances = unicode.format_table(rows, [:left, :right, :right])
-  "{distances}\n{verdict(before, after)}\n\n{steps(job, by_list.tour)}"
+  summary = "{verdict(before, after)} Both improvers returned this tour."
+  "{distances}\n{summary}\n\n{steps(job, by_list.tour)}"
 }
 
 fn in_units(ticks: i128) -> Text { (F64(ticks) / F64(ticks_per_unit)).to_fixed(3) }

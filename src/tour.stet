@@ -28,6 +28,19 @@ pub fn Tour.as_given(seam_count: Size) -> Tour {
   Tour { visits }
 }
 
+// Returns none unless the visits weld every seam exactly once.
+pub fn Tour.from_visits(take visits: List<Visit>) -> Tour? {
+  var counts = List.filled(visits.size, 0)
+  for at, visit in visits {
+    invariant every seam, count in counts { count == times_welded(visits[..at], seam) }
+
+    if visit.seam >= visits.size { return none }
+    counts[visit.seam] += 1
+  }
+
+  if counts.all(count => count == 1) { Tour { visits } } else { none }
+}
+
 // Reverses the stretch from `first` to `last`, which includes both.
 pub fn Tour.reverse(edit self, first: Size, last: Size) {
   require first <= last < @visits.size

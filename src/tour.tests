@@ -21,3 +21,13 @@ test "a second reversal undoes the first" {
   tour.reverse(first, last)
   expect tour == Tour.as_given(5)
 }
+
+fn tour_of(seams: [Size]) -> Tour? {
+  Tour.from_visits(seams.map(seam => Visit { seam, is_flipped: seam == 1 }))
+}
+
+test "a tour can't repeat a seam, or name one that isn't there" {
+  expect tour_of([2, 0, 1]) is some(tour) and tour.sketch() == "2 0 1'"
+  expect tour_of([0, 1, 1]) is none
+  expect tour_of([0, 1, 3]) is none
+}

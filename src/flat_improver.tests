@@ -1,0 +1,24 @@
+import ./geometry { ticks_per_unit }
+import ./helpers { Cell, GridJob }
+import ./sample
+
+test "both improvers break ties alike" (grid: GridJob) {
+  tolerance = each(0, ticks_per_unit)
+  expect improve(grid.job(), tolerance) == list_improver.improve(grid.job(), tolerance)
+}
+
+test "both improvers agree in every kind of cell" (cell: Cell, count: u8, seed: Int, shift: u8) {
+  job = cell.job(count % 80, seed)
+  tolerance = (1 << (shift % 62)) - 1
+  expect improve(job, tolerance) == list_improver.improve(job, tolerance)
+}
+
+test "both improvers agree where the tour ends at the edge of a window" {
+  job = each(Cell.all).job(each(0, 1, 2, 32, 33, 34, 65), 7)
+  expect improve(job, 0) == list_improver.improve(job, 0)
+}
+
+test "both improvers agree on a sample of short seams" {
+  job = sample.random_job(200, 1)
+  expect improve(job, 1000) == list_improver.improve(job, 1000)
+}
