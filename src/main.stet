@@ -1,6 +1,7 @@
 // The seamtune command. It reads the arguments and the job, and prints what the other modules make.
 import cli
 import io
+import ./benchmark
 import ./flat_improver
 import ./geometry { Ticks }
 import ./job { Invalid, Job, Parser }
@@ -13,6 +14,7 @@ import ./sample
 // A job has a line "start X Y Z", and a line "seam X1 Y1 Z1 X2 Y2 Z2" for each seam.
 type Command =
   | tune(Input)  // improve a job's tour, and print it with the air distance before and after
+  | time(Input)  // time both improvers on more and more of a job's seams
   | sample(seams: Size, Sample)  // print a job of random seams
 
 Command is cli.Cli
@@ -50,6 +52,7 @@ fn run(command: Command) -> Text {
       by_flat = flat_improver.improve(job, input.tolerance_ticks())
       report.tuning(job, by_list, by_flat)
     }
+    :time(input) => benchmark.run(input.read_job(), input.tolerance_ticks())
     :sample(seams, options) => sample.random_job(seams, options.seed).file_text()
   }
 }

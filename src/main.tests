@@ -45,6 +45,15 @@ test "a job with no seams has nothing to save" with scenarios {
   })
 }
 
+test "time has a row for each number of seams" with scenarios {
+  with_tool(() => {
+    timed = run_command("time", input: run_command("sample 40").stdout)
+    expect timed.exit_code == 0
+    expect timed.stdout.lines().filter_map(line => line.words().first())
+      == ["seams", "16", "32", "40"]
+  })
+}
+
 test "sample prints a job that tune can read" with scenarios {
   with_tool(() => {
     job = run_command("sample 12").stdout
