@@ -6,6 +6,9 @@ import ./list_improver
 import ./screen { Screen }
 import ./tour { Improved, Tour, Visit }
 
+// Early moves are long and frequent, so refreshing the screen's boxes after each wouldn't pay.
+const refresh_interval = 64
+
 // Seam s has its ends at 2s and 2s + 1 in `points`. The tour lists the end at which the torch
 // enters each seam, so the other end is that number with its low bit flipped.
 type FlatTour { start: Position, points: List<Position>, entries: List<u32> }
@@ -56,6 +59,7 @@ pub fn improve(job: Job, tolerance: Ticks) -> Improved {
 fn sweep(edit flat: FlatTour, edit screen: Screen, tolerance: Ticks) -> Int {
   var moves = 0
   for first in 0..flat.entries.size {
+    if first % refresh_interval == 0 { screen.refresh_boxes(first) }
     var from = first
     while from < flat.entries.size {
       last = screen.next_hopeful(first, from)
