@@ -4,9 +4,7 @@
 // more than the tolerance.
 import ./geometry { Ticks, Vec3, high_corner, low_corner, ticks_per_unit }
 import ./job { Job }
-
-// How many tries are screened at once. Each array ends with this much padding.
-const lanes = 32
+import ./rough { Columns, Rough, higher, lanes, lower, squared_distance }
 
 // The rough copy is scaled so that no distance is over 1. F32s then misjudge a saving by less than
 // 3e-6, and the screen lets through whatever comes this close to the tolerance.
@@ -15,63 +13,10 @@ const margin = 1e-5
 // A tiny job isn't magnified more than this allows, so the margin covers rounding to ticks too.
 const min_scale = 0.01
 
-data Rough { x: F32, y: F32, z: F32 }
-
-fn rough(point: Vec3) -> Rough { Rough { x: F32(point.x), y: F32(point.y), z: F32(point.z) } }
-
-inline fn squared_distance(a: Rough, b: Rough) -> F32 {
-  (x, y, z) = (a.x - b.x, a.y - b.y, a.z - b.z)
-  x.mul_add(x, y.mul_add(y, z * z))
-}
-
 // Whether sqrt(a) + sqrt(b) <= budget. Squaring both sides twice saves the slow square roots.
 inline fn roots_fit(a: F32, b: F32, budget: F32) -> Bool {
   room = budget * budget.abs() - a - b
   room * room.abs() >= 4 * a * b
-}
-
-// A list of points, with an array for each axis.
-type Columns { x: List<F32>, y: List<F32>, z: List<F32> }
-
-fn Columns.new(points: [Rough]) -> Columns {
-  padding = List.filled(lanes, F32(0))
-  Columns {
-    x: points.map(point => point.x) + padding,
-    y: points.map(point => point.y) + padding,
-    z: points.map(point => point.z) + padding,
-  }
-}
-
-inline fn Columns.get(self, at: Size) -> Rough { Rough { x: @x[at], y: @y[at], z: @z[at] } }
-
-// The points in `lanes` positions, borrowed so that a loop over them needs no guards.
-data Window { x: [F32], y: [F32], z: [F32] }
-
-inline fn Columns.window(self, at: Size) -> Window {
-  Window { x: @x[at..at + lanes], y: @y[at..at + lanes], z: @z[at..at + lanes] }
-}
-
-inline fn Window.get(self, lane: Size) -> Rough { Rough { x: @x[lane], y: @y[lane], z: @z[lane] } }
-
-fn Columns.set(edit self, at: Size, point: Rough) {
-  (@x[at], @y[at], @z[at]) = (point.x, point.y, point.z)
-}
-
-// Rough points are never NaN, so these can skip the work that min and max do for one.
-inline fn lower(a: Rough, b: Rough) -> Rough {
-  Rough {
-    x: if a.x < b.x { a.x } else { b.x },
-    y: if a.y < b.y { a.y } else { b.y },
-    z: if a.z < b.z { a.z } else { b.z },
-  }
-}
-
-inline fn higher(a: Rough, b: Rough) -> Rough {
-  Rough {
-    x: if a.x > b.x { a.x } else { b.x },
-    y: if a.y > b.y { a.y } else { b.y },
-    z: if a.z > b.z { a.z } else { b.z },
-  }
 }
 
 // A block is `lanes` seams in a row, and its box holds the air moves out of them. In a good tour
@@ -106,9 +51,9 @@ pub fn Screen.new(job: Job, tolerance: Ticks) -> Screen {
   scale = max((high - low).length(), min_scale)
   var screen = Screen {
     size: job.seams.size,
-    start: rough((job.start - low) / scale),
-    entries: Columns.new(job.seams.map(seam => rough((seam.first - low) / scale))),
-    exits: Columns.new(job.seams.map(seam => rough((seam.second - low) / scale))),
+    start: Rough.near((job.start - low) / scale),
+    entries: Columns.new(job.seams.map(seam => Rough.near((seam.first - low) / scale))),
+    exits: Columns.new(job.seams.map(seam => Rough.near((seam.second - low) / scale))),
     legs: List.filled(job.seams.size + lanes, F32(0)),
     boxes: Boxes.out_of_date(job.seams.size.ceil_div(lanes)),
     threshold: F32(F64(tolerance) / F64(ticks_per_unit) / scale - margin),
@@ -216,20 +161,11 @@ pub simd fn Screen.reverse(edit self, first: Size, last: Size) {
   require first <= last < @size
 
   end = last + 1
-  swap_backward(edit @entries.x[first..end], edit @exits.x[first..end])
-  swap_backward(edit @entries.y[first..end], edit @exits.y[first..end])
-  swap_backward(edit @entries.z[first..end], edit @exits.z[first..end])
+  rough.swap_stretches(edit @entries, edit @exits, first, end)
   @legs[first + 1..end].reverse()
   @measure_leg(first)
   if end < @size { @measure_leg(end) }
 
   // The air move into the stretch belongs to the seam before it.
   @boxes.longest_leg[max(first - 1, 0) / lanes..last / lanes + 1].fill(F32.infinity())
-}
-
-// Leaves each slice with the other's items, in the opposite order.
-inline fn swap_backward(edit a: [F32], edit b: [F32]) {
-  require a.size == b.size
-
-  for at in 0..a.size { swap(edit a[at], edit b[b.size - 1 - at]) }
 }
