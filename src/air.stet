@@ -1,7 +1,7 @@
 // How far the torch travels through the air on a tour, and what a reversal would save.
-import ./geometry { Position, distance }
+import ./geometry { Position, distance, distance_is_symmetric }
 import ./job { Job }
-import ./tour { Tour, Visit }
+import ./tour { Tour, Visit, is_reversal }
 
 // Where the torch starts to weld a seam, and where it stops.
 pub fn entry(job: Job, visit: Visit) -> Position {
@@ -19,12 +19,33 @@ fn torch_before(job: Job, tour: Tour, at: Size) -> Position {
   if at == 0 { job.start } else { exit(job, tour.visits[at - 1]) }
 }
 
+// The air distance that the torch covers until it reaches the tour's first `count` seams.
+pub spec fn traveled(job: Job, tour: Tour, count: Int) -> Int {
+  require tour.visits.size == job.seams.size, 0 <= count <= tour.visits.size
+
+  claim result >= 0
+
+  if count == 0 { return 0 }
+  from = if count == 1 { job.start } else { exit(job, tour.visits[count - 2]) }
+  traveled(job, tour, count - 1) + distance(from, entry(job, tour.visits[count - 1]))
+}
+
+pub spec fn air_distance(job: Job, tour: Tour) -> Int {
+  require tour.visits.size == job.seams.size
+
+  traveled(job, tour, tour.visits.size)
+}
+
 // The sum of all the air moves, in ticks.
 pub fn total(job: Job, tour: Tour) -> i128 {
   require tour.visits.size == job.seams.size
 
+  claim result == air_distance(job, tour)
+
   var ticks: i128 = 0
   for at, visit in tour.visits {
+    invariant ticks == traveled(job, tour, at)
+
     ticks += distance(torch_before(job, tour, at), entry(job, visit))
   }
 
@@ -44,4 +65,44 @@ pub fn saving(job: Job, tour: Tour, first: Size, last: Size) -> Int {
 
   after = entry(job, tour.visits[last + 1])
   saved_going_in + distance(tail, after) - distance(head, after)
+}
+
+// A reversal shortens the whole tour by exactly its `saving`.
+pub proof fn saving_is_exact(job: Job, was: Tour, now: Tour, first: Size, last: Size) {
+  require was.visits.size == job.seams.size, first <= last < was.visits.size
+  require is_reversal(was.visits, now.visits, first, last)
+
+  claim air_distance(job, now) == air_distance(job, was) - saving(job, was, first, last)
+
+  traveled_after_reversal(job, was, now, first, last, now.visits.size)
+}
+
+proof fn traveled_after_reversal(
+  job: Job,
+  was: Tour,
+  now: Tour,
+  first: Size,
+  last: Size,
+  count: Int,
+) {
+  require was.visits.size == job.seams.size, first <= last < was.visits.size
+  require is_reversal(was.visits, now.visits, first, last), 0 <= count <= now.visits.size
+
+  claim traveled(job, now, count)
+    == if count <= first {
+      traveled(job, was, count)
+    } else if count <= last + 1 {
+      // Inside the stretch, the torch retraces the old air moves from its far end.
+      going_in = distance(torch_before(job, was, first), exit(job, was.visits[last]))
+      retraced = traveled(job, was, last + 1) - traveled(job, was, first + last + 2 - count)
+      traveled(job, was, first) + going_in + retraced
+    } else {
+      traveled(job, was, count) - saving(job, was, first, last)
+    }
+
+  if count == 0 { return }
+  traveled_after_reversal(job, was, now, first, last, count - 1)
+  if count >= 2 {
+    distance_is_symmetric(exit(job, now.visits[count - 2]), entry(job, now.visits[count - 1]))
+  }
 }

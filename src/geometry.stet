@@ -32,13 +32,19 @@ pub type Ticks = Int where 0 <= it <= max_distance
 
 // Rounds to the nearest tick. Returns none for a length that's negative or too long.
 pub fn to_ticks(units: F64) -> Ticks? {
+  claim if 0.0 <= units <= 3.9e9 { result is not none }
+
   if units < 0.0 { return none }
   (units * F64(ticks_per_unit)).round_half_even().to_int(0, max_distance)
 }
 
 // It measures the diagonal of the points' box, which is plainly the same from either end.
 pub fn distance(from: Position, to: Position) -> Ticks {
+  claim never panics
+
   diagonal = high_corner(from, to) - low_corner(from, to)
+  prove diagonal.x.abs() <= 2.1e9 and diagonal.y.abs() <= 2.1e9 and diagonal.z.abs() <= 2.1e9
+  prove 0.0 <= diagonal.length() <= 3.9e9
   to_ticks(diagonal.length()) else panic("the distance between two positions always fits")
 }
 

@@ -41,19 +41,25 @@ pub fn Tour.from_visits(take visits: List<Visit>) -> Tour? {
   if counts.all(count => count == 1) { Tour { visits } } else { none }
 }
 
+// Each seam in the stretch moves to the mirror position and is flipped, and the others stay put.
+pub spec fn is_reversal(was: [Visit], now: [Visit], first: Int, last: Int) -> Bool {
+  require 0 <= first <= last < was.size
+
+  now.size == was.size and every at in 0..was.size {
+    if first <= at <= last {
+      mirror = was[first + last - at]
+      now[at].seam == mirror.seam and now[at].is_flipped != mirror.is_flipped
+    } else {
+      now[at] == was[at]
+    }
+  }
+}
+
 // Reverses the stretch from `first` to `last`, which includes both.
 pub fn Tour.reverse(edit self, first: Size, last: Size) {
   require first <= last < @visits.size
 
-  claim @visits.size == old @visits.size
-  claim every at in 0..@visits.size {
-    if first <= at <= last {
-      mirror = (old @visits)[first + last - at]
-      @visits[at].seam == mirror.seam and @visits[at].is_flipped != mirror.is_flipped
-    } else {
-      @visits[at] == (old @visits)[at]
-    }
-  }
+  claim is_reversal(old @visits, @visits, first, last)
 
   edit stretch = @visits[first..last + 1]
   stretch.reverse()
