@@ -44,8 +44,6 @@ pub fn total(job: Job, tour: Tour) -> i128 {
 
   var ticks: i128 = 0
   for at, visit in tour.visits {
-    invariant ticks == traveled(job, tour, at)
-
     ticks += distance(torch_before(job, tour, at), entry(job, visit))
   }
 

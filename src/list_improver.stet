@@ -24,8 +24,6 @@ pub fn improve(job: Job, tolerance: Ticks) -> Improved {
 
   var tour = Tour.as_given(job.seams.size), moves = 0
   loop {
-    invariant tour.visits.size == job.seams.size
-    invariant air_distance(job, tour) <= air_distance(job, Tour.as_given(job.seams.size))
     decreases air_distance(job, tour)
 
     taken = sweep(job, edit tour, tolerance)
@@ -44,12 +42,7 @@ fn sweep(job: Job, edit tour: Tour, tolerance: Ticks) -> Size {
 
   var moves = 0
   for first in 0..job.seams.size {
-    invariant tour.visits.size == job.seams.size
-    invariant air_distance(job, tour) + moves <= air_distance(job, old tour)
-    invariant if moves == 0 { is_settled(job, tour, tolerance, first) }
-
     for last in first..job.seams.size {
-      invariant tour.visits.size == job.seams.size
       invariant air_distance(job, tour) + moves <= air_distance(job, old tour)
       invariant if moves == 0 {
         is_settled(job, tour, tolerance, first)

@@ -19,11 +19,7 @@ pub fn Tour.as_given(seam_count: Size) -> Tour {
   claim every at, visit in result.visits { visit.seam == at and not visit.is_flipped }
 
   var visits = List<Visit>()
-  for seam in 0..seam_count {
-    invariant every other: Int { times_welded(visits, other) == Int(0 <= other < seam) }
-
-    visits.push(Visit { seam, is_flipped: false })
-  }
+  for seam in 0..seam_count { visits.push(Visit { seam, is_flipped: false }) }
 
   Tour { visits }
 }
