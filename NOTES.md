@@ -25,3 +25,7 @@
   repeated until one takes no move.
 - A stretch may be one seam long, which only flips that seam.
 - A job may have no seams. A seam's ends may be one point (a spot weld), and two seams may be alike.
+- The start line may come anywhere in a job, but only once.
+- The tolerance is from 0 to a billion. A move that saves exactly the tolerance isn't taken.
+- Air distances are printed to three decimal places, and coordinates with all their digits.
+- If the improvers ever disagreed, the tool would panic and print no tour.
