@@ -15,8 +15,8 @@ pub fn exit(job: Job, visit: Visit) -> Position {
 }
 
 // Where the air move to the tour's seam at `at` begins.
-fn torch_before(job: Job, tour: Tour, at: Size) -> Position {
-  if at == 0 { job.start } else { exit(job, tour.visits[at - 1]) }
+pub fn torch_before(job: Job, visits: [Visit], at: Size) -> Position {
+  if at == 0 { job.start } else { exit(job, visits[at - 1]) }
 }
 
 // The air distance that the torch covers until it reaches the tour's first `count` seams.
@@ -44,7 +44,7 @@ pub fn total(job: Job, tour: Tour) -> i128 {
 
   var ticks: i128 = 0
   for at, visit in tour.visits {
-    ticks += distance(torch_before(job, tour, at), entry(job, visit))
+    ticks += distance(torch_before(job, tour.visits, at), entry(job, visit))
   }
 
   ticks
@@ -55,7 +55,7 @@ pub fn total(job: Job, tour: Tour) -> i128 {
 pub fn saving(job: Job, tour: Tour, first: Size, last: Size) -> Int {
   require tour.visits.size == job.seams.size, first <= last < tour.visits.size
 
-  before = torch_before(job, tour, first)
+  before = torch_before(job, tour.visits, first)
   head = entry(job, tour.visits[first])
   tail = exit(job, tour.visits[last])
   saved_going_in = distance(before, head) - distance(before, tail)
@@ -91,7 +91,7 @@ proof fn traveled_after_reversal(
       traveled(job, was, count)
     } else if count <= last + 1 {
       // Inside the stretch, the torch retraces the old air moves from its far end.
-      going_in = distance(torch_before(job, was, first), exit(job, was.visits[last]))
+      going_in = distance(torch_before(job, was.visits, first), exit(job, was.visits[last]))
       retraced = traveled(job, was, last + 1) - traveled(job, was, first + last + 2 - count)
       traveled(job, was, first) + going_in + retraced
     } else {

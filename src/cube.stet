@@ -1,0 +1,114 @@
+// A quick way to tell that two air moves are too far apart to be worth exchanging.
+//
+// A reversal replaces the air moves a-b and c-d with a-c and b-d. By the triangle inequality, the
+// new ones add up to at least twice the gap between the old ones' midpoints. So it can only pay if
+// the balls that have the old moves as their diameters touch, and then so do cubes around them.
+//
+// Cubes may touch when there's nothing to save, which only costs time. They must always touch if
+// the exchange saves more than the tolerance.
+import ./air
+import ./geometry { Position, Ticks, Vec3, high_corner, low_corner, ticks_per_unit }
+import ./job { Job }
+import ./tour { Visit }
+
+// A cube's low corner and side, in a grid's cells. The corner is kept modulo 256, so cubes that are
+// far apart sometimes seem to touch, but the cells can be as fine as the job needs.
+pub data Cube { x: u8, y: u8, z: u8, side: u8 }
+
+// This one touches every cube. It stands for the air move that the tour's last seam doesn't have.
+pub const everywhere = Cube { x: 0, y: 0, z: 0, side: 255 }
+
+// On each axis, two cubes overlap if one ends no more than both their sides past the other's start.
+pub inline fn Cube.touches(self, other: Cube) -> Bool {
+  (x, y, z) = (@x +% @side, @y +% @side, @z +% @side)
+  max(x -% other.x, max(y -% other.y, z -% other.z)) <= @side.saturating_add(other.side)
+}
+
+// Only the cubes of one grid can be compared.
+pub type Grid { cells_per_unit: F64, half_tolerance: F64 }
+
+const tick = 1.0 / F64(ticks_per_unit)
+
+fn Grid.new(cell: F64, tolerance: Ticks) -> Grid {
+  require cell >= tick
+
+  Grid { cells_per_unit: 1 / cell, half_tolerance: F64(tolerance) * tick / 2 }
+}
+
+// Floats misplace a cube by less than a tenth of this, as a share of its coordinates and its side.
+const float_error = 1e-14
+
+pub inline fn Grid.cube(self, from: Position, to: Position) -> Cube {
+  middle = (from + to) * 0.5
+  length = (to - from).length()
+  slack = float_error * (middle.x.abs() + middle.y.abs() + middle.z.abs() + length)
+
+  // Each of the two cubes gives up half of the tolerance, and allows for rounding two air moves.
+  needed = length - @half_tolerance + 2 * tick
+  side = if needed > 0.0 { needed + slack } else { slack }
+  corner = (middle - Vec3 { x: side, y: side, z: side } * 0.5) * @cells_per_unit
+  Cube {
+    x: cell_of(corner.x),
+    y: cell_of(corner.y),
+    z: cell_of(corner.z),
+    side: u8((side * @cells_per_unit).to_int_clamped(0, 254) + 1),
+  }
+}
+
+inline fn cell_of(coordinate: F64) -> u8 {
+  u8.wrap(coordinate.floor().to_int() else panic("a cell is at least a tick wide"))
+}
+
+// The cube of the air move to the seam at `at`, which may be just past the tour's end.
+pub inline fn Grid.cube_before(self, job: Job, visits: [Visit], at: Size) -> Cube {
+  if at == visits.size { return everywhere }
+  @cube(air.torch_before(job, visits, at), air.entry(job, visits[at]))
+}
+
+const sample_size = 64
+const few_touches = 4
+
+// Chooses a size of cell that keeps this tour's cubes apart, which only affects speed. It goes by a
+// sample of the air moves, so that an outlier counts for nothing. 250 cells across the sample are
+// usually best, but a job that's in clusters needs finer ones.
+pub fn Grid.fitting(job: Job, visits: [Visit], tolerance: Ticks) -> Grid {
+  // An odd stride doesn't keep in step with a tour whose long and short moves alternate.
+  stride = max(visits.size / sample_size, 16) | 1
+  var sample = List<(Position, Position)>()
+  for at in stride / 2..visits.size by stride {
+    sample.push((air.torch_before(job, visits, at), air.entry(job, visits[at])))
+  }
+
+  lengths = sample.map(((from, to)) => (to - from).length()).sorted_by(length => length)
+  median = lengths.get(lengths.size / 2) else 0
+  var cell = max(extent(sample) / 250, tick)
+  var best = Grid.new(cell, tolerance), fewest = best.touching_pairs(sample)
+  while fewest > few_touches and cell >= max(median, 2 * tick) {
+    cell /= 2
+    finer = Grid.new(cell, tolerance)
+    pairs = finer.touching_pairs(sample)
+    if pairs < fewest - fewest / 4 { (best, fewest) = (finer, pairs) }
+  }
+
+  best
+}
+
+// The longest side of the air moves' bounding box.
+fn extent(moves: [(Position, Position)]) -> F64 {
+  (corner, _) = moves.first() else return 0
+  var low: Vec3 = corner, high: Vec3 = corner
+  for (from, to) in moves {
+    low = low_corner(low, low_corner(from, to))
+    high = high_corner(high, high_corner(from, to))
+  }
+
+  size = high - low
+  max(size.x, max(size.y, size.z))
+}
+
+fn Grid.touching_pairs(self, moves: [(Position, Position)]) -> Int {
+  cubes = moves.map(((from, to)) => @cube(from, to))
+  var pairs = 0
+  for at, cube in cubes { pairs += cubes[..at].count(other => cube.touches(other)) }
+  pairs
+}

@@ -1,0 +1,68 @@
+import random
+import ./geometry { distance }
+import ./helpers { Cell, at }
+import ./sample
+import ./tour { Tour }
+
+// Sets the tolerance one tick below what exchanging a-b and c-d saves, and tries many grids.
+fn expect_touch_if_it_pays(a: Position, b: Position, c: Position, d: Position) {
+  saving = distance(a, b) + distance(c, d) - distance(a, c) - distance(b, d)
+  tolerance = Ticks.of(saving - 1) else return
+  longest = max((b - a).length(), (d - c).length())
+  for share in [1e-12, 0.001, 0.004, 0.01, 0.3, 1.0, 50.0] {
+    grid = Grid.new(max(longest * share, tick), tolerance)
+    expect grid.cube(a, b).touches(grid.cube(c, d))
+    expect grid.cube(d, c).touches(grid.cube(a, b))
+  }
+}
+
+test "cubes touch if an exchange beats the tolerance by one tick" (cell: Cell, seed: Int) {
+  seams = cell.job(12, seed).seams
+  for one in seams {
+    for other in seams[..3] {
+      expect_touch_if_it_pays(one.first, one.second, other.first, other.second)
+    }
+  }
+}
+
+// On a line, the triangle inequality is tight, and only the slack is left to cover rounding.
+test "cubes touch if air moves along a line only just overlap" (seed: Int) {
+  var rng = random.new(seed)
+  for (origin, length) in [(0.0, 1e-8), (0.0, 100.0), (-9e8, 1e-6), (-9e8, 1.0), (-9e8, 9e8)] {
+    a = origin + rng.float() * length / 10
+    b = a + rng.float() * length
+    c = b - rng.float() * (b - a) / 1000
+    d = c + rng.float() * length
+    expect_touch_if_it_pays(at(a, 0, 0), at(b, 0, 0), at(c, 0, 0), at(d, 0, 0))
+    expect_touch_if_it_pays(at(1, 2, a), at(1, 2, b), at(1, 2, c), at(1, 2, d))
+  }
+}
+
+test "touching is the same from both sides, and every cube touches everywhere" (a: Cube, b: Cube) {
+  expect a.touches(b) == b.touches(a)
+  expect a.touches(a) and a.touches(everywhere)
+}
+
+test "cubes that are apart on any one axis don't touch" {
+  grid = Grid.new(1, 0)
+  (x, y, z) = each((20.0, 0.0, 0.0), (0.0, -20.0, 0.0), (0.0, 0.0, 20.0))
+  here = grid.cube(at(0, 0, 0), at(3, 4, 0))
+  expect not here.touches(grid.cube(at(x, y, z), at(x + 3, y + 4, z)))
+}
+
+test "an outlier doesn't put the rest of a job in one cell" {
+  var job = sample.random_job(400, 1)
+  job.start = at(9e8, 0, 0)
+  expect Grid.fitting(job, Tour.as_given(400).visits, 0).cells_per_unit > 0.1
+}
+
+test "clusters get cells that are fine enough for their own air moves" {
+  var job = sample.random_job(400, 1)
+  far = Vec3 { x: 1e7, y: 0, z: 0 }
+  for at, edit seam in job.seams {
+    spot = Vec3 { x: F64(at), y: 0, z: 0 } + far * F64(at / 200)
+    (seam.first, seam.second) = (spot, spot)
+  }
+
+  expect Grid.fitting(job, Tour.as_given(400).visits, 0).cells_per_unit > 0.01
+}
