@@ -6,6 +6,8 @@
 //
 // Cubes may touch when there's nothing to save, which only costs time. They must always touch if
 // the exchange saves more than the tolerance.
+import masks
+import cpu/simd512
 import ./air
 import ./geometry { Position, Ticks, Vec3, high_corner, low_corner, ticks_per_unit }
 import ./job { Job }
@@ -22,6 +24,20 @@ pub const everywhere = Cube { x: 0, y: 0, z: 0, side: 255 }
 pub inline fn Cube.touches(self, other: Cube) -> Bool {
   (x, y, z) = (@x +% @side, @y +% @side, @z +% @side)
   max(x -% other.x, max(y -% other.y, z -% other.z)) <= @side.saturating_add(other.side)
+}
+
+// Returns the position of the first of `others` that this cube touches.
+pub simd fn Cube.first_touched(self, others: [Cube]) -> Size? {
+  simd512.enable()
+  var at: Size = 0
+  while at + 64 <= others.size {
+    block = others[at..at + 64]
+    touched = masks.bitmask_x64(lane => @touches(block[lane]))
+    if touched != 0 { return at + touched.trailing_zeros() }
+    at += 64
+  }
+
+  at + try others[at..].find_where(other => @touches(other))
 }
 
 // Only the cubes of one grid can be compared.
@@ -63,6 +79,37 @@ inline fn cell_of(coordinate: F64) -> u8 {
 pub inline fn Grid.cube_before(self, job: Job, visits: [Visit], at: Size) -> Cube {
   if at == visits.size { return everywhere }
   @cube(air.torch_before(job, visits, at), air.entry(job, visits[at]))
+}
+
+// A cube for the air move to each seam, and a last one that's `everywhere`.
+pub fn Grid.cubes(self, job: Job, visits: [Visit]) -> List<Cube> {
+  List.filled_by(visits.size + 1, at => @cube_before(job, visits, at))
+}
+
+// Reverses the stretch's cubes, after its seams have been reversed in `visits`.
+pub simd fn Grid.follow_reversal(
+  self,
+  edit cubes: [Cube],
+  job: Job,
+  visits: [Visit],
+  first: Size,
+  last: Size,
+) {
+  simd512.enable()
+  cubes[first] = @cube_before(job, visits, first)
+  cubes[last + 1] = @cube_before(job, visits, last + 1)
+
+  // The air moves inside the stretch are only traveled backward. `reverse` isn't vectorized for
+  // records, but this is.
+  edit inside = cubes[first + 1..last + 1]
+  half = inside.size / 2
+  swap_backward(edit inside[..half], edit inside[half..][inside.size % 2..])
+}
+
+inline fn swap_backward(edit a: [Cube], edit b: [Cube]) {
+  require a.size == b.size
+
+  for at in 0..a.size { swap(edit a[at], edit b[b.size - 1 - at]) }
 }
 
 const sample_size = 64

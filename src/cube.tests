@@ -66,3 +66,23 @@ test "clusters get cells that are fine enough for their own air moves" {
 
   expect Grid.fitting(job, Tour.as_given(400).visits, 0).cells_per_unit > 0.01
 }
+
+test "a search finds the first cube that's touched, in a whole block or in the rest" {
+  here = Cube { x: 9, y: 9, z: 9, side: 1 }
+  var others = List.filled(140, Cube { x: 9, y: 99, z: 9, side: 1 })
+  expect here.first_touched(others) is none
+  first = each(0, 63, 64, 127, 128, 139)
+  (others[first], others[139]) = (here, here)
+  expect here.first_touched(others) == first
+}
+
+test "cubes that follow a reversal are those of the new tour" {
+  job = sample.random_job(70, 1)
+  var tour = Tour.as_given(70)
+  grid = Grid.fitting(job, tour.visits, 0)
+  var cubes = grid.cubes(job, tour.visits)
+  (first, last) = each((0, 0), (0, 69), (1, 69), (5, 6), (5, 60), (69, 69))
+  tour.reverse(first, last)
+  grid.follow_reversal(edit cubes, job, tour.visits, first, last)
+  expect cubes == grid.cubes(job, tour.visits)
+}

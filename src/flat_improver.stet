@@ -1,8 +1,8 @@
-// The fast improver. It goes through the list improver's tries in the same order, but skips those
+// The fast improver. It goes through the plain improver's tries in the same order, but skips those
 // that the screen rules out, and measures the rest exactly. So it takes the same moves.
 import ./geometry { Position, Ticks, distance }
 import ./job { Job }
-import ./list_improver
+import ./plain_improver
 import ./screen { Screen }
 import ./tour { Improved, Tour, Visit }
 
@@ -45,7 +45,7 @@ fn FlatTour.tour(self) -> Tour {
 }
 
 pub fn improve(job: Job, tolerance: Ticks) -> Improved {
-  tested claim same as list_improver.improve
+  tested claim same as plain_improver.improve
 
   var flat = FlatTour.as_given(job), screen = Screen.new(job, tolerance), moves = 0
   loop {

@@ -2,23 +2,28 @@ import ./geometry { ticks_per_unit }
 import ./helpers { Cell, GridJob }
 import ./sample
 
-test "both improvers break ties alike" (grid: GridJob) {
+test "it breaks ties as the plain improver does" (grid: GridJob) {
   tolerance = each(0, ticks_per_unit)
-  expect improve(grid.job(), tolerance) == list_improver.improve(grid.job(), tolerance)
+  expect improve(grid.job(), tolerance) == plain_improver.improve(grid.job(), tolerance)
 }
 
-test "both improvers agree in every kind of cell" (cell: Cell, count: u8, seed: Int, shift: u8) {
+test "it agrees with the plain improver in every kind of cell" (
+  cell: Cell,
+  count: u8,
+  seed: Int,
+  shift: u8,
+) {
   job = cell.job(count % 80, seed)
   tolerance = (1 << (shift % 62)) - 1
-  expect improve(job, tolerance) == list_improver.improve(job, tolerance)
+  expect improve(job, tolerance) == plain_improver.improve(job, tolerance)
 }
 
-test "both improvers agree where the tour ends at the edge of a window" {
+test "it agrees with the plain improver where the tour ends at the edge of a window" {
   job = each(Cell.all).job(each(0, 1, 2, 32, 33, 34, 65), 7)
-  expect improve(job, 0) == list_improver.improve(job, 0)
+  expect improve(job, 0) == plain_improver.improve(job, 0)
 }
 
-test "both improvers agree on a sample of short seams" {
+test "it agrees with the plain improver on a sample of short seams" {
   job = sample.random_job(200, 1)
-  expect improve(job, 1000) == list_improver.improve(job, 1000)
+  expect improve(job, 1000) == plain_improver.improve(job, 1000)
 }

@@ -1,31 +1,22 @@
-// The straightforward improver. It keeps the tour as a list of visits, and measures every try
-// afresh. It defines the order of tries, which the flat improver has to follow.
+// The straightforward improver. It keeps the tour as a list of visits, goes through every try in
+// turn, and reverses a stretch as soon as that pays. It only measures a try if the cubes around its
+// two air moves touch.
 import ./air { air_distance }
+import ./cube { Grid }
 import ./geometry { Ticks }
 import ./job { Job }
+import ./plain_improver
 import ./tour { Improved, Tour }
 
-// Whether none of the stretches that begin before `end` saves more than the tolerance.
-spec fn is_settled(job: Job, tour: Tour, tolerance: Int, end: Int) -> Bool {
-  require tour.visits.size == job.seams.size, end <= job.seams.size
-
-  every first in 0..end {
-    every last in first..job.seams.size { air.saving(job, tour, first, last) <= tolerance }
-  }
-}
-
 pub fn improve(job: Job, tolerance: Ticks) -> Improved {
-  claim terminates
+  tested claim same as plain_improver.improve
   claim result.tour.visits.size == job.seams.size
-  claim is_settled(job, result.tour, tolerance, job.seams.size)
 
   // The engineer never gets a longer tour than they gave.
-  claim air_distance(job, result.tour) <= air_distance(job, Tour.as_given(job.seams.size))
+  tested claim air_distance(job, result.tour) <= air_distance(job, Tour.as_given(job.seams.size))
 
   var tour = Tour.as_given(job.seams.size), moves = 0
   loop {
-    decreases air_distance(job, tour)
-
     taken = sweep(job, edit tour, tolerance)
     if taken == 0 { return Improved { tour, moves } }
     moves += taken
@@ -37,19 +28,20 @@ fn sweep(job: Job, edit tour: Tour, tolerance: Ticks) -> Size {
   require tour.visits.size == job.seams.size
 
   claim tour.visits.size == job.seams.size
-  claim air_distance(job, tour) + result <= air_distance(job, old tour)
-  claim if result == 0 { is_settled(job, tour, tolerance, job.seams.size) }
 
-  var moves = 0
+  grid = Grid.fitting(job, tour.visits, tolerance)
+  var cubes = grid.cubes(job, tour.visits), moves = 0
   for first in 0..job.seams.size {
-    for last in first..job.seams.size {
-      invariant air_distance(job, tour) + moves <= air_distance(job, old tour)
-      invariant if moves == 0 {
-        is_settled(job, tour, tolerance, first)
-          and every tried in first..last { air.saving(job, tour, first, tried) <= tolerance }
+    // The air move out of a stretch is the one to the seam after it.
+    var from = first
+    while cubes[first].first_touched(cubes[from + 1..]) is some(skipped) {
+      last = from + skipped
+      if try_reversal(job, edit tour, first, last, tolerance) {
+        grid.follow_reversal(edit cubes, job, tour.visits, first, last)
+        moves += 1
       }
 
-      if try_reversal(job, edit tour, first, last, tolerance) { moves += 1 }
+      from = last + 1
     }
   }
 

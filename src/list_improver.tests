@@ -1,5 +1,6 @@
 import ./geometry { Vec3, ticks_per_unit }
-import ./helpers { GridJob, parse }
+import ./helpers { Cell, GridJob, parse }
+import ./sample
 import ./tour { Visit }
 
 // The model follows the spec's words, and calls none of the program's code. It carries each seam's
@@ -55,6 +56,23 @@ test "it agrees with a model that measures the whole tour for every try" (grid: 
   tolerance = each(0, ticks_per_unit / 3, ticks_per_unit)
   improved = improve(grid.job(), tolerance)
   expect (improved.tour.visits, improved.moves) == model_improve(grid.job(), tolerance)
+  expect improved == plain_improver.improve(grid.job(), tolerance)
+}
+
+test "it agrees with the plain improver in every kind of cell" (
+  cell: Cell,
+  count: u8,
+  seed: Int,
+  shift: u8,
+) {
+  job = cell.job(count % 80, seed)
+  tolerance = (1 << (shift % 62)) - 1
+  expect improve(job, tolerance) == plain_improver.improve(job, tolerance)
+}
+
+test "it agrees with the plain improver on a sample of short seams" {
+  job = sample.random_job(200, 1)
+  expect improve(job, 1000) == plain_improver.improve(job, 1000)
 }
 
 test "seams given from the far end are welded from the near one" {
