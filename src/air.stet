@@ -5,13 +5,13 @@ import ./tour { Tour, Visit, is_reversal }
 
 // Where the torch starts to weld a seam, and where it stops.
 pub fn entry(job: Job, visit: Visit) -> Position {
-  seam = job.seams[visit.seam]
-  if visit.is_flipped { seam.second } else { seam.first }
+  seam = job.seams[visit.seam()]
+  if visit.is_flipped() { seam.second } else { seam.first }
 }
 
 pub fn exit(job: Job, visit: Visit) -> Position {
-  seam = job.seams[visit.seam]
-  if visit.is_flipped { seam.first } else { seam.second }
+  seam = job.seams[visit.seam()]
+  if visit.is_flipped() { seam.first } else { seam.second }
 }
 
 // Where the air move to the tour's seam at `at` begins.

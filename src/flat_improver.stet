@@ -40,7 +40,7 @@ simd fn FlatTour.reverse(edit self, first: Size, last: Size) {
 }
 
 fn FlatTour.tour(self) -> Tour {
-  visits = @entries.map(end => Visit { seam: end / 2, is_flipped: end % 2 == 1 })
+  visits = @entries.map(end => Visit.at_seam(end / 2, end % 2 == 1))
   Tour.from_visits(visits) else panic("reversals neither lose nor repeat a seam")
 }
 

@@ -23,7 +23,7 @@ fn model_reversal(welds: [Weld], first: Int, last: Int) -> List<Weld> {
   List.filled_by(welds.size, at => {
     if at < first or at > last { return welds[at] }
     weld = welds[first + last - at]
-    visit = Visit { seam: weld.visit.seam, is_flipped: not weld.visit.is_flipped }
+    visit = Visit.at_seam(weld.visit.seam(), not weld.visit.is_flipped())
     Weld { visit, from: weld.to, to: weld.from }
   })
 }
@@ -31,7 +31,7 @@ fn model_reversal(welds: [Weld], first: Int, last: Int) -> List<Weld> {
 fn model_improve(job: Job, tolerance: Int) -> (List<Visit>, Int) {
   var moves = 0
   var welds = List.filled_by(job.seams.size, seam => Weld {
-    visit: Visit { seam, is_flipped: false },
+    visit: Visit.at_seam(seam, false),
     from: job.seams[seam].first,
     to: job.seams[seam].second,
   })
@@ -78,7 +78,7 @@ test "it agrees with the plain improver on a sample of short seams" {
 test "seams given from the far end are welded from the near one" {
   job = parse("start 0 0 0\nseam 9 0 0  7 0 0\nseam 6 0 0  4 0 0\nseam 3 0 0  1 0 0")
   improved = improve(job, 0)
-  expect improved.tour.visits == [2, 1, 0].map(seam => Visit { seam, is_flipped: true })
+  expect improved.tour.visits == [2, 1, 0].map(seam => Visit.at_seam(seam, true))
   expect air.total(job, improved.tour) == 3 * ticks_per_unit
 }
 

@@ -36,8 +36,8 @@ fn steps(job: Job, tour: Tour) -> Text {
   for at, visit in tour.visits {
     rows.push([
       "{at + 1}",
-      "{visit.seam + 1}",
-      if visit.is_flipped { "flipped" } else { "as given" },
+      "{visit.seam() + 1}",
+      if visit.is_flipped() { "flipped" } else { "as given" },
       air.entry(job, visit).words(),
       air.exit(job, visit).words(),
     ])

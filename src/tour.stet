@@ -1,25 +1,42 @@
 // A tour is an order for a job's seams, with a direction for each.
+import cpu/simd512
 
-// `seam` is a position in the job's list. A flipped seam is welded from its second point.
-pub data Visit { seam: Size, is_flipped: Bool }
+// The end of a seam at which the torch starts to weld it. Seam s of the job's list has its first
+// point at 2s and its second at 2s + 1. One number makes a stretch quick to reverse.
+pub type Visit = distinct u32
 
-pub fn Visit.flipped(self) -> Visit { Visit { seam: @seam, is_flipped: not @is_flipped } }
+pub fn Visit.at_seam(seam: Size, is_flipped: Bool) -> Visit {
+  claim result.seam() == seam and result.is_flipped() == is_flipped
+
+  Visit(2 * seam + Int(is_flipped))
+}
+
+pub fn Visit.seam(self) -> Size { Int(self) / 2 }
+
+// A flipped seam is welded from its second point.
+pub fn Visit.is_flipped(self) -> Bool { Int(self) % 2 == 1 }
+
+pub fn Visit.flipped(self) -> Visit {
+  claim result.seam() == @seam() and result.is_flipped() != @is_flipped()
+
+  self ^ 1
+}
 
 pub type Tour { pub readonly visits: List<Visit> }
   // Every seam is welded exactly once.
-  claim every visit in @visits { visit.seam < @visits.size }
+  claim every visit in @visits { visit.seam() < @visits.size }
   claim every seam in 0..@visits.size { times_welded(@visits, seam) == 1 }
 
 spec fn times_welded(visits: [Visit], seam: Int) -> Int {
-  visits.count(visit => visit.seam == seam)
+  visits.count(visit => visit.seam() == seam)
 }
 
 pub fn Tour.as_given(seam_count: Size) -> Tour {
   claim result.visits.size == seam_count
-  claim every at, visit in result.visits { visit.seam == at and not visit.is_flipped }
+  claim every at, visit in result.visits { visit.seam() == at and not visit.is_flipped() }
 
   var visits = List<Visit>()
-  for seam in 0..seam_count { visits.push(Visit { seam, is_flipped: false }) }
+  for seam in 0..seam_count { visits.push(Visit.at_seam(seam, false)) }
 
   Tour { visits }
 }
@@ -30,8 +47,8 @@ pub fn Tour.from_visits(take visits: List<Visit>) -> Tour? {
   for at, visit in visits {
     invariant every seam, count in counts { count == times_welded(visits[..at], seam) }
 
-    if visit.seam >= visits.size { return none }
-    counts[visit.seam] += 1
+    if visit.seam() >= visits.size { return none }
+    counts[visit.seam()] += 1
   }
 
   if counts.all(count => count == 1) { Tour { visits } } else { none }
@@ -44,7 +61,7 @@ pub spec fn is_reversal(was: [Visit], now: [Visit], first: Int, last: Int) -> Bo
   now.size == was.size and every at in 0..was.size {
     if first <= at <= last {
       mirror = was[first + last - at]
-      now[at].seam == mirror.seam and now[at].is_flipped != mirror.is_flipped
+      now[at].seam() == mirror.seam() and now[at].is_flipped() != mirror.is_flipped()
     } else {
       now[at] == was[at]
     }
@@ -52,14 +69,26 @@ pub spec fn is_reversal(was: [Visit], now: [Visit], first: Int, last: Int) -> Bo
 }
 
 // Reverses the stretch from `first` to `last`, which includes both.
-pub fn Tour.reverse(edit self, first: Size, last: Size) {
+pub simd fn Tour.reverse(edit self, first: Size, last: Size) {
   require first <= last < @visits.size
 
   claim is_reversal(old @visits, @visits, first, last)
 
+  simd512.enable()
   edit stretch = @visits[first..last + 1]
-  stretch.reverse()
-  for edit visit in stretch { visit = visit.flipped() }
+  half = stretch.size / 2
+  if stretch.size % 2 == 1 { stretch[half] = stretch[half].flipped() }
+  swap_flipped(edit stretch[..half], edit stretch[half..][stretch.size % 2..])
+}
+
+// Leaves each list with the other's visits, flipped and in the opposite order.
+inline fn swap_flipped(edit a: [Visit], edit b: [Visit]) {
+  require a.size == b.size
+
+  for at in 0..a.size {
+    mirror = b.size - 1 - at
+    (a[at], b[mirror]) = (b[mirror].flipped(), a[at].flipped())
+  }
 }
 
 // What an improver returns: its tour, and how many reversals it took to get there.

@@ -1,6 +1,8 @@
 // Writes a tour as in "0 2' 1'", where a mark means flipped.
 fn Tour.sketch(self) -> Text {
-  @visits.map(visit => if visit.is_flipped { "{visit.seam}'" } else { "{visit.seam}" }).join(" ")
+  @visits
+    .map(visit => if visit.is_flipped() { "{visit.seam()}'" } else { "{visit.seam()}" })
+    .join(" ")
 }
 
 test "a reversal flips every seam in the stretch, and no other" {
@@ -23,7 +25,7 @@ test "a second reversal undoes the first" {
 }
 
 fn tour_of(seams: [Size]) -> Tour? {
-  Tour.from_visits(seams.map(seam => Visit { seam, is_flipped: seam == 1 }))
+  Tour.from_visits(seams.map(seam => Visit.at_seam(seam, seam == 1)))
 }
 
 test "a tour can't repeat a seam, or name one that isn't there" {
