@@ -4,15 +4,9 @@ import ./job { Job }
 import ./tour { Tour, Visit, is_reversal }
 
 // Where the torch starts to weld a seam, and where it stops.
-pub fn entry(job: Job, visit: Visit) -> Position {
-  seam = job.seams[visit.seam()]
-  if visit.is_flipped() { seam.second } else { seam.first }
-}
+pub fn entry(job: Job, visit: Visit) -> Position { job.seams[visit.seam()].ends[Int(visit) % 2] }
 
-pub fn exit(job: Job, visit: Visit) -> Position {
-  seam = job.seams[visit.seam()]
-  if visit.is_flipped() { seam.first } else { seam.second }
-}
+pub fn exit(job: Job, visit: Visit) -> Position { job.seams[visit.seam()].ends[1 - Int(visit) % 2] }
 
 // Where the air move to the tour's seam at `at` begins.
 pub fn torch_before(job: Job, visits: [Visit], at: Size) -> Position {

@@ -20,7 +20,7 @@ test "cubes touch if an exchange beats the tolerance by one tick" (cell: Cell, s
   seams = cell.job(12, seed).seams
   for one in seams {
     for other in seams[..3] {
-      expect_touch_if_it_pays(one.first, one.second, other.first, other.second)
+      expect_touch_if_it_pays(one.ends[0], one.ends[1], other.ends[0], other.ends[1])
     }
   }
 }
@@ -61,7 +61,7 @@ test "clusters get cells that are fine enough for their own air moves" {
   far = Vec3 { x: 1e7, y: 0, z: 0 }
   for at, edit seam in job.seams {
     spot = Vec3 { x: F64(at), y: 0, z: 0 } + far * F64(at / 200)
-    (seam.first, seam.second) = (spot, spot)
+    seam.ends = [spot, spot]
   }
 
   expect Grid.fitting(job, Tour.as_given(400).visits, 0).cells_per_unit > 0.01

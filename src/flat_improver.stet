@@ -15,7 +15,7 @@ type FlatTour { start: Position, points: List<Position>, entries: List<u32> }
 
 fn FlatTour.as_given(job: Job) -> FlatTour {
   var points = List<Position>()
-  for seam in job.seams { points.extend([seam.first, seam.second]) }
+  for seam in job.seams { points.extend([seam.ends[0], seam.ends[1]]) }
   entries = List.filled_by(job.seams.size, seam => u32(2 * seam))
   FlatTour { start: job.start, points, entries }
 }

@@ -38,11 +38,10 @@ pub fn to_ticks(units: F64) -> Ticks? {
   (units * F64(ticks_per_unit)).round_half_even().to_int(0, max_distance)
 }
 
-// It measures the diagonal of the points' box, which is plainly the same from either end.
-pub fn distance(from: Position, to: Position) -> Ticks {
+pub inline fn distance(from: Position, to: Position) -> Ticks {
   claim never panics
 
-  diagonal = high_corner(from, to) - low_corner(from, to)
+  diagonal = to - from
   prove diagonal.x.abs() <= 2.1e9 and diagonal.y.abs() <= 2.1e9 and diagonal.z.abs() <= 2.1e9
   prove 0.0 <= diagonal.length() <= 3.9e9
   to_ticks(diagonal.length()) else panic("the distance between two positions always fits")

@@ -22,7 +22,7 @@ fn GridPoint.position(self) -> Position { at(F64(@x), F64(@y), F64(@z)) }
 pub fn GridJob.job(self) -> Job {
   Job {
     start: @start.position(),
-    seams: @seams.map(((a, b)) => Seam { first: a.position(), second: b.position() }),
+    seams: @seams.map(((a, b)) => Seam { ends: [a.position(), b.position()] }),
   }
 }
 
@@ -41,7 +41,7 @@ pub table Cell   | corner: F64 | size: Vec3                            | start: 
 pub fn Cell.job(self, seam_count: Size, seed: Int) -> Job {
   var rng = random.new(seed), seams = List<Seam>()
   for _ in 0..seam_count {
-    seams.push(Seam { first: @any_point(edit rng), second: @any_point(edit rng) })
+    seams.push(Seam { ends: [@any_point(edit rng), @any_point(edit rng)] })
   }
 
   Job { start: at(@start, @start, @start), seams }

@@ -4,13 +4,14 @@
 //     seam X1 Y1 Z1  X2 Y2 Z2  # a comment
 import ./geometry { Position, Vec3 }
 
-pub data Seam { first: Position, second: Position }
+// As given, a seam is welded from its first end to its second.
+pub data Seam { ends: [Position; 2] }
 pub data Job { start: Position, seams: List<Seam> }
 
 pub fn Job.file_text(self) -> Text {
   var text = "start {@start.words()}\n"
   for seam in @seams {
-    text.add("seam {seam.first.words()}  {seam.second.words()}\n")
+    text.add("seam {seam.ends[0].words()}  {seam.ends[1].words()}\n")
   }
 
   text
@@ -55,7 +56,7 @@ fn Parser.add_words(edit self, words: [[u8]]) {
     @start = parse_position(words[1..])
   } else if keyword == "seam".bytes {
     if words.size != 7 { fail Problem.bad_seam }
-    @seams.push(Seam { first: parse_position(words[1..4]), second: parse_position(words[4..]) })
+    @seams.push(Seam { ends: [parse_position(words[1..4]), parse_position(words[4..])] })
   } else {
     fail Problem.unknown_word
   }

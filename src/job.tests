@@ -6,15 +6,15 @@ test "a job is read, apart from its comments and blank lines" {
   expect parse(example) == Job {
     start: at(0, 0, 10),
     seams: [
-      Seam { first: at(1, 2, 3), second: at(4.5, -5, 600) },
-      Seam { first: at(7, 7, 7), second: at(7, 7, 7) },
+      Seam { ends: [at(1, 2, 3), at(4.5, -5, 600)] },
+      Seam { ends: [at(7, 7, 7), at(7, 7, 7)] },
     ],
   }
 }
 
 test "a job's text reads back with every digit" {
   odd = at(0.1 + 0.2, -5e-324, 999_999_999.999_999_9)
-  job = Job { start: odd, seams: [Seam { first: at(1e9, -1e9, 1e-7), second: odd }] }
+  job = Job { start: odd, seams: [Seam { ends: [at(1e9, -1e9, 1e-7), odd] }] }
   expect parse(job.file_text()) == job
 }
 

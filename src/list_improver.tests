@@ -32,8 +32,8 @@ fn model_improve(job: Job, tolerance: Int) -> (List<Visit>, Int) {
   var moves = 0
   var welds = List.filled_by(job.seams.size, seam => Weld {
     visit: Visit.at_seam(seam, false),
-    from: job.seams[seam].first,
-    to: job.seams[seam].second,
+    from: job.seams[seam].ends[0],
+    to: job.seams[seam].ends[1],
   })
 
   loop {

@@ -13,7 +13,7 @@ pub fn random_job(seam_count: Size, seed: Int) -> Job {
   for _ in 0..seam_count {
     first = point_within(edit rng, cell)
     run = point_within(edit rng, Vec3 { x: 1, y: 1, z: 1 } * (2 * max_run)) - max_run
-    seams.push(Seam { first: Position(first), second: Position(first + run) })
+    seams.push(Seam { ends: [Position(first), Position(first + run)] })
   }
 
   Job { start: Vec3 { x: 0, y: 0, z: 0 }, seams }

@@ -44,16 +44,16 @@ pub type Screen {
 pub fn Screen.new(job: Job, tolerance: Ticks) -> Screen {
   var low: Vec3 = job.start, high: Vec3 = job.start
   for seam in job.seams {
-    low = low_corner(low, low_corner(seam.first, seam.second))
-    high = high_corner(high, high_corner(seam.first, seam.second))
+    low = low_corner(low, low_corner(seam.ends[0], seam.ends[1]))
+    high = high_corner(high, high_corner(seam.ends[0], seam.ends[1]))
   }
 
   scale = max((high - low).length(), min_scale)
   var screen = Screen {
     size: job.seams.size,
     start: Rough.near((job.start - low) / scale),
-    entries: Columns.new(job.seams.map(seam => Rough.near((seam.first - low) / scale))),
-    exits: Columns.new(job.seams.map(seam => Rough.near((seam.second - low) / scale))),
+    entries: Columns.new(job.seams.map(seam => Rough.near((seam.ends[0] - low) / scale))),
+    exits: Columns.new(job.seams.map(seam => Rough.near((seam.ends[1] - low) / scale))),
     legs: List.filled(job.seams.size + lanes, F32(0)),
     boxes: Boxes.out_of_date(job.seams.size.ceil_div(lanes)),
     threshold: F32(F64(tolerance) / F64(ticks_per_unit) / scale - margin),

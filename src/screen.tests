@@ -40,8 +40,10 @@ test "in an ordinary cell, only good moves get through, apart from the tour's en
 // Seams in a row along a wall, so that each block has a tight box.
 fn wall(seam_count: Size) -> Job {
   seams = List.filled_by(seam_count, seam => Seam {
-    first: at(F64(10 * seam), F64(seam % 3), F64(seam % 5)),
-    second: at(F64(10 * seam + 8), F64(seam % 7), 0),
+    ends: [
+      at(F64(10 * seam), F64(seam % 3), F64(seam % 5)),
+      at(F64(10 * seam + 8), F64(seam % 7), 0),
+    ],
   })
 
   Job { start: at(0, 0, 0), seams }
