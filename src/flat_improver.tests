@@ -18,8 +18,8 @@ test "it agrees with the plain improver in every kind of cell" (
   expect improve(job, tolerance) == plain_improver.improve(job, tolerance)
 }
 
-test "it agrees with the plain improver where the tour ends at the edge of a window" {
-  job = each(Cell.all).job(each(0, 1, 2, 32, 33, 34, 65), 7)
+test "it agrees with the plain improver where the tour ends at the edge of a block" {
+  job = each(Cell.all).job(each(0, 1, 2, 32, 33, 34, 63, 64, 65), 7)
   expect improve(job, 0) == plain_improver.improve(job, 0)
 }
 

@@ -1,0 +1,45 @@
+import random
+import ./helpers { Cell }
+import ./sample
+
+fn fitted(job: Job) -> FlatTour {
+  var flat = FlatTour.as_given(job, 0)
+  flat.fit_cubes(job, 0)
+  flat
+}
+
+fn expect_same_as_one_by_one(job: Job, cuts: [Size]) {
+  var flat = fitted(job), expected = Tour.as_given(job.seams.size)
+  flat.reverse_each(job, cuts)
+  for cut in cuts[1..] { expected.reverse(cuts[0], cut - 1) }
+  expect flat.tour() == expected
+  expect List.filled_by(flat.size + 1, leg => flat.cube(leg))
+    == flat.grid.cubes(job, expected.visits)
+}
+
+test "a reversal may begin and end at the edges of blocks, and of the tour" {
+  size = each(127, 128, 129)
+  cuts: List<Size> = [each(0, 1, 62, 63), each(64, 65, 126, size)]
+  expect_same_as_one_by_one(sample.random_job(size, 1), cuts)
+}
+
+test "reversals made together are the same as those made one by one" (seed: Int, count: u8) {
+  var rng = random.new(seed)
+  size = Int(count) + 1
+  var cuts = List.filled_by(2 + rng.below(8), _ => Size(rng.below(size + 1)))
+  cuts.sort()
+  cuts.dedup()
+  if cuts.size >= 2 {
+    expect_same_as_one_by_one(sample.random_job(size, seed), cuts)
+  }
+}
+
+test "a search finds the next leg whose cube touches, or else the last leg" {
+  flat = fitted(Cell.rail.job(each(127, 128, 150), 1))
+  probe = flat.cube(each(5, 70))
+  var expected = flat.size
+  for from in reverse 0..=flat.size {
+    if probe.touches(flat.cube(from)) { expected = from }
+    expect flat.next_touching(probe, from) == expected
+  }
+}
