@@ -1,5 +1,5 @@
 // How far the torch travels through the air on a tour, and what a reversal would save.
-import ./geometry { Position, distance, distance_is_symmetric }
+import ./geometry { Position, Ticks, distance, distance_is_symmetric, gap, might_save }
 import ./job { Job }
 import ./tour { Tour, Visit, is_reversal }
 
@@ -57,6 +57,33 @@ pub fn saving(job: Job, tour: Tour, first: Size, last: Size) -> Int {
 
   after = entry(job, tour.visits[last + 1])
   saved_going_in + distance(tail, after) - distance(head, after)
+}
+
+// Whether it's worth replacing the air moves `before`-`head` and `tail`-`after` with
+// `before`-`tail` and `head`-`after`. At the tour's end there's no `after`.
+pub inline fn exchange_pays(
+  before: Position,
+  head: Position,
+  tail: Position,
+  after: Position?,
+  tolerance: Ticks,
+) -> Bool {
+  if after is some(next) {
+    might_save(gap(before, head) + gap(tail, next), gap(before, tail) + gap(head, next), tolerance)
+      and distance(before, head)
+          - distance(before, tail)
+          + distance(tail, next)
+          - distance(head, next)
+        > tolerance
+  } else {
+    might_save(gap(before, head), gap(before, tail), tolerance)
+      and distance(before, head) - distance(before, tail) > tolerance
+  }
+}
+
+// Where the air move to the seam at `at` ends, if the tour is that long.
+pub inline fn entry_at(job: Job, visits: [Visit], at: Size) -> Position? {
+  entry(job, try visits.get(at))
 }
 
 // A reversal shortens the whole tour by exactly its `saving`.

@@ -1,5 +1,5 @@
 import ./geometry { ticks_per_unit }
-import ./helpers { GridJob, parse }
+import ./helpers { Cell, GridJob, parse }
 
 test "only the moves between seams count, and there's no way back" {
   job = parse("start 0 0 0\nseam 3 4 0  100 0 0\nseam 100 0 2  3 4 1")
@@ -25,6 +25,21 @@ test "a saving is what the reversal takes off the total" (grid: GridJob) {
       expected = total(job, tour) - saving(job, tour, first, last)
       tour.reverse(first, last)
       expect total(job, tour) == expected
+    }
+  }
+}
+
+test "an exchange pays just when its saving is above the tolerance" (cell: Cell, seed: Int) {
+  job = cell.job(6, seed)
+  tour = Tour.as_given(6)
+  for first in 0..6 {
+    for last in first..6 {
+      saved = Ticks.of(saving(job, tour, first, last)) else continue
+      before = torch_before(job, tour.visits, first)
+      (head, tail) = (entry(job, tour.visits[first]), exit(job, tour.visits[last]))
+      after = entry_at(job, tour.visits, last + 1)
+      expect not exchange_pays(before, head, tail, after, saved)
+      expect saved == 0 or exchange_pays(before, head, tail, after, saved - 1)
     }
   }
 }

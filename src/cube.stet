@@ -9,7 +9,7 @@
 import masks
 import cpu/simd512
 import ./air
-import ./geometry { Position, Ticks, Vec3, high_corner, low_corner, ticks_per_unit }
+import ./geometry { Position, Ticks, Vec3, float_error, gap, high_corner, low_corner, tick }
 import ./job { Job }
 import ./tour { Visit }
 
@@ -43,20 +43,15 @@ pub simd fn Cube.first_touched(self, others: [Cube]) -> Size? {
 // Only the cubes of one grid can be compared.
 pub type Grid { cells_per_unit: F64, half_tolerance: F64 }
 
-const tick = 1.0 / F64(ticks_per_unit)
-
 fn Grid.new(cell: F64, tolerance: Ticks) -> Grid {
   require cell >= tick
 
   Grid { cells_per_unit: 1 / cell, half_tolerance: F64(tolerance) * tick / 2 }
 }
 
-// Floats misplace a cube by less than a tenth of this, as a share of its coordinates and its side.
-const float_error = 1e-14
-
 pub inline fn Grid.cube(self, from: Position, to: Position) -> Cube {
   middle = (from + to) * 0.5
-  length = (to - from).length()
+  length = gap(from, to)
   slack = float_error * (middle.x.abs() + middle.y.abs() + middle.z.abs() + length)
 
   // Each of the two cubes gives up half of the tolerance, and allows for rounding two air moves.
@@ -126,7 +121,7 @@ pub fn Grid.fitting(job: Job, visits: [Visit], tolerance: Ticks) -> Grid {
     sample.push((air.torch_before(job, visits, at), air.entry(job, visits[at])))
   }
 
-  lengths = sample.map(((from, to)) => (to - from).length()).sorted_by(length => length)
+  lengths = sample.map(((from, to)) => gap(from, to)).sorted_by(length => length)
   median = lengths.get(lengths.size / 2) else 0
   var cell = max(extent(sample) / 250, tick)
   var best = Grid.new(cell, tolerance), fewest = best.touching_pairs(sample)

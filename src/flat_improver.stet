@@ -3,7 +3,7 @@
 import cpu/simd512
 import ./air
 import ./flat_tour { FlatTour }
-import ./geometry { Ticks, distance }
+import ./geometry { Ticks }
 import ./job { Job }
 import ./plain_improver
 import ./tour { Improved }
@@ -46,21 +46,13 @@ inline fn find_moves(
   cuts.push(first)
   visits = flat.visits()
   before = air.torch_before(job, visits, first)
-  var head = air.entry(job, visits[first]), leg_in = distance(before, head)
-  var probe = flat.cube(first), leg = first
+  var head = air.entry(job, visits[first]), probe = flat.cube(first), leg = first
   while leg < flat.size {
     leg = flat.next_touching(probe, leg + 1)
     tail = air.exit(job, visits[leg - 1])
-    new_leg_in = distance(before, tail)
-    var saving = leg_in - new_leg_in
-    if leg < visits.size {
-      after = air.entry(job, visits[leg])
-      saving += distance(tail, after) - distance(head, after)
-    }
-
-    if saving > tolerance {
+    if air.exchange_pays(before, head, tail, air.entry_at(job, visits, leg), tolerance) {
       cuts.push(leg)
-      (head, leg_in, probe) = (tail, new_leg_in, flat.grid.cube(before, tail))
+      (head, probe) = (tail, flat.grid.cube(before, tail))
     }
   }
 }

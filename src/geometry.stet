@@ -6,6 +6,8 @@ pub Vec3 is vector
 
 pub fn Vec3.length(self) -> F64 { (@x * @x + @y * @y + @z * @z).sqrt() }
 
+pub inline fn gap(from: Vec3, to: Vec3) -> F64 { (to - from).length() }
+
 // Writes "X Y Z", with all the digits that it takes to read the same point back.
 pub fn Vec3.words(self) -> Text { "{@x} {@y} {@z}" }
 
@@ -20,6 +22,10 @@ pub fn high_corner(a: Vec3, b: Vec3) -> Vec3 {
 
 // Lengths are whole numbers of ticks, so that adding and comparing them never rounds.
 pub const ticks_per_unit = 1_000_000_000
+pub const tick = 1.0 / F64(ticks_per_unit)
+
+// A few steps of arithmetic lose less than a tenth of this, as a share of the numbers in them.
+pub const float_error = 1e-14
 
 // With this limit, the sum of two distances fits in an Int.
 pub const max_coordinate = 1e9
@@ -50,4 +56,11 @@ pub inline fn distance(from: Position, to: Position) -> Ticks {
 // Reversing a stretch leaves the air moves inside it as long as they were.
 pub proof fn distance_is_symmetric(a: Position, b: Position) {
   claim distance(a, b) == distance(b, a)
+}
+
+// Whether two new air moves might be shorter than two old ones by more than the tolerance, given
+// each pair's length. It leaves room for rounding them to ticks, which is slower than measuring
+// them.
+pub inline fn might_save(old_length: F64, new_length: F64, tolerance: Ticks) -> Bool {
+  old_length * (1 + float_error) - new_length >= F64(tolerance - 2) * tick
 }

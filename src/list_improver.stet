@@ -56,10 +56,13 @@ fn try_reversal(job: Job, edit tour: Tour, first: Size, last: Size, tolerance: T
   claim if result {
     air_distance(job, old tour) - air_distance(job, tour) > tolerance
   } else {
-    identical(tour, old tour) and air.saving(job, tour, first, last) <= tolerance
+    identical(tour, old tour)
   }
 
-  if air.saving(job, tour, first, last) <= tolerance { return false }
+  before = air.torch_before(job, tour.visits, first)
+  (head, tail) = (air.entry(job, tour.visits[first]), air.exit(job, tour.visits[last]))
+  after = air.entry_at(job, tour.visits, last + 1)
+  if not air.exchange_pays(before, head, tail, after, tolerance) { return false }
   tour.reverse(first, last)
   proof air.saving_is_exact(job, old tour, tour, first, last)
   true
