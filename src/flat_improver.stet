@@ -2,22 +2,34 @@
 // whose cubes don't touch, and measures the rest exactly. So it takes the same moves.
 import cpu/simd512
 import ./air
+import ./endgame
 import ./flat_tour { FlatTour }
 import ./geometry { Ticks }
 import ./job { Job }
 import ./plain_improver
 import ./tour { Improved }
 
+// The endgame is quicker once a sweep takes no more than one move for this many seams.
+const endgame_share = 3
+
 pub fn improve(job: Job, tolerance: Ticks) -> Improved {
   tested claim same as plain_improver.improve
 
   var flat = FlatTour.as_given(job, tolerance), moves = 0
+  flat.fit_cubes(job, tolerance)
   loop {
-    flat.fit_cubes(job, tolerance)
     taken = sweep(job, edit flat, tolerance)
-    if taken == 0 { return Improved { tour: flat.tour(), moves } }
+    if taken == 0 { break }
     moves += taken
+    flat.fit_cubes(job, tolerance)
+    if taken > flat.size / endgame_share { continue }
+    if endgame.finish(job, edit flat, tolerance, max_listed: 2 * flat.size) is some(rest) {
+      moves += rest
+      break
+    }
   }
+
+  Improved { tour: flat.tour(), moves }
 }
 
 // Tries every stretch once, and returns how many it reversed.
