@@ -84,9 +84,30 @@ pub inline fn FlatTour.next_touching(self, probe: Cube, from: Size) -> Size {
 // The cuts divide the longest stretch into pieces, and each piece is only moved once. Three
 // reversals turn A B C into C' A' B, where a mark means backward, and four turn A B C D into
 // D' B' A C.
-pub simd fn FlatTour.reverse_each(edit self, job: Job, cuts: [Size]) {
+pub inline fn FlatTour.reverse_each(edit self, job: Job, cuts: [Size]) {
   require cuts.size >= 2
 
+  [begin, end] = cuts else return @rearrange(job, cuts)
+  @reverse(job, begin, end)
+}
+
+// One reversal needs no scratch space, apart from what's left in its middle.
+simd fn FlatTour.reverse(edit self, job: Job, begin: Size, end: Size) {
+  simd512.enable()
+  var low = begin, high = end
+  while high - low > 2 * block {
+    swap_blocks(edit @now, low, high - block)
+    (low, high) = (low + block, high - block)
+  }
+
+  @rearrange(job, [low, high])
+  if low > begin {
+    @remake_cube(job, begin)
+    @remake_cube(job, end)
+  }
+}
+
+simd fn FlatTour.rearrange(edit self, job: Job, cuts: [Size]) {
   simd512.enable()
   pieces = cuts.size - 1
   (begin, end) = (cuts[0], cuts[pieces])
@@ -98,16 +119,14 @@ pub simd fn FlatTour.reverse_each(edit self, job: Job, cuts: [Size]) {
   var to = begin
   for step in 0..pieces.ceil_div(2) {
     (low, high) = (cuts[pieces - 2 * step - 1], cuts[pieces - 2 * step])
-    for done in 0..high - low by block { mirror_block(edit @now, to + done, @was, high - done) }
+    each_block(to, high - low, done => mirror_block(edit @now, to + done, @was, high - done))
     @remake_cube(job, to)
     to += high - low
   }
 
   for piece in pieces % 2..pieces by 2 {
     (low, high) = (cuts[piece], cuts[piece + 1])
-    for done in 0..high - low by block {
-      copy_block(edit @now, to + done, @was, block + low + done)
-    }
+    each_block(to, high - low, done => copy_block(edit @now, to + done, @was, block + low + done))
 
     @remake_cube(job, to)
     to += high - low
@@ -115,6 +134,15 @@ pub simd fn FlatTour.reverse_each(edit self, job: Job, cuts: [Size]) {
 
   copy_block(edit @now, end, @was, block + end)
   @remake_cube(job, end)
+}
+
+// Covers `count` positions from `to` with blocks, which are quicker to store at round positions.
+inline fn each_block(to: Size, count: Size, write: fn(Size)) {
+  var done: Size = 0
+  while done < count {
+    write(done)
+    done += block - (to + done) % block
+  }
 }
 
 inline fn copy_block(edit to: Columns, at: Size, from: Columns, source: Size) {
@@ -134,6 +162,25 @@ inline fn mirror_block(edit to: Columns, at: Size, from: Columns, source: Size) 
   backward(edit to.y[at..at + block], from.y[source + 1..source + 1 + block])
   backward(edit to.z[at..at + block], from.z[source + 1..source + 1 + block])
   backward(edit to.side[at..at + block], from.side[source + 1..source + 1 + block])
+}
+
+// Leaves each of two blocks with the other's mirror image.
+inline fn swap_blocks(edit columns: Columns, low: Size, high: Size) {
+  swap_backward(edit columns.visits, low, high, visit => visit.flipped())
+  swap_backward(edit columns.x, low + 1, high, byte => byte)
+  swap_backward(edit columns.y, low + 1, high, byte => byte)
+  swap_backward(edit columns.z, low + 1, high, byte => byte)
+  swap_backward(edit columns.side, low + 1, high, byte => byte)
+}
+
+inline fn swap_backward<T: Plain>(edit items: [T], low: Size, high: Size, turned: fn(T) -> T) {
+  items.edit_split(high, (edit left, edit right) => {
+    edit a = left[low..low + block]
+    edit b = right[..block]
+    for lane in 0..block {
+      (a[lane], b[block - 1 - lane]) = (turned(b[block - 1 - lane]), turned(a[lane]))
+    }
+  })
 }
 
 inline fn forward<T: Plain>(edit to: [T], from: [T]) {

@@ -43,3 +43,9 @@ test "a search finds the next leg whose cube touches, or else the last leg" {
     expect flat.next_touching(probe, from) == expected
   }
 }
+
+test "a long reversal swaps blocks from both ends, whatever is left in its middle" {
+  begin = each(0, 5)
+  length = each(128, 129, 256, 257, 295)
+  expect_same_as_one_by_one(sample.random_job(300, 1), [begin, begin + length])
+}
