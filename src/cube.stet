@@ -29,15 +29,16 @@ pub inline fn Cube.touches(self, other: Cube) -> Bool {
 // Returns the position of the first of `others` that this cube touches.
 pub simd fn Cube.first_touched(self, others: [Cube]) -> Size? {
   simd512.enable()
-  var at: Size = 0
-  while at + 64 <= others.size {
+  if others.size < 64 { return others.find_where(other => @touches(other)) }
+  for step in 0..others.size by 64 {
+    // The last block may overlap the one before it.
+    at = min(step, others.size - 64)
     block = others[at..at + 64]
     touched = masks.bitmask_x64(lane => @touches(block[lane]))
     if touched != 0 { return at + touched.trailing_zeros() }
-    at += 64
   }
 
-  at + try others[at..].find_where(other => @touches(other))
+  none
 }
 
 // Only the cubes of one grid can be compared.
