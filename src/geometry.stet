@@ -9,7 +9,13 @@ pub fn Vec3.length(self) -> F64 { (@x * @x + @y * @y + @z * @z).sqrt() }
 pub inline fn gap(from: Vec3, to: Vec3) -> F64 { (to - from).length() }
 
 // Writes "X Y Z", with all the digits that it takes to read the same point back.
-pub fn Vec3.words(self) -> Text { "{@x} {@y} {@z}" }
+pub fn Vec3.add_words(self, edit text: Text) { text.add("{@x} {@y} {@z}") }
+
+pub fn Vec3.words(self) -> Text {
+  var text = ""
+  @add_words(edit text)
+  text
+}
 
 // The corners of the smallest box that holds both points.
 pub fn low_corner(a: Vec3, b: Vec3) -> Vec3 {

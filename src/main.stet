@@ -8,6 +8,7 @@ import ./job { Invalid, Job, Parser }
 import ./list_improver
 import ./report
 import ./sample
+import ./tour { Improved }
 
 // Shortens the air moves between a welding program's seams.
 //
@@ -44,29 +45,34 @@ fn Input.tolerance_ticks(self) -> Ticks {
   geometry.to_ticks(@tolerance) else panic("a Tolerance always fits")
 }
 
-fn run(command: Command) -> Text {
+type Outcome = tuned(job: Job, by_list: Improved, by_flat: Improved) | text(Text)
+
+fn run(command: Command) -> Outcome {
   match command {
     :tune(input) => {
       job = input.read_job()
       by_list = list_improver.improve(job, input.tolerance_ticks())
       by_flat = flat_improver.improve(job, input.tolerance_ticks())
-      report.tuning(job, by_list, by_flat)
+      :tuned(job, by_list, by_flat)
     }
-    :time(input) => benchmark.run(input.read_job(), input.tolerance_ticks())
-    :sample(seams, options) => sample.random_job(seams, options.seed).file_text()
+    :time(input) => :text(benchmark.run(input.read_job(), input.tolerance_ticks()))
+    :sample(seams, options) => :text(sample.random_job(seams, options.seed).file_text())
   }
 }
 
 fn main() -> u8 {
   command = cli.read<Command>("seamtune") catch e { return cli.report(e) }
-  output = run(command) catch e {
+  outcome = run(command) catch e {
     return match e {
       Invalid(mistake) => io.report(1, "seamtune: {mistake}")
       io.Error(reason) => io.report(2, "seamtune: {reason}")
     }
   }
 
-  io.with_stdout(add => add(output)) catch e {
+  io.with_stdout(add => match outcome {
+    :tuned(job, by_list, by_flat) => report.tuning(job, by_list, by_flat, add)
+    :text(text) => add(text)
+  }) catch e {
     return io.report(101, "seamtune: the output is incomplete: {e}")
   }
 

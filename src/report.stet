@@ -5,7 +5,8 @@ import ./geometry { ticks_per_unit }
 import ./job { Job }
 import ./tour { Improved, Tour }
 
-pub fn tuning(job: Job, by_list: Improved, by_flat: Improved) -> Text {
+// Passes the report to `add` a piece at a time.
+pub fn tuning<E>(job: Job, by_list: Improved, by_flat: Improved, add: fn([u8]) fails E) {
   require by_list == by_flat, "the improvers disagree, which is a bug"
 
   before = air.total(job, Tour.as_given(job.seams.size))
@@ -19,7 +20,8 @@ pub fn tuning(job: Job, by_list: Improved, by_flat: Improved) -> Text {
 
   distances = unicode.format_table(rows, [:left, :right, :right])
   summary = "{verdict(before, after)} Both improvers returned this tour."
-  "{distances}\n{summary}\n\n{steps(job, by_list.tour)}"
+  add("{distances}\n{summary}\n\n")
+  steps(job, by_list.tour, add)
 }
 
 fn in_units(ticks: i128) -> Text { (F64(ticks) / F64(ticks_per_unit)).to_fixed(3) }
@@ -31,17 +33,27 @@ fn verdict(before: i128, after: i128) -> Text {
 }
 
 // Lists the seams in welding order. They're numbered from 1, in the order that they were given.
-fn steps(job: Job, tour: Tour) -> Text {
-  var rows: List<List<Text>> = [["step", "seam", "direction", "from", "to"]]
-  for at, visit in tour.visits {
-    rows.push([
-      "{at + 1}",
-      "{visit.seam() + 1}",
-      if visit.is_flipped() { "flipped" } else { "as given" },
-      air.entry(job, visit).words(),
-      air.exit(job, visit).words(),
-    ])
+// The columns are lined up here, since `format_table` would hold the whole table in memory.
+fn steps<E>(job: Job, tour: Tour, add: fn([u8]) fails E) {
+  var line = "", from_width = "from".size
+  for visit in tour.visits {
+    line.clear()
+    air.entry(job, visit).add_words(edit line)
+    from_width = max(from_width, line.size)
   }
 
-  unicode.format_table(rows, [:right, :right])
+  number_width = max("step".size, "{job.seams.size}".size)
+  (step, seam) = ("step".pad_start(number_width), "seam".pad_start(number_width))
+  add("{step}  {seam}  direction  {"from".pad_end(from_width)}  to\n")
+  for at, visit in tour.visits {
+    line.clear()
+    for number in [at + 1, visit.seam() + 1] { line.add("{"{number}".pad_start(number_width)}  ") }
+    line.add(if visit.is_flipped() { "flipped    " } else { "as given   " })
+    to_column = line.size + from_width + 2
+    air.entry(job, visit).add_words(edit line)
+    while line.size < to_column { line.push(' ') }
+    air.exit(job, visit).add_words(edit line)
+    line.push('\n')
+    add(line)
+  }
 }

@@ -1,0 +1,32 @@
+import ./helpers { Cell }
+import ./sample
+
+fn plain_steps(job: Job, tour: Tour) -> Text {
+  var rows: List<List<Text>> = [["step", "seam", "direction", "from", "to"]]
+  for at, visit in tour.visits {
+    rows.push([
+      "{at + 1}",
+      "{visit.seam() + 1}",
+      if visit.is_flipped() { "flipped" } else { "as given" },
+      air.entry(job, visit).words(),
+      air.exit(job, visit).words(),
+    ])
+  }
+
+  unicode.format_table(rows, [:right, :right])
+}
+
+fn expect_plain_steps(job: Job) {
+  var tour = Tour.as_given(job.seams.size), written = List<u8>()
+  if job.seams.size > 2 { tour.reverse(1, job.seams.size / 2) }
+  steps(job, tour, piece => written.extend(piece))
+  expect written.utf8() == plain_steps(job, tour)
+}
+
+test "the steps are laid out as a plain table is" (cell: Cell, count: u8, seed: Int) {
+  expect_plain_steps(cell.job(count % 12, seed))
+}
+
+test "the columns of numbers widen at 10,000 seams" {
+  expect_plain_steps(sample.random_job(10_000, 1))
+}
