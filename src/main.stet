@@ -1,6 +1,7 @@
 // The seamtune command. It reads the arguments and the job, and prints what the other modules make.
 import cli
 import io
+import parallel
 import ./benchmark
 import ./flat_improver
 import ./geometry { Ticks }
@@ -45,14 +46,27 @@ fn Input.tolerance_ticks(self) -> Ticks {
   geometry.to_ticks(@tolerance) else panic("a Tolerance always fits")
 }
 
+// A smaller job is done in about the time that it takes to start a thread.
+const seams_worth_a_thread = 400
+
+fn improve_both_ways(job: Job, tolerance: Ticks) -> (Improved, Improved) {
+  if job.seams.size < seams_worth_a_thread {
+    return (list_improver.improve(job, tolerance), flat_improver.improve(job, tolerance))
+  }
+
+  parallel.both_complete(
+    () => list_improver.improve(job, tolerance),
+    () => flat_improver.improve(job, tolerance),
+  )
+}
+
 type Outcome = tuned(job: Job, by_list: Improved, by_flat: Improved) | text(Text)
 
 fn run(command: Command) -> Outcome {
   match command {
     :tune(input) => {
       job = input.read_job()
-      by_list = list_improver.improve(job, input.tolerance_ticks())
-      by_flat = flat_improver.improve(job, input.tolerance_ticks())
+      (by_list, by_flat) = improve_both_ways(job, input.tolerance_ticks())
       :tuned(job, by_list, by_flat)
     }
     :time(input) => :text(benchmark.run(input.read_job(), input.tolerance_ticks()))

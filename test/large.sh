@@ -40,6 +40,6 @@ awk '
   }
 ' job tuned
 
-"$PROGRAM" sample 500 | "$PROGRAM" time > timed
+"$PROGRAM" sample 4000 | "$PROGRAM" time > timed
 cat timed
-tail -n 1 timed | grep -q '^ *500 .*x faster$'
+tail -n 1 timed | grep -q '^ *4000 .*x faster$'
