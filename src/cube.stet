@@ -111,6 +111,9 @@ inline fn swap_backward(edit a: [Cube], edit b: [Cube]) {
 const sample_size = 64
 const few_touches = 4
 
+// This many take the widest cell down to a tick.
+const max_halvings = 53
+
 // Chooses a size of cell that keeps this tour's cubes apart, which only affects speed. It goes by a
 // sample of the air moves, so that an outlier counts for nothing. 250 cells across the sample are
 // usually best, but a job that's in clusters needs finer ones.
@@ -126,7 +129,8 @@ pub fn Grid.fitting(job: Job, visits: [Visit], tolerance: Ticks) -> Grid {
   median = lengths.get(lengths.size / 2) else 0
   var cell = max(extent(sample) / 250, tick)
   var best = Grid.new(cell, tolerance), fewest = best.touching_pairs(sample)
-  while fewest > few_touches and cell >= max(median, 2 * tick) {
+  for _ in 0..max_halvings {
+    if fewest <= few_touches or cell < max(median, 2 * tick) { break }
     cell /= 2
     finer = Grid.new(cell, tolerance)
     pairs = finer.touching_pairs(sample)

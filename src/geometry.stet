@@ -50,10 +50,15 @@ pub fn to_ticks(units: F64) -> Ticks? {
   (units * F64(ticks_per_unit)).round_half_even().to_int(0, max_distance)
 }
 
+// It's (a - b).abs(), in a form that the prover can see is the same both ways round.
+inline fn span(a: F64, b: F64) -> F64 {
+  ((if a > b { a } else { b }) - (if a < b { a } else { b })).abs()
+}
+
 pub inline fn distance(from: Position, to: Position) -> Ticks {
   claim never panics
 
-  diagonal = to - from
+  diagonal = Vec3 { x: span(from.x, to.x), y: span(from.y, to.y), z: span(from.z, to.z) }
   prove diagonal.x.abs() <= 2.1e9 and diagonal.y.abs() <= 2.1e9 and diagonal.z.abs() <= 2.1e9
   prove 0.0 <= diagonal.length() <= 3.9e9
   to_ticks(diagonal.length()) else panic("the distance between two positions always fits")

@@ -10,13 +10,16 @@ import ./tour { Improved, Tour }
 
 pub fn improve(job: Job, tolerance: Ticks) -> Improved {
   tested claim same as plain_improver.improve
+  claim terminates
   claim result.tour.visits.size == job.seams.size
 
   // The engineer never gets a longer tour than they gave.
-  tested claim air_distance(job, result.tour) <= air_distance(job, Tour.as_given(job.seams.size))
+  claim air_distance(job, result.tour) <= air_distance(job, Tour.as_given(job.seams.size))
 
   var tour = Tour.as_given(job.seams.size), moves = 0
   loop {
+    decreases air_distance(job, tour)
+
     taken = sweep(job, edit tour, tolerance)
     if taken == 0 { return Improved { tour, moves } }
     moves += taken
@@ -28,6 +31,7 @@ fn sweep(job: Job, edit tour: Tour, tolerance: Ticks) -> Size {
   require tour.visits.size == job.seams.size
 
   claim tour.visits.size == job.seams.size
+  claim air_distance(job, tour) + result <= air_distance(job, old tour)
 
   grid = Grid.fitting(job, tour.visits, tolerance)
   var cubes = grid.cubes(job, tour.visits), moves = 0
@@ -35,6 +39,8 @@ fn sweep(job: Job, edit tour: Tour, tolerance: Ticks) -> Size {
     // The air move out of a stretch is the one to the seam after it.
     var from = first
     while cubes[first].first_touched(cubes[from + 1..]) is some(skipped) {
+      invariant air_distance(job, tour) + moves <= air_distance(job, old tour)
+
       last = from + skipped
       if try_reversal(job, edit tour, first, last, tolerance) {
         grid.follow_reversal(edit cubes, job, tour.visits, first, last)

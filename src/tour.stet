@@ -16,8 +16,12 @@ pub fn Visit.seam(self) -> Size { Int(self) / 2 }
 // A flipped seam is welded from its second point.
 pub fn Visit.is_flipped(self) -> Bool { Int(self) % 2 == 1 }
 
+pub spec fn is_flip(was: Visit, now: Visit) -> Bool {
+  now.seam() == was.seam() and now.is_flipped() != was.is_flipped()
+}
+
 pub fn Visit.flipped(self) -> Visit {
-  claim result.seam() == @seam() and result.is_flipped() != @is_flipped()
+  claim is_flip(self, result)
 
   self ^ 1
 }
@@ -59,12 +63,7 @@ pub spec fn is_reversal(was: [Visit], now: [Visit], first: Int, last: Int) -> Bo
   require 0 <= first <= last < was.size
 
   now.size == was.size and every at in 0..was.size {
-    if first <= at <= last {
-      mirror = was[first + last - at]
-      now[at].seam() == mirror.seam() and now[at].is_flipped() != mirror.is_flipped()
-    } else {
-      now[at] == was[at]
-    }
+    if first <= at <= last { is_flip(was[first + last - at], now[at]) } else { now[at] == was[at] }
   }
 }
 
@@ -79,13 +78,52 @@ pub simd fn Tour.reverse(edit self, first: Size, last: Size) {
   half = stretch.size / 2
   if stretch.size % 2 == 1 { stretch[half] = stretch[half].flipped() }
   swap_flipped(edit stretch[..half], edit stretch[half..][stretch.size % 2..])
+  prove every seam in 0..@visits.size { times_welded(@visits, seam) == 1 } by {
+    welded_after_reversal(old @visits, @visits, first, last, seam, @visits.size)
+  }
+}
+
+// How often a seam is among the first `count` visits, once the stretch has been reversed.
+proof fn welded_after_reversal(
+  was: [Visit],
+  now: [Visit],
+  first: Size,
+  last: Size,
+  seam: Int,
+  count: Int,
+) {
+  require first <= last < was.size, is_reversal(was, now, first, last), 0 <= count <= was.size
+
+  claim times_welded(now[..count], seam)
+    == if first < count <= last {
+      mirrored =
+        times_welded(was[..last + 1], seam) - times_welded(was[..first + last + 1 - count], seam)
+      times_welded(was[..first], seam) + mirrored
+    } else {
+      times_welded(was[..count], seam)
+    }
+
+  if count == 0 { return }
+  welded_after_reversal(was, now, first, last, seam, count - 1)
 }
 
 // Leaves each list with the other's visits, flipped and in the opposite order.
 inline fn swap_flipped(edit a: [Visit], edit b: [Visit]) {
   require a.size == b.size
 
+  claim a.size == old a.size and b.size == old b.size
+  claim every at in 0..a.size { is_flip((old b)[b.size - 1 - at], a[at]) }
+  claim every at in 0..b.size { is_flip((old a)[a.size - 1 - at], b[at]) }
+
   for at in 0..a.size {
+    invariant every k in 0..a.size {
+      if k < at { is_flip((old b)[b.size - 1 - k], a[k]) } else { a[k] == (old a)[k] }
+    }
+
+    invariant every k in 0..b.size {
+      if k >= b.size - at { is_flip((old a)[a.size - 1 - k], b[k]) } else { b[k] == (old b)[k] }
+    }
+
     mirror = b.size - 1 - at
     (a[at], b[mirror]) = (b[mirror].flipped(), a[at].flipped())
   }
