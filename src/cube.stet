@@ -59,6 +59,8 @@ pub inline fn Grid.cube(self, from: Position, to: Position) -> Cube {
   needed = length - @half_tolerance + 2 * tick
   side = if needed > 0.0 { needed + slack } else { slack }
   corner = (middle - Vec3 { x: side, y: side, z: side } * 0.5) * @cells_per_unit
+
+  // A side of 255 cells touches everything, so it stands for any longer one too.
   Cube {
     x: cell_of(corner.x),
     y: cell_of(corner.y),

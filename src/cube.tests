@@ -86,3 +86,16 @@ test "cubes that follow a reversal are those of the new tour" {
   grid.follow_reversal(edit cubes, job, tour.visits, first, last)
   expect cubes == grid.cubes(job, tour.visits)
 }
+
+// Near zero these lengths are a few ticks, and far from it a few of the smallest steps of a float.
+test "cubes touch if an exchange only pays by rounding, or by less than floats can place" {
+  (origin, length, cell) = each((0.0, 3e-9, tick), (9e8, 1e-6, 3e-8))
+  var rng = random.new(1)
+  for _ in 0..4000 {
+    [a, b, c, d] =
+      List.filled_by(4, _ => at(origin + rng.float() * length, 0, 0)) else panic("there are four")
+    saving = distance(a, b) + distance(c, d) - distance(a, c) - distance(b, d)
+    grid = Grid.new(cell, Ticks.of(saving - 1) else continue)
+    expect grid.cube(a, b).touches(grid.cube(c, d))
+  }
+}

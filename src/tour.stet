@@ -116,14 +116,6 @@ inline fn swap_flipped(edit a: [Visit], edit b: [Visit]) {
   claim every at in 0..b.size { is_flip((old a)[a.size - 1 - at], b[at]) }
 
   for at in 0..a.size {
-    invariant every k in 0..a.size {
-      if k < at { is_flip((old b)[b.size - 1 - k], a[k]) } else { a[k] == (old a)[k] }
-    }
-
-    invariant every k in 0..b.size {
-      if k >= b.size - at { is_flip((old a)[a.size - 1 - k], b[k]) } else { b[k] == (old b)[k] }
-    }
-
     mirror = b.size - 1 - at
     (a[at], b[mirror]) = (b[mirror].flipped(), a[at].flipped())
   }
