@@ -8,6 +8,10 @@
 - **What are the units, and how large can a cell be?** The spec gives neither. Any one unit will do.
   Each air move is rounded to a billionth of it, so that totals are exact and rounding can't keep an
   improver going. To fit that, a coordinate has to be within a billion units of zero.
+- **How fast may the "straightforward" list improver be made?** It still works on lists, on one
+  thread, goes through every try in turn and makes each reversal at once. But it skips measuring a
+  try whose two air moves are too far apart, as the flat one does. So `time` shows a gap of about
+  two to one, and not what the flat improver gains over measuring everything.
 
 ## Rules that must always hold
 1. Every seam is welded exactly once, in one direction.

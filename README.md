@@ -31,42 +31,57 @@ unit. `#` begins a comment. Seams are numbered from 1, in the order given.
 
 `time` runs both improvers on more and more of a job's seams, and `sample` makes up a job.
 
-    $ tmp/seamtune sample 1000 | tmp/seamtune time
+    $ tmp/seamtune sample 5000 | tmp/seamtune time
     seams  moves  list ms  flat ms  flat against list
-       16     38    0.021    0.014  1.59x faster
-       32     90    0.092    0.031  3.22x faster
-       64    244    0.620    0.105  5.64x faster
-      128    520    2.885    0.255  11.24x faster
-      256   1119   13.056    0.562  21.20x faster
-      512   2643   75.384    2.113  34.16x faster
-     1000   5589  236.612    4.618  56.21x faster
+       16     38    0.019    0.027  1.31x slower
+       32     90    0.035    0.038  not clear (1.14x slower)
+       64    244    0.126    0.101  not clear (1.13x faster)
+      128    520    0.374    0.248  1.51x faster
+      256   1119    0.859    0.543  1.57x faster
+      512   2643    2.335    1.462  1.59x faster
+     1024   5743    5.673    3.722  1.41x faster
+     2048  12699   20.498   12.464  1.65x faster
+     4096  28040   62.826   23.110  1.93x faster
+     5000  34578   67.406   30.138  2.11x faster
 
 `tune` and `time` read a file or standard input, and take `--tolerance DISTANCE`, which is 0.000001
 by default. `sample` takes `--seed`. The exit code is 1 for a mistake in the job, and 2 for a wrong
 option or a file that can't be read.
 
-Both improvers' times grow at least with the square of the seam count. For 10,000 seams, the list
-improver takes about 50 seconds and the flat one half a second. `time` repeats each run at least
-eight times, so it suits jobs of up to a few thousand seams.
+`tune` runs the two improvers side by side. With AVX-512 it takes about 60 ms and 2.8 MB for 5,000
+seams, and test/load.sh makes two such jobs. Both improvers' times grow at least with the square of
+the seam count: for 50,000 seams, the list improver takes about 7 seconds and the flat one 1.5. A
+job is several times slower if many of its air moves overlap, as when its seams share one point or
+lie in clusters that are far apart.
 
-## How the flat improver works
-It keeps a rough copy of the tour in arrays of 32-bit floats (src/screen.stet). Vector code rules
-out hopeless tries 32 at a time, and bounding boxes rule out whole blocks of them. Whatever is left
-is measured exactly, in the list improver's order, so both take the same moves.
+## How the improvers work
+A reversal exchanges two air moves, and can only pay if those are close together. So each air move
+has a 4-byte cube around it (src/cube.stet), and a try is only measured if its two cubes touch.
+- **The list improver** keeps a list of visits and a list of cubes. It goes through every try in
+  turn, and makes each reversal at once.
+- **The flat improver** keeps an array for each byte of a cube (src/flat_tour.stet), and makes all
+  the reversals from one position in a single pass. Once good moves are scarce, it stops searching
+  for them, and keeps a list of them up to date (src/endgame.stet).
+- **The plain improver** measures every try. The tool never runs it, but it defines the answer, and
+  the other two are tested against it.
 
 ## What's proved
 Here an air move's length is rounded to a billionth of a unit.
 - A tour has every seam exactly once, in one direction.
 - The list improver's reversal reverses the stretch, flips each seam in it, and changes no other.
 - The list improver takes a move only if it shortens the whole air distance by more than the
-  tolerance, and never returns a longer tour than it was given.
-- It always stops, and then no reversal is left that would save more than the tolerance.
+  tolerance. It always stops, and never returns a longer tour than it was given.
+- The same holds for the plain improver, and when that one stops, no reversal is left that would
+  save more than the tolerance.
 - A tour's total is the exact sum of its air moves.
 
 ## What's only tested, or checked at run time
-- That the flat improver returns the list improver's tour. It's tested on generated jobs, with ties
-  and with huge, tiny and lopsided cells, and `tune` and `time` compare the two on every job. That
-  it stops is only tested, and that it keeps every seam is checked on every call.
+- That the list and flat improvers return the plain improver's tour, and so that they leave no good
+  move. It's tested on generated jobs, with ties and with huge, tiny and lopsided cells. The margins
+  that the cubes and a first rough measure leave for rounding were worked out by hand.
+- `tune` and `time` compare the list and flat improvers on every job. Both use the same cubes and the
+  same rough measure, so that can't show a mistake in those.
+- That the flat improver stops is only tested, and that it keeps every seam is checked on every call.
 - The formula for a distance, which end of a seam the torch enters by, and the order of tries are
   tested against a model.
 - Reading a job, printing the report and the timing are only tested.
