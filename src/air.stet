@@ -59,8 +59,25 @@ pub fn saving(job: Job, tour: Tour, first: Size, last: Size) -> Int {
   saved_going_in + distance(tail, after) - distance(head, after)
 }
 
-// Whether it's worth replacing the air moves `before`-`head` and `tail`-`after` with
+// The ticks saved by replacing the air moves `before`-`head` and `tail`-`after` with
 // `before`-`tail` and `head`-`after`. At the tour's end there's no `after`.
+pub spec fn exchange_saving(
+  before: Position,
+  head: Position,
+  tail: Position,
+  after: Position?,
+) -> Int {
+  opaque
+
+  going_in = distance(before, head) - distance(before, tail)
+  if after is some(next) {
+    going_in + distance(tail, next) - distance(head, next)
+  } else {
+    going_in
+  }
+}
+
+// Whether that exchange is worth making. A rough measure refuses most of those that aren't.
 pub inline fn exchange_pays(
   before: Position,
   head: Position,
@@ -68,7 +85,14 @@ pub inline fn exchange_pays(
   after: Position?,
   tolerance: Ticks,
 ) -> Bool {
+  claim result == (exchange_saving(before, head, tail, after) > tolerance)
+
+  proof unfold exchange_saving(before, head, tail, after)
   if after is some(next) {
+    proof if exchange_saving(before, head, tail, after) > tolerance {
+      geometry.two_moves_save_roughly(before, head, tail, next, tolerance)
+    }
+
     might_save(gap(before, head) + gap(tail, next), gap(before, tail) + gap(head, next), tolerance)
       and distance(before, head)
           - distance(before, tail)
@@ -76,6 +100,10 @@ pub inline fn exchange_pays(
           - distance(head, next)
         > tolerance
   } else {
+    proof if exchange_saving(before, head, tail, after) > tolerance {
+      geometry.one_move_saves_roughly(before, head, tail, tolerance)
+    }
+
     might_save(gap(before, head), gap(before, tail), tolerance)
       and distance(before, head) - distance(before, tail) > tolerance
   }

@@ -1,4 +1,5 @@
 // Points in the welding cell, and the distances between them.
+part proofs/geometry
 
 pub data Vec3 { x: F64, y: F64, z: F64 }
 
@@ -30,8 +31,8 @@ pub fn high_corner(a: Vec3, b: Vec3) -> Vec3 {
 pub const ticks_per_unit = 1_000_000_000
 pub const tick = 1.0 / F64(ticks_per_unit)
 
-// A few steps of arithmetic lose less than a tenth of this, as a share of the numbers in them.
-pub const float_error = 1e-14
+// Room for the rounding in a few steps of arithmetic, as a share of the numbers in them.
+pub const float_error = 1e-13
 
 // With this limit, the sum of two distances fits in an Int.
 pub const max_coordinate = 1e9
@@ -73,5 +74,7 @@ pub proof fn distance_is_symmetric(a: Position, b: Position) {
 // each pair's length. It leaves room for rounding them to ticks, which is slower than measuring
 // them.
 pub inline fn might_save(old_length: F64, new_length: F64, tolerance: Ticks) -> Bool {
-  old_length * (1 + float_error) - new_length >= F64(tolerance - 2) * tick
+  claim if saves_roughly(old_length, new_length, tolerance) { result }
+
+  old_length * (1 + float_error) - new_length >= F64(tolerance - 4) * tick
 }

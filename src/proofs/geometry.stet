@@ -1,0 +1,177 @@
+// How far a length in floats can be from the same length in ticks.
+part of geometry
+
+// Rounding moves a length by half a tick at most. The prover can't see that `round_half_even` gives
+// a whole number, so this allows for one more tick being lost when that becomes an Int.
+pub spec fn is_near(ticks: Ticks, length: F64) -> Bool {
+  0.0 <= length <= 3.9e9
+    and F64(ticks) * tick <= length * (1 + 1e-14) + 0.51 * tick
+    and F64(ticks) * tick >= length * (1 - 1e-14) - 1.51 * tick
+}
+
+pub proof fn distance_is_near_gap(a: Position, b: Position) {
+  claim is_near(distance(a, b), gap(a, b))
+
+  diagonal = Vec3 { x: span(a.x, b.x), y: span(a.y, b.y), z: span(a.z, b.z) }
+  span_is_near(a.x, b.x)
+  span_is_near(a.y, b.y)
+  span_is_near(a.z, b.z)
+  length_grows_little(diagonal, b - a)
+  length_grows_little(b - a, diagonal)
+  ticks_are_near(diagonal.length(), gap(a, b), distance(a, b))
+}
+
+// No side of an air move's bounding box is longer than the move.
+pub proof fn gap_spans_each_axis(a: Position, b: Position) {
+  spec limit = gap(a, b) * (1 + 1e-15) + 1e-12
+  claim (b.x - a.x).abs() <= limit and (b.y - a.y).abs() <= limit and (b.z - a.z).abs() <= limit
+
+  length_spans_each_axis(b - a)
+}
+
+spec fn is_in_reach(v: Vec3) -> Bool {
+  v.x.abs() <= 2.1e9 and v.y.abs() <= 2.1e9 and v.z.abs() <= 2.1e9
+}
+
+spec fn is_barely_above(a: F64, b: F64) -> Bool { a.abs() <= b.abs() * (1 + 1e-15) + 1e-30 }
+
+proof fn length_spans_each_axis(v: Vec3) {
+  require is_in_reach(v)
+
+  claim v.x.abs() <= v.length() * (1 + 1e-15) + 1e-12
+  claim v.y.abs() <= v.length() * (1 + 1e-15) + 1e-12
+  claim v.z.abs() <= v.length() * (1 + 1e-15) + 1e-12
+}
+
+proof fn span_is_near(a: F64, b: F64) {
+  require a.abs() <= max_coordinate, b.abs() <= max_coordinate
+
+  claim span(a, b).abs() <= 2.1e9 and (b - a).abs() <= 2.1e9
+  claim is_barely_above(span(a, b), b - a) and is_barely_above(b - a, span(a, b))
+
+  prove is_barely_above(a - b, b - a) and is_barely_above(b - a, a - b)
+
+  if a > b {
+    size_is_near(span(a, b), a - b, b - a)
+  } else if a < b {
+    size_is_near(span(a, b), b - a, b - a)
+  } else {
+    prove span(a, b) == 0.0 and (b - a).abs() <= 1e-40
+  }
+}
+
+proof fn size_is_near(size: F64, a: F64, b: F64) {
+  require size == a.abs(), a.abs() <= 2.1e9, b.abs() <= 2.1e9
+  require identical(a, b) or (is_barely_above(a, b) and is_barely_above(b, a))
+
+  claim is_barely_above(size, b) and is_barely_above(b, size)
+}
+
+proof fn length_grows_little(u: Vec3, v: Vec3) {
+  require is_in_reach(u), is_in_reach(v)
+  require is_barely_above(u.x, v.x), is_barely_above(u.y, v.y), is_barely_above(u.z, v.z)
+
+  claim 0.0 <= u.length() <= 3.9e9
+  claim u.length() <= v.length() * (1 + 3.5e-15) + 1e-12
+
+  square_grows_little(u.x, v.x)
+  square_grows_little(u.y, v.y)
+  square_grows_little(u.z, v.z)
+  root_grows_little(u.x * u.x + u.y * u.y + u.z * u.z, v.x * v.x + v.y * v.y + v.z * v.z)
+}
+
+proof fn square_grows_little(a: F64, b: F64) {
+  require a.abs() <= 2.1e9, b.abs() <= 2.1e9, is_barely_above(a, b)
+
+  claim 0.0 <= a * a <= 4.5e18 and 0.0 <= b * b <= 4.5e18
+  claim a * a <= b * b * (1 + 3.5e-15) + 1e-28
+}
+
+proof fn root_grows_little(a: F64, b: F64) {
+  require 0.0 <= a <= 1.5e19, 0.0 <= b <= 1.5e19, a <= b * (1 + 5e-15) + 1e-27
+
+  claim a.sqrt() <= b.sqrt() * (1 + 3.5e-15) + 1e-12
+}
+
+proof fn ticks_are_near(units: F64, length: F64, ticks: Ticks) {
+  require 0.0 <= units <= 3.9e9, 0.0 <= length <= 3.9e9, to_ticks(units) == ticks
+  require units <= length * (1 + 3.5e-15) + 1e-12, length <= units * (1 + 3.5e-15) + 1e-12
+
+  claim is_near(ticks, length)
+
+  exact = units * F64(ticks_per_unit)
+  rounded = exact.round_half_even()
+  prove (rounded - exact).abs() <= 0.501 + 6e-16 * exact
+  prove rounded.to_int(0, max_distance) == ticks
+  prove -1.502 - 2e-15 * exact <= F64(ticks) - exact <= 0.502 + 2e-15 * exact
+}
+
+// What a saving of more than `tolerance` ticks is sure to be in floats.
+pub spec fn saves_roughly(old_length: F64, new_length: F64, tolerance: Ticks) -> Bool {
+  0.0 <= old_length <= 8e9
+    and 0.0 <= new_length <= 8e9
+    and new_length + F64(tolerance) * tick <= old_length * (1 + 3e-14) + 3.1 * tick
+}
+
+// The air moves a-b and c-d are replaced with a-c and b-d.
+pub proof fn two_moves_save_roughly(
+  a: Position,
+  b: Position,
+  c: Position,
+  d: Position,
+  tolerance: Ticks,
+) {
+  require distance(a, b) - distance(a, c) + distance(c, d) - distance(b, d) > tolerance
+
+  claim saves_roughly(gap(a, b) + gap(c, d), gap(a, c) + gap(b, d), tolerance)
+
+  distance_is_near_gap(a, b)
+  distance_is_near_gap(c, d)
+  distance_is_near_gap(a, c)
+  distance_is_near_gap(b, d)
+  sums_save_roughly(
+    (distance(a, b), distance(c, d), distance(a, c), distance(b, d)),
+    (gap(a, b), gap(c, d), gap(a, c), gap(b, d)),
+    tolerance,
+  )
+}
+
+// The air move a-b is replaced with a-c.
+pub proof fn one_move_saves_roughly(a: Position, b: Position, c: Position, tolerance: Ticks) {
+  require distance(a, b) - distance(a, c) > tolerance
+
+  claim saves_roughly(gap(a, b), gap(a, c), tolerance)
+
+  distance_is_near_gap(a, b)
+  distance_is_near_gap(a, c)
+  lengths_save_roughly(distance(a, b), distance(a, c), gap(a, b), gap(a, c), tolerance)
+}
+
+proof fn lengths_save_roughly(
+  was: Ticks,
+  now: Ticks,
+  old_length: F64,
+  new_length: F64,
+  tolerance: Ticks,
+) {
+  require is_near(was, old_length), is_near(now, new_length), was - now > tolerance
+
+  claim saves_roughly(old_length, new_length, tolerance)
+
+  prove F64(now) + F64(tolerance) <= F64(was) * (1 + 1e-15) - 0.999
+}
+
+proof fn sums_save_roughly(
+  ticks: (Ticks, Ticks, Ticks, Ticks),
+  lengths: (F64, F64, F64, F64),
+  tolerance: Ticks,
+) {
+  require is_near(ticks.0, lengths.0), is_near(ticks.1, lengths.1)
+  require is_near(ticks.2, lengths.2), is_near(ticks.3, lengths.3)
+  require ticks.0 + ticks.1 - ticks.2 - ticks.3 > tolerance
+
+  claim saves_roughly(lengths.0 + lengths.1, lengths.2 + lengths.3, tolerance)
+
+  prove F64(ticks.2) + F64(ticks.3) + F64(tolerance)
+    <= (F64(ticks.0) + F64(ticks.1)) * (1 + 2e-15) - 0.999
+}
