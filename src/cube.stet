@@ -6,10 +6,14 @@
 //
 // Cubes may touch when there's nothing to save, which only costs time. They must always touch if
 // the exchange saves more than the tolerance.
+part proofs/cube
+
 import masks
 import cpu/simd512
 import ./air
-import ./geometry { Position, Ticks, Vec3, float_error, gap, high_corner, low_corner, tick }
+import ./geometry {
+  Position, Ticks, Vec3, distance, float_error, gap, high_corner, low_corner, tick,
+}
 import ./job { Job }
 import ./tour { Visit }
 
@@ -42,32 +46,48 @@ pub simd fn Cube.first_touched(self, others: [Cube]) -> Size? {
 }
 
 // Only the cubes of one grid can be compared.
-pub type Grid { cells_per_unit: F64, half_tolerance: F64 }
+pub type Grid { cells_per_unit: F64, half_tolerance: F64, pub readonly tolerance: ProofOnly<Ticks> }
+  claim 1e-13 <= @cells_per_unit <= 1.1e9
+  claim is_half_of(@half_tolerance, @tolerance)
 
 fn Grid.new(cell: F64, tolerance: Ticks) -> Grid {
-  require cell >= tick
+  require tick <= cell <= 1e12
 
-  Grid { cells_per_unit: 1 / cell, half_tolerance: F64(tolerance) * tick / 2 }
+  claim result.tolerance == tolerance
+
+  Grid {
+    cells_per_unit: 1 / cell,
+    half_tolerance: F64(tolerance) * tick / 2,
+    tolerance: proof_only(tolerance),
+  }
 }
 
 pub inline fn Grid.cube(self, from: Position, to: Position) -> Cube {
-  middle = (from + to) * 0.5
-  length = gap(from, to)
-  slack = float_error * (middle.x.abs() + middle.y.abs() + middle.z.abs() + length)
+  @cube_at((from + to) * 0.5, gap(from, to))
+}
 
-  // Each of the two cubes gives up half of the tolerance, and allows for rounding two air moves.
-  needed = length - @half_tolerance + 2 * tick
-  side = if needed > 0.0 { needed + slack } else { slack }
+inline fn Grid.cube_at(self, middle: Vec3, length: F64) -> Cube {
+  side = padded_side(middle, length, @half_tolerance)
   corner = (middle - Vec3 { x: side, y: side, z: side } * 0.5) * @cells_per_unit
-
-  // A side of 255 cells touches everything, so it stands for any longer one too.
   Cube {
     x: cell_of(corner.x),
     y: cell_of(corner.y),
     z: cell_of(corner.z),
-    side: u8((side * @cells_per_unit).to_int_clamped(0, 254) + 1),
+    side: cells_across(side * @cells_per_unit),
   }
 }
+
+// The side of the cube around an air move, in the job's units.
+inline fn padded_side(middle: Vec3, length: F64, half_tolerance: F64) -> F64 {
+  slack = float_error * (middle.x.abs() + middle.y.abs() + middle.z.abs() + length)
+
+  // Each of the two cubes gives up half of the tolerance, and allows for rounding two air moves.
+  needed = length - half_tolerance + 2 * tick
+  if needed > 0.0 { needed + slack } else { slack }
+}
+
+// A side of 255 cells touches everything, so it stands for any longer one too.
+inline fn cells_across(side: F64) -> u8 { u8(side.to_int_clamped(0, 254) + 1) }
 
 inline fn cell_of(coordinate: F64) -> u8 {
   u8.wrap(coordinate.floor().to_int() else panic("a cell is at least a tick wide"))
@@ -120,6 +140,8 @@ const max_halvings = 53
 // sample of the air moves, so that an outlier counts for nothing. 250 cells across the sample are
 // usually best, but a job that's in clusters needs finer ones.
 pub fn Grid.fitting(job: Job, visits: [Visit], tolerance: Ticks) -> Grid {
+  claim result.tolerance == tolerance
+
   // An odd stride doesn't keep in step with a tour whose long and short moves alternate.
   stride = max(visits.size / sample_size, 16) | 1
   var sample = List<(Position, Position)>()

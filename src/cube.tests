@@ -99,3 +99,16 @@ test "cubes touch if an exchange only pays by rounding, or by less than floats c
     expect grid.cube(a, b).touches(grid.cube(c, d))
   }
 }
+
+// Both old moves round up and both new ones round down, so the exchange saves two ticks where it
+// really saves almost nothing. The cubes shrink by the tolerance, and only their margin in ticks
+// keeps them touching wherever the cells' edges fall.
+test "cubes touch if all four air moves round in the exchange's favor" {
+  grid = Grid.new(each(1.1, 1.3) * tick, 1)
+  for step in 0..100 {
+    [a, b, c, d] = [0.0, 1.505, 1.495, 3.0].map(x => at((x + F64(step) / 50) * tick, 0, 0))
+      else panic("there are four")
+    expect distance(a, b) + distance(c, d) - distance(a, c) - distance(b, d) == 2
+    expect grid.cube(a, b).touches(grid.cube(c, d))
+  }
+}

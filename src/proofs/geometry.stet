@@ -161,7 +161,7 @@ proof fn lengths_save_roughly(
   prove F64(now) + F64(tolerance) <= F64(was) * (1 + 1e-15) - 0.999
 }
 
-proof fn sums_save_roughly(
+pub proof fn sums_save_roughly(
   ticks: (Ticks, Ticks, Ticks, Ticks),
   lengths: (F64, F64, F64, F64),
   tolerance: Ticks,
