@@ -1,44 +1,57 @@
 // How far the torch travels through the air on a tour, and what a reversal would save.
-import ./geometry { Position, Ticks, distance, distance_is_symmetric, gap, might_save }
+import ./geometry { Position, Ticks, distance, gap, might_save }
 import ./job { Job }
-import ./tour { Tour, Visit, is_reversal }
+import ./legs {
+  air_distance, apart, gain, nowhere, other_end, point, reversal_gain, source, target,
+}
+import ./tour { Tour, Visit }
 
-// Where the torch starts to weld a seam, and where it stops.
-pub fn entry(job: Job, visit: Visit) -> Position { job.seams[visit.seam()].ends[Int(visit) % 2] }
+// Where the torch starts to weld a seam.
+pub fn entry(job: Job, visit: Visit) -> Position {
+  claim identical(result, job.seams[visit.seam()].ends[if visit.is_flipped() { 1 } else { 0 }])
+  claim identical(result, point(job, Int(visit)))
 
-pub fn exit(job: Job, visit: Visit) -> Position { job.seams[visit.seam()].ends[1 - Int(visit) % 2] }
+  job.seams[visit.seam()].ends[Int(visit) % 2]
+}
+
+// Where it stops.
+pub fn exit(job: Job, visit: Visit) -> Position {
+  claim identical(result, job.seams[visit.seam()].ends[if visit.is_flipped() { 0 } else { 1 }])
+  claim identical(result, point(job, other_end(visit)))
+
+  job.seams[visit.seam()].ends[1 - Int(visit) % 2]
+}
 
 // Where the air move to the tour's seam at `at` begins.
 pub fn torch_before(job: Job, visits: [Visit], at: Size) -> Position {
+  claim identical(result, point(job, source(visits, at)))
+
   if at == 0 { job.start } else { exit(job, visits[at - 1]) }
 }
 
-// The air distance that the torch covers until it reaches the tour's first `count` seams.
-pub spec fn traveled(job: Job, tour: Tour, count: Int) -> Int {
-  require tour.visits.size == job.seams.size, 0 <= count <= tour.visits.size
+// Where that air move ends, if the tour is that long.
+pub inline fn entry_at(job: Job, visits: [Visit], at: Size) -> Position? {
+  claim identical(result, destination(job, target(visits, at)))
 
-  claim result >= 0
-
-  if count == 0 { return 0 }
-  from = if count == 1 { job.start } else { exit(job, tour.visits[count - 2]) }
-  traveled(job, tour, count - 1) + distance(from, entry(job, tour.visits[count - 1]))
+  entry(job, try visits.get(at))
 }
 
-pub spec fn air_distance(job: Job, tour: Tour) -> Int {
-  require tour.visits.size == job.seams.size
-
-  traveled(job, tour, tour.visits.size)
+pub spec fn destination(job: Job, end: Int) -> Position? {
+  if end == nowhere { none } else { point(job, end) }
 }
 
 // The sum of all the air moves, in ticks.
 pub fn total(job: Job, tour: Tour) -> i128 {
   require tour.visits.size == job.seams.size
 
-  claim result == air_distance(job, tour)
+  claim result == air_distance(job, tour.visits)
 
   var ticks: i128 = 0
   for at, visit in tour.visits {
+    invariant ticks == legs.traveled(job, tour.visits, at)
+
     ticks += distance(torch_before(job, tour.visits, at), entry(job, visit))
+    proof unfold apart(job, source(tour.visits, at), target(tour.visits, at))
   }
 
   ticks
@@ -49,6 +62,9 @@ pub fn total(job: Job, tour: Tour) -> i128 {
 pub fn saving(job: Job, tour: Tour, first: Size, last: Size) -> Int {
   require tour.visits.size == job.seams.size, first <= last < tour.visits.size
 
+  claim result == reversal_gain(job, tour.visits, first, last + 1)
+
+  proof reversal_is_exchange(job, tour.visits, first, last + 1)
   before = torch_before(job, tour.visits, first)
   head = entry(job, tour.visits[first])
   tail = exit(job, tour.visits[last])
@@ -109,47 +125,35 @@ pub inline fn exchange_pays(
   }
 }
 
-// Where the air move to the seam at `at` ends, if the tour is that long.
-pub inline fn entry_at(job: Job, visits: [Visit], at: Size) -> Position? {
-  entry(job, try visits.get(at))
+// Ties what the code measures between four positions to what the claims say of their ends.
+pub proof fn exchange_is_gain(job: Job, a: Int, b: Int, c: Int, d: Int) {
+  require a != nowhere, b != nowhere, c != nowhere
+
+  claim exchange_saving(point(job, a), point(job, b), point(job, c), destination(job, d))
+    == gain(job, a, b, c, d)
+
+  unfold exchange_saving(point(job, a), point(job, b), point(job, c), destination(job, d))
+  unfold apart(job, a, b)
+  unfold apart(job, c, d)
+  unfold apart(job, a, c)
+  unfold apart(job, b, d)
 }
 
-// A reversal shortens the whole tour by exactly its `saving`.
-pub proof fn saving_is_exact(job: Job, was: Tour, now: Tour, first: Size, last: Size) {
-  require was.visits.size == job.seams.size, first <= last < was.visits.size
-  require is_reversal(was.visits, now.visits, first, last)
+pub proof fn reversal_is_exchange(job: Job, visits: [Visit], low: Int, high: Int) {
+  require 0 <= low < high <= visits.size
 
-  claim air_distance(job, now) == air_distance(job, was) - saving(job, was, first, last)
+  claim reversal_gain(job, visits, low, high) == exchange_saving(
+    point(job, source(visits, low)),
+    point(job, target(visits, low)),
+    point(job, source(visits, high)),
+    destination(job, target(visits, high)),
+  )
 
-  traveled_after_reversal(job, was, now, first, last, now.visits.size)
-}
-
-proof fn traveled_after_reversal(
-  job: Job,
-  was: Tour,
-  now: Tour,
-  first: Size,
-  last: Size,
-  count: Int,
-) {
-  require was.visits.size == job.seams.size, first <= last < was.visits.size
-  require is_reversal(was.visits, now.visits, first, last), 0 <= count <= now.visits.size
-
-  claim traveled(job, now, count)
-    == if count <= first {
-      traveled(job, was, count)
-    } else if count <= last + 1 {
-      // Inside the stretch, the torch retraces the old air moves from its far end.
-      going_in = distance(torch_before(job, was.visits, first), exit(job, was.visits[last]))
-      retraced = traveled(job, was, last + 1) - traveled(job, was, first + last + 2 - count)
-      traveled(job, was, first) + going_in + retraced
-    } else {
-      traveled(job, was, count) - saving(job, was, first, last)
-    }
-
-  if count == 0 { return }
-  traveled_after_reversal(job, was, now, first, last, count - 1)
-  if count >= 2 {
-    distance_is_symmetric(exit(job, now.visits[count - 2]), entry(job, now.visits[count - 1]))
-  }
+  exchange_is_gain(
+    job,
+    source(visits, low),
+    target(visits, low),
+    source(visits, high),
+    target(visits, high),
+  )
 }

@@ -1,10 +1,11 @@
 // The straightforward improver. It keeps the tour as a list of visits, goes through every try in
 // turn, and reverses a stretch as soon as that pays. It only measures a try if the cubes around its
 // two air moves touch.
-import ./air { air_distance }
+import ./air
 import ./cube { Grid }
 import ./geometry { Ticks }
 import ./job { Job }
+import ./legs { air_distance }
 import ./plain_improver
 import ./tour { Improved, Tour }
 
@@ -14,11 +15,12 @@ pub fn improve(job: Job, tolerance: Ticks) -> Improved {
   claim result.tour.visits.size == job.seams.size
 
   // The engineer never gets a longer tour than they gave.
-  claim air_distance(job, result.tour) <= air_distance(job, Tour.as_given(job.seams.size))
+  claim air_distance(job, result.tour.visits)
+    <= air_distance(job, Tour.as_given(job.seams.size).visits)
 
   var tour = Tour.as_given(job.seams.size), moves = 0
   loop {
-    decreases air_distance(job, tour)
+    decreases air_distance(job, tour.visits)
 
     taken = sweep(job, edit tour, tolerance)
     if taken == 0 { return Improved { tour, moves } }
@@ -31,7 +33,7 @@ fn sweep(job: Job, edit tour: Tour, tolerance: Ticks) -> Size {
   require tour.visits.size == job.seams.size
 
   claim tour.visits.size == job.seams.size
-  claim air_distance(job, tour) + result <= air_distance(job, old tour)
+  claim air_distance(job, tour.visits) + result <= air_distance(job, old tour.visits)
 
   grid = Grid.fitting(job, tour.visits, tolerance)
   var cubes = grid.cubes(job, tour.visits), moves = 0
@@ -39,7 +41,7 @@ fn sweep(job: Job, edit tour: Tour, tolerance: Ticks) -> Size {
     // The air move out of a stretch is the one to the seam after it.
     var from = first
     while cubes[first].first_touched(cubes[from + 1..]) is some(skipped) {
-      invariant air_distance(job, tour) + moves <= air_distance(job, old tour)
+      invariant air_distance(job, tour.visits) + moves <= air_distance(job, old tour.visits)
 
       last = from + skipped
       if try_reversal(job, edit tour, first, last, tolerance) {
@@ -60,7 +62,7 @@ fn try_reversal(job: Job, edit tour: Tour, first: Size, last: Size, tolerance: T
 
   claim tour.visits.size == job.seams.size
   claim if result {
-    air_distance(job, old tour) - air_distance(job, tour) > tolerance
+    air_distance(job, old tour.visits) - air_distance(job, tour.visits) > tolerance
   } else {
     identical(tour, old tour)
   }
@@ -68,8 +70,9 @@ fn try_reversal(job: Job, edit tour: Tour, first: Size, last: Size, tolerance: T
   before = air.torch_before(job, tour.visits, first)
   (head, tail) = (air.entry(job, tour.visits[first]), air.exit(job, tour.visits[last]))
   after = air.entry_at(job, tour.visits, last + 1)
+  proof air.reversal_is_exchange(job, tour.visits, first, last + 1)
   if not air.exchange_pays(before, head, tail, after, tolerance) { return false }
   tour.reverse(first, last)
-  proof air.saving_is_exact(job, old tour, tour, first, last)
+  proof legs.gain_is_exact(job, old tour.visits, tour.visits, first, last + 1)
   true
 }

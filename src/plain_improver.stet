@@ -1,8 +1,9 @@
 // The reference that both improvers are tested against, which the tool itself never runs. It
 // measures every try afresh, and defines the order of tries.
-import ./air { air_distance }
+import ./air
 import ./geometry { Ticks }
 import ./job { Job }
+import ./legs { air_distance }
 import ./tour { Improved, Tour }
 
 // Whether none of the stretches that begin before `end` saves more than the tolerance.
@@ -20,11 +21,12 @@ pub fn improve(job: Job, tolerance: Ticks) -> Improved {
   claim is_settled(job, result.tour, tolerance, job.seams.size)
 
   // The engineer never gets a longer tour than they gave.
-  claim air_distance(job, result.tour) <= air_distance(job, Tour.as_given(job.seams.size))
+  claim air_distance(job, result.tour.visits)
+    <= air_distance(job, Tour.as_given(job.seams.size).visits)
 
   var tour = Tour.as_given(job.seams.size), moves = 0
   loop {
-    decreases air_distance(job, tour)
+    decreases air_distance(job, tour.visits)
 
     taken = sweep(job, edit tour, tolerance)
     if taken == 0 { return Improved { tour, moves } }
@@ -37,13 +39,13 @@ fn sweep(job: Job, edit tour: Tour, tolerance: Ticks) -> Size {
   require tour.visits.size == job.seams.size
 
   claim tour.visits.size == job.seams.size
-  claim air_distance(job, tour) + result <= air_distance(job, old tour)
+  claim air_distance(job, tour.visits) + result <= air_distance(job, old tour.visits)
   claim if result == 0 { is_settled(job, tour, tolerance, job.seams.size) }
 
   var moves = 0
   for first in 0..job.seams.size {
     for last in first..job.seams.size {
-      invariant air_distance(job, tour) + moves <= air_distance(job, old tour)
+      invariant air_distance(job, tour.visits) + moves <= air_distance(job, old tour.visits)
       invariant if moves == 0 {
         is_settled(job, tour, tolerance, first)
           and every tried in first..last { air.saving(job, tour, first, tried) <= tolerance }
@@ -62,13 +64,13 @@ fn try_reversal(job: Job, edit tour: Tour, first: Size, last: Size, tolerance: T
 
   claim tour.visits.size == job.seams.size
   claim if result {
-    air_distance(job, old tour) - air_distance(job, tour) > tolerance
+    air_distance(job, old tour.visits) - air_distance(job, tour.visits) > tolerance
   } else {
     identical(tour, old tour) and air.saving(job, tour, first, last) <= tolerance
   }
 
   if air.saving(job, tour, first, last) <= tolerance { return false }
   tour.reverse(first, last)
-  proof air.saving_is_exact(job, old tour, tour, first, last)
+  proof legs.gain_is_exact(job, old tour.visits, tour.visits, first, last + 1)
   true
 }
