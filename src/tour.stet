@@ -5,6 +5,8 @@ import cpu/simd512
 // point at 2s and its second at 2s + 1. One number makes a stretch quick to reverse.
 pub type Visit = distinct u32
 
+pub const max_seams = 1 << 31
+
 pub fn Visit.at_seam(seam: Size, is_flipped: Bool) -> Visit {
   claim result.seam() == seam and result.is_flipped() == is_flipped
 
@@ -35,7 +37,18 @@ spec fn times_welded(visits: [Visit], seam: Int) -> Int {
   visits.count(visit => visit.seam() == seam)
 }
 
+// The seams in the order given, each from its first point to its second.
+pub spec fn given_order(seam_count: Int) -> List<Visit> {
+  opaque
+
+  claim result.size == max(seam_count, 0)
+  claim every at in 0..min(seam_count, max_seams) { Int(result[at]) == 2 * at }
+
+  range_list(0, seam_count).map(seam => Visit(u32.of(2 * seam) else 0))
+}
+
 pub fn Tour.as_given(seam_count: Size) -> Tour {
+  claim result.visits == given_order(seam_count)
   claim result.visits.size == seam_count
   claim every at, visit in result.visits { visit.seam() == at and not visit.is_flipped() }
 
@@ -67,11 +80,33 @@ pub spec fn is_reversal(was: [Visit], now: [Visit], first: Int, last: Int) -> Bo
   }
 }
 
+// The visits with the stretch from `begin` up to `end` reversed.
+pub spec fn reversed(visits: [Visit], begin: Int, end: Int) -> List<Visit> {
+  opaque
+
+  claim result.size == visits.size
+  claim if 0 <= begin < end <= visits.size { is_reversal(visits, result, begin, end - 1) }
+
+  range_list(0, visits.size).map(at => {
+    is_inside = 0 <= begin <= at < end <= visits.size
+    if is_inside { visits[begin + end - 1 - at].flipped() } else { visits[at] }
+  })
+}
+
+pub proof fn reversal_is_unique(was: [Visit], now: [Visit], begin: Int, end: Int) {
+  require 0 <= begin < end <= was.size, is_reversal(was, now, begin, end - 1)
+
+  claim now == reversed(was, begin, end)
+}
+
 // Reverses the stretch from `first` to `last`, which includes both.
 pub simd fn Tour.reverse(edit self, first: Size, last: Size) {
   require first <= last < @visits.size
 
   claim is_reversal(old @visits, @visits, first, last)
+  claim @visits == reversed(old @visits, first, last + 1) by {
+    reversal_is_unique(old @visits, @visits, first, last + 1)
+  }
 
   simd512.enable()
   edit stretch = @visits[first..last + 1]

@@ -1,0 +1,130 @@
+// Steps through the rules, for the improvers' proofs, and what the rules amount to.
+part of rules
+
+pub proof fn pays_by_gain(job: Job, tolerance: Int, visits: [Visit], begin: Int, end: Int) {
+  require 0 <= begin < end <= visits.size
+
+  claim pays(job, tolerance, visits, begin, end)
+    == (reversal_gain(job, visits, begin, end) > tolerance)
+
+  unfold pays(job, tolerance, visits, begin, end)
+  legs.gain_is_exact(job, visits, reversed(visits, begin, end), begin, end)
+}
+
+pub proof fn take_try(job: Job, tolerance: Int, visits: [Visit], begin: Int, end: Int) {
+  require 0 <= begin < end <= visits.size, pays(job, tolerance, visits, begin, end)
+
+  claim is_on_course(
+    swept_from(job, tolerance, visits, begin, end),
+    1,
+    swept_from(job, tolerance, reversed(visits, begin, end), begin, end + 1),
+  )
+
+  unfold swept_from(job, tolerance, visits, begin, end)
+}
+
+pub proof fn skip_tries(job: Job, tolerance: Int, visits: [Visit], begin: Int, from: Int, to: Int) {
+  require 0 <= begin < from <= to <= visits.size + 1
+  require every end in from..to { not pays(job, tolerance, visits, begin, end) }
+  decreases to - from
+
+  claim swept_from(job, tolerance, visits, begin, from)
+    == swept_from(job, tolerance, visits, begin, to)
+
+  if from == to { return }
+  unfold swept_from(job, tolerance, visits, begin, from)
+  skip_tries(job, tolerance, visits, begin, from + 1, to)
+}
+
+pub proof fn next_begin(job: Job, tolerance: Int, visits: [Visit], begin: Int) {
+  require begin < visits.size
+
+  claim swept_from(job, tolerance, visits, begin, visits.size + 1)
+    == swept_from(job, tolerance, visits, begin + 1, begin + 2)
+
+  unfold swept_from(job, tolerance, visits, begin, visits.size + 1)
+}
+
+pub proof fn end_sweep(job: Job, tolerance: Int, visits: [Visit]) {
+  claim swept_from(job, tolerance, visits, visits.size, visits.size + 1)
+    == Progress { visits, moves: 0 }
+
+  unfold swept_from(job, tolerance, visits, visits.size, visits.size + 1)
+}
+
+pub proof fn take_sweep(job: Job, tolerance: Int, visits: [Visit]) {
+  require tolerance >= 0
+
+  spec first = swept(job, tolerance, visits)
+  claim is_on_course(
+    improved(job, tolerance, visits),
+    first.moves,
+    improved(job, tolerance, first.visits),
+  )
+  claim if first.moves == 0 { improved(job, tolerance, visits) == first }
+
+  unfold improved(job, tolerance, visits)
+}
+
+pub proof fn answer_is_good(job: Job, tolerance: Int, answer: Improved) {
+  require tolerance >= 0, is_answer(job, tolerance, answer)
+
+  claim is_good_answer(job, tolerance, answer)
+
+  improving_settles(job, tolerance, tour.given_order(job.seams.size))
+}
+
+proof fn improving_settles(job: Job, tolerance: Int, visits: [Visit]) {
+  require tolerance >= 0
+  decreases air_distance(job, visits)
+
+  spec whole = improved(job, tolerance, visits)
+  claim is_settled(job, tolerance, whole.visits)
+  claim air_distance(job, visits) - air_distance(job, whole.visits) >= whole.moves * (tolerance + 1)
+
+  first = swept(job, tolerance, visits)
+  take_sweep(job, tolerance, visits)
+  each_move_saves(job, tolerance, visits, 0, 1)
+  if first.moves == 0 {
+    quiet_sweep_tries_all(job, tolerance, visits, 0, 1)
+  } else {
+    improving_settles(job, tolerance, first.visits)
+  }
+}
+
+proof fn each_move_saves(job: Job, tolerance: Int, visits: [Visit], begin: Int, end: Int) {
+  decreases (max(visits.size - begin, 0), max(visits.size + 1 - end, 0))
+
+  spec rest = swept_from(job, tolerance, visits, begin, end)
+  claim air_distance(job, visits) - air_distance(job, rest.visits) >= rest.moves * (tolerance + 1)
+
+  unfold swept_from(job, tolerance, visits, begin, end)
+  if begin >= visits.size { return }
+  if end > visits.size {
+    each_move_saves(job, tolerance, visits, begin + 1, begin + 2)
+  } else if pays(job, tolerance, visits, begin, end) {
+    unfold pays(job, tolerance, visits, begin, end)
+    each_move_saves(job, tolerance, reversed(visits, begin, end), begin, end + 1)
+  } else {
+    each_move_saves(job, tolerance, visits, begin, end + 1)
+  }
+}
+
+proof fn quiet_sweep_tries_all(job: Job, tolerance: Int, visits: [Visit], begin: Int, end: Int) {
+  require begin < end, swept_from(job, tolerance, visits, begin, end).moves == 0
+  decreases (max(visits.size - begin, 0), max(visits.size + 1 - end, 0))
+
+  claim every low in begin..visits.size {
+    every high in low + 1..=visits.size {
+      if low > begin or high >= end { not pays(job, tolerance, visits, low, high) }
+    }
+  }
+
+  unfold swept_from(job, tolerance, visits, begin, end)
+  if begin >= visits.size { return }
+  if end > visits.size {
+    quiet_sweep_tries_all(job, tolerance, visits, begin + 1, begin + 2)
+  } else {
+    quiet_sweep_tries_all(job, tolerance, visits, begin, end + 1)
+  }
+}

@@ -1,0 +1,97 @@
+// The spec's rules for improving a tour, written out as directly as they can be. None of this runs.
+// Each improver is proved to return what `improved` gives.
+part proofs/rules
+
+import ./job { Job }
+import ./legs { air_distance, reversal_gain }
+import ./tour { Improved, Visit, reversed }
+
+// A tour, and how many reversals it took to get there.
+pub spec data Progress { visits: List<Visit>, moves: Int }
+
+// Whether reversing the seams from `begin` up to `end` shortens the whole tour by more than the
+// tolerance.
+pub spec fn pays(job: Job, tolerance: Int, visits: [Visit], begin: Int, end: Int) -> Bool {
+  opaque
+
+  air_distance(job, visits) - air_distance(job, reversed(visits, begin, end)) > tolerance
+}
+
+// No reversal is left that's worth taking.
+pub spec fn is_settled(job: Job, tolerance: Int, visits: [Visit]) -> Bool {
+  every begin in 0..visits.size {
+    every end in begin + 1..=visits.size { not pays(job, tolerance, visits, begin, end) }
+  }
+}
+
+// The rest of a sweep, from the try of this stretch on. A try that pays is taken at once.
+pub spec fn swept_from(
+  job: Job,
+  tolerance: Int,
+  visits: [Visit],
+  begin: Int,
+  end: Int,
+) -> Progress {
+  opaque
+
+  decreases (max(visits.size - begin, 0), max(visits.size + 1 - end, 0))
+
+  claim result.visits.size == visits.size and result.moves >= 0
+  claim if result.moves == 0 { result.visits == visits }
+  claim if tolerance >= 0 {
+    air_distance(job, result.visits) + result.moves <= air_distance(job, visits)
+  }
+
+  if begin >= visits.size { return Progress { visits, moves: 0 } }
+  if end > visits.size {
+    return swept_from(job, tolerance, visits, begin + 1, begin + 2)
+  }
+
+  if not pays(job, tolerance, visits, begin, end) {
+    return swept_from(job, tolerance, visits, begin, end + 1)
+  }
+
+  rest = swept_from(job, tolerance, reversed(visits, begin, end), begin, end + 1)
+  Progress { visits: rest.visits, moves: 1 + rest.moves }
+}
+
+pub spec fn swept(job: Job, tolerance: Int, visits: [Visit]) -> Progress {
+  swept_from(job, tolerance, visits, 0, 1)
+}
+
+// Sweeps are repeated until one takes no move.
+pub spec fn improved(job: Job, tolerance: Int, visits: [Visit]) -> Progress {
+  opaque
+
+  require tolerance >= 0
+  decreases air_distance(job, visits)
+
+  claim result.visits.size == visits.size and result.moves >= 0
+
+  first = swept(job, tolerance, visits)
+  if first.moves == 0 { return first }
+  rest = improved(job, tolerance, first.visits)
+  Progress { visits: rest.visits, moves: first.moves + rest.moves }
+}
+
+// After `moves` reversals, what's `left` to do adds up to the `whole`.
+pub spec fn is_on_course(whole: Progress, moves: Int, left: Progress) -> Bool {
+  left.visits == whole.visits and moves + left.moves == whole.moves
+}
+
+pub spec fn is_answer(job: Job, tolerance: Int, answer: Improved) -> Bool {
+  require tolerance >= 0
+
+  whole = improved(job, tolerance, tour.given_order(job.seams.size))
+  answer.tour.visits == whole.visits and answer.moves == whole.moves
+}
+
+// What the engineer can count on, whatever the order of tries: no good move is left, and the tour
+// is shorter than theirs by more than the tolerance for each move that was counted.
+pub spec fn is_good_answer(job: Job, tolerance: Int, answer: Improved) -> Bool {
+  saved =
+    air_distance(job, tour.given_order(job.seams.size)) - air_distance(job, answer.tour.visits)
+  answer.tour.visits.size == job.seams.size
+    and is_settled(job, tolerance, answer.tour.visits)
+    and saved >= answer.moves * (tolerance + 1) >= 0
+}
