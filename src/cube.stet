@@ -15,7 +15,9 @@ import ./geometry {
   Position, Ticks, Vec3, distance, float_error, gap, high_corner, low_corner, tick,
 }
 import ./job { Job }
-import ./tour { Visit }
+import ./legs { apart, gain, nowhere, point, source, target }
+import ./rules
+import ./tour { Visit, reversed }
 
 // A cube's low corner and side, in a grid's cells. The corner is kept modulo 256, so cubes that are
 // far apart sometimes seem to touch, but the cells can be as fine as the job needs.
@@ -32,9 +34,14 @@ pub inline fn Cube.touches(self, other: Cube) -> Bool {
 
 // Returns the position of the first of `others` that this cube touches.
 pub simd fn Cube.first_touched(self, others: [Cube]) -> Size? {
+  claim if result is some(first) { first < others.size and @touches(others[first]) }
+  claim every at in 0..(result else others.size) { not @touches(others[at]) }
+
   simd512.enable()
   if others.size < 64 { return others.find_where(other => @touches(other)) }
   for step in 0..others.size by 64 {
+    invariant every at in 0..min(step, others.size) { not @touches(others[at]) }
+
     // The last block may overlap the one before it.
     at = min(step, others.size - 64)
     block = others[at..at + 64]
@@ -60,6 +67,23 @@ fn Grid.new(cell: F64, tolerance: Ticks) -> Grid {
     half_tolerance: F64(tolerance) * tick / 2,
     tolerance: proof_only(tolerance),
   }
+}
+
+// Whether this is the cube of the air move between two ends, in either direction.
+pub spec fn Grid.is_around(self, job: Job, cube: Cube, from: Int, to: Int) -> Bool {
+  opaque
+
+  if from == nowhere or to == nowhere { return cube == everywhere }
+  @is_cube_of(cube, point(job, from), point(job, to))
+}
+
+pub spec fn Grid.is_around_leg(self, job: Job, cube: Cube, visits: [Visit], leg: Int) -> Bool {
+  @is_around(job, cube, source(visits, leg), target(visits, leg))
+}
+
+pub spec fn Grid.are_around(self, job: Job, cubes: [Cube], visits: [Visit]) -> Bool {
+  cubes.size > visits.size
+    and every leg in 0..=visits.size { @is_around_leg(job, cubes[leg], visits, leg) }
 }
 
 pub inline fn Grid.cube(self, from: Position, to: Position) -> Cube {
@@ -95,12 +119,16 @@ inline fn cell_of(coordinate: F64) -> u8 {
 
 // The cube of the air move to the seam at `at`, which may be just past the tour's end.
 pub inline fn Grid.cube_before(self, job: Job, visits: [Visit], at: Size) -> Cube {
+  claim @is_around_leg(job, result, visits, at)
+
   if at == visits.size { return everywhere }
   @cube(air.torch_before(job, visits, at), air.entry(job, visits[at]))
 }
 
 // A cube for the air move to each seam, and a last one that's `everywhere`.
 pub fn Grid.cubes(self, job: Job, visits: [Visit]) -> List<Cube> {
+  claim result.size == visits.size + 1 and @are_around(job, result, visits)
+
   List.filled_by(visits.size + 1, at => @cube_before(job, visits, at))
 }
 
@@ -113,6 +141,19 @@ pub simd fn Grid.follow_reversal(
   first: Size,
   last: Size,
 ) {
+  proved require first <= last < visits.size, cubes.size == visits.size + 1
+
+  claim cubes.size == old cubes.size
+  claim @is_around_leg(job, cubes[first], visits, first)
+  claim @is_around_leg(job, cubes[last + 1], visits, last + 1)
+  claim every leg in 0..cubes.size {
+    if first < leg <= last {
+      cubes[leg] == (old cubes)[first + last + 1 - leg]
+    } else {
+      leg == first or leg == last + 1 or cubes[leg] == (old cubes)[leg]
+    }
+  }
+
   simd512.enable()
   cubes[first] = @cube_before(job, visits, first)
   cubes[last + 1] = @cube_before(job, visits, last + 1)
@@ -126,6 +167,10 @@ pub simd fn Grid.follow_reversal(
 
 inline fn swap_backward(edit a: [Cube], edit b: [Cube]) {
   require a.size == b.size
+
+  claim a.size == old a.size and b.size == old b.size
+  claim every at in 0..a.size { a[at] == (old b)[b.size - 1 - at] }
+  claim every at in 0..b.size { b[at] == (old a)[a.size - 1 - at] }
 
   for at in 0..a.size { swap(edit a[at], edit b[b.size - 1 - at]) }
 }

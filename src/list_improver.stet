@@ -2,26 +2,29 @@
 // turn, and reverses a stretch as soon as that pays. It only measures a try if the cubes around its
 // two air moves touch.
 import ./air
-import ./cube { Grid }
+import ./cube { Cube, Grid }
 import ./geometry { Ticks }
 import ./job { Job }
 import ./legs { air_distance }
 import ./plain_improver
-import ./tour { Improved, Tour }
+import ./rules { improved, is_on_course, pays, swept, swept_from }
+import ./tour { Improved, Tour, Visit, given_order, reversed }
 
 pub fn improve(job: Job, tolerance: Ticks) -> Improved {
   tested claim same as plain_improver.improve
   claim terminates
-  claim result.tour.visits.size == job.seams.size
+  claim rules.is_answer(job, tolerance, result)
+  claim rules.is_good_answer(job, tolerance, result) by {
+    rules.answer_is_good(job, tolerance, result)
+  }
 
-  // The engineer never gets a longer tour than they gave.
-  claim air_distance(job, result.tour.visits)
-    <= air_distance(job, Tour.as_given(job.seams.size).visits)
-
+  spec whole = improved(job, tolerance, given_order(job.seams.size))
   var tour = Tour.as_given(job.seams.size), moves = 0
   loop {
+    invariant is_on_course(whole, moves, improved(job, tolerance, tour.visits))
     decreases air_distance(job, tour.visits)
 
+    proof rules.take_sweep(job, tolerance, tour.visits)
     taken = sweep(job, edit tour, tolerance)
     if taken == 0 { return Improved { tour, moves } }
     moves += taken
@@ -32,27 +35,47 @@ pub fn improve(job: Job, tolerance: Ticks) -> Improved {
 fn sweep(job: Job, edit tour: Tour, tolerance: Ticks) -> Size {
   require tour.visits.size == job.seams.size
 
-  claim tour.visits.size == job.seams.size
-  claim air_distance(job, tour.visits) + result <= air_distance(job, old tour.visits)
+  spec whole = swept(job, tolerance, old tour.visits)
+  claim tour.visits == whole.visits and result == whole.moves
 
   grid = Grid.fitting(job, tour.visits, tolerance)
   var cubes = grid.cubes(job, tour.visits), moves = 0
   for first in 0..job.seams.size {
+    invariant cubes.size == job.seams.size + 1 and grid.are_around(job, cubes, tour.visits)
+    invariant is_on_course(whole, moves, swept_from(job, tolerance, tour.visits, first, first + 1))
+
     // The air move out of a stretch is the one to the seam after it.
     var from = first
     while cubes[first].first_touched(cubes[from + 1..]) is some(skipped) {
-      invariant air_distance(job, tour.visits) + moves <= air_distance(job, old tour.visits)
+      invariant first <= from <= job.seams.size
+      invariant cubes.size == job.seams.size + 1 and grid.are_around(job, cubes, tour.visits)
+      invariant is_on_course(whole, moves, swept_from(job, tolerance, tour.visits, first, from + 1))
 
       last = from + skipped
+      proof skip_apart(grid, job, tour.visits, cubes, first, from + 1, last + 1)
+      proof unfold swept_from(job, tolerance, tour.visits, first, last + 1)
+      spec was = tour.visits
       if try_reversal(job, edit tour, first, last, tolerance) {
         grid.follow_reversal(edit cubes, job, tour.visits, first, last)
+        prove every leg in 0..cubes.size {
+          grid.is_around_leg(job, cubes[leg], tour.visits, leg)
+        } by {
+          if leg != first and leg != last + 1 {
+            cube.cube_survives_reversal(grid, job, cubes[leg], was, first, last + 1, leg)
+          }
+        }
+
         moves += 1
       }
 
       from = last + 1
     }
+
+    proof skip_apart(grid, job, tour.visits, cubes, first, from + 1, cubes.size)
+    proof rules.next_begin(job, tolerance, tour.visits, first)
   }
 
+  proof rules.end_sweep(job, tolerance, tour.visits)
   moves
 }
 
@@ -60,19 +83,39 @@ fn sweep(job: Job, edit tour: Tour, tolerance: Ticks) -> Size {
 fn try_reversal(job: Job, edit tour: Tour, first: Size, last: Size, tolerance: Ticks) -> Bool {
   require tour.visits.size == job.seams.size, first <= last < job.seams.size
 
-  claim tour.visits.size == job.seams.size
-  claim if result {
-    air_distance(job, old tour.visits) - air_distance(job, tour.visits) > tolerance
-  } else {
-    identical(tour, old tour)
-  }
+  claim result == pays(job, tolerance, old tour.visits, first, last + 1)
+  claim tour.visits
+    == if result { reversed(old tour.visits, first, last + 1) } else { old tour.visits }
 
+  proof rules.pays_by_gain(job, tolerance, tour.visits, first, last + 1)
+  proof air.reversal_is_exchange(job, tour.visits, first, last + 1)
   before = air.torch_before(job, tour.visits, first)
   (head, tail) = (air.entry(job, tour.visits[first]), air.exit(job, tour.visits[last]))
   after = air.entry_at(job, tour.visits, last + 1)
-  proof air.reversal_is_exchange(job, tour.visits, first, last + 1)
   if not air.exchange_pays(before, head, tail, after, tolerance) { return false }
   tour.reverse(first, last)
-  proof legs.gain_is_exact(job, old tour.visits, tour.visits, first, last + 1)
   true
+}
+
+// Passing over tries whose cubes don't touch changes nothing.
+proof fn skip_apart(
+  grid: Grid,
+  job: Job,
+  visits: [Visit],
+  cubes: [Cube],
+  begin: Int,
+  from: Int,
+  to: Int,
+) {
+  require 0 <= begin < from <= to <= visits.size + 1, grid.are_around(job, cubes, visits)
+  require every leg in from..to { not cubes[begin].touches(cubes[leg]) }
+
+  claim swept_from(job, grid.tolerance, visits, begin, from)
+    == swept_from(job, grid.tolerance, visits, begin, to)
+
+  prove every leg in from..to { not pays(job, grid.tolerance, visits, begin, leg) } by {
+    cube.touch_if_reversal_pays(grid, job, visits, cubes[begin], cubes[leg], begin, leg)
+  }
+
+  rules.skip_tries(job, grid.tolerance, visits, begin, from, to)
 }

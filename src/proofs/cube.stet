@@ -189,3 +189,97 @@ proof fn wrapping_keeps_overlap(corners: (F64, F64), sides: (F64, F64)) {
     (cells_across(sides.0), cells_across(sides.1)),
   )
 }
+
+pub proof fn around_is_symmetric(grid: Grid, job: Job, cube: Cube, a: Int, b: Int) {
+  claim grid.is_around(job, cube, a, b) == grid.is_around(job, cube, b, a)
+
+  unfold grid.is_around(job, cube, a, b)
+  unfold grid.is_around(job, cube, b, a)
+  unfold grid.is_cube_of(cube, point(job, a), point(job, b))
+  unfold grid.is_cube_of(cube, point(job, b), point(job, a))
+}
+
+// Skipping the air moves a-b and c-d because their cubes are apart never misses a good move.
+pub proof fn touch_if_gain(
+  grid: Grid,
+  job: Job,
+  one: Cube,
+  other: Cube,
+  a: Int,
+  b: Int,
+  c: Int,
+  d: Int,
+) {
+  require grid.is_around(job, one, a, b), grid.is_around(job, other, c, d)
+
+  claim if gain(job, a, b, c, d) > grid.tolerance { one.touches(other) and other.touches(one) }
+
+  unfold grid.is_around(job, one, a, b)
+  unfold grid.is_around(job, other, c, d)
+  if a == nowhere or b == nowhere or c == nowhere or d == nowhere { return }
+  if gain(job, a, b, c, d) <= grid.tolerance { return }
+  unfold apart(job, a, b)
+  unfold apart(job, c, d)
+  unfold apart(job, a, c)
+  unfold apart(job, b, d)
+  touch_if_exchange_pays(
+    grid,
+    one,
+    other,
+    point(job, a),
+    point(job, b),
+    point(job, c),
+    point(job, d),
+  )
+}
+
+pub proof fn touch_if_reversal_pays(
+  grid: Grid,
+  job: Job,
+  visits: [Visit],
+  one: Cube,
+  other: Cube,
+  low: Int,
+  high: Int,
+) {
+  require 0 <= low < high <= visits.size
+  require grid.is_around_leg(job, one, visits, low), grid.is_around_leg(job, other, visits, high)
+
+  claim if rules.pays(job, grid.tolerance, visits, low, high) { one.touches(other) }
+
+  rules.pays_by_gain(job, grid.tolerance, visits, low, high)
+  touch_if_gain(
+    grid,
+    job,
+    one,
+    other,
+    source(visits, low),
+    target(visits, low),
+    source(visits, high),
+    target(visits, high),
+  )
+}
+
+// A leg that a reversal doesn't cut keeps its cube, even if it's turned around.
+pub proof fn cube_survives_reversal(
+  grid: Grid,
+  job: Job,
+  cube: Cube,
+  visits: [Visit],
+  begin: Int,
+  end: Int,
+  leg: Int,
+) {
+  require 0 <= begin < end <= visits.size, leg != begin, leg != end
+
+  claim grid.is_around_leg(job, cube, reversed(visits, begin, end), leg) == grid.is_around_leg(
+    job,
+    cube,
+    visits,
+    if begin < leg < end { begin + end - leg } else { leg },
+  )
+
+  now = reversed(visits, begin, end)
+  legs.leg_after_reversal(visits, now, begin, end, leg)
+  around_is_symmetric(grid, job, cube, source(now, leg), target(now, leg))
+}
