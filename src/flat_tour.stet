@@ -2,22 +2,69 @@
 //
 // A leg is an air move, and has the position of the seam that it leads to. One more leg follows the
 // last seam. It goes nowhere, and its cube touches every other.
+part proofs/flat_tour
+
 import masks
 import cpu/simd512
 import ./cube { Cube, Grid }
 import ./geometry { Ticks }
 import ./job { Job }
-import ./tour { Tour, Visit }
+import ./legs { source, target }
+import ./tour { Tour, Visit, are_cuts, given_order, reversed, reversed_each }
 
 // How many positions are handled at once.
 pub const block = 64
 
-// The visits, and each field of the legs' cubes. All have one size, which includes some padding.
+// The visits, and each field of the legs' cubes. Their size includes some padding.
 type Columns { visits: List<Visit>, x: List<u8>, y: List<u8>, z: List<u8>, side: List<u8> }
+  claim @visits.size == @x.size == @y.size == @z.size == @side.size
 
 fn Columns.new(size: Size) -> Columns {
+  claim result.visits.size == size
+
   bytes = List.filled(size, u8(0))
   Columns { visits: List.filled(size, Visit(0)), x: bytes, y: bytes, z: bytes, side: bytes }
+}
+
+spec fn Columns.cubes(self) -> List<Cube> {
+  opaque
+
+  claim result.size == @visits.size
+  claim every at in 0..result.size {
+    result[at] == Cube { x: @x[at], y: @y[at], z: @z[at], side: @side[at] }
+  }
+
+  range_list(0, @visits.size).map(at => Cube { x: @x[at], y: @y[at], z: @z[at], side: @side[at] })
+}
+
+// The positions from `begin` up to `end` hold what the other columns do `shift` further on.
+spec fn Columns.matches(self, other: Columns, begin: Int, end: Int, shift: Int) -> Bool {
+  0 <= begin
+    and end <= @visits.size
+    and 0 <= begin + shift
+    and end + shift <= other.visits.size
+    and every at in begin..end {
+      @visits[at] == other.visits[at + shift] and @cubes()[at] == other.cubes()[at + shift]
+    }
+}
+
+spec fn Columns.only_differs_in(self, other: Columns, begin: Int, end: Int) -> Bool {
+  @visits.size == other.visits.size
+    and @matches(other, 0, begin, 0)
+    and @matches(other, end, @visits.size, 0)
+}
+
+// Those positions hold the other columns backward, with each seam flipped. The leg at `at` is the
+// one that was at `pivot - at`.
+spec fn Columns.mirrors(self, other: Columns, begin: Int, end: Int, pivot: Int) -> Bool {
+  0 <= begin
+    and end <= @visits.size
+    and end <= pivot
+    and pivot - begin < other.visits.size
+    and every at in begin..end {
+      @visits[at] == other.visits[pivot - 1 - at].flipped()
+        and @cubes()[at] == other.cubes()[pivot - at]
+    }
 }
 
 pub type FlatTour {
@@ -26,34 +73,73 @@ pub type FlatTour {
   now: Columns,
   was: Columns,  // Scratch space, with each position a block further on than in `now`
 }
+  claim @now.visits.size % block == 0 and @size + block < @now.visits.size
+  claim @was.visits.size == block + @now.visits.size
 
 // Its cubes are only valid after `fit_cubes`.
 pub fn FlatTour.as_given(job: Job, tolerance: Ticks) -> FlatTour {
+  claim result.visits() == given_order(job.seams.size) and result.size <= tour.max_seams
+
   size = job.seams.size
   padded = (size + 1).round_up(block) + block
   var now = Columns.new(padded)
-  for seam in 0..size { now.visits[seam] = Visit.at_seam(seam, false) }
+  for seam in 0..size {
+    invariant seam <= tour.max_seams and now.visits.size == padded
+    invariant every at in 0..seam { Int(now.visits[at]) == 2 * at }
+
+    now.visits[seam] = Visit.at_seam(seam, false)
+  }
+
   FlatTour { size, grid: Grid.fitting(job, [], tolerance), now, was: Columns.new(block + padded) }
 }
 
 pub inline fn FlatTour.visits(self) -> [Visit] { @now.visits[..@size] }
 
+pub spec fn FlatTour.cubes(self) -> List<Cube> { @now.cubes() }
+
+spec fn FlatTour.has_cubes_in(self, job: Job, begin: Int, end: Int) -> Bool {
+  0 <= begin
+    and end <= @size + 1
+    and every leg in begin..end { @grid.is_around_leg(job, @cubes()[leg], @visits(), leg) }
+}
+
+// Each leg has its own cube.
+pub spec fn FlatTour.has_cubes(self, job: Job) -> Bool { @has_cubes_in(job, 0, @size + 1) }
+
 pub fn FlatTour.tour(self) -> Tour {
+  claim result.visits == @visits()
+
   Tour.from_visits(copy @visits()) else panic("reversals neither lose nor repeat a seam")
 }
 
 // Makes all the cubes afresh, on a grid that suits the tour as it is now.
 pub simd fn FlatTour.fit_cubes(edit self, job: Job, tolerance: Ticks) {
+  claim @visits() == old @visits()
+  claim @has_cubes(job) and @grid.tolerance == tolerance
+
   @grid = Grid.fitting(job, @visits(), tolerance)
-  for leg in 0..=@size { @remake_cube(job, leg) }
+  for leg in 0..@size + 1 {
+    invariant @size == old @size and @now.visits == old @now.visits
+    invariant @has_cubes_in(job, 0, leg) and @grid.tolerance == tolerance
+
+    @remake_cube(job, leg)
+  }
 }
 
 inline fn FlatTour.remake_cube(edit self, job: Job, leg: Size) {
+  proved require leg <= @size
+
+  claim identical(self, FlatTour { ..old self, now: @now }) and @now.visits == old @now.visits
+  claim every at in 0..@now.visits.size { at == leg or @cubes()[at] == (old @cubes())[at] }
+  claim @grid.is_around_leg(job, @cubes()[leg], @visits(), leg)
+
   made = @grid.cube_before(job, @visits(), leg)
   (@now.x[leg], @now.y[leg], @now.z[leg], @now.side[leg]) = (made.x, made.y, made.z, made.side)
 }
 
 pub inline fn FlatTour.cube(self, leg: Size) -> Cube {
+  claim result == @cubes()[leg]
+
   Cube { x: @now.x[leg], y: @now.y[leg], z: @now.z[leg], side: @now.side[leg] }
 }
 
@@ -61,12 +147,19 @@ pub inline fn FlatTour.cube(self, leg: Size) -> Cube {
 pub inline fn FlatTour.next_touching(self, probe: Cube, from: Size) -> Size {
   require from <= @size
 
+  claim from <= result < @cubes().size and probe.touches(@cubes()[result])
+  claim every leg in from..result { not probe.touches(@cubes()[leg]) }
+
   end = @now.x.size
   (x, y, z, side) = (@now.x[..], @now.y[..end], @now.z[..end], @now.side[..end])
 
   // Blocks load faster from a round position.
   var at = from - from % block, wanted = u64.max_value() <<% (from % block)
   while at + block <= end {
+    invariant at % block == 0 and from < at + block
+    invariant every lane in 0..block { has_bit(wanted, lane) == (at + lane >= from) }
+    invariant every leg in from..at { not probe.touches(@cubes()[leg]) }
+
     touched = masks.bitmask_x64(lane => {
       leg = at + lane
       probe.touches(Cube { x: x[leg], y: y[leg], z: z[leg], side: side[leg] })
@@ -86,21 +179,44 @@ pub inline fn FlatTour.next_touching(self, probe: Cube, from: Size) -> Size {
 // D' B' A C.
 pub inline fn FlatTour.reverse_each(edit self, job: Job, cuts: [Size]) {
   require cuts.size >= 2
+  proved require are_cuts(cuts, @size), @has_cubes(job)
 
-  [begin, end] = cuts else return @rearrange(job, cuts)
+  claim @visits() == reversed_each(old @visits(), cuts, cuts.size - 1)
+  claim @has_cubes(job) and identical(@grid, old @grid)
+
+  [begin, end] = cuts else {
+    @rearrange(job, cuts)
+    proof outer_cubes_stay(old self, self, job, cuts)
+    return
+  }
+
+  proof unfold reversed_each(@visits(), cuts, 1) 2
   @reverse(job, begin, end)
 }
 
 // One reversal needs no scratch space, apart from what's left in its middle.
 simd fn FlatTour.reverse(edit self, job: Job, begin: Size, end: Size) {
+  proved require begin < end <= @size, @has_cubes(job)
+
+  claim @visits() == reversed(old @visits(), begin, end)
+  claim @has_cubes(job) and identical(@grid, old @grid)
+
   simd512.enable()
   var low = begin, high = end
   while high - low > 2 * block {
+    invariant begin <= low < high and low + high == begin + end
+    invariant @size == old @size and identical(@grid, old @grid)
+    invariant has_ends_swapped(@now, old @now, begin, low, high)
+
     swap_blocks(edit @now, low, high - block)
     (low, high) = (low + block, high - block)
   }
 
+  spec swapped = self
+  proof middle_keeps_cubes(old self, self, job, begin, low, high)
   @rearrange(job, [low, high])
+  proof unfold reversed_each(swapped.visits(), [low, high], 1) 2
+  proof middle_finishes_reversal(old self, swapped, self, job, begin, low, high)
   if low > begin {
     @remake_cube(job, begin)
     @remake_cube(job, end)
@@ -108,36 +224,112 @@ simd fn FlatTour.reverse(edit self, job: Job, begin: Size, end: Size) {
 }
 
 simd fn FlatTour.rearrange(edit self, job: Job, cuts: [Size]) {
+  proved require cuts.size >= 2, are_cuts(cuts, @size)
+  proved require @has_cubes_in(job, cuts[0] + 1, cuts[cuts.size - 1])
+
+  spec goal = reversed_each(old @visits(), cuts, cuts.size - 1)
+  claim @visits() == goal and identical(@grid, old @grid)
+  claim @has_cubes_in(job, cuts[0], cuts[cuts.size - 1] + 1)
+  claim @now.only_differs_in(old @now, cuts[0], cuts[cuts.size - 1] + 1)
+
   simd512.enable()
   pieces = cuts.size - 1
   (begin, end) = (cuts[0], cuts[pieces])
-  for at in begin - begin % block..end + block by block {
-    copy_block(edit @was, at + block, @now, at)
+  save_blocks(edit @was, @now, begin, end + block)
+  spec saved = self
+  prove every at in 0..@size { begin <= at < end or goal[at] == @now.visits[at] } by {
+    if at < begin or at >= end { tour.outside_stays(@visits(), cuts, pieces, at) }
   }
 
   // Whole blocks are written, and the next piece overwrites whatever was too much.
   var to = begin
   for step in 0..pieces.ceil_div(2) {
+    invariant identical(self, FlatTour { ..saved, now: @now })
+    invariant @now.only_differs_in(saved.now, begin, end + block) and to <= end
+    invariant is_laid(@grid, job, @now, goal, begin, to)
+    invariant to
+      == begin + alternate_length(cuts, pieces) - alternate_length(cuts, pieces - 2 * step)
+
     (low, high) = (cuts[pieces - 2 * step - 1], cuts[pieces - 2 * step])
-    each_block(to, high - low, done => mirror_block(edit @now, to + done, @was, high - done))
+    spec before = @now
+    proof piece_lands(saved.visits(), cuts, pieces, pieces - 2 * step, high - low - 1)
+    mirror_blocks(edit @now, to, @was, block + high, high - low)
     @remake_cube(job, to)
+    proof piece_is_laid(saved, job, cuts, pieces - 2 * step, before, @now)
     to += high - low
   }
 
-  for piece in pieces % 2..pieces by 2 {
+  for step in 0..pieces / 2 {
+    invariant identical(self, FlatTour { ..saved, now: @now })
+    invariant @now.only_differs_in(saved.now, begin, end + block) and to <= end
+    invariant is_laid(@grid, job, @now, goal, begin, to)
+    invariant to
+      == begin + alternate_length(cuts, pieces) + alternate_length(cuts, pieces % 2 + 2 * step - 1)
+
+    piece = pieces % 2 + 2 * step
     (low, high) = (cuts[piece], cuts[piece + 1])
-    each_block(to, high - low, done => copy_block(edit @now, to + done, @was, block + low + done))
-
+    spec before = @now
+    proof piece_lands(saved.visits(), cuts, pieces, piece + 1, high - low - 1)
+    copy_blocks(edit @now, to, @was, block + low, high - low)
     @remake_cube(job, to)
+    proof piece_is_laid(saved, job, cuts, piece + 1, before, @now)
     to += high - low
   }
 
+  proof lengths_add_up(cuts, pieces)
+  prove to == end
   copy_block(edit @now, end, @was, block + end)
+  prove @visits() == goal
   @remake_cube(job, end)
 }
 
+// Copies the positions from `begin` up to `end` to the scratch space, in round blocks.
+inline fn save_blocks(edit was: Columns, now: Columns, begin: Size, end: Size) {
+  proved require begin < end <= now.visits.size, now.visits.size % block == 0
+  proved require was.visits.size == block + now.visits.size
+
+  claim now.matches(was, begin, end, block) and was.visits.size == old was.visits.size
+
+  for at in begin - begin % block..end by block {
+    invariant now.matches(was, begin, at, block) and was.visits.size == old was.visits.size
+
+    copy_block(edit was, at + block, now, at)
+  }
+}
+
+// Copies `count` positions, and may spoil up to a block more.
+inline fn copy_blocks(edit to: Columns, at: Size, from: Columns, source: Size, count: Size) {
+  proved require at + count + block <= to.visits.size, source + count + block <= from.visits.size
+
+  claim to.matches(from, at, at + count, source - at)
+  claim to.only_differs_in(old to, at, at + count + block)
+
+  each_block(at, count, done => {
+    invariant to.matches(from, at, at + min(done, count), source - at)
+    invariant to.only_differs_in(old to, at, at + count + block)
+
+    copy_block(edit to, at + done, from, source + done)
+  })
+}
+
+// The same, but backward from just before `source_end`.
+inline fn mirror_blocks(edit to: Columns, at: Size, from: Columns, source_end: Size, count: Size) {
+  proved require at + count + block <= to.visits.size,
+    count + block <= source_end < from.visits.size
+
+  claim to.mirrors(from, at, at + count, at + source_end)
+  claim to.only_differs_in(old to, at, at + count + block)
+
+  each_block(at, count, done => {
+    invariant to.mirrors(from, at, at + min(done, count), at + source_end)
+    invariant to.only_differs_in(old to, at, at + count + block)
+
+    mirror_block(edit to, at + done, from, source_end - block - done)
+  })
+}
+
 // Covers `count` positions from `to` with blocks, which are quicker to store at round positions.
-inline fn each_block(to: Size, count: Size, write: fn(Size)) {
+inline fn each_block(to: Size, count: Size, write: fn(Int)) {
   var done: Size = 0
   while done < count {
     write(done)
@@ -146,6 +338,8 @@ inline fn each_block(to: Size, count: Size, write: fn(Size)) {
 }
 
 inline fn copy_block(edit to: Columns, at: Size, from: Columns, source: Size) {
+  claim to.matches(from, at, at + block, source - at) and to.only_differs_in(old to, at, at + block)
+
   forward(edit to.visits[at..at + block], from.visits[source..source + block])
   forward(edit to.x[at..at + block], from.x[source..source + block])
   forward(edit to.y[at..at + block], from.y[source..source + block])
@@ -155,6 +349,9 @@ inline fn copy_block(edit to: Columns, at: Size, from: Columns, source: Size) {
 
 // Copies a block backward, and flips its seams. Each seam is then reached by the leg that left it.
 inline fn mirror_block(edit to: Columns, at: Size, from: Columns, source: Size) {
+  claim to.mirrors(from, at, at + block, at + source + block)
+  claim to.only_differs_in(old to, at, at + block)
+
   edit visits = to.visits[at..at + block]
   mirrored = from.visits[source..source + block]
   for lane in 0..block { visits[lane] = mirrored[block - 1 - lane].flipped() }
@@ -166,6 +363,25 @@ inline fn mirror_block(edit to: Columns, at: Size, from: Columns, source: Size) 
 
 // Leaves each of two blocks with the other's mirror image.
 inline fn swap_blocks(edit columns: Columns, low: Size, high: Size) {
+  proved require low + block < high, high + block <= columns.visits.size
+
+  spec pivot = low + high + block
+  claim columns.visits.size == old columns.visits.size
+  claim every at in 0..columns.visits.size {
+    is_swapped = low <= at < low + block or high <= at < high + block
+    columns.visits[at]
+      == if is_swapped {
+        (old columns.visits)[pivot - 1 - at].flipped()
+      } else {
+        (old columns.visits)[at]
+      }
+  }
+
+  claim every leg in 0..columns.visits.size {
+    is_swapped = low < leg <= low + block or high <= leg < high + block
+    columns.cubes()[leg] == (old columns.cubes())[if is_swapped { pivot - leg } else { leg }]
+  }
+
   swap_backward(edit columns.visits, low, high, visit => visit.flipped())
   swap_backward(edit columns.x, low + 1, high, byte => byte)
   swap_backward(edit columns.y, low + 1, high, byte => byte)
@@ -174,6 +390,17 @@ inline fn swap_blocks(edit columns: Columns, low: Size, high: Size) {
 }
 
 inline fn swap_backward<T: Plain>(edit items: [T], low: Size, high: Size, turned: fn(T) -> T) {
+  proved require low + block <= high, high + block <= items.size
+
+  claim items.size == old items.size
+  claim every at in 0..items.size {
+    is_swapped = low <= at < low + block or high <= at < high + block
+    identical(
+      items[at],
+      if is_swapped { turned((old items)[low + high + block - 1 - at]) } else { (old items)[at] },
+    )
+  }
+
   items.edit_split(high, (edit left, edit right) => {
     edit a = left[low..low + block]
     edit b = right[..block]
@@ -184,9 +411,17 @@ inline fn swap_backward<T: Plain>(edit items: [T], low: Size, high: Size, turned
 }
 
 inline fn forward<T: Plain>(edit to: [T], from: [T]) {
+  proved require to.size == block, from.size == block
+
+  claim to.size == block and every lane in 0..block { identical(to[lane], from[lane]) }
+
   for lane in 0..block { to[lane] = from[lane] }
 }
 
 inline fn backward(edit to: [u8], from: [u8]) {
+  proved require to.size == block, from.size == block
+
+  claim to.size == block and every lane in 0..block { to[lane] == from[block - 1 - lane] }
+
   for lane in 0..block { to[lane] = from[block - 1 - lane] }
 }

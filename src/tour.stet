@@ -60,6 +60,8 @@ pub fn Tour.as_given(seam_count: Size) -> Tour {
 
 // Returns none unless the visits weld every seam exactly once.
 pub fn Tour.from_visits(take visits: List<Visit>) -> Tour? {
+  claim if result is some(tour) { tour.visits == visits }
+
   var counts = List.filled(visits.size, 0)
   for at, visit in visits {
     invariant every seam, count in counts { count == times_welded(visits[..at], seam) }
@@ -91,6 +93,36 @@ pub spec fn reversed(visits: [Visit], begin: Int, end: Int) -> List<Visit> {
     is_inside = 0 <= begin <= at < end <= visits.size
     if is_inside { visits[begin + end - 1 - at].flipped() } else { visits[at] }
   })
+}
+
+// Positions in a tour of this size, in rising order.
+pub spec fn are_cuts(cuts: [Size], size: Int) -> Bool {
+  every later in 0..cuts.size {
+    cuts[later] <= size and every earlier in 0..later { cuts[earlier] < cuts[later] }
+  }
+}
+
+// The visits after `count` reversals, which all begin at `cuts[0]` and end at the next cuts in
+// turn.
+pub spec fn reversed_each(visits: [Visit], cuts: [Size], count: Int) -> List<Visit> {
+  opaque
+
+  require count < cuts.size
+
+  claim result.size == visits.size
+
+  if count <= 0 { return visits }
+  reversed(reversed_each(visits, cuts, count - 1), cuts[0], cuts[count])
+}
+
+pub proof fn outside_stays(visits: [Visit], cuts: [Size], count: Int, at: Int) {
+  require are_cuts(cuts, visits.size), 0 <= count < cuts.size, 0 <= at < visits.size
+  require at < cuts[0] or at >= cuts[count]
+
+  claim reversed_each(visits, cuts, count)[at] == visits[at]
+
+  unfold reversed_each(visits, cuts, count)
+  if count > 0 { outside_stays(visits, cuts, count - 1, at) }
 }
 
 pub proof fn reversal_is_unique(was: [Visit], now: [Visit], begin: Int, end: Int) {
