@@ -1,13 +1,18 @@
 // The fast improver. It goes through the plain improver's tries in the same order, but skips those
 // whose cubes don't touch, and measures the rest exactly. So it takes the same moves.
+part proofs/flat_improver
+
 import cpu/simd512
 import ./air
+import ./cube { Cube }
 import ./endgame
 import ./flat_tour { FlatTour }
 import ./geometry { Ticks }
 import ./job { Job }
+import ./legs { point, source, target }
 import ./plain_improver
-import ./tour { Improved }
+import ./rules { each_pays, is_on_course, pays, swept, swept_from }
+import ./tour { Improved, Visit, are_cuts, reversed, reversed_each }
 
 // The endgame is quicker once a sweep takes no more than one move for this many seams.
 const endgame_share = 3
@@ -34,14 +39,28 @@ pub fn improve(job: Job, tolerance: Ticks) -> Improved {
 
 // Tries every stretch once, and returns how many it reversed.
 simd fn sweep(job: Job, edit flat: FlatTour, tolerance: Ticks) -> Int {
+  proved require flat.is_ready(job, tolerance)
+
+  spec whole = swept(job, tolerance, old flat.visits())
+  claim flat.visits() == whole.visits and result == whole.moves
+
   simd512.enable()
   var moves = 0, cuts = List<Size>()
   for first in 0..flat.size {
+    invariant flat.size == old flat.size and flat.is_ready(job, tolerance)
+    invariant is_on_course(
+      whole,
+      moves,
+      swept_from(job, tolerance, flat.visits(), first, first + 1),
+    )
+
     find_moves(job, flat, first, tolerance, edit cuts)
+    proof unfold reversed_each(flat.visits(), cuts, 0)
     if cuts.size > 1 { flat.reverse_each(job, cuts) }
     moves += cuts.size - 1
   }
 
+  proof rules.end_sweep(job, tolerance, flat.visits())
   moves
 }
 
@@ -54,17 +73,54 @@ inline fn find_moves(
   tolerance: Ticks,
   edit cuts: List<Size>,
 ) {
+  proved require first < flat.size, flat.is_ready(job, tolerance)
+
+  claim are_moves(job, tolerance, flat.visits(), first, cuts, flat.size)
+  claim is_on_course(
+    swept_from(job, tolerance, flat.visits(), first, first + 1),
+    cuts.size - 1,
+    swept_from(
+      job,
+      tolerance,
+      reversed_each(flat.visits(), cuts, cuts.size - 1),
+      first + 1,
+      first + 2,
+    ),
+  )
+
   cuts.clear()
   cuts.push(first)
   visits = flat.visits()
   before = air.torch_before(job, visits, first)
   var head = air.entry(job, visits[first]), probe = flat.cube(first), leg = first
+  proof unfold reversed_each(visits, cuts, 0)
   while leg < flat.size {
+    // The tour as it will be once the moves so far have been made.
+    spec now = reversed_each(visits, cuts, cuts.size - 1)
+
+    invariant leg <= flat.size and are_moves(job, tolerance, visits, first, cuts, leg)
+    invariant identical(head, point(job, target(now, first)))
+    invariant flat.grid.is_around_leg(job, probe, now, first)
+    invariant is_on_course(
+      swept_from(job, tolerance, visits, first, first + 1),
+      cuts.size - 1,
+      swept_from(job, tolerance, now, first, leg + 1),
+    )
+
+    spec (tried, earlier, was) = (leg, cuts, now)
     leg = flat.next_touching(probe, leg + 1)
+    proof skip_apart(job, flat, cuts, probe, tried + 1, leg)
+    proof measure_try(job, tolerance, visits, cuts, leg)
     tail = air.exit(job, visits[leg - 1])
     if air.exchange_pays(before, head, tail, air.entry_at(job, visits, leg), tolerance) {
       cuts.push(leg)
       (head, probe) = (tail, flat.grid.cube(before, tail))
+      proof add_move(job, tolerance, visits, earlier, cuts)
+      proof cube.own_cube_is_around(flat.grid, job, source(visits, first), source(visits, leg))
+    } else {
+      proof rules.skip_tries(job, tolerance, was, first, leg, leg + 1)
     }
   }
+
+  proof rules.next_begin(job, tolerance, reversed_each(visits, cuts, cuts.size - 1), first)
 }

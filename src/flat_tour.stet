@@ -6,10 +6,11 @@ part proofs/flat_tour
 
 import masks
 import cpu/simd512
-import ./cube { Cube, Grid }
+import ./cube { Cube, Grid, everywhere }
 import ./geometry { Ticks }
 import ./job { Job }
 import ./legs { source, target }
+import ./rules
 import ./tour { Tour, Visit, are_cuts, given_order, reversed, reversed_each }
 
 // How many positions are handled at once.
@@ -104,7 +105,15 @@ spec fn FlatTour.has_cubes_in(self, job: Job, begin: Int, end: Int) -> Bool {
 }
 
 // Each leg has its own cube.
-pub spec fn FlatTour.has_cubes(self, job: Job) -> Bool { @has_cubes_in(job, 0, @size + 1) }
+pub spec fn FlatTour.has_cubes(self, job: Job) -> Bool {
+  claim if result { @cubes()[@size] == everywhere }
+
+  @has_cubes_in(job, 0, @size + 1)
+}
+
+pub spec fn FlatTour.is_ready(self, job: Job, tolerance: Int) -> Bool {
+  @has_cubes(job) and @grid.tolerance == tolerance
+}
 
 pub fn FlatTour.tour(self) -> Tour {
   claim result.visits == @visits()
@@ -115,7 +124,7 @@ pub fn FlatTour.tour(self) -> Tour {
 // Makes all the cubes afresh, on a grid that suits the tour as it is now.
 pub simd fn FlatTour.fit_cubes(edit self, job: Job, tolerance: Ticks) {
   claim @visits() == old @visits()
-  claim @has_cubes(job) and @grid.tolerance == tolerance
+  claim @is_ready(job, tolerance)
 
   @grid = Grid.fitting(job, @visits(), tolerance)
   for leg in 0..@size + 1 {
@@ -146,8 +155,9 @@ pub inline fn FlatTour.cube(self, leg: Size) -> Cube {
 // The first leg from `from` on whose cube touches `probe`. The last leg always does.
 pub inline fn FlatTour.next_touching(self, probe: Cube, from: Size) -> Size {
   require from <= @size
+  proved require @cubes()[@size] == everywhere
 
-  claim from <= result < @cubes().size and probe.touches(@cubes()[result])
+  claim from <= result <= @size and probe.touches(@cubes()[result])
   claim every leg in from..result { not probe.touches(@cubes()[leg]) }
 
   end = @now.x.size
@@ -180,6 +190,9 @@ pub inline fn FlatTour.next_touching(self, probe: Cube, from: Size) -> Size {
 pub inline fn FlatTour.reverse_each(edit self, job: Job, cuts: [Size]) {
   require cuts.size >= 2
   proved require are_cuts(cuts, @size), @has_cubes(job)
+
+  // This is the only way to reorder a flat tour, so no move is ever made that doesn't pay.
+  proved require rules.each_pays(job, @grid.tolerance, @visits(), cuts)
 
   claim @visits() == reversed_each(old @visits(), cuts, cuts.size - 1)
   claim @has_cubes(job) and identical(@grid, old @grid)

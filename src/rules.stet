@@ -17,6 +17,13 @@ pub spec fn pays(job: Job, tolerance: Int, visits: [Visit], begin: Int, end: Int
   air_distance(job, visits) - air_distance(job, reversed(visits, begin, end)) > tolerance
 }
 
+// Each of the reversals that `reversed_each` makes pays when its turn comes.
+pub spec fn each_pays(job: Job, tolerance: Int, visits: [Visit], cuts: [Size]) -> Bool {
+  every turn in 1..cuts.size {
+    pays(job, tolerance, tour.reversed_each(visits, cuts, turn - 1), cuts[0], cuts[turn])
+  }
+}
+
 // No reversal is left that's worth taking.
 pub spec fn is_settled(job: Job, tolerance: Int, visits: [Visit]) -> Bool {
   every begin in 0..visits.size {

@@ -115,6 +115,16 @@ pub spec fn reversed_each(visits: [Visit], cuts: [Size], count: Int) -> List<Vis
   reversed(reversed_each(visits, cuts, count - 1), cuts[0], cuts[count])
 }
 
+pub proof fn later_cuts_wait(visits: [Visit], cuts: [Size], more: [Size], count: Int) {
+  require count < cuts.size <= more.size, every at in 0..cuts.size { more[at] == cuts[at] }
+
+  claim reversed_each(visits, more, count) == reversed_each(visits, cuts, count)
+
+  unfold reversed_each(visits, more, count)
+  unfold reversed_each(visits, cuts, count)
+  if count > 0 { later_cuts_wait(visits, cuts, more, count - 1) }
+}
+
 pub proof fn outside_stays(visits: [Visit], cuts: [Size], count: Int, at: Int) {
   require are_cuts(cuts, visits.size), 0 <= count < cuts.size, 0 <= at < visits.size
   require at < cuts[0] or at >= cuts[count]

@@ -190,6 +190,12 @@ proof fn wrapping_keeps_overlap(corners: (F64, F64), sides: (F64, F64)) {
   )
 }
 
+pub proof fn own_cube_is_around(grid: Grid, job: Job, a: Int, b: Int) {
+  require a != nowhere, b != nowhere
+
+  claim grid.is_around(job, grid.cube(point(job, a), point(job, b)), a, b)
+}
+
 pub proof fn around_is_symmetric(grid: Grid, job: Job, cube: Cube, a: Int, b: Int) {
   claim grid.is_around(job, cube, a, b) == grid.is_around(job, cube, b, a)
 

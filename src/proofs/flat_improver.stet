@@ -1,0 +1,100 @@
+// Why a position's tries can be measured before any of its reversals is made.
+part of flat_improver
+
+// The cuts are paying reversals from `first`, which end no later than `limit`.
+spec fn are_moves(
+  job: Job,
+  tolerance: Int,
+  visits: [Visit],
+  first: Int,
+  cuts: [Size],
+  limit: Int,
+) -> Bool {
+  cuts.size >= 1
+    and cuts[0] == first
+    and are_cuts(cuts, limit)
+    and each_pays(job, tolerance, visits, cuts)
+}
+
+// Those reversals leave the later legs alone, and the end that the torch leaves for `cuts[0]`.
+proof fn later_leg_waits(visits: [Visit], cuts: [Size], leg: Int) {
+  require cuts.size >= 1, are_cuts(cuts, leg - 1), leg <= visits.size
+
+  spec now = reversed_each(visits, cuts, cuts.size - 1)
+  claim source(now, leg) == source(visits, leg) and target(now, leg) == target(visits, leg)
+  claim source(now, cuts[0]) == source(visits, cuts[0])
+
+  tour.outside_stays(visits, cuts, cuts.size - 1, leg - 1)
+  if leg < visits.size { tour.outside_stays(visits, cuts, cuts.size - 1, leg) }
+  if cuts[0] > 0 { tour.outside_stays(visits, cuts, cuts.size - 1, cuts[0] - 1) }
+}
+
+// Passing over tries whose cubes don't touch changes nothing.
+proof fn skip_apart(job: Job, flat: FlatTour, cuts: [Size], probe: Cube, from: Int, to: Int) {
+  require cuts.size >= 1, are_cuts(cuts, from - 1), from <= to <= flat.size, flat.has_cubes(job)
+
+  spec now = reversed_each(flat.visits(), cuts, cuts.size - 1)
+
+  require flat.grid.is_around_leg(job, probe, now, cuts[0])
+  require every leg in from..to { not probe.touches(flat.cubes()[leg]) }
+
+  claim swept_from(job, flat.grid.tolerance, now, cuts[0], from)
+    == swept_from(job, flat.grid.tolerance, now, cuts[0], to)
+
+  prove every leg in from..to { not pays(job, flat.grid.tolerance, now, cuts[0], leg) } by {
+    later_leg_waits(flat.visits(), cuts, leg)
+    cube.touch_if_reversal_pays(flat.grid, job, now, probe, flat.cubes()[leg], cuts[0], leg)
+  }
+
+  rules.skip_tries(job, flat.grid.tolerance, now, cuts[0], from, to)
+}
+
+proof fn measure_try(job: Job, tolerance: Int, visits: [Visit], cuts: [Size], leg: Int) {
+  require cuts.size >= 1, are_cuts(cuts, leg - 1), leg <= visits.size
+
+  spec now = reversed_each(visits, cuts, cuts.size - 1)
+  spec saved = air.exchange_saving(
+    point(job, source(visits, cuts[0])),
+    point(job, target(now, cuts[0])),
+    point(job, source(visits, leg)),
+    air.destination(job, target(visits, leg)),
+  )
+  claim pays(job, tolerance, now, cuts[0], leg) == (saved > tolerance)
+
+  later_leg_waits(visits, cuts, leg)
+  rules.pays_by_gain(job, tolerance, now, cuts[0], leg)
+  air.reversal_is_exchange(job, now, cuts[0], leg)
+}
+
+proof fn add_move(job: Job, tolerance: Int, visits: [Visit], cuts: [Size], more: [Size]) {
+  require cuts.size >= 1,
+    more.size == cuts.size + 1,
+    every at in 0..cuts.size { more[at] == cuts[at] }
+
+  spec (first, leg) = (cuts[0], more[cuts.size])
+  spec was = reversed_each(visits, cuts, cuts.size - 1)
+  spec now = reversed_each(visits, more, cuts.size)
+
+  require are_moves(job, tolerance, visits, first, cuts, leg - 1), leg <= visits.size
+  require pays(job, tolerance, was, first, leg)
+
+  claim are_moves(job, tolerance, visits, first, more, leg)
+  claim source(now, first) == source(visits, first) and target(now, first) == source(visits, leg)
+  claim is_on_course(
+    swept_from(job, tolerance, was, first, leg),
+    1,
+    swept_from(job, tolerance, now, first, leg + 1),
+  )
+
+  prove every count in 0..cuts.size {
+    reversed_each(visits, more, count) == reversed_each(visits, cuts, count)
+  } by {
+    tour.later_cuts_wait(visits, cuts, more, count)
+  }
+
+  unfold reversed_each(visits, more, cuts.size)
+  prove now == reversed(was, first, leg)
+  later_leg_waits(visits, cuts, leg)
+  legs.leg_after_reversal(was, now, first, leg, first)
+  rules.take_try(job, tolerance, was, first, leg)
+}
