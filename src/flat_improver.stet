@@ -9,20 +9,31 @@ import ./endgame
 import ./flat_tour { FlatTour }
 import ./geometry { Ticks }
 import ./job { Job }
-import ./legs { point, source, target }
+import ./legs { air_distance, point, source, target }
 import ./plain_improver
-import ./rules { each_pays, is_on_course, pays, swept, swept_from }
-import ./tour { Improved, Visit, are_cuts, reversed, reversed_each }
+import ./rules { each_pays, improved, is_on_course, pays, swept, swept_from }
+import ./tour { Improved, Visit, are_cuts, given_order, reversed, reversed_each }
 
 // The endgame is quicker once a sweep takes no more than one move for this many seams.
 const endgame_share = 3
 
 pub fn improve(job: Job, tolerance: Ticks) -> Improved {
   tested claim same as plain_improver.improve
+  claim terminates
+  claim rules.is_answer(job, tolerance, result)
+  claim rules.is_good_answer(job, tolerance, result) by {
+    rules.answer_is_good(job, tolerance, result)
+  }
 
+  spec whole = improved(job, tolerance, given_order(job.seams.size))
   var flat = FlatTour.as_given(job, tolerance), moves = 0
   flat.fit_cubes(job, tolerance)
   loop {
+    invariant flat.is_ready(job, tolerance)
+    invariant is_on_course(whole, moves, improved(job, tolerance, flat.visits()))
+    decreases air_distance(job, flat.visits())
+
+    proof rules.take_sweep(job, tolerance, flat.visits())
     taken = sweep(job, edit flat, tolerance)
     if taken == 0 { break }
     moves += taken

@@ -45,6 +45,37 @@ pub proof fn next_begin(job: Job, tolerance: Int, visits: [Visit], begin: Int) {
   unfold swept_from(job, tolerance, visits, begin, visits.size + 1)
 }
 
+// Passes over every try from one stretch until another, when none of them pays.
+pub proof fn skip_until(
+  job: Job,
+  tolerance: Int,
+  visits: [Visit],
+  from: (Int, Int),
+  to: (Int, Int),
+) {
+  require 0 <= from.0 < from.1 <= visits.size + 1, to.0 < to.1 <= visits.size + 1
+  require from.0 < to.0 or (from.0 == to.0 and from.1 <= to.1)
+  require every begin in from.0..=to.0 {
+    every end in begin + 1..=visits.size {
+      is_between = (begin > from.0 or end >= from.1) and (begin < to.0 or end < to.1)
+      if is_between { not pays(job, tolerance, visits, begin, end) }
+    }
+  }
+
+  decreases to.0 - from.0
+
+  claim swept_from(job, tolerance, visits, from.0, from.1)
+    == swept_from(job, tolerance, visits, to.0, to.1)
+
+  if from.0 == to.0 {
+    skip_tries(job, tolerance, visits, from.0, from.1, to.1)
+  } else {
+    skip_tries(job, tolerance, visits, from.0, from.1, visits.size + 1)
+    next_begin(job, tolerance, visits, from.0)
+    skip_until(job, tolerance, visits, (from.0 + 1, from.0 + 2), to)
+  }
+}
+
 pub proof fn end_sweep(job: Job, tolerance: Int, visits: [Visit]) {
   claim swept_from(job, tolerance, visits, visits.size, visits.size + 1)
     == Progress { visits, moves: 0 }
