@@ -87,6 +87,10 @@ pub spec fn Grid.are_around(self, job: Job, cubes: [Cube], visits: [Visit]) -> B
 }
 
 pub inline fn Grid.cube(self, from: Position, to: Position) -> Cube {
+  claim never panics
+
+  proof geometry.distance_is_near_gap(from, to)
+  proof side_is_wide_enough((from + to) * 0.5, gap(from, to), @half_tolerance)
   @cube_at((from + to) * 0.5, gap(from, to))
 }
 
@@ -119,6 +123,9 @@ inline fn cell_of(coordinate: F64) -> u8 {
 
 // The cube of the air move to the seam at `at`, which may be just past the tour's end.
 pub inline fn Grid.cube_before(self, job: Job, visits: [Visit], at: Size) -> Cube {
+  proved require at <= visits.size, legs.has_ends(job, visits, at)
+
+  claim never panics
   claim @is_around_leg(job, result, visits, at)
 
   if at == visits.size { return everywhere }
@@ -127,6 +134,8 @@ pub inline fn Grid.cube_before(self, job: Job, visits: [Visit], at: Size) -> Cub
 
 // A cube for the air move to each seam, and a last one that's `everywhere`.
 pub fn Grid.cubes(self, job: Job, visits: [Visit]) -> List<Cube> {
+  proved require legs.is_for(job, visits)
+
   claim result.size == visits.size + 1 and @are_around(job, result, visits)
 
   List.filled_by(visits.size + 1, at => @cube_before(job, visits, at))
@@ -141,8 +150,11 @@ pub simd fn Grid.follow_reversal(
   first: Size,
   last: Size,
 ) {
-  proved require first <= last < visits.size, cubes.size == visits.size + 1
+  proved require first <= last < visits.size,
+    cubes.size == visits.size + 1,
+    legs.is_for(job, visits)
 
+  claim never panics
   claim cubes.size == old cubes.size
   claim @is_around_leg(job, cubes[first], visits, first)
   claim @is_around_leg(job, cubes[last + 1], visits, last + 1)
@@ -185,12 +197,18 @@ const max_halvings = 53
 // sample of the air moves, so that an outlier counts for nothing. 250 cells across the sample are
 // usually best, but a job that's in clusters needs finer ones.
 pub fn Grid.fitting(job: Job, visits: [Visit], tolerance: Ticks) -> Grid {
+  proved require legs.is_for(job, visits) or visits.size == 0, visits.size <= tour.max_seams
+
+  claim never panics
   claim result.tolerance == tolerance
 
   // An odd stride doesn't keep in step with a tour whose long and short moves alternate.
   stride = max(visits.size / sample_size, 16) | 1
   var sample = List<(Position, Position)>()
   for at in stride / 2..visits.size by stride {
+    invariant sample.size <= at and sample.size <= visits.size
+
+    prove 0 < at < visits.size and visits[at - 1].seam() < job.seams.size
     sample.push((air.torch_before(job, visits, at), air.entry(job, visits[at])))
   }
 
@@ -199,7 +217,10 @@ pub fn Grid.fitting(job: Job, visits: [Visit], tolerance: Ticks) -> Grid {
   var cell = max(extent(sample) / 250, tick)
   var best = Grid.new(cell, tolerance), fewest = best.touching_pairs(sample)
   for _ in 0..max_halvings {
-    if fewest <= few_touches or cell < max(median, 2 * tick) { break }
+    invariant tick <= cell <= 1e12
+
+    if fewest <= few_touches or cell < median or cell < 2 * tick { break }
+    prove cell >= 2 * tick
     cell /= 2
     finer = Grid.new(cell, tolerance)
     pairs = finer.touching_pairs(sample)
@@ -211,9 +232,15 @@ pub fn Grid.fitting(job: Job, visits: [Visit], tolerance: Ticks) -> Grid {
 
 // The longest side of the air moves' bounding box.
 fn extent(moves: [(Position, Position)]) -> F64 {
+  claim 0.0 <= result <= 2.1e9
+
   (corner, _) = moves.first() else return 0
   var low: Vec3 = corner, high: Vec3 = corner
   for (from, to) in moves {
+    invariant -1e9 <= low.x <= high.x <= 1e9
+    invariant -1e9 <= low.y <= high.y <= 1e9
+    invariant -1e9 <= low.z <= high.z <= 1e9
+
     low = low_corner(low, low_corner(from, to))
     high = high_corner(high, high_corner(from, to))
   }
@@ -225,6 +252,11 @@ fn extent(moves: [(Position, Position)]) -> F64 {
 fn Grid.touching_pairs(self, moves: [(Position, Position)]) -> Int {
   cubes = moves.map(((from, to)) => @cube(from, to))
   var pairs = 0
-  for at, cube in cubes { pairs += cubes[..at].count(other => cube.touches(other)) }
+  for at, cube in cubes {
+    invariant 0 <= pairs <= at * tour.max_seams or cubes.size > tour.max_seams
+
+    pairs += cubes[..at].count(other => cube.touches(other))
+  }
+
   pairs
 }

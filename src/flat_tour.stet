@@ -9,7 +9,7 @@ import cpu/simd512
 import ./cube { Cube, Grid, everywhere }
 import ./geometry { Ticks }
 import ./job { Job }
-import ./legs { source, target }
+import ./legs { is_for, source, target }
 import ./rules
 import ./tour { Tour, Visit, are_cuts, given_order, reversed, reversed_each }
 
@@ -79,7 +79,7 @@ pub type FlatTour {
 
 // Its cubes are only valid after `fit_cubes`.
 pub fn FlatTour.as_given(job: Job, tolerance: Ticks) -> FlatTour {
-  claim result.visits() == given_order(job.seams.size) and result.size <= tour.max_seams
+  claim result.visits() == given_order(job.seams.size) and result.is_tour_of(job)
 
   size = job.seams.size
   padded = (size + 1).round_up(block) + block
@@ -91,6 +91,7 @@ pub fn FlatTour.as_given(job: Job, tolerance: Ticks) -> FlatTour {
     now.visits[seam] = Visit.at_seam(seam, false)
   }
 
+  proof tour.given_order_is_tour(size)
   FlatTour { size, grid: Grid.fitting(job, [], tolerance), now, was: Columns.new(block + padded) }
 }
 
@@ -111,11 +112,19 @@ pub spec fn FlatTour.has_cubes(self, job: Job) -> Bool {
   @has_cubes_in(job, 0, @size + 1)
 }
 
+// It welds each of the job's seams exactly once.
+pub spec fn FlatTour.is_tour_of(self, job: Job) -> Bool {
+  @size == job.seams.size and tour.is_tour(@visits())
+}
+
 pub spec fn FlatTour.is_ready(self, job: Job, tolerance: Int) -> Bool {
-  @has_cubes(job) and @grid.tolerance == tolerance
+  @is_tour_of(job) and @has_cubes(job) and @grid.tolerance == tolerance
 }
 
 pub fn FlatTour.tour(self) -> Tour {
+  proved require tour.is_tour(@visits())
+
+  claim never panics
   claim result.visits == @visits()
 
   Tour.from_visits(copy @visits()) else panic("reversals neither lose nor repeat a seam")
@@ -123,6 +132,8 @@ pub fn FlatTour.tour(self) -> Tour {
 
 // Makes all the cubes afresh, on a grid that suits the tour as it is now.
 pub simd fn FlatTour.fit_cubes(edit self, job: Job, tolerance: Ticks) {
+  proved require @is_tour_of(job)
+
   claim @visits() == old @visits()
   claim @is_ready(job, tolerance)
 
@@ -136,7 +147,7 @@ pub simd fn FlatTour.fit_cubes(edit self, job: Job, tolerance: Ticks) {
 }
 
 inline fn FlatTour.remake_cube(edit self, job: Job, leg: Size) {
-  proved require leg <= @size
+  proved require leg <= @size, legs.has_ends(job, @visits(), leg)
 
   claim identical(self, FlatTour { ..old self, now: @now }) and @now.visits == old @now.visits
   claim every at in 0..@now.visits.size { at == leg or @cubes()[at] == (old @cubes())[at] }
@@ -189,14 +200,15 @@ pub inline fn FlatTour.next_touching(self, probe: Cube, from: Size) -> Size {
 // D' B' A C.
 pub inline fn FlatTour.reverse_each(edit self, job: Job, cuts: [Size]) {
   require cuts.size >= 2
-  proved require are_cuts(cuts, @size), @has_cubes(job)
+  proved require are_cuts(cuts, @size), @is_tour_of(job), @has_cubes(job)
 
   // This is the only way to reorder a flat tour, so no move is ever made that doesn't pay.
   proved require rules.each_pays(job, @grid.tolerance, @visits(), cuts)
 
   claim @visits() == reversed_each(old @visits(), cuts, cuts.size - 1)
-  claim @has_cubes(job) and identical(@grid, old @grid)
+  claim @is_tour_of(job) and @has_cubes(job) and identical(@grid, old @grid)
 
+  proof tour.reversals_keep_tour(@visits(), cuts, cuts.size - 1)
   [begin, end] = cuts else {
     @rearrange(job, cuts)
     proof outer_cubes_stay(old self, self, job, cuts)
@@ -209,7 +221,7 @@ pub inline fn FlatTour.reverse_each(edit self, job: Job, cuts: [Size]) {
 
 // One reversal needs no scratch space, apart from what's left in its middle.
 simd fn FlatTour.reverse(edit self, job: Job, begin: Size, end: Size) {
-  proved require begin < end <= @size, @has_cubes(job)
+  proved require begin < end <= @size, is_for(job, @visits()), @has_cubes(job)
 
   claim @visits() == reversed(old @visits(), begin, end)
   claim @has_cubes(job) and identical(@grid, old @grid)
@@ -237,7 +249,7 @@ simd fn FlatTour.reverse(edit self, job: Job, begin: Size, end: Size) {
 }
 
 simd fn FlatTour.rearrange(edit self, job: Job, cuts: [Size]) {
-  proved require cuts.size >= 2, are_cuts(cuts, @size)
+  proved require cuts.size >= 2, are_cuts(cuts, @size), is_for(job, @visits())
   proved require @has_cubes_in(job, cuts[0] + 1, cuts[cuts.size - 1])
 
   spec goal = reversed_each(old @visits(), cuts, cuts.size - 1)
@@ -250,6 +262,7 @@ simd fn FlatTour.rearrange(edit self, job: Job, cuts: [Size]) {
   (begin, end) = (cuts[0], cuts[pieces])
   save_blocks(edit @was, @now, begin, end + block)
   spec saved = self
+  proof tour.reversals_keep_seams(@visits(), cuts, pieces)
   prove every at in 0..@size { begin <= at < end or goal[at] == @now.visits[at] } by {
     if at < begin or at >= end { tour.outside_stays(@visits(), cuts, pieces, at) }
   }

@@ -18,6 +18,11 @@ pub spec fn is_for(job: Job, visits: [Visit]) -> Bool {
     and every at in 0..visits.size { visits[at].seam() < job.seams.size }
 }
 
+// The same, of just the visits on either side of a leg.
+pub spec fn has_ends(job: Job, visits: [Visit], leg: Int) -> Bool {
+  source(visits, leg) < 2 * job.seams.size and target(visits, leg) < 2 * job.seams.size
+}
+
 pub spec fn point(job: Job, end: Int) -> Position {
   opaque
 

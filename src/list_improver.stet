@@ -8,10 +8,10 @@ import ./job { Job }
 import ./legs { air_distance }
 import ./plain_improver
 import ./rules { improved, is_on_course, pays, swept, swept_from }
-import ./tour { Improved, Tour, Visit, given_order, reversed }
+import ./tour { Improved, Tour, Visit, given_order, max_seams, reversed }
 
 pub fn improve(job: Job, tolerance: Ticks) -> Improved {
-  tested claim same as plain_improver.improve
+  claim same as plain_improver.improve
   claim terminates
   claim rules.is_answer(job, tolerance, result)
   claim rules.is_good_answer(job, tolerance, result) by {
@@ -19,9 +19,12 @@ pub fn improve(job: Job, tolerance: Ticks) -> Improved {
   }
 
   spec whole = improved(job, tolerance, given_order(job.seams.size))
+  prove plain_improver.improve.after(0).tour.visits.size == job.seams.size
+  prove plain_improver.improve.after(0).tour.visits.size <= max_seams
+  prove plain_improver.improve.after(plain_improver.improve.passes()).moves == whole.moves
   var tour = Tour.as_given(job.seams.size), moves = 0
   loop {
-    invariant is_on_course(whole, moves, improved(job, tolerance, tour.visits))
+    invariant moves >= 0 and is_on_course(whole, moves, improved(job, tolerance, tour.visits))
     decreases air_distance(job, tour.visits)
 
     proof rules.take_sweep(job, tolerance, tour.visits)
@@ -32,17 +35,19 @@ pub fn improve(job: Job, tolerance: Ticks) -> Improved {
 }
 
 // Tries every stretch once, and returns how many it reversed.
-fn sweep(job: Job, edit tour: Tour, tolerance: Ticks) -> Size {
+fn sweep(job: Job, edit tour: Tour, tolerance: Ticks) -> Int {
   require tour.visits.size == job.seams.size
 
   spec whole = swept(job, tolerance, old tour.visits)
   claim tour.visits == whole.visits and result == whole.moves
+  claim never panics
 
   grid = Grid.fitting(job, tour.visits, tolerance)
   var cubes = grid.cubes(job, tour.visits), moves = 0
   for first in 0..job.seams.size {
     invariant cubes.size == job.seams.size + 1 and grid.are_around(job, cubes, tour.visits)
     invariant is_on_course(whole, moves, swept_from(job, tolerance, tour.visits, first, first + 1))
+    invariant 0 <= moves <= first * max_seams
 
     // The air move out of a stretch is the one to the seam after it.
     var from = first
@@ -50,6 +55,7 @@ fn sweep(job: Job, edit tour: Tour, tolerance: Ticks) -> Size {
       invariant first <= from <= job.seams.size
       invariant cubes.size == job.seams.size + 1 and grid.are_around(job, cubes, tour.visits)
       invariant is_on_course(whole, moves, swept_from(job, tolerance, tour.visits, first, from + 1))
+      invariant 0 <= moves <= first * max_seams + from
 
       last = from + skipped
       proof skip_apart(grid, job, tour.visits, cubes, first, from + 1, last + 1)

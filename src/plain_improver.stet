@@ -9,6 +9,7 @@ import ./tour { Improved, Tour, given_order, reversed }
 
 pub fn improve(job: Job, tolerance: Ticks) -> Improved {
   claim terminates
+  claim job.seams.size <= tour.max_seams
   claim rules.is_answer(job, tolerance, result)
   claim rules.is_good_answer(job, tolerance, result) by {
     rules.answer_is_good(job, tolerance, result)

@@ -32,6 +32,20 @@ pub type Tour { pub readonly visits: List<Visit> }
   // Every seam is welded exactly once.
   claim every visit in @visits { visit.seam() < @visits.size }
   claim every seam in 0..@visits.size { times_welded(@visits, seam) == 1 }
+  claim @visits.size <= max_seams
+
+// The same rule, for visits that aren't kept in a Tour.
+pub spec fn is_tour(visits: [Visit]) -> Bool {
+  opaque
+
+  claim if result {
+    visits.size <= max_seams and every at in 0..visits.size { visits[at].seam() < visits.size }
+  }
+
+  visits.size <= max_seams
+    and (every visit in visits { visit.seam() < visits.size })
+    and every seam in 0..visits.size { times_welded(visits, seam) == 1 }
+}
 
 spec fn times_welded(visits: [Visit], seam: Int) -> Int {
   visits.count(visit => visit.seam() == seam)
@@ -49,7 +63,7 @@ pub spec fn given_order(seam_count: Int) -> List<Visit> {
 
 pub fn Tour.as_given(seam_count: Size) -> Tour {
   claim result.visits == given_order(seam_count)
-  claim result.visits.size == seam_count
+  claim result.visits.size == seam_count <= max_seams
   claim every at, visit in result.visits { visit.seam() == at and not visit.is_flipped() }
 
   var visits = List<Visit>()
@@ -60,8 +74,10 @@ pub fn Tour.as_given(seam_count: Size) -> Tour {
 
 // Returns none unless the visits weld every seam exactly once.
 pub fn Tour.from_visits(take visits: List<Visit>) -> Tour? {
+  claim (result is not none) == is_tour(visits)
   claim if result is some(tour) { tour.visits == visits }
 
+  if visits.size > max_seams { return none }
   var counts = List.filled(visits.size, 0)
   for at, visit in visits {
     invariant every seam, count in counts { count == times_welded(visits[..at], seam) }
@@ -113,6 +129,52 @@ pub spec fn reversed_each(visits: [Visit], cuts: [Size], count: Int) -> List<Vis
 
   if count <= 0 { return visits }
   reversed(reversed_each(visits, cuts, count - 1), cuts[0], cuts[count])
+}
+
+pub proof fn given_order_is_tour(seam_count: Int) {
+  require 0 <= seam_count <= max_seams
+
+  claim is_tour(given_order(seam_count))
+
+  visits = given_order(seam_count)
+  unfold is_tour(visits)
+  prove every seam in 0..seam_count { times_welded(visits, seam) == 1 } by {
+    prove every count in 0..=seam_count { times_welded(visits[..count], seam) == Int(seam < count) }
+  }
+}
+
+pub proof fn reversal_keeps_tour(visits: [Visit], begin: Int, end: Int) {
+  require is_tour(visits), 0 <= begin < end <= visits.size
+
+  claim is_tour(reversed(visits, begin, end))
+
+  now = reversed(visits, begin, end)
+  unfold is_tour(visits)
+  unfold is_tour(now)
+  prove every seam in 0..now.size { times_welded(now, seam) == 1 } by {
+    welded_after_reversal(visits, now, begin, end - 1, seam, now.size)
+  }
+}
+
+pub proof fn reversals_keep_tour(visits: [Visit], cuts: [Size], count: Int) {
+  require is_tour(visits), are_cuts(cuts, visits.size), count < cuts.size
+
+  claim is_tour(reversed_each(visits, cuts, count))
+
+  unfold reversed_each(visits, cuts, count)
+  if count <= 0 { return }
+  reversals_keep_tour(visits, cuts, count - 1)
+  reversal_keeps_tour(reversed_each(visits, cuts, count - 1), cuts[0], cuts[count])
+}
+
+pub proof fn reversals_keep_seams(visits: [Visit], cuts: [Size], count: Int) {
+  require are_cuts(cuts, visits.size), count < cuts.size
+  require every at in 0..visits.size { visits[at].seam() < visits.size }
+
+  claim every at in 0..visits.size { reversed_each(visits, cuts, count)[at].seam() < visits.size }
+
+  unfold reversed_each(visits, cuts, count)
+  if count > 0 { reversals_keep_seams(visits, cuts, count - 1) }
 }
 
 pub proof fn later_cuts_wait(visits: [Visit], cuts: [Size], more: [Size], count: Int) {
