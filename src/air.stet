@@ -101,6 +101,7 @@ pub inline fn exchange_pays(
   after: Position?,
   tolerance: Ticks,
 ) -> Bool {
+  claim never panics
   claim result == (exchange_saving(before, head, tail, after) > tolerance)
 
   proof unfold exchange_saving(before, head, tail, after)

@@ -90,11 +90,16 @@ pub inline fn Grid.cube(self, from: Position, to: Position) -> Cube {
   claim never panics
 
   proof geometry.distance_is_near_gap(from, to)
-  proof side_is_wide_enough((from + to) * 0.5, gap(from, to), @half_tolerance)
   @cube_at((from + to) * 0.5, gap(from, to))
 }
 
 inline fn Grid.cube_at(self, middle: Vec3, length: F64) -> Cube {
+  proved require middle.x.abs() <= 1.1e9, middle.y.abs() <= 1.1e9, middle.z.abs() <= 1.1e9
+  proved require 0.0 <= length <= 3.9e9
+
+  claim never panics
+
+  proof side_is_wide_enough(middle, length, @half_tolerance)
   side = padded_side(middle, length, @half_tolerance)
   corner = (middle - Vec3 { x: side, y: side, z: side } * 0.5) * @cells_per_unit
   Cube {
@@ -118,6 +123,10 @@ inline fn padded_side(middle: Vec3, length: F64, half_tolerance: F64) -> F64 {
 inline fn cells_across(side: F64) -> u8 { u8(side.to_int_clamped(0, 254) + 1) }
 
 inline fn cell_of(coordinate: F64) -> u8 {
+  proved require coordinate.abs() <= 4e18
+
+  claim never panics
+
   u8.wrap(coordinate.floor().to_int() else panic("a cell is at least a tick wide"))
 }
 

@@ -49,12 +49,14 @@ inline fn Exchange.after(self, taken: Exchange) -> Exchange {
 }
 
 // Takes all the moves that the remaining sweeps would, and returns how many there were. If more
-// than `max_listed` exchanges pay to begin with, it takes no move and returns none.
-pub simd fn finish(job: Job, edit flat: FlatTour, tolerance: Ticks, max_listed: Size) -> Int? {
+// than `max_listed` exchanges pay to begin with, it takes no move and returns none. Each move
+// saves at least a tick, so the count has the type of an air distance.
+pub simd fn finish(job: Job, edit flat: FlatTour, tolerance: Ticks, max_listed: Size) -> i128? {
   proved require flat.is_ready(job, tolerance)
 
   spec whole = improved(job, tolerance, old flat.visits())
   claim terminates
+  claim never panics
   claim if result is some(moves) {
     flat.visits() == whole.visits and moves == whole.moves
   } else {
@@ -76,13 +78,15 @@ pub simd fn finish(job: Job, edit flat: FlatTour, tolerance: Ticks, max_listed: 
     if paying.size > max_listed { return none }
   }
 
-  var moves = 0, next = first_from(paying, Exchange(0))
+  var moves: i128 = 0, next = first_from(paying, Exchange(0))
   proof begin_sweep(job, tolerance, flat.visits(), paying, next)
   while not next.is_loop() {
     invariant flat.size == old flat.size and flat.is_ready(job, tolerance)
     invariant is_list_for(job, tolerance, flat.visits(), paying)
     invariant next.is_loop() or next.is_paying(job, tolerance, flat.visits())
-    invariant is_on_course(whole, moves, finished_from(job, tolerance, flat.visits(), next))
+    invariant moves >= 0
+      and is_on_course(whole, moves, finished_from(job, tolerance, flat.visits(), next))
+    invariant moves + air_distance(job, flat.visits()) <= air_distance(job, old flat.visits())
     decreases air_distance(job, flat.visits())
 
     spec (was, listed, taken) = (flat.visits(), paying, next)
@@ -141,6 +145,7 @@ simd fn list_exchanges(
 ) {
   proved require leg <= flat.size < max_seams, from <= flat.size + 1, flat.is_ready(job, tolerance)
 
+  claim never panics
   claim every exchange: Exchange {
     paying.has(exchange)
       == ((old paying).has(exchange)

@@ -5,7 +5,7 @@ import ./sample
 import ./tour { Tour }
 
 fn fitted(job: Job, tolerance: Ticks) -> FlatTour {
-  var flat = FlatTour.as_given(job, tolerance)
+  var flat = FlatTour.of(job, Tour.as_given(job.seams.size), tolerance)
   flat.fit_cubes(job, tolerance)
   flat
 }

@@ -12,13 +12,13 @@ import ./job { Job }
 import ./legs { air_distance, point, source, target }
 import ./plain_improver
 import ./rules { each_pays, improved, is_on_course, pays, swept, swept_from }
-import ./tour { Improved, Visit, are_cuts, given_order, reversed, reversed_each }
+import ./tour { Improved, Tour, Visit, are_cuts, given_order, reversed, reversed_each }
 
 // The endgame is quicker once a sweep takes no more than one move for this many seams.
 const endgame_share = 3
 
 pub fn improve(job: Job, tolerance: Ticks) -> Improved {
-  tested claim same as plain_improver.improve
+  claim same as plain_improver.improve
   claim terminates
   claim rules.is_answer(job, tolerance, result)
   claim rules.is_good_answer(job, tolerance, result) by {
@@ -26,11 +26,17 @@ pub fn improve(job: Job, tolerance: Ticks) -> Improved {
   }
 
   spec whole = improved(job, tolerance, given_order(job.seams.size))
-  var flat = FlatTour.as_given(job, tolerance), moves = 0
+
+  // The seams can be numbered and the moves counted, wherever the plain improver can do so.
+  prove plain_improver.improve.after(0).tour.visits.size == job.seams.size
+  prove plain_improver.improve.after(0).tour.visits.size <= tour.max_seams
+  prove plain_improver.improve.after(plain_improver.improve.passes()).moves == whole.moves
+
+  var flat = FlatTour.of(job, Tour.as_given(job.seams.size), tolerance), moves = 0
   flat.fit_cubes(job, tolerance)
   loop {
     invariant flat.is_ready(job, tolerance)
-    invariant is_on_course(whole, moves, improved(job, tolerance, flat.visits()))
+    invariant moves >= 0 and is_on_course(whole, moves, improved(job, tolerance, flat.visits()))
     decreases air_distance(job, flat.visits())
 
     proof rules.take_sweep(job, tolerance, flat.visits())
@@ -40,7 +46,7 @@ pub fn improve(job: Job, tolerance: Ticks) -> Improved {
     flat.fit_cubes(job, tolerance)
     if taken > flat.size / endgame_share { continue }
     if endgame.finish(job, edit flat, tolerance, max_listed: 2 * flat.size) is some(rest) {
-      moves += rest
+      moves += Int(rest)
       break
     }
   }
@@ -54,11 +60,13 @@ simd fn sweep(job: Job, edit flat: FlatTour, tolerance: Ticks) -> Int {
 
   spec whole = swept(job, tolerance, old flat.visits())
   claim flat.visits() == whole.visits and result == whole.moves
+  claim never panics
 
   simd512.enable()
   var moves = 0, cuts = List<Size>()
   for first in 0..flat.size {
     invariant flat.size == old flat.size and flat.is_ready(job, tolerance)
+    invariant 0 <= moves <= first * tour.max_seams
     invariant is_on_course(
       whole,
       moves,
@@ -86,7 +94,9 @@ inline fn find_moves(
 ) {
   proved require first < flat.size, flat.is_ready(job, tolerance)
 
+  claim never panics
   claim are_moves(job, tolerance, flat.visits(), first, cuts, flat.size)
+    and cuts.size <= flat.size + 1
   claim is_on_course(
     swept_from(job, tolerance, flat.visits(), first, first + 1),
     cuts.size - 1,
@@ -102,6 +112,7 @@ inline fn find_moves(
   cuts.clear()
   cuts.push(first)
   visits = flat.visits()
+  prove legs.is_for(job, visits)
   before = air.torch_before(job, visits, first)
   var head = air.entry(job, visits[first]), probe = flat.cube(first), leg = first
   proof unfold reversed_each(visits, cuts, 0)
@@ -109,7 +120,8 @@ inline fn find_moves(
     // The tour as it will be once the moves so far have been made.
     spec now = reversed_each(visits, cuts, cuts.size - 1)
 
-    invariant leg <= flat.size and are_moves(job, tolerance, visits, first, cuts, leg)
+    invariant first + cuts.size - 1 <= leg <= flat.size
+      and are_moves(job, tolerance, visits, first, cuts, leg)
     invariant identical(head, point(job, target(now, first)))
     invariant flat.grid.is_around_leg(job, probe, now, first)
     invariant is_on_course(

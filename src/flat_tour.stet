@@ -11,7 +11,7 @@ import ./geometry { Ticks }
 import ./job { Job }
 import ./legs { is_for, source, target }
 import ./rules
-import ./tour { Tour, Visit, are_cuts, given_order, reversed, reversed_each }
+import ./tour { Tour, Visit, are_cuts, reversed, reversed_each }
 
 // How many positions are handled at once.
 pub const block = 64
@@ -78,20 +78,21 @@ pub type FlatTour {
   claim @was.visits.size == block + @now.visits.size
 
 // Its cubes are only valid after `fit_cubes`.
-pub fn FlatTour.as_given(job: Job, tolerance: Ticks) -> FlatTour {
-  claim result.visits() == given_order(job.seams.size) and result.is_tour_of(job)
+pub fn FlatTour.of(job: Job, given: Tour, tolerance: Ticks) -> FlatTour {
+  claim never panics
+  claim result.visits() == given.visits and tour.is_tour(result.visits())
 
-  size = job.seams.size
+  size = given.visits.size
   padded = (size + 1).round_up(block) + block
   var now = Columns.new(padded)
-  for seam in 0..size {
-    invariant seam <= tour.max_seams and now.visits.size == padded
-    invariant every at in 0..seam { Int(now.visits[at]) == 2 * at }
+  for at, visit in given.visits {
+    invariant now.visits.size == padded
+      and every done in 0..at { now.visits[done] == given.visits[done] }
 
-    now.visits[seam] = Visit.at_seam(seam, false)
+    now.visits[at] = visit
   }
 
-  proof tour.given_order_is_tour(size)
+  proof tour.holds_tour(given)
   FlatTour { size, grid: Grid.fitting(job, [], tolerance), now, was: Columns.new(block + padded) }
 }
 
@@ -136,6 +137,7 @@ pub simd fn FlatTour.fit_cubes(edit self, job: Job, tolerance: Ticks) {
 
   claim @visits() == old @visits()
   claim @is_ready(job, tolerance)
+  claim never panics
 
   @grid = Grid.fitting(job, @visits(), tolerance)
   for leg in 0..@size + 1 {
@@ -168,6 +170,7 @@ pub inline fn FlatTour.next_touching(self, probe: Cube, from: Size) -> Size {
   require from <= @size
   proved require @cubes()[@size] == everywhere
 
+  claim never panics
   claim from <= result <= @size and probe.touches(@cubes()[result])
   claim every leg in from..result { not probe.touches(@cubes()[leg]) }
 
@@ -223,6 +226,7 @@ pub inline fn FlatTour.reverse_each(edit self, job: Job, cuts: [Size]) {
 simd fn FlatTour.reverse(edit self, job: Job, begin: Size, end: Size) {
   proved require begin < end <= @size, is_for(job, @visits()), @has_cubes(job)
 
+  claim never panics
   claim @visits() == reversed(old @visits(), begin, end)
   claim @has_cubes(job) and identical(@grid, old @grid)
 
@@ -253,6 +257,7 @@ simd fn FlatTour.rearrange(edit self, job: Job, cuts: [Size]) {
   proved require @has_cubes_in(job, cuts[0] + 1, cuts[cuts.size - 1])
 
   spec goal = reversed_each(old @visits(), cuts, cuts.size - 1)
+  claim never panics
   claim @visits() == goal and identical(@grid, old @grid)
   claim @has_cubes_in(job, cuts[0], cuts[cuts.size - 1] + 1)
   claim @now.only_differs_in(old @now, cuts[0], cuts[cuts.size - 1] + 1)

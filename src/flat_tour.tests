@@ -3,7 +3,7 @@ import ./helpers { Cell }
 import ./sample
 
 fn fitted(job: Job) -> FlatTour {
-  var flat = FlatTour.as_given(job, 0)
+  var flat = FlatTour.of(job, Tour.as_given(job.seams.size), 0)
   flat.fit_cubes(job, 0)
   flat
 }

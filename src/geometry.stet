@@ -36,7 +36,7 @@ pub const float_error = 1e-13
 
 // With this limit, the sum of two distances fits in an Int.
 pub const max_coordinate = 1e9
-const max_distance = 4_000_000_000 * ticks_per_unit
+pub const max_distance = 4_000_000_000 * ticks_per_unit
 
 pub type Position = Vec3
   where it.x.abs() <= max_coordinate, it.y.abs() <= max_coordinate, it.z.abs() <= max_coordinate

@@ -5,7 +5,7 @@
 // those numbers keeps floats out of the proofs about tours.
 part proofs/legs
 
-import ./geometry { Position, distance }
+import ./geometry { Position, distance, max_distance }
 import ./job { Job }
 import ./tour { Visit, is_reversal }
 
@@ -46,14 +46,14 @@ pub spec fn target(visits: [Visit], leg: Int) -> Int {
 pub spec fn apart(job: Job, from: Int, to: Int) -> Int {
   opaque
 
-  claim result >= 0
+  claim 0 <= result <= max_distance
 
   if from == nowhere or to == nowhere { 0 } else { distance(point(job, from), point(job, to)) }
 }
 
 // The air distance that the torch covers until it reaches the tour's first `count` seams.
 pub spec fn traveled(job: Job, visits: [Visit], count: Int) -> Int {
-  claim result >= 0
+  claim 0 <= result <= max(count, 0) * max_distance
 
   if count <= 0 { return 0 }
   traveled(job, visits, count - 1)

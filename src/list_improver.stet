@@ -19,9 +19,12 @@ pub fn improve(job: Job, tolerance: Ticks) -> Improved {
   }
 
   spec whole = improved(job, tolerance, given_order(job.seams.size))
+
+  // The seams can be numbered and the moves counted, wherever the plain improver can do so.
   prove plain_improver.improve.after(0).tour.visits.size == job.seams.size
   prove plain_improver.improve.after(0).tour.visits.size <= max_seams
   prove plain_improver.improve.after(plain_improver.improve.passes()).moves == whole.moves
+
   var tour = Tour.as_given(job.seams.size), moves = 0
   loop {
     invariant moves >= 0 and is_on_course(whole, moves, improved(job, tolerance, tour.visits))

@@ -62,8 +62,11 @@ pub spec fn given_order(seam_count: Int) -> List<Visit> {
 }
 
 pub fn Tour.as_given(seam_count: Size) -> Tour {
+  require seam_count <= max_seams
+
+  claim never panics
   claim result.visits == given_order(seam_count)
-  claim result.visits.size == seam_count <= max_seams
+  claim result.visits.size == seam_count
   claim every at, visit in result.visits { visit.seam() == at and not visit.is_flipped() }
 
   var visits = List<Visit>()
@@ -131,17 +134,7 @@ pub spec fn reversed_each(visits: [Visit], cuts: [Size], count: Int) -> List<Vis
   reversed(reversed_each(visits, cuts, count - 1), cuts[0], cuts[count])
 }
 
-pub proof fn given_order_is_tour(seam_count: Int) {
-  require 0 <= seam_count <= max_seams
-
-  claim is_tour(given_order(seam_count))
-
-  visits = given_order(seam_count)
-  unfold is_tour(visits)
-  prove every seam in 0..seam_count { times_welded(visits, seam) == 1 } by {
-    prove every count in 0..=seam_count { times_welded(visits[..count], seam) == Int(seam < count) }
-  }
-}
+pub proof fn holds_tour(tour: Tour) { claim is_tour(tour.visits) }
 
 pub proof fn reversal_keeps_tour(visits: [Visit], begin: Int, end: Int) {
   require is_tour(visits), 0 <= begin < end <= visits.size

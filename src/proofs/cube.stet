@@ -164,7 +164,8 @@ spec fn reaches(corner: F64, side: F64, other: F64) -> Bool {
 }
 
 spec fn reaches_in_cells(corner: F64, side: F64, other: F64) -> Bool {
-  corner.floor().to_int() is some(from)
+  corner.abs() <= 4e18
+    and corner.floor().to_int() is some(from)
     and other.floor().to_int() is some(to)
     and (cells_across(side) == 255 or to <= from + cells_across(side))
 }
