@@ -65,6 +65,14 @@ pub inline fn distance(from: Position, to: Position) -> Ticks {
   to_ticks(diagonal.length()) else panic("the distance between two positions always fits")
 }
 
+// A distance is the length of the straight line, apart from rounding.
+pub proof fn distance_is_straight(a: Position, b: Position) {
+  spec (x, y, z) = (b.x - a.x, b.y - a.y, b.z - a.z)
+  claim is_near(distance(a, b), (x * x + y * y + z * z).sqrt())
+
+  distance_is_near_gap(a, b)
+}
+
 // Reversing a stretch leaves the air moves inside it as long as they were.
 pub proof fn distance_is_symmetric(a: Position, b: Position) {
   claim distance(a, b) == distance(b, a)

@@ -8,6 +8,7 @@ import ./geometry { Ticks }
 import ./job { Invalid, Job, Parser }
 import ./list_improver
 import ./report
+import ./rules
 import ./sample
 import ./tour { Improved }
 
@@ -50,6 +51,8 @@ fn Input.tolerance_ticks(self) -> Ticks {
 const seams_worth_a_thread = 400
 
 fn improve_both_ways(job: Job, tolerance: Ticks) -> (Improved, Improved) {
+  claim result.0 == result.1 and rules.is_answer(job, tolerance, result.0)
+
   if job.seams.size < seams_worth_a_thread {
     return (list_improver.improve(job, tolerance), flat_improver.improve(job, tolerance))
   }
@@ -63,6 +66,8 @@ fn improve_both_ways(job: Job, tolerance: Ticks) -> (Improved, Improved) {
 type Outcome = tuned(job: Job, by_list: Improved, by_flat: Improved) | text(Text)
 
 fn run(command: Command) -> Outcome {
+  claim if succeeds and result is :tuned(_, by_list, by_flat) { by_list == by_flat }
+
   match command {
     :tune(input) => {
       job = input.read_job()

@@ -1,5 +1,7 @@
 // These tests run the real main on a simulated machine.
 import server/scenarios { CommandResult, run_command, start_command }
+import ./geometry { Vec3 }
+import ./helpers { GridJob }
 
 // Three seams on a line. As given, the air moves are 9, 1 and 3 long, and at best 1, 1.5 and 1.
 const rail = "start 0 0 0\nseam 9 0 0  7 0 0\nseam 6 0 0  4 0 0\nseam 1 0 0  2.5 0 0\n"
@@ -39,6 +41,51 @@ test "the tolerance is in the job's units" with scenarios {
   })
 }
 
+test "the tolerance is a millionth unless it's given" with scenarios {
+  with_tool(() => {
+    exactly = "start 0 0 0\nseam 1.000001 0 0  1 0 0"
+    expect run_command("tune", input: exactly).stdout.contains("No reversal saves more")
+    barely_more = "start 0 0 0\nseam 1.000001001 0 0  1 0 0"
+    expect run_command("tune", input: barely_more).stdout.contains("flipped")
+  })
+}
+
+fn number(word: Str) -> F64 { word.to_float() else panic("the report has a number here") }
+
+fn point(words: [Str]) -> Vec3 {
+  Vec3 { x: number(words[0]), y: number(words[1]), z: number(words[2]) }
+}
+
+// The distances are worked out again from the job and the printed steps alone.
+test "a report has each seam once, and the air distances of both tours" (grid: GridJob)
+    with scenarios {
+  job = grid.job()
+  var torch: Vec3 = job.start, given = 0.0
+  for seam in job.seams {
+    given += (seam.ends[0] - torch).length()
+    torch = seam.ends[1]
+  }
+
+  with_tool(() => {
+    report = run_command("tune", input: job.file_text()).stdout
+    rows = report.lines().map(line => line.words().list())
+    var at: Vec3 = job.start, tuned = 0.0, welded = List<Int>()
+    for row in rows[8..] {
+      seam = (row[1].to_int() else panic("a step names its seam")) - 1
+      (from, to) = (point(row[row.size - 6..]), point(row[row.size - 3..]))
+      (first, second) = if row[2] == "flipped" { (to, from) } else { (from, to) }
+      expect first == job.seams[seam].ends[0] and second == job.seams[seam].ends[1]
+      tuned += (from - at).length()
+      at = to
+      welded.push(seam)
+    }
+
+    expect welded.sorted() == List.filled_by(job.seams.size, seam => Int(seam))
+    expect (number(rows[1][2]) - given).abs() < 0.000501
+    expect (number(rows[2][2]) - tuned).abs() < 0.000501 and rows[3][1..] == rows[2][1..]
+  })
+}
+
 test "a job with no seams has nothing to save" with scenarios {
   with_tool(() => {
     expect run_command("tune", input: "start 0 0 0").stdout.contains("No reversal saves more")
@@ -51,6 +98,17 @@ test "time has a row for each number of seams" with scenarios {
     expect timed.exit_code == 0
     expect timed.stdout.lines().filter_map(line => line.words().first())
       == ["seams", "16", "32", "40"]
+  })
+}
+
+test "time counts the moves of the job's first seams, at the tolerance given" with scenarios {
+  with_tool(() => {
+    job = run_command("sample 20").stdout
+    first_16 = job.lines()[..17].join("\n")
+    tuned = run_command("tune -t 300", input: first_16).stdout
+    timed = run_command("time -t 300", input: job).stdout
+    expect timed.lines()[1].words().get(1) == tuned.lines()[2].words().get(3)
+    expect tuned != run_command("tune", input: first_16).stdout
   })
 }
 

@@ -8,6 +8,7 @@ import ./tour { Improved, Tour }
 // Passes the report to `add` a piece at a time.
 pub fn tuning<E>(job: Job, by_list: Improved, by_flat: Improved, add: fn([u8]) fails E) {
   require by_list == by_flat, "the improvers disagree, which is a bug"
+  proved require by_list == by_flat
 
   before = air.total(job, Tour.as_given(job.seams.size))
   after = air.total(job, by_list.tour)
