@@ -62,17 +62,28 @@ pub fn total(job: Job, tour: Tour) -> i128 {
 pub fn saving(job: Job, tour: Tour, first: Size, last: Size) -> Int {
   require tour.visits.size == job.seams.size, first <= last < tour.visits.size
 
+  claim never panics
   claim result == reversal_gain(job, tour.visits, first, last + 1)
 
   proof reversal_is_exchange(job, tour.visits, first, last + 1)
   before = torch_before(job, tour.visits, first)
   head = entry(job, tour.visits[first])
   tail = exit(job, tour.visits[last])
-  saved_going_in = distance(before, head) - distance(before, tail)
+  saved_going_in = shortening(before, head, tail)
   if last + 1 == tour.visits.size { return saved_going_in }
 
   after = entry(job, tour.visits[last + 1])
-  saved_going_in + distance(tail, after) - distance(head, after)
+  proof geometry.distance_is_symmetric(tail, after)
+  proof geometry.distance_is_symmetric(head, after)
+  saved_going_in + shortening(after, tail, head)
+}
+
+// How much shorter an air move gets if one of its ends is moved.
+fn shortening(fixed: Position, was: Position, now: Position) -> Int {
+  claim never panics
+  claim result == distance(fixed, was) - distance(fixed, now)
+
+  distance(fixed, was) - distance(fixed, now)
 }
 
 // The ticks saved by replacing the air moves `before`-`head` and `tail`-`after` with

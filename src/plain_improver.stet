@@ -1,21 +1,22 @@
-// The reference that both improvers are tested against, which the tool itself never runs. It
+// The reference that both improvers are proved to match, which the tool itself never runs. It
 // measures every try afresh.
 import ./air
 import ./geometry { Ticks }
 import ./job { Job }
 import ./legs { air_distance }
 import ./rules { improved, is_on_course, pays, swept, swept_from }
-import ./tour { Improved, Tour, given_order, reversed }
+import ./tour { Improved, Tour, given_order, max_seams, reversed }
 
 pub fn improve(job: Job, tolerance: Ticks) -> Improved {
   claim terminates
-  claim job.seams.size <= tour.max_seams
+  claim never panics except [too_large]
   claim rules.is_answer(job, tolerance, result)
   claim rules.is_good_answer(job, tolerance, result) by {
     rules.answer_is_good(job, tolerance, result)
   }
 
   spec whole = improved(job, tolerance, given_order(job.seams.size))
+  if job.seams.size > max_seams { too_large() }
   var tour = Tour.as_given(job.seams.size), moves = 0
   loop {
     invariant is_on_course(whole, moves, improved(job, tolerance, tour.visits))
@@ -24,23 +25,29 @@ pub fn improve(job: Job, tolerance: Ticks) -> Improved {
     proof rules.take_sweep(job, tolerance, tour.visits)
     taken = sweep(job, edit tour, tolerance)
     if taken == 0 { return Improved { tour, moves } }
-    moves += taken
+    moves = moves.checked_add(taken) else too_large()
   }
 }
 
+// The other improvers are proved to return wherever this one does, so it mustn't give up otherwise.
+fn too_large() -> never { panic("there are too many seams or moves to count") }
+
 // Tries every stretch once, and returns how many it reversed.
-fn sweep(job: Job, edit tour: Tour, tolerance: Ticks) -> Size {
+fn sweep(job: Job, edit tour: Tour, tolerance: Ticks) -> Int {
   require tour.visits.size == job.seams.size
 
   spec whole = swept(job, tolerance, old tour.visits)
   claim tour.visits == whole.visits and result == whole.moves
+  claim never panics
 
   var moves = 0
   for first in 0..job.seams.size {
     invariant is_on_course(whole, moves, swept_from(job, tolerance, tour.visits, first, first + 1))
+    invariant 0 <= moves <= first * max_seams
 
     for last in first..job.seams.size {
       invariant is_on_course(whole, moves, swept_from(job, tolerance, tour.visits, first, last + 1))
+      invariant 0 <= moves <= first * max_seams + last
 
       proof unfold swept_from(job, tolerance, tour.visits, first, last + 1)
       if try_reversal(job, edit tour, first, last, tolerance) { moves += 1 }
