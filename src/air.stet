@@ -51,7 +51,6 @@ pub fn total(job: Job, tour: Tour) -> i128 {
     invariant ticks == legs.traveled(job, tour.visits, at)
 
     ticks += distance(torch_before(job, tour.visits, at), entry(job, visit))
-    proof unfold apart(job, source(tour.visits, at), target(tour.visits, at))
   }
 
   ticks
@@ -73,6 +72,8 @@ pub fn saving(job: Job, tour: Tour, first: Size, last: Size) -> Int {
   if last + 1 == tour.visits.size { return saved_going_in }
 
   after = entry(job, tour.visits[last + 1])
+
+  // The air move out of the stretch is measured from its far end.
   proof geometry.distance_is_symmetric(tail, after)
   proof geometry.distance_is_symmetric(head, after)
   saved_going_in + shortening(after, tail, head)
@@ -137,20 +138,6 @@ pub inline fn exchange_pays(
   }
 }
 
-// Ties what the code measures between four positions to what the claims say of their ends.
-pub proof fn exchange_is_gain(job: Job, a: Int, b: Int, c: Int, d: Int) {
-  require a != nowhere, b != nowhere, c != nowhere
-
-  claim exchange_saving(point(job, a), point(job, b), point(job, c), destination(job, d))
-    == gain(job, a, b, c, d)
-
-  unfold exchange_saving(point(job, a), point(job, b), point(job, c), destination(job, d))
-  unfold apart(job, a, b)
-  unfold apart(job, c, d)
-  unfold apart(job, a, c)
-  unfold apart(job, b, d)
-}
-
 pub proof fn reversal_is_exchange(job: Job, visits: [Visit], low: Int, high: Int) {
   require 0 <= low < high <= visits.size
 
@@ -159,13 +146,5 @@ pub proof fn reversal_is_exchange(job: Job, visits: [Visit], low: Int, high: Int
     point(job, target(visits, low)),
     point(job, source(visits, high)),
     destination(job, target(visits, high)),
-  )
-
-  exchange_is_gain(
-    job,
-    source(visits, low),
-    target(visits, low),
-    source(visits, high),
-    target(visits, high),
   )
 }

@@ -40,8 +40,6 @@ pub simd fn Cube.first_touched(self, others: [Cube]) -> Size? {
   simd512.enable()
   if others.size < 64 { return others.find_where(other => @touches(other)) }
   for step in 0..others.size by 64 {
-    invariant every at in 0..min(step, others.size) { not @touches(others[at]) }
-
     // The last block may overlap the one before it.
     at = min(step, others.size - 64)
     block = others[at..at + 64]

@@ -124,10 +124,7 @@ inline fn first_from(exchanges: [Exchange], from: Exchange) -> Exchange {
   claim is_first_from(exchanges, from, result)
 
   var first = gone
-  for at, exchange in exchanges {
-    invariant first == gone or (first >= from and exchanges.has(first))
-    invariant every i in 0..at { exchanges[i] < from or first <= exchanges[i] }
-
+  for exchange in exchanges {
     first = min(first, if exchange >= from { exchange } else { gone })
   }
 

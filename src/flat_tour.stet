@@ -234,7 +234,8 @@ simd fn FlatTour.reverse(edit self, job: Job, begin: Size, end: Size) {
   var low = begin, high = end
   while high - low > 2 * block {
     invariant begin <= low < high and low + high == begin + end
-    invariant @size == old @size and identical(@grid, old @grid)
+
+    // Everything outside the middle is already where the reversal leaves it.
     invariant has_ends_swapped(@now, old @now, begin, low, high)
 
     swap_blocks(edit @now, low, high - block)
@@ -244,7 +245,6 @@ simd fn FlatTour.reverse(edit self, job: Job, begin: Size, end: Size) {
   spec swapped = self
   proof middle_keeps_cubes(old self, self, job, begin, low, high)
   @rearrange(job, [low, high])
-  proof unfold reversed_each(swapped.visits(), [low, high], 1) 2
   proof middle_finishes_reversal(old self, swapped, self, job, begin, low, high)
   if low > begin {
     @remake_cube(job, begin)
@@ -275,7 +275,6 @@ simd fn FlatTour.rearrange(edit self, job: Job, cuts: [Size]) {
   // Whole blocks are written, and the next piece overwrites whatever was too much.
   var to = begin
   for step in 0..pieces.ceil_div(2) {
-    invariant identical(self, FlatTour { ..saved, now: @now })
     invariant @now.only_differs_in(saved.now, begin, end + block) and to <= end
     invariant is_laid(@grid, job, @now, goal, begin, to)
     invariant to
@@ -291,7 +290,6 @@ simd fn FlatTour.rearrange(edit self, job: Job, cuts: [Size]) {
   }
 
   for step in 0..pieces / 2 {
-    invariant identical(self, FlatTour { ..saved, now: @now })
     invariant @now.only_differs_in(saved.now, begin, end + block) and to <= end
     invariant is_laid(@grid, job, @now, goal, begin, to)
     invariant to
@@ -308,9 +306,7 @@ simd fn FlatTour.rearrange(edit self, job: Job, cuts: [Size]) {
   }
 
   proof lengths_add_up(cuts, pieces)
-  prove to == end
   copy_block(edit @now, end, @was, block + end)
-  prove @visits() == goal
   @remake_cube(job, end)
 }
 
@@ -321,11 +317,7 @@ inline fn save_blocks(edit was: Columns, now: Columns, begin: Size, end: Size) {
 
   claim now.matches(was, begin, end, block) and was.visits.size == old was.visits.size
 
-  for at in begin - begin % block..end by block {
-    invariant now.matches(was, begin, at, block) and was.visits.size == old was.visits.size
-
-    copy_block(edit was, at + block, now, at)
-  }
+  for at in begin - begin % block..end by block { copy_block(edit was, at + block, now, at) }
 }
 
 // Copies `count` positions, and may spoil up to a block more.
@@ -335,12 +327,7 @@ inline fn copy_blocks(edit to: Columns, at: Size, from: Columns, source: Size, c
   claim to.matches(from, at, at + count, source - at)
   claim to.only_differs_in(old to, at, at + count + block)
 
-  each_block(at, count, done => {
-    invariant to.matches(from, at, at + min(done, count), source - at)
-    invariant to.only_differs_in(old to, at, at + count + block)
-
-    copy_block(edit to, at + done, from, source + done)
-  })
+  each_block(at, count, done => copy_block(edit to, at + done, from, source + done))
 }
 
 // The same, but backward from just before `source_end`.
@@ -353,7 +340,6 @@ inline fn mirror_blocks(edit to: Columns, at: Size, from: Columns, source_end: S
 
   each_block(at, count, done => {
     invariant to.mirrors(from, at, at + min(done, count), at + source_end)
-    invariant to.only_differs_in(old to, at, at + count + block)
 
     mirror_block(edit to, at + done, from, source_end - block - done)
   })

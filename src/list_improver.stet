@@ -20,17 +20,14 @@ pub fn improve(job: Job, tolerance: Ticks) -> Improved {
 
   spec whole = improved(job, tolerance, given_order(job.seams.size))
 
-  // The seams can be numbered and the moves counted, wherever the plain improver can do so.
+  // The seams can be numbered wherever the plain improver can do so.
   prove plain_improver.improve.after(0).tour.visits.size == job.seams.size
-  prove plain_improver.improve.after(0).tour.visits.size <= max_seams
-  prove plain_improver.improve.after(plain_improver.improve.passes()).moves == whole.moves
 
   var tour = Tour.as_given(job.seams.size), moves = 0
   loop {
     invariant moves >= 0 and is_on_course(whole, moves, improved(job, tolerance, tour.visits))
     decreases air_distance(job, tour.visits)
 
-    proof rules.take_sweep(job, tolerance, tour.visits)
     taken = sweep(job, edit tour, tolerance)
     if taken == 0 { return Improved { tour, moves } }
     moves += taken
@@ -49,20 +46,19 @@ fn sweep(job: Job, edit tour: Tour, tolerance: Ticks) -> Int {
   var cubes = grid.cubes(job, tour.visits), moves = 0
   for first in 0..job.seams.size {
     invariant cubes.size == job.seams.size + 1 and grid.are_around(job, cubes, tour.visits)
-    invariant is_on_course(whole, moves, swept_from(job, tolerance, tour.visits, first, first + 1))
     invariant 0 <= moves <= first * max_seams
+
+    // Following the rules from here would finish the same sweep.
+    invariant is_on_course(whole, moves, swept_from(job, tolerance, tour.visits, first, first + 1))
 
     // The air move out of a stretch is the one to the seam after it.
     var from = first
     while cubes[first].first_touched(cubes[from + 1..]) is some(skipped) {
-      invariant first <= from <= job.seams.size
-      invariant cubes.size == job.seams.size + 1 and grid.are_around(job, cubes, tour.visits)
       invariant is_on_course(whole, moves, swept_from(job, tolerance, tour.visits, first, from + 1))
       invariant 0 <= moves <= first * max_seams + from
 
       last = from + skipped
       proof skip_apart(grid, job, tour.visits, cubes, first, from + 1, last + 1)
-      proof unfold swept_from(job, tolerance, tour.visits, first, last + 1)
       spec was = tour.visits
       if try_reversal(job, edit tour, first, last, tolerance) {
         grid.follow_reversal(edit cubes, job, tour.visits, first, last)
@@ -84,7 +80,6 @@ fn sweep(job: Job, edit tour: Tour, tolerance: Ticks) -> Int {
     proof rules.next_begin(job, tolerance, tour.visits, first)
   }
 
-  proof rules.end_sweep(job, tolerance, tour.visits)
   moves
 }
 
@@ -125,6 +120,4 @@ proof fn skip_apart(
   prove every leg in from..to { not pays(job, grid.tolerance, visits, begin, leg) } by {
     cube.touch_if_reversal_pays(grid, job, visits, cubes[begin], cubes[leg], begin, leg)
   }
-
-  rules.skip_tries(job, grid.tolerance, visits, begin, from, to)
 }

@@ -22,7 +22,6 @@ pub fn improve(job: Job, tolerance: Ticks) -> Improved {
     invariant is_on_course(whole, moves, improved(job, tolerance, tour.visits))
     decreases air_distance(job, tour.visits)
 
-    proof rules.take_sweep(job, tolerance, tour.visits)
     taken = sweep(job, edit tour, tolerance)
     if taken == 0 { return Improved { tour, moves } }
     moves = moves.checked_add(taken) else too_large()
@@ -42,21 +41,21 @@ fn sweep(job: Job, edit tour: Tour, tolerance: Ticks) -> Int {
 
   var moves = 0
   for first in 0..job.seams.size {
-    invariant is_on_course(whole, moves, swept_from(job, tolerance, tour.visits, first, first + 1))
     invariant 0 <= moves <= first * max_seams
+
+    // Following the rules from here would finish the same sweep.
+    invariant is_on_course(whole, moves, swept_from(job, tolerance, tour.visits, first, first + 1))
 
     for last in first..job.seams.size {
       invariant is_on_course(whole, moves, swept_from(job, tolerance, tour.visits, first, last + 1))
       invariant 0 <= moves <= first * max_seams + last
 
-      proof unfold swept_from(job, tolerance, tour.visits, first, last + 1)
       if try_reversal(job, edit tour, first, last, tolerance) { moves += 1 }
     }
 
     proof rules.next_begin(job, tolerance, tour.visits, first)
   }
 
-  proof rules.end_sweep(job, tolerance, tour.visits)
   moves
 }
 

@@ -82,9 +82,7 @@ pub fn Tour.from_visits(take visits: List<Visit>) -> Tour? {
 
   if visits.size > max_seams { return none }
   var counts = List.filled(visits.size, 0)
-  for at, visit in visits {
-    invariant every seam, count in counts { count == times_welded(visits[..at], seam) }
-
+  for visit in visits {
     if visit.seam() >= visits.size { return none }
     counts[visit.seam()] += 1
   }
@@ -142,8 +140,6 @@ pub proof fn reversal_keeps_tour(visits: [Visit], begin: Int, end: Int) {
   claim is_tour(reversed(visits, begin, end))
 
   now = reversed(visits, begin, end)
-  unfold is_tour(visits)
-  unfold is_tour(now)
   prove every seam in 0..now.size { times_welded(now, seam) == 1 } by {
     welded_after_reversal(visits, now, begin, end - 1, seam, now.size)
   }
@@ -154,7 +150,6 @@ pub proof fn reversals_keep_tour(visits: [Visit], cuts: [Size], count: Int) {
 
   claim is_tour(reversed_each(visits, cuts, count))
 
-  unfold reversed_each(visits, cuts, count)
   if count <= 0 { return }
   reversals_keep_tour(visits, cuts, count - 1)
   reversal_keeps_tour(reversed_each(visits, cuts, count - 1), cuts[0], cuts[count])
@@ -166,7 +161,6 @@ pub proof fn reversals_keep_seams(visits: [Visit], cuts: [Size], count: Int) {
 
   claim every at in 0..visits.size { reversed_each(visits, cuts, count)[at].seam() < visits.size }
 
-  unfold reversed_each(visits, cuts, count)
   if count > 0 { reversals_keep_seams(visits, cuts, count - 1) }
 }
 
@@ -175,8 +169,6 @@ pub proof fn later_cuts_wait(visits: [Visit], cuts: [Size], more: [Size], count:
 
   claim reversed_each(visits, more, count) == reversed_each(visits, cuts, count)
 
-  unfold reversed_each(visits, more, count)
-  unfold reversed_each(visits, cuts, count)
   if count > 0 { later_cuts_wait(visits, cuts, more, count - 1) }
 }
 
@@ -186,14 +178,7 @@ pub proof fn outside_stays(visits: [Visit], cuts: [Size], count: Int, at: Int) {
 
   claim reversed_each(visits, cuts, count)[at] == visits[at]
 
-  unfold reversed_each(visits, cuts, count)
   if count > 0 { outside_stays(visits, cuts, count - 1, at) }
-}
-
-pub proof fn reversal_is_unique(was: [Visit], now: [Visit], begin: Int, end: Int) {
-  require 0 <= begin < end <= was.size, is_reversal(was, now, begin, end - 1)
-
-  claim now == reversed(was, begin, end)
 }
 
 // Reverses the stretch from `first` to `last`, which includes both.
@@ -201,9 +186,7 @@ pub simd fn Tour.reverse(edit self, first: Size, last: Size) {
   require first <= last < @visits.size
 
   claim is_reversal(old @visits, @visits, first, last)
-  claim @visits == reversed(old @visits, first, last + 1) by {
-    reversal_is_unique(old @visits, @visits, first, last + 1)
-  }
+  claim @visits == reversed(old @visits, first, last + 1)
 
   simd512.enable()
   edit stretch = @visits[first..last + 1]

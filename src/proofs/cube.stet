@@ -197,15 +197,6 @@ pub proof fn own_cube_is_around(grid: Grid, job: Job, a: Int, b: Int) {
   claim grid.is_around(job, grid.cube(point(job, a), point(job, b)), a, b)
 }
 
-pub proof fn around_is_symmetric(grid: Grid, job: Job, cube: Cube, a: Int, b: Int) {
-  claim grid.is_around(job, cube, a, b) == grid.is_around(job, cube, b, a)
-
-  unfold grid.is_around(job, cube, a, b)
-  unfold grid.is_around(job, cube, b, a)
-  unfold grid.is_cube_of(cube, point(job, a), point(job, b))
-  unfold grid.is_cube_of(cube, point(job, b), point(job, a))
-}
-
 // Skipping the air moves a-b and c-d because their cubes are apart never misses a good move.
 pub proof fn touch_if_gain(
   grid: Grid,
@@ -221,14 +212,8 @@ pub proof fn touch_if_gain(
 
   claim if gain(job, a, b, c, d) > grid.tolerance { one.touches(other) and other.touches(one) }
 
-  unfold grid.is_around(job, one, a, b)
-  unfold grid.is_around(job, other, c, d)
   if a == nowhere or b == nowhere or c == nowhere or d == nowhere { return }
   if gain(job, a, b, c, d) <= grid.tolerance { return }
-  unfold apart(job, a, b)
-  unfold apart(job, c, d)
-  unfold apart(job, a, c)
-  unfold apart(job, b, d)
   touch_if_exchange_pays(
     grid,
     one,
@@ -285,8 +270,4 @@ pub proof fn cube_survives_reversal(
     visits,
     if begin < leg < end { begin + end - leg } else { leg },
   )
-
-  now = reversed(visits, begin, end)
-  legs.leg_after_reversal(visits, now, begin, end, leg)
-  around_is_symmetric(grid, job, cube, source(now, leg), target(now, leg))
 }

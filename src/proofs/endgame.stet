@@ -51,12 +51,6 @@ spec fn finished_from(job: Job, tolerance: Int, visits: [Visit], next: Exchange)
   Progress { visits: rest.visits, moves: sweep.moves + rest.moves }
 }
 
-proof fn packing_is_exact(exchange: Exchange) {
-  claim u64(exchange)
-    == Int(exchange.is_loop()) * (1 << 63) + exchange.low() * (1 << 32) + exchange.high()
-  claim exchange.low() < max_seams and exchange.high() < 2 * max_seams
-}
-
 proof fn same_parts_are_equal(a: Exchange, b: Exchange) {
   claim if a.low() == b.low() and a.high() == b.high() and a.is_loop() == b.is_loop() { a == b }
 }
@@ -83,11 +77,9 @@ proof fn paying_legs_touch(job: Job, flat: FlatTour, exchange: Exchange) {
   }
 
   if not exchange.is_paying(job, flat.grid.tolerance, flat.visits()) { return }
-  unfold exchange.is_paying(job, flat.grid.tolerance, flat.visits())
   (one, other) = (flat.cubes()[low], flat.cubes()[high])
   (a, b) = (source(flat.visits(), low), target(flat.visits(), low))
   (c, d) = (source(flat.visits(), high), target(flat.visits(), high))
-  cube.around_is_symmetric(flat.grid, job, one, a, b)
   cube.touch_if_gain(flat.grid, job, one, other, a, b, c, d)
   cube.touch_if_gain(flat.grid, job, one, other, b, a, c, d)
 }
@@ -109,16 +101,8 @@ proof fn measure_both_ways(job: Job, tolerance: Int, visits: [Visit], low: Int, 
       == (exchange == reversal or exchange == cutting)
   }
 
-  unfold reversal.is_paying(job, tolerance, visits)
   unfold cutting.is_paying(job, tolerance, visits)
   air.reversal_is_exchange(job, visits, low, high)
-  air.exchange_is_gain(
-    job,
-    target(visits, low),
-    source(visits, low),
-    source(visits, high),
-    target(visits, high),
-  )
 }
 
 // Where a leg goes in a reversal that doesn't cut it.
@@ -148,6 +132,7 @@ proof fn gain_survives_reversal(
     is_loop != turns_once,
   ) == exchange_gain(job, visits, low, high, is_loop)
 
+  // The exchange still joins the same four ends, and no air move's length depends on its direction.
   legs.leg_after_reversal(visits, reversed(visits, begin, end), begin, end, one)
   legs.leg_after_reversal(visits, reversed(visits, begin, end), begin, end, other)
   (a, b, c, d) =
@@ -158,24 +143,6 @@ proof fn gain_survives_reversal(
   legs.apart_is_symmetric(job, b, d)
   legs.apart_is_symmetric(job, a, d)
   legs.apart_is_symmetric(job, b, c)
-}
-
-proof fn after_moves_legs(exchange: Exchange, taken: Exchange) {
-  spec (begin, end) = (Int(taken.low()), Int(taken.high()))
-  spec (low, high) = (Int(exchange.low()), Int(exchange.high()))
-
-  require begin < end < max_seams, low < high
-
-  spec (one, other) = (moved(low, begin, end), moved(high, begin, end))
-  spec turns_once = (begin < low < end) != (begin < high < end)
-  spec now = exchange.after(taken)
-  claim if exchange.is_cut_by(taken) {
-    now == gone
-  } else {
-    now.low() == min(one, other)
-      and now.high() == max(one, other)
-      and now.is_loop() == (exchange.is_loop() != turns_once)
-  }
 }
 
 proof fn exchange_survives_reversal(
@@ -193,8 +160,6 @@ proof fn exchange_survives_reversal(
   claim now.low() < now.high() and not now.is_cut_by(taken) and now.after(taken) == exchange
   claim now.is_paying(job, tolerance, turned) == exchange.is_paying(job, tolerance, visits)
 
-  after_moves_legs(exchange, taken)
-  after_moves_legs(now, taken)
   same_parts_are_equal(now.after(taken), exchange)
   gain_survives_reversal(
     job,
@@ -205,8 +170,6 @@ proof fn exchange_survives_reversal(
     exchange.high(),
     exchange.is_loop(),
   )
-  unfold now.is_paying(job, tolerance, turned)
-  unfold exchange.is_paying(job, tolerance, visits)
 }
 
 // After a reversal, the list only lacks the exchanges of the two legs that it made.
@@ -229,16 +192,11 @@ proof fn list_follows_reversal(
         == (exchange.is_paying(job, tolerance, turned) and not exchange.is_cut_by(taken))
   }
 
-  prove gone.after(taken) == gone
   prove every at in 0..now.size {
     now[at] == gone or (now[at].is_paying(job, tolerance, turned) and not now[at].is_cut_by(taken))
   } by {
-    if was[at] != gone {
-      prove was.has(was[at])
-      after_moves_legs(was[at], taken)
-      if not was[at].is_cut_by(taken) {
-        exchange_survives_reversal(job, tolerance, visits, was[at], taken)
-      }
+    if was[at] != gone and not was[at].is_cut_by(taken) {
+      exchange_survives_reversal(job, tolerance, visits, was[at], taken)
     }
   }
 
@@ -250,7 +208,6 @@ proof fn list_follows_reversal(
     exchange_survives_reversal(job, tolerance, visits, exchange, taken)
     exchange_survives_reversal(job, tolerance, visits, exchange.after(taken), taken)
     prove was.has(exchange.after(taken))
-    if was.find(exchange.after(taken)) is some(at) { prove now[at] == exchange }
   }
 }
 
@@ -260,7 +217,6 @@ proof fn reversal_pays(job: Job, tolerance: Int, visits: [Visit], exchange: Exch
   claim exchange.is_paying(job, tolerance, visits)
     == pays(job, tolerance, visits, exchange.low(), exchange.high())
 
-  unfold exchange.is_paying(job, tolerance, visits)
   rules.pays_by_gain(job, tolerance, visits, exchange.low(), exchange.high())
 }
 
@@ -278,17 +234,13 @@ proof fn take_reversal(job: Job, tolerance: Int, visits: [Visit], taken: Exchang
     finished_from(job, tolerance, now, taken),
   )
 
-  unfold reversed_each(visits, cuts, 1) 2
   reversal_pays(job, tolerance, visits, taken)
-  unfold pays(job, tolerance, visits, begin, end)
-  rules.take_try(job, tolerance, visits, begin, end)
 
   // Undoing it doesn't pay, so the rules may as well try the same stretch again.
   legs.leg_after_reversal(visits, now, begin, end, begin)
   legs.leg_after_reversal(visits, now, begin, end, end)
   rules.pays_by_gain(job, tolerance, visits, begin, end)
   rules.pays_by_gain(job, tolerance, now, begin, end)
-  rules.skip_tries(job, tolerance, now, begin, end, end + 1)
 }
 
 // The list's first reversal from `from` on is the next try that pays in this sweep.
@@ -322,8 +274,6 @@ proof fn skip_to_first(
     (Int(first.low()), Int(first.high()))
   }
 
-  packing_is_exact(from)
-  packing_is_exact(first)
   prove every begin in tried.0..=until.0 {
     every end in begin + 1..=visits.size {
       is_between = (begin > tried.0 or end >= tried.1) and (begin < until.0 or end < until.1)
@@ -331,13 +281,10 @@ proof fn skip_to_first(
     }
   } by {
     skipped = Exchange.between(u64(begin), u64(end), false)
-    packing_is_exact(skipped)
     reversal_pays(job, tolerance, visits, skipped)
-    prove from <= skipped < first and not list.has(skipped)
   }
 
   rules.skip_until(job, tolerance, visits, tried, until)
-  rules.end_sweep(job, tolerance, visits)
 }
 
 proof fn begin_sweep(job: Job, tolerance: Int, visits: [Visit], list: [Exchange], first: Exchange) {
@@ -348,5 +295,4 @@ proof fn begin_sweep(job: Job, tolerance: Int, visits: [Visit], list: [Exchange]
   claim finished_from(job, tolerance, visits, first) == improved(job, tolerance, visits)
 
   skip_to_first(job, tolerance, visits, list, Exchange(0), first)
-  rules.take_sweep(job, tolerance, visits)
 }

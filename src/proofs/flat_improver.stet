@@ -26,7 +26,6 @@ proof fn later_leg_waits(visits: [Visit], cuts: [Size], leg: Int) {
 
   tour.outside_stays(visits, cuts, cuts.size - 1, leg - 1)
   if leg < visits.size { tour.outside_stays(visits, cuts, cuts.size - 1, leg) }
-  if cuts[0] > 0 { tour.outside_stays(visits, cuts, cuts.size - 1, cuts[0] - 1) }
 }
 
 // Passing over tries whose cubes don't touch changes nothing.
@@ -63,7 +62,6 @@ proof fn measure_try(job: Job, tolerance: Int, visits: [Visit], cuts: [Size], le
 
   later_leg_waits(visits, cuts, leg)
   rules.pays_by_gain(job, tolerance, now, cuts[0], leg)
-  air.reversal_is_exchange(job, now, cuts[0], leg)
 }
 
 proof fn add_move(job: Job, tolerance: Int, visits: [Visit], cuts: [Size], more: [Size]) {
@@ -86,15 +84,5 @@ proof fn add_move(job: Job, tolerance: Int, visits: [Visit], cuts: [Size], more:
     swept_from(job, tolerance, now, first, leg + 1),
   )
 
-  prove every count in 0..cuts.size {
-    reversed_each(visits, more, count) == reversed_each(visits, cuts, count)
-  } by {
-    tour.later_cuts_wait(visits, cuts, more, count)
-  }
-
-  unfold reversed_each(visits, more, cuts.size)
-  prove now == reversed(was, first, leg)
   later_leg_waits(visits, cuts, leg)
-  legs.leg_after_reversal(was, now, first, leg, first)
-  rules.take_try(job, tolerance, was, first, leg)
 }

@@ -48,14 +48,12 @@ proof fn piece_lands(visits: [Visit], cuts: [Size], count: Int, piece: Int, offs
     reversed_each(visits, cuts, count)[at] == visits[cuts[piece - 1] + offset]
   }
 
-  unfold reversed_each(visits, cuts, count)
   lengths_add_up(cuts, count)
   if piece == count {
     tour.outside_stays(visits, cuts, count - 1, cuts[piece] - 1 - offset)
   } else {
     mirror = cuts[piece] - cuts[piece - 1] - 1 - offset
     piece_lands(visits, cuts, count - 1, piece, mirror)
-    prove landing(cuts, count - 1, piece) + mirror == cuts[0] + cuts[count] - 1 - at
   }
 }
 
@@ -118,21 +116,11 @@ proof fn piece_is_laid(
     piece_lands(visits, cuts, cuts.size - 1, piece, at - to)
   }
 
-  prove first.grid.is_around_leg(job, now.cubes()[to], goal, to)
   prove every leg in to + 1..to + high - low {
     first.grid.is_around_leg(job, now.cubes()[leg], goal, leg)
   } by {
-    piece_lands(visits, cuts, cuts.size - 1, piece, leg - to)
-    piece_lands(visits, cuts, cuts.size - 1, piece, leg - to - 1)
     origin = if is_backward { high - (leg - to) } else { low + (leg - to) }
     prove first.grid.is_around_leg(job, first.now.cubes()[origin], visits, origin)
-    cube.around_is_symmetric(
-      first.grid,
-      job,
-      now.cubes()[leg],
-      source(goal, leg),
-      target(goal, leg),
-    )
   }
 }
 
@@ -217,6 +205,4 @@ proof fn middle_finishes_reversal(
       )
     }
   }
-
-  tour.reversal_is_unique(first.visits(), last.visits(), begin, end)
 }

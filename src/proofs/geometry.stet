@@ -51,13 +51,7 @@ proof fn span_is_near(a: F64, b: F64) {
 
   prove is_barely_above(a - b, b - a) and is_barely_above(b - a, a - b)
 
-  if a > b {
-    size_is_near(span(a, b), a - b, b - a)
-  } else if a < b {
-    size_is_near(span(a, b), b - a, b - a)
-  } else {
-    prove span(a, b) == 0.0 and (b - a).abs() <= 1e-40
-  }
+  if a < b { size_is_near(span(a, b), b - a, b - a) }
 }
 
 proof fn size_is_near(size: F64, a: F64, b: F64) {
@@ -77,7 +71,6 @@ proof fn length_grows_little(u: Vec3, v: Vec3) {
   square_grows_little(u.x, v.x)
   square_grows_little(u.y, v.y)
   square_grows_little(u.z, v.z)
-  root_grows_little(u.x * u.x + u.y * u.y + u.z * u.z, v.x * v.x + v.y * v.y + v.z * v.z)
 }
 
 proof fn square_grows_little(a: F64, b: F64) {
@@ -85,12 +78,6 @@ proof fn square_grows_little(a: F64, b: F64) {
 
   claim 0.0 <= a * a <= 4.5e18 and 0.0 <= b * b <= 4.5e18
   claim a * a <= b * b * (1 + 3.5e-15) + 1e-28
-}
-
-proof fn root_grows_little(a: F64, b: F64) {
-  require 0.0 <= a <= 1.5e19, 0.0 <= b <= 1.5e19, a <= b * (1 + 5e-15) + 1e-27
-
-  claim a.sqrt() <= b.sqrt() * (1 + 3.5e-15) + 1e-12
 }
 
 proof fn ticks_are_near(units: F64, length: F64, ticks: Ticks) {
@@ -102,8 +89,6 @@ proof fn ticks_are_near(units: F64, length: F64, ticks: Ticks) {
   exact = units * F64(ticks_per_unit)
   rounded = exact.round_half_even()
   prove (rounded - exact).abs() <= 0.501 + 6e-16 * exact
-  prove rounded.to_int(0, max_distance) == ticks
-  prove -1.502 - 2e-15 * exact <= F64(ticks) - exact <= 0.502 + 2e-15 * exact
 }
 
 // What a saving of more than `tolerance` ticks is sure to be in floats.
@@ -157,8 +142,6 @@ proof fn lengths_save_roughly(
   require is_near(was, old_length), is_near(now, new_length), was - now > tolerance
 
   claim saves_roughly(old_length, new_length, tolerance)
-
-  prove F64(now) + F64(tolerance) <= F64(was) * (1 + 1e-15) - 0.999
 }
 
 pub proof fn sums_save_roughly(
@@ -171,7 +154,4 @@ pub proof fn sums_save_roughly(
   require ticks.0 + ticks.1 - ticks.2 - ticks.3 > tolerance
 
   claim saves_roughly(lengths.0 + lengths.1, lengths.2 + lengths.3, tolerance)
-
-  prove F64(ticks.2) + F64(ticks.3) + F64(tolerance)
-    <= (F64(ticks.0) + F64(ticks.1)) * (1 + 2e-15) - 0.999
 }

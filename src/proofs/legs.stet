@@ -4,8 +4,6 @@ part of legs
 pub proof fn apart_is_symmetric(job: Job, a: Int, b: Int) {
   claim apart(job, a, b) == apart(job, b, a)
 
-  unfold apart(job, a, b)
-  unfold apart(job, b, a)
   geometry.distance_is_symmetric(point(job, a), point(job, b))
 }
 
@@ -26,8 +24,6 @@ pub proof fn gain_is_exact(job: Job, was: [Visit], now: [Visit], begin: Int, end
   claim air_distance(job, now) == air_distance(job, was) - reversal_gain(job, was, begin, end)
 
   traveled_after_reversal(job, was, now, begin, end, was.size + 1)
-  prove apart(job, source(was, was.size), nowhere) == 0
-  prove apart(job, source(now, was.size), nowhere) == 0
 }
 
 proof fn traveled_after_reversal(
@@ -54,6 +50,5 @@ proof fn traveled_after_reversal(
 
   if count == 0 { return }
   traveled_after_reversal(job, was, now, begin, end, count - 1)
-  leg_after_reversal(was, now, begin, end, count - 1)
   apart_is_symmetric(job, source(now, count - 1), target(now, count - 1))
 }

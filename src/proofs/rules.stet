@@ -7,20 +7,7 @@ pub proof fn pays_by_gain(job: Job, tolerance: Int, visits: [Visit], begin: Int,
   claim pays(job, tolerance, visits, begin, end)
     == (reversal_gain(job, visits, begin, end) > tolerance)
 
-  unfold pays(job, tolerance, visits, begin, end)
   legs.gain_is_exact(job, visits, reversed(visits, begin, end), begin, end)
-}
-
-pub proof fn take_try(job: Job, tolerance: Int, visits: [Visit], begin: Int, end: Int) {
-  require 0 <= begin < end <= visits.size, pays(job, tolerance, visits, begin, end)
-
-  claim is_on_course(
-    swept_from(job, tolerance, visits, begin, end),
-    1,
-    swept_from(job, tolerance, reversed(visits, begin, end), begin, end + 1),
-  )
-
-  unfold swept_from(job, tolerance, visits, begin, end)
 }
 
 pub proof fn skip_tries(job: Job, tolerance: Int, visits: [Visit], begin: Int, from: Int, to: Int) {
@@ -32,7 +19,6 @@ pub proof fn skip_tries(job: Job, tolerance: Int, visits: [Visit], begin: Int, f
     == swept_from(job, tolerance, visits, begin, to)
 
   if from == to { return }
-  unfold swept_from(job, tolerance, visits, begin, from)
   skip_tries(job, tolerance, visits, begin, from + 1, to)
 }
 
@@ -41,8 +27,6 @@ pub proof fn next_begin(job: Job, tolerance: Int, visits: [Visit], begin: Int) {
 
   claim swept_from(job, tolerance, visits, begin, visits.size + 1)
     == swept_from(job, tolerance, visits, begin + 1, begin + 2)
-
-  unfold swept_from(job, tolerance, visits, begin, visits.size + 1)
 }
 
 // Passes over every try from one stretch until another, when none of them pays.
@@ -71,7 +55,6 @@ pub proof fn skip_until(
     skip_tries(job, tolerance, visits, from.0, from.1, to.1)
   } else {
     skip_tries(job, tolerance, visits, from.0, from.1, visits.size + 1)
-    next_begin(job, tolerance, visits, from.0)
     skip_until(job, tolerance, visits, (from.0 + 1, from.0 + 2), to)
   }
 }
@@ -79,8 +62,6 @@ pub proof fn skip_until(
 pub proof fn end_sweep(job: Job, tolerance: Int, visits: [Visit]) {
   claim swept_from(job, tolerance, visits, visits.size, visits.size + 1)
     == Progress { visits, moves: 0 }
-
-  unfold swept_from(job, tolerance, visits, visits.size, visits.size + 1)
 }
 
 pub proof fn take_sweep(job: Job, tolerance: Int, visits: [Visit]) {
@@ -93,8 +74,6 @@ pub proof fn take_sweep(job: Job, tolerance: Int, visits: [Visit]) {
     improved(job, tolerance, first.visits),
   )
   claim if first.moves == 0 { improved(job, tolerance, visits) == first }
-
-  unfold improved(job, tolerance, visits)
 }
 
 pub proof fn answer_is_good(job: Job, tolerance: Int, answer: Improved) {
@@ -114,7 +93,6 @@ proof fn improving_settles(job: Job, tolerance: Int, visits: [Visit]) {
   claim air_distance(job, visits) - air_distance(job, whole.visits) >= whole.moves * (tolerance + 1)
 
   first = swept(job, tolerance, visits)
-  take_sweep(job, tolerance, visits)
   each_move_saves(job, tolerance, visits, 0, 1)
   if first.moves == 0 {
     quiet_sweep_tries_all(job, tolerance, visits, 0, 1)
@@ -129,12 +107,10 @@ proof fn each_move_saves(job: Job, tolerance: Int, visits: [Visit], begin: Int, 
   spec rest = swept_from(job, tolerance, visits, begin, end)
   claim air_distance(job, visits) - air_distance(job, rest.visits) >= rest.moves * (tolerance + 1)
 
-  unfold swept_from(job, tolerance, visits, begin, end)
   if begin >= visits.size { return }
   if end > visits.size {
     each_move_saves(job, tolerance, visits, begin + 1, begin + 2)
   } else if pays(job, tolerance, visits, begin, end) {
-    unfold pays(job, tolerance, visits, begin, end)
     each_move_saves(job, tolerance, reversed(visits, begin, end), begin, end + 1)
   } else {
     each_move_saves(job, tolerance, visits, begin, end + 1)
@@ -151,7 +127,6 @@ proof fn quiet_sweep_tries_all(job: Job, tolerance: Int, visits: [Visit], begin:
     }
   }
 
-  unfold swept_from(job, tolerance, visits, begin, end)
   if begin >= visits.size { return }
   if end > visits.size {
     quiet_sweep_tries_all(job, tolerance, visits, begin + 1, begin + 2)
