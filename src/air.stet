@@ -1,4 +1,6 @@
 // How far the torch travels through the air on a tour, and what a reversal would save.
+part proofs/air
+
 import ./geometry { Position, Ticks, distance, gap, might_save }
 import ./job { Job }
 import ./legs {
@@ -136,15 +138,4 @@ pub inline fn exchange_pays(
     might_save(gap(before, head), gap(before, tail), tolerance)
       and distance(before, head) - distance(before, tail) > tolerance
   }
-}
-
-pub proof fn reversal_is_exchange(job: Job, visits: [Visit], low: Int, high: Int) {
-  require 0 <= low < high <= visits.size
-
-  claim reversal_gain(job, visits, low, high) == exchange_saving(
-    point(job, source(visits, low)),
-    point(job, target(visits, low)),
-    point(job, source(visits, high)),
-    destination(job, target(visits, high)),
-  )
 }

@@ -1,6 +1,8 @@
 // The straightforward improver. It keeps the tour as a list of visits, goes through every try in
 // turn, and reverses a stretch as soon as that pays. It only measures a try if the cubes around its
 // two air moves touch.
+part proofs/list_improver
+
 import ./air
 import ./cube { Cube, Grid }
 import ./geometry { Ticks }
@@ -99,25 +101,4 @@ fn try_reversal(job: Job, edit tour: Tour, first: Size, last: Size, tolerance: T
   if not air.exchange_pays(before, head, tail, after, tolerance) { return false }
   tour.reverse(first, last)
   true
-}
-
-// Passing over tries whose cubes don't touch changes nothing.
-proof fn skip_apart(
-  grid: Grid,
-  job: Job,
-  visits: [Visit],
-  cubes: [Cube],
-  begin: Int,
-  from: Int,
-  to: Int,
-) {
-  require 0 <= begin < from <= to <= visits.size + 1, grid.are_around(job, cubes, visits)
-  require every leg in from..to { not cubes[begin].touches(cubes[leg]) }
-
-  claim swept_from(job, grid.tolerance, visits, begin, from)
-    == swept_from(job, grid.tolerance, visits, begin, to)
-
-  prove every leg in from..to { not pays(job, grid.tolerance, visits, begin, leg) } by {
-    cube.touch_if_reversal_pays(grid, job, visits, cubes[begin], cubes[leg], begin, leg)
-  }
 }

@@ -1,0 +1,75 @@
+// Why reversals keep every seam, and which visits they leave alone.
+part of tour
+
+pub proof fn holds_tour(tour: Tour) { claim is_tour(tour.visits) }
+
+// How often a seam is among the first `count` visits, once the stretch has been reversed.
+proof fn welded_after_reversal(
+  was: [Visit],
+  now: [Visit],
+  first: Size,
+  last: Size,
+  seam: Int,
+  count: Int,
+) {
+  require first <= last < was.size, is_reversal(was, now, first, last), 0 <= count <= was.size
+
+  claim times_welded(now[..count], seam)
+    == if first < count <= last {
+      mirrored =
+        times_welded(was[..last + 1], seam) - times_welded(was[..first + last + 1 - count], seam)
+      times_welded(was[..first], seam) + mirrored
+    } else {
+      times_welded(was[..count], seam)
+    }
+
+  if count == 0 { return }
+  welded_after_reversal(was, now, first, last, seam, count - 1)
+}
+
+pub proof fn reversal_keeps_tour(visits: [Visit], begin: Int, end: Int) {
+  require is_tour(visits), 0 <= begin < end <= visits.size
+
+  claim is_tour(reversed(visits, begin, end))
+
+  now = reversed(visits, begin, end)
+  prove every seam in 0..now.size { times_welded(now, seam) == 1 } by {
+    welded_after_reversal(visits, now, begin, end - 1, seam, now.size)
+  }
+}
+
+pub proof fn reversals_keep_tour(visits: [Visit], cuts: [Size], count: Int) {
+  require is_tour(visits), are_cuts(cuts, visits.size), count < cuts.size
+
+  claim is_tour(reversed_each(visits, cuts, count))
+
+  if count <= 0 { return }
+  reversals_keep_tour(visits, cuts, count - 1)
+  reversal_keeps_tour(reversed_each(visits, cuts, count - 1), cuts[0], cuts[count])
+}
+
+pub proof fn reversals_keep_seams(visits: [Visit], cuts: [Size], count: Int) {
+  require are_cuts(cuts, visits.size), count < cuts.size
+  require every at in 0..visits.size { visits[at].seam() < visits.size }
+
+  claim every at in 0..visits.size { reversed_each(visits, cuts, count)[at].seam() < visits.size }
+
+  if count > 0 { reversals_keep_seams(visits, cuts, count - 1) }
+}
+
+pub proof fn later_cuts_wait(visits: [Visit], cuts: [Size], more: [Size], count: Int) {
+  require count < cuts.size <= more.size, every at in 0..cuts.size { more[at] == cuts[at] }
+
+  claim reversed_each(visits, more, count) == reversed_each(visits, cuts, count)
+
+  if count > 0 { later_cuts_wait(visits, cuts, more, count - 1) }
+}
+
+pub proof fn outside_stays(visits: [Visit], cuts: [Size], count: Int, at: Int) {
+  require are_cuts(cuts, visits.size), 0 <= count < cuts.size, 0 <= at < visits.size
+  require at < cuts[0] or at >= cuts[count]
+
+  claim reversed_each(visits, cuts, count)[at] == visits[at]
+
+  if count > 0 { outside_stays(visits, cuts, count - 1, at) }
+}
