@@ -30,6 +30,8 @@
 - A stretch may be one seam long, which only flips that seam.
 - A job may have no seams. A seam's ends may be one point (a spot weld), and two seams may be alike.
 - The start line may come anywhere in a job, but only once.
-- The tolerance is from 0 to a billion. A move that saves exactly the tolerance isn't taken.
+- The tolerance is from 0 to a billion, and is rounded to a billionth as air moves are. A move that
+  saves exactly the tolerance isn't taken.
+- A job may have up to 2^31 seams. With more, the tool panics.
 - Air distances are printed to three decimal places, and coordinates with all their digits.
 - If the improvers ever disagreed, the tool would panic and print no tour.

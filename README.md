@@ -62,26 +62,43 @@ has a 4-byte cube around it (src/cube.stet), and a try is only measured if its t
 - **The flat improver** keeps an array for each byte of a cube (src/flat_tour.stet), and makes all
   the reversals from one position in a single pass. Once good moves are scarce, it stops searching
   for them, and keeps a list of them up to date (src/endgame.stet).
-- **The plain improver** measures every try. The tool never runs it, but it defines the answer, and
-  the other two are tested against it.
+- **The plain improver** measures every try. The tool never runs it, but the other two are proved
+  and tested against it.
+
+src/rules.stet states the rules that all three follow, in the terms of src/legs.stet. Neither is
+compiled. The lemmas are in src/proofs.
 
 ## What's proved
-Here an air move's length is rounded to a billionth of a unit.
-- A tour has every seam exactly once, in one direction.
-- The list improver's reversal reverses the stretch, flips each seam in it, and changes no other.
-- The list improver takes a move only if it shortens the whole air distance by more than the
-  tolerance. It always stops, and never returns a longer tour than it was given.
-- The same holds for the plain improver, and when that one stops, no reversal is left that would
-  save more than the tolerance.
-- A tour's total is the exact sum of its air moves.
+This holds for every job and tolerance, however the floats round. An air move's length and the
+tolerance are counted in whole billionths of a unit.
 
-## What's only tested, or checked at run time
-- That the list and flat improvers return the plain improver's tour, and so that they leave no good
-  move. It's tested on generated jobs, with ties and with huge, tiny and lopsided cells. The margins
-  that the cubes and a first rough measure leave for rounding were worked out by hand.
-- `tune` and `time` compare the list and flat improvers on every job. Both use the same cubes and the
-  same rough measure, so that can't show a mistake in those.
-- That the flat improver stops is only tested, and that it keeps every seam is checked on every call.
-- The formula for a distance, which end of a seam the torch enters by, and the order of tries are
-  tested against a model.
-- Reading a job, printing the report and the timing are only tested.
+Of the list, flat and plain improvers:
+- All three return the same tour and the same count of moves, which are those that the rules give.
+  So the two tours that `tune` compares never differ.
+- That tour has every seam exactly once, in one direction.
+- A reversal reverses its stretch, flips each seam in it, and changes no other. Where the flat
+  improver makes several in one pass, the result is that of making them in turn.
+- A move is only taken if it shortens the whole air distance by more than the tolerance, so the tour
+  never gets longer.
+- They always stop, and then no reversal is left that would save more than the tolerance.
+- They don't panic, unless a job has more than 2^31 seams or takes 2^63 moves. Running out of memory
+  isn't covered.
+
+Of the shortcuts and the distances:
+- Neither the cubes nor the first rough measure ever rules out a try that pays.
+- An air move goes from where one seam is left to where the next is entered, and a flipped seam is
+  entered at its second point.
+- Its length is that of the straight line as floats give it, to within two billionths of a unit and
+  one part in 10^14. A tour's total is the exact sum of those lengths.
+
+## What's only tested
+The proofs begin with a job that has been read, and end with the tours and their totals.
+- Reading a job and the options, and passing them to the improvers.
+- Printing the report. On generated jobs, and on 2,000 seams, both air distances are worked out again
+  from the job and the printed steps.
+- `time` and `sample`, and how fast anything is.
+- That a length is rounded to the nearest billionth, and not just to a near one.
+- That src/rules.stet says what the spec means. The list improver is also tested against a separate
+  model, which shares none of its geometry.
+- The vector code that the compiler makes. The scripts in test/ run it on large jobs, and `tune` and
+  `time` still compare the two improvers on every job.

@@ -5,7 +5,7 @@
 // the balls that have the old moves as their diameters touch, and then so do cubes around them.
 //
 // Cubes may touch when there's nothing to save, which only costs time. They must always touch if
-// the exchange saves more than the tolerance.
+// the exchange saves more than the tolerance, which `touch_if_exchange_pays` proves.
 part proofs/cube
 
 import masks
