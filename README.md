@@ -99,6 +99,6 @@ The proofs begin with a job that has been read, and end with the tours and their
 - `time` and `sample`, and how fast anything is.
 - That a length is rounded to the nearest billionth, and not just to a near one.
 - That src/rules.stet says what the spec means. The list improver is also tested against a separate
-  model, which shares none of its geometry.
+  model, which measures and reverses tours in its own way.
 - The vector code that the compiler makes. The scripts in test/ run it on large jobs, and `tune` and
   `time` still compare the two improvers on every job.
