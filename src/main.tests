@@ -33,6 +33,13 @@ test "tune prints the distances and the tour, for a file or standard input" with
   })
 }
 
+test "a comment ends at a carriage return, and doesn't hide the seams after it" with scenarios {
+  with_tool(() => {
+    job = rail.replace("start 0 0 0", "start 0 0 0  # home").replace("\n", "\r")
+    expect run_command("tune", input: job) == CommandResult { stdout: tuned_rail }
+  })
+}
+
 test "the tolerance is in the job's units" with scenarios {
   with_tool(() => {
     job = "start 0 0 0\nseam 3 0 0  0.5 0 0"
