@@ -1,5 +1,5 @@
 // These tests run the real main on a simulated machine.
-import server/scenarios { CommandResult, run_command, start_command }
+import server/scenarios { CommandResult, run_command, start_command, write_file }
 import ./geometry { Vec3 }
 import ./helpers { GridJob }
 
@@ -37,6 +37,44 @@ test "a comment ends at a carriage return, and doesn't hide the seams after it" 
   with_tool(() => {
     job = rail.replace("start 0 0 0", "start 0 0 0  # home").replace("\n", "\r")
     expect run_command("tune", input: job) == CommandResult { stdout: tuned_rail }
+  })
+}
+
+table LineEnd | chars: Str {
+  lf          | "\n"
+  cr_lf       | "\r\n"
+  cr          | "\r"
+}
+
+// What follows a line's last word.
+data Tail { comment: List<u8>?, end: LineEnd }
+
+fn laid_out(lines: [Str], tails: [Tail]) -> List<u8> {
+  var input = List<u8>()
+  for at, line in lines {
+    tail = tails.get(at) else Tail { comment: none, end: :lf }
+    input.extend(line)
+    if tail.comment is some(comment) {
+      input.extend(concat(["#", comment.filter(byte => byte is not '\r' | '\n')]))
+    }
+
+    input.extend(tail.end.chars)
+  }
+
+  input
+}
+
+test "every line is read and counted, whatever its comment and its end" (
+  grid: GridJob,
+  tails: List<Tail>,
+) with scenarios {
+  plain = grid.job().file_text()
+  with_tool(() => {
+    write_file("job", laid_out(plain.lines(), tails))
+    expect run_command("tune job") == run_command("tune", input: plain)
+
+    write_file("job", laid_out("{plain}weld".lines(), tails))
+    expect run_command("tune job").stderr.contains("line {grid.seams.size + 2}:")
   })
 }
 
