@@ -29,6 +29,7 @@
   repeated until one takes no move.
 - A stretch may be one seam long, which only flips that seam.
 - A job may have no seams. A seam's ends may be one point (a spot weld), and two seams may be alike.
+- A line of a job ends at an LF, a CR LF or a CR, and so does a comment.
 - The start line may come anywhere in a job, but only once.
 - The tolerance is from 0 to a billion, and is rounded to a billionth as air moves are. A move that
   saves exactly the tolerance isn't taken.

@@ -42,7 +42,12 @@ pub type Parser { start: Position?, seams: List<Seam>, line_count: Int }
 
 pub fn Parser.new() -> Parser { Parser { start: none, seams: [], line_count: 0 } }
 
-pub fn Parser.add_line(edit self, line: [u8]) {
+// Takes the text up to an LF or a CR LF. That's several lines if it has a CR, which ends one too.
+pub fn Parser.add_lines(edit self, text: [u8]) {
+  for line in text.split('\r') { @add_line(line) }
+}
+
+fn Parser.add_line(edit self, line: [u8]) {
   @line_count += 1
   (content, _) = line.cut('#')
   @add_words(content.words().list()) catch problem { fail Invalid.bad_line(@line_count, problem) }

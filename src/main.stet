@@ -39,7 +39,7 @@ Sample is cli.Cli
 
 fn Input.read_job(self) -> Job {
   var parser = Parser.new()
-  io.reader_or_stdin(@file?.path()).each_line(line => parser.add_line(line))
+  io.reader_or_stdin(@file?.path()).each_line(text => parser.add_lines(text))
   parser.finish()
 }
 
