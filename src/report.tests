@@ -30,3 +30,9 @@ test "the steps are laid out as a plain table is" (cell: Cell, count: u8, seed: 
 test "the columns of numbers widen at 10,000 seams" {
   expect_plain_steps(sample.random_job(10_000, 1))
 }
+
+test "a distance is right to its last printed digit" {
+  expect in_units(i128(20_000_000_000_000) * ticks_per_unit + 1_000_000) == "20000000000000.001"
+  expect in_units(i128(587_000_000_000) * ticks_per_unit + 51_510_000) == "587000000000.052"
+  expect in_units(1_000_500_000) == "1.001" and in_units(2_000_500_000) == "2.001"
+}
