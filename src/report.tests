@@ -1,3 +1,4 @@
+import ./geometry { Ticks }
 import ./helpers { Cell }
 import ./sample
 
@@ -35,4 +36,11 @@ test "a distance is right to its last printed digit" {
   expect in_units(i128(20_000_000_000_000) * ticks_per_unit + 1_000_000) == "20000000000000.001"
   expect in_units(i128(587_000_000_000) * ticks_per_unit + 51_510_000) == "587000000000.052"
   expect in_units(1_000_500_000) == "1.001" and in_units(2_000_500_000) == "2.001"
+}
+
+test "a printed distance is the nearest thousandth, and a half goes up" (moves: List<Ticks>) {
+  total = moves.sum(move => i128(move)) + each(0, 499_999, 500_000)
+  (whole, some(places)) = in_units(total).cut('.') else panic("a distance has a decimal point")
+  printed = i128.parse("{whole}{places}000000")
+  expect places.size == 3 and -500_000 < printed - total <= 500_000
 }
