@@ -25,7 +25,15 @@ pub fn tuning<E>(job: Job, by_list: Improved, by_flat: Improved, add: fn([u8]) f
   steps(job, by_list.tour, add)
 }
 
-fn in_units(ticks: i128) -> Text { (F64(ticks) / F64(ticks_per_unit)).to_fixed(3) }
+const ticks_per_thousandth = ticks_per_unit / 1000
+
+// Rounds to three places. A float has too few digits for a long tour.
+fn in_units(ticks: i128) -> Text {
+  require ticks >= 0
+
+  thousandths = (ticks + ticks_per_thousandth / 2) / ticks_per_thousandth
+  "{thousandths / 1000}.{Int(thousandths % 1000).zero_pad(3)}"
+}
 
 fn verdict(before: i128, after: i128) -> Text {
   if after == before { return "No reversal saves more than the tolerance." }
