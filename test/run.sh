@@ -30,5 +30,12 @@ expect_text err 'line 1: a seam needs six coordinates'
 expect_exit 2 "$PROGRAM" tune missing
 expect_text err 'no such file or folder'
 
+expect_exit 2 timeout 5 "$PROGRAM" sample 2147483649
+expect_text err SEAMS
+
+# The largest sample wouldn't fit in memory, so it has to be printed as it's made.
+timeout 5 "$PROGRAM" sample 2147483648 | head -n 4 > begun
+"$PROGRAM" sample 3 | cmp - begun
+
 expect_exit 0 "$PROGRAM" --help
 expect_text out usage
