@@ -3,10 +3,12 @@
 //     start X Y Z
 //     seam X1 Y1 Z1  X2 Y2 Z2  # a comment
 import ./geometry { Position, Vec3 }
+import ./tour { max_seams }
 
 // As given, a seam is welded from its first end to its second.
 pub data Seam { ends: [Position; 2] }
-pub data Job { start: Position, seams: List<Seam> }
+pub type Seams = List<Seam> where it.size <= max_seams
+pub data Job { start: Position, seams: Seams }
 
 pub fn Job.file_text(self) -> Text {
   var text = "start {@start.words()}\n"
