@@ -33,7 +33,7 @@
 - The start line may come anywhere in a job, but only once.
 - The tolerance is from 0 to a billion, and is rounded to a billionth as air moves are. A move that
   saves exactly the tolerance isn't taken.
-- A job may have up to 2^31 seams. With more, the tool panics.
+- A job may have up to 2^31 seams. More is a mistake in the job, or a wrong option of `sample`.
 - Air distances are printed to three decimal places, with a half rounded up, and coordinates with
   all their digits.
 - If the improvers ever disagreed, the tool would panic and print no tour.

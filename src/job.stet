@@ -7,6 +7,7 @@ import ./tour { max_seams }
 
 // As given, a seam is welded from its first end to its second.
 pub data Seam { ends: [Position; 2] }
+pub type SeamCount = Int where 0 <= it <= max_seams
 pub type Seams = List<Seam> where it.size <= max_seams
 pub data Job { start: Position, seams: Seams }
 
@@ -28,13 +29,14 @@ pub table Problem | message: LogLine {
   second_start    | "the job already has a start"
 }
 
-pub type Invalid = bad_line(line_number: Int, problem: Problem) | no_start
+pub type Invalid = bad_line(line_number: Int, problem: Problem) | no_start | too_many_seams
 
 pub Invalid is Shown {
   fn text(self) -> LogLine {
     match self {
       :bad_line(line_number, problem) => "line {line_number}: {problem.message}"
       :no_start => "the job has no start line"
+      :too_many_seams => "the job has more than {max_seams} seams"
     }
   }
 }
@@ -70,7 +72,11 @@ fn Parser.add_words(edit self, words: [[u8]]) {
 }
 
 pub fn Parser.finish(take self) -> Job {
+  claim succeeds == (old @start is not none and old @seams.size <= 1 << 31)
+  claim never panics
+
   start = @start else fail Invalid.no_start
+  if @seams.size > max_seams { fail Invalid.too_many_seams }
   Job { start, seams: take @seams }
 }
 

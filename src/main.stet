@@ -5,7 +5,7 @@ import parallel
 import ./benchmark
 import ./flat_improver
 import ./geometry { Ticks }
-import ./job { Invalid, Job, Parser }
+import ./job { Invalid, Job, Parser, SeamCount }
 import ./list_improver
 import ./report
 import ./rules
@@ -18,7 +18,7 @@ import ./tour { Improved }
 type Command =
   | tune(Input)  // improve a job's tour, and print it with the air distance before and after
   | time(Input)  // time both improvers on more and more of a job's seams
-  | sample(seams: Size, Sample)  // print a job of random seams
+  | sample(seams: SeamCount, Sample)  // print a job of random seams
 
 Command is cli.Cli
 

@@ -1,14 +1,14 @@
 // Makes up jobs, for trying and timing the improvers.
 import random
 import ./geometry { Position, Vec3 }
-import ./job { Job, Seam }
+import ./job { Job, Seam, SeamCount }
 
 // A seam begins anywhere in a cell of this size, and goes up to `max_run` along each axis.
 const cell = Vec3 { x: 2000, y: 1200, z: 600 }
 const max_run = 60
 
 // The same count and seed always give the same job.
-pub fn random_job(seam_count: Size, seed: Int) -> Job {
+pub fn random_job(seam_count: SeamCount, seed: Int) -> Job {
   var rng = random.new(seed), seams = List<Seam>()
   for _ in 0..seam_count {
     first = point_within(edit rng, cell)
