@@ -1,7 +1,6 @@
 import random
 import ./geometry { distance }
-import ./helpers { Cell, at }
-import ./sample
+import ./helpers { Cell, at, sample_job }
 import ./tour { Tour }
 
 // Sets the tolerance one tick below what exchanging a-b and c-d saves, and tries many grids.
@@ -51,13 +50,13 @@ test "cubes that are apart on any one axis don't touch" {
 }
 
 test "an outlier doesn't put the rest of a job in one cell" {
-  var job = sample.random_job(400, 1)
+  var job = sample_job(400, 1)
   job.start = at(9e8, 0, 0)
   expect Grid.fitting(job, Tour.as_given(400).visits, 0).cells_per_unit > 0.1
 }
 
 test "clusters get cells that are fine enough for their own air moves" {
-  var job = sample.random_job(400, 1)
+  var job = sample_job(400, 1)
   far = Vec3 { x: 1e7, y: 0, z: 0 }
   for at, edit seam in job.seams {
     spot = Vec3 { x: F64(at), y: 0, z: 0 } + far * F64(at / 200)
@@ -77,7 +76,7 @@ test "a search finds the first cube that's touched, in a whole block or in the r
 }
 
 test "cubes that follow a reversal are those of the new tour" {
-  job = sample.random_job(70, 1)
+  job = sample_job(70, 1)
   var tour = Tour.as_given(70)
   grid = Grid.fitting(job, tour.visits, 0)
   var cubes = grid.cubes(job, tour.visits)

@@ -1,7 +1,6 @@
 import ./geometry { ticks_per_unit }
-import ./helpers { Cell, GridJob }
+import ./helpers { Cell, GridJob, sample_job }
 import ./plain_improver
-import ./sample
 import ./tour { Tour }
 
 fn fitted(job: Job, tolerance: Ticks) -> FlatTour {
@@ -28,11 +27,11 @@ test "it agrees with the plain improver in every kind of cell" (cell: Cell, coun
 }
 
 test "it agrees with the plain improver on a sample of more than one block" {
-  expect_plain_result(sample.random_job(100, 1), 1000)
+  expect_plain_result(sample_job(100, 1), 1000)
 }
 
 test "it leaves a tour alone if too many exchanges pay" {
-  job = sample.random_job(40, 1)
+  job = sample_job(40, 1)
   var flat = fitted(job, 0)
   expect finish(job, edit flat, 0, max_listed: 80) is none
   expect flat.tour() == Tour.as_given(40)

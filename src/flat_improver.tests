@@ -1,6 +1,5 @@
 import ./geometry { ticks_per_unit }
-import ./helpers { Cell, GridJob }
-import ./sample
+import ./helpers { Cell, GridJob, sample_job }
 
 test "it breaks ties as the plain improver does" (grid: GridJob) {
   tolerance = each(0, ticks_per_unit)
@@ -24,6 +23,6 @@ test "it agrees with the plain improver where the tour ends at the edge of a blo
 }
 
 test "it agrees with the plain improver on a sample of short seams" {
-  job = sample.random_job(200, 1)
+  job = sample_job(200, 1)
   expect improve(job, 1000) == plain_improver.improve(job, 1000)
 }

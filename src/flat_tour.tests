@@ -1,6 +1,5 @@
 import random
-import ./helpers { Cell }
-import ./sample
+import ./helpers { Cell, sample_job }
 
 fn fitted(job: Job) -> FlatTour {
   var flat = FlatTour.of(job, Tour.as_given(job.seams.size), 0)
@@ -20,7 +19,7 @@ fn expect_same_as_one_by_one(job: Job, cuts: [Size]) {
 test "a reversal may begin and end at the edges of blocks, and of the tour" {
   size = each(127, 128, 129)
   cuts: List<Size> = [each(0, 1, 62, 63), each(64, 65, 126, size)]
-  expect_same_as_one_by_one(sample.random_job(size, 1), cuts)
+  expect_same_as_one_by_one(sample_job(size, 1), cuts)
 }
 
 test "reversals made together are the same as those made one by one" (seed: Int, count: u8) {
@@ -29,9 +28,7 @@ test "reversals made together are the same as those made one by one" (seed: Int,
   var cuts = List.filled_by(2 + rng.below(8), _ => Size(rng.below(size + 1)))
   cuts.sort()
   cuts.dedup()
-  if cuts.size >= 2 {
-    expect_same_as_one_by_one(sample.random_job(size, seed), cuts)
-  }
+  if cuts.size >= 2 { expect_same_as_one_by_one(sample_job(size, seed), cuts) }
 }
 
 test "a search finds the next leg whose cube touches, or else the last leg" {
@@ -47,5 +44,5 @@ test "a search finds the next leg whose cube touches, or else the last leg" {
 test "a long reversal swaps blocks from both ends, whatever is left in its middle" {
   begin = each(0, 5)
   length = each(128, 129, 256, 257, 295)
-  expect_same_as_one_by_one(sample.random_job(300, 1), [begin, begin + length])
+  expect_same_as_one_by_one(sample_job(300, 1), [begin, begin + length])
 }

@@ -1,7 +1,8 @@
 // Jobs for the other modules' tests.
 import random
 import ./geometry { Position, Vec3 }
-import ./job { Job, Parser, Seam }
+import ./job { Job, Parser, Seam, SeamCount, start_line }
+import ./sample
 
 pub fn at(x: F64, y: F64, z: F64) -> Position { Vec3 { x, y, z } }
 
@@ -9,6 +10,16 @@ pub fn parse(text: [u8]) -> Job {
   var parser = Parser.new()
   for lines in text.split('\n') { parser.add_lines(lines) }
   parser.finish()
+}
+
+pub fn file_text(job: Job) -> Text {
+  start_line(job.start) + job.seams.map(seam => seam.line()).join("")
+}
+
+pub fn sample_job(seam_count: SeamCount, seed: Int) -> Job {
+  var text = List<u8>()
+  sample.write(seam_count, seed, line => text.extend(line))
+  parse(text)
 }
 
 // On a grid this small, ties, shared ends and spot welds are common.

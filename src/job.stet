@@ -11,14 +11,8 @@ pub type SeamCount = Int where 0 <= it <= max_seams
 pub type Seams = List<Seam> where it.size <= max_seams
 pub data Job { start: Position, seams: Seams }
 
-pub fn Job.file_text(self) -> Text {
-  var text = "start {@start.words()}\n"
-  for seam in @seams {
-    text.add("seam {seam.ends[0].words()}  {seam.ends[1].words()}\n")
-  }
-
-  text
-}
+pub fn start_line(start: Position) -> Text { "start {start.words()}\n" }
+pub fn Seam.line(self) -> Text { "seam {@ends[0].words()}  {@ends[1].words()}\n" }
 
 pub table Problem | message: LogLine {
   unknown_word    | "a line has to begin with start or seam"

@@ -1,4 +1,4 @@
-import ./helpers { at, parse }
+import ./helpers { at, file_text, parse }
 
 const example = "# A bracket\n\nseam 1 2 3  4.5 -5 6e2 # top\n\tstart 0 0 +10\nseam 7 7 7 7 7 7"
 
@@ -15,7 +15,7 @@ test "a job is read, apart from its comments and blank lines" {
 test "a job's text reads back with every digit" {
   odd = at(0.1 + 0.2, -5e-324, 999_999_999.999_999_9)
   job = Job { start: odd, seams: [Seam { ends: [at(1e9, -1e9, 1e-7), odd] }] }
-  expect parse(job.file_text()) == job
+  expect parse(file_text(job)) == job
 }
 
 test "a job needs a start, but no seams" {

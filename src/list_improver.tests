@@ -1,6 +1,5 @@
 import ./geometry { Vec3, ticks_per_unit }
-import ./helpers { Cell, GridJob, parse }
-import ./sample
+import ./helpers { Cell, GridJob, parse, sample_job }
 import ./tour { Visit }
 
 // The model follows the spec's words, and calls none of the program's code. It carries each seam's
@@ -71,7 +70,7 @@ test "it agrees with the plain improver in every kind of cell" (
 }
 
 test "it agrees with the plain improver on a sample of short seams" {
-  job = sample.random_job(200, 1)
+  job = sample_job(200, 1)
   expect improve(job, 1000) == plain_improver.improve(job, 1000)
 }
 

@@ -63,7 +63,10 @@ fn improve_both_ways(job: Job, tolerance: Ticks) -> (Improved, Improved) {
   )
 }
 
-type Outcome = tuned(job: Job, by_list: Improved, by_flat: Improved) | text(Text)
+type Outcome =
+  | tuned(job: Job, by_list: Improved, by_flat: Improved)
+  | timed(Text)
+  | sample(seams: SeamCount, seed: Int)
 
 fn run(command: Command) -> Outcome {
   claim if succeeds and result is :tuned(_, by_list, by_flat) { by_list == by_flat }
@@ -74,8 +77,8 @@ fn run(command: Command) -> Outcome {
       (by_list, by_flat) = improve_both_ways(job, input.tolerance_ticks())
       :tuned(job, by_list, by_flat)
     }
-    :time(input) => :text(benchmark.run(input.read_job(), input.tolerance_ticks()))
-    :sample(seams, options) => :text(sample.random_job(seams, options.seed).file_text())
+    :time(input) => :timed(benchmark.run(input.read_job(), input.tolerance_ticks()))
+    :sample(seams, options) => :sample(seams, options.seed)
   }
 }
 
@@ -90,7 +93,8 @@ fn main() -> u8 {
 
   io.with_stdout(add => match outcome {
     :tuned(job, by_list, by_flat) => report.tuning(job, by_list, by_flat, add)
-    :text(text) => add(text)
+    :timed(text) => add(text)
+    :sample(seams, seed) => sample.write(seams, seed, add)
   }) catch e {
     return io.report(101, "seamtune: the output is incomplete: {e}")
   }

@@ -1,7 +1,7 @@
 // These tests run the real main on a simulated machine.
 import server/scenarios { CommandResult, run_command, start_command, write_file }
 import ./geometry { Vec3 }
-import ./helpers { GridJob }
+import ./helpers { GridJob, file_text }
 
 // Three seams on a line. As given, the air moves are 9, 1 and 3 long, and at best 1, 1.5 and 1.
 const rail = "start 0 0 0\nseam 9 0 0  7 0 0\nseam 6 0 0  4 0 0\nseam 1 0 0  2.5 0 0\n"
@@ -68,7 +68,7 @@ test "every line is read and counted, whatever its comment and its end" (
   grid: GridJob,
   tails: List<Tail>,
 ) with scenarios {
-  plain = grid.job().file_text()
+  plain = file_text(grid.job())
   with_tool(() => {
     write_file("job", laid_out(plain.lines(), tails))
     expect run_command("tune job") == run_command("tune", input: plain)
@@ -112,7 +112,7 @@ test "a report has each seam once, and the air distances of both tours" (grid: G
   }
 
   with_tool(() => {
-    report = run_command("tune", input: job.file_text()).stdout
+    report = run_command("tune", input: file_text(job)).stdout
     rows = report.lines().map(line => line.words().list())
     var at: Vec3 = job.start, tuned = 0.0, welded = List<Int>()
     for row in rows[8..] {

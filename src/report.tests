@@ -1,6 +1,5 @@
 import ./geometry { Ticks }
-import ./helpers { Cell }
-import ./sample
+import ./helpers { Cell, sample_job }
 
 fn plain_steps(job: Job, tour: Tour) -> Text {
   var rows: List<List<Text>> = [["step", "seam", "direction", "from", "to"]]
@@ -28,9 +27,7 @@ test "the steps are laid out as a plain table is" (cell: Cell, count: u8, seed: 
   expect_plain_steps(cell.job(count % 12, seed))
 }
 
-test "the columns of numbers widen at 10,000 seams" {
-  expect_plain_steps(sample.random_job(10_000, 1))
-}
+test "the columns of numbers widen at 10,000 seams" { expect_plain_steps(sample_job(10_000, 1)) }
 
 test "a distance is right to its last printed digit" {
   expect in_units(i128(20_000_000_000_000) * ticks_per_unit + 1_000_000) == "20000000000000.001"
