@@ -27,9 +27,7 @@ pub fn improve(job: Job, tolerance: Ticks) -> Improved {
 
   spec whole = improved(job, tolerance, given_order(job.seams.size))
 
-  // The seams can be numbered and the moves counted, wherever the plain improver can do so.
-  prove plain_improver.improve.after(0).tour.visits.size == job.seams.size
-  prove plain_improver.improve.after(0).tour.visits.size <= tour.max_seams
+  // The moves can be counted wherever the plain improver can do so.
   prove plain_improver.improve.after(plain_improver.improve.passes()).moves == whole.moves
 
   var flat = FlatTour.of(job, Tour.as_given(job.seams.size), tolerance), moves = 0

@@ -22,8 +22,8 @@ pub fn improve(job: Job, tolerance: Ticks) -> Improved {
 
   spec whole = improved(job, tolerance, given_order(job.seams.size))
 
-  // The seams can be numbered wherever the plain improver can do so.
-  prove plain_improver.improve.after(0).tour.visits.size == job.seams.size
+  // The moves can be counted wherever the plain improver can do so.
+  prove plain_improver.improve.after(plain_improver.improve.passes()).moves == whole.moves
 
   var tour = Tour.as_given(job.seams.size), moves = 0
   loop {

@@ -9,14 +9,13 @@ import ./tour { Improved, Tour, given_order, max_seams, reversed }
 
 pub fn improve(job: Job, tolerance: Ticks) -> Improved {
   claim terminates
-  claim never panics except [too_large]
+  claim never panics except [too_many_moves]
   claim rules.is_answer(job, tolerance, result)
   claim rules.is_good_answer(job, tolerance, result) by {
     rules.answer_is_good(job, tolerance, result)
   }
 
   spec whole = improved(job, tolerance, given_order(job.seams.size))
-  if job.seams.size > max_seams { too_large() }
   var tour = Tour.as_given(job.seams.size), moves = 0
   loop {
     invariant is_on_course(whole, moves, improved(job, tolerance, tour.visits))
@@ -24,12 +23,16 @@ pub fn improve(job: Job, tolerance: Ticks) -> Improved {
 
     taken = sweep(job, edit tour, tolerance)
     if taken == 0 { return Improved { tour, moves } }
-    moves = moves.checked_add(taken) else too_large()
+    moves = moves.checked_add(taken) else too_many_moves(job, tolerance)
   }
 }
 
 // The other improvers are proved to return wherever this one does, so it mustn't give up otherwise.
-fn too_large() -> never { panic("there are too many seams or moves to count") }
+fn too_many_moves(job: Job, tolerance: Ticks) -> never {
+  proved require improved(job, tolerance, given_order(job.seams.size)).moves > Int.max_value()
+
+  panic("there are too many moves to count")
+}
 
 // Tries every stretch once, and returns how many it reversed.
 fn sweep(job: Job, edit tour: Tour, tolerance: Ticks) -> Int {
