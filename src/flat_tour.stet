@@ -243,7 +243,6 @@ simd fn FlatTour.reverse(edit self, job: Job, begin: Size, end: Size) {
   }
 
   spec swapped = self
-  proof middle_keeps_cubes(old self, self, job, begin, low, high)
   @rearrange(job, [low, high])
   proof middle_finishes_reversal(old self, swapped, self, job, begin, low, high)
   if low > begin {

@@ -79,7 +79,6 @@ fn sweep(job: Job, edit tour: Tour, tolerance: Ticks) -> Int {
     }
 
     proof skip_apart(grid, job, tour.visits, cubes, first, from + 1, cubes.size)
-    proof rules.next_begin(job, tolerance, tour.visits, first)
   }
 
   moves

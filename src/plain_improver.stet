@@ -51,12 +51,9 @@ fn sweep(job: Job, edit tour: Tour, tolerance: Ticks) -> Int {
 
     for last in first..job.seams.size {
       invariant is_on_course(whole, moves, swept_from(job, tolerance, tour.visits, first, last + 1))
-      invariant 0 <= moves <= first * max_seams + last
 
       if try_reversal(job, edit tour, first, last, tolerance) { moves += 1 }
     }
-
-    proof rules.next_begin(job, tolerance, tour.visits, first)
   }
 
   moves

@@ -102,7 +102,6 @@ proof fn measure_both_ways(job: Job, tolerance: Int, visits: [Visit], low: Int, 
   }
 
   unfold cutting.is_paying(job, tolerance, visits)
-  air.reversal_is_exchange(job, visits, low, high)
 }
 
 // Where a leg goes in a reversal that doesn't cut it.
@@ -137,6 +136,8 @@ proof fn gain_survives_reversal(
   legs.leg_after_reversal(visits, reversed(visits, begin, end), begin, end, other)
   (a, b, c, d) =
     (source(visits, low), target(visits, low), source(visits, high), target(visits, high))
+
+  // Any two of the four ends may be met the other way round.
   legs.apart_is_symmetric(job, a, b)
   legs.apart_is_symmetric(job, c, d)
   legs.apart_is_symmetric(job, a, c)
@@ -238,7 +239,6 @@ proof fn take_reversal(job: Job, tolerance: Int, visits: [Visit], taken: Exchang
 
   // Undoing it doesn't pay, so the rules may as well try the same stretch again.
   legs.leg_after_reversal(visits, now, begin, end, begin)
-  legs.leg_after_reversal(visits, now, begin, end, end)
   rules.pays_by_gain(job, tolerance, visits, begin, end)
   rules.pays_by_gain(job, tolerance, now, begin, end)
 }

@@ -157,20 +157,6 @@ spec fn has_ends_swapped(now: Columns, first: Columns, begin: Int, low: Int, hig
     }
 }
 
-proof fn middle_keeps_cubes(
-  first: FlatTour,
-  swapped: FlatTour,
-  job: Job,
-  begin: Int,
-  low: Int,
-  high: Int,
-) {
-  require first.has_cubes(job), has_ends_swapped(swapped.now, first.now, begin, low, high)
-  require low + high - begin <= first.size == swapped.size, identical(swapped.grid, first.grid)
-
-  claim swapped.has_cubes_in(job, low + 1, high)
-}
-
 proof fn middle_finishes_reversal(
   first: FlatTour,
   swapped: FlatTour,

@@ -68,6 +68,7 @@ proof fn length_grows_little(u: Vec3, v: Vec3) {
   claim 0.0 <= u.length() <= 3.9e9
   claim u.length() <= v.length() * (1 + 3.5e-15) + 1e-12
 
+  // The same holds on each axis.
   square_grows_little(u.x, v.x)
   square_grows_little(u.y, v.y)
   square_grows_little(u.z, v.z)
