@@ -11,6 +11,9 @@ const options = timing.Options { time_per_case: 200ms, rounds: 20 }
 
 // Returns a table with a row for each number of seams.
 pub fn run(job: Job, tolerance: Ticks) -> Text {
+  claim before list_improver.improve(_, used) { used == tolerance }
+  claim before flat_improver.improve(_, used) { used == tolerance }
+
   var rows: List<List<Text>> = [["seams", "moves", "list ms", "flat ms", "flat against list"]]
   for count in seam_counts(job.seams.size) {
     rows.push(time_both(Job { start: job.start, seams: copy job.seams[..count] }, tolerance))
