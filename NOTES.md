@@ -8,10 +8,15 @@
 - **What are the units, and how large can a cell be?** The spec gives neither. Any one unit will do.
   Each air move is rounded to a billionth of it, so that totals are exact and rounding can't keep an
   improver going. To fit that, a coordinate has to be within a billion units of zero.
+- **May rounding decide whether a move is taken?** Today it does, when the true saving is within two
+  billionths of the tolerance, or about a millionth where air moves are a billion units long. With
+  `-t 0`, `start 2 2 2` and `seam 1 1 1 0 0 0` twice, a move is taken that saves exactly nothing.
+  The alternative is a margin on top of the tolerance, which would pass over some moves that do pay.
 - **How fast may the "straightforward" list improver be made?** It still works on lists, on one
   thread, goes through every try in turn and makes each reversal at once. But it skips measuring a
   try whose two air moves are too far apart, as the flat one does. So `time` shows a gap of about
-  two to one, and not what the flat improver gains over measuring everything.
+  two to one, and not the 200 or so that the flat improver gains over measuring everything on 5,000
+  seams. The alternative is to time the plain improver as the spec's "naive" one.
 
 ## Rules that must always hold
 1. Every seam is welded exactly once, in one direction.

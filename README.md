@@ -46,13 +46,13 @@ unit. `#` begins a comment. Seams are numbered from 1, in the order given.
 
 `tune` and `time` read a file or standard input, and take `--tolerance DISTANCE`, which is 0.000001
 by default. `sample` takes `--seed`. The exit code is 1 for a mistake in the job, and 2 for a wrong
-option or a file that can't be read.
+option or a file that can't be read. It's 101 if the output can't be written.
 
 `tune` runs the two improvers side by side. With AVX-512 it takes about 60 ms and 2.8 MB for 5,000
 seams, and test/load.sh makes two such jobs. Both improvers' times grow at least with the square of
 the seam count: for 50,000 seams, the list improver takes about 7 seconds and the flat one 1.5. A
-job is several times slower if many of its air moves overlap, as when its seams share one point or
-lie in clusters that are far apart.
+job is slower if many of its air moves overlap. 5,000 seams take about 0.15 seconds in clusters that
+are far apart, and 2 seconds if they share one point, or 5 if the tolerance is also 0.
 
 ## How the improvers work
 A reversal exchanges two air moves, and can only pay if those are close together. So each air move
@@ -70,7 +70,8 @@ compiled. The lemmas are in src/proofs.
 
 ## What's proved
 This holds for every job and tolerance, however the floats round. An air move's length and the
-tolerance are counted in whole billionths of a unit.
+tolerance are counted in whole billionths of a unit, and "shorter" is meant in those. NOTES.md has a
+job where that differs from exact geometry.
 
 Of the list, flat and plain improvers:
 - All three return the same tour and the same count of moves, which are those that the rules give.
@@ -81,8 +82,8 @@ Of the list, flat and plain improvers:
 - A move is only taken if it shortens the whole air distance by more than the tolerance, so the tour
   never gets longer.
 - They always stop, and then no reversal is left that would save more than the tolerance.
-- They don't panic, unless a job has more than 2^31 seams or takes 2^63 moves. Running out of memory
-  isn't covered.
+- They don't panic, unless a job takes 2^63 moves or more. Running out of memory isn't covered.
+- `time` runs the list and flat improvers at the same tolerance.
 
 Of the shortcuts and the distances:
 - Neither the cubes nor the first rough measure ever rules out a try that pays.
@@ -93,10 +94,12 @@ Of the shortcuts and the distances:
 
 ## What's only tested
 The proofs begin with a job that has been read, and end with the tours and their totals.
-- Reading a job and the options, and passing them to the improvers.
-- Printing the report. On generated jobs, and on 2,000 seams, both air distances are worked out again
-  from the job and the printed steps.
-- `time` and `sample`, and how fast anything is.
+- Reading a job and the options, and passing them to the improvers. Generated jobs are read with
+  any comments and line ends. Only the limit of 2^31 seams is proved.
+- Printing the report. On generated jobs, and on 2,000 seams, both air distances are worked out
+  again from the job and the printed steps.
+- The rest of `time`, `sample`, and how fast anything is. Nothing checks that the timed calls
+  get the seams that their row names.
 - That a length is rounded to the nearest billionth, and not just to a near one.
 - That src/rules.stet says what the spec means. The list improver is also tested against a separate
   model, which measures and reverses tours in its own way.
