@@ -98,8 +98,8 @@ The proofs begin with a job that has been read, and end with the tours and their
   any comments and line ends. Only the limit of 2^31 seams is proved.
 - Printing the report. On generated jobs, and on 2,000 seams, both air distances are worked out
   again from the job and the printed steps.
-- The rest of `time`, `sample`, and how fast anything is. Nothing checks that the timed calls
-  get the seams that their row names.
+- That each timed call gets its row's seams. The tests compare them at every call, with no clock.
+- The rest of `time`, `sample`, and how fast anything is.
 - That a length is rounded to the nearest billionth, and not just to a near one.
 - That src/rules.stet says what the spec means. The list improver is also tested against a separate
   model, which measures and reverses tours in its own way.

@@ -13,6 +13,7 @@ const options = timing.Options { time_per_case: 200ms, rounds: 20 }
 pub fn run(job: Job, tolerance: Ticks) -> Text {
   claim before list_improver.improve(_, used) { used == tolerance }
   claim before flat_improver.improve(_, used) { used == tolerance }
+  claim before time_both(part, _) { is_first_part(part, job) }
 
   var rows: List<List<Text>> = [["seams", "moves", "list ms", "flat ms", "flat against list"]]
   for count in seam_counts(job.seams.size) {
@@ -20,6 +21,12 @@ pub fn run(job: Job, tolerance: Ticks) -> Text {
   }
 
   unicode.format_table(rows, [:right, :right, :right, :right])
+}
+
+spec fn is_first_part(part: Job, whole: Job) -> Bool {
+  identical(part.start, whole.start)
+    and part.seams.size <= whole.seams.size
+    and every at in 0..part.seams.size { identical(part.seams[at], whole.seams[at]) }
 }
 
 // Doubles the count each time, and ends with the whole job.
@@ -35,6 +42,12 @@ fn seam_counts(all: Size) -> List<Size> {
 }
 
 fn time_both(job: Job, tolerance: Ticks) -> List<Text> {
+  claim result.size > 0 and result[0] == "{job.seams.size}"
+
+  // The prover can't follow a job through `timing.inputs`, so the tests check these at each call.
+  tested claim before list_improver.improve(timed, _) { identical(timed, job) }
+  tested claim before flat_improver.improve(timed, _) { identical(timed, job) }
+
   improved = list_improver.improve(job, tolerance)
   if flat_improver.improve(job, tolerance) != improved { panic("the improvers disagree") }
 

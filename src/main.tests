@@ -146,6 +146,21 @@ test "time has a row for each number of seams" with scenarios {
   })
 }
 
+// Seams on a line, each of which takes one move to turn round.
+fn backward_seams(count: Size) -> Text {
+  seams = List.filled_by(count, at => "seam {10 * at + 15} 0 0 {10 * at + 10} 0 0\n")
+  "start 0 0 0\n{seams.join("")}"
+}
+
+// The tested claims in benchmark.stet check which seams each timed call gets.
+test "time runs each improver on just the seams that the row names" with scenarios {
+  with_tool(() => {
+    timed = run_command("time", input: backward_seams(40))
+    expect timed.stdout.lines()[1..].map(line => line.words().list()[..2].join(" "))
+      == ["16 16", "32 32", "40 40"]
+  })
+}
+
 test "time counts the moves of the job's first seams, at the tolerance given" with scenarios {
   with_tool(() => {
     job = run_command("sample 20").stdout
