@@ -2,7 +2,8 @@
 
 Shortens the air moves between a welding program's seams, by reversing stretches of the tour. A
 reversal also flips the welding direction of every seam in the stretch. The tool does this with a
-straightforward list-based improver and with a fast flat-array one, and can time the two.
+straightforward list-based improver and with a fast flat-array one. It can time the two against
+the plain improver, which is the naive one: it measures every try.
 
 The result is a tour that no single reversal improves by more than the tolerance. A shorter one may
 still exist.
@@ -29,27 +30,30 @@ unit. `#` begins a comment. Seams are numbered from 1, in the order given.
        5     4  flipped    410 350 0  410 50 0
        6     6  as given   410 50 0   410 50 80
 
-`time` runs both improvers on more and more of a job's seams, and `sample` makes up a job.
+`time` runs all three improvers on more and more of a job's seams, and `sample` makes up a job.
 
     $ tmp/seamtune sample 5000 | tmp/seamtune time
-    seams  moves  list ms  flat ms  flat against list
-       16     38    0.019    0.027  1.31x slower
-       32     90    0.035    0.038  not clear (1.14x slower)
-       64    244    0.126    0.101  not clear (1.13x faster)
-      128    520    0.374    0.248  1.51x faster
-      256   1119    0.859    0.543  1.57x faster
-      512   2643    2.335    1.462  1.59x faster
-     1024   5743    5.673    3.722  1.41x faster
-     2048  12699   20.498   12.464  1.65x faster
-     4096  28040   62.826   23.110  1.93x faster
-     5000  34578   67.406   30.138  2.11x faster
+    seams  moves  plain ms  list ms  flat ms  flat against plain  flat against list
+       16     38     0.012    0.010    0.017  1.45x slower        1.72x slower
+       32     90     0.057    0.024    0.028  2.02x faster        1.16x slower
+       64    244     0.229    0.059    0.061  3.75x faster        not clear (1.03x slower)
+      128    520     1.101    0.158    0.137  8.04x faster        1.15x faster
+      256   1119     5.851    0.450    0.299  19.62x faster       1.51x faster
+      512   2643    32.022    1.344    0.825  38.75x faster       1.63x faster
+     1024   5743   103.899    2.916    2.001  50.97x faster       1.46x faster
+     2048  12699         -    9.292    5.124  -                   1.80x faster
+     4096  28040         -   28.200   13.327  -                   2.11x faster
+     5000  34578         -   48.736   19.397  -                   2.02x faster
+
+The plain improver is only run on rows of at most 1,024 seams, since more would take too long. A
+larger row has a `-` in both of its columns.
 
 `tune` and `time` read a file or standard input, and take `--tolerance DISTANCE`, which is 0.000001
 by default. `sample` takes `--seed`. The exit code is 1 for a mistake in the job, and 2 for a wrong
 option or a file that can't be read. It's 101 if the output can't be written.
 
-`tune` runs the two improvers side by side. With AVX-512 it takes about 60 ms and 2.8 MB for 5,000
-seams, and test/load.sh makes two such jobs. Both improvers' times grow at least with the square of
+`tune` runs the list and flat improvers side by side. With AVX-512 it takes about 60 ms and 2.8 MB
+for 5,000 seams, and test/load.sh makes two such jobs. Their times grow at least with the square of
 the seam count: for 50,000 seams, the list improver takes about 7 seconds and the flat one 1.5. A
 job is slower if many of its air moves overlap. 5,000 seams take about 0.15 seconds in clusters that
 are far apart, and 2 seconds if they share one point, or 5 if the tolerance is also 0.
@@ -62,8 +66,8 @@ has a 4-byte cube around it (src/cube.stet), and a try is only measured if its t
 - **The flat improver** keeps an array for each byte of a cube (src/flat_tour.stet), and makes all
   the reversals from one position in a single pass. Once good moves are scarce, it stops searching
   for them, and keeps a list of them up to date (src/endgame.stet).
-- **The plain improver** measures every try. The tool never runs it, but the other two are proved
-  and tested against it.
+- **The plain improver** is the naive one, and measures every try. Only `time` runs it, and the
+  other two are proved and tested against it.
 
 src/rules.stet states the rules that all three follow, in the terms of src/legs.stet. Neither is
 compiled. The lemmas are in src/proofs.
@@ -104,4 +108,4 @@ The proofs begin with a job that has been read, and end with the tours and their
 - That src/rules.stet says what the spec means. The list improver is also tested against a separate
   model, which measures and reverses tours in its own way.
 - The vector code that the compiler makes. The scripts in test/ run it on large jobs, and `tune` and
-  `time` still compare the two improvers on every job.
+  `time` still compare the improvers that they run on every job.

@@ -1,26 +1,35 @@
-// Times both improvers on more and more of a job's seams.
+// Times the improvers on more and more of a job's seams.
 import unicode
 import extra/timing
 import ./flat_improver
 import ./geometry { Ticks }
 import ./job { Job }
 import ./list_improver
+import ./plain_improver
+import ./tour { Improved }
+
+type Improver = plain | list | flat
 
 const fewest_seams = 16
+const max_plain_seams = 1024  // On more, the plain improver would take too long.
 const options = timing.Options { time_per_case: 200ms, rounds: 20 }
 
 // Returns a table with a row for each number of seams.
 pub fn run(job: Job, tolerance: Ticks) -> Text {
+  claim before plain_improver.improve(_, used) { used == tolerance }
   claim before list_improver.improve(_, used) { used == tolerance }
   claim before flat_improver.improve(_, used) { used == tolerance }
-  claim before time_both(part, _) { is_first_part(part, job) }
+  claim before timed_row(part, _) { is_first_part(part, job) }
 
-  var rows: List<List<Text>> = [["seams", "moves", "list ms", "flat ms", "flat against list"]]
+  var rows: List<List<Text>> = [
+    ["seams", "moves", "plain ms", "list ms", "flat ms", "flat against plain", "flat against list"],
+  ]
+
   for count in seam_counts(job.seams.size) {
-    rows.push(time_both(Job { start: job.start, seams: copy job.seams[..count] }, tolerance))
+    rows.push(timed_row(Job { start: job.start, seams: copy job.seams[..count] }, tolerance))
   }
 
-  unicode.format_table(rows, [:right, :right, :right, :right])
+  unicode.format_table(rows, [:right, :right, :right, :right, :right])
 }
 
 spec fn is_first_part(part: Job, whole: Job) -> Bool {
@@ -41,28 +50,60 @@ fn seam_counts(all: Size) -> List<Size> {
   counts
 }
 
-fn time_both(job: Job, tolerance: Ticks) -> List<Text> {
+// Times the improvers on all of `job`.
+fn timed_row(job: Job, tolerance: Ticks) -> List<Text> {
   claim result.size > 0 and result[0] == "{job.seams.size}"
 
   // The prover can't follow a job through `timing.inputs`, so the tests check these at each call.
+  tested claim before plain_improver.improve(timed, _) { identical(timed, job) }
   tested claim before list_improver.improve(timed, _) { identical(timed, job) }
   tested claim before flat_improver.improve(timed, _) { identical(timed, job) }
 
-  improved = list_improver.improve(job, tolerance)
-  if flat_improver.improve(job, tolerance) != improved { panic("the improvers disagree") }
+  improvers = improvers_for(job.seams.size)
+  moves = agreed_moves(improvers.map(improver => improver.improve(job, tolerance)))
 
   inputs = timing.inputs([job])
   report = timing.run(options, (edit bench) => {
-    bench.time("list", inputs, input => list_improver.improve(input, tolerance))
-    bench.time("flat", inputs, input => flat_improver.improve(input, tolerance))
+    for improver in improvers { improver.time(edit bench, inputs, tolerance) }
   })
 
-  [list, flat] = report.cases else panic("two cases were timed")
-  row(job.seams.size, improved.moves, list, flat)
+  row(job.seams.size, moves, report)
 }
 
-fn row(seams: Size, moves: Int, list: timing.Case, flat: timing.Case) -> List<Text> {
-  ["{seams}", "{moves}", median_ms(list), median_ms(flat), "{flat.compare(list)}"]
+fn improvers_for(seams: Size) -> List<Improver> {
+  if seams <= max_plain_seams { [:plain, :list, :flat] } else { [:list, :flat] }
+}
+
+fn Improver.improve(self, job: Job, tolerance: Ticks) -> Improved {
+  match self {
+    :plain => plain_improver.improve(job, tolerance)
+    :list => list_improver.improve(job, tolerance)
+    :flat => flat_improver.improve(job, tolerance)
+  }
+}
+
+fn Improver.time(self, edit bench: timing.Bench, inputs: timing.Inputs<Job>, tolerance: Ticks) {
+  bench.time(@name, inputs, input => @improve(input, tolerance))
+}
+
+fn agreed_moves(answers: [Improved]) -> Int {
+  if answers.any(answer => answer != answers[0]) { panic("the improvers disagree") }
+  answers[0].moves
+}
+
+fn row(seams: Size, moves: Int, report: timing.Report) -> List<Text> {
+  plain = report.get(Improver.plain.name)
+  list = report.get(Improver.list.name) else panic("the list improver is always timed")
+  flat = report.get(Improver.flat.name) else panic("the flat improver is always timed")
+  [
+    "{seams}",
+    "{moves}",
+    plain.map(case => median_ms(case)) else "-",
+    median_ms(list),
+    median_ms(flat),
+    plain.map(case => "{flat.compare(case)}") else "-",
+    "{flat.compare(list)}",
+  ]
 }
 
 fn median_ms(case: timing.Case) -> Text { (case.median() / 1e6).to_fixed(3) }

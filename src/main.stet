@@ -17,7 +17,7 @@ import ./tour { Improved }
 // A job has a line "start X Y Z", and a line "seam X1 Y1 Z1 X2 Y2 Z2" for each seam.
 type Command =
   | tune(Input)  // improve a job's tour, and print it with the air distance before and after
-  | time(Input)  // time both improvers on more and more of a job's seams
+  | time(Input)  // time the three improvers on more and more of a job's seams
   | sample(seams: SeamCount, Sample)  // print a job of random seams
 
 Command is cli.Cli

@@ -161,6 +161,26 @@ test "time runs each improver on just the seams that the row names" with scenari
   })
 }
 
+// A test's clock stands still, so every time is 0.
+const timed_1025 = """
+  seams  moves  plain ms  list ms  flat ms  flat against plain  flat against list
+     16     16     0.000    0.000    0.000  too short to tell   too short to tell
+     32     32     0.000    0.000    0.000  too short to tell   too short to tell
+     64     64     0.000    0.000    0.000  too short to tell   too short to tell
+    128    128     0.000    0.000    0.000  too short to tell   too short to tell
+    256    256     0.000    0.000    0.000  too short to tell   too short to tell
+    512    512     0.000    0.000    0.000  too short to tell   too short to tell
+   1024   1024     0.000    0.000    0.000  too short to tell   too short to tell
+   1025   1025         -    0.000    0.000  -                   too short to tell
+
+  """
+
+test "time has the plain improver's figures up to 1,024 seams, and then dashes" with scenarios {
+  with_tool(() => {
+    expect run_command("time", input: backward_seams(1025)) == CommandResult { stdout: timed_1025 }
+  })
+}
+
 test "time counts the moves of the job's first seams, at the tolerance given" with scenarios {
   with_tool(() => {
     job = run_command("sample 20").stdout

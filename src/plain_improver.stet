@@ -1,5 +1,5 @@
-// The reference that both improvers are proved to match, which the tool itself never runs. It
-// measures every try afresh.
+// The naive improver, which measures every try afresh. The other two are proved to match it, and
+// `time` shows what they gain over it.
 import ./air
 import ./geometry { Ticks }
 import ./job { Job }

@@ -43,3 +43,5 @@ awk '
 "$PROGRAM" sample 4000 | "$PROGRAM" time > timed
 cat timed
 tail -n 1 timed | grep -q '^ *4000 .*x faster$'
+grep -Eq '^ *1024 +[0-9]+( +[0-9]+\.[0-9]{3}){3}  [0-9.]+x faster ' timed
+grep -Eq '^ *2048 +[0-9]+ +-( +[0-9]+\.[0-9]{3}){2}  - ' timed
