@@ -87,7 +87,15 @@ Of the list, flat and plain improvers:
   never gets longer.
 - They always stop, and then no reversal is left that would save more than the tolerance.
 - They don't panic, unless a job takes 2^63 moves or more. Running out of memory isn't covered.
-- `time` runs the list and flat improvers at the same tolerance.
+
+Of the commands:
+- `time` runs all three improvers at the same tolerance, and records each one's times under its own
+  name.
+- A row is made from the job's start and first seams, and names how many those are.
+- The plain improver is run for each row of at most 1,024 seams, and never for a larger one, or by
+  `tune`.
+- Before a row is made, its improvers' tours and counts of moves are compared. That's checked on
+  every run, though they can't differ.
 
 Of the shortcuts and the distances:
 - Neither the cubes nor the first rough measure ever rules out a try that pays.
@@ -102,8 +110,10 @@ The proofs begin with a job that has been read, and end with the tours and their
   any comments and line ends. Only the limit of 2^31 seams is proved.
 - Printing the report. On generated jobs, and on 2,000 seams, both air distances are worked out
   again from the job and the printed steps.
-- That each timed call gets its row's seams. The tests compare them at every call, with no clock.
-- The rest of `time`, `sample`, and how fast anything is.
+- That each timed call gets its row's seams. The prover can't follow them through extra/timing, so
+  the tests compare them at every call of each improver, whatever the times are.
+- The rest of `time`, such as which rows there are and which column a time goes in.
+- `sample`, and how fast anything is.
 - That a length is rounded to the nearest billionth, and not just to a near one.
 - That src/rules.stet says what the spec means. The list improver is also tested against a separate
   model, which measures and reverses tours in its own way.

@@ -53,6 +53,17 @@ fn seam_counts(all: Size) -> List<Size> {
 // Times the improvers on all of `job`.
 fn timed_row(job: Job, tolerance: Ticks) -> List<Text> {
   claim result.size > 0 and result[0] == "{job.seams.size}"
+  claim if job.seams.size > 1024 { plain_improver.improve never called }
+
+  // No row is made until the answers of all of its improvers have been compared.
+  claim before agreed_moves(answers) {
+    list_improver.improve called
+      and flat_improver.improve called
+      and (plain_improver.improve called or job.seams.size > 1024)
+      and answers.size == if job.seams.size <= 1024 { 3 } else { 2 }
+  }
+
+  claim before row(_, moves, _) { agreed_moves returned moves }
 
   // The prover can't follow a job through `timing.inputs`, so the tests check these at each call.
   tested claim before plain_improver.improve(timed, _) { identical(timed, job) }
@@ -75,6 +86,10 @@ fn improvers_for(seams: Size) -> List<Improver> {
 }
 
 fn Improver.improve(self, job: Job, tolerance: Ticks) -> Improved {
+  claim plain_improver.improve.calls.size == Int(self is :plain)
+  claim list_improver.improve.calls.size == Int(self is :list)
+  claim flat_improver.improve.calls.size == Int(self is :flat)
+
   match self {
     :plain => plain_improver.improve(job, tolerance)
     :list => list_improver.improve(job, tolerance)
@@ -83,10 +98,15 @@ fn Improver.improve(self, job: Job, tolerance: Ticks) -> Improved {
 }
 
 fn Improver.time(self, edit bench: timing.Bench, inputs: timing.Inputs<Job>, tolerance: Ticks) {
+  claim before timing.Bench.time(_, name, _, _) { name == @name }
+  claim before Improver.improve(timed, _, _) { timed == self }
+
   bench.time(@name, inputs, input => @improve(input, tolerance))
 }
 
 fn agreed_moves(answers: [Improved]) -> Int {
+  claim every answer in answers { answer.tour == answers[0].tour and answer.moves == result }
+
   if answers.any(answer => answer != answers[0]) { panic("the improvers disagree") }
   answers[0].moves
 }

@@ -7,6 +7,7 @@ import ./flat_improver
 import ./geometry { Ticks }
 import ./job { Invalid, Job, Parser, SeamCount }
 import ./list_improver
+import ./plain_improver
 import ./report
 import ./rules
 import ./sample
@@ -70,6 +71,7 @@ type Outcome =
 
 fn run(command: Command) -> Outcome {
   claim if succeeds and result is :tuned(_, by_list, by_flat) { by_list == by_flat }
+  claim if command is not :time(_) { plain_improver.improve never called }
 
   match command {
     :tune(input) => {
