@@ -95,6 +95,62 @@ test "the tolerance is a millionth unless it's given" with scenarios {
   })
 }
 
+const tuned_by_rounding = """
+  tour           air distance  moves
+  as given              3.464
+  list improver         3.464      1
+  flat improver         3.464      1
+
+  The air distance is 0.0% shorter. Both improvers returned this tour.
+
+  step  seam  direction  from   to
+     1     1  flipped    0 0 0  1 1 1
+     2     2  as given   1 1 1  0 0 0
+
+  """
+
+const tuned_past_rounding = """
+  tour           air distance  moves
+  as given              3.464
+  list improver         1.732      1
+  flat improver         1.732      1
+
+  The air distance is 50.0% shorter. Both improvers returned this tour.
+
+  step  seam  direction  from   to
+     1     1  as given   1 1 1  0 0 0
+     2     2  flipped    0 0 0  1 1 1
+
+  """
+
+test "rounding may decide a move, since there's no margin on top of the tolerance" with scenarios {
+  with_tool(() => {
+    job = "start 2 2 2\nseam 1 1 1 0 0 0\nseam 1 1 1 0 0 0\n"
+    expect run_command("tune -t 0", input: job) == CommandResult { stdout: tuned_by_rounding }
+    expect run_command("tune", input: job) == CommandResult { stdout: tuned_past_rounding }
+  })
+}
+
+const tuned_far_seam = """
+  tour           air distance  moves
+  as given             10.000
+  list improver        10.000      0
+  flat improver        10.000      0
+
+  No reversal saves more than the tolerance. Both improvers returned this tour.
+
+  step  seam  direction  from    to
+     1     1  as given   10 0 0  1000000000 0 0
+
+  """
+
+test "the tour ends at the last seam, however far that is from the start" with scenarios {
+  with_tool(() => {
+    job = "start 0 0 0\nseam 10 0 0 1000000000 0 0\n"
+    expect run_command("tune", input: job) == CommandResult { stdout: tuned_far_seam }
+  })
+}
+
 fn number(word: Str) -> F64 { word.to_float() else panic("the report has a number here") }
 
 fn point(words: [Str]) -> Vec3 {
@@ -152,6 +208,40 @@ fn backward_seams(count: Size) -> Text {
   "start 0 0 0\n{seams.join("")}"
 }
 
+const tuned_16 = """
+  tour           air distance  moves
+  as given            240.000
+  list improver        85.000     16
+  flat improver        85.000     16
+
+  The air distance is 64.6% shorter. Both improvers returned this tour.
+
+  step  seam  direction  from     to
+     1     1  flipped    10 0 0   15 0 0
+     2     2  flipped    20 0 0   25 0 0
+     3     3  flipped    30 0 0   35 0 0
+     4     4  flipped    40 0 0   45 0 0
+     5     5  flipped    50 0 0   55 0 0
+     6     6  flipped    60 0 0   65 0 0
+     7     7  flipped    70 0 0   75 0 0
+     8     8  flipped    80 0 0   85 0 0
+     9     9  flipped    90 0 0   95 0 0
+    10    10  flipped    100 0 0  105 0 0
+    11    11  flipped    110 0 0  115 0 0
+    12    12  flipped    120 0 0  125 0 0
+    13    13  flipped    130 0 0  135 0 0
+    14    14  flipped    140 0 0  145 0 0
+    15    15  flipped    150 0 0  155 0 0
+    16    16  flipped    160 0 0  165 0 0
+
+  """
+
+test "tune takes a move for each backward seam" with scenarios {
+  with_tool(() => {
+    expect run_command("tune", input: backward_seams(16)) == CommandResult { stdout: tuned_16 }
+  })
+}
+
 // The tested claims in benchmark.stet check which seams each timed call gets.
 test "time runs each improver on just the seams that the row names" with scenarios {
   with_tool(() => {
@@ -189,6 +279,15 @@ test "time counts the moves of the job's first seams, at the tolerance given" wi
     timed = run_command("time -t 300", input: job).stdout
     expect timed.lines()[1].words().get(1) == tuned.lines()[2].words().get(3)
     expect tuned != run_command("tune", input: first_16).stdout
+  })
+}
+
+test "time refuses a coordinate or a tolerance of more than a billion" with scenarios {
+  with_tool(() => {
+    far = run_command("time", input: "start 0 0 0\nseam 10 0 0 1000000001 0 0\n")
+    expect far.exit_code == 1 and far.stdout == "" and far.stderr.contains("line 2")
+    wide = run_command("time -t 1000000001", input: "start 0 0 0\nseam 3 0 0 1 0 0\n")
+    expect wide.exit_code == 2 and wide.stdout == "" and wide.stderr.contains("billion")
   })
 }
 
