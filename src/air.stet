@@ -6,6 +6,7 @@ import ./job { Job }
 import ./legs {
   air_distance, apart, gain, nowhere, other_end, point, reversal_gain, source, target,
 }
+import ./rules
 import ./tour { Tour, Visit }
 
 // Where the torch starts to weld a seam.
@@ -40,6 +41,21 @@ pub inline fn entry_at(job: Job, visits: [Visit], at: Size) -> Position? {
 
 pub spec fn destination(job: Job, end: Int) -> Position? {
   if end == nowhere { none } else { point(job, end) }
+}
+
+// The position of the first one-way seam from `from` on, or else the tour's size. No reversal
+// reaches past it, or moves it.
+pub fn next_one_way(job: Job, visits: [Visit], from: Size) -> Size {
+  proved require from <= visits.size, legs.is_for(job, visits)
+
+  claim never panics
+  claim rules.is_limit(job, visits, from, result)
+
+  for at in from..visits.size {
+    if job.seams[visits[at].seam()].is_one_way { return at }
+  }
+
+  visits.size
 }
 
 // The sum of all the air moves, in ticks.

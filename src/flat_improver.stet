@@ -42,7 +42,7 @@ pub fn improve(job: Job, tolerance: Ticks) -> Improved {
     if taken == 0 { break }
     moves += taken
     flat.fit_cubes(job, tolerance)
-    if taken > flat.size / endgame_share { continue }
+    if taken > flat.size / endgame_share or job.has_one_way() { continue }
     if endgame.finish(job, edit flat, tolerance, max_listed: 2 * flat.size) is some(rest) {
       moves += Int(rest)
       break
@@ -52,7 +52,7 @@ pub fn improve(job: Job, tolerance: Ticks) -> Improved {
   Improved { tour: flat.tour(), moves }
 }
 
-// Tries every stretch once, and returns how many it reversed.
+// Tries every stretch that may be reversed once, and returns how many it reversed.
 simd fn sweep(job: Job, edit flat: FlatTour, tolerance: Ticks) -> Int {
   proved require flat.is_ready(job, tolerance)
 
@@ -61,17 +61,19 @@ simd fn sweep(job: Job, edit flat: FlatTour, tolerance: Ticks) -> Int {
   claim never panics
 
   simd512.enable()
-  var moves = 0, cuts = List<Size>()
+  var moves = 0, cuts = List<Size>(), limit = air.next_one_way(job, flat.visits(), 0)
   for first in 0..flat.size {
     invariant flat.size == old flat.size and flat.is_ready(job, tolerance)
     invariant 0 <= moves <= first * tour.max_seams
+    invariant first > limit or rules.is_limit(job, flat.visits(), first, limit)
     invariant is_on_course(
       whole,
       moves,
       swept_from(job, tolerance, flat.visits(), first, first + 1),
     )
 
-    find_moves(job, flat, first, tolerance, edit cuts)
+    if first > limit { limit = air.next_one_way(job, flat.visits(), first) }
+    find_moves(job, flat, first, limit, tolerance, edit cuts)
     proof unfold reversed_each(flat.visits(), cuts, 0)
     if cuts.size > 1 { flat.reverse_each(job, cuts) }
     moves += cuts.size - 1
@@ -87,14 +89,15 @@ inline fn find_moves(
   job: Job,
   flat: FlatTour,
   first: Size,
+  limit: Size,
   tolerance: Ticks,
   edit cuts: List<Size>,
 ) {
   proved require first < flat.size, flat.is_ready(job, tolerance)
+  proved require rules.is_limit(job, flat.visits(), first, limit)
 
   claim never panics
-  claim are_moves(job, tolerance, flat.visits(), first, cuts, flat.size)
-    and cuts.size <= flat.size + 1
+  claim are_moves(job, tolerance, flat.visits(), first, cuts, limit) and cuts.size <= flat.size + 1
   claim is_on_course(
     swept_from(job, tolerance, flat.visits(), first, first + 1),
     cuts.size - 1,
@@ -114,11 +117,11 @@ inline fn find_moves(
   before = air.torch_before(job, visits, first)
   var head = air.entry(job, visits[first]), probe = flat.cube(first), leg = first
   proof unfold reversed_each(visits, cuts, 0)
-  while leg < flat.size {
+  while leg < limit {
     // The tour as it will be once the moves so far have been made.
     spec now = reversed_each(visits, cuts, cuts.size - 1)
 
-    invariant first + cuts.size - 1 <= leg <= flat.size
+    invariant first + cuts.size - 1 <= leg <= limit
       and are_moves(job, tolerance, visits, first, cuts, leg)
     invariant identical(head, point(job, target(now, first)))
     invariant flat.grid.is_around_leg(job, probe, now, first)
@@ -131,6 +134,7 @@ inline fn find_moves(
     spec (tried, earlier, was) = (leg, cuts, now)
     leg = flat.next_touching(probe, leg + 1)
     proof skip_apart(job, flat, cuts, probe, tried + 1, leg)
+    if leg > limit { break }
     proof measure_try(job, tolerance, visits, cuts, leg)
     tail = air.exit(job, visits[leg - 1])
     if air.exchange_pays(before, head, tail, air.entry_at(job, visits, leg), tolerance) {

@@ -1,5 +1,5 @@
 import ./geometry { ticks_per_unit }
-import ./helpers { Cell, GridJob, sample_job }
+import ./helpers { Cell, GridJob, sample_job, with_one_way }
 
 test "it breaks ties as the plain improver does" (grid: GridJob) {
   tolerance = each(0, ticks_per_unit)
@@ -25,4 +25,22 @@ test "it agrees with the plain improver where the tour ends at the edge of a blo
 test "it agrees with the plain improver on a sample of short seams" {
   job = sample_job(200, 1)
   expect improve(job, 1000) == plain_improver.improve(job, 1000)
+}
+
+test "it breaks ties as the plain improver does around one-way seams" (grid: GridJob, mask: u16) {
+  job = with_one_way(grid.job(), mask)
+  tolerance = each(0, ticks_per_unit)
+  expect improve(job, tolerance) == plain_improver.improve(job, tolerance)
+}
+
+test "it agrees with the plain improver around one-way seams in every kind of cell" (
+  cell: Cell,
+  count: u8,
+  seed: Int,
+  shift: u8,
+  mask: u16,
+) {
+  job = with_one_way(cell.job(count % 40, seed), mask)
+  tolerance = (1 << (shift % 62)) - 1
+  expect improve(job, tolerance) == plain_improver.improve(job, tolerance)
 }

@@ -37,6 +37,12 @@ pub fn GridJob.job(self) -> Job {
   }
 }
 
+// Makes a seam one-way if its bit of `mask` is set. The bits repeat every 16 seams.
+pub fn with_one_way(take job: Job, mask: u16) -> Job {
+  for seam_index, edit seam in job.seams { seam.is_one_way = (mask >> (seam_index % 16)) & 1 == 1 }
+  job
+}
+
 // Cells that are hard on rough arithmetic, and an ordinary one. Points are spread over `size` on
 // each axis from `corner`, and the torch starts at `start` on each axis.
 pub table Cell   | corner: F64 | size: Vec3                            | start: F64 {

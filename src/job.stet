@@ -2,20 +2,26 @@
 //
 //     start X Y Z
 //     seam X1 Y1 Z1  X2 Y2 Z2  # a comment
+//     oneway X1 Y1 Z1  X2 Y2 Z2
 import ./geometry { Position, Vec3 }
 import ./tour { max_seams }
 
-// As given, a seam is welded from its first end to its second.
-pub data Seam { ends: [Position; 2] }
+// As given, a seam is welded from its first end to its second. A one-way seam always is.
+pub data Seam { ends: [Position; 2], is_one_way: Bool = false }
 pub type SeamCount = Int where 0 <= it <= max_seams
 pub type Seams = List<Seam> where it.size <= max_seams
 pub data Job { start: Position, seams: Seams }
 
+pub fn Job.has_one_way(self) -> Bool { @seams.any(seam => seam.is_one_way) }
+
 pub fn start_line(start: Position) -> Text { "start {start.words()}\n" }
-pub fn Seam.line(self) -> Text { "seam {@ends[0].words()}  {@ends[1].words()}\n" }
+
+pub fn Seam.line(self) -> Text {
+  "{if @is_one_way { "oneway" } else { "seam" }} {@ends[0].words()}  {@ends[1].words()}\n"
+}
 
 pub table Problem | message: LogLine {
-  unknown_word    | "a line has to begin with start or seam"
+  unknown_word    | "a line has to begin with start, seam or oneway"
   bad_start       | "a start needs three coordinates"
   bad_seam        | "a seam needs six coordinates"
   not_a_number    | "a coordinate isn't a number"
@@ -57,9 +63,10 @@ fn Parser.add_words(edit self, words: [[u8]]) {
     if words.size != 4 { fail Problem.bad_start }
     if @start is not none { fail Problem.second_start }
     @start = parse_position(words[1..])
-  } else if keyword == "seam".bytes {
+  } else if keyword == "seam".bytes or keyword == "oneway".bytes {
     if words.size != 7 { fail Problem.bad_seam }
-    @seams.push(Seam { ends: [parse_position(words[1..4]), parse_position(words[4..])] })
+    ends = [parse_position(words[1..4]), parse_position(words[4..])]
+    @seams.push(Seam { ends, is_one_way: keyword == "oneway".bytes })
   } else {
     fail Problem.unknown_word
   }

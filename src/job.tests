@@ -18,6 +18,13 @@ test "a job's text reads back with every digit" {
   expect parse(file_text(job)) == job
 }
 
+test "a one-way seam is read among the others, and written as it was read" {
+  text = "start 0 0 0\nseam 1 1 1  2 2 2\noneway 3 3 3  4 4 4\nseam 5 5 5  6 6 6\n"
+  expect parse(text).seams.map(seam => seam.is_one_way) == [false, true, false]
+  expect parse(text).seams[1].ends == [at(3, 3, 3), at(4, 4, 4)]
+  expect file_text(parse(text)) == text
+}
+
 test "a job needs a start, but no seams" {
   expect parse("start 1 2 3") == Job { start: at(1, 2, 3), seams: [] }
   expect parse(each("", "seam 0 0 0 1 1 1")) fails Invalid.no_start
@@ -35,6 +42,10 @@ test "a mistake is reported with its line" {
     ("seam nan 0 0 1 1 1", Problem.not_a_number),
     ("seam 0 0 inf 1 1 1", Problem.not_a_number),
     ("seam 0 0 0 1 1 -1000000001", Problem.out_of_range),
+    ("oneway 0 0 0 1 1", Problem.bad_seam),
+    ("oneway 0 0 0 1 1 1 1", Problem.bad_seam),
+    ("oneway 0 0 0 1 x 1", Problem.not_a_number),
+    ("oneway 0 0 0 1 1 1000000001", Problem.out_of_range),
   )
 
   expect parse("start 0 0 0\n\n{line}") fails Invalid.bad_line(3, problem)

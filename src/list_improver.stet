@@ -36,7 +36,7 @@ pub fn improve(job: Job, tolerance: Ticks) -> Improved {
   }
 }
 
-// Tries every stretch once, and returns how many it reversed.
+// Tries every stretch that may be reversed once, and returns how many it reversed.
 fn sweep(job: Job, edit tour: Tour, tolerance: Ticks) -> Int {
   require tour.visits.size == job.seams.size
 
@@ -46,18 +46,23 @@ fn sweep(job: Job, edit tour: Tour, tolerance: Ticks) -> Int {
 
   grid = Grid.fitting(job, tour.visits, tolerance)
   var cubes = grid.cubes(job, tour.visits), moves = 0
+  var limit = air.next_one_way(job, tour.visits, 0)
   for first in 0..job.seams.size {
     invariant cubes.size == job.seams.size + 1 and grid.are_around(job, cubes, tour.visits)
     invariant 0 <= moves <= first * max_seams
+    invariant first > limit or rules.is_limit(job, tour.visits, first, limit)
 
     // Following the rules from here would finish the same sweep.
     invariant is_on_course(whole, moves, swept_from(job, tolerance, tour.visits, first, first + 1))
 
+    if first > limit { limit = air.next_one_way(job, tour.visits, first) }
+
     // The air move out of a stretch is the one to the seam after it.
     var from = first
-    while cubes[first].first_touched(cubes[from + 1..]) is some(skipped) {
+    while cubes[first].first_touched(cubes[from + 1..limit + 1]) is some(skipped) {
       invariant is_on_course(whole, moves, swept_from(job, tolerance, tour.visits, first, from + 1))
       invariant 0 <= moves <= first * max_seams + from
+      invariant from <= limit and rules.is_limit(job, tour.visits, first, limit)
 
       last = from + skipped
       proof skip_apart(grid, job, tour.visits, cubes, first, from + 1, last + 1)
@@ -78,7 +83,7 @@ fn sweep(job: Job, edit tour: Tour, tolerance: Ticks) -> Int {
       from = last + 1
     }
 
-    proof skip_apart(grid, job, tour.visits, cubes, first, from + 1, cubes.size)
+    proof skip_apart(grid, job, tour.visits, cubes, first, from + 1, limit + 1)
   }
 
   moves
@@ -87,6 +92,7 @@ fn sweep(job: Job, edit tour: Tour, tolerance: Ticks) -> Int {
 // Reverses the stretch if that's worth it, and returns whether it did.
 fn try_reversal(job: Job, edit tour: Tour, first: Size, last: Size, tolerance: Ticks) -> Bool {
   require tour.visits.size == job.seams.size, first <= last < job.seams.size
+  proved require rules.may_reverse(job, tour.visits, first, last + 1)
 
   claim result == pays(job, tolerance, old tour.visits, first, last + 1)
   claim tour.visits

@@ -1,10 +1,10 @@
 import ./geometry { Vec3, ticks_per_unit }
-import ./helpers { Cell, GridJob, parse, sample_job }
+import ./helpers { Cell, GridJob, parse, sample_job, with_one_way }
 import ./tour { Visit }
 
 // The model follows the spec's words, and calls none of the program's code. It carries each seam's
 // ends with it, and measures the whole tour for every try.
-data Weld { visit: Visit, from: Vec3, to: Vec3 }
+data Weld { visit: Visit, from: Vec3, to: Vec3, is_one_way: Bool }
 
 fn model_air(start: Vec3, welds: [Weld]) -> Int {
   var torch = start, ticks = 0
@@ -23,7 +23,7 @@ fn model_reversal(welds: [Weld], first: Int, last: Int) -> List<Weld> {
     if at < first or at > last { return welds[at] }
     weld = welds[first + last - at]
     visit = Visit.at_seam(weld.visit.seam(), not weld.visit.is_flipped())
-    Weld { visit, from: weld.to, to: weld.from }
+    Weld { ..weld, visit, from: weld.to, to: weld.from }
   })
 }
 
@@ -33,12 +33,14 @@ fn model_improve(job: Job, tolerance: Int) -> (List<Visit>, Int) {
     visit: Visit.at_seam(seam, false),
     from: job.seams[seam].ends[0],
     to: job.seams[seam].ends[1],
+    is_one_way: job.seams[seam].is_one_way,
   })
 
   loop {
     moves_before = moves
     for first in 0..welds.size {
       for last in first..welds.size {
+        if welds[first..last + 1].any(weld => weld.is_one_way) { continue }
         tried = model_reversal(welds, first, last)
         if model_air(job.start, welds) - model_air(job.start, tried) > tolerance {
           welds = tried
@@ -56,6 +58,14 @@ test "it agrees with a model that measures the whole tour for every try" (grid: 
   improved = improve(grid.job(), tolerance)
   expect (improved.tour.visits, improved.moves) == model_improve(grid.job(), tolerance)
   expect improved == plain_improver.improve(grid.job(), tolerance)
+}
+
+test "it agrees with the model where some seams are one-way" (grid: GridJob, mask: u16) {
+  job = with_one_way(grid.job(), mask)
+  tolerance = each(0, ticks_per_unit)
+  improved = improve(job, tolerance)
+  expect (improved.tour.visits, improved.moves) == model_improve(job, tolerance)
+  expect improved == plain_improver.improve(job, tolerance)
 }
 
 test "it agrees with the plain improver in every kind of cell" (
@@ -90,4 +100,10 @@ test "a move that saves exactly the tolerance isn't taken" {
 test "ties don't keep it going, even with no tolerance" {
   job = parse("start 0 0 0" + "\nseam 0.1 0.2 0.3  0.1 0.2 0.3".repeat(each(0, 1, 5)))
   expect improve(job, 0).moves == 0
+}
+
+test "a stretch isn't reversed if it holds a one-way seam whose ends are one point" {
+  text = "start 0 0 0\nseam 9 0 0  7 0 0\nseam 5 0 0  5 0 0\nseam 3 0 0  1 0 0"
+  job = with_one_way(parse(text), 0b010)
+  expect improve(job, 0).tour.visits.has(Visit.at_seam(1, false))
 }

@@ -16,6 +16,7 @@ import ./tour { Improved }
 // Shortens the air moves between a welding program's seams.
 //
 // A job has a line "start X Y Z", and a line "seam X1 Y1 Z1 X2 Y2 Z2" for each seam.
+// A line "oneway X1 Y1 Z1 X2 Y2 Z2" gives a seam that may only be welded from its first point.
 type Command =
   | tune(Input)  // improve a job's tour, and print it with the air distance before and after
   | time(Input)  // time the three improvers on more and more of a job's seams

@@ -187,6 +187,13 @@ test "a report has each seam once, and the air distances of both tours" (grid: G
   })
 }
 
+test "a one-way seam isn't flipped, though that would be shorter" with scenarios {
+  with_tool(() => {
+    tuned = run_command("tune", input: "start 0 0 100\noneway 0 0 0 0 0 80\n").stdout
+    expect tuned.ends_with("   1     1  one way    0 0 0  0 0 80\n")
+  })
+}
+
 test "a job with no seams has nothing to save" with scenarios {
   with_tool(() => {
     expect run_command("tune", input: "start 0 0 0").stdout.contains("No reversal saves more")

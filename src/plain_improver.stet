@@ -59,7 +59,7 @@ fn sweep(job: Job, edit tour: Tour, tolerance: Ticks) -> Int {
   moves
 }
 
-// Reverses the stretch if that's worth it, and returns whether it did.
+// Reverses the stretch if that's allowed and worth it, and returns whether it did.
 fn try_reversal(job: Job, edit tour: Tour, first: Size, last: Size, tolerance: Ticks) -> Bool {
   require tour.visits.size == job.seams.size, first <= last < job.seams.size
 
@@ -69,6 +69,7 @@ fn try_reversal(job: Job, edit tour: Tour, first: Size, last: Size, tolerance: T
 
   proof rules.pays_by_gain(job, tolerance, tour.visits, first, last + 1)
   if air.saving(job, tour, first, last) <= tolerance { return false }
+  if tour.visits[first..last + 1].any(visit => job.seams[visit.seam()].is_one_way) { return false }
   tour.reverse(first, last)
   true
 }

@@ -3,7 +3,7 @@ import unicode
 import ./air
 import ./geometry { ticks_per_unit }
 import ./job { Job }
-import ./tour { Improved, Tour }
+import ./tour { Improved, Tour, Visit }
 
 // Passes the report to `add` a piece at a time.
 pub fn tuning<E>(job: Job, by_list: Improved, by_flat: Improved, add: fn([u8]) fails E) {
@@ -57,7 +57,7 @@ fn steps<E>(job: Job, tour: Tour, add: fn([u8]) fails E) {
   for at, visit in tour.visits {
     line.clear()
     for number in [at + 1, visit.seam() + 1] { line.add("{"{number}".pad_start(number_width)}  ") }
-    line.add(if visit.is_flipped() { "flipped    " } else { "as given   " })
+    line.add(direction_column(job, visit))
     to_column = line.size + from_width + 2
     air.entry(job, visit).add_words(edit line)
     while line.size < to_column { line.push(' ') }
@@ -65,4 +65,9 @@ fn steps<E>(job: Job, tour: Tour, add: fn([u8]) fails E) {
     line.push('\n')
     add(line)
   }
+}
+
+fn direction_column(job: Job, visit: Visit) -> Str {
+  if visit.is_flipped() { return "flipped    " }
+  if job.seams[visit.seam()].is_one_way { "one way    " } else { "as given   " }
 }

@@ -9,12 +9,31 @@ import ./tour { Improved, Visit, reversed }
 // A tour, and how many reversals it took to get there.
 pub spec data Progress { visits: List<Visit>, moves: Int }
 
-// Whether reversing the seams from `begin` up to `end` shortens the whole tour by more than the
-// tolerance.
+pub spec fn is_one_way(job: Job, visit: Visit) -> Bool {
+  visit.seam() < job.seams.size and job.seams[visit.seam()].is_one_way
+}
+
+// None of the seams from `begin` up to `end` is one-way.
+pub spec fn may_reverse(job: Job, visits: [Visit], begin: Int, end: Int) -> Bool {
+  opaque
+
+  every at in max(begin, 0)..min(end, visits.size) { not is_one_way(job, visits[at]) }
+}
+
+// The stretches from `begin` that may be reversed are just those that end by `limit`.
+pub spec fn is_limit(job: Job, visits: [Visit], begin: Int, limit: Int) -> Bool {
+  0 <= begin <= limit <= visits.size
+    and may_reverse(job, visits, begin, limit)
+    and (limit == visits.size or is_one_way(job, visits[limit]))
+}
+
+// Whether reversing the seams from `begin` up to `end` is allowed, and shortens the whole tour by
+// more than the tolerance.
 pub spec fn pays(job: Job, tolerance: Int, visits: [Visit], begin: Int, end: Int) -> Bool {
   opaque
 
-  air_distance(job, visits) - air_distance(job, reversed(visits, begin, end)) > tolerance
+  may_reverse(job, visits, begin, end)
+    and air_distance(job, visits) - air_distance(job, reversed(visits, begin, end)) > tolerance
 }
 
 // Each of the reversals that `reversed_each` makes pays when its turn comes.
@@ -24,7 +43,7 @@ pub spec fn each_pays(job: Job, tolerance: Int, visits: [Visit], cuts: [Size]) -
   }
 }
 
-// No reversal is left that's worth taking.
+// No allowed reversal is left that's worth taking.
 pub spec fn is_settled(job: Job, tolerance: Int, visits: [Visit]) -> Bool {
   every begin in 0..visits.size {
     every end in begin + 1..=visits.size { not pays(job, tolerance, visits, begin, end) }
@@ -93,12 +112,19 @@ pub spec fn is_answer(job: Job, tolerance: Int, answer: Improved) -> Bool {
   answer.tour.visits == whole.visits and answer.moves == whole.moves
 }
 
-// What the engineer can count on, whatever the order of tries: no good move is left, and the tour
-// is shorter than theirs by more than the tolerance for each move that was counted.
+// No one-way seam is welded backwards.
+pub spec fn keeps_one_way(job: Job, visits: [Visit]) -> Bool {
+  every visit in visits { not (is_one_way(job, visit) and visit.is_flipped()) }
+}
+
+// What the engineer can count on, whatever the order of tries: their one-way seams keep their
+// direction, no good move is left, and the tour is shorter than theirs by more than the tolerance
+// for each move that was counted.
 pub spec fn is_good_answer(job: Job, tolerance: Int, answer: Improved) -> Bool {
   saved =
     air_distance(job, tour.given_order(job.seams.size)) - air_distance(job, answer.tour.visits)
   answer.tour.visits.size == job.seams.size
+    and keeps_one_way(job, answer.tour.visits)
     and is_settled(job, tolerance, answer.tour.visits)
     and saved >= answer.moves * (tolerance + 1) >= 0
 }

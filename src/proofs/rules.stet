@@ -5,7 +5,7 @@ pub proof fn pays_by_gain(job: Job, tolerance: Int, visits: [Visit], begin: Int,
   require 0 <= begin < end <= visits.size
 
   claim pays(job, tolerance, visits, begin, end)
-    == (reversal_gain(job, visits, begin, end) > tolerance)
+    == (may_reverse(job, visits, begin, end) and reversal_gain(job, visits, begin, end) > tolerance)
 
   legs.gain_is_exact(job, visits, reversed(visits, begin, end), begin, end)
 }
