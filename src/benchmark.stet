@@ -26,7 +26,7 @@ pub fn run(job: Job, tolerance: Ticks) -> Text {
   ]
 
   for count in seam_counts(job.seams.size) {
-    rows.push(timed_row(Job { start: job.start, seams: copy job.seams[..count] }, tolerance))
+    rows.push(timed_row(Job { ..job, seams: copy job.seams[..count] }, tolerance))
   }
 
   unicode.format_table(rows, [:right, :right, :right, :right, :right])
@@ -34,6 +34,7 @@ pub fn run(job: Job, tolerance: Ticks) -> Text {
 
 spec fn is_first_part(part: Job, whole: Job) -> Bool {
   identical(part.start, whole.start)
+    and part.asks_to_rearrange == whole.asks_to_rearrange
     and part.seams.size <= whole.seams.size
     and every at in 0..part.seams.size { identical(part.seams[at], whole.seams[at]) }
 }

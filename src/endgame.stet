@@ -52,7 +52,7 @@ inline fn Exchange.after(self, taken: Exchange) -> Exchange {
 // than `max_listed` exchanges pay to begin with, it takes no move and returns none. Each move
 // saves at least a tick, so the count has the type of an air distance.
 pub simd fn finish(job: Job, edit flat: FlatTour, tolerance: Ticks, max_listed: Size) -> i128? {
-  proved require flat.is_ready(job, tolerance), not job.has_one_way()
+  proved require flat.is_ready(job, tolerance), not job.is_rearranged()
 
   spec whole = improved(job, tolerance, old flat.visits())
   claim terminates

@@ -6,13 +6,14 @@ import cpu/simd512
 import ./air
 import ./cube { Cube }
 import ./endgame
+import ./first_tour
 import ./flat_tour { FlatTour }
 import ./geometry { Ticks }
 import ./job { Job }
 import ./legs { air_distance, point, source, target }
 import ./plain_improver
 import ./rules { each_pays, improved, is_on_course, pays, swept, swept_from }
-import ./tour { Improved, Tour, Visit, are_cuts, given_order, reversed, reversed_each }
+import ./tour { Improved, Tour, Visit, are_cuts, reversed, reversed_each }
 
 // The endgame is quicker once a sweep takes no more than one move for this many seams.
 const endgame_share = 3
@@ -25,12 +26,13 @@ pub fn improve(job: Job, tolerance: Ticks) -> Improved {
     rules.answer_is_good(job, tolerance, result)
   }
 
-  spec whole = improved(job, tolerance, given_order(job.seams.size))
+  spec whole = improved(job, tolerance, rules.first_tour(job, tolerance))
 
   // The moves can be counted wherever the plain improver can do so.
   prove plain_improver.improve.after(plain_improver.improve.passes()).moves == whole.moves
 
-  var flat = FlatTour.of(job, Tour.as_given(job.seams.size), tolerance), moves = 0
+  first = first_tour.choose(job, tolerance)
+  var flat = FlatTour.of(job, first, tolerance), moves = 0
   flat.fit_cubes(job, tolerance)
   loop {
     invariant flat.is_ready(job, tolerance)
@@ -42,14 +44,14 @@ pub fn improve(job: Job, tolerance: Ticks) -> Improved {
     if taken == 0 { break }
     moves += taken
     flat.fit_cubes(job, tolerance)
-    if taken > flat.size / endgame_share or job.has_one_way() { continue }
+    if taken > flat.size / endgame_share or job.is_rearranged() { continue }
     if endgame.finish(job, edit flat, tolerance, max_listed: 2 * flat.size) is some(rest) {
       moves += Int(rest)
       break
     }
   }
 
-  Improved { tour: flat.tour(), moves }
+  Improved { first, tour: flat.tour(), moves }
 }
 
 // Tries every stretch that may be reversed once, and returns how many it reversed.

@@ -10,9 +10,10 @@ import ./tour { max_seams }
 pub data Seam { ends: [Position; 2], is_one_way: Bool = false }
 pub type SeamCount = Int where 0 <= it <= max_seams
 pub type Seams = List<Seam> where it.size <= max_seams
-pub data Job { start: Position, seams: Seams }
+pub data Job { start: Position, seams: Seams, asks_to_rearrange: Bool = false }
 
-pub fn Job.has_one_way(self) -> Bool { @seams.any(seam => seam.is_one_way) }
+// A rearranged job may get another first tour, and has shifts as well as reversals.
+pub fn Job.is_rearranged(self) -> Bool { @asks_to_rearrange or @seams.any(seam => seam.is_one_way) }
 
 pub fn start_line(start: Position) -> Text { "start {start.words()}\n" }
 

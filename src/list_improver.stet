@@ -5,12 +5,13 @@ part proofs/list_improver
 
 import ./air
 import ./cube { Cube, Grid }
+import ./first_tour
 import ./geometry { Ticks }
 import ./job { Job }
 import ./legs { air_distance }
 import ./plain_improver
 import ./rules { improved, is_on_course, pays, swept, swept_from }
-import ./tour { Improved, Tour, Visit, given_order, max_seams, reversed }
+import ./tour { Improved, Tour, Visit, max_seams, reversed }
 
 pub fn improve(job: Job, tolerance: Ticks) -> Improved {
   claim same as plain_improver.improve
@@ -20,18 +21,19 @@ pub fn improve(job: Job, tolerance: Ticks) -> Improved {
     rules.answer_is_good(job, tolerance, result)
   }
 
-  spec whole = improved(job, tolerance, given_order(job.seams.size))
+  spec whole = improved(job, tolerance, rules.first_tour(job, tolerance))
 
   // The moves can be counted wherever the plain improver can do so.
   prove plain_improver.improve.after(plain_improver.improve.passes()).moves == whole.moves
 
-  var tour = Tour.as_given(job.seams.size), moves = 0
+  first = first_tour.choose(job, tolerance)
+  var tour = first, moves = 0
   loop {
     invariant moves >= 0 and is_on_course(whole, moves, improved(job, tolerance, tour.visits))
     decreases air_distance(job, tour.visits)
 
     taken = sweep(job, edit tour, tolerance)
-    if taken == 0 { return Improved { tour, moves } }
+    if taken == 0 { return Improved { first, tour, moves } }
     moves += taken
   }
 }

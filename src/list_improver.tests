@@ -27,6 +27,22 @@ fn model_reversal(welds: [Weld], first: Int, last: Int) -> List<Weld> {
   })
 }
 
+fn model_nearest_first(start: Vec3, given: [Weld]) -> List<Weld> {
+  var welds = List<Weld>(), torch = start
+  loop {
+    var choices = List<Weld>()
+    for weld in given {
+      if welds.any(done => done.visit.seam() == weld.visit.seam()) { continue }
+      choices.push(weld)
+      if not weld.is_one_way { choices.append(model_reversal([weld], 0, 0)) }
+    }
+
+    next = choices.min_by(weld => model_air(torch, [weld])) else return welds
+    torch = next.to
+    welds.push(next)
+  }
+}
+
 fn model_improve(job: Job, tolerance: Int) -> (List<Visit>, Int) {
   var moves = 0
   var welds = List.filled_by(job.seams.size, seam => Weld {
@@ -35,6 +51,12 @@ fn model_improve(job: Job, tolerance: Int) -> (List<Visit>, Int) {
     to: job.seams[seam].ends[1],
     is_one_way: job.seams[seam].is_one_way,
   })
+
+  is_rearranged = job.asks_to_rearrange or welds.any(weld => weld.is_one_way)
+  nearest = model_nearest_first(job.start, welds)
+  if is_rearranged and model_air(job.start, welds) - model_air(job.start, nearest) > tolerance {
+    welds = nearest
+  }
 
   loop {
     moves_before = moves
@@ -60,8 +82,8 @@ test "it agrees with a model that measures the whole tour for every try" (grid: 
   expect improved == plain_improver.improve(grid.job(), tolerance)
 }
 
-test "it agrees with the model where some seams are one-way" (grid: GridJob, mask: u16) {
-  job = with_one_way(grid.job(), mask)
+test "it agrees with the model on a rearranged job" (grid: GridJob, mask: u16) {
+  job = each(with_one_way(grid.job(), mask), Job { ..grid.job(), asks_to_rearrange: true })
   tolerance = each(0, ticks_per_unit)
   improved = improve(job, tolerance)
   expect (improved.tour.visits, improved.moves) == model_improve(job, tolerance)

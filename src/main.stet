@@ -17,6 +17,7 @@ import ./tour { Improved }
 //
 // A job has a line "start X Y Z", and a line "seam X1 Y1 Z1 X2 Y2 Z2" for each seam.
 // A line "oneway X1 Y1 Z1 X2 Y2 Z2" gives a seam that may only be welded from its first point.
+// A job that has one is always rearranged, and any other only with --rearrange.
 type Command =
   | tune(Input)  // improve a job's tour, and print it with the air distance before and after
   | time(Input)  // time the three improvers on more and more of a job's seams
@@ -27,8 +28,9 @@ Command is cli.Cli
 type Tolerance = F64 where 0.0 <= it <= 1e9, "must be from 0 to a billion"
 
 data Input {
-  file: cli.FileOrDash?,            // the job, which is otherwise read from standard input
+  file: cli.FileOrDash?,  // the job, which is otherwise read from standard input
   tolerance: Tolerance = 0.000001,  // take a move only if it saves more than this
+  rearrange: Bool,  // also try a nearest-first tour and shifts, even with no one-way seam
 }
 
 Input is cli.Cli { file as "FILE", tolerance as "-t --tolerance DISTANCE" }
@@ -42,7 +44,7 @@ Sample is cli.Cli
 fn Input.read_job(self) -> Job {
   var parser = Parser.new()
   io.reader_or_stdin(@file?.path()).each_line(text => parser.add_lines(text))
-  parser.finish()
+  Job { ..parser.finish(), asks_to_rearrange: @rearrange }
 }
 
 fn Input.tolerance_ticks(self) -> Ticks {

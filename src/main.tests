@@ -187,10 +187,74 @@ test "a report has each seam once, and the air distances of both tours" (grid: G
   })
 }
 
+const tuned_upright = """
+  tour           air distance  moves
+  as given            100.000
+  list improver       100.000      0
+  flat improver       100.000      0
+
+  No move saves more than the tolerance. Both improvers returned this tour.
+
+  step  seam  direction  from   to
+     1     1  one way    0 0 0  0 0 80
+
+  """
+
 test "a one-way seam isn't flipped, though that would be shorter" with scenarios {
   with_tool(() => {
-    tuned = run_command("tune", input: "start 0 0 100\noneway 0 0 0 0 0 80\n").stdout
-    expect tuned.ends_with("   1     1  one way    0 0 0  0 0 80\n")
+    job = "start 0 0 100\noneway 0 0 0 0 0 80\n"
+    expect run_command("tune", input: job) == CommandResult { stdout: tuned_upright }
+  })
+}
+
+const tuned_by_nearest_first = """
+  tour           air distance  moves
+  as given            310.000
+  nearest first       170.000
+  list improver       170.000      0
+  flat improver       170.000      0
+
+  The air distance is 45.2% shorter. Both improvers returned this tour.
+
+  step  seam  direction  from     to
+     1     2  one way    -40 0 0  -60 0 0
+     2     1  one way    60 0 0   80 0 0
+     3     3  one way    70 0 0   50 0 0
+
+  """
+
+test "the nearest-first tour has its own row, and counts as no move" with scenarios {
+  with_tool(() => {
+    job = "start 0 0 0\noneway 60 0 0 80 0 0\noneway -40 0 0 -60 0 0\noneway 70 0 0 50 0 0\n"
+    expect run_command("tune -t 10", input: job) == CommandResult { stdout: tuned_by_nearest_first }
+  })
+}
+
+fn timed_moves(command: Str, job: Str) -> List<Text> {
+  run_command(command, input: job).stdout.lines()[1..].filter_map(line => line.words().get(1))
+}
+
+// The nearest-first tour turns all of these seams round, and leaves no move to take.
+test "time rearranges the rows that have a one-way seam, or all with --rearrange" with scenarios {
+  with_tool(() => {
+    job = "{backward_seams(32)}oneway 400 0 0 405 0 0\n"
+    expect timed_moves("time", job) == ["16", "32", "0"]
+    expect timed_moves("time --rearrange", job) == ["0", "0", "0"]
+  })
+}
+
+test "time refuses a one-way seam as it does another" with scenarios {
+  with_tool(() => {
+    job = "start 0 0 0\noneway 0 0 0 0 0 80\noneway 10 0 0 10 0\n"
+    expect run_command("time --rearrange", input: job)
+      == CommandResult { exit_code: 1, stderr: "seamtune: line 3: a seam needs six coordinates\n" }
+  })
+}
+
+test "the help describes one-way seams and --rearrange" with scenarios {
+  with_tool(() => {
+    expect run_command("--help").stdout.contains("oneway X1 Y1 Z1 X2 Y2 Z2")
+    expect run_command("{each("tune", "time")} --help").stdout.contains("--rearrange")
   })
 }
 

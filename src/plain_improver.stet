@@ -1,11 +1,12 @@
 // The naive improver, which measures every try afresh. The other two are proved to match it, and
 // `time` shows what they gain over it.
 import ./air
+import ./first_tour
 import ./geometry { Ticks }
 import ./job { Job }
 import ./legs { air_distance }
 import ./rules { improved, is_on_course, pays, swept, swept_from }
-import ./tour { Improved, Tour, given_order, max_seams, reversed }
+import ./tour { Improved, Tour, max_seams, reversed }
 
 pub fn improve(job: Job, tolerance: Ticks) -> Improved {
   claim terminates
@@ -15,21 +16,22 @@ pub fn improve(job: Job, tolerance: Ticks) -> Improved {
     rules.answer_is_good(job, tolerance, result)
   }
 
-  spec whole = improved(job, tolerance, given_order(job.seams.size))
-  var tour = Tour.as_given(job.seams.size), moves = 0
+  spec whole = improved(job, tolerance, rules.first_tour(job, tolerance))
+  first = first_tour.choose(job, tolerance)
+  var tour = first, moves = 0
   loop {
     invariant is_on_course(whole, moves, improved(job, tolerance, tour.visits))
     decreases air_distance(job, tour.visits)
 
     taken = sweep(job, edit tour, tolerance)
-    if taken == 0 { return Improved { tour, moves } }
+    if taken == 0 { return Improved { first, tour, moves } }
     moves = moves.checked_add(taken) else too_many_moves(job, tolerance)
   }
 }
 
 // The other improvers are proved to return wherever this one does, so it mustn't give up otherwise.
 fn too_many_moves(job: Job, tolerance: Ticks) -> never {
-  proved require improved(job, tolerance, given_order(job.seams.size)).moves > Int.max_value()
+  proved require improved(job, tolerance, rules.first_tour(job, tolerance)).moves > Int.max_value()
 
   panic("there are too many moves to count")
 }

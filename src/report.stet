@@ -10,17 +10,19 @@ pub fn tuning<E>(job: Job, by_list: Improved, by_flat: Improved, add: fn([u8]) f
   require by_list == by_flat, "the improvers disagree, which is a bug"
   proved require by_list == by_flat
 
-  before = air.total(job, Tour.as_given(job.seams.size))
+  given = Tour.as_given(job.seams.size)
+  before = air.total(job, given)
   after = air.total(job, by_list.tour)
-  rows: List<List<Text>> = [
-    ["tour", "air distance", "moves"],
-    ["as given", in_units(before)],
-    ["list improver", in_units(after), "{by_list.moves}"],
-    ["flat improver", in_units(air.total(job, by_flat.tour)), "{by_flat.moves}"],
-  ]
+  var rows: List<List<Text>> = [["tour", "air distance", "moves"], ["as given", in_units(before)]]
+  if by_list.first != given {
+    rows.push(["nearest first", in_units(air.total(job, by_list.first))])
+  }
+
+  rows.push(["list improver", in_units(after), "{by_list.moves}"])
+  rows.push(["flat improver", in_units(air.total(job, by_flat.tour)), "{by_flat.moves}"])
 
   distances = unicode.format_table(rows, [:left, :right, :right])
-  summary = "{verdict(before, after)} Both improvers returned this tour."
+  summary = "{verdict(job, before, after)} Both improvers returned this tour."
   add("{distances}\n{summary}\n\n")
   steps(job, by_list.tour, add)
 }
@@ -35,8 +37,11 @@ fn in_units(ticks: i128) -> Text {
   "{thousandths / 1000}.{Int(thousandths % 1000).zero_pad(3)}"
 }
 
-fn verdict(before: i128, after: i128) -> Text {
-  if after == before { return "No reversal saves more than the tolerance." }
+fn verdict(job: Job, before: i128, after: i128) -> Text {
+  if after == before {
+    return "No {if job.is_rearranged() { "move" } else { "reversal" }} saves more than the tolerance."
+  }
+
   percent = 100.0 * F64(before - after) / F64(before)
   "The air distance is {percent.to_fixed(1)}% shorter."
 }

@@ -3,14 +3,60 @@
 part proofs/rules
 
 import ./job { Job }
-import ./legs { air_distance, reversal_gain }
-import ./tour { Improved, Visit, reversed }
+import ./legs { air_distance, apart, nowhere, reversal_gain, source }
+import ./tour { Improved, Visit, given_order, reversed, times_welded }
 
-// A tour, and how many reversals it took to get there.
+// A tour, and how many moves it took to get there.
 pub spec data Progress { visits: List<Visit>, moves: Int }
 
 pub spec fn is_one_way(job: Job, visit: Visit) -> Bool {
   visit.seam() < job.seams.size and job.seams[visit.seam()].is_one_way
+}
+
+// Whether a seam may be entered at this end, once those in `done` have been welded.
+pub spec fn is_open(job: Job, done: [Visit], end: Int) -> Bool {
+  0 <= end < 2 * job.seams.size
+    and times_welded(done, end / 2) == 0
+    and (end % 2 == 0 or not job.seams[end / 2].is_one_way)
+}
+
+// The nearest open end among the job's first `count` ends, or else `nowhere`. A tie goes to the
+// lower end, which is that of the lower seam, and then its first point.
+pub spec fn nearest_end(job: Job, done: [Visit], count: Int) -> Int {
+  spec torch = source(done, done.size)
+  claim result == nowhere or (result < count and is_open(job, done, result))
+  claim every end in 0..count {
+    if is_open(job, done, end) {
+      result != nowhere and apart(job, torch, result) + Int(end < result) <= apart(job, torch, end)
+    }
+  }
+
+  if count <= 0 { return nowhere }
+  (best, end) = (nearest_end(job, done, count - 1), count - 1)
+  from = source(done, done.size)
+  is_nearer = best == nowhere or apart(job, from, end) < apart(job, from, best)
+  if is_open(job, done, end) and is_nearer { end } else { best }
+}
+
+// The first `count` visits of the nearest-first tour.
+pub spec fn nearest_first(job: Job, count: Int) -> List<Visit> {
+  opaque
+
+  claim result.size == max(count, 0)
+
+  if count <= 0 { return [] }
+  done = nearest_first(job, count - 1)
+  done + [Visit(u32.of(nearest_end(job, done, 2 * job.seams.size)) else 0)]
+}
+
+pub spec fn first_tour(job: Job, tolerance: Int) -> List<Visit> {
+  opaque
+
+  claim result.size == job.seams.size
+
+  (given, nearest) = (given_order(job.seams.size), nearest_first(job, job.seams.size))
+  is_shorter = air_distance(job, given) - air_distance(job, nearest) > tolerance
+  if job.is_rearranged() and is_shorter { nearest } else { given }
 }
 
 // None of the seams from `begin` up to `end` is one-way.
@@ -100,7 +146,7 @@ pub spec fn improved(job: Job, tolerance: Int, visits: [Visit]) -> Progress {
   Progress { visits: rest.visits, moves: first.moves + rest.moves }
 }
 
-// After `moves` reversals, what's `left` to do adds up to the `whole`.
+// After this many `moves`, what's `left` to do adds up to the `whole`.
 pub spec fn is_on_course(whole: Progress, moves: Int, left: Progress) -> Bool {
   left.visits == whole.visits and moves + left.moves == whole.moves
 }
@@ -108,8 +154,10 @@ pub spec fn is_on_course(whole: Progress, moves: Int, left: Progress) -> Bool {
 pub spec fn is_answer(job: Job, tolerance: Int, answer: Improved) -> Bool {
   require tolerance >= 0
 
-  whole = improved(job, tolerance, tour.given_order(job.seams.size))
-  answer.tour.visits == whole.visits and answer.moves == whole.moves
+  whole = improved(job, tolerance, first_tour(job, tolerance))
+  answer.first.visits == first_tour(job, tolerance)
+    and answer.tour.visits == whole.visits
+    and answer.moves == whole.moves
 }
 
 // No one-way seam is welded backwards.
@@ -119,12 +167,14 @@ pub spec fn keeps_one_way(job: Job, visits: [Visit]) -> Bool {
 
 // What the engineer can count on, whatever the order of tries: their one-way seams keep their
 // direction, no good move is left, and the tour is shorter than theirs by more than the tolerance
-// for each move that was counted.
+// for each move that was counted, and once more if it began with another tour.
 pub spec fn is_good_answer(job: Job, tolerance: Int, answer: Improved) -> Bool {
-  saved =
-    air_distance(job, tour.given_order(job.seams.size)) - air_distance(job, answer.tour.visits)
+  given = given_order(job.seams.size)
+  saved = air_distance(job, given) - air_distance(job, answer.tour.visits)
+  changes = answer.moves + Int(answer.first.visits != given)
   answer.tour.visits.size == job.seams.size
     and keeps_one_way(job, answer.tour.visits)
     and is_settled(job, tolerance, answer.tour.visits)
-    and saved >= answer.moves * (tolerance + 1) >= 0
+    and answer.moves >= 0
+    and saved >= changes * (tolerance + 1)
 }

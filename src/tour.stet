@@ -49,7 +49,7 @@ pub spec fn is_tour(visits: [Visit]) -> Bool {
     and every seam in 0..visits.size { times_welded(visits, seam) == 1 }
 }
 
-spec fn times_welded(visits: [Visit], seam: Int) -> Int {
+pub spec fn times_welded(visits: [Visit], seam: Int) -> Int {
   visits.count(visit => visit.seam() == seam)
 }
 
@@ -165,5 +165,5 @@ inline fn swap_flipped(edit a: [Visit], edit b: [Visit]) {
   }
 }
 
-// What an improver returns: its tour, and how many reversals it took to get there.
-pub data Improved { tour: Tour, moves: Int }
+// What an improver returns: the tour that it began with, its own, and how many moves led there.
+pub data Improved { first: Tour, tour: Tour, moves: Int }

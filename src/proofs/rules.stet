@@ -81,7 +81,7 @@ pub proof fn answer_is_good(job: Job, tolerance: Int, answer: Improved) {
 
   claim is_good_answer(job, tolerance, answer)
 
-  improving_settles(job, tolerance, tour.given_order(job.seams.size))
+  improving_settles(job, tolerance, first_tour(job, tolerance))
 }
 
 proof fn improving_settles(job: Job, tolerance: Int, visits: [Visit]) {
