@@ -12,10 +12,12 @@ import ./geometry { Ticks }
 import ./job { Job }
 import ./legs { air_distance, point, source, target }
 import ./plain_improver
-import ./rules { each_pays, improved, is_on_course, pays, swept, swept_from }
+import ./rules { each_pays, improved, is_on_course, pays, shifts_from, swept, swept_from }
+import ./shift
 import ./tour { Improved, Tour, Visit, are_cuts, reversed, reversed_each }
 
-// The endgame is quicker once a sweep takes no more than one move for this many seams.
+// The endgame is quicker once a sweep takes no more than one move for this many seams. It only
+// knows of reversals, so a rearranged job never has one.
 const endgame_share = 3
 
 pub fn improve(job: Job, tolerance: Ticks) -> Improved {
@@ -39,8 +41,9 @@ pub fn improve(job: Job, tolerance: Ticks) -> Improved {
     invariant moves >= 0 and is_on_course(whole, moves, improved(job, tolerance, flat.visits()))
     decreases air_distance(job, flat.visits())
 
-    proof rules.take_sweep(job, tolerance, flat.visits())
-    taken = sweep(job, edit flat, tolerance)
+    proof rules.take_round(job, tolerance, flat.visits())
+    var taken = sweep(job, edit flat, tolerance)
+    if job.is_rearranged() { taken += sweep_shifts(job, edit flat, tolerance) }
     if taken == 0 { break }
     moves += taken
     flat.fit_cubes(job, tolerance)
@@ -150,4 +153,34 @@ inline fn find_moves(
   }
 
   proof rules.next_begin(job, tolerance, reversed_each(visits, cuts, cuts.size - 1), first)
+}
+
+// Tries every stretch of up to three seams once, and returns how many it shifted.
+fn sweep_shifts(job: Job, edit flat: FlatTour, tolerance: Ticks) -> Int {
+  proved require flat.is_ready(job, tolerance)
+
+  spec whole = shifts_from(job, tolerance, old flat.visits(), 0, 1)
+  claim flat.visits() == whole.visits and result == whole.moves
+  claim never panics
+
+  var moves = 0
+  for begin in 0..job.seams.size {
+    invariant 0 <= moves <= 3 * begin and flat.is_ready(job, tolerance)
+    invariant is_on_course(
+      whole,
+      moves,
+      shifts_from(job, tolerance, flat.visits(), begin, begin + 1),
+    )
+
+    for end in begin + 1..min(begin + shift.max_stretch, job.seams.size) + 1 {
+      invariant 0 <= moves < 2 * begin + end and flat.is_ready(job, tolerance)
+      invariant is_on_course(whole, moves, shifts_from(job, tolerance, flat.visits(), begin, end))
+
+      to = shift.best_place(job, flat.visits(), begin, end, tolerance) else continue
+      flat.shift(job, begin, end, to)
+      moves += 1
+    }
+  }
+
+  moves
 }

@@ -205,7 +205,8 @@ pub inline fn FlatTour.reverse_each(edit self, job: Job, cuts: [Size]) {
   require cuts.size >= 2
   proved require are_cuts(cuts, @size), @is_tour_of(job), @has_cubes(job)
 
-  // This is the only way to reorder a flat tour, so no move is ever made that doesn't pay.
+  // This and `shift` are the only ways to reorder a flat tour, so no move is ever made that doesn't
+  // pay.
   proved require rules.each_pays(job, @grid.tolerance, @visits(), cuts)
 
   claim @visits() == reversed_each(old @visits(), cuts, cuts.size - 1)
@@ -220,6 +221,20 @@ pub inline fn FlatTour.reverse_each(edit self, job: Job, cuts: [Size]) {
 
   proof unfold reversed_each(@visits(), cuts, 1) 2
   @reverse(job, begin, end)
+}
+
+pub fn FlatTour.shift(edit self, job: Job, begin: Size, end: Size, to: Size) {
+  proved require tour.is_shift(@size, begin, end, to), @is_tour_of(job), @has_cubes(job)
+  proved require rules.shift_saving(job, @visits(), begin, end, to) > @grid.tolerance
+
+  claim never panics
+  claim @visits() == tour.shifted(old @visits(), begin, end, to)
+  claim @is_tour_of(job) and @has_cubes(job) and identical(@grid, old @grid)
+
+  (low, middle, high) = tour.shift_cuts(begin, end, to)
+  @reverse(job, low, middle)
+  @reverse(job, middle, high)
+  @reverse(job, low, high)
 }
 
 // One reversal needs no scratch space, apart from what's left in its middle.

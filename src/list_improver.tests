@@ -43,6 +43,12 @@ fn model_nearest_first(start: Vec3, given: [Weld]) -> List<Weld> {
   }
 }
 
+// The tours with the stretch put back at each place among the remaining seams, in order.
+fn model_shifts(welds: [Weld], first: Int, count: Int) -> List<List<Weld>> {
+  rest = welds[..first] + welds[first + count..]
+  List.filled_by(rest.size + 1, at => rest[..at] + welds[first..first + count] + rest[at..])
+}
+
 fn model_improve(job: Job, tolerance: Int) -> (List<Visit>, Int) {
   var moves = 0
   var welds = List.filled_by(job.seams.size, seam => Weld {
@@ -66,6 +72,18 @@ fn model_improve(job: Job, tolerance: Int) -> (List<Visit>, Int) {
         tried = model_reversal(welds, first, last)
         if model_air(job.start, welds) - model_air(job.start, tried) > tolerance {
           welds = tried
+          moves += 1
+        }
+      }
+    }
+
+    for first in 0..if is_rearranged { welds.size } else { 0 } {
+      for count in [1, 2, 3] {
+        if first + count > welds.size { continue }
+        tours = model_shifts(welds, first, count)
+        best = tours.min_by(tried => model_air(job.start, tried)) else panic("there's a place")
+        if model_air(job.start, welds) - model_air(job.start, best) > tolerance {
+          welds = best
           moves += 1
         }
       }

@@ -5,7 +5,8 @@ import ./first_tour
 import ./geometry { Ticks }
 import ./job { Job }
 import ./legs { air_distance }
-import ./rules { improved, is_on_course, pays, swept, swept_from }
+import ./rules { improved, is_on_course, pays, shifts_from, swept, swept_from }
+import ./shift
 import ./tour { Improved, Tour, max_seams, reversed }
 
 pub fn improve(job: Job, tolerance: Ticks) -> Improved {
@@ -23,7 +24,8 @@ pub fn improve(job: Job, tolerance: Ticks) -> Improved {
     invariant is_on_course(whole, moves, improved(job, tolerance, tour.visits))
     decreases air_distance(job, tour.visits)
 
-    taken = sweep(job, edit tour, tolerance)
+    var taken = sweep(job, edit tour, tolerance)
+    if job.is_rearranged() { taken += sweep_shifts(job, edit tour, tolerance) }
     if taken == 0 { return Improved { first, tour, moves } }
     moves = moves.checked_add(taken) else too_many_moves(job, tolerance)
   }
@@ -74,4 +76,30 @@ fn try_reversal(job: Job, edit tour: Tour, first: Size, last: Size, tolerance: T
   if tour.visits[first..last + 1].any(visit => job.seams[visit.seam()].is_one_way) { return false }
   tour.reverse(first, last)
   true
+}
+
+// Tries every stretch of up to three seams once, and returns how many it shifted.
+fn sweep_shifts(job: Job, edit tour: Tour, tolerance: Ticks) -> Int {
+  require tour.visits.size == job.seams.size
+
+  spec whole = shifts_from(job, tolerance, old tour.visits, 0, 1)
+  claim tour.visits == whole.visits and result == whole.moves
+  claim never panics
+
+  var moves = 0
+  for begin in 0..job.seams.size {
+    invariant 0 <= moves <= 3 * begin
+    invariant is_on_course(whole, moves, shifts_from(job, tolerance, tour.visits, begin, begin + 1))
+
+    for end in begin + 1..min(begin + shift.max_stretch, job.seams.size) + 1 {
+      invariant 0 <= moves < 2 * begin + end
+      invariant is_on_course(whole, moves, shifts_from(job, tolerance, tour.visits, begin, end))
+
+      to = shift.best_place(job, tour.visits, begin, end, tolerance) else continue
+      tour.shift(begin, end, to)
+      moves += 1
+    }
+  }
+
+  moves
 }

@@ -4,7 +4,7 @@ part proofs/rules
 
 import ./job { Job }
 import ./legs { air_distance, apart, nowhere, reversal_gain, source }
-import ./tour { Improved, Visit, given_order, reversed, times_welded }
+import ./tour { Improved, Visit, given_order, reversed, shifted, times_welded }
 
 // A tour, and how many moves it took to get there.
 pub spec data Progress { visits: List<Visit>, moves: Int }
@@ -96,7 +96,8 @@ pub spec fn is_settled(job: Job, tolerance: Int, visits: [Visit]) -> Bool {
   }
 }
 
-// The rest of a sweep, from the try of this stretch on. A try that pays is taken at once.
+// The rest of a sweep of reversals, from the try of this stretch on. A try that pays is taken at
+// once.
 pub spec fn swept_from(
   job: Job,
   tolerance: Int,
@@ -131,7 +132,85 @@ pub spec fn swept(job: Job, tolerance: Int, visits: [Visit]) -> Progress {
   swept_from(job, tolerance, visits, 0, 1)
 }
 
-// Sweeps are repeated until one takes no move.
+// How much shorter the whole tour is after a shift.
+pub spec fn shift_saving(job: Job, visits: [Visit], begin: Int, end: Int, to: Int) -> Int {
+  opaque
+
+  claim if result != 0 { tour.is_shift(visits.size, begin, end, to) }
+
+  air_distance(job, visits) - air_distance(job, shifted(visits, begin, end, to))
+}
+
+// The place up to `last` that saves most for this stretch, and the earliest on a tie.
+pub spec fn best_place(job: Job, visits: [Visit], begin: Int, end: Int, last: Int) -> Int {
+  opaque
+
+  claim 0 <= result <= max(last, 0)
+  claim every to in 0..=last {
+    shift_saving(job, visits, begin, end, to) + Int(to < result)
+      <= shift_saving(job, visits, begin, end, result)
+  }
+
+  if last <= 0 { return 0 }
+  best = best_place(job, visits, begin, end, last - 1)
+  is_better =
+    shift_saving(job, visits, begin, end, last) > shift_saving(job, visits, begin, end, best)
+  if is_better { last } else { best }
+}
+
+// The best of all places, if it saves more than the tolerance.
+pub spec fn paying_place(job: Job, tolerance: Int, visits: [Visit], begin: Int, end: Int) -> Int? {
+  best = best_place(job, visits, begin, end, visits.size)
+  if shift_saving(job, visits, begin, end, best) > tolerance { best } else { none }
+}
+
+// No shift of one, two or three seams is left that's worth taking.
+pub spec fn has_no_good_shift(job: Job, tolerance: Int, visits: [Visit]) -> Bool {
+  every begin in 0..visits.size {
+    every end in begin + 1..=min(begin + 3, visits.size) {
+      every to in 0..=visits.size { shift_saving(job, visits, begin, end, to) <= tolerance }
+    }
+  }
+}
+
+// The rest of a sweep of shifts, from the try of this stretch on.
+pub spec fn shifts_from(
+  job: Job,
+  tolerance: Int,
+  visits: [Visit],
+  begin: Int,
+  end: Int,
+) -> Progress {
+  opaque
+
+  decreases (max(visits.size - begin, 0), max(visits.size + 1 - end, 0))
+
+  claim result.visits.size == visits.size and result.moves >= 0
+  claim if result.moves == 0 { result.visits == visits }
+  claim if tolerance >= 0 {
+    air_distance(job, result.visits) + result.moves <= air_distance(job, visits)
+  }
+
+  if begin >= visits.size { return Progress { visits, moves: 0 } }
+  if end > min(begin + 3, visits.size) {
+    return shifts_from(job, tolerance, visits, begin + 1, begin + 2)
+  }
+
+  to = paying_place(job, tolerance, visits, begin, end)
+    else return shifts_from(job, tolerance, visits, begin, end + 1)
+  rest = shifts_from(job, tolerance, shifted(visits, begin, end, to), begin, end + 1)
+  Progress { visits: rest.visits, moves: 1 + rest.moves }
+}
+
+// A sweep of reversals, and then one of shifts if the job is rearranged.
+pub spec fn round(job: Job, tolerance: Int, visits: [Visit]) -> Progress {
+  reversals = swept(job, tolerance, visits)
+  if not job.is_rearranged() { return reversals }
+  shifts = shifts_from(job, tolerance, reversals.visits, 0, 1)
+  Progress { visits: shifts.visits, moves: reversals.moves + shifts.moves }
+}
+
+// Rounds are repeated until one takes no move.
 pub spec fn improved(job: Job, tolerance: Int, visits: [Visit]) -> Progress {
   opaque
 
@@ -140,7 +219,7 @@ pub spec fn improved(job: Job, tolerance: Int, visits: [Visit]) -> Progress {
 
   claim result.visits.size == visits.size and result.moves >= 0
 
-  first = swept(job, tolerance, visits)
+  first = round(job, tolerance, visits)
   if first.moves == 0 { return first }
   rest = improved(job, tolerance, first.visits)
   Progress { visits: rest.visits, moves: first.moves + rest.moves }
@@ -175,6 +254,7 @@ pub spec fn is_good_answer(job: Job, tolerance: Int, answer: Improved) -> Bool {
   answer.tour.visits.size == job.seams.size
     and keeps_one_way(job, answer.tour.visits)
     and is_settled(job, tolerance, answer.tour.visits)
+    and (not job.is_rearranged() or has_no_good_shift(job, tolerance, answer.tour.visits))
     and answer.moves >= 0
     and saved >= changes * (tolerance + 1)
 }

@@ -165,5 +165,43 @@ inline fn swap_flipped(edit a: [Visit], edit b: [Visit]) {
   }
 }
 
+// The visits with the stretch from `begin` up to `end` taken out, and put back before the seam that
+// was at `to`, or after the last. From `begin` to `end`, that's where it already is.
+pub spec fn shifted(visits: [Visit], begin: Int, end: Int, to: Int) -> List<Visit> {
+  opaque
+
+  claim result.size == visits.size
+
+  if 0 <= to < begin < end <= visits.size {
+    visits[..to] + visits[begin..end] + visits[to..begin] + visits[end..]
+  } else if 0 <= begin < end < to <= visits.size {
+    visits[..begin] + visits[end..to] + visits[begin..end] + visits[to..]
+  } else {
+    visits
+  }
+}
+
+pub spec fn is_shift(size: Int, begin: Int, end: Int, to: Int) -> Bool {
+  0 <= to < begin < end <= size or 0 <= begin < end < to <= size
+}
+
+// A shift trades two neighboring stretches, which lie between these three positions. Reversing each
+// and then both together does that, and flips each of their seams twice.
+pub fn shift_cuts(begin: Size, end: Size, to: Size) -> (Size, Size, Size) {
+  if to < begin { (to, begin, end) } else { (begin, end, to) }
+}
+
+pub fn Tour.shift(edit self, begin: Size, end: Size, to: Size) {
+  proved require is_shift(@visits.size, begin, end, to)
+
+  claim never panics
+  claim @visits == shifted(old @visits, begin, end, to)
+
+  (low, middle, high) = shift_cuts(begin, end, to)
+  @reverse(low, middle - 1)
+  @reverse(middle, high - 1)
+  @reverse(low, high - 1)
+}
+
 // What an improver returns: the tour that it began with, its own, and how many moves led there.
 pub data Improved { first: Tour, tour: Tour, moves: Int }

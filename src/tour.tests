@@ -24,6 +24,17 @@ test "a second reversal undoes the first" {
   expect tour == Tour.as_given(5)
 }
 
+test "a shift keeps the order and directions of the stretch, and of the other seams" {
+  var tour = Tour.as_given(5)
+  tour.reverse(1, 1)
+  tour.shift(1, 3, 5)
+  expect tour.sketch() == "0 3 4 1' 2"
+  tour.shift(2, 5, 0)
+  expect tour.sketch() == "4 1' 2 0 3"
+  tour.shift(1, 2, 3)
+  expect tour.sketch() == "4 2 1' 0 3"
+}
+
 fn tour_of(seams: [Size]) -> Tour? {
   Tour.from_visits(seams.map(seam => Visit.at_seam(seam, seam == 1)))
 }

@@ -64,10 +64,10 @@ pub proof fn end_sweep(job: Job, tolerance: Int, visits: [Visit]) {
     == Progress { visits, moves: 0 }
 }
 
-pub proof fn take_sweep(job: Job, tolerance: Int, visits: [Visit]) {
+pub proof fn take_round(job: Job, tolerance: Int, visits: [Visit]) {
   require tolerance >= 0
 
-  spec first = swept(job, tolerance, visits)
+  spec first = round(job, tolerance, visits)
   claim is_on_course(
     improved(job, tolerance, visits),
     first.moves,
