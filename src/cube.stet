@@ -91,6 +91,19 @@ pub inline fn Grid.cube(self, from: Position, to: Position) -> Cube {
   @cube_at((from + to) * 0.5, gap(from, to))
 }
 
+// A cube that touches those of all the air moves that a stretch might pay to be shifted into.
+// Putting it in one is like exchanging that with a move from `head` to `tail`, if this counts as
+// being as long as the ticks that are `freed` by taking the stretch out.
+pub fn Grid.cube_for_shift(self, head: Position, tail: Position, freed: Int) -> Cube {
+  claim never panics
+
+  if freed > longest_for_cube { return everywhere }
+  @cube_at((head + tail) * 0.5, F64(max(freed, 0)) * tick)
+}
+
+// Two air moves may add up to more than `cube_at` takes, though one never does.
+const longest_for_cube = 3_800_000_000 * geometry.ticks_per_unit
+
 inline fn Grid.cube_at(self, middle: Vec3, length: F64) -> Cube {
   proved require middle.x.abs() <= 1.1e9, middle.y.abs() <= 1.1e9, middle.z.abs() <= 1.1e9
   proved require 0.0 <= length <= 3.9e9

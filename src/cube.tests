@@ -37,6 +37,25 @@ test "cubes touch if air moves along a line only just overlap" (seed: Int) {
   }
 }
 
+test "a stretch's cube touches if shifting it beats the tolerance by one tick" (
+  cell: Cell,
+  seed: Int,
+) {
+  seams = cell.job(12, seed).seams
+  for stretch in seams {
+    for leg in seams[..3] {
+      ([head, tail], [from, to]) = (stretch.ends, leg.ends)
+      added = distance(from, head) + distance(tail, to) - distance(from, to)
+      for share in [1e-12, 0.001, 0.01, 0.3] {
+        for tolerance in [0, distance(head, tail) / 2] {
+          grid = Grid.new(max((to - from).length() * share, tick), tolerance)
+          expect grid.cube_for_shift(head, tail, added + tolerance + 1).touches(grid.cube(from, to))
+        }
+      }
+    }
+  }
+}
+
 test "touching is the same from both sides, and every cube touches everywhere" (a: Cube, b: Cube) {
   expect a.touches(b) == b.touches(a)
   expect a.touches(a) and a.touches(everywhere)

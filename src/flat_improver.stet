@@ -12,7 +12,9 @@ import ./geometry { Ticks }
 import ./job { Job }
 import ./legs { air_distance, point, source, target }
 import ./plain_improver
-import ./rules { each_pays, improved, is_on_course, pays, shifts_from, swept, swept_from }
+import ./rules {
+  each_pays, improved, is_on_course, paying_place, pays, shifts_from, swept, swept_from,
+}
 import ./shift
 import ./tour { Improved, Tour, Visit, are_cuts, reversed, reversed_each }
 
@@ -176,11 +178,30 @@ fn sweep_shifts(job: Job, edit flat: FlatTour, tolerance: Ticks) -> Int {
       invariant 0 <= moves < 2 * begin + end and flat.is_ready(job, tolerance)
       invariant is_on_course(whole, moves, shifts_from(job, tolerance, flat.visits(), begin, end))
 
-      to = shift.best_place(job, flat.visits(), begin, end, tolerance) else continue
+      to = best_place(job, flat, begin, end, tolerance) else continue
       flat.shift(job, begin, end, to)
       moves += 1
     }
   }
 
   moves
+}
+
+// Only measures the places whose cubes touch the stretch's.
+simd fn best_place(job: Job, flat: FlatTour, begin: Size, end: Size, tolerance: Ticks) -> Size? {
+  proved require begin < end <= flat.size, flat.is_ready(job, tolerance)
+
+  claim never panics
+  claim result == paying_place(job, tolerance, flat.visits(), begin, end)
+
+  simd512.enable()
+  var search = shift.Search.new(job, flat.visits(), begin, end, tolerance), from = 0
+  probe = flat.grid.cube_for_shift(search.head, search.tail, search.freed)
+  while from <= flat.size {
+    leg = flat.next_touching(probe, from)
+    search.try_place(job, flat.visits(), leg)
+    from = leg + 1
+  }
+
+  search.best
 }

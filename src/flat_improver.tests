@@ -44,3 +44,8 @@ test "it agrees with the plain improver around one-way seams in every kind of ce
   tolerance = (1 << (shift % 62)) - 1
   expect improve(job, tolerance) == plain_improver.improve(job, tolerance)
 }
+
+test "it agrees with the plain improver on a rearranged sample of more than one block" {
+  job = Job { ..with_one_way(sample_job(130, 1), each(0, 0x4924)), asks_to_rearrange: true }
+  expect improve(job, 1000) == plain_improver.improve(job, 1000)
+}

@@ -10,9 +10,9 @@ import ./geometry { Ticks }
 import ./job { Job }
 import ./legs { air_distance }
 import ./plain_improver
-import ./rules { improved, is_on_course, pays, shifts_from, swept, swept_from }
+import ./rules { improved, is_on_course, paying_place, pays, shifts_from, swept, swept_from }
 import ./shift
-import ./tour { Improved, Tour, Visit, max_seams, reversed }
+import ./tour { Improved, Tour, Visit, max_seams, reversed, shift_cuts }
 
 pub fn improve(job: Job, tolerance: Ticks) -> Improved {
   claim same as plain_improver.improve
@@ -70,17 +70,8 @@ fn sweep(job: Job, edit tour: Tour, tolerance: Ticks) -> Int {
 
       last = from + skipped
       proof skip_apart(grid, job, tour.visits, cubes, first, from + 1, last + 1)
-      spec was = tour.visits
-      if try_reversal(job, edit tour, first, last, tolerance) {
-        grid.follow_reversal(edit cubes, job, tour.visits, first, last)
-        prove every leg in 0..cubes.size {
-          grid.is_around_leg(job, cubes[leg], tour.visits, leg)
-        } by {
-          if leg != first and leg != last + 1 {
-            cube.cube_survives_reversal(grid, job, cubes[leg], was, first, last + 1, leg)
-          }
-        }
-
+      if reversal_pays(job, tour, first, last, tolerance) {
+        reverse_stretch(job, edit tour, grid, edit cubes, first, last + 1)
         moves += 1
       }
 
@@ -93,23 +84,43 @@ fn sweep(job: Job, edit tour: Tour, tolerance: Ticks) -> Int {
   moves
 }
 
-// Reverses the stretch if that's worth it, and returns whether it did.
-fn try_reversal(job: Job, edit tour: Tour, first: Size, last: Size, tolerance: Ticks) -> Bool {
+fn reversal_pays(job: Job, tour: Tour, first: Size, last: Size, tolerance: Ticks) -> Bool {
   require tour.visits.size == job.seams.size, first <= last < job.seams.size
   proved require rules.may_reverse(job, tour.visits, first, last + 1)
 
-  claim result == pays(job, tolerance, old tour.visits, first, last + 1)
-  claim tour.visits
-    == if result { reversed(old tour.visits, first, last + 1) } else { old tour.visits }
+  claim result == pays(job, tolerance, tour.visits, first, last + 1)
 
   proof rules.pays_by_gain(job, tolerance, tour.visits, first, last + 1)
   proof air.reversal_is_exchange(job, tour.visits, first, last + 1)
   before = air.torch_before(job, tour.visits, first)
   (head, tail) = (air.entry(job, tour.visits[first]), air.exit(job, tour.visits[last]))
   after = air.entry_at(job, tour.visits, last + 1)
-  if not air.exchange_pays(before, head, tail, after, tolerance) { return false }
-  tour.reverse(first, last)
-  true
+  air.exchange_pays(before, head, tail, after, tolerance)
+}
+
+// Reverses the seams from `begin` up to `end`, and their cubes.
+fn reverse_stretch(
+  job: Job,
+  edit tour: Tour,
+  grid: Grid,
+  edit cubes: [Cube],
+  begin: Size,
+  end: Size,
+) {
+  proved require begin < end <= tour.visits.size == job.seams.size
+  proved require cubes.size == job.seams.size + 1, grid.are_around(job, cubes, tour.visits)
+
+  claim never panics
+  claim tour.visits == reversed(old tour.visits, begin, end)
+  claim cubes.size == old cubes.size and grid.are_around(job, cubes, tour.visits)
+
+  tour.reverse(begin, end - 1)
+  grid.follow_reversal(edit cubes, job, tour.visits, begin, end - 1)
+  prove every leg in 0..cubes.size { grid.is_around_leg(job, cubes[leg], tour.visits, leg) } by {
+    if leg != begin and leg != end {
+      cube.cube_survives_reversal(grid, job, cubes[leg], old tour.visits, begin, end, leg)
+    }
+  }
 }
 
 // Tries every stretch of up to three seams once, and returns how many it shifted.
@@ -120,20 +131,52 @@ fn sweep_shifts(job: Job, edit tour: Tour, tolerance: Ticks) -> Int {
   claim tour.visits == whole.visits and result == whole.moves
   claim never panics
 
-  var moves = 0
+  grid = Grid.fitting(job, tour.visits, tolerance)
+  var cubes = grid.cubes(job, tour.visits), moves = 0
   for begin in 0..job.seams.size {
     invariant 0 <= moves <= 3 * begin
+    invariant cubes.size == job.seams.size + 1 and grid.are_around(job, cubes, tour.visits)
     invariant is_on_course(whole, moves, shifts_from(job, tolerance, tour.visits, begin, begin + 1))
 
     for end in begin + 1..min(begin + shift.max_stretch, job.seams.size) + 1 {
       invariant 0 <= moves < 2 * begin + end
+      invariant cubes.size == job.seams.size + 1 and grid.are_around(job, cubes, tour.visits)
       invariant is_on_course(whole, moves, shifts_from(job, tolerance, tour.visits, begin, end))
 
-      to = shift.best_place(job, tour.visits, begin, end, tolerance) else continue
-      tour.shift(begin, end, to)
+      to = best_place(job, tour.visits, grid, cubes, begin, end, tolerance) else continue
+      (low, middle, high) = shift_cuts(begin, end, to)
+      reverse_stretch(job, edit tour, grid, edit cubes, low, middle)
+      reverse_stretch(job, edit tour, grid, edit cubes, middle, high)
+      reverse_stretch(job, edit tour, grid, edit cubes, low, high)
       moves += 1
     }
   }
 
   moves
+}
+
+// Only measures the places whose cubes touch the stretch's.
+fn best_place(
+  job: Job,
+  visits: [Visit],
+  grid: Grid,
+  cubes: [Cube],
+  begin: Size,
+  end: Size,
+  tolerance: Ticks,
+) -> Size? {
+  proved require begin < end <= visits.size, legs.is_for(job, visits), grid.tolerance == tolerance
+  proved require cubes.size == visits.size + 1, grid.are_around(job, cubes, visits)
+
+  claim never panics
+  claim result == paying_place(job, tolerance, visits, begin, end)
+
+  var search = shift.Search.new(job, visits, begin, end, tolerance), from = 0
+  probe = grid.cube_for_shift(search.head, search.tail, search.freed)
+  while probe.first_touched(cubes[from..]) is some(skipped) {
+    search.try_place(job, visits, from + skipped)
+    from += skipped + 1
+  }
+
+  search.best
 }

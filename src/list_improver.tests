@@ -124,6 +124,23 @@ test "it agrees with the plain improver on a sample of short seams" {
   expect improve(job, 1000) == plain_improver.improve(job, 1000)
 }
 
+test "it agrees with the plain improver around one-way seams in every kind of cell" (
+  cell: Cell,
+  count: u8,
+  seed: Int,
+  shift: u8,
+  mask: u16,
+) {
+  job = with_one_way(cell.job(count % 40, seed), mask)
+  tolerance = (1 << (shift % 62)) - 1
+  expect improve(job, tolerance) == plain_improver.improve(job, tolerance)
+}
+
+test "it agrees with the plain improver on a rearranged sample of more than one block" {
+  job = Job { ..with_one_way(sample_job(130, 1), each(0, 0x4924)), asks_to_rearrange: true }
+  expect improve(job, 1000) == plain_improver.improve(job, 1000)
+}
+
 test "seams given from the far end are welded from the near one" {
   job = parse("start 0 0 0\nseam 9 0 0  7 0 0\nseam 6 0 0  4 0 0\nseam 3 0 0  1 0 0")
   improved = improve(job, 0)

@@ -5,9 +5,9 @@ import ./first_tour
 import ./geometry { Ticks }
 import ./job { Job }
 import ./legs { air_distance }
-import ./rules { improved, is_on_course, pays, shifts_from, swept, swept_from }
+import ./rules { improved, is_on_course, paying_place, pays, shifts_from, swept, swept_from }
 import ./shift
-import ./tour { Improved, Tour, max_seams, reversed }
+import ./tour { Improved, Tour, Visit, max_seams, reversed }
 
 pub fn improve(job: Job, tolerance: Ticks) -> Improved {
   claim terminates
@@ -95,11 +95,23 @@ fn sweep_shifts(job: Job, edit tour: Tour, tolerance: Ticks) -> Int {
       invariant 0 <= moves < 2 * begin + end
       invariant is_on_course(whole, moves, shifts_from(job, tolerance, tour.visits, begin, end))
 
-      to = shift.best_place(job, tour.visits, begin, end, tolerance) else continue
+      to = best_place(job, tour.visits, begin, end, tolerance) else continue
       tour.shift(begin, end, to)
       moves += 1
     }
   }
 
   moves
+}
+
+// Measures every place, and returns the best if it saves more than the tolerance.
+fn best_place(job: Job, visits: [Visit], begin: Size, end: Size, tolerance: Ticks) -> Size? {
+  proved require begin < end <= visits.size, legs.is_for(job, visits)
+
+  claim never panics
+  claim result == paying_place(job, tolerance, visits, begin, end)
+
+  var search = shift.Search.new(job, visits, begin, end, tolerance)
+  for leg in 0..visits.size + 1 { search.try_place(job, visits, leg) }
+  search.best
 }

@@ -42,15 +42,3 @@ inline fn detour(before: Position, head: Position, tail: Position, after: Positi
   next = after else return going_in
   going_in + distance(tail, next) - distance(before, next)
 }
-
-// Measures every place, and returns the best if it saves more than the tolerance.
-pub fn best_place(job: Job, visits: [Visit], begin: Size, end: Size, tolerance: Ticks) -> Size? {
-  proved require begin < end <= visits.size, is_for(job, visits)
-
-  claim never panics
-  claim result == rules.paying_place(job, tolerance, visits, begin, end)
-
-  var search = Search.new(job, visits, begin, end, tolerance)
-  for leg in 0..visits.size + 1 { search.try_place(job, visits, leg) }
-  search.best
-}
