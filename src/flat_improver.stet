@@ -15,7 +15,7 @@ import ./plain_improver
 import ./rules {
   each_pays, improved, is_on_course, paying_place, pays, shifts_from, swept, swept_from,
 }
-import ./shift
+import ./shift { Place }
 import ./tour { Improved, Tour, Visit, are_cuts, reversed, reversed_each }
 
 // The endgame is quicker once a sweep takes no more than one move for this many seams. It only
@@ -165,7 +165,7 @@ fn sweep_shifts(job: Job, edit flat: FlatTour, tolerance: Ticks) -> Int {
   claim flat.visits() == whole.visits and result == whole.moves
   claim never panics
 
-  var moves = 0
+  var places = shift.places(job, flat.visits()), moves = 0
   for begin in 0..job.seams.size {
     invariant 0 <= moves <= 3 * begin and flat.is_ready(job, tolerance)
     invariant is_on_course(
@@ -178,8 +178,9 @@ fn sweep_shifts(job: Job, edit flat: FlatTour, tolerance: Ticks) -> Int {
       invariant 0 <= moves < 2 * begin + end and flat.is_ready(job, tolerance)
       invariant is_on_course(whole, moves, shifts_from(job, tolerance, flat.visits(), begin, end))
 
-      to = best_place(job, flat, begin, end, tolerance) else continue
+      to = best_place(job, flat, places, begin, end, tolerance) else continue
       flat.shift(job, begin, end, to)
+      places = shift.places(job, flat.visits())
       moves += 1
     }
   }
@@ -188,7 +189,14 @@ fn sweep_shifts(job: Job, edit flat: FlatTour, tolerance: Ticks) -> Int {
 }
 
 // Only measures the places whose cubes touch the stretch's.
-simd fn best_place(job: Job, flat: FlatTour, begin: Size, end: Size, tolerance: Ticks) -> Size? {
+simd fn best_place(
+  job: Job,
+  flat: FlatTour,
+  places: [Place],
+  begin: Size,
+  end: Size,
+  tolerance: Ticks,
+) -> Size? {
   proved require begin < end <= flat.size, flat.is_ready(job, tolerance)
 
   claim never panics
@@ -198,9 +206,7 @@ simd fn best_place(job: Job, flat: FlatTour, begin: Size, end: Size, tolerance: 
   var search = shift.Search.new(job, flat.visits(), begin, end, tolerance), from = 0
   probe = flat.grid.cube_for_shift(search.head, search.tail, search.freed)
   while from <= flat.size {
-    leg = flat.next_touching(probe, from)
-    search.try_place(job, flat.visits(), leg)
-    from = leg + 1
+    from = search.try_run(job, flat.visits(), places, flat.next_touching(probe, from))
   }
 
   search.best

@@ -86,3 +86,8 @@ pub inline fn might_save(old_length: F64, new_length: F64, tolerance: Ticks) -> 
 
   old_length * (1 + float_error) - new_length >= F64(tolerance - 4) * tick
 }
+
+// Whether two new air moves might add fewer than `limit` ticks, in place of an old one.
+pub inline fn might_add_less(old_length: F64, new_length: F64, limit: Int) -> Bool {
+  new_length * (1 - float_error) <= old_length * (1 + float_error) + (F64(limit) + 4) * tick
+}

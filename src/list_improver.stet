@@ -3,6 +3,7 @@
 // two air moves touch.
 part proofs/list_improver
 
+import cpu/simd512
 import ./air
 import ./cube { Cube, Grid }
 import ./first_tour
@@ -11,7 +12,7 @@ import ./job { Job }
 import ./legs { air_distance }
 import ./plain_improver
 import ./rules { improved, is_on_course, paying_place, pays, shifts_from, swept, swept_from }
-import ./shift
+import ./shift { Place }
 import ./tour { Improved, Tour, Visit, max_seams, reversed, shift_cuts }
 
 pub fn improve(job: Job, tolerance: Ticks) -> Improved {
@@ -132,7 +133,7 @@ fn sweep_shifts(job: Job, edit tour: Tour, tolerance: Ticks) -> Int {
   claim never panics
 
   grid = Grid.fitting(job, tour.visits, tolerance)
-  var cubes = grid.cubes(job, tour.visits), moves = 0
+  var cubes = grid.cubes(job, tour.visits), places = shift.places(job, tour.visits), moves = 0
   for begin in 0..job.seams.size {
     invariant 0 <= moves <= 3 * begin
     invariant cubes.size == job.seams.size + 1 and grid.are_around(job, cubes, tour.visits)
@@ -143,11 +144,12 @@ fn sweep_shifts(job: Job, edit tour: Tour, tolerance: Ticks) -> Int {
       invariant cubes.size == job.seams.size + 1 and grid.are_around(job, cubes, tour.visits)
       invariant is_on_course(whole, moves, shifts_from(job, tolerance, tour.visits, begin, end))
 
-      to = best_place(job, tour.visits, grid, cubes, begin, end, tolerance) else continue
+      to = best_place(job, tour.visits, grid, cubes, places, begin, end, tolerance) else continue
       (low, middle, high) = shift_cuts(begin, end, to)
       reverse_stretch(job, edit tour, grid, edit cubes, low, middle)
       reverse_stretch(job, edit tour, grid, edit cubes, middle, high)
       reverse_stretch(job, edit tour, grid, edit cubes, low, high)
+      places = shift.places(job, tour.visits)
       moves += 1
     }
   }
@@ -156,11 +158,12 @@ fn sweep_shifts(job: Job, edit tour: Tour, tolerance: Ticks) -> Int {
 }
 
 // Only measures the places whose cubes touch the stretch's.
-fn best_place(
+simd fn best_place(
   job: Job,
   visits: [Visit],
   grid: Grid,
   cubes: [Cube],
+  places: [Place],
   begin: Size,
   end: Size,
   tolerance: Ticks,
@@ -171,11 +174,11 @@ fn best_place(
   claim never panics
   claim result == paying_place(job, tolerance, visits, begin, end)
 
+  simd512.enable()
   var search = shift.Search.new(job, visits, begin, end, tolerance), from = 0
   probe = grid.cube_for_shift(search.head, search.tail, search.freed)
   while probe.first_touched(cubes[from..]) is some(skipped) {
-    search.try_place(job, visits, from + skipped)
-    from += skipped + 1
+    from = search.try_run(job, visits, places, from + skipped)
   }
 
   search.best
