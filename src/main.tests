@@ -1,7 +1,7 @@
 // These tests run the real main on a simulated machine.
 import server/scenarios { CommandResult, run_command, start_command, write_file }
 import ./geometry { Vec3 }
-import ./helpers { GridJob, file_text }
+import ./helpers { GridJob, file_text, with_one_way }
 
 // Three seams on a line. As given, the air moves are 9, 1 and 3 long, and at best 1, 1.5 and 1.
 const rail = "start 0 0 0\nseam 9 0 0  7 0 0\nseam 6 0 0  4 0 0\nseam 1 0 0  2.5 0 0\n"
@@ -158,9 +158,11 @@ fn point(words: [Str]) -> Vec3 {
 }
 
 // The distances are worked out again from the job and the printed steps alone.
-test "a report has each seam once, and the air distances of both tours" (grid: GridJob)
-    with scenarios {
-  job = grid.job()
+test "a report has each seam once, no one-way seam backwards, and both tours' air distances" (
+  grid: GridJob,
+  mask: u16,
+) with scenarios {
+  job = each(grid.job(), with_one_way(grid.job(), mask))
   var torch: Vec3 = job.start, given = 0.0
   for seam in job.seams {
     given += (seam.ends[0] - torch).length()
@@ -169,13 +171,15 @@ test "a report has each seam once, and the air distances of both tours" (grid: G
 
   with_tool(() => {
     report = run_command("tune", input: file_text(job)).stdout
-    rows = report.lines().map(line => line.words().list())
+    lines = report.lines().filter(line => not line.starts_with("nearest first"))
+    rows = lines.map(line => line.words().list())
     var at: Vec3 = job.start, tuned = 0.0, welded = List<Int>()
     for row in rows[8..] {
       seam = (row[1].to_int() else panic("a step names its seam")) - 1
       (from, to) = (point(row[row.size - 6..]), point(row[row.size - 3..]))
       (first, second) = if row[2] == "flipped" { (to, from) } else { (from, to) }
       expect first == job.seams[seam].ends[0] and second == job.seams[seam].ends[1]
+      expect (row[2] == "one") == job.seams[seam].is_one_way
       tuned += (from - at).length()
       at = to
       welded.push(seam)

@@ -45,3 +45,9 @@ cat timed
 tail -n 1 timed | grep -q '^ *4000 .*x faster$'
 grep -Eq '^ *1024 +[0-9]+( +[0-9]+\.[0-9]{3}){3}  [0-9.]+x faster ' timed
 grep -Eq '^ *2048 +[0-9]+ +-( +[0-9]+\.[0-9]{3}){2}  - ' timed
+
+# `time` compares all three improvers' tours on each row, which here is rearranged.
+"$PROGRAM" sample 600 | awk '$1 == "seam" && ++seams % 3 == 0 { $1 = "oneway" } 1' > job
+"$PROGRAM" time job > timed
+moves=$("$PROGRAM" tune job | awk '/^flat improver/ { print $4 }')
+tail -n 1 timed | grep -Eq "^ *600 +$moves( +[0-9]+\.[0-9]{3}){3} "

@@ -1,6 +1,6 @@
 #!/bin/sh
-# Tunes two jobs of 5,000 seams, and checks that every byte of each report is what the plain
-# improver gave. With KEEP set to a folder, it leaves the jobs there, to be timed.
+# Tunes jobs of 5,000 seams, each within ten seconds, and checks that every byte of each report is
+# what the plain improver gave. With KEEP set to a folder, it leaves the jobs there, to be timed.
 set -eu
 
 "$PROGRAM" sample 5000 > short.job
@@ -27,13 +27,35 @@ awk '
   }
 ' > ribs.job
 
-if [ -n "${KEEP:-}" ]; then cp short.job ribs.job "$KEEP"; fi
+# The same two, with a third of their seams one-way.
+awk '$1 == "seam" && ++seams % 3 == 0 { $1 = "oneway" } 1' short.job > short-oneway.job
+awk '$1 == "seam" && $7 == 80 { $1 = "oneway" } 1' ribs.job > ribs-oneway.job
+
+# Tall uprights on a small plate. The air moves down from them all overlap, which is slow.
+awk '
+  function below(limit) { state = state * 16807 % 2147483647; return state % limit }
+  BEGIN {
+    state = 1
+    print "start 0 0 0"
+    while (seams++ < 5000) {
+      x = below(1000); y = below(1000)
+      if (seams % 3 == 0) { print "oneway", x, y, 0, x, y, 9000; continue }
+      x2 = below(1000); y2 = below(1000)
+      print "seam", x, y, 0, x2, y2, 0
+    }
+  }
+' > crowded.job
+
+if [ -n "${KEEP:-}" ]; then cp ./*.job "$KEEP"; fi
 
 expect_report() {
-  "$PROGRAM" tune "$1" > tuned
+  timeout 10 "$PROGRAM" tune "$1" > tuned || { echo "$1: tune ended with $?"; exit 1; }
   sum=$(cksum < tuned)
   [ "$sum" = "$2" ] || { echo "$1: the report's checksum is $sum"; head -n 6 tuned; exit 1; }
 }
 
 expect_report short.job '3294346806 252032'
 expect_report ribs.job '1255896213 240500'
+expect_report short-oneway.job '1534341099 252112'
+expect_report ribs-oneway.job '36349284 236363'
+expect_report crowded.job '2231133790 224100'
