@@ -84,7 +84,7 @@ pub spec fn Grid.are_around(self, job: Job, cubes: [Cube], visits: [Visit]) -> B
     and every leg in 0..=visits.size { @is_around_leg(job, cubes[leg], visits, leg) }
 }
 
-pub inline fn Grid.cube(self, from: Position, to: Position) -> Cube {
+pub fn Grid.cube(self, from: Position, to: Position) -> Cube {
   claim never panics
 
   proof geometry.distance_is_near_gap(from, to)

@@ -57,6 +57,7 @@ pub simd fn finish(job: Job, edit flat: FlatTour, tolerance: Ticks, max_listed: 
   spec whole = improved(job, tolerance, old flat.visits())
   claim terminates
   claim never panics
+  claim flat.is_tour_of(job)
   claim if result is some(moves) {
     flat.visits() == whole.visits and moves == whole.moves
   } else {

@@ -65,6 +65,7 @@ simd fn sweep(job: Job, edit flat: FlatTour, tolerance: Ticks) -> Int {
 
   spec whole = swept(job, tolerance, old flat.visits())
   claim flat.visits() == whole.visits and result == whole.moves
+  claim flat.is_ready(job, tolerance)
   claim never panics
 
   simd512.enable()
@@ -82,7 +83,9 @@ simd fn sweep(job: Job, edit flat: FlatTour, tolerance: Ticks) -> Int {
     if first > limit { limit = air.next_one_way(job, flat.visits(), first) }
     find_moves(job, flat, first, limit, tolerance, edit cuts)
     proof unfold reversed_each(flat.visits(), cuts, 0)
+    proof limit_survives(job, flat.visits(), cuts, cuts.size - 1, limit)
     if cuts.size > 1 { flat.reverse_each(job, cuts) }
+    proof if first < limit { rules.within_limit(job, flat.visits(), first, limit, limit) }
     moves += cuts.size - 1
   }
 
@@ -121,6 +124,7 @@ inline fn find_moves(
   cuts.push(first)
   visits = flat.visits()
   prove legs.is_for(job, visits)
+  prove legs.has_ends(job, visits, first)
   before = air.torch_before(job, visits, first)
   var head = air.entry(job, visits[first]), probe = flat.cube(first), leg = first
   proof unfold reversed_each(visits, cuts, 0)
@@ -140,9 +144,17 @@ inline fn find_moves(
 
     spec (tried, earlier, was) = (leg, cuts, now)
     leg = flat.next_touching(probe, leg + 1)
+    proof limit_survives(job, visits, cuts, cuts.size - 1, limit)
+    if leg > limit {
+      proof skip_apart(job, flat, cuts, probe, tried + 1, limit + 1)
+      break
+    }
+
     proof skip_apart(job, flat, cuts, probe, tried + 1, leg)
-    if leg > limit { break }
+    proof rules.within_limit(job, was, first, leg, limit)
     proof measure_try(job, tolerance, visits, cuts, leg)
+    prove 0 < leg <= visits.size and visits[leg - 1].seam() < job.seams.size
+    prove leg == visits.size or visits[leg].seam() < job.seams.size
     tail = air.exit(job, visits[leg - 1])
     if air.exchange_pays(before, head, tail, air.entry_at(job, visits, leg), tolerance) {
       cuts.push(leg)
@@ -154,6 +166,14 @@ inline fn find_moves(
     }
   }
 
+  proof limit_survives(job, visits, cuts, cuts.size - 1, limit)
+  proof rules.skip_past_limit(
+    job,
+    tolerance,
+    reversed_each(visits, cuts, cuts.size - 1),
+    first,
+    limit,
+  )
   proof rules.next_begin(job, tolerance, reversed_each(visits, cuts, cuts.size - 1), first)
 }
 
@@ -163,11 +183,13 @@ fn sweep_shifts(job: Job, edit flat: FlatTour, tolerance: Ticks) -> Int {
 
   spec whole = shifts_from(job, tolerance, old flat.visits(), 0, 1)
   claim flat.visits() == whole.visits and result == whole.moves
+  claim flat.is_ready(job, tolerance)
   claim never panics
 
   var places = shift.places(job, flat.visits()), moves = 0
   for begin in 0..job.seams.size {
     invariant 0 <= moves <= 3 * begin and flat.is_ready(job, tolerance)
+    invariant shift.are_places(job, flat.visits(), places)
     invariant is_on_course(
       whole,
       moves,
@@ -176,6 +198,7 @@ fn sweep_shifts(job: Job, edit flat: FlatTour, tolerance: Ticks) -> Int {
 
     for end in begin + 1..min(begin + shift.max_stretch, job.seams.size) + 1 {
       invariant 0 <= moves < 2 * begin + end and flat.is_ready(job, tolerance)
+      invariant shift.are_places(job, flat.visits(), places)
       invariant is_on_course(whole, moves, shifts_from(job, tolerance, flat.visits(), begin, end))
 
       to = best_place(job, flat, places, begin, end, tolerance) else continue
@@ -198,6 +221,7 @@ simd fn best_place(
   tolerance: Ticks,
 ) -> Size? {
   proved require begin < end <= flat.size, flat.is_ready(job, tolerance)
+  proved require shift.are_places(job, flat.visits(), places)
 
   claim never panics
   claim result == paying_place(job, tolerance, flat.visits(), begin, end)
@@ -205,9 +229,16 @@ simd fn best_place(
   simd512.enable()
   var search = shift.Search.new(job, flat.visits(), begin, end, tolerance), from = 0
   probe = flat.grid.cube_for_shift(search.head, search.tail, search.freed)
+  spec fresh = search
   while from <= flat.size {
-    from = search.try_run(job, flat.visits(), places, flat.next_touching(probe, from))
+    invariant search.is_like(fresh) and search.has_tried(job, flat.visits(), from)
+    invariant 0 <= from <= flat.size + 1
+
+    leg = flat.next_touching(probe, from)
+    proof shift.skip_apart(search, job, flat.visits(), flat.grid, flat.cubes(), probe, from, leg)
+    from = search.try_run(job, flat.visits(), places, leg)
   }
 
+  proof shift.best_of_all(search, job, flat.visits())
   search.best
 }

@@ -231,9 +231,13 @@ pub fn FlatTour.shift(edit self, job: Job, begin: Size, end: Size, to: Size) {
   claim @visits() == tour.shifted(old @visits(), begin, end, to)
   claim @is_tour_of(job) and @has_cubes(job) and identical(@grid, old @grid)
 
+  proof tour.three_reversals_shift(@visits(), begin, end, to)
   (low, middle, high) = tour.shift_cuts(begin, end, to)
+  proof tour.reversal_keeps_tour(@visits(), low, middle)
   @reverse(job, low, middle)
+  proof tour.reversal_keeps_tour(@visits(), middle, high)
   @reverse(job, middle, high)
+  proof tour.reversal_keeps_tour(@visits(), low, high)
   @reverse(job, low, high)
 }
 

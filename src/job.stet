@@ -13,7 +13,12 @@ pub type Seams = List<Seam> where it.size <= max_seams
 pub data Job { start: Position, seams: Seams, asks_to_rearrange: Bool = false }
 
 // A rearranged job may get another first tour, and has shifts as well as reversals.
-pub fn Job.is_rearranged(self) -> Bool { @asks_to_rearrange or @seams.any(seam => seam.is_one_way) }
+pub fn Job.is_rearranged(self) -> Bool {
+  // The rules ask this too, so here is what it has to answer.
+  claim result == (@asks_to_rearrange or any at in 0..@seams.size { @seams[at].is_one_way })
+
+  @asks_to_rearrange or @seams.any(seam => seam.is_one_way)
+}
 
 pub fn start_line(start: Position) -> Text { "start {start.words()}\n" }
 

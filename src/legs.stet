@@ -7,7 +7,7 @@ part proofs/legs
 
 import ./geometry { Position, distance, max_distance }
 import ./job { Job }
-import ./tour { Visit, is_reversal }
+import ./tour { Visit, is_reversal, reversed }
 
 pub const start = -1
 pub const nowhere = -2
@@ -70,4 +70,21 @@ pub spec fn gain(job: Job, a: Int, b: Int, c: Int, d: Int) -> Int {
 // The ticks saved by reversing the seams between two legs.
 pub spec fn reversal_gain(job: Job, visits: [Visit], low: Int, high: Int) -> Int {
   gain(job, source(visits, low), target(visits, low), source(visits, high), target(visits, high))
+}
+
+// The ticks added by putting the seams from `begin` up to `end` between two ends.
+pub spec fn detour(job: Job, visits: [Visit], begin: Int, end: Int, from: Int, to: Int) -> Int {
+  apart(job, from, target(visits, begin))
+    + apart(job, source(visits, end), to)
+    - apart(job, from, to)
+}
+
+// The ticks saved by taking those seams out of the tour.
+pub spec fn freed_by(job: Job, visits: [Visit], begin: Int, end: Int) -> Int {
+  detour(job, visits, begin, end, source(visits, begin), target(visits, end))
+}
+
+// The ticks added by putting them into a leg.
+pub spec fn added_by(job: Job, visits: [Visit], begin: Int, end: Int, leg: Int) -> Int {
+  detour(job, visits, begin, end, source(visits, leg), target(visits, leg))
 }

@@ -13,7 +13,7 @@ import ./legs { air_distance }
 import ./plain_improver
 import ./rules { improved, is_on_course, paying_place, pays, shifts_from, swept, swept_from }
 import ./shift { Place }
-import ./tour { Improved, Tour, Visit, max_seams, reversed, shift_cuts }
+import ./tour { Improved, Tour, Visit, max_seams, reversed, shift_cuts, three_reversals_shift }
 
 pub fn improve(job: Job, tolerance: Ticks) -> Improved {
   claim same as plain_improver.improve
@@ -71,6 +71,7 @@ fn sweep(job: Job, edit tour: Tour, tolerance: Ticks) -> Int {
 
       last = from + skipped
       proof skip_apart(grid, job, tour.visits, cubes, first, from + 1, last + 1)
+      proof rules.within_limit(job, tour.visits, first, last + 1, limit)
       if reversal_pays(job, tour, first, last, tolerance) {
         reverse_stretch(job, edit tour, grid, edit cubes, first, last + 1)
         moves += 1
@@ -80,6 +81,8 @@ fn sweep(job: Job, edit tour: Tour, tolerance: Ticks) -> Int {
     }
 
     proof skip_apart(grid, job, tour.visits, cubes, first, from + 1, limit + 1)
+    proof rules.skip_past_limit(job, tolerance, tour.visits, first, limit)
+    proof if first < limit { rules.within_limit(job, tour.visits, first, limit, limit) }
   }
 
   moves
@@ -135,16 +138,17 @@ fn sweep_shifts(job: Job, edit tour: Tour, tolerance: Ticks) -> Int {
   grid = Grid.fitting(job, tour.visits, tolerance)
   var cubes = grid.cubes(job, tour.visits), places = shift.places(job, tour.visits), moves = 0
   for begin in 0..job.seams.size {
-    invariant 0 <= moves <= 3 * begin
+    invariant 0 <= moves <= 3 * begin and shift.are_places(job, tour.visits, places)
     invariant cubes.size == job.seams.size + 1 and grid.are_around(job, cubes, tour.visits)
     invariant is_on_course(whole, moves, shifts_from(job, tolerance, tour.visits, begin, begin + 1))
 
     for end in begin + 1..min(begin + shift.max_stretch, job.seams.size) + 1 {
-      invariant 0 <= moves < 2 * begin + end
+      invariant 0 <= moves < 2 * begin + end and shift.are_places(job, tour.visits, places)
       invariant cubes.size == job.seams.size + 1 and grid.are_around(job, cubes, tour.visits)
       invariant is_on_course(whole, moves, shifts_from(job, tolerance, tour.visits, begin, end))
 
       to = best_place(job, tour.visits, grid, cubes, places, begin, end, tolerance) else continue
+      proof three_reversals_shift(tour.visits, begin, end, to)
       (low, middle, high) = shift_cuts(begin, end, to)
       reverse_stretch(job, edit tour, grid, edit cubes, low, middle)
       reverse_stretch(job, edit tour, grid, edit cubes, middle, high)
@@ -170,6 +174,7 @@ simd fn best_place(
 ) -> Size? {
   proved require begin < end <= visits.size, legs.is_for(job, visits), grid.tolerance == tolerance
   proved require cubes.size == visits.size + 1, grid.are_around(job, cubes, visits)
+  proved require shift.are_places(job, visits, places)
 
   claim never panics
   claim result == paying_place(job, tolerance, visits, begin, end)
@@ -177,9 +182,16 @@ simd fn best_place(
   simd512.enable()
   var search = shift.Search.new(job, visits, begin, end, tolerance), from = 0
   probe = grid.cube_for_shift(search.head, search.tail, search.freed)
+  spec fresh = search
   while probe.first_touched(cubes[from..]) is some(skipped) {
+    invariant search.is_like(fresh) and search.has_tried(job, visits, from)
+    invariant 0 <= from <= visits.size + 1
+
+    proof shift.skip_apart(search, job, visits, grid, cubes, probe, from, from + skipped)
     from = search.try_run(job, visits, places, from + skipped)
   }
 
+  proof shift.skip_apart(search, job, visits, grid, cubes, probe, from, cubes.size)
+  proof shift.best_of_all(search, job, visits)
   search.best
 }

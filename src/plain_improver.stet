@@ -112,6 +112,13 @@ fn best_place(job: Job, visits: [Visit], begin: Size, end: Size, tolerance: Tick
   claim result == paying_place(job, tolerance, visits, begin, end)
 
   var search = shift.Search.new(job, visits, begin, end, tolerance)
-  for leg in 0..visits.size + 1 { search.try_place(job, visits, leg) }
+  spec fresh = search
+  for leg in 0..visits.size + 1 {
+    invariant search.is_like(fresh) and search.has_tried(job, visits, leg)
+
+    search.try_place(job, visits, leg)
+  }
+
+  proof shift.best_of_all(search, job, visits)
   search.best
 }

@@ -1,11 +1,14 @@
 // Finds the best place for a stretch that's taken out of the tour. A place is named by the leg that
 // the stretch would go into, in the tour as it stands.
+part proofs/shift
+
 import masks
 import ./air
-import ./geometry { Position, Ticks, distance, gap }
+import ./geometry { Position, Ticks, distance, gap, max_distance }
 import ./job { Job }
-import ./legs { is_for }
-import ./rules
+import ./cube { Cube, Grid }
+import ./legs { added_by, freed_by, is_for, point, source, target }
+import ./rules { shift_saving }
 import ./tour { Visit }
 
 pub const max_stretch = 3
@@ -18,19 +21,72 @@ pub type Search {
   pub readonly tail: Position,
   pub readonly freed: Int,   // The ticks saved by just taking the stretch out
   pub readonly best: Size?,  // None until a place saves more than the tolerance
-  to_beat: Int,              // A better place has to add fewer ticks than this.
+  pub readonly tolerance: ProofOnly<Ticks>,
+  to_beat: Int,  // A better place has to add fewer ticks than this.
+}
+
+// It has the best of the places before `count`, if any of them saves more than the tolerance.
+pub spec fn Search.has_tried(self, job: Job, visits: [Visit], count: Int) -> Bool {
+  opaque
+
+  claim if result { @is_in(job, visits) and @to_beat <= @freed }
+
+  saved = @freed - @to_beat
+  @is_in(job, visits)
+    and -2 * max_distance <= @to_beat
+    and (if @best is some(best) {
+      best < count
+        and best <= visits.size
+        and shift_saving(job, visits, @begin, @end, best) == saved > @tolerance
+    } else {
+      saved == @tolerance
+    })
+    and every leg in 0..count {
+      shift_saving(job, visits, @begin, @end, leg) + Int(@best is some(best) and leg < best)
+        <= saved
+    }
+}
+
+pub spec fn Search.is_in(self, job: Job, visits: [Visit]) -> Bool {
+  @begin < @end <= visits.size
+    and identical(@head, point(job, target(visits, @begin)))
+    and identical(@tail, point(job, source(visits, @end)))
+    and @freed == freed_by(job, visits, @begin, @end)
+}
+
+pub spec fn Search.is_like(self, other: Search) -> Bool {
+  identical(self, Search { ..other, best: @best, to_beat: @to_beat })
 }
 
 pub fn Search.new(job: Job, visits: [Visit], begin: Size, end: Size, tolerance: Ticks) -> Search {
   proved require begin < end <= visits.size, is_for(job, visits)
 
+  claim never panics
+  claim result.begin == begin and result.end == end and result.tolerance == tolerance
+  claim result.has_tried(job, visits, 0)
+
   (head, tail) = (air.entry(job, visits[begin]), air.exit(job, visits[end - 1]))
   freed = detour(air.torch_before(job, visits, begin), head, tail, air.entry_at(job, visits, end))
-  Search { begin, end, head, tail, freed, best: none, to_beat: freed - tolerance }
+  Search {
+    begin,
+    end,
+    head,
+    tail,
+    freed,
+    best: none,
+    tolerance: proof_only(tolerance),
+    to_beat: freed - tolerance,
+  }
 }
 
 // Measures one place. They have to come in rising order, for the earliest to win a tie.
-pub inline fn Search.try_place(edit self, job: Job, visits: [Visit], leg: Size) {
+pub fn Search.try_place(edit self, job: Job, visits: [Visit], leg: Size) {
+  proved require leg <= visits.size, is_for(job, visits), @has_tried(job, visits, leg)
+
+  claim never panics
+  claim @is_like(old self) and @to_beat <= old @to_beat and @has_tried(job, visits, leg + 1)
+
+  proof rules.saving_by_gain(job, visits, @begin, @end, leg)
   if @begin <= leg <= @end { return }
   added = detour(air.torch_before(job, visits, leg), @head, @tail, air.entry_at(job, visits, leg))
   if added < @to_beat { (@best, @to_beat) = (leg, added) }
@@ -39,8 +95,23 @@ pub inline fn Search.try_place(edit self, job: Job, visits: [Visit], leg: Size) 
 // The air move to a seam, ready to be measured roughly.
 pub data Place { before: Position, after: Position, length: F64 }
 
+pub spec fn are_places(job: Job, visits: [Visit], places: [Place]) -> Bool {
+  places.size == visits.size and every leg in 0..places.size { places[leg].is_of(job, visits, leg) }
+}
+
+spec fn Place.is_of(self, job: Job, visits: [Visit], leg: Int) -> Bool {
+  opaque
+
+  identical(@before, point(job, source(visits, leg)))
+    and identical(@after, point(job, target(visits, leg)))
+    and identical(@length, gap(@before, @after))
+}
+
 pub fn places(job: Job, visits: [Visit]) -> List<Place> {
   proved require is_for(job, visits)
+
+  claim never panics
+  claim are_places(job, visits, result)
 
   List.filled_by(visits.size, leg => {
     (before, after) = (air.torch_before(job, visits, leg), air.entry(job, visits[leg]))
@@ -59,6 +130,13 @@ pub inline fn Search.try_run(
   places: [Place],
   from: Size,
 ) -> Size {
+  proved require from <= visits.size, is_for(job, visits), are_places(job, visits, places)
+  proved require @has_tried(job, visits, from)
+
+  claim never panics
+  claim from < result <= visits.size + 1
+  claim @is_like(old self) and @has_tried(job, visits, result)
+
   if from + run > places.size {
     @try_place(job, visits, from)
     return from + 1
@@ -66,9 +144,27 @@ pub inline fn Search.try_run(
 
   nearby = places[from..from + run]
   hopeful = masks.bitmask_x16(lane => @might_beat(nearby[lane]))
-  if hopeful == 0 { return from + run }
+  prove every lane in 0..run {
+    has_bit(hopeful, lane)
+      or shift_saving(job, visits, @begin, @end, from + lane) <= @freed - @to_beat
+  } by {
+    hopeful_if_better(self, job, visits, nearby[lane], from + lane)
+  }
+
+  if hopeful == 0 {
+    proof skip_worse(self, job, visits, from, from + run)
+    return from + run
+  }
+
   for lane in 0..run {
-    if (hopeful >> lane) & 1 == 1 { @try_place(job, visits, from + lane) }
+    invariant @is_like(old self) and @to_beat <= old @to_beat
+    invariant @has_tried(job, visits, from + lane)
+
+    if (hopeful >> lane) & 1 == 1 {
+      @try_place(job, visits, from + lane)
+    } else {
+      proof skip_worse(self, job, visits, from + lane, from + lane + 1)
+    }
   }
 
   from + run
@@ -83,7 +179,9 @@ inline fn Search.might_beat(self, place: Place) -> Bool {
 }
 
 // How much more air there is from `before` to `after` with a stretch between them.
-inline fn detour(before: Position, head: Position, tail: Position, after: Position?) -> Int {
+fn detour(before: Position, head: Position, tail: Position, after: Position?) -> Int {
+  claim never panics
+
   going_in = distance(before, head)
   next = after else return going_in
   going_in + distance(tail, next) - distance(before, next)

@@ -24,12 +24,32 @@ pub proof fn touch_if_exchange_pays(
   claim one.touches(other) and other.touches(one)
 
   made_from_middle(grid, one, a, b)
+  touch_if_lengths_pay(grid, other, a, b, c, d, distance(a, b), length_used(grid, one, a, b))
+}
+
+// The same holds whatever length a-b counts as having, if its cube is made for that length.
+proof fn touch_if_lengths_pay(
+  grid: Grid,
+  other: Cube,
+  a: Position,
+  b: Position,
+  c: Position,
+  d: Position,
+  ticks: Ticks,
+  ab: F64,
+) {
+  require geometry.is_near(ticks, ab), grid.is_cube_of(other, c, d)
+  require ticks - distance(a, c) + distance(c, d) - distance(b, d) > grid.tolerance
+
+  spec one = grid.cube_at((a + b) * 0.5, ab)
+  claim one.touches(other) and other.touches(one)
+
   made_from_middle(grid, other, c, d)
-  (ab, cd) = (length_used(grid, one, a, b), length_used(grid, other, c, d))
+  cd = length_used(grid, other, c, d)
   geometry.distance_is_near_gap(a, c)
   geometry.distance_is_near_gap(b, d)
   geometry.sums_save_roughly(
-    (distance(a, b), distance(c, d), distance(a, c), distance(b, d)),
+    (ticks, distance(c, d), distance(a, c), distance(b, d)),
     (ab, cd, gap(a, c), gap(b, d)),
     grid.tolerance,
   )
@@ -269,5 +289,60 @@ pub proof fn cube_survives_reversal(
     cube,
     visits,
     if begin < leg < end { begin + end - leg } else { leg },
+  )
+}
+
+// The stretch from `head` to `tail` is put into the air move c-d.
+proof fn touch_if_detour_pays(
+  grid: Grid,
+  other: Cube,
+  head: Position,
+  tail: Position,
+  c: Position,
+  d: Position,
+  freed: Int,
+) {
+  require grid.is_cube_of(other, c, d), freed <= longest_for_cube
+  require freed - distance(head, c) + distance(c, d) - distance(tail, d) > grid.tolerance
+
+  claim grid.cube_for_shift(head, tail, freed).touches(other)
+
+  ticks = Ticks(max(freed, 0))
+  geometry.ticks_are_near_their_length(ticks)
+  touch_if_lengths_pay(grid, other, head, tail, c, d, ticks, F64(ticks) * tick)
+}
+
+// Skipping a place because its cube is apart from the stretch's never misses a good shift.
+pub proof fn touch_if_shift_pays(
+  grid: Grid,
+  job: Job,
+  visits: [Visit],
+  other: Cube,
+  begin: Int,
+  end: Int,
+  leg: Int,
+  freed: Int,
+) {
+  require 0 <= begin < end <= visits.size, 0 <= leg <= visits.size
+  require grid.is_around_leg(job, other, visits, leg),
+    freed == legs.freed_by(job, visits, begin, end)
+
+  spec (head, tail) = (point(job, target(visits, begin)), point(job, source(visits, end)))
+  claim if rules.shift_saving(job, visits, begin, end, leg) > grid.tolerance {
+    grid.cube_for_shift(head, tail, freed).touches(other)
+  }
+
+  if rules.shift_saving(job, visits, begin, end, leg) <= grid.tolerance { return }
+  if leg == visits.size or freed > longest_for_cube { return }
+  rules.saving_by_gain(job, visits, begin, end, leg)
+  legs.apart_is_symmetric(job, source(visits, leg), target(visits, begin))
+  touch_if_detour_pays(
+    grid,
+    other,
+    point(job, target(visits, begin)),
+    point(job, source(visits, end)),
+    point(job, source(visits, leg)),
+    point(job, target(visits, leg)),
+    freed,
   )
 }

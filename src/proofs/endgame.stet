@@ -214,16 +214,18 @@ proof fn list_follows_reversal(
 
 proof fn reversal_pays(job: Job, tolerance: Int, visits: [Visit], exchange: Exchange) {
   require not exchange.is_loop(), exchange.low() < exchange.high() <= visits.size
+  require not job.is_rearranged()
 
   claim exchange.is_paying(job, tolerance, visits)
     == pays(job, tolerance, visits, exchange.low(), exchange.high())
 
+  rules.may_reverse_all(job, visits, exchange.low(), exchange.high())
   rules.pays_by_gain(job, tolerance, visits, exchange.low(), exchange.high())
 }
 
 proof fn take_reversal(job: Job, tolerance: Int, visits: [Visit], taken: Exchange, cuts: [Size]) {
   require tolerance >= 0, not taken.is_loop(), taken.is_paying(job, tolerance, visits)
-  require cuts.size == 2, cuts[0] == taken.low(), cuts[1] == taken.high()
+  require cuts.size == 2, cuts[0] == taken.low(), cuts[1] == taken.high(), not job.is_rearranged()
 
   spec (begin, end) = (cuts[0], cuts[1])
   spec now = reversed(visits, begin, end)
@@ -258,7 +260,7 @@ proof fn skip_to_first(
 
   spec tried = (Int(from.low()), max(Int(from.high()), Int(from.low()) + 1))
 
-  require not from.is_loop(), tried.1 <= visits.size + 1
+  require not from.is_loop(), tried.1 <= visits.size + 1, not job.is_rearranged()
 
   claim first.is_loop() or first.is_paying(job, tolerance, visits)
   claim swept_from(job, tolerance, visits, tried.0, tried.1)
@@ -289,7 +291,7 @@ proof fn skip_to_first(
 
 proof fn begin_sweep(job: Job, tolerance: Int, visits: [Visit], list: [Exchange], first: Exchange) {
   require tolerance >= 0, visits.size < max_seams, is_list_for(job, tolerance, visits, list)
-  require is_first_from(list, Exchange(0), first)
+  require is_first_from(list, Exchange(0), first), not job.is_rearranged()
 
   claim first.is_loop() or first.is_paying(job, tolerance, visits)
   claim finished_from(job, tolerance, visits, first) == improved(job, tolerance, visits)

@@ -58,7 +58,8 @@ proof fn measure_try(job: Job, tolerance: Int, visits: [Visit], cuts: [Size], le
     point(job, source(visits, leg)),
     air.destination(job, target(visits, leg)),
   )
-  claim pays(job, tolerance, now, cuts[0], leg) == (saved > tolerance)
+  claim pays(job, tolerance, now, cuts[0], leg)
+    == (rules.may_reverse(job, now, cuts[0], leg) and saved > tolerance)
 
   later_leg_waits(visits, cuts, leg)
   rules.pays_by_gain(job, tolerance, now, cuts[0], leg)
@@ -85,4 +86,15 @@ proof fn add_move(job: Job, tolerance: Int, visits: [Visit], cuts: [Size], more:
   )
 
   later_leg_waits(visits, cuts, leg)
+}
+
+// Reversals that end by the next one-way seam leave it the next one.
+proof fn limit_survives(job: Job, visits: [Visit], cuts: [Size], count: Int, limit: Int) {
+  require 0 <= count < cuts.size, are_cuts(cuts, limit), rules.is_limit(job, visits, cuts[0], limit)
+
+  claim rules.is_limit(job, reversed_each(visits, cuts, count), cuts[0], limit)
+
+  if count == 0 { return }
+  limit_survives(job, visits, cuts, count - 1, limit)
+  rules.within_limit(job, reversed_each(visits, cuts, count - 1), cuts[0], cuts[count], limit)
 }

@@ -1,4 +1,4 @@
-// What a reversal does to a tour's legs, and to its air distance.
+// What a reversal or a shift does to a tour's legs, and to its air distance.
 part of legs
 
 pub proof fn apart_is_symmetric(job: Job, a: Int, b: Int) {
@@ -51,4 +51,39 @@ proof fn traveled_after_reversal(
   if count == 0 { return }
   traveled_after_reversal(job, was, now, begin, end, count - 1)
   apart_is_symmetric(job, source(now, count - 1), target(now, count - 1))
+}
+
+// A shift shortens the whole tour by what taking the stretch out frees, less what its place adds.
+pub proof fn shift_gain_is_exact(job: Job, visits: [Visit], begin: Int, end: Int, to: Int) {
+  require tour.is_shift(visits.size, begin, end, to)
+
+  claim air_distance(job, visits) - air_distance(job, tour.shifted(visits, begin, end, to))
+    == freed_by(job, visits, begin, end) - added_by(job, visits, begin, end, to)
+
+  tour.three_reversals_shift(visits, begin, end, to)
+  if to < begin {
+    trade_gain_is_exact(job, visits, to, begin, end)
+  } else {
+    trade_gain_is_exact(job, visits, begin, end, to)
+  }
+}
+
+proof fn trade_gain_is_exact(job: Job, was: [Visit], low: Int, middle: Int, high: Int) {
+  require 0 <= low < middle < high <= was.size
+
+  spec now = reversed(reversed(reversed(was, low, middle), middle, high), low, high)
+  claim air_distance(job, was) - air_distance(job, now)
+    == freed_by(job, was, low, middle) - added_by(job, was, low, middle, high)
+
+  once = reversed(was, low, middle)
+  twice = reversed(once, middle, high)
+  gain_is_exact(job, was, once, low, middle)
+  gain_is_exact(job, once, twice, middle, high)
+  gain_is_exact(job, twice, now, low, high)
+  leg_after_reversal(was, once, low, middle, low)
+  leg_after_reversal(was, once, low, middle, middle)
+  leg_after_reversal(was, once, low, middle, high)
+  leg_after_reversal(once, twice, middle, high, low)
+  leg_after_reversal(once, twice, middle, high, high)
+  apart_is_symmetric(job, target(was, low), source(was, high))
 }

@@ -22,6 +22,31 @@ pub proof fn skip_tries(job: Job, tolerance: Int, visits: [Visit], begin: Int, f
   skip_tries(job, tolerance, visits, begin, from + 1, to)
 }
 
+// No stretch that reaches past a one-way seam pays.
+pub proof fn skip_past_limit(job: Job, tolerance: Int, visits: [Visit], begin: Int, limit: Int) {
+  require is_limit(job, visits, begin, limit)
+
+  claim swept_from(job, tolerance, visits, begin, limit + 1)
+    == swept_from(job, tolerance, visits, begin, visits.size + 1)
+
+  prove every end in limit + 1..=visits.size { not may_reverse(job, visits, begin, end) }
+
+  skip_tries(job, tolerance, visits, begin, limit + 1, visits.size + 1)
+}
+
+pub proof fn within_limit(job: Job, visits: [Visit], begin: Int, end: Int, limit: Int) {
+  require is_limit(job, visits, begin, limit), begin < end <= limit
+
+  claim may_reverse(job, visits, begin, end) and is_limit(job, visits, begin + 1, limit)
+  claim is_limit(job, reversed(visits, begin, end), begin, limit)
+}
+
+pub proof fn may_reverse_all(job: Job, visits: [Visit], begin: Int, end: Int) {
+  require not job.is_rearranged()
+
+  claim may_reverse(job, visits, begin, end)
+}
+
 pub proof fn next_begin(job: Job, tolerance: Int, visits: [Visit], begin: Int) {
   require begin < visits.size
 
@@ -76,11 +101,26 @@ pub proof fn take_round(job: Job, tolerance: Int, visits: [Visit]) {
   claim if first.moves == 0 { improved(job, tolerance, visits) == first }
 }
 
+// A place saves what its stretch frees, less what it adds.
+pub proof fn saving_by_gain(job: Job, visits: [Visit], begin: Int, end: Int, to: Int) {
+  require 0 <= begin < end <= visits.size, 0 <= to <= visits.size
+
+  claim shift_saving(job, visits, begin, end, to)
+    == if begin <= to <= end {
+      0
+    } else {
+      legs.freed_by(job, visits, begin, end) - legs.added_by(job, visits, begin, end, to)
+    }
+
+  if to < begin or to > end { legs.shift_gain_is_exact(job, visits, begin, end, to) }
+}
+
 pub proof fn answer_is_good(job: Job, tolerance: Int, answer: Improved) {
   require tolerance >= 0, is_answer(job, tolerance, answer)
 
   claim is_good_answer(job, tolerance, answer)
 
+  first_tour_keeps_one_way(job, tolerance)
   improving_settles(job, tolerance, first_tour(job, tolerance))
 }
 
@@ -90,12 +130,16 @@ proof fn improving_settles(job: Job, tolerance: Int, visits: [Visit]) {
 
   spec whole = improved(job, tolerance, visits)
   claim is_settled(job, tolerance, whole.visits)
+  claim if job.is_rearranged() { has_no_good_shift(job, tolerance, whole.visits) }
+  claim if keeps_one_way(job, visits) { keeps_one_way(job, whole.visits) }
   claim air_distance(job, visits) - air_distance(job, whole.visits) >= whole.moves * (tolerance + 1)
 
-  first = swept(job, tolerance, visits)
+  first = round(job, tolerance, visits)
   each_move_saves(job, tolerance, visits, 0, 1)
+  each_shift_saves(job, tolerance, swept(job, tolerance, visits).visits, 0, 1)
   if first.moves == 0 {
     quiet_sweep_tries_all(job, tolerance, visits, 0, 1)
+    if job.is_rearranged() { quiet_shifts_try_all(job, tolerance, visits, 0, 1) }
   } else {
     improving_settles(job, tolerance, first.visits)
   }
@@ -106,11 +150,13 @@ proof fn each_move_saves(job: Job, tolerance: Int, visits: [Visit], begin: Int, 
 
   spec rest = swept_from(job, tolerance, visits, begin, end)
   claim air_distance(job, visits) - air_distance(job, rest.visits) >= rest.moves * (tolerance + 1)
+  claim if keeps_one_way(job, visits) { keeps_one_way(job, rest.visits) }
 
   if begin >= visits.size { return }
   if end > visits.size {
     each_move_saves(job, tolerance, visits, begin + 1, begin + 2)
   } else if pays(job, tolerance, visits, begin, end) {
+    reversal_keeps_one_way(job, visits, begin, end)
     each_move_saves(job, tolerance, reversed(visits, begin, end), begin, end + 1)
   } else {
     each_move_saves(job, tolerance, visits, begin, end + 1)
@@ -133,4 +179,62 @@ proof fn quiet_sweep_tries_all(job: Job, tolerance: Int, visits: [Visit], begin:
   } else {
     quiet_sweep_tries_all(job, tolerance, visits, begin, end + 1)
   }
+}
+
+proof fn each_shift_saves(job: Job, tolerance: Int, visits: [Visit], begin: Int, end: Int) {
+  decreases (max(visits.size - begin, 0), max(visits.size + 1 - end, 0))
+
+  spec rest = shifts_from(job, tolerance, visits, begin, end)
+  claim air_distance(job, visits) - air_distance(job, rest.visits) >= rest.moves * (tolerance + 1)
+  claim if keeps_one_way(job, visits) { keeps_one_way(job, rest.visits) }
+
+  if begin >= visits.size { return }
+  if end > min(begin + 3, visits.size) {
+    each_shift_saves(job, tolerance, visits, begin + 1, begin + 2)
+  } else if paying_place(job, tolerance, visits, begin, end) is some(to) {
+    shift_keeps_one_way(job, visits, begin, end, to)
+    each_shift_saves(job, tolerance, shifted(visits, begin, end, to), begin, end + 1)
+  } else {
+    each_shift_saves(job, tolerance, visits, begin, end + 1)
+  }
+}
+
+proof fn quiet_shifts_try_all(job: Job, tolerance: Int, visits: [Visit], begin: Int, end: Int) {
+  require begin < end, shifts_from(job, tolerance, visits, begin, end).moves == 0
+  decreases (max(visits.size - begin, 0), max(visits.size + 1 - end, 0))
+
+  claim every low in begin..visits.size {
+    every high in low + 1..=min(low + 3, visits.size) {
+      if low > begin or high >= end { paying_place(job, tolerance, visits, low, high) is none }
+    }
+  }
+
+  if begin >= visits.size { return }
+  if end > min(begin + 3, visits.size) {
+    quiet_shifts_try_all(job, tolerance, visits, begin + 1, begin + 2)
+  } else {
+    quiet_shifts_try_all(job, tolerance, visits, begin, end + 1)
+  }
+}
+
+proof fn reversal_keeps_one_way(job: Job, visits: [Visit], begin: Int, end: Int) {
+  claim if keeps_one_way(job, visits) and may_reverse(job, visits, begin, end) {
+    keeps_one_way(job, reversed(visits, begin, end))
+  }
+}
+
+proof fn shift_keeps_one_way(job: Job, visits: [Visit], begin: Int, end: Int, to: Int) {
+  claim if keeps_one_way(job, visits) { keeps_one_way(job, shifted(visits, begin, end, to)) }
+}
+
+proof fn first_tour_keeps_one_way(job: Job, tolerance: Int) {
+  claim keeps_one_way(job, first_tour(job, tolerance))
+
+  nearest_first_keeps_one_way(job, job.seams.size)
+}
+
+proof fn nearest_first_keeps_one_way(job: Job, count: Int) {
+  claim keeps_one_way(job, nearest_first(job, count))
+
+  if count > 0 { nearest_first_keeps_one_way(job, count - 1) }
 }

@@ -1,4 +1,4 @@
-// Why reversals keep every seam, and which visits they leave alone.
+// Why reversals keep every seam, which visits they leave alone, and why three make a shift.
 part of tour
 
 pub proof fn holds_tour(tour: Tour) { claim is_tour(tour.visits) }
@@ -72,4 +72,24 @@ pub proof fn outside_stays(visits: [Visit], cuts: [Size], count: Int, at: Int) {
   claim reversed_each(visits, cuts, count)[at] == visits[at]
 
   if count > 0 { outside_stays(visits, cuts, count - 1, at) }
+}
+
+pub proof fn three_reversals_shift(visits: [Visit], begin: Int, end: Int, to: Int) {
+  require is_shift(visits.size, begin, end, to)
+
+  spec (low, middle, high) = (min(to, begin), if to < begin { begin } else { end }, max(to, end))
+  spec now = reversed(reversed(reversed(visits, low, middle), middle, high), low, high)
+  claim now == shifted(visits, begin, end, to)
+
+  prove every at in 0..visits.size {
+    from = if at < low or at >= high {
+      at
+    } else if at < low + high - middle {
+      at + middle - low
+    } else {
+      at + middle - high
+    }
+
+    now[at] == visits[from] and shifted(visits, begin, end, to)[at] == visits[from]
+  }
 }

@@ -1,0 +1,69 @@
+// Why a search needn't measure every place.
+part of shift
+
+proof fn skip_worse(search: Search, job: Job, visits: [Visit], from: Int, to: Int) {
+  require from <= to, search.has_tried(job, visits, from)
+  require every leg in from..to {
+    shift_saving(job, visits, search.begin, search.end, leg) <= search.freed - search.to_beat
+  }
+
+  claim search.has_tried(job, visits, to)
+}
+
+// Passing over places whose cubes don't touch the stretch's changes nothing.
+pub proof fn skip_apart(
+  search: Search,
+  job: Job,
+  visits: [Visit],
+  grid: Grid,
+  cubes: [Cube],
+  probe: Cube,
+  from: Int,
+  to: Int,
+) {
+  require 0 <= from <= to <= visits.size + 1, search.has_tried(job, visits, from)
+  require grid.tolerance == search.tolerance, grid.are_around(job, cubes, visits)
+  require probe == grid.cube_for_shift(search.head, search.tail, search.freed)
+  require every leg in from..to { not probe.touches(cubes[leg]) }
+
+  claim search.has_tried(job, visits, to)
+
+  prove every leg in from..to {
+    shift_saving(job, visits, search.begin, search.end, leg) <= search.tolerance
+  } by {
+    cube.touch_if_shift_pays(
+      grid,
+      job,
+      visits,
+      cubes[leg],
+      search.begin,
+      search.end,
+      leg,
+      search.freed,
+    )
+  }
+
+  skip_worse(search, job, visits, from, to)
+}
+
+// The rough measure never refuses a place that's better than the best so far.
+proof fn hopeful_if_better(search: Search, job: Job, visits: [Visit], place: Place, leg: Int) {
+  require 0 <= leg < visits.size, place.is_of(job, visits, leg)
+  require search.is_in(job, visits), search.to_beat <= search.freed
+
+  claim search.might_beat(place)
+    or shift_saving(job, visits, search.begin, search.end, leg) <= search.freed - search.to_beat
+
+  if shift_saving(job, visits, search.begin, search.end, leg) <= search.freed - search.to_beat {
+    return
+  }
+
+  rules.saving_by_gain(job, visits, search.begin, search.end, leg)
+  geometry.detour_adds_roughly(place.before, place.after, search.head, search.tail, search.to_beat)
+}
+
+pub proof fn best_of_all(search: Search, job: Job, visits: [Visit]) {
+  require search.has_tried(job, visits, visits.size + 1)
+
+  claim search.best == rules.paying_place(job, search.tolerance, visits, search.begin, search.end)
+}
