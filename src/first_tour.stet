@@ -24,6 +24,7 @@ fn nearest_first(job: Job) -> Tour {
 
   var visits = List<Visit>(), is_welded = List.filled(job.seams.size, false)
   for step in 0..job.seams.size {
+    // The tour so far is the one that the rules give.
     invariant visits == rules.nearest_first(job, step) and are_marked(job, visits, is_welded)
     invariant is_welded.count(mark => mark) == step
 

@@ -82,14 +82,12 @@ simd fn sweep(job: Job, edit flat: FlatTour, tolerance: Ticks) -> Int {
 
     if first > limit { limit = air.next_one_way(job, flat.visits(), first) }
     find_moves(job, flat, first, limit, tolerance, edit cuts)
-    proof unfold reversed_each(flat.visits(), cuts, 0)
     proof limit_survives(job, flat.visits(), cuts, cuts.size - 1, limit)
     if cuts.size > 1 { flat.reverse_each(job, cuts) }
     proof if first < limit { rules.within_limit(job, flat.visits(), first, limit, limit) }
     moves += cuts.size - 1
   }
 
-  proof rules.end_sweep(job, tolerance, flat.visits())
   moves
 }
 
@@ -188,8 +186,6 @@ fn sweep_shifts(job: Job, edit flat: FlatTour, tolerance: Ticks) -> Int {
 
   var places = shift.places(job, flat.visits()), moves = 0
   for begin in 0..job.seams.size {
-    invariant 0 <= moves <= 3 * begin and flat.is_ready(job, tolerance)
-    invariant shift.are_places(job, flat.visits(), places)
     invariant is_on_course(
       whole,
       moves,
@@ -197,8 +193,6 @@ fn sweep_shifts(job: Job, edit flat: FlatTour, tolerance: Ticks) -> Int {
     )
 
     for end in begin + 1..min(begin + shift.max_stretch, job.seams.size) + 1 {
-      invariant 0 <= moves < 2 * begin + end and flat.is_ready(job, tolerance)
-      invariant shift.are_places(job, flat.visits(), places)
       invariant is_on_course(whole, moves, shifts_from(job, tolerance, flat.visits(), begin, end))
 
       to = best_place(job, flat, places, begin, end, tolerance) else continue
@@ -232,13 +226,11 @@ simd fn best_place(
   spec fresh = search
   while from <= flat.size {
     invariant search.is_like(fresh) and search.has_tried(job, flat.visits(), from)
-    invariant 0 <= from <= flat.size + 1
 
     leg = flat.next_touching(probe, from)
     proof shift.skip_apart(search, job, flat.visits(), flat.grid, flat.cubes(), probe, from, leg)
     from = search.try_run(job, flat.visits(), places, leg)
   }
 
-  proof shift.best_of_all(search, job, flat.visits())
   search.best
 }

@@ -233,6 +233,8 @@ pub fn FlatTour.shift(edit self, job: Job, begin: Size, end: Size, to: Size) {
 
   proof tour.three_reversals_shift(@visits(), begin, end, to)
   (low, middle, high) = tour.shift_cuts(begin, end, to)
+
+  // Each of the three reversals keeps every seam.
   proof tour.reversal_keeps_tour(@visits(), low, middle)
   @reverse(job, low, middle)
   proof tour.reversal_keeps_tour(@visits(), middle, high)

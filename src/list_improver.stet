@@ -53,8 +53,6 @@ fn sweep(job: Job, edit tour: Tour, tolerance: Ticks) -> Int {
   var cubes = grid.cubes(job, tour.visits), moves = 0
   var limit = air.next_one_way(job, tour.visits, 0)
   for first in 0..job.seams.size {
-    invariant cubes.size == job.seams.size + 1 and grid.are_around(job, cubes, tour.visits)
-    invariant 0 <= moves <= first * max_seams
     invariant first > limit or rules.is_limit(job, tour.visits, first, limit)
 
     // Following the rules from here would finish the same sweep.
@@ -139,12 +137,9 @@ fn sweep_shifts(job: Job, edit tour: Tour, tolerance: Ticks) -> Int {
   var cubes = grid.cubes(job, tour.visits), places = shift.places(job, tour.visits), moves = 0
   for begin in 0..job.seams.size {
     invariant 0 <= moves <= 3 * begin and shift.are_places(job, tour.visits, places)
-    invariant cubes.size == job.seams.size + 1 and grid.are_around(job, cubes, tour.visits)
     invariant is_on_course(whole, moves, shifts_from(job, tolerance, tour.visits, begin, begin + 1))
 
     for end in begin + 1..min(begin + shift.max_stretch, job.seams.size) + 1 {
-      invariant 0 <= moves < 2 * begin + end and shift.are_places(job, tour.visits, places)
-      invariant cubes.size == job.seams.size + 1 and grid.are_around(job, cubes, tour.visits)
       invariant is_on_course(whole, moves, shifts_from(job, tolerance, tour.visits, begin, end))
 
       to = best_place(job, tour.visits, grid, cubes, places, begin, end, tolerance) else continue
@@ -182,16 +177,11 @@ simd fn best_place(
   simd512.enable()
   var search = shift.Search.new(job, visits, begin, end, tolerance), from = 0
   probe = grid.cube_for_shift(search.head, search.tail, search.freed)
-  spec fresh = search
   while probe.first_touched(cubes[from..]) is some(skipped) {
-    invariant search.is_like(fresh) and search.has_tried(job, visits, from)
-    invariant 0 <= from <= visits.size + 1
-
     proof shift.skip_apart(search, job, visits, grid, cubes, probe, from, from + skipped)
     from = search.try_run(job, visits, places, from + skipped)
   }
 
   proof shift.skip_apart(search, job, visits, grid, cubes, probe, from, cubes.size)
-  proof shift.best_of_all(search, job, visits)
   search.best
 }

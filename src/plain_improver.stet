@@ -114,11 +114,11 @@ fn best_place(job: Job, visits: [Visit], begin: Size, end: Size, tolerance: Tick
   var search = shift.Search.new(job, visits, begin, end, tolerance)
   spec fresh = search
   for leg in 0..visits.size + 1 {
+    // The search has the best of the places so far.
     invariant search.is_like(fresh) and search.has_tried(job, visits, leg)
 
     search.try_place(job, visits, leg)
   }
 
-  proof shift.best_of_all(search, job, visits)
   search.best
 }

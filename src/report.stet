@@ -39,7 +39,8 @@ fn in_units(ticks: i128) -> Text {
 
 fn verdict(job: Job, before: i128, after: i128) -> Text {
   if after == before {
-    return "No {if job.is_rearranged() { "move" } else { "reversal" }} saves more than the tolerance."
+    move = if job.is_rearranged() { "move" } else { "reversal" }
+    return "No {move} saves more than the tolerance."
   }
 
   percent = 100.0 * F64(before - after) / F64(before)

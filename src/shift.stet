@@ -4,9 +4,9 @@ part proofs/shift
 
 import masks
 import ./air
+import ./cube { Cube, Grid }
 import ./geometry { Position, Ticks, distance, gap, max_distance }
 import ./job { Job }
-import ./cube { Cube, Grid }
 import ./legs { added_by, freed_by, is_for, point, source, target }
 import ./rules { shift_saving }
 import ./tour { Visit }
@@ -47,6 +47,7 @@ pub spec fn Search.has_tried(self, job: Job, visits: [Visit], count: Int) -> Boo
     }
 }
 
+// What it knows of its stretch is true of this tour.
 pub spec fn Search.is_in(self, job: Job, visits: [Visit]) -> Bool {
   @begin < @end <= visits.size
     and identical(@head, point(job, target(visits, @begin)))
@@ -54,6 +55,7 @@ pub spec fn Search.is_in(self, job: Job, visits: [Visit]) -> Bool {
     and @freed == freed_by(job, visits, @begin, @end)
 }
 
+// Both are searches for the same stretch, at the same tolerance.
 pub spec fn Search.is_like(self, other: Search) -> Bool {
   identical(self, Search { ..other, best: @best, to_beat: @to_beat })
 }
@@ -151,20 +153,9 @@ pub inline fn Search.try_run(
     hopeful_if_better(self, job, visits, nearby[lane], from + lane)
   }
 
-  if hopeful == 0 {
-    proof skip_worse(self, job, visits, from, from + run)
-    return from + run
-  }
-
+  if hopeful == 0 { return from + run }
   for lane in 0..run {
-    invariant @is_like(old self) and @to_beat <= old @to_beat
-    invariant @has_tried(job, visits, from + lane)
-
-    if (hopeful >> lane) & 1 == 1 {
-      @try_place(job, visits, from + lane)
-    } else {
-      proof skip_worse(self, job, visits, from + lane, from + lane + 1)
-    }
+    if (hopeful >> lane) & 1 == 1 { @try_place(job, visits, from + lane) }
   }
 
   from + run

@@ -197,6 +197,7 @@ pub fn Tour.shift(edit self, begin: Size, end: Size, to: Size) {
   claim never panics
   claim @visits == shifted(old @visits, begin, end, to)
 
+  // These three reversals add up to the shift.
   proof three_reversals_shift(@visits, begin, end, to)
   (low, middle, high) = shift_cuts(begin, end, to)
   @reverse(low, middle - 1)

@@ -308,7 +308,6 @@ proof fn touch_if_detour_pays(
   claim grid.cube_for_shift(head, tail, freed).touches(other)
 
   ticks = Ticks(max(freed, 0))
-  geometry.ticks_are_near_their_length(ticks)
   touch_if_lengths_pay(grid, other, head, tail, c, d, ticks, F64(ticks) * tick)
 }
 
@@ -335,7 +334,6 @@ pub proof fn touch_if_shift_pays(
   if rules.shift_saving(job, visits, begin, end, leg) <= grid.tolerance { return }
   if leg == visits.size or freed > longest_for_cube { return }
   rules.saving_by_gain(job, visits, begin, end, leg)
-  legs.apart_is_symmetric(job, source(visits, leg), target(visits, begin))
   touch_if_detour_pays(
     grid,
     other,

@@ -96,5 +96,4 @@ proof fn limit_survives(job: Job, visits: [Visit], cuts: [Size], count: Int, lim
 
   if count == 0 { return }
   limit_survives(job, visits, cuts, count - 1, limit)
-  rules.within_limit(job, reversed_each(visits, cuts, count - 1), cuts[0], cuts[count], limit)
 }

@@ -187,9 +187,3 @@ proof fn lengths_add_roughly(ticks: (Ticks, Ticks, Ticks), lengths: (F64, F64, F
 
   cases F64(limit) + 4 >= 0.0
 }
-
-pub proof fn ticks_are_near_their_length(ticks: Ticks) {
-  require ticks <= 3_800_000_000 * ticks_per_unit
-
-  claim is_near(ticks, F64(ticks) * tick)
-}

@@ -80,10 +80,5 @@ proof fn trade_gain_is_exact(job: Job, was: [Visit], low: Int, middle: Int, high
   gain_is_exact(job, was, once, low, middle)
   gain_is_exact(job, once, twice, middle, high)
   gain_is_exact(job, twice, now, low, high)
-  leg_after_reversal(was, once, low, middle, low)
-  leg_after_reversal(was, once, low, middle, middle)
-  leg_after_reversal(was, once, low, middle, high)
-  leg_after_reversal(once, twice, middle, high, low)
-  leg_after_reversal(once, twice, middle, high, high)
   apart_is_symmetric(job, target(was, low), source(was, high))
 }

@@ -29,8 +29,6 @@ pub proof fn skip_past_limit(job: Job, tolerance: Int, visits: [Visit], begin: I
   claim swept_from(job, tolerance, visits, begin, limit + 1)
     == swept_from(job, tolerance, visits, begin, visits.size + 1)
 
-  prove every end in limit + 1..=visits.size { not may_reverse(job, visits, begin, end) }
-
   skip_tries(job, tolerance, visits, begin, limit + 1, visits.size + 1)
 }
 
@@ -82,11 +80,6 @@ pub proof fn skip_until(
     skip_tries(job, tolerance, visits, from.0, from.1, visits.size + 1)
     skip_until(job, tolerance, visits, (from.0 + 1, from.0 + 2), to)
   }
-}
-
-pub proof fn end_sweep(job: Job, tolerance: Int, visits: [Visit]) {
-  claim swept_from(job, tolerance, visits, visits.size, visits.size + 1)
-    == Progress { visits, moves: 0 }
 }
 
 pub proof fn take_round(job: Job, tolerance: Int, visits: [Visit]) {
@@ -156,7 +149,6 @@ proof fn each_move_saves(job: Job, tolerance: Int, visits: [Visit], begin: Int, 
   if end > visits.size {
     each_move_saves(job, tolerance, visits, begin + 1, begin + 2)
   } else if pays(job, tolerance, visits, begin, end) {
-    reversal_keeps_one_way(job, visits, begin, end)
     each_move_saves(job, tolerance, reversed(visits, begin, end), begin, end + 1)
   } else {
     each_move_saves(job, tolerance, visits, begin, end + 1)
@@ -192,7 +184,6 @@ proof fn each_shift_saves(job: Job, tolerance: Int, visits: [Visit], begin: Int,
   if end > min(begin + 3, visits.size) {
     each_shift_saves(job, tolerance, visits, begin + 1, begin + 2)
   } else if paying_place(job, tolerance, visits, begin, end) is some(to) {
-    shift_keeps_one_way(job, visits, begin, end, to)
     each_shift_saves(job, tolerance, shifted(visits, begin, end, to), begin, end + 1)
   } else {
     each_shift_saves(job, tolerance, visits, begin, end + 1)
@@ -215,16 +206,6 @@ proof fn quiet_shifts_try_all(job: Job, tolerance: Int, visits: [Visit], begin: 
   } else {
     quiet_shifts_try_all(job, tolerance, visits, begin, end + 1)
   }
-}
-
-proof fn reversal_keeps_one_way(job: Job, visits: [Visit], begin: Int, end: Int) {
-  claim if keeps_one_way(job, visits) and may_reverse(job, visits, begin, end) {
-    keeps_one_way(job, reversed(visits, begin, end))
-  }
-}
-
-proof fn shift_keeps_one_way(job: Job, visits: [Visit], begin: Int, end: Int, to: Int) {
-  claim if keeps_one_way(job, visits) { keeps_one_way(job, shifted(visits, begin, end, to)) }
 }
 
 proof fn first_tour_keeps_one_way(job: Job, tolerance: Int) {

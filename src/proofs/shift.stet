@@ -1,15 +1,6 @@
 // Why a search needn't measure every place.
 part of shift
 
-proof fn skip_worse(search: Search, job: Job, visits: [Visit], from: Int, to: Int) {
-  require from <= to, search.has_tried(job, visits, from)
-  require every leg in from..to {
-    shift_saving(job, visits, search.begin, search.end, leg) <= search.freed - search.to_beat
-  }
-
-  claim search.has_tried(job, visits, to)
-}
-
 // Passing over places whose cubes don't touch the stretch's changes nothing.
 pub proof fn skip_apart(
   search: Search,
@@ -42,8 +33,6 @@ pub proof fn skip_apart(
       search.freed,
     )
   }
-
-  skip_worse(search, job, visits, from, to)
 }
 
 // The rough measure never refuses a place that's better than the best so far.
@@ -60,10 +49,4 @@ proof fn hopeful_if_better(search: Search, job: Job, visits: [Visit], place: Pla
 
   rules.saving_by_gain(job, visits, search.begin, search.end, leg)
   geometry.detour_adds_roughly(place.before, place.after, search.head, search.tail, search.to_beat)
-}
-
-pub proof fn best_of_all(search: Search, job: Job, visits: [Visit]) {
-  require search.has_tried(job, visits, visits.size + 1)
-
-  claim search.best == rules.paying_place(job, search.tolerance, visits, search.begin, search.end)
 }

@@ -80,16 +80,4 @@ pub proof fn three_reversals_shift(visits: [Visit], begin: Int, end: Int, to: In
   spec (low, middle, high) = (min(to, begin), if to < begin { begin } else { end }, max(to, end))
   spec now = reversed(reversed(reversed(visits, low, middle), middle, high), low, high)
   claim now == shifted(visits, begin, end, to)
-
-  prove every at in 0..visits.size {
-    from = if at < low or at >= high {
-      at
-    } else if at < low + high - middle {
-      at + middle - low
-    } else {
-      at + middle - high
-    }
-
-    now[at] == visits[from] and shifted(visits, begin, end, to)[at] == visits[from]
-  }
 }
