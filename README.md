@@ -5,8 +5,11 @@ reversal also flips the welding direction of every seam in the stretch. The tool
 straightforward list-based improver and with a fast flat-array one. It can time the two against
 the plain improver, which is the naive one: it measures every try.
 
-The result is a tour that no single reversal improves by more than the tolerance. A shorter one may
-still exist.
+A one-way seam is never flipped. A job that has one is also rearranged around it, by a better first
+tour and by shifts, which flip nothing.
+
+The result is a tour that no single allowed move improves by more than the tolerance. A shorter one
+may still exist.
 
 ## Running it
 Build it with `stet build -o tmp/seamtune`.
@@ -30,6 +33,36 @@ unit. `#` begins a comment. Seams are numbered from 1, in the order given.
        5     4  flipped    410 350 0  410 50 0
        6     6  as given   410 50 0   410 50 80
 
+### One-way seams and rearranging
+A line `oneway X1 Y1 Z1 X2 Y2 Z2` gives a seam that may only be welded from its first point to its
+second. It's numbered among the other seams, and a stretch that holds it is never reversed. A job
+that has one is always rearranged, and any other is with `--rearrange`:
+- **The first tour** always goes on to the nearest end at which an unwelded seam may be entered. It
+  replaces the given tour if it's shorter by more than the tolerance, and then has the row
+  `nearest first`. That counts as no move.
+- **A shift** takes out a stretch of one, two or three seams, and puts it back where that saves
+  most, in the same order and directions. A sweep of shifts follows each sweep of reversals.
+
+Here are the same seams, with the two upright ones given as `oneway`.
+
+    $ tmp/seamtune tune demo/uphill.job
+    tour           air distance  moves
+    as given           2246.459
+    nearest first       569.612
+    list improver       564.150      1
+    flat improver       564.150      1
+
+    The air distance is 74.9% shorter. Both improvers returned this tour.
+
+    step  seam  direction  from       to
+       1     3  as given   110 50 0   110 350 0
+       2     1  flipped    100 350 0  100 50 0
+       3     5  one way    100 50 0   100 50 80
+       4     2  as given   400 50 0   400 350 0
+       5     4  flipped    410 350 0  410 50 0
+       6     6  one way    410 50 0   410 50 80
+
+### Timing
 `time` runs all three improvers on more and more of a job's seams, and `sample` makes up a job.
 
     $ tmp/seamtune sample 5000 | tmp/seamtune time
@@ -46,17 +79,23 @@ unit. `#` begins a comment. Seams are numbered from 1, in the order given.
      5000  34578         -   48.736   19.397  -                   2.02x faster
 
 The plain improver is only run on rows of at most 1,024 seams, since more would take too long. A
-larger row has a `-` in both of its columns.
+larger row has a `-` in both of its columns. A row is rearranged if its own seams would be, and its
+times then include making the first tour.
 
-`tune` and `time` read a file or standard input, and take `--tolerance DISTANCE`, which is 0.000001
-by default. `sample` takes `--seed`. The exit code is 1 for a mistake in the job, and 2 for a wrong
-option or a file that can't be read. It's 101 if the output can't be written.
+### Options, exit codes and speed
+`tune` and `time` read a file or standard input. They take `--rearrange` and `--tolerance DISTANCE`,
+which is 0.000001 by default. `sample` takes `--seed`. The exit code is 1 for a mistake in the job,
+and 2 for a wrong option or a file that can't be read. It's 101 if the output can't be written.
 
 `tune` runs the list and flat improvers side by side. With AVX-512 it takes about 60 ms and 2.8 MB
 for 5,000 seams, and test/load.sh makes two such jobs. Their times grow at least with the square of
 the seam count: for 50,000 seams, the list improver takes about 7 seconds and the flat one 1.5. A
 job is slower if many of its air moves overlap. 5,000 seams take about 0.15 seconds in clusters that
 are far apart, and 2 seconds if they share one point, or 5 if the tolerance is also 0.
+
+Rearranging 5,000 seams, a third of them one-way, takes about 0.15 seconds, and 50,000 take 11. The
+slowest such job of 5,000 that was tried took 3.4 seconds. It has tall uprights on a small plate, so
+that the air moves down from them all overlap.
 
 ## How the improvers work
 A reversal exchanges two air moves, and can only pay if those are close together. So each air move
@@ -69,6 +108,11 @@ has a 4-byte cube around it (src/cube.stet), and a try is only measured if its t
 - **The plain improver** is the naive one, and measures every try. Only `time` runs it, and the
   other two are proved and tested against it.
 
+All three make the first tour in the same way (src/first_tour.stet). For a shift, the plain improver
+measures every place. The other two only look where a cube touches one around the stretch, and
+measure 16 places roughly at a time (src/shift.stet). The flat improver keeps no list of good moves
+for a rearranged job.
+
 src/rules.stet states the rules that all three follow, in the terms of src/legs.stet. Neither is
 compiled. The lemmas are in src/proofs.
 
@@ -80,25 +124,38 @@ job where that differs from exact geometry.
 Of the list, flat and plain improvers:
 - All three return the same tour and the same count of moves, which are those that the rules give.
   So the two tours that `tune` compares never differ.
-- That tour has every seam exactly once, in one direction.
+- That tour has every seam exactly once, in one direction, and no one-way seam backwards.
 - A reversal reverses its stretch, flips each seam in it, and changes no other. Where the flat
   improver makes several in one pass, the result is that of making them in turn.
 - A move is only taken if it shortens the whole air distance by more than the tolerance, so the tour
   never gets longer.
-- They always stop, and then no reversal is left that would save more than the tolerance.
+- They always stop, and then no allowed reversal is left that would save more than the tolerance.
 - They don't panic, unless a job takes 2^63 moves or more. Running out of memory isn't covered.
+
+All of that holds of a rearranged job too, and so does this:
+- Each step of the nearest-first tour goes to the nearest end that may be entered. A tie goes to the
+  lower seam number, and then to the direction as given.
+- That tour is used just when it's shorter than the given one by more than the tolerance.
+- A stretch that holds a one-way seam is never reversed.
+- A shift keeps the order and directions of its stretch, and of the other seams. It goes to the
+  place that saves most, and the earliest on a tie.
+- When the improvers stop, no shift is left that would save more than the tolerance.
+- A job is rearranged just when it has a one-way seam or asks to be. Any other gets no shift, and
+  begins with the tour as given.
 
 Of the commands:
 - `time` runs all three improvers at the same tolerance, and records each one's times under its own
   name.
-- A row is made from the job's start and first seams, and names how many those are.
+- A row is made from the job's start and first seams, and names how many those are. It asks to be
+  rearranged just when the job does.
 - The plain improver is run for each row of at most 1,024 seams, and never for a larger one, or by
   `tune`.
 - Before a row is made, its improvers' tours and counts of moves are compared. That's checked on
   every run, though they can't differ.
 
 Of the shortcuts and the distances:
-- Neither the cubes nor the first rough measure ever rules out a try that pays.
+- Neither the cubes nor the rough measures ever rule out a reversal that pays, or the best place for
+  a shift that does.
 - An air move goes from where one seam is left to where the next is entered, and a flipped seam is
   entered at its second point.
 - Its length is that of the straight line as floats give it, to within two billionths of a unit and
@@ -106,16 +163,19 @@ Of the shortcuts and the distances:
 
 ## What's only tested
 The proofs begin with a job that has been read, and end with the tours and their totals.
-- Reading a job and the options, and passing them to the improvers. Generated jobs are read with
-  any comments and line ends. Only the limit of 2^31 seams is proved.
+- Reading a job and the options, and passing them to the improvers. That includes `oneway` lines and
+  `--rearrange`. Generated jobs are read with any comments and line ends. Only the limit of 2^31
+  seams is proved.
 - Printing the report. On generated jobs, and on 2,000 seams, both air distances are worked out
-  again from the job and the printed steps.
+  again from the job and the printed steps. The generated jobs also check that each one-way seam is
+  printed as one, from its first point. The `nearest first` row is only tested on examples.
 - That each timed call gets its row's seams. The prover can't follow them through extra/timing, so
   the tests compare them at every call of each improver, whatever the times are.
 - The rest of `time`, such as which rows there are and which column a time goes in.
-- `sample`, and how fast anything is.
+- `sample`, and how fast anything is. test/load.sh gives three rearranged jobs of 5,000 seams ten
+  seconds each.
 - That a length is rounded to the nearest billionth, and not just to a near one.
 - That src/rules.stet says what the spec means. The list improver is also tested against a separate
-  model, which measures and reverses tours in its own way.
+  model, which makes the first tour, and measures, reverses and shifts tours, in its own way.
 - The vector code that the compiler makes. The scripts in test/ run it on large jobs, and `tune` and
   `time` still compare the improvers that they run on every job.
