@@ -1,10 +1,14 @@
 # Notes
 
 ## Open questions
-None.
+- **What should the return pass do with a one-way seam?** Its ticket turns every seam round, and
+  doesn't mention one-way seams, which rule 1 says are never welded backwards. The rule is kept: a
+  one-way seam has its place in the opposite order, but is welded from its first point again. So its
+  two runs do start and stop at the same points. The other choice is to refuse such a job.
 
 ## Rules that must always hold
-1. Every seam is welded exactly once, in one direction. A one-way seam is never welded backwards.
+1. Every seam is welded exactly once in a tour, in one direction, and the return pass is a tour too.
+   A one-way seam is never welded backwards, in either.
 2. Reversing a stretch reverses its order and flips every seam inside it, and touches no other seam.
    Shifting a stretch keeps its order and directions, and those of the other seams.
 3. A move is taken only when it shortens the total air distance by more than the tolerance, so my
@@ -14,7 +18,7 @@ None.
 5. The improvers all give me the same tour and count of moves. `time` never prints a row for which
    those that it ran gave different ones.
 6. The air distances that I'm told are those of the tour that I gave, the nearest-first tour if it's
-   used, and the tour that I get.
+   used, and the tour that I get. The return pass's is that of the steps printed for it.
 7. Each time in a row of `time` is that of the improver that its column names, on that row's seams,
    with the options that I gave.
 8. `tune` never runs the plain improver, so I don't wait for it.
@@ -28,6 +32,12 @@ None.
   That counts as no move. Of two ends that are as near, it goes to that of the lower seam number,
   and then to the seam's first point.
 - The tour ends at the last seam, and no way home is counted.
+- The return pass begins where the tuned tour ends, and takes its seams in the opposite order. It
+  isn't tuned, and no way home is counted for it either.
+- It welds each seam from the end at which the tuned tour left it, so `as given` and `flipped` trade
+  places, even for a spot weld. A one-way seam stays `one way`, even if its ends are one point.
+- If the tuned tour ends with a one-way seam, the air move back to that seam's first point counts in
+  the return pass's distance.
 - Any one unit will do, and a coordinate is within a billion of zero.
 - "Shorter" is meant in air moves rounded to a billionth, and there's no margin on top of the
   tolerance. So rounding may decide a move whose true saving is within two billionths of the
