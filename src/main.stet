@@ -19,7 +19,7 @@ import ./tour { Improved }
 // A line "oneway X1 Y1 Z1 X2 Y2 Z2" gives a seam that may only be welded from its first point.
 // A job that has one is always rearranged, and any other only with --rearrange.
 type Command =
-  | tune(Input)  // improve a job's tour, and print it with the air distance before and after
+  | tune(Input, Tune)  // improve a job's tour, and print it with the air distance before and after
   | time(Input)  // time the three improvers on more and more of a job's seams
   | sample(seams: SeamCount, Sample)  // print a job of random seams
 
@@ -34,6 +34,12 @@ data Input {
 }
 
 Input is cli.Cli { file as "FILE", tolerance as "-t --tolerance DISTANCE" }
+
+data Tune {
+  return_pass: Bool,  // also print a second run, back along the tour; one-way seams aren't flipped
+}
+
+Tune is cli.Cli
 
 data Sample {
   seed: Int = 1,  // the same seed gives the same job
@@ -68,19 +74,19 @@ fn improve_both_ways(job: Job, tolerance: Ticks) -> (Improved, Improved) {
 }
 
 type Outcome =
-  | tuned(job: Job, by_list: Improved, by_flat: Improved)
+  | tuned(job: Job, by_list: Improved, by_flat: Improved, has_return_pass: Bool)
   | timed(Text)
   | sample(seams: SeamCount, seed: Int)
 
 fn run(command: Command) -> Outcome {
-  claim if succeeds and result is :tuned(_, by_list, by_flat) { by_list == by_flat }
+  claim if succeeds and result is :tuned(_, by_list, by_flat, _) { by_list == by_flat }
   claim if command is not :time(_) { plain_improver.improve never called }
 
   match command {
-    :tune(input) => {
+    :tune(input, options) => {
       job = input.read_job()
       (by_list, by_flat) = improve_both_ways(job, input.tolerance_ticks())
-      :tuned(job, by_list, by_flat)
+      :tuned(job, by_list, by_flat, options.return_pass)
     }
     :time(input) => :timed(benchmark.run(input.read_job(), input.tolerance_ticks()))
     :sample(seams, options) => :sample(seams, options.seed)
@@ -97,7 +103,10 @@ fn main() -> u8 {
   }
 
   io.with_stdout(add => match outcome {
-    :tuned(job, by_list, by_flat) => report.tuning(job, by_list, by_flat, add)
+    :tuned(job, by_list, by_flat, has_return_pass) => {
+      report.tuning(job, by_list, by_flat, add)
+      if has_return_pass { report.returning(job, by_list.tour, add) }
+    }
     :timed(text) => add(text)
     :sample(seams, seed) => sample.write(seams, seed, add)
   }) catch e {

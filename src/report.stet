@@ -3,6 +3,7 @@ import unicode
 import ./air
 import ./geometry { ticks_per_unit }
 import ./job { Job }
+import ./return_pass
 import ./tour { Improved, Tour, Visit }
 
 // Passes the report to `add` a piece at a time.
@@ -25,6 +26,14 @@ pub fn tuning<E>(job: Job, by_list: Improved, by_flat: Improved, add: fn([u8]) f
   summary = "{verdict(job, before, after)} Both improvers returned this tour."
   add("{distances}\n{summary}\n\n")
   steps(job, by_list.tour, add)
+}
+
+// Passes `add` the return pass, which follows the report.
+pub fn returning<E>(job: Job, tuned: Tour, add: fn([u8]) fails E) {
+  pass = return_pass.retrace(job, tuned)
+  distance = in_units(return_pass.total(job, tuned, pass))
+  add("\nThe return pass has an air distance of {distance}.\n\n")
+  steps(job, pass, add)
 }
 
 const ticks_per_thousandth = ticks_per_unit / 1000
