@@ -62,6 +62,7 @@ const seams_worth_a_thread = 400
 
 fn improve_both_ways(job: Job, tolerance: Ticks) -> (Improved, Improved) {
   claim result.0 == result.1 and rules.is_answer(job, tolerance, result.0)
+  claim rules.keeps_one_way(job, result.0.tour.visits)
 
   if job.seams.size < seams_worth_a_thread {
     return (list_improver.improve(job, tolerance), flat_improver.improve(job, tolerance))
@@ -80,6 +81,10 @@ type Outcome =
 
 fn run(command: Command) -> Outcome {
   claim if succeeds and result is :tuned(_, by_list, by_flat, _) { by_list == by_flat }
+  claim if succeeds and result is :tuned(job, by_list, _, _) {
+    rules.keeps_one_way(job, by_list.tour.visits)
+  }
+
   claim if command is not :time(_) { plain_improver.improve never called }
 
   match command {

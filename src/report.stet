@@ -3,13 +3,15 @@ import unicode
 import ./air
 import ./geometry { ticks_per_unit }
 import ./job { Job }
+import ./legs { air_distance }
 import ./return_pass
+import ./rules { keeps_one_way }
 import ./tour { Improved, Tour, Visit }
 
 // Passes the report to `add` a piece at a time.
 pub fn tuning<E>(job: Job, by_list: Improved, by_flat: Improved, add: fn([u8]) fails E) {
   require by_list == by_flat, "the improvers disagree, which is a bug"
-  proved require by_list == by_flat
+  proved require by_list == by_flat, keeps_one_way(job, by_list.tour.visits)
 
   given = Tour.as_given(job.seams.size)
   before = air.total(job, given)
@@ -30,6 +32,13 @@ pub fn tuning<E>(job: Job, by_list: Improved, by_flat: Improved, add: fn([u8]) f
 
 // Passes `add` the return pass, which follows the report.
 pub fn returning<E>(job: Job, tuned: Tour, add: fn([u8]) fails E) {
+  // The steps listed are the return pass's, and the distance told is theirs.
+  claim before steps(_, listed, _) {
+    listed == return_pass.retrace(job, tuned) and any in_units(ticks) returned _ {
+      ticks == air_distance(return_pass.after(job, tuned), listed.visits)
+    }
+  }
+
   pass = return_pass.retrace(job, tuned)
   distance = in_units(return_pass.total(job, tuned, pass))
   add("\nThe return pass has an air distance of {distance}.\n\n")
@@ -59,6 +68,9 @@ fn verdict(job: Job, before: i128, after: i128) -> Text {
 // Lists the seams in welding order. They're numbered from 1, in the order that they were given.
 // The columns are lined up here, since `format_table` would hold the whole table in memory.
 fn steps<E>(job: Job, tour: Tour, add: fn([u8]) fails E) {
+  // No table, whichever tour it's of, has a one-way seam backwards.
+  proved require keeps_one_way(job, tour.visits)
+
   var line = "", from_width = "from".size
   for visit in tour.visits {
     line.clear()

@@ -29,14 +29,16 @@ pub fn retrace(job: Job, tuned: Tour) -> Tour {
   pass
 }
 
-// The sum of the pass's air moves, in ticks. The first is from where the tuned tour ends.
+// The same seams, with the torch where the tuned tour leaves it.
+pub spec fn after(job: Job, tuned: Tour) -> Job {
+  Job { ..job, start: point(job, source(tuned.visits, tuned.visits.size)) }
+}
+
+// The sum of the pass's air moves, in ticks.
 pub fn total(job: Job, tuned: Tour, pass: Tour) -> i128 {
   require tuned.visits.size == job.seams.size, pass.visits.size == job.seams.size
 
-  claim result == air_distance(
-    Job { ..job, start: point(job, source(tuned.visits, job.seams.size)) },
-    pass.visits,
-  )
+  claim result == air_distance(after(job, tuned), pass.visits)
 
   air.total(Job { ..job, start: air.torch_before(job, tuned.visits, tuned.visits.size) }, pass)
 }
