@@ -62,6 +62,27 @@ Here are the same seams, with the two upright ones given as `oneway`.
        5     4  flipped    410 350 0  410 50 0
        6     6  one way    410 50 0   410 50 80
 
+### The return pass
+For seams that take two runs, `tune --return-pass` prints the usual report and then a second tour.
+It begins where the tuned tour ends, takes the seams in the opposite order, and welds each from its
+other end. It isn't tuned, and no way home is counted. Directions are still told against the job's
+own lines, so `as given` and `flipped` trade places.
+
+    $ tmp/seamtune tune --return-pass demo/bracket.job | tail -n 9
+    The return pass has an air distance of 310.000.
+
+    step  seam  direction  from       to
+       1     6  flipped    410 50 80  410 50 0
+       2     4  as given   410 50 0   410 350 0
+       3     2  flipped    400 350 0  400 50 0
+       4     3  as given   110 50 0   110 350 0
+       5     1  flipped    100 350 0  100 50 0
+       6     5  as given   100 50 0   100 50 80
+
+**A one-way seam isn't turned round.** It has its place in the opposite order, but is welded from
+its first point again, so its two runs start and stop at the same points. The air distance includes
+the move to that point, even for the pass's first step.
+
 ### Timing
 `time` runs all three improvers on more and more of a job's seams, and `sample` makes up a job.
 
@@ -84,8 +105,9 @@ times then include making the first tour.
 
 ### Options, exit codes and speed
 `tune` and `time` read a file or standard input. They take `--rearrange` and `--tolerance DISTANCE`,
-which is 0.000001 by default. `sample` takes `--seed`. The exit code is 1 for a mistake in the job,
-and 2 for a wrong option or a file that can't be read. It's 101 if the output can't be written.
+which is 0.000001 by default. Only `tune` takes `--return-pass`, and `sample` takes `--seed`. The
+exit code is 1 for a mistake in the job, and 2 for a wrong option or a file that can't be read. It's
+101 if the output can't be written.
 
 `tune` runs the list and flat improvers side by side. With AVX-512 it takes about 60 ms and 2.8 MB
 for 5,000 seams, and test/load.sh makes two such jobs. Their times grow at least with the square of
@@ -143,7 +165,16 @@ All of that holds of a rearranged job too, and so does this:
 - A job is rearranged just when it has a one-way seam or asks to be. Any other gets no shift, and
   begins with the tour as given.
 
+Of the return pass:
+- It has every seam exactly once, in the opposite order to the tuned tour.
+- No one-way seam is backwards in it, and every other seam is welded from its other end.
+- Its air distance is the sum of its own air moves, of which the first is from where the tuned tour
+  ends.
+- That pass and that distance are the ones handed over to be printed. Turning them into text is only
+  tested.
+
 Of the commands:
+- No tour with a one-way seam backwards is ever handed over to be printed as a table of steps.
 - `time` runs all three improvers at the same tolerance, and records each one's times under its own
   name.
 - A row is made from the job's start and first seams, and names how many those are. It asks to be
@@ -169,6 +200,9 @@ The proofs begin with a job that has been read, and end with the tours and their
 - Printing the report. On generated jobs, and on 2,000 seams, both air distances are worked out
   again from the job and the printed steps. The generated jobs also check that each one-way seam is
   printed as one, from its first point. The `nearest first` row is only tested on examples.
+- That the return pass is printed just with `--return-pass`, and is made from the tour printed above
+  it. On generated jobs, and on 5,000 seams, its order, its directions and its air distance are
+  worked out again from the job and the two printed tables. Its layout is tested on examples.
 - That each timed call gets its row's seams. The prover can't follow them through extra/timing, so
   the tests compare them at every call of each improver, whatever the times are.
 - The rest of `time`, such as which rows there are and which column a time goes in.
