@@ -141,48 +141,48 @@ compiled. The lemmas are in src/proofs.
 ## What's proved
 This holds for every job and tolerance, however the floats round. An air move's length and the
 tolerance are counted in whole billionths of a unit, and "shorter" is meant in those. NOTES.md has a
-job where that differs from exact geometry.
+job where that differs from exact geometry. Reading the job and the options is only tested, and so is
+turning the answers into text.
 
 Of the list, flat and plain improvers:
-- All three return the same tour and the same count of moves, which are those that the rules give.
-  So the two tours that `tune` compares never differ.
+- All three return the same tour and the same count of moves, which are those that src/rules.stet
+  gives. So the two tours that `tune` compares never differ.
 - That tour has every seam exactly once, in one direction, and no one-way seam backwards.
 - A reversal reverses its stretch, flips each seam in it, and changes no other. Where the flat
   improver makes several in one pass, the result is that of making them in turn.
 - A move is only taken if it shortens the whole air distance by more than the tolerance, so the tour
   never gets longer.
 - They always stop, and then no allowed reversal is left that would save more than the tolerance.
+  How soon they stop isn't proved.
 - They don't panic, unless a job takes 2^63 moves or more. Running out of memory isn't covered.
 
 All of that holds of a rearranged job too, and so does this:
 - Each step of the nearest-first tour goes to the nearest end that may be entered. A tie goes to the
   lower seam number, and then to the direction as given.
-- That tour is used just when it's shorter than the given one by more than the tolerance.
+- That tour is used if, and only if, it's shorter than the given one by more than the tolerance.
 - A stretch that holds a one-way seam is never reversed.
 - A shift keeps the order and directions of its stretch, and of the other seams. It goes to the
   place that saves most, and the earliest on a tie.
 - When the improvers stop, no shift is left that would save more than the tolerance.
-- A job is rearranged just when it has a one-way seam or asks to be. Any other gets no shift, and
+- A job is rearranged if it has a one-way seam, or with `--rearrange`. Any other gets no shift, and
   begins with the tour as given.
 
-Of the return pass:
-- It has every seam exactly once, in the opposite order to the tuned tour.
-- No one-way seam is backwards in it, and every other seam is welded from its other end.
-- Its air distance is the sum of its own air moves, of which the first is from where the tuned tour
-  ends.
-- That pass and that distance are the ones handed over to be printed. Turning them into text is only
-  tested.
+Of the return pass, and the tour that it's made from. That this is the tuned tour is only tested.
+- The pass has every seam exactly once, in the opposite order to that tour.
+- It welds a one-way seam from its first point again, and all the rest from their other ends.
+- Its air distance is the sum of its own air moves. The first of those begins where that tour ends.
+- The steps that go to be printed are the ones whose air distance was worked out.
 
 Of the commands:
-- No tour with a one-way seam backwards is ever handed over to be printed as a table of steps.
-- `time` runs all three improvers at the same tolerance, and records each one's times under its own
+- No tour that goes to be printed has a one-way seam backwards.
+- `time` gives all three improvers the same tolerance, and records each one's times under its own
   name.
-- A row is made from the job's start and first seams, and names how many those are. It asks to be
-  rearranged just when the job does.
+- Each row of `time` is for the job's start and first seams, with `--rearrange` if that was given.
+  Its `seams` column counts those seams. That the timed calls get them is only tested.
 - The plain improver is run for each row of at most 1,024 seams, and never for a larger one, or by
   `tune`.
-- Before a row is made, its improvers' tours and counts of moves are compared. That's checked on
-  every run, though they can't differ.
+- A row is only made once its improvers' tours and counts of moves have been compared. That's
+  checked on every run, though they can't differ.
 
 Of the shortcuts and the distances:
 - Neither the cubes nor the rough measures ever rule out a reversal that pays, or the best place for
