@@ -21,15 +21,16 @@ job() {
   awk "{ k = NR; if ($1) \$1 = \"oneway\"; print }"
 }
 
-tune() {
-  if [ -n "${KEEP:-}" ]; then cp "$1" "$KEEP"; fi
-  timeout 10 "$PROGRAM" tune "$1" > tuned || { echo "$1: tune ended with $?"; exit 1; }
-}
-
-expect_report() {
-  tune "$1"
+# Tunes the jobs that follow a checksum, and compares that with their reports'.
+expect_reports() {
+  expected=$1
+  shift
+  for name; do
+    if [ -n "${KEEP:-}" ]; then cp "$name" "$KEEP"; fi
+    timeout 10 "$PROGRAM" tune "$name" || { echo "$name: tune ended with $?" >&2; exit 1; }
+  done > tuned
   sum=$(cksum < tuned)
-  [ "$sum" = "$2" ] || { echo "$1: the report's checksum is $sum"; head -n 6 tuned; exit 1; }
+  [ "$sum" = "$expected" ] || { echo "$*: the checksum is $sum"; head -n 6 tuned; exit 1; }
 }
 
 {
@@ -41,8 +42,36 @@ row 5000 '100 0 0 0 0 0' '100 0 0 100 0 0' | job 'k > 0' > back-step-all.job
 row 5000 '10 0 0 10 300 0' '10 0 0 10 0 0' | job 'k % 2 == 0 && k >= 1670' > ribs.job
 row 5000 '10 0 0 10 300 0' '10 0 0 10 0 0' | job 'k % 2 == 0' > ribs-even.job
 
-expect_report grating.job '3851022840 251389'
-expect_report back-step.job '842317164 229164'
-expect_report back-step-all.job '2719287119 229131'
-expect_report ribs.job '2743514899 234167'
-expect_report ribs-even.job '467381491 234167'
+expect_reports '3851022840 251389' grating.job
+expect_reports '842317164 229164' back-step.job
+expect_reports '2719287119 229131' back-step-all.job
+expect_reports '2743514899 234167' ribs.job
+expect_reports '467381491 234167' ribs-even.job
+
+# Sets `drawn` to one of its arguments. The shell's own random numbers differ between systems.
+state=1
+draw() {
+  state=$((state * 16807 % 2147483647))
+  shift $((state % $#))
+  drawn=$1
+}
+
+# Prints COUNT parallel seams, of any length, direction and pitch.
+any_row() {
+  draw 0 100 25000; x=$drawn
+  draw 0 100 25000; y=$drawn
+  draw 0 -100 300 25000; across=$drawn
+  draw 0 300 25000; up=$drawn
+  draw '10 0 0' '100 0 0' '0 10 0' '-10 0 0' '10 10 0'
+  row "$1" "$x $y 0 $((x + across)) $((y + up)) 0" "$drawn $drawn"
+}
+
+# One or two such rows, with a third of their seams one-way.
+for number in $(seq 30); do
+  draw 3000 4096 4998 5000; count=$drawn
+  draw 1 2; rows=$drawn
+  for _ in $(seq "$rows"); do any_row $((count / rows)); done > seams
+  draw "k > $count * 2 / 3" "k <= $count / 3" 'k % 3 == 0' "k % 2 == 0 && k > $count / 3"
+  job "$drawn" < seams > "rows-$number.job"
+done
+expect_reports '3469480931 6784487' rows-?.job rows-??.job
