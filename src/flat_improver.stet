@@ -15,7 +15,8 @@ import ./plain_improver
 import ./rules {
   each_pays, improved, is_on_course, paying_place, pays, shifts_from, swept, swept_from,
 }
-import ./shift { Place }
+import ./runs { Runs }
+import ./shift
 import ./tour { Improved, Tour, Visit, are_cuts, reversed, reversed_each }
 
 // The endgame is quicker once a sweep takes no more than one move for this many seams. It only
@@ -184,7 +185,7 @@ fn sweep_shifts(job: Job, edit flat: FlatTour, tolerance: Ticks) -> Int {
   claim flat.is_ready(job, tolerance)
   claim never panics
 
-  var places = shift.places(job, flat.visits()), moves = 0
+  var places = Runs.new(job.seams.size), moves = 0
   for begin in 0..job.seams.size {
     invariant is_on_course(
       whole,
@@ -195,9 +196,9 @@ fn sweep_shifts(job: Job, edit flat: FlatTour, tolerance: Ticks) -> Int {
     for end in begin + 1..min(begin + shift.max_stretch, job.seams.size) + 1 {
       invariant is_on_course(whole, moves, shifts_from(job, tolerance, flat.visits(), begin, end))
 
-      to = best_place(job, flat, places, begin, end, tolerance) else continue
+      to = best_place(job, flat, edit places, begin, end, tolerance) else continue
       flat.shift(job, begin, end, to)
-      places = shift.places(job, flat.visits())
+      places.forget(min(begin, to), max(end, to))
       moves += 1
     }
   }
@@ -209,13 +210,12 @@ fn sweep_shifts(job: Job, edit flat: FlatTour, tolerance: Ticks) -> Int {
 simd fn best_place(
   job: Job,
   flat: FlatTour,
-  places: [Place],
+  edit places: Runs,
   begin: Size,
   end: Size,
   tolerance: Ticks,
 ) -> Size? {
   proved require begin < end <= flat.size, flat.is_ready(job, tolerance)
-  proved require shift.are_places(job, flat.visits(), places)
 
   claim never panics
   claim result == paying_place(job, tolerance, flat.visits(), begin, end)
@@ -229,7 +229,8 @@ simd fn best_place(
 
     leg = flat.next_touching(probe, from)
     proof shift.skip_apart(search, job, flat.visits(), flat.grid, flat.cubes(), probe, from, leg)
-    from = search.try_run(job, flat.visits(), places, leg)
+    from =
+      search.try_runs(job, flat.visits(), edit places, leg, next => probe.touches(flat.cube(next)))
   }
 
   search.best

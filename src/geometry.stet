@@ -5,7 +5,9 @@ pub data Vec3 { x: F64, y: F64, z: F64 }
 
 pub Vec3 is vector
 
-pub fn Vec3.length(self) -> F64 { (@x * @x + @y * @y + @z * @z).sqrt() }
+inline fn Vec3.squared(self) -> F64 { @x * @x + @y * @y + @z * @z }
+
+pub fn Vec3.length(self) -> F64 { @squared().sqrt() }
 
 pub inline fn gap(from: Vec3, to: Vec3) -> F64 { (to - from).length() }
 
@@ -87,7 +89,18 @@ pub inline fn might_save(old_length: F64, new_length: F64, tolerance: Ticks) -> 
   old_length * (1 + float_error) - new_length >= F64(tolerance - 4) * tick
 }
 
-// Whether two new air moves might add fewer than `limit` ticks, in place of an old one.
-pub inline fn might_add_less(old_length: F64, new_length: F64, limit: Int) -> Bool {
-  new_length * (1 - float_error) <= old_length * (1 + float_error) + (F64(limit) + 4) * tick
+// Whether two new air moves might be no longer than `room` together. Square roots are slow, so it
+// goes by their squares: x + y <= r if r * r - x * x - y * y is at least 2 * x * y.
+pub inline fn might_fit(room: F64, one: Vec3, other: Vec3) -> Bool {
+  (p, q) = (one.squared(), other.squared())
+  spare = room * room.abs() - p - q
+  spare * spare.abs() >= 4 * p * q
 }
+
+// The room that a number of ticks gives, with some to spare for rounding.
+pub inline fn room_for(ticks: Int) -> F64 {
+  F64(ticks) * tick + F64(ticks).abs() * (2 * float_error * tick) + 3 * tick
+}
+
+// The same, of an old air move's length.
+pub inline fn room_in(length: F64) -> F64 { length * (1 + 2 * float_error) + 3 * tick }

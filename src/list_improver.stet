@@ -12,7 +12,8 @@ import ./job { Job }
 import ./legs { air_distance }
 import ./plain_improver
 import ./rules { improved, is_on_course, paying_place, pays, shifts_from, swept, swept_from }
-import ./shift { Place }
+import ./runs { Runs }
+import ./shift
 import ./tour { Improved, Tour, Visit, max_seams, reversed, shift_cuts, three_reversals_shift }
 
 pub fn improve(job: Job, tolerance: Ticks) -> Improved {
@@ -134,21 +135,22 @@ fn sweep_shifts(job: Job, edit tour: Tour, tolerance: Ticks) -> Int {
   claim never panics
 
   grid = Grid.fitting(job, tour.visits, tolerance)
-  var cubes = grid.cubes(job, tour.visits), places = shift.places(job, tour.visits), moves = 0
+  var cubes = grid.cubes(job, tour.visits), places = Runs.new(job.seams.size), moves = 0
   for begin in 0..job.seams.size {
-    invariant 0 <= moves <= 3 * begin and shift.are_places(job, tour.visits, places)
+    invariant 0 <= moves <= 3 * begin
     invariant is_on_course(whole, moves, shifts_from(job, tolerance, tour.visits, begin, begin + 1))
 
     for end in begin + 1..min(begin + shift.max_stretch, job.seams.size) + 1 {
       invariant is_on_course(whole, moves, shifts_from(job, tolerance, tour.visits, begin, end))
 
-      to = best_place(job, tour.visits, grid, cubes, places, begin, end, tolerance) else continue
+      to = best_place(job, tour.visits, grid, cubes, edit places, begin, end, tolerance)
+        else continue
       proof three_reversals_shift(tour.visits, begin, end, to)
       (low, middle, high) = shift_cuts(begin, end, to)
       reverse_stretch(job, edit tour, grid, edit cubes, low, middle)
       reverse_stretch(job, edit tour, grid, edit cubes, middle, high)
       reverse_stretch(job, edit tour, grid, edit cubes, low, high)
-      places = shift.places(job, tour.visits)
+      places.forget(min(begin, to), max(end, to))
       moves += 1
     }
   }
@@ -162,14 +164,13 @@ simd fn best_place(
   visits: [Visit],
   grid: Grid,
   cubes: [Cube],
-  places: [Place],
+  edit places: Runs,
   begin: Size,
   end: Size,
   tolerance: Ticks,
 ) -> Size? {
   proved require begin < end <= visits.size, legs.is_for(job, visits), grid.tolerance == tolerance
   proved require cubes.size == visits.size + 1, grid.are_around(job, cubes, visits)
-  proved require shift.are_places(job, visits, places)
 
   claim never panics
   claim result == paying_place(job, tolerance, visits, begin, end)
@@ -179,7 +180,8 @@ simd fn best_place(
   probe = grid.cube_for_shift(search.head, search.tail, search.freed)
   while probe.first_touched(cubes[from..]) is some(skipped) {
     proof shift.skip_apart(search, job, visits, grid, cubes, probe, from, from + skipped)
-    from = search.try_run(job, visits, places, from + skipped)
+    from =
+      search.try_runs(job, visits, edit places, from + skipped, next => probe.touches(cubes[next]))
   }
 
   proof shift.skip_apart(search, job, visits, grid, cubes, probe, from, cubes.size)

@@ -2,13 +2,13 @@
 // the stretch would go into, in the tour as it stands.
 part proofs/shift
 
-import masks
 import ./air
 import ./cube { Cube, Grid }
-import ./geometry { Position, Ticks, distance, gap, max_distance }
+import ./geometry { Position, Ticks, distance, max_distance }
 import ./job { Job }
 import ./legs { added_by, freed_by, is_for, point, source, target }
 import ./rules { shift_saving }
+import ./runs { Runs }
 import ./tour { Visit }
 
 pub const max_stretch = 3
@@ -94,79 +94,30 @@ pub fn Search.try_place(edit self, job: Job, visits: [Visit], leg: Size) {
   if added < @to_beat { (@best, @to_beat) = (leg, added) }
 }
 
-// The air move to a seam, ready to be measured roughly.
-pub data Place { before: Position, after: Position, length: F64 }
-
-pub spec fn are_places(job: Job, visits: [Visit], places: [Place]) -> Bool {
-  places.size == visits.size and every leg in 0..places.size { places[leg].is_of(job, visits, leg) }
-}
-
-spec fn Place.is_of(self, job: Job, visits: [Visit], leg: Int) -> Bool {
-  opaque
-
-  identical(@before, point(job, source(visits, leg)))
-    and identical(@after, point(job, target(visits, leg)))
-    and identical(@length, gap(@before, @after))
-}
-
-pub fn places(job: Job, visits: [Visit]) -> List<Place> {
-  proved require is_for(job, visits)
-
-  claim never panics
-  claim are_places(job, visits, result)
-
-  List.filled_by(visits.size, leg => {
-    (before, after) = (air.torch_before(job, visits, leg), air.entry(job, visits[leg]))
-    Place { before, after, length: gap(before, after) }
-  })
-}
-
-const run = 16
-
-// Tries a run of places from `from` on, and returns where it ends. Where air moves overlap, cubes
-// rule out few of them, and it's far quicker to measure a whole run roughly than each by itself.
-pub inline fn Search.try_run(
+// Tries the places from `from` to the end of a run, and returns where that is. It goes on through
+// later runs while they have nothing hopeful, and begin with a leg that `is_near`.
+pub inline fn Search.try_runs(
   edit self,
   job: Job,
   visits: [Visit],
-  places: [Place],
+  edit places: Runs,
   from: Size,
+  is_near: fn(Size) -> Bool,
 ) -> Size {
-  proved require from <= visits.size, is_for(job, visits), are_places(job, visits, places)
-  proved require @has_tried(job, visits, from)
+  proved require from <= visits.size, is_for(job, visits), @has_tried(job, visits, from)
 
   claim never panics
   claim from < result <= visits.size + 1
   claim @is_like(old self) and @has_tried(job, visits, result)
 
-  if from + run > places.size {
-    @try_place(job, visits, from)
-    return from + 1
+  (first, hopeful) = places.find_hopeful(job, visits, from, @head, @tail, @to_beat, is_near)
+  end = min(first + runs.width, visits.size + 1)
+  if hopeful == 0 { return end }
+  for leg in max(first, from)..end {
+    if (hopeful >> (leg - first)) & 1 == 1 { @try_place(job, visits, leg) }
   }
 
-  nearby = places[from..from + run]
-  hopeful = masks.bitmask_x16(lane => @might_beat(nearby[lane]))
-  prove every lane in 0..run {
-    has_bit(hopeful, lane)
-      or shift_saving(job, visits, @begin, @end, from + lane) <= @freed - @to_beat
-  } by {
-    hopeful_if_better(self, job, visits, nearby[lane], from + lane)
-  }
-
-  if hopeful == 0 { return from + run }
-  for lane in 0..run {
-    if (hopeful >> lane) & 1 == 1 { @try_place(job, visits, from + lane) }
-  }
-
-  from + run
-}
-
-inline fn Search.might_beat(self, place: Place) -> Bool {
-  geometry.might_add_less(
-    place.length,
-    gap(place.before, @head) + gap(@tail, place.after),
-    @to_beat,
-  )
+  end
 }
 
 // How much more air there is from `before` to `after` with a stretch between them.

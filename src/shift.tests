@@ -37,25 +37,16 @@ test "a shift is measured between the farthest corners" {
   expect searched(job, 0, 1, 1_000_000_000 * ticks_per_unit).best == 2
 }
 
-test "the rough measure keeps a place that's better by one tick" (cell: Cell, seed: Int) {
-  job = cell.job(12, seed)
-  visits = Tour.as_given(12).visits
-  var search = Search.new(job, visits, 0, each(1, 3), 0)
-  for place in places(job, visits) {
-    search.to_beat = detour(place.before, search.head, search.tail, place.after) + 1
-    expect search.might_beat(place)
-  }
-}
-
 test "runs find the same place as single tries, wherever the last one ends" (
   cell: Cell,
   seed: Int,
 ) {
   job = cell.job(each(15, 16, 17, 40), seed)
   visits = Tour.as_given(job.seams.size).visits
-  var search = Search.new(job, visits, 5, 7, 0), from = 0
+  var search = Search.new(job, visits, 5, 7, 0), places = Runs.new(visits.size), from = 0
+  is_near = each(false, true)
   while from <= visits.size {
-    from = search.try_run(job, visits, places(job, visits), from)
+    from = search.try_runs(job, visits, edit places, from, _ => is_near)
   }
 
   expect search.best == searched(job, 5, 7, 0).best

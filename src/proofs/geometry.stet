@@ -156,34 +156,3 @@ pub proof fn sums_save_roughly(
 
   claim saves_roughly(lengths.0 + lengths.1, lengths.2 + lengths.3, tolerance)
 }
-
-// The air move a-b is replaced with a-c and d-b.
-pub proof fn detour_adds_roughly(a: Position, b: Position, c: Position, d: Position, limit: Int) {
-  require distance(a, c) + distance(d, b) - distance(a, b) < limit <= 2 * max_distance
-
-  claim might_add_less(gap(a, b), gap(a, c) + gap(d, b), limit)
-
-  distance_is_near_gap(a, b)
-  distance_is_near_gap(a, c)
-  distance_is_near_gap(d, b)
-  lengths_add_roughly(
-    (distance(a, b), distance(a, c), distance(d, b)),
-    (gap(a, b), gap(a, c), gap(d, b)),
-    limit,
-  )
-}
-
-proof fn lengths_add_roughly(ticks: (Ticks, Ticks, Ticks), lengths: (F64, F64, F64), limit: Int) {
-  require is_near(ticks.0, lengths.0), is_near(ticks.1, lengths.1), is_near(ticks.2, lengths.2)
-  require ticks.1 + ticks.2 - ticks.0 < limit <= 2 * max_distance
-
-  claim might_add_less(lengths.0, lengths.1 + lengths.2, limit)
-
-  prove F64(limit)
-    >= F64(ticks.1)
-      + F64(ticks.2)
-      - F64(ticks.0)
-      - 1e-15 * (F64(ticks.0) + F64(ticks.1) + F64(ticks.2))
-
-  cases F64(limit) + 4 >= 0.0
-}

@@ -34,19 +34,3 @@ pub proof fn skip_apart(
     )
   }
 }
-
-// The rough measure never refuses a place that's better than the best so far.
-proof fn hopeful_if_better(search: Search, job: Job, visits: [Visit], place: Place, leg: Int) {
-  require 0 <= leg < visits.size, place.is_of(job, visits, leg)
-  require search.is_in(job, visits), search.to_beat <= search.freed
-
-  claim search.might_beat(place)
-    or shift_saving(job, visits, search.begin, search.end, leg) <= search.freed - search.to_beat
-
-  if shift_saving(job, visits, search.begin, search.end, leg) <= search.freed - search.to_beat {
-    return
-  }
-
-  rules.saving_by_gain(job, visits, search.begin, search.end, leg)
-  geometry.detour_adds_roughly(place.before, place.after, search.head, search.tail, search.to_beat)
-}

@@ -1,0 +1,104 @@
+// Air moves that are laid out to be measured roughly, a run at a time. Where they overlap, cubes
+// rule out few of them, and this is far quicker than measuring each by itself.
+import masks { Lane16 }
+import ./air
+import ./geometry { Position, Vec3, gap, might_fit, room_for, room_in }
+import ./job { Job }
+import ./tour { Visit }
+
+pub const width = 16
+
+// Two ends that a move could join to two others, and the length that freeing them makes room for.
+pub data Opening { from: Vec3, to: Vec3, room: F64 }
+
+pub inline fn Opening.of_leg(job: Job, visits: [Visit], leg: Size) -> Opening {
+  (from, to) = (air.torch_before(job, visits, leg), air.entry(job, visits[leg]))
+  Opening { from, to, room: room_in(gap(from, to)) }
+}
+
+// Whether the two might have room for an air move between their `from`s, and one between their
+// `to`s.
+inline fn Opening.might_join(self, other: Opening) -> Bool {
+  might_fit(@room + other.room, other.from - @from, other.to - @to)
+}
+
+data Points { x: [F64; width], y: [F64; width], z: [F64; width] }
+
+inline fn Points.get(self, lane: Lane16) -> Vec3 { Vec3 { x: @x[lane], y: @y[lane], z: @z[lane] } }
+
+inline fn Points.set(edit self, lane: Lane16, point: Vec3) {
+  (@x[lane], @y[lane], @z[lane]) = (point.x, point.y, point.z)
+}
+
+// An opening for each lane of a vector.
+pub type Run { from: Points, to: Points, room: [F64; width] }
+
+pub fn Run.empty() -> Run {
+  zeros = [0.0; width]
+  points = Points { x: zeros, y: zeros, z: zeros }
+  Run { from: points, to: points, room: zeros }
+}
+
+pub inline fn Run.get(self, lane: Lane16) -> Opening {
+  Opening { from: @from.get(lane), to: @to.get(lane), room: @room[lane] }
+}
+
+pub inline fn Run.set(edit self, lane: Lane16, opening: Opening) {
+  @from.set(lane, opening.from)
+  @to.set(lane, opening.to)
+  @room[lane] = opening.room
+}
+
+// The lanes that might be joined to `other`.
+pub inline fn Run.hopeful(self, other: Opening) -> u16 {
+  masks.bitmask_x16(lane => @get(lane).might_join(other))
+}
+
+// A tour's legs, in runs that are only laid out when they're needed.
+pub type Runs { runs: List<Run>, is_stale: List<Bool> }
+
+pub fn Runs.new(seam_count: Size) -> Runs {
+  Runs { runs: [], is_stale: List.filled(seam_count / width + 1, true) }
+}
+
+// Call this when a move has rearranged the seams from `begin` up to `end`.
+pub inline fn Runs.forget(edit self, begin: Size, end: Size) {
+  @is_stale[begin / width..end / width + 1].fill(true)
+}
+
+// Looks from `from` on for legs that might grow by fewer than `limit` ticks, if each led to `head`
+// instead, and went on from `tail`. It returns the first leg of a run and those of its lanes, once
+// there are some or the next run doesn't begin with a leg that `is_near`.
+pub inline fn Runs.find_hopeful(
+  edit self,
+  job: Job,
+  visits: [Visit],
+  from: Size,
+  head: Position,
+  tail: Position,
+  limit: Int,
+  is_near: fn(Size) -> Bool,
+) -> (Size, u16) {
+  other = Opening { from: head, to: tail, room: room_for(limit) }
+  var at = from / width, wanted = u16.max_value() <<% (from % width)
+
+  // The last run is short, and is left to be measured exactly.
+  while at < visits.size / width {
+    if @is_stale[at] { @lay_out(job, visits, at) }
+    wanted &= @runs[at].hopeful(other)
+    if wanted != 0 or not is_near((at + 1) * width) { break }
+    (at, wanted) = (at + 1, u16.max_value())
+  }
+
+  (at * width, wanted)
+}
+
+simd fn Runs.lay_out(edit self, job: Job, visits: [Visit], at: Size) {
+  if at >= @runs.size { @runs.grow_to(at + 1, Run.empty()) }
+  edit run = @runs[at]
+  for lane in 0..width {
+    run.set(lane, Opening.of_leg(job, visits, at * width + lane))
+  }
+
+  @is_stale[at] = false
+}

@@ -1,0 +1,45 @@
+import ./geometry { distance }
+import ./helpers { Cell, at, sample_job }
+import ./tour { Tour }
+
+// How much a leg grows if it leads to `head` instead, and goes on from `tail`.
+fn growth(job: Job, visits: [Visit], leg: Size, head: Position, tail: Position) -> Int {
+  (from, to) = (air.torch_before(job, visits, leg), air.entry(job, visits[leg]))
+  distance(from, head) + distance(tail, to) - distance(from, to)
+}
+
+test "the rough measure keeps a leg that's under the limit by one tick" (cell: Cell, seed: Int) {
+  job = cell.job(2 * width, seed)
+  visits = Tour.as_given(job.seams.size).visits
+  [head, tail] = job.seams[5].ends
+  var runs = Runs.new(visits.size)
+  for leg in 0..visits.size {
+    limit = growth(job, visits, leg, head, tail) + 1
+    (first, lanes) = runs.find_hopeful(job, visits, leg, head, tail, limit, _ => true)
+    expect first + lanes.trailing_zeros() == leg
+  }
+}
+
+test "it rules out a leg that's over the limit by a millionth, even one of no length" {
+  job = helpers.parse("start 1 2 3" + "\nseam 1 2 3  1 2 3".repeat(2 * width))
+  visits = Tour.as_given(job.seams.size).visits
+  head = each(at(1, 2, 3), at(9, 9, 9))
+  limit = growth(job, visits, 0, head, job.start) - 1000
+  var runs = Runs.new(visits.size)
+  expect runs.find_hopeful(job, visits, 3, head, job.start, limit, _ => false) == (0, 0)
+  expect runs.find_hopeful(job, visits, 3, head, job.start, limit, _ => true).0 == 2 * width
+}
+
+test "runs are laid out again after a move, up to the leg out of its stretch" {
+  job = sample_job(4 * width, 1)
+  var tour = Tour.as_given(job.seams.size), runs = Runs.new(job.seams.size)
+  for run in 0..4 { runs.lay_out(job, tour.visits, run) }
+  tour.reverse(width - 1, 2 * width - 1)
+  runs.forget(width - 1, 2 * width)
+  expect runs.is_stale[..4] == [true, true, true, false]
+
+  _ = runs.find_hopeful(job, tour.visits, 0, job.start, job.start, -1000, _ => true)
+  for leg in 0..4 * width {
+    expect runs.runs[leg / width].get(leg % width) == Opening.of_leg(job, tour.visits, leg)
+  }
+}
