@@ -4,6 +4,7 @@ part proofs/flat_improver
 
 import cpu/simd512
 import ./air
+import ./changes { Changes }
 import ./cube { Cube }
 import ./endgame
 import ./first_tour
@@ -37,7 +38,7 @@ pub fn improve(job: Job, tolerance: Ticks) -> Improved {
   prove plain_improver.improve.after(plain_improver.improve.passes()).moves == whole.moves
 
   first = first_tour.choose(job, tolerance)
-  var flat = FlatTour.of(job, first, tolerance), moves = 0
+  var flat = FlatTour.of(job, first, tolerance), changes = Changes.new(job.seams.size), moves = 0
   flat.fit_cubes(job, tolerance)
   loop {
     invariant flat.is_ready(job, tolerance)
@@ -45,10 +46,14 @@ pub fn improve(job: Job, tolerance: Ticks) -> Improved {
     decreases air_distance(job, flat.visits())
 
     proof rules.take_round(job, tolerance, flat.visits())
-    var taken = sweep(job, edit flat, tolerance)
-    if job.is_rearranged() { taken += sweep_shifts(job, edit flat, tolerance) }
+    var taken = sweep(job, edit flat, edit changes, tolerance)
+    if job.is_rearranged() {
+      taken += sweep_shifts(job, edit flat, edit changes, tolerance)
+    }
+
     if taken == 0 { break }
     moves += taken
+    changes.end_round()
     flat.fit_cubes(job, tolerance)
     if taken > flat.size / endgame_share or job.is_rearranged() { continue }
     if endgame.finish(job, edit flat, tolerance, max_listed: 2 * flat.size) is some(rest) {
@@ -61,7 +66,7 @@ pub fn improve(job: Job, tolerance: Ticks) -> Improved {
 }
 
 // Tries every stretch that may be reversed once, and returns how many it reversed.
-simd fn sweep(job: Job, edit flat: FlatTour, tolerance: Ticks) -> Int {
+simd fn sweep(job: Job, edit flat: FlatTour, edit changes: Changes, tolerance: Ticks) -> Int {
   proved require flat.is_ready(job, tolerance)
 
   spec whole = swept(job, tolerance, old flat.visits())
@@ -84,7 +89,11 @@ simd fn sweep(job: Job, edit flat: FlatTour, tolerance: Ticks) -> Int {
     if first > limit { limit = air.next_one_way(job, flat.visits(), first) }
     find_moves(job, flat, first, limit, tolerance, edit cuts)
     proof limit_survives(job, flat.visits(), cuts, cuts.size - 1, limit)
-    if cuts.size > 1 { flat.reverse_each(job, cuts) }
+    if cuts.size > 1 {
+      flat.reverse_each(job, cuts)
+      changes.follow_reversal(first, cuts[cuts.size - 1])
+    }
+
     proof if first < limit { rules.within_limit(job, flat.visits(), first, limit, limit) }
     moves += cuts.size - 1
   }
@@ -177,7 +186,7 @@ inline fn find_moves(
 }
 
 // Tries every stretch of up to three seams once, and returns how many it shifted.
-fn sweep_shifts(job: Job, edit flat: FlatTour, tolerance: Ticks) -> Int {
+fn sweep_shifts(job: Job, edit flat: FlatTour, edit changes: Changes, tolerance: Ticks) -> Int {
   proved require flat.is_ready(job, tolerance)
 
   spec whole = shifts_from(job, tolerance, old flat.visits(), 0, 1)
@@ -186,6 +195,7 @@ fn sweep_shifts(job: Job, edit flat: FlatTour, tolerance: Ticks) -> Int {
   claim never panics
 
   var places = Runs.new(job.seams.size), moves = 0
+  var next = changes.next_to_shift(job, flat.visits(), 0, tolerance)
   for begin in 0..job.seams.size {
     invariant is_on_course(
       whole,
@@ -193,11 +203,17 @@ fn sweep_shifts(job: Job, edit flat: FlatTour, tolerance: Ticks) -> Int {
       shifts_from(job, tolerance, flat.visits(), begin, begin + 1),
     )
 
+    if begin > next {
+      next = changes.next_to_shift(job, flat.visits(), begin, tolerance)
+    }
+
+    if begin < next { continue }
     for end in begin + 1..min(begin + shift.max_stretch, job.seams.size) + 1 {
       invariant is_on_course(whole, moves, shifts_from(job, tolerance, flat.visits(), begin, end))
 
       to = best_place(job, flat, edit places, begin, end, tolerance) else continue
       flat.shift(job, begin, end, to)
+      changes.follow_shift(begin, end, to)
       places.forget(min(begin, to), max(end, to))
       moves += 1
     }
@@ -229,8 +245,7 @@ simd fn best_place(
 
     leg = flat.next_touching(probe, from)
     proof shift.skip_apart(search, job, flat.visits(), flat.grid, flat.cubes(), probe, from, leg)
-    from =
-      search.try_runs(job, flat.visits(), edit places, leg, next => probe.touches(flat.cube(next)))
+    from = search.try_runs(job, flat.visits(), edit places, leg, at => probe.touches(flat.cube(at)))
   }
 
   search.best

@@ -1,5 +1,5 @@
 import ./geometry { ticks_per_unit }
-import ./helpers { Cell, GridJob, sample_job, with_one_way }
+import ./helpers { Cell, GridJob, Regular, sample_job, with_one_way }
 
 test "it breaks ties as the plain improver does" (grid: GridJob) {
   tolerance = each(0, ticks_per_unit)
@@ -42,6 +42,12 @@ test "it agrees with the plain improver around one-way seams in every kind of ce
 ) {
   job = with_one_way(cell.job(count % 40, seed), mask)
   tolerance = (1 << (shift % 62)) - 1
+  expect improve(job, tolerance) == plain_improver.improve(job, tolerance)
+}
+
+test "it agrees with the plain improver on regular jobs, where most legs are calm" {
+  job = each(Regular.all).job(64)
+  tolerance = each(0, 1000)
   expect improve(job, tolerance) == plain_improver.improve(job, tolerance)
 }
 

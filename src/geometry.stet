@@ -104,3 +104,9 @@ pub inline fn room_for(ticks: Int) -> F64 {
 
 // The same, of an old air move's length.
 pub inline fn room_in(length: F64) -> F64 { length * (1 + 2 * float_error) + 3 * tick }
+
+// The same, of what's left beyond the tolerance when old air moves are replaced with a new one.
+pub inline fn room_freed(old_length: F64, new_length: F64, tolerance: Ticks) -> F64 {
+  used = new_length + F64(tolerance) * tick
+  old_length * (1 + 2 * float_error) - used * (1 - 2 * float_error) + 5 * tick
+}

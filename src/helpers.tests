@@ -68,3 +68,22 @@ fn Cell.any_point(self, edit rng: random.Rng) -> Position {
   (x, y, z) = (rng.float(), rng.float(), rng.float())
   at(@corner + x * @size.x, @corner + y * @size.y, @corner + z * @size.z)
 }
+
+// Regular jobs, which take many rounds with few moves in each.
+pub type Regular = back_step | ribs | grating
+
+pub fn Regular.job(self, seam_count: Size) -> Job {
+  half = seam_count / 2
+  seams = List.filled_by(seam_count, seam => {
+    (k, is_late) = (F64(seam), 3 * seam >= 2 * seam_count)
+    (along, across) = (10 * F64(seam % half), 10 * F64(half))
+    match self {
+      :back_step => Seam { ends: [at(100 * k + 100, 0, 0), at(100 * k, 0, 0)], is_one_way: is_late }
+      :ribs => Seam { ends: [at(10 * k, 0, 0), at(10 * k, 300, 0)], is_one_way: seam % 2 == 1 }
+      :grating if seam < half => Seam { ends: [at(along, 0, 0), at(along, across, 0)] }
+      :grating => Seam { ends: [at(0, along, 0), at(across, along, 0)], is_one_way: is_late }
+    }
+  })
+
+  Job { start: at(0, 0, 0), seams }
+}

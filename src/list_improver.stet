@@ -5,6 +5,7 @@ part proofs/list_improver
 
 import cpu/simd512
 import ./air
+import ./changes { Changes }
 import ./cube { Cube, Grid }
 import ./first_tour
 import ./geometry { Ticks }
@@ -30,20 +31,24 @@ pub fn improve(job: Job, tolerance: Ticks) -> Improved {
   prove plain_improver.improve.after(plain_improver.improve.passes()).moves == whole.moves
 
   first = first_tour.choose(job, tolerance)
-  var tour = first, moves = 0
+  var tour = first, changes = Changes.new(job.seams.size), moves = 0
   loop {
     invariant moves >= 0 and is_on_course(whole, moves, improved(job, tolerance, tour.visits))
     decreases air_distance(job, tour.visits)
 
-    var taken = sweep(job, edit tour, tolerance)
-    if job.is_rearranged() { taken += sweep_shifts(job, edit tour, tolerance) }
+    var taken = sweep(job, edit tour, edit changes, tolerance)
+    if job.is_rearranged() {
+      taken += sweep_shifts(job, edit tour, edit changes, tolerance)
+    }
+
     if taken == 0 { return Improved { first, tour, moves } }
     moves += taken
+    changes.end_round()
   }
 }
 
 // Tries every stretch that may be reversed once, and returns how many it reversed.
-fn sweep(job: Job, edit tour: Tour, tolerance: Ticks) -> Int {
+fn sweep(job: Job, edit tour: Tour, edit changes: Changes, tolerance: Ticks) -> Int {
   require tour.visits.size == job.seams.size
 
   spec whole = swept(job, tolerance, old tour.visits)
@@ -73,6 +78,7 @@ fn sweep(job: Job, edit tour: Tour, tolerance: Ticks) -> Int {
       proof rules.within_limit(job, tour.visits, first, last + 1, limit)
       if reversal_pays(job, tour, first, last, tolerance) {
         reverse_stretch(job, edit tour, grid, edit cubes, first, last + 1)
+        changes.follow_reversal(first, last + 1)
         moves += 1
       }
 
@@ -127,7 +133,7 @@ fn reverse_stretch(
 }
 
 // Tries every stretch of up to three seams once, and returns how many it shifted.
-fn sweep_shifts(job: Job, edit tour: Tour, tolerance: Ticks) -> Int {
+fn sweep_shifts(job: Job, edit tour: Tour, edit changes: Changes, tolerance: Ticks) -> Int {
   require tour.visits.size == job.seams.size
 
   spec whole = shifts_from(job, tolerance, old tour.visits, 0, 1)
@@ -136,10 +142,16 @@ fn sweep_shifts(job: Job, edit tour: Tour, tolerance: Ticks) -> Int {
 
   grid = Grid.fitting(job, tour.visits, tolerance)
   var cubes = grid.cubes(job, tour.visits), places = Runs.new(job.seams.size), moves = 0
+  var next = changes.next_to_shift(job, tour.visits, 0, tolerance)
   for begin in 0..job.seams.size {
     invariant 0 <= moves <= 3 * begin
     invariant is_on_course(whole, moves, shifts_from(job, tolerance, tour.visits, begin, begin + 1))
 
+    if begin > next {
+      next = changes.next_to_shift(job, tour.visits, begin, tolerance)
+    }
+
+    if begin < next { continue }
     for end in begin + 1..min(begin + shift.max_stretch, job.seams.size) + 1 {
       invariant is_on_course(whole, moves, shifts_from(job, tolerance, tour.visits, begin, end))
 
@@ -150,6 +162,7 @@ fn sweep_shifts(job: Job, edit tour: Tour, tolerance: Ticks) -> Int {
       reverse_stretch(job, edit tour, grid, edit cubes, low, middle)
       reverse_stretch(job, edit tour, grid, edit cubes, middle, high)
       reverse_stretch(job, edit tour, grid, edit cubes, low, high)
+      changes.follow_shift(begin, end, to)
       places.forget(min(begin, to), max(end, to))
       moves += 1
     }
@@ -181,7 +194,7 @@ simd fn best_place(
   while probe.first_touched(cubes[from..]) is some(skipped) {
     proof shift.skip_apart(search, job, visits, grid, cubes, probe, from, from + skipped)
     from =
-      search.try_runs(job, visits, edit places, from + skipped, next => probe.touches(cubes[next]))
+      search.try_runs(job, visits, edit places, from + skipped, leg => probe.touches(cubes[leg]))
   }
 
   proof shift.skip_apart(search, job, visits, grid, cubes, probe, from, cubes.size)

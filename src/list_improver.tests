@@ -1,5 +1,5 @@
 import ./geometry { Vec3, ticks_per_unit }
-import ./helpers { Cell, GridJob, parse, sample_job, with_one_way }
+import ./helpers { Cell, GridJob, Regular, parse, sample_job, with_one_way }
 import ./tour { Visit }
 
 // The model follows the spec's words, and calls none of the program's code. It carries each seam's
@@ -133,6 +133,12 @@ test "it agrees with the plain improver around one-way seams in every kind of ce
 ) {
   job = with_one_way(cell.job(count % 40, seed), mask)
   tolerance = (1 << (shift % 62)) - 1
+  expect improve(job, tolerance) == plain_improver.improve(job, tolerance)
+}
+
+test "it agrees with the plain improver on regular jobs, where most legs are calm" {
+  job = each(Regular.all).job(64)
+  tolerance = each(0, 1000)
   expect improve(job, tolerance) == plain_improver.improve(job, tolerance)
 }
 

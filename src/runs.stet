@@ -2,7 +2,7 @@
 // rule out few of them, and this is far quicker than measuring each by itself.
 import masks { Lane16 }
 import ./air
-import ./geometry { Position, Vec3, gap, might_fit, room_for, room_in }
+import ./geometry { Position, Ticks, Vec3, gap, might_fit, room_for, room_freed, room_in }
 import ./job { Job }
 import ./tour { Visit }
 
@@ -14,6 +14,20 @@ pub data Opening { from: Vec3, to: Vec3, room: F64 }
 pub inline fn Opening.of_leg(job: Job, visits: [Visit], leg: Size) -> Opening {
   (from, to) = (air.torch_before(job, visits, leg), air.entry(job, visits[leg]))
   Opening { from, to, room: room_in(gap(from, to)) }
+}
+
+// The seams from `begin` up to `end`, which mustn't end the tour, if they're taken out of it.
+pub inline fn Opening.of_stretch(
+  job: Job,
+  visits: [Visit],
+  begin: Size,
+  end: Size,
+  tolerance: Ticks,
+) -> Opening {
+  (before, head) = (air.torch_before(job, visits, begin), air.entry(job, visits[begin]))
+  (tail, after) = (air.exit(job, visits[end - 1]), air.entry(job, visits[end]))
+  room = room_freed(gap(before, head) + gap(tail, after), gap(before, after), tolerance)
+  Opening { from: head, to: tail, room }
 }
 
 // Whether the two might have room for an air move between their `from`s, and one between their
@@ -52,6 +66,14 @@ pub inline fn Run.set(edit self, lane: Lane16, opening: Opening) {
 // The lanes that might be joined to `other`.
 pub inline fn Run.hopeful(self, other: Opening) -> u16 {
   masks.bitmask_x16(lane => @get(lane).might_join(other))
+}
+
+// The lanes that might be joined to a tour's last end. No air move is freed there, or leads on.
+pub inline fn Run.hopeful_after(self, end: Position) -> u16 {
+  masks.bitmask_x16(lane => {
+    opening = @get(lane)
+    opening.might_join(Opening { from: end, to: opening.to, room: room_for(0) })
+  })
 }
 
 // A tour's legs, in runs that are only laid out when they're needed.
