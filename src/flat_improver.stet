@@ -76,6 +76,7 @@ simd fn sweep(job: Job, edit flat: FlatTour, edit changes: Changes, tolerance: T
 
   simd512.enable()
   var moves = 0, cuts = List<Size>(), limit = air.next_one_way(job, flat.visits(), 0)
+  var recent = changes.next_recent(0)
   for first in 0..flat.size {
     invariant flat.size == old flat.size and flat.is_ready(job, tolerance)
     invariant 0 <= moves <= first * tour.max_seams
@@ -87,11 +88,16 @@ simd fn sweep(job: Job, edit flat: FlatTour, edit changes: Changes, tolerance: T
     )
 
     if first > limit { limit = air.next_one_way(job, flat.visits(), first) }
-    find_moves(job, flat, first, limit, tolerance, edit cuts)
+    if first > recent { recent = changes.next_recent(first) }
+
+    // A stretch can only pay if it reaches a recent leg.
+    from = min(max(first, recent - 1), limit)
+    find_moves(job, flat, first, from, limit, tolerance, edit cuts)
     proof limit_survives(job, flat.visits(), cuts, cuts.size - 1, limit)
     if cuts.size > 1 {
       flat.reverse_each(job, cuts)
       changes.follow_reversal(first, cuts[cuts.size - 1])
+      recent = first
     }
 
     proof if first < limit { rules.within_limit(job, flat.visits(), first, limit, limit) }
@@ -102,11 +108,13 @@ simd fn sweep(job: Job, edit flat: FlatTour, edit changes: Changes, tolerance: T
 }
 
 // Leaves `first` in `cuts`, and then the position after each stretch from there that's to be
-// reversed. None has to be reversed yet, since all that a later try sees of it is its new head.
+// reversed. None has to be reversed yet, since all that a later try sees of it is its new head. The
+// stretches that end by `from` are known not to pay.
 inline fn find_moves(
   job: Job,
   flat: FlatTour,
   first: Size,
+  from: Size,
   limit: Size,
   tolerance: Ticks,
   edit cuts: List<Size>,
@@ -134,7 +142,7 @@ inline fn find_moves(
   prove legs.is_for(job, visits)
   prove legs.has_ends(job, visits, first)
   before = air.torch_before(job, visits, first)
-  var head = air.entry(job, visits[first]), probe = flat.cube(first), leg = first
+  var head = air.entry(job, visits[first]), probe = flat.cube(first), leg = from
   proof unfold reversed_each(visits, cuts, 0)
   while leg < limit {
     // The tour as it will be once the moves so far have been made.

@@ -69,8 +69,8 @@ fn Cell.any_point(self, edit rng: random.Rng) -> Position {
   at(@corner + x * @size.x, @corner + y * @size.y, @corner + z * @size.z)
 }
 
-// Regular jobs, which take many rounds with few moves in each.
-pub type Regular = back_step | ribs | grating
+// Regular jobs, which take many rounds, and leave most of the tour alone in each.
+pub type Regular = back_step | ribs | grating | corner
 
 pub fn Regular.job(self, seam_count: Size) -> Job {
   half = seam_count / 2
@@ -80,6 +80,7 @@ pub fn Regular.job(self, seam_count: Size) -> Job {
     match self {
       :back_step => Seam { ends: [at(100 * k + 100, 0, 0), at(100 * k, 0, 0)], is_one_way: is_late }
       :ribs => Seam { ends: [at(10 * k, 0, 0), at(10 * k, 300, 0)], is_one_way: seam % 2 == 1 }
+      :corner => Seam { ends: [at(4 * k + 4, 0, 0), at(0, 4 * k + 4, 0)] }
       :grating if seam < half => Seam { ends: [at(along, 0, 0), at(along, across, 0)] }
       :grating => Seam { ends: [at(0, along, 0), at(across, along, 0)], is_one_way: is_late }
     }

@@ -57,7 +57,7 @@ fn sweep(job: Job, edit tour: Tour, edit changes: Changes, tolerance: Ticks) -> 
 
   grid = Grid.fitting(job, tour.visits, tolerance)
   var cubes = grid.cubes(job, tour.visits), moves = 0
-  var limit = air.next_one_way(job, tour.visits, 0)
+  var limit = air.next_one_way(job, tour.visits, 0), recent = changes.next_recent(0)
   for first in 0..job.seams.size {
     invariant first > limit or rules.is_limit(job, tour.visits, first, limit)
 
@@ -65,9 +65,11 @@ fn sweep(job: Job, edit tour: Tour, edit changes: Changes, tolerance: Ticks) -> 
     invariant is_on_course(whole, moves, swept_from(job, tolerance, tour.visits, first, first + 1))
 
     if first > limit { limit = air.next_one_way(job, tour.visits, first) }
+    if first > recent { recent = changes.next_recent(first) }
 
-    // The air move out of a stretch is the one to the seam after it.
-    var from = first
+    // The air move out of a stretch is the one to the seam after it. A stretch can only pay if it
+    // reaches a recent leg.
+    var from = min(max(first, recent - 1), limit)
     while cubes[first].first_touched(cubes[from + 1..limit + 1]) is some(skipped) {
       invariant is_on_course(whole, moves, swept_from(job, tolerance, tour.visits, first, from + 1))
       invariant 0 <= moves <= first * max_seams + from
@@ -79,6 +81,7 @@ fn sweep(job: Job, edit tour: Tour, edit changes: Changes, tolerance: Ticks) -> 
       if reversal_pays(job, tour, first, last, tolerance) {
         reverse_stretch(job, edit tour, grid, edit cubes, first, last + 1)
         changes.follow_reversal(first, last + 1)
+        recent = first
         moves += 1
       }
 
