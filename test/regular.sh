@@ -41,12 +41,14 @@ row 5000 '100 0 0 0 0 0' '100 0 0 100 0 0' | job 'k > 3334' > back-step.job
 row 5000 '100 0 0 0 0 0' '100 0 0 100 0 0' | job 'k > 0' > back-step-all.job
 row 5000 '10 0 0 10 300 0' '10 0 0 10 0 0' | job 'k % 2 == 0 && k >= 1670' > ribs.job
 row 5000 '10 0 0 10 300 0' '10 0 0 10 0 0' | job 'k % 2 == 0' > ribs-even.job
+row 4999 '4 0 0 0 4 0' '4 0 0 0 4 0' | job 0 > corner.job
 
 expect_reports '3851022840 251389' grating.job
 expect_reports '842317164 229164' back-step.job
 expect_reports '2719287119 229131' back-step-all.job
 expect_reports '2743514899 234167' ribs.job
 expect_reports '467381491 234167' ribs-even.job
+expect_reports '583406247 217431' corner.job
 
 # Sets `drawn` to one of its arguments. The shell's own random numbers differ between systems.
 state=1
