@@ -77,3 +77,12 @@ for number in $(seq 30); do
   job "$drawn" < seams > "rows-$number.job"
 done
 expect_reports '3469480931 6784487' rows-?.job rows-??.job
+
+# Diagonals across any corner, whose long air moves all overlap. None is one-way.
+for number in $(seq 8); do
+  draw 2500 3333 4000 4500 5000; count=$drawn
+  draw 1 4 10 -4; x=$drawn
+  draw "0 $x 0" "0 0 $x" "0 $((2 * x)) 0" "$x $x 0" "0 $x $x"
+  row "$count" "$x 0 0 $drawn" "$x 0 0 $drawn" | job 0 > "corner-$number.job"
+done
+expect_reports '3737310737 1320706' corner-?.job
