@@ -16,7 +16,7 @@ import ./plain_improver
 import ./rules {
   each_pays, improved, is_on_course, paying_place, pays, shifts_from, swept, swept_from,
 }
-import ./runs { Runs }
+import ./runs { Crowding, Runs }
 import ./shift
 import ./tour { Improved, Tour, Visit, are_cuts, reversed, reversed_each }
 
@@ -76,7 +76,7 @@ simd fn sweep(job: Job, edit flat: FlatTour, edit changes: Changes, tolerance: T
 
   simd512.enable()
   var moves = 0, cuts = List<Size>(), limit = air.next_one_way(job, flat.visits(), 0)
-  var recent = changes.next_recent(0)
+  var recent = changes.next_recent(0), runs = Runs.new(flat.size)
   for first in 0..flat.size {
     invariant flat.size == old flat.size and flat.is_ready(job, tolerance)
     invariant 0 <= moves <= first * tour.max_seams
@@ -92,11 +92,12 @@ simd fn sweep(job: Job, edit flat: FlatTour, edit changes: Changes, tolerance: T
 
     // A stretch can only pay if it reaches a recent leg.
     from = min(max(first, recent - 1), limit)
-    find_moves(job, flat, first, from, limit, tolerance, edit cuts)
+    find_moves(job, flat, first, from, limit, tolerance, edit runs, edit cuts)
     proof limit_survives(job, flat.visits(), cuts, cuts.size - 1, limit)
     if cuts.size > 1 {
       flat.reverse_each(job, cuts)
       changes.follow_reversal(first, cuts[cuts.size - 1])
+      runs.forget(first, cuts[cuts.size - 1])
       recent = first
     }
 
@@ -117,6 +118,7 @@ inline fn find_moves(
   from: Size,
   limit: Size,
   tolerance: Ticks,
+  edit runs: Runs,
   edit cuts: List<Size>,
 ) {
   proved require first < flat.size, flat.is_ready(job, tolerance)
@@ -143,6 +145,7 @@ inline fn find_moves(
   prove legs.has_ends(job, visits, first)
   before = air.torch_before(job, visits, first)
   var head = air.entry(job, visits[first]), probe = flat.cube(first), leg = from
+  var crowding = Crowding.new()
   proof unfold reversed_each(visits, cuts, 0)
   while leg < limit {
     // The tour as it will be once the moves so far have been made.
@@ -158,7 +161,8 @@ inline fn find_moves(
       swept_from(job, tolerance, now, first, leg + 1),
     )
 
-    spec (tried, earlier, was) = (leg, cuts, now)
+    spec (earlier, was) = (cuts, now)
+    tried = leg
     leg = flat.next_touching(probe, leg + 1)
     proof limit_survives(job, visits, cuts, cuts.size - 1, limit)
     if leg > limit {
@@ -167,6 +171,17 @@ inline fn find_moves(
     }
 
     proof skip_apart(job, flat, cuts, probe, tried + 1, leg)
+    if crowding.is_crowded(leg - tried - 1) {
+      next = runs.next_to_exchange(job, visits, leg, before, head, tolerance, at => {
+        at <= limit and probe.touches(flat.cube(at))
+      })
+
+      if next > leg {
+        leg = min(next - 1, limit)
+        continue
+      }
+    }
+
     proof rules.within_limit(job, was, first, leg, limit)
     proof measure_try(job, tolerance, visits, cuts, leg)
     prove 0 < leg <= visits.size and visits[leg - 1].seam() < job.seams.size
@@ -174,7 +189,7 @@ inline fn find_moves(
     tail = air.exit(job, visits[leg - 1])
     if air.exchange_pays(before, head, tail, air.entry_at(job, visits, leg), tolerance) {
       cuts.push(leg)
-      (head, probe) = (tail, flat.grid.cube(before, tail))
+      (head, probe, crowding) = (tail, flat.grid.cube(before, tail), Crowding.new())
       proof add_move(job, tolerance, visits, earlier, cuts)
       proof cube.own_cube_is_around(flat.grid, job, source(visits, first), source(visits, leg))
     } else {

@@ -13,7 +13,7 @@ import ./job { Job }
 import ./legs { air_distance }
 import ./plain_improver
 import ./rules { improved, is_on_course, paying_place, pays, shifts_from, swept, swept_from }
-import ./runs { Runs }
+import ./runs { Crowding, Runs }
 import ./shift
 import ./tour { Improved, Tour, Visit, max_seams, reversed, shift_cuts, three_reversals_shift }
 
@@ -56,7 +56,7 @@ fn sweep(job: Job, edit tour: Tour, edit changes: Changes, tolerance: Ticks) -> 
   claim never panics
 
   grid = Grid.fitting(job, tour.visits, tolerance)
-  var cubes = grid.cubes(job, tour.visits), moves = 0
+  var cubes = grid.cubes(job, tour.visits), runs = Runs.new(job.seams.size), moves = 0
   var limit = air.next_one_way(job, tour.visits, 0), recent = changes.next_recent(0)
   for first in 0..job.seams.size {
     invariant first > limit or rules.is_limit(job, tour.visits, first, limit)
@@ -69,7 +69,7 @@ fn sweep(job: Job, edit tour: Tour, edit changes: Changes, tolerance: Ticks) -> 
 
     // The air move out of a stretch is the one to the seam after it. A stretch can only pay if it
     // reaches a recent leg.
-    var from = min(max(first, recent - 1), limit)
+    var from = min(max(first, recent - 1), limit), crowding = Crowding.new()
     while cubes[first].first_touched(cubes[from + 1..limit + 1]) is some(skipped) {
       invariant is_on_course(whole, moves, swept_from(job, tolerance, tour.visits, first, from + 1))
       invariant 0 <= moves <= first * max_seams + from
@@ -77,11 +77,28 @@ fn sweep(job: Job, edit tour: Tour, edit changes: Changes, tolerance: Ticks) -> 
 
       last = from + skipped
       proof skip_apart(grid, job, tour.visits, cubes, first, from + 1, last + 1)
+      if crowding.is_crowded(skipped) {
+        next = next_to_measure(
+          job,
+          tour.visits,
+          cubes[..limit + 1],
+          edit runs,
+          first,
+          last + 1,
+          tolerance,
+        )
+        if next > last + 1 {
+          from = min(next - 1, limit)
+          continue
+        }
+      }
+
       proof rules.within_limit(job, tour.visits, first, last + 1, limit)
       if reversal_pays(job, tour, first, last, tolerance) {
         reverse_stretch(job, edit tour, grid, edit cubes, first, last + 1)
         changes.follow_reversal(first, last + 1)
-        recent = first
+        runs.forget(first, last + 1)
+        (recent, crowding) = (first, Crowding.new())
         moves += 1
       }
 
@@ -94,6 +111,22 @@ fn sweep(job: Job, edit tour: Tour, edit changes: Changes, tolerance: Ticks) -> 
   }
 
   moves
+}
+
+// Passes over legs from `from` on that can't pay to be exchanged with the one at `first`.
+fn next_to_measure(
+  job: Job,
+  visits: [Visit],
+  cubes: [Cube],
+  edit runs: Runs,
+  first: Size,
+  from: Size,
+  tolerance: Ticks,
+) -> Size {
+  (before, head) = (air.torch_before(job, visits, first), air.entry(job, visits[first]))
+  runs.next_to_exchange(job, visits, from, before, head, tolerance, leg => {
+    leg < cubes.size and cubes[first].touches(cubes[leg])
+  })
 }
 
 fn reversal_pays(job: Job, tour: Tour, first: Size, last: Size, tolerance: Ticks) -> Bool {

@@ -1,8 +1,9 @@
 // Air moves that are laid out to be measured roughly, a run at a time. Where they overlap, cubes
 // rule out few of them, and this is far quicker than measuring each by itself.
 import masks { Lane16 }
+import cpu/simd512
 import ./air
-import ./geometry { Position, Ticks, Vec3, gap, might_fit, room_for, room_freed, room_in }
+import ./geometry { Position, Ticks, Vec3, distance, gap, might_fit, room_for, room_freed, room_in }
 import ./job { Job }
 import ./tour { Visit }
 
@@ -123,4 +124,37 @@ simd fn Runs.lay_out(edit self, job: Job, visits: [Visit], at: Size) {
   }
 
   @is_stale[at] = false
+}
+
+// Counts the tries in a row whose cubes touch close together, but that don't pay. After a few, the
+// air moves are likely to go on overlapping, and it's worth laying out their runs.
+pub type Crowding { misses: u8 }
+
+pub fn Crowding.new() -> Crowding { Crowding { misses: 0 } }
+
+const close = 4
+const many_misses = 8
+
+// Call this before each try, with how many were skipped since the last.
+pub inline fn Crowding.is_crowded(edit self, skipped: Size) -> Bool {
+  @misses = if skipped < close { min(@misses, many_misses) + 1 } else { 0 }
+  @misses > many_misses
+}
+
+// Passes over legs from `from` on that can't pay to be exchanged with the air move from `before` to
+// `head`, and returns the first that it doesn't rule out.
+pub simd fn Runs.next_to_exchange(
+  edit self,
+  job: Job,
+  visits: [Visit],
+  from: Size,
+  before: Position,
+  head: Position,
+  tolerance: Ticks,
+  is_near: fn(Size) -> Bool,
+) -> Size {
+  simd512.enable()
+  limit = distance(before, head) - tolerance
+  (first, hopeful) = @find_hopeful(job, visits, from, before, head, limit, is_near)
+  first + hopeful.trailing_zeros()
 }

@@ -43,3 +43,21 @@ test "runs are laid out again after a move, up to the leg out of its stretch" {
     expect runs.runs[leg / width].get(leg % width) == Opening.of_leg(job, tour.visits, leg)
   }
 }
+
+test "an exchange isn't passed over if it beats the tolerance by one tick" (cell: Cell, seed: Int) {
+  job = cell.job(2 * width + 3, seed)
+  tour = Tour.as_given(job.seams.size)
+  (before, head) = (job.start, job.seams[0].ends[0])
+  var runs = Runs.new(job.seams.size)
+  for leg in 1..=job.seams.size {
+    tolerance = Ticks.of(air.saving(job, tour, 0, leg - 1) - 1) else continue
+    expect runs.next_to_exchange(job, tour.visits, leg, before, head, tolerance, _ => true) == leg
+  }
+}
+
+test "tries are crowded after eight close together, and until there's a gap" {
+  var crowding = Crowding.new()
+  for tries in 0..300 { expect crowding.is_crowded(3) == (tries >= 8) }
+  expect not crowding.is_crowded(4)
+  expect not crowding.is_crowded(0)
+}
