@@ -39,6 +39,7 @@ pub fn improve(job: Job, tolerance: Ticks) -> Improved {
 
   first = first_tour.choose(job, tolerance)
   var flat = FlatTour.of(job, first, tolerance), changes = Changes.new(job.seams.size), moves = 0
+  var few_moves = flat.size / endgame_share
   flat.fit_cubes(job, tolerance)
   loop {
     invariant flat.is_ready(job, tolerance)
@@ -55,11 +56,14 @@ pub fn improve(job: Job, tolerance: Ticks) -> Improved {
     moves += taken
     changes.end_round()
     flat.fit_cubes(job, tolerance)
-    if taken > flat.size / endgame_share or job.is_rearranged() { continue }
+    if taken > few_moves or job.is_rearranged() { continue }
     if endgame.finish(job, edit flat, tolerance, max_listed: 2 * flat.size) is some(rest) {
       moves += Int(rest)
       break
     }
+
+    // Finding that there's too much to list can take longer than a sweep.
+    few_moves = taken / 2
   }
 
   Improved { first, tour: flat.tour(), moves }
