@@ -65,14 +65,14 @@ test "a calm stretch isn't passed over if it beats the tolerance by one tick" (
   job = cell.job(24, seed)
   visits = Tour.as_given(24).visits
   (begin, count, leg) = (9, each(1, 2, 3), each(0, 20, 24))
-  saving = air.total(job, Tour.as_given(24)) - air.total(job, shifted(24, begin, count, leg))
+  saving = air.total(job, Tour.as_given(24)) - air.total(job, after_shift(24, begin, count, leg))
   tolerance = Ticks.of(saving - 1) else return
   var changes = all_calm(24)
   changes.ages[leg] = 1
   expect changes.next_to_shift(job, visits, begin, tolerance) == begin
 }
 
-fn shifted(seam_count: Size, begin: Size, count: Size, to: Size) -> Tour {
+fn after_shift(seam_count: Size, begin: Size, count: Size, to: Size) -> Tour {
   var tour = Tour.as_given(seam_count)
   tour.shift(begin, begin + count, to)
   tour

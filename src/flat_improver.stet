@@ -4,7 +4,11 @@ part proofs/flat_improver
 
 import cpu/simd512
 import ./air
-import ./changes { Changes }
+import ./changes {
+  Changes, all_stay_put, first_round_begins, marks_cover_reversal, marks_cover_shift,
+  next_round_begins, reversals_are_tried, shifts_are_tried, skip_calm_reversals, skip_stretches,
+  stay_put,
+}
 import ./cube { Cube }
 import ./endgame
 import ./first_tour
@@ -14,9 +18,9 @@ import ./job { Job }
 import ./legs { air_distance, point, source, target }
 import ./plain_improver
 import ./rules {
-  each_pays, improved, is_on_course, paying_place, pays, shifts_from, swept, swept_from,
+  each_pays, improved, is_on_course, none_pays, paying_place, pays, shifts_from, swept, swept_from,
 }
-import ./runs { Crowding, Runs }
+import ./runs { Crowding, Runs, forgetting_is_enough, growth, skip_growing }
 import ./shift
 import ./tour { Improved, Tour, Visit, are_cuts, reversed, reversed_each }
 
@@ -41,7 +45,9 @@ pub fn improve(job: Job, tolerance: Ticks) -> Improved {
   var flat = FlatTour.of(job, first, tolerance), changes = Changes.new(job.seams.size), moves = 0
   var few_moves = flat.size / endgame_share
   flat.fit_cubes(job, tolerance)
+  proof first_round_begins(changes, job, tolerance, flat.visits())
   loop {
+    invariant changes.are_of(job, tolerance, flat.visits(), 0, 0)
     invariant flat.is_ready(job, tolerance)
     invariant moves >= 0 and is_on_course(whole, moves, improved(job, tolerance, flat.visits()))
     decreases air_distance(job, flat.visits())
@@ -54,7 +60,9 @@ pub fn improve(job: Job, tolerance: Ticks) -> Improved {
 
     if taken == 0 { break }
     moves += taken
+    spec ended = changes
     changes.end_round()
+    proof next_round_begins(ended, changes, job, tolerance, flat.visits())
     flat.fit_cubes(job, tolerance)
     if taken > few_moves or job.is_rearranged() { continue }
     if endgame.finish(job, edit flat, tolerance, max_listed: 2 * flat.size) is some(rest) {
@@ -72,7 +80,9 @@ pub fn improve(job: Job, tolerance: Ticks) -> Improved {
 // Tries every stretch that may be reversed once, and returns how many it reversed.
 simd fn sweep(job: Job, edit flat: FlatTour, edit changes: Changes, tolerance: Ticks) -> Int {
   proved require flat.is_ready(job, tolerance)
+  proved require changes.are_of(job, tolerance, flat.visits(), 0, 0)
 
+  claim changes.are_of(job, tolerance, flat.visits(), job.seams.size, 0)
   spec whole = swept(job, tolerance, old flat.visits())
   claim flat.visits() == whole.visits and result == whole.moves
   claim flat.is_ready(job, tolerance)
@@ -80,10 +90,13 @@ simd fn sweep(job: Job, edit flat: FlatTour, edit changes: Changes, tolerance: T
 
   simd512.enable()
   var moves = 0, cuts = List<Size>(), limit = air.next_one_way(job, flat.visits(), 0)
-  var recent = changes.next_recent(0), runs = Runs.new(flat.size)
+  var recent = changes.next_recent(0), runs = Runs.new(job)
   for first in 0..flat.size {
     invariant flat.size == old flat.size and flat.is_ready(job, tolerance)
     invariant 0 <= moves <= first * tour.max_seams
+    invariant changes.are_of(job, tolerance, flat.visits(), first, 0)
+      and runs.are_of(job, flat.visits())
+    invariant first >= recent or changes.are_calm(first, recent)
     invariant first > limit or rules.is_limit(job, flat.visits(), first, limit)
     invariant is_on_course(
       whole,
@@ -96,15 +109,22 @@ simd fn sweep(job: Job, edit flat: FlatTour, edit changes: Changes, tolerance: T
 
     // A stretch can only pay if it reaches a recent leg.
     from = min(max(first, recent - 1), limit)
+    proof skip_calm_reversals(changes, job, tolerance, flat.visits(), first, from)
     find_moves(job, flat, first, from, limit, tolerance, edit runs, edit cuts)
     proof limit_survives(job, flat.visits(), cuts, cuts.size - 1, limit)
     if cuts.size > 1 {
+      spec (was, marked, laid_out) = (flat.visits(), changes, runs)
+      end = cuts[cuts.size - 1]
+      proof only_stretch_changes(was, cuts)
       flat.reverse_each(job, cuts)
-      changes.follow_reversal(first, cuts[cuts.size - 1])
-      runs.forget(first, cuts[cuts.size - 1])
+      changes.follow_reversal(first, end)
+      runs.forget(first, end)
+      proof marks_cover_reversal(marked, changes, job, tolerance, was, flat.visits(), first, end)
+      proof forgetting_is_enough(laid_out, runs, job, was, flat.visits(), first, end)
       recent = first
     }
 
+    proof reversals_are_tried(changes, job, tolerance, flat.visits(), first)
     proof if first < limit { rules.within_limit(job, flat.visits(), first, limit, limit) }
     moves += cuts.size - 1
   }
@@ -126,9 +146,13 @@ inline fn find_moves(
   edit cuts: List<Size>,
 ) {
   proved require first < flat.size, flat.is_ready(job, tolerance)
-  proved require rules.is_limit(job, flat.visits(), first, limit)
+  proved require rules.is_limit(job, flat.visits(), first, limit), first <= from <= limit
+  proved require none_pays(job, tolerance, flat.visits(), first, first + 1, from + 1)
+  proved require runs.are_of(job, flat.visits())
 
   claim never panics
+  claim runs.are_of(job, flat.visits())
+  claim cuts.size > 1 or none_pays(job, tolerance, flat.visits(), first, first + 1, flat.size + 1)
   claim are_moves(job, tolerance, flat.visits(), first, cuts, limit) and cuts.size <= flat.size + 1
   claim is_on_course(
     swept_from(job, tolerance, flat.visits(), first, first + 1),
@@ -151,12 +175,15 @@ inline fn find_moves(
   var head = air.entry(job, visits[first]), probe = flat.cube(first), leg = from
   var crowding = Crowding.new()
   proof unfold reversed_each(visits, cuts, 0)
+  proof rules.skip_tries(job, tolerance, visits, first, first + 1, from + 1)
   while leg < limit {
     // The tour as it will be once the moves so far have been made.
     spec now = reversed_each(visits, cuts, cuts.size - 1)
 
     invariant first + cuts.size - 1 <= leg <= limit
       and are_moves(job, tolerance, visits, first, cuts, leg)
+    invariant runs.are_of(job, visits)
+    invariant cuts.size > 1 or none_pays(job, tolerance, visits, first, first + 1, leg + 1)
     invariant identical(head, point(job, target(now, first)))
     invariant flat.grid.is_around_leg(job, probe, now, first)
     invariant is_on_course(
@@ -181,6 +208,7 @@ inline fn find_moves(
       })
 
       if next > leg {
+        proof skip_hopeless(job, tolerance, visits, cuts, leg, min(next, limit + 1))
         leg = min(next - 1, limit)
         continue
       }
@@ -215,15 +243,21 @@ inline fn find_moves(
 // Tries every stretch of up to three seams once, and returns how many it shifted.
 fn sweep_shifts(job: Job, edit flat: FlatTour, edit changes: Changes, tolerance: Ticks) -> Int {
   proved require flat.is_ready(job, tolerance)
+  proved require job.is_rearranged(),
+    changes.are_of(job, tolerance, flat.visits(), job.seams.size, 0)
 
+  claim changes.are_of(job, tolerance, flat.visits(), job.seams.size, job.seams.size)
   spec whole = shifts_from(job, tolerance, old flat.visits(), 0, 1)
   claim flat.visits() == whole.visits and result == whole.moves
   claim flat.is_ready(job, tolerance)
   claim never panics
 
-  var places = Runs.new(job.seams.size), moves = 0
+  var places = Runs.new(job), moves = 0
   var next = changes.next_to_shift(job, flat.visits(), 0, tolerance)
   for begin in 0..job.seams.size {
+    invariant changes.are_of(job, tolerance, flat.visits(), job.seams.size, begin)
+    invariant places.are_of(job, flat.visits())
+      and all_stay_put(job, tolerance, flat.visits(), begin, next)
     invariant is_on_course(
       whole,
       moves,
@@ -234,15 +268,40 @@ fn sweep_shifts(job: Job, edit flat: FlatTour, edit changes: Changes, tolerance:
       next = changes.next_to_shift(job, flat.visits(), begin, tolerance)
     }
 
-    if begin < next { continue }
+    if begin < next {
+      proof skip_stretches(job, tolerance, flat.visits(), begin, begin + 1)
+      proof shifts_are_tried(changes, job, tolerance, flat.visits(), begin)
+      continue
+    }
+
     for end in begin + 1..min(begin + shift.max_stretch, job.seams.size) + 1 {
+      invariant changes.are_of(job, tolerance, flat.visits(), job.seams.size, begin)
+        and places.are_of(job, flat.visits())
+      invariant changes.are_of(job, tolerance, flat.visits(), job.seams.size, begin + 1)
+        or stay_put(job, tolerance, flat.visits(), begin, end)
       invariant is_on_course(whole, moves, shifts_from(job, tolerance, flat.visits(), begin, end))
 
+      spec (was, marked) = (flat.visits(), changes)
       to = best_place(job, flat, edit places, begin, end, tolerance) else continue
       flat.shift(job, begin, end, to)
       changes.follow_shift(begin, end, to)
+      proof marks_cover_shift(marked, changes, job, tolerance, was, begin, end, to)
+      spec laid_out = places
       places.forget(min(begin, to), max(end, to))
+      proof forgetting_is_enough(
+        laid_out,
+        places,
+        job,
+        was,
+        flat.visits(),
+        min(begin, to),
+        max(end, to),
+      )
       moves += 1
+    }
+
+    proof if not changes.are_of(job, tolerance, flat.visits(), job.seams.size, begin + 1) {
+      shifts_are_tried(changes, job, tolerance, flat.visits(), begin)
     }
   }
 
@@ -259,8 +318,10 @@ simd fn best_place(
   tolerance: Ticks,
 ) -> Size? {
   proved require begin < end <= flat.size, flat.is_ready(job, tolerance)
+  proved require places.are_of(job, flat.visits())
 
   claim never panics
+  claim places.are_of(job, flat.visits())
   claim result == paying_place(job, tolerance, flat.visits(), begin, end)
 
   simd512.enable()
@@ -269,6 +330,7 @@ simd fn best_place(
   spec fresh = search
   while from <= flat.size {
     invariant search.is_like(fresh) and search.has_tried(job, flat.visits(), from)
+    invariant places.are_of(job, flat.visits())
 
     leg = flat.next_touching(probe, from)
     proof shift.skip_apart(search, job, flat.visits(), flat.grid, flat.cubes(), probe, from, leg)

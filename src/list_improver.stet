@@ -5,15 +5,21 @@ part proofs/list_improver
 
 import cpu/simd512
 import ./air
-import ./changes { Changes }
+import ./changes {
+  Changes, all_stay_put, first_round_begins, marks_cover_reversal, marks_cover_shift,
+  next_round_begins, reversals_are_tried, shifts_are_tried, skip_calm_reversals, skip_stretches,
+  stay_put,
+}
 import ./cube { Cube, Grid }
 import ./first_tour
 import ./geometry { Ticks }
 import ./job { Job }
 import ./legs { air_distance }
 import ./plain_improver
-import ./rules { improved, is_on_course, paying_place, pays, shifts_from, swept, swept_from }
-import ./runs { Crowding, Runs }
+import ./rules {
+  improved, is_on_course, none_pays, paying_place, pays, shifts_from, swept, swept_from,
+}
+import ./runs { Crowding, Runs, forgetting_is_enough, skip_growing }
 import ./shift
 import ./tour { Improved, Tour, Visit, max_seams, reversed, shift_cuts, three_reversals_shift }
 
@@ -32,7 +38,9 @@ pub fn improve(job: Job, tolerance: Ticks) -> Improved {
 
   first = first_tour.choose(job, tolerance)
   var tour = first, changes = Changes.new(job.seams.size), moves = 0
+  proof first_round_begins(changes, job, tolerance, tour.visits)
   loop {
+    invariant changes.are_of(job, tolerance, tour.visits, 0, 0)
     invariant moves >= 0 and is_on_course(whole, moves, improved(job, tolerance, tour.visits))
     decreases air_distance(job, tour.visits)
 
@@ -43,22 +51,29 @@ pub fn improve(job: Job, tolerance: Ticks) -> Improved {
 
     if taken == 0 { return Improved { first, tour, moves } }
     moves += taken
+    spec ended = changes
     changes.end_round()
+    proof next_round_begins(ended, changes, job, tolerance, tour.visits)
   }
 }
 
 // Tries every stretch that may be reversed once, and returns how many it reversed.
 fn sweep(job: Job, edit tour: Tour, edit changes: Changes, tolerance: Ticks) -> Int {
   require tour.visits.size == job.seams.size
+  proved require changes.are_of(job, tolerance, tour.visits, 0, 0)
 
+  claim changes.are_of(job, tolerance, tour.visits, job.seams.size, 0)
   spec whole = swept(job, tolerance, old tour.visits)
   claim tour.visits == whole.visits and result == whole.moves
   claim never panics
 
   grid = Grid.fitting(job, tour.visits, tolerance)
-  var cubes = grid.cubes(job, tour.visits), runs = Runs.new(job.seams.size), moves = 0
+  var cubes = grid.cubes(job, tour.visits), runs = Runs.new(job), moves = 0
   var limit = air.next_one_way(job, tour.visits, 0), recent = changes.next_recent(0)
   for first in 0..job.seams.size {
+    invariant changes.are_of(job, tolerance, tour.visits, first, 0)
+      and runs.are_of(job, tour.visits)
+    invariant first >= recent or changes.are_calm(first, recent)
     invariant first > limit or rules.is_limit(job, tour.visits, first, limit)
 
     // Following the rules from here would finish the same sweep.
@@ -70,10 +85,17 @@ fn sweep(job: Job, edit tour: Tour, edit changes: Changes, tolerance: Ticks) -> 
     // The air move out of a stretch is the one to the seam after it. A stretch can only pay if it
     // reaches a recent leg.
     var from = min(max(first, recent - 1), limit), crowding = Crowding.new()
+    proof skip_calm_reversals(changes, job, tolerance, tour.visits, first, from)
+    proof rules.skip_tries(job, tolerance, tour.visits, first, first + 1, from + 1)
     while cubes[first].first_touched(cubes[from + 1..limit + 1]) is some(skipped) {
       invariant is_on_course(whole, moves, swept_from(job, tolerance, tour.visits, first, from + 1))
       invariant 0 <= moves <= first * max_seams + from
-      invariant from <= limit and rules.is_limit(job, tour.visits, first, limit)
+      invariant changes.are_of(job, tolerance, tour.visits, first, 0)
+        and runs.are_of(job, tour.visits)
+      invariant first >= recent or changes.are_calm(first, recent)
+      invariant changes.is_changed(first)
+        or none_pays(job, tolerance, tour.visits, first, first + 1, from + 1)
+      invariant first <= from <= limit and rules.is_limit(job, tour.visits, first, limit)
 
       last = from + skipped
       proof skip_apart(grid, job, tour.visits, cubes, first, from + 1, last + 1)
@@ -89,15 +111,28 @@ fn sweep(job: Job, edit tour: Tour, edit changes: Changes, tolerance: Ticks) -> 
         )
         if next > last + 1 {
           from = min(next - 1, limit)
+          proof rules.skip_tries(job, tolerance, tour.visits, first, last + 1, from + 1)
           continue
         }
       }
 
       proof rules.within_limit(job, tour.visits, first, last + 1, limit)
       if reversal_pays(job, tour, first, last, tolerance) {
+        spec (was, marked, laid_out) = (tour.visits, changes, runs)
         reverse_stretch(job, edit tour, grid, edit cubes, first, last + 1)
         changes.follow_reversal(first, last + 1)
         runs.forget(first, last + 1)
+        proof marks_cover_reversal(
+          marked,
+          changes,
+          job,
+          tolerance,
+          was,
+          tour.visits,
+          first,
+          last + 1,
+        )
+        proof forgetting_is_enough(laid_out, runs, job, was, tour.visits, first, last + 1)
         (recent, crowding) = (first, Crowding.new())
         moves += 1
       }
@@ -107,6 +142,7 @@ fn sweep(job: Job, edit tour: Tour, edit changes: Changes, tolerance: Ticks) -> 
 
     proof skip_apart(grid, job, tour.visits, cubes, first, from + 1, limit + 1)
     proof rules.skip_past_limit(job, tolerance, tour.visits, first, limit)
+    proof reversals_are_tried(changes, job, tolerance, tour.visits, first)
     proof if first < limit { rules.within_limit(job, tour.visits, first, limit, limit) }
   }
 
@@ -123,10 +159,21 @@ fn next_to_measure(
   from: Size,
   tolerance: Ticks,
 ) -> Size {
+  proved require first < from < cubes.size <= visits.size + 1,
+    legs.is_for(job, visits),
+    runs.are_of(job, visits)
+
+  claim never panics
+  claim runs.are_of(job, visits) and from <= result <= visits.size
+  claim none_pays(job, tolerance, visits, first, from, result)
+
   (before, head) = (air.torch_before(job, visits, first), air.entry(job, visits[first]))
-  runs.next_to_exchange(job, visits, from, before, head, tolerance, leg => {
+  next = runs.next_to_exchange(job, visits, from, before, head, tolerance, leg => {
     leg < cubes.size and cubes[first].touches(cubes[leg])
   })
+
+  proof skip_growing(job, tolerance, visits, first, from, next)
+  next
 }
 
 fn reversal_pays(job: Job, tour: Tour, first: Size, last: Size, tolerance: Ticks) -> Bool {
@@ -171,15 +218,20 @@ fn reverse_stretch(
 // Tries every stretch of up to three seams once, and returns how many it shifted.
 fn sweep_shifts(job: Job, edit tour: Tour, edit changes: Changes, tolerance: Ticks) -> Int {
   require tour.visits.size == job.seams.size
+  proved require job.is_rearranged(), changes.are_of(job, tolerance, tour.visits, job.seams.size, 0)
 
+  claim changes.are_of(job, tolerance, tour.visits, job.seams.size, job.seams.size)
   spec whole = shifts_from(job, tolerance, old tour.visits, 0, 1)
   claim tour.visits == whole.visits and result == whole.moves
   claim never panics
 
   grid = Grid.fitting(job, tour.visits, tolerance)
-  var cubes = grid.cubes(job, tour.visits), places = Runs.new(job.seams.size), moves = 0
+  var cubes = grid.cubes(job, tour.visits), places = Runs.new(job), moves = 0
   var next = changes.next_to_shift(job, tour.visits, 0, tolerance)
   for begin in 0..job.seams.size {
+    invariant changes.are_of(job, tolerance, tour.visits, job.seams.size, begin)
+    invariant places.are_of(job, tour.visits)
+      and all_stay_put(job, tolerance, tour.visits, begin, next)
     invariant 0 <= moves <= 3 * begin
     invariant is_on_course(whole, moves, shifts_from(job, tolerance, tour.visits, begin, begin + 1))
 
@@ -187,10 +239,20 @@ fn sweep_shifts(job: Job, edit tour: Tour, edit changes: Changes, tolerance: Tic
       next = changes.next_to_shift(job, tour.visits, begin, tolerance)
     }
 
-    if begin < next { continue }
+    if begin < next {
+      proof skip_stretches(job, tolerance, tour.visits, begin, begin + 1)
+      proof shifts_are_tried(changes, job, tolerance, tour.visits, begin)
+      continue
+    }
+
     for end in begin + 1..min(begin + shift.max_stretch, job.seams.size) + 1 {
+      invariant changes.are_of(job, tolerance, tour.visits, job.seams.size, begin)
+        and places.are_of(job, tour.visits)
+      invariant changes.are_of(job, tolerance, tour.visits, job.seams.size, begin + 1)
+        or stay_put(job, tolerance, tour.visits, begin, end)
       invariant is_on_course(whole, moves, shifts_from(job, tolerance, tour.visits, begin, end))
 
+      spec (was, marked) = (tour.visits, changes)
       to = best_place(job, tour.visits, grid, cubes, edit places, begin, end, tolerance)
         else continue
       proof three_reversals_shift(tour.visits, begin, end, to)
@@ -199,8 +261,23 @@ fn sweep_shifts(job: Job, edit tour: Tour, edit changes: Changes, tolerance: Tic
       reverse_stretch(job, edit tour, grid, edit cubes, middle, high)
       reverse_stretch(job, edit tour, grid, edit cubes, low, high)
       changes.follow_shift(begin, end, to)
+      proof marks_cover_shift(marked, changes, job, tolerance, was, begin, end, to)
+      spec laid_out = places
       places.forget(min(begin, to), max(end, to))
+      proof forgetting_is_enough(
+        laid_out,
+        places,
+        job,
+        was,
+        tour.visits,
+        min(begin, to),
+        max(end, to),
+      )
       moves += 1
+    }
+
+    proof if not changes.are_of(job, tolerance, tour.visits, job.seams.size, begin + 1) {
+      shifts_are_tried(changes, job, tolerance, tour.visits, begin)
     }
   }
 
@@ -220,14 +297,20 @@ simd fn best_place(
 ) -> Size? {
   proved require begin < end <= visits.size, legs.is_for(job, visits), grid.tolerance == tolerance
   proved require cubes.size == visits.size + 1, grid.are_around(job, cubes, visits)
+  proved require places.are_of(job, visits)
 
   claim never panics
+  claim places.are_of(job, visits)
   claim result == paying_place(job, tolerance, visits, begin, end)
 
   simd512.enable()
   var search = shift.Search.new(job, visits, begin, end, tolerance), from = 0
   probe = grid.cube_for_shift(search.head, search.tail, search.freed)
+  spec fresh = search
   while probe.first_touched(cubes[from..]) is some(skipped) {
+    invariant search.is_like(fresh) and search.has_tried(job, visits, from) and from <= cubes.size
+    invariant places.are_of(job, visits)
+
     proof shift.skip_apart(search, job, visits, grid, cubes, probe, from, from + skipped)
     from =
       search.try_runs(job, visits, edit places, from + skipped, leg => probe.touches(cubes[leg]))

@@ -1,10 +1,16 @@
 // Air moves that are laid out to be measured roughly, a run at a time. Where they overlap, cubes
 // rule out few of them, and this is far quicker than measuring each by itself.
+part proofs/runs
+
 import masks { Lane16 }
 import cpu/simd512
 import ./air
-import ./geometry { Position, Ticks, Vec3, distance, gap, might_fit, room_for, room_freed, room_in }
+import ./geometry {
+  Position, Ticks, Vec3, distance, gap, max_distance, might_fit, room_for, room_freed, room_in,
+}
 import ./job { Job }
+import ./legs { apart, freed_by, is_for, point, source, target }
+import ./rules
 import ./tour { Visit }
 
 pub const width = 16
@@ -13,7 +19,14 @@ pub const width = 16
 pub data Opening { from: Vec3, to: Vec3, room: F64 }
 
 pub inline fn Opening.of_leg(job: Job, visits: [Visit], leg: Size) -> Opening {
+  proved require leg < visits.size, is_for(job, visits)
+
+  claim never panics
+  claim result.is_leg(job, visits, leg)
+
   (from, to) = (air.torch_before(job, visits, leg), air.entry(job, visits[leg]))
+  proof geometry.distance_is_near_gap(from, to)
+  proof geometry.length_gives_room(distance(from, to), gap(from, to))
   Opening { from, to, room: room_in(gap(from, to)) }
 }
 
@@ -25,16 +38,27 @@ pub inline fn Opening.of_stretch(
   end: Size,
   tolerance: Ticks,
 ) -> Opening {
+  proved require begin < end < visits.size, is_for(job, visits)
+
+  claim never panics
+  claim result.is_stretch(job, visits, begin, end, tolerance)
+
   (before, head) = (air.torch_before(job, visits, begin), air.entry(job, visits[begin]))
   (tail, after) = (air.exit(job, visits[end - 1]), air.entry(job, visits[end]))
+  proof geometry.bypass_gives_room(before, head, tail, after, tolerance)
   room = room_freed(gap(before, head) + gap(tail, after), gap(before, after), tolerance)
   Opening { from: head, to: tail, room }
 }
 
 // Whether the two might have room for an air move between their `from`s, and one between their
 // `to`s.
-inline fn Opening.might_join(self, other: Opening) -> Bool {
+pub inline fn Opening.might_join(self, other: Opening) -> Bool {
   might_fit(@room + other.room, other.from - @from, other.to - @to)
+}
+
+// The same, of a tour's last end. No air move is freed there, and none leads on.
+pub inline fn Opening.might_follow(self, end: Position) -> Bool {
+  @might_join(Opening { from: end, to: @to, room: room_for(0) })
 }
 
 data Points { x: [F64; width], y: [F64; width], z: [F64; width] }
@@ -59,6 +83,10 @@ pub inline fn Run.get(self, lane: Lane16) -> Opening {
 }
 
 pub inline fn Run.set(edit self, lane: Lane16, opening: Opening) {
+  claim every at in 0..width {
+    identical(@get(at), if at == lane { opening } else { (old self).get(at) })
+  }
+
   @from.set(lane, opening.from)
   @to.set(lane, opening.to)
   @room[lane] = opening.room
@@ -66,26 +94,35 @@ pub inline fn Run.set(edit self, lane: Lane16, opening: Opening) {
 
 // The lanes that might be joined to `other`.
 pub inline fn Run.hopeful(self, other: Opening) -> u16 {
+  claim every lane in 0..width { has_bit(result, lane) == @get(lane).might_join(other) }
+
   masks.bitmask_x16(lane => @get(lane).might_join(other))
 }
 
-// The lanes that might be joined to a tour's last end. No air move is freed there, or leads on.
+// The lanes that might follow a tour's last end.
 pub inline fn Run.hopeful_after(self, end: Position) -> u16 {
-  masks.bitmask_x16(lane => {
-    opening = @get(lane)
-    opening.might_join(Opening { from: end, to: opening.to, room: room_for(0) })
-  })
+  claim every lane in 0..width { has_bit(result, lane) == @get(lane).might_follow(end) }
+
+  masks.bitmask_x16(lane => @get(lane).might_follow(end))
 }
 
 // A tour's legs, in runs that are only laid out when they're needed.
 pub type Runs { runs: List<Run>, is_stale: List<Bool> }
 
-pub fn Runs.new(seam_count: Size) -> Runs {
-  Runs { runs: [], is_stale: List.filled(seam_count / width + 1, true) }
+pub fn Runs.new(job: Job) -> Runs {
+  claim every visits: List<Visit> {
+    if visits.size == job.seams.size { result.are_of(job, visits) }
+  }
+
+  Runs { runs: [], is_stale: List.filled(job.seams.size / width + 1, true) }
 }
 
 // Call this when a move has rearranged the seams from `begin` up to `end`.
 pub inline fn Runs.forget(edit self, begin: Size, end: Size) {
+  proved require begin < end, end / width < @is_stale.size
+
+  claim @has_forgotten(old self, begin, end)
+
   @is_stale[begin / width..end / width + 1].fill(true)
 }
 
@@ -102,12 +139,32 @@ pub inline fn Runs.find_hopeful(
   limit: Int,
   is_near: fn(Size) -> Bool,
 ) -> (Size, u16) {
+  proved require from <= visits.size, is_for(job, visits), @are_of(job, visits)
+  proved require -2 * max_distance <= limit <= 2 * max_distance
+
+  claim @are_of(job, visits)
+  claim from - width < result.0 <= visits.size
+  claim every lane in 0..width {
+    if has_bit(result.1, lane) { result.0 + lane >= from }
+  }
+
+  claim every leg in from..result.0 + width {
+    (leg >= result.0 and has_bit(result.1, leg - result.0))
+      or (leg < visits.size and growth(job, visits, leg, head, tail) >= limit)
+  }
+
   other = Opening { from: head, to: tail, room: room_for(limit) }
+  proof geometry.ticks_give_room(limit)
   var at = from / width, wanted = u16.max_value() <<% (from % width)
 
   // The last run is short, and is left to be measured exactly.
   while at < visits.size / width {
+    invariant from / width <= at <= visits.size / width and @are_of(job, visits)
+    invariant every lane in 0..width { has_bit(wanted, lane) == (at * width + lane >= from) }
+    invariant every leg in from..at * width { growth(job, visits, leg, head, tail) >= limit }
+
     if @is_stale[at] { @lay_out(job, visits, at) }
+    proof hopeful_if_under_limit(@runs[at], job, visits, at * width, other, head, tail, limit)
     wanted &= @runs[at].hopeful(other)
     if wanted != 0 or not is_near((at + 1) * width) { break }
     (at, wanted) = (at + 1, u16.max_value())
@@ -117,9 +174,16 @@ pub inline fn Runs.find_hopeful(
 }
 
 simd fn Runs.lay_out(edit self, job: Job, visits: [Visit], at: Size) {
+  proved require at < visits.size / width, is_for(job, visits), @are_of(job, visits)
+
+  claim never panics
+  claim @are_of(job, visits) and not @is_stale[at]
+
   if at >= @runs.size { @runs.grow_to(at + 1, Run.empty()) }
   edit run = @runs[at]
   for lane in 0..width {
+    invariant every done in 0..lane { run.get(done).is_leg(job, visits, at * width + done) }
+
     run.set(lane, Opening.of_leg(job, visits, at * width + lane))
   }
 
@@ -153,6 +217,13 @@ pub simd fn Runs.next_to_exchange(
   tolerance: Ticks,
   is_near: fn(Size) -> Bool,
 ) -> Size {
+  proved require from <= visits.size, is_for(job, visits), @are_of(job, visits)
+
+  claim @are_of(job, visits) and from <= result <= visits.size
+  claim every leg in from..result {
+    growth(job, visits, leg, before, head) >= distance(before, head) - tolerance
+  }
+
   simd512.enable()
   limit = distance(before, head) - tolerance
   (first, hopeful) = @find_hopeful(job, visits, from, before, head, limit, is_near)

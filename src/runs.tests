@@ -12,7 +12,7 @@ test "the rough measure keeps a leg that's under the limit by one tick" (cell: C
   job = cell.job(2 * width, seed)
   visits = Tour.as_given(job.seams.size).visits
   [head, tail] = job.seams[5].ends
-  var runs = Runs.new(visits.size)
+  var runs = Runs.new(job)
   for leg in 0..visits.size {
     limit = growth(job, visits, leg, head, tail) + 1
     (first, lanes) = runs.find_hopeful(job, visits, leg, head, tail, limit, _ => true)
@@ -25,14 +25,14 @@ test "it rules out a leg that's over the limit by a millionth, even one of no le
   visits = Tour.as_given(job.seams.size).visits
   head = each(at(1, 2, 3), at(9, 9, 9))
   limit = growth(job, visits, 0, head, job.start) - 1000
-  var runs = Runs.new(visits.size)
+  var runs = Runs.new(job)
   expect runs.find_hopeful(job, visits, 3, head, job.start, limit, _ => false) == (0, 0)
   expect runs.find_hopeful(job, visits, 3, head, job.start, limit, _ => true).0 == 2 * width
 }
 
 test "runs are laid out again after a move, up to the leg out of its stretch" {
   job = sample_job(4 * width, 1)
-  var tour = Tour.as_given(job.seams.size), runs = Runs.new(job.seams.size)
+  var tour = Tour.as_given(job.seams.size), runs = Runs.new(job)
   for run in 0..4 { runs.lay_out(job, tour.visits, run) }
   tour.reverse(width - 1, 2 * width - 1)
   runs.forget(width - 1, 2 * width)
@@ -48,7 +48,7 @@ test "an exchange isn't passed over if it beats the tolerance by one tick" (cell
   job = cell.job(2 * width + 3, seed)
   tour = Tour.as_given(job.seams.size)
   (before, head) = (job.start, job.seams[0].ends[0])
-  var runs = Runs.new(job.seams.size)
+  var runs = Runs.new(job)
   for leg in 1..=job.seams.size {
     tolerance = Ticks.of(air.saving(job, tour, 0, leg - 1) - 1) else continue
     expect runs.next_to_exchange(job, tour.visits, leg, before, head, tolerance, _ => true) == leg

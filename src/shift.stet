@@ -105,15 +105,25 @@ pub inline fn Search.try_runs(
   is_near: fn(Size) -> Bool,
 ) -> Size {
   proved require from <= visits.size, is_for(job, visits), @has_tried(job, visits, from)
+  proved require places.are_of(job, visits)
 
-  claim never panics
-  claim from < result <= visits.size + 1
+  claim from < result <= visits.size + 1 and places.are_of(job, visits)
   claim @is_like(old self) and @has_tried(job, visits, result)
 
   (first, hopeful) = places.find_hopeful(job, visits, from, @head, @tail, @to_beat, is_near)
   end = min(first + runs.width, visits.size + 1)
+  spec fresh = self
+  prove every leg in from..end {
+    (leg >= first and has_bit(hopeful, leg - first))
+      or shift_saving(job, visits, @begin, @end, leg) <= @freed - @to_beat
+  } by {
+    rules.saving_by_gain(job, visits, @begin, @end, leg)
+  }
+
   if hopeful == 0 { return end }
   for leg in max(first, from)..end {
+    invariant @is_like(fresh) and @to_beat <= fresh.to_beat and @has_tried(job, visits, leg)
+
     if (hopeful >> (leg - first)) & 1 == 1 { @try_place(job, visits, leg) }
   }
 

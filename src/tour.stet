@@ -114,6 +114,10 @@ pub spec fn reversed(visits: [Visit], begin: Int, end: Int) -> List<Visit> {
   })
 }
 
+pub spec fn only_differ_in(was: [Visit], now: [Visit], begin: Int, end: Int) -> Bool {
+  now.size == was.size and every at in 0..now.size { begin <= at < end or now[at] == was[at] }
+}
+
 // Positions in a tour of this size, in rising order.
 pub spec fn are_cuts(cuts: [Size], size: Int) -> Bool {
   every later in 0..cuts.size {

@@ -39,6 +39,7 @@ proof fn skip_apart(job: Job, flat: FlatTour, cuts: [Size], probe: Cube, from: I
 
   claim swept_from(job, flat.grid.tolerance, now, cuts[0], from)
     == swept_from(job, flat.grid.tolerance, now, cuts[0], to)
+  claim none_pays(job, flat.grid.tolerance, now, cuts[0], from, to)
 
   prove every leg in from..to { not pays(job, flat.grid.tolerance, now, cuts[0], leg) } by {
     later_leg_waits(flat.visits(), cuts, leg)
@@ -46,6 +47,35 @@ proof fn skip_apart(job: Job, flat: FlatTour, cuts: [Size], probe: Cube, from: I
   }
 
   rules.skip_tries(job, flat.grid.tolerance, now, cuts[0], from, to)
+}
+
+// Nor does passing over those that the rough measure rules out.
+proof fn skip_hopeless(
+  job: Job,
+  tolerance: Int,
+  visits: [Visit],
+  cuts: [Size],
+  from: Int,
+  to: Int,
+) {
+  require cuts.size >= 1, are_cuts(cuts, from - 1), from <= to <= visits.size
+
+  spec now = reversed_each(visits, cuts, cuts.size - 1)
+  spec (before, head) = (point(job, source(visits, cuts[0])), point(job, target(now, cuts[0])))
+  spec limit = geometry.distance(before, head) - tolerance
+
+  require every leg in from..to { growth(job, visits, leg, before, head) >= limit }
+
+  claim swept_from(job, tolerance, now, cuts[0], from)
+    == swept_from(job, tolerance, now, cuts[0], to)
+  claim none_pays(job, tolerance, now, cuts[0], from, to)
+
+  later_leg_waits(visits, cuts, from)
+  prove every leg in from..to { growth(job, now, leg, before, head) >= limit } by {
+    later_leg_waits(visits, cuts, leg)
+  }
+
+  skip_growing(job, tolerance, now, cuts[0], from, to)
 }
 
 proof fn measure_try(job: Job, tolerance: Int, visits: [Visit], cuts: [Size], leg: Int) {
@@ -96,4 +126,19 @@ proof fn limit_survives(job: Job, visits: [Visit], cuts: [Size], count: Int, lim
 
   if count == 0 { return }
   limit_survives(job, visits, cuts, count - 1, limit)
+}
+
+proof fn only_stretch_changes(visits: [Visit], cuts: [Size]) {
+  require cuts.size >= 1, are_cuts(cuts, visits.size)
+
+  spec now = reversed_each(visits, cuts, cuts.size - 1)
+  claim tour.only_differ_in(visits, now, cuts[0], cuts[cuts.size - 1])
+
+  prove every at in 0..now.size {
+    cuts[0] <= at < cuts[cuts.size - 1] or now[at] == visits[at]
+  } by {
+    if at < cuts[0] or at >= cuts[cuts.size - 1] {
+      tour.outside_stays(visits, cuts, cuts.size - 1, at)
+    }
+  }
 }

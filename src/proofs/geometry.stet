@@ -21,6 +21,8 @@ pub proof fn distance_is_near_gap(a: Position, b: Position) {
   ticks_are_near(diagonal.length(), gap(a, b), distance(a, b))
 }
 
+pub proof fn no_distance_to_itself(a: Position) { claim distance(a, a) == 0 }
+
 // No side of an air move's bounding box is longer than the move.
 pub proof fn gap_spans_each_axis(a: Position, b: Position) {
   spec limit = gap(a, b) * (1 + 1e-15) + 1e-12
@@ -155,4 +157,148 @@ pub proof fn sums_save_roughly(
   require ticks.0 + ticks.1 - ticks.2 - ticks.3 > tolerance
 
   claim saves_roughly(lengths.0 + lengths.1, lengths.2 + lengths.3, tolerance)
+}
+
+// The room is at least that many ticks, and has enough to spare for rounding one new air move.
+pub spec fn is_room_for(room: F64, ticks: Int) -> Bool {
+  -2 * max_distance <= ticks <= 2 * max_distance
+    and room.abs() <= 1e10
+    and F64(ticks) * tick + float_error * room.abs() + 2 * tick <= room
+}
+
+pub proof fn ticks_give_room(ticks: Int) {
+  require -2 * max_distance <= ticks <= 2 * max_distance
+
+  claim is_room_for(room_for(ticks), ticks)
+
+  cases F64(ticks) >= 0.0, room_for(ticks) >= 0.0
+}
+
+pub proof fn length_gives_room(ticks: Ticks, length: F64) {
+  require is_near(ticks, length)
+
+  claim is_room_for(room_in(length), ticks)
+}
+
+// The air moves a-b and c-d are replaced with a-d.
+pub proof fn bypass_gives_room(
+  a: Position,
+  b: Position,
+  c: Position,
+  d: Position,
+  tolerance: Ticks,
+) {
+  claim is_room_for(
+    room_freed(gap(a, b) + gap(c, d), gap(a, d), tolerance),
+    distance(a, b) + distance(c, d) - distance(a, d) - tolerance,
+  )
+
+  distance_is_near_gap(a, b)
+  distance_is_near_gap(c, d)
+  distance_is_near_gap(a, d)
+  freeing_gives_room(
+    (distance(a, b), distance(c, d), distance(a, d)),
+    (gap(a, b), gap(c, d), gap(a, d)),
+    tolerance,
+  )
+}
+
+proof fn freeing_gives_room(
+  ticks: (Ticks, Ticks, Ticks),
+  lengths: (F64, F64, F64),
+  tolerance: Ticks,
+) {
+  require is_near(ticks.0, lengths.0), is_near(ticks.1, lengths.1), is_near(ticks.2, lengths.2)
+
+  spec freed = ticks.0 + ticks.1 - ticks.2 - tolerance
+  spec room = room_freed(lengths.0 + lengths.1, lengths.2, tolerance)
+  claim is_room_for(room, freed)
+
+  cases room >= 0.0
+}
+
+// The new air moves a-c and b-d come to fewer ticks than two rooms are for.
+pub proof fn shorter_moves_fit(
+  a: Position,
+  b: Position,
+  c: Position,
+  d: Position,
+  rooms: (F64, F64),
+  ticks: (Int, Int),
+) {
+  require is_room_for(rooms.0, ticks.0), is_room_for(rooms.1, ticks.1)
+  require distance(a, c) + distance(b, d) < ticks.0 + ticks.1
+
+  claim might_fit(rooms.0 + rooms.1, c - a, d - b)
+
+  distance_is_near_gap(a, c)
+  distance_is_near_gap(b, d)
+  shorter_lengths_fit((distance(a, c), distance(b, d)), (gap(a, c), gap(b, d)), rooms, ticks)
+  squares_fit(rooms.0 + rooms.1, c - a, d - b)
+}
+
+spec fn fits_easily(room: F64, x: F64, y: F64) -> Bool {
+  0.0 <= x <= 3.9e9 and 0.0 <= y <= 3.9e9 and (x + y) * (1 + 5e-14) + tick <= room <= 3e10
+}
+
+proof fn shorter_lengths_fit(
+  moves: (Ticks, Ticks),
+  lengths: (F64, F64),
+  rooms: (F64, F64),
+  ticks: (Int, Int),
+) {
+  require is_near(moves.0, lengths.0), is_near(moves.1, lengths.1)
+  require is_room_for(rooms.0, ticks.0), is_room_for(rooms.1, ticks.1)
+  require moves.0 + moves.1 < ticks.0 + ticks.1
+
+  claim fits_easily(rooms.0 + rooms.1, lengths.0, lengths.1)
+
+  rooms_add_up(rooms, ticks, moves.0 + moves.1 + 1)
+}
+
+proof fn rooms_add_up(rooms: (F64, F64), ticks: (Int, Int), needed: Int) {
+  require is_room_for(rooms.0, ticks.0), is_room_for(rooms.1, ticks.1)
+  require 0 < needed <= 2 * max_distance + 1, needed <= ticks.0 + ticks.1
+
+  claim F64(needed) * tick * (1 + 8e-14) + 3.9 * tick <= rooms.0 + rooms.1 <= 3e10
+
+  cases rooms.0 >= 0.0, rooms.1 >= 0.0, ticks.0 >= 0, ticks.1 >= 0
+}
+
+proof fn squares_fit(room: F64, one: Vec3, other: Vec3) {
+  require is_in_reach(one), is_in_reach(other), fits_easily(room, one.length(), other.length())
+
+  claim might_fit(room, one, other)
+
+  (x, y, p, q) = (one.length(), other.length(), one.squared(), other.squared())
+  length_squares_back(one)
+  length_squares_back(other)
+  spare_is_large(room, x, y, p, q)
+  large_spare_is_enough(room * room.abs() - p - q, x, y, p, q)
+}
+
+spec fn is_square_of(square: F64, x: F64) -> Bool {
+  0.0 <= x <= 3.9e9 and 0.0 <= square <= 1.6e19 and square <= x * x * (1 + 2e-15) + 1e-60
+}
+
+proof fn length_squares_back(v: Vec3) {
+  require is_in_reach(v)
+
+  claim is_square_of(v.squared(), v.length())
+}
+
+proof fn spare_is_large(room: F64, x: F64, y: F64, p: F64, q: F64) {
+  require fits_easily(room, x, y), is_square_of(p, x), is_square_of(q, y)
+
+  claim 2 * x * y * (1 + 2e-14) + 1e-19 <= room * room.abs() - p - q <= 1e21
+
+  prove room * room.abs() >= (x + y) * (x + y) * (1 + 8e-14) + 5e-19
+}
+
+proof fn large_spare_is_enough(spare: F64, x: F64, y: F64, p: F64, q: F64) {
+  require is_square_of(p, x), is_square_of(q, y), 2 * x * y * (1 + 2e-14) + 1e-19 <= spare <= 1e21
+
+  claim spare * spare.abs() >= 4 * p * q
+
+  prove 4 * p * q <= 4 * (x * y) * (x * y) * (1 + 1e-14) + 1e-39
 }

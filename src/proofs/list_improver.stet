@@ -16,6 +16,7 @@ proof fn skip_apart(
 
   claim swept_from(job, grid.tolerance, visits, begin, from)
     == swept_from(job, grid.tolerance, visits, begin, to)
+  claim none_pays(job, grid.tolerance, visits, begin, from, to)
 
   prove every leg in from..to { not pays(job, grid.tolerance, visits, begin, leg) } by {
     cube.touch_if_reversal_pays(grid, job, visits, cubes[begin], cubes[leg], begin, leg)

@@ -10,9 +10,21 @@ pub proof fn pays_by_gain(job: Job, tolerance: Int, visits: [Visit], begin: Int,
   legs.gain_is_exact(job, visits, reversed(visits, begin, end), begin, end)
 }
 
+// No reversal from `begin` pays, of those that end from `from` up to `to`.
+pub spec fn none_pays(
+  job: Job,
+  tolerance: Int,
+  visits: [Visit],
+  begin: Int,
+  from: Int,
+  to: Int,
+) -> Bool {
+  every end in from..to { not pays(job, tolerance, visits, begin, end) }
+}
+
 pub proof fn skip_tries(job: Job, tolerance: Int, visits: [Visit], begin: Int, from: Int, to: Int) {
   require 0 <= begin < from <= to <= visits.size + 1
-  require every end in from..to { not pays(job, tolerance, visits, begin, end) }
+  require none_pays(job, tolerance, visits, begin, from, to)
   decreases to - from
 
   claim swept_from(job, tolerance, visits, begin, from)
@@ -28,6 +40,7 @@ pub proof fn skip_past_limit(job: Job, tolerance: Int, visits: [Visit], begin: I
 
   claim swept_from(job, tolerance, visits, begin, limit + 1)
     == swept_from(job, tolerance, visits, begin, visits.size + 1)
+  claim none_pays(job, tolerance, visits, begin, limit + 1, visits.size + 1)
 
   skip_tries(job, tolerance, visits, begin, limit + 1, visits.size + 1)
 }
