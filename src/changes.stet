@@ -151,14 +151,7 @@ pub simd fn Changes.next_to_shift(
       hopeful |= found
     }
 
-    next = min(begin + hopeful.trailing_zeros(), until)
-    prove every at in begin..next {
-      stay_put(job, tolerance, visits, at, at + max_stretch + 1)
-    } by {
-      prove not has_bit(hopeful, at - begin)
-    }
-
-    if hopeful != 0 { return next }
+    if hopeful != 0 { return min(begin + hopeful.trailing_zeros(), until) }
   }
 
   until
@@ -206,8 +199,6 @@ inline fn Changes.recent_places(self, job: Job, visits: [Visit]) -> List<Opening
 
   var places = List<Opening>(), leg = @next_recent(0)
   while leg < visits.size {
-    invariant @are_listed(job, visits, places, leg)
-
     places.push(Opening.of_leg(job, visits, leg))
     leg = @next_recent(leg + 1)
   }

@@ -1,5 +1,6 @@
 // The fast improver. It goes through the plain improver's tries in the same order, but skips those
-// whose cubes don't touch, and measures the rest exactly. So it takes the same moves.
+// whose legs are calm or whose cubes don't touch, and measures the rest. So it takes the same
+// moves.
 part proofs/flat_improver
 
 import cpu/simd512
@@ -82,9 +83,9 @@ simd fn sweep(job: Job, edit flat: FlatTour, edit changes: Changes, tolerance: T
   proved require flat.is_ready(job, tolerance)
   proved require changes.are_of(job, tolerance, flat.visits(), 0, 0)
 
-  claim changes.are_of(job, tolerance, flat.visits(), job.seams.size, 0)
   spec whole = swept(job, tolerance, old flat.visits())
   claim flat.visits() == whole.visits and result == whole.moves
+  claim changes.are_of(job, tolerance, flat.visits(), job.seams.size, 0)
   claim flat.is_ready(job, tolerance)
   claim never panics
 
@@ -246,15 +247,18 @@ fn sweep_shifts(job: Job, edit flat: FlatTour, edit changes: Changes, tolerance:
   proved require job.is_rearranged(),
     changes.are_of(job, tolerance, flat.visits(), job.seams.size, 0)
 
-  claim changes.are_of(job, tolerance, flat.visits(), job.seams.size, job.seams.size)
   spec whole = shifts_from(job, tolerance, old flat.visits(), 0, 1)
   claim flat.visits() == whole.visits and result == whole.moves
+  claim changes.are_of(job, tolerance, flat.visits(), job.seams.size, job.seams.size)
   claim flat.is_ready(job, tolerance)
   claim never panics
 
   var places = Runs.new(job), moves = 0
+
+  // No stretch pays to be shifted until this position.
   var next = changes.next_to_shift(job, flat.visits(), 0, tolerance)
   for begin in 0..job.seams.size {
+    // What's known of the tour is still true, and the rules would finish the same sweep from here.
     invariant changes.are_of(job, tolerance, flat.visits(), job.seams.size, begin)
     invariant places.are_of(job, flat.visits())
       and all_stay_put(job, tolerance, flat.visits(), begin, next)

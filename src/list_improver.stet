@@ -1,6 +1,6 @@
 // The straightforward improver. It keeps the tour as a list of visits, goes through every try in
-// turn, and reverses a stretch as soon as that pays. It only measures a try if the cubes around its
-// two air moves touch.
+// turn, and reverses a stretch as soon as that pays. It only measures a try if one of its legs has
+// changed lately, and the cubes around its two air moves touch.
 part proofs/list_improver
 
 import cpu/simd512
@@ -62,9 +62,9 @@ fn sweep(job: Job, edit tour: Tour, edit changes: Changes, tolerance: Ticks) -> 
   require tour.visits.size == job.seams.size
   proved require changes.are_of(job, tolerance, tour.visits, 0, 0)
 
-  claim changes.are_of(job, tolerance, tour.visits, job.seams.size, 0)
   spec whole = swept(job, tolerance, old tour.visits)
   claim tour.visits == whole.visits and result == whole.moves
+  claim changes.are_of(job, tolerance, tour.visits, job.seams.size, 0)
   claim never panics
 
   grid = Grid.fitting(job, tour.visits, tolerance)
@@ -220,15 +220,18 @@ fn sweep_shifts(job: Job, edit tour: Tour, edit changes: Changes, tolerance: Tic
   require tour.visits.size == job.seams.size
   proved require job.is_rearranged(), changes.are_of(job, tolerance, tour.visits, job.seams.size, 0)
 
-  claim changes.are_of(job, tolerance, tour.visits, job.seams.size, job.seams.size)
   spec whole = shifts_from(job, tolerance, old tour.visits, 0, 1)
   claim tour.visits == whole.visits and result == whole.moves
+  claim changes.are_of(job, tolerance, tour.visits, job.seams.size, job.seams.size)
   claim never panics
 
   grid = Grid.fitting(job, tour.visits, tolerance)
   var cubes = grid.cubes(job, tour.visits), places = Runs.new(job), moves = 0
+
+  // No stretch pays to be shifted until this position.
   var next = changes.next_to_shift(job, tour.visits, 0, tolerance)
   for begin in 0..job.seams.size {
+    // What's known of the tour is still true, and the rules would finish the same sweep from here.
     invariant changes.are_of(job, tolerance, tour.visits, job.seams.size, begin)
     invariant places.are_of(job, tour.visits)
       and all_stay_put(job, tolerance, tour.visits, begin, next)

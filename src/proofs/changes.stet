@@ -153,10 +153,6 @@ pub proof fn next_round_begins(
   require after.is_round_after(before)
 
   claim after.are_of(job, tolerance, visits, 0, 0)
-
-  prove rule_out_reversals(after.ages, job, tolerance, visits, 0)
-
-  if job.is_rearranged() { prove rule_out_shifts(after.ages, job, tolerance, visits, 0) }
 }
 
 // Passing over stretches that don't reach a recent leg changes nothing.
@@ -186,8 +182,6 @@ pub proof fn reversals_are_tried(
     or rules.none_pays(job, tolerance, visits, begin, begin + 1, visits.size + 1)
 
   claim changes.are_of(job, tolerance, visits, begin + 1, 0)
-
-  prove rule_out_reversals(changes.ages, job, tolerance, visits, begin + 1)
 }
 
 pub proof fn shifts_are_tried(
@@ -201,12 +195,9 @@ pub proof fn shifts_are_tried(
   require stay_put(job, tolerance, visits, begin, min(begin + max_stretch, visits.size) + 1)
 
   claim changes.are_of(job, tolerance, visits, visits.size, begin + 1)
-
-  if job.is_rearranged() {
-    prove rule_out_shifts(changes.ages, job, tolerance, visits, begin + 1)
-  }
 }
 
+// The rules take no shift at a position whose stretches all stay put.
 pub proof fn skip_stretches(job: Job, tolerance: Int, visits: [Visit], begin: Int, end: Int) {
   require 0 <= begin < visits.size, begin < end <= begin + max_stretch + 1
   require stay_put(job, tolerance, visits, begin, begin + max_stretch + 1)
@@ -217,7 +208,6 @@ pub proof fn skip_stretches(job: Job, tolerance: Int, visits: [Visit], begin: In
     == rules.shifts_from(job, tolerance, visits, begin + 1, begin + 2)
 
   if end <= min(begin + max_stretch, visits.size) {
-    prove rules.paying_place(job, tolerance, visits, begin, end) is none
     skip_stretches(job, tolerance, visits, begin, end + 1)
   }
 }
@@ -249,10 +239,6 @@ proof fn reversal_is_same(
 
   rules.pays_by_gain(job, tolerance, now, begin, end)
   rules.pays_by_gain(job, tolerance, was, begin + offset, end + offset)
-  if not rules.may_reverse(job, now, begin, end) { return }
-  prove every at in begin + offset..end + offset { not rules.is_one_way(job, was[at]) } by {
-    prove now[at - offset] == was[at]
-  }
 }
 
 proof fn shift_is_same(
@@ -292,12 +278,9 @@ proof fn unmarked_by_reversal(
   require begin <= end, age >= 1, are_aged(after.ages, begin, end, age)
 
   claim have_moved(was, now, begin, end, 0) and are_aged(before.ages, begin, end, age)
-
-  prove every leg in begin..=end { leg < changed.0 or leg > changed.1 } by {
-    prove after.ages[leg] >= age
-  }
 }
 
+// The seams from `first` up to `last` were rearranged by reversals.
 pub proof fn marks_cover_reversal(
   before: Changes,
   after: Changes,
@@ -321,21 +304,9 @@ pub proof fn marks_cover_reversal(
     }
   } by {
     if are_aged(after.ages, begin, end, age_needed(begin < first)) {
-      unmarked_by_reversal(
-        before,
-        after,
-        was,
-        now,
-        (first, last),
-        begin,
-        end,
-        age_needed(begin < first),
-      )
       reversal_is_same(job, tolerance, was, now, begin, end, 0)
     }
   }
-
-  prove rule_out_reversals(after.ages, job, tolerance, now, first)
 
   if not job.is_rearranged() { return }
   prove every begin in 0..now.size {
@@ -353,8 +324,6 @@ pub proof fn marks_cover_reversal(
       shift_is_same(job, was, now, begin, end, to, (0, 0))
     }
   }
-
-  prove rule_out_shifts(after.ages, job, tolerance, now, 0)
 }
 
 // A stretch whose legs a shift didn't mark has only moved along.
@@ -377,27 +346,16 @@ proof fn unmarked_by_shift(
   claim every leg in begin..=end { origin(leg, shift.0, shift.1, shift.2) == leg + offset }
   claim end + offset < shift.0 or begin + offset > shift.1
 
+  // It lies between two of the three legs that the shift made.
   (low, high) = (min(shift.2, shift.0), max(shift.2, shift.1))
   joint = low + high - if shift.2 < shift.0 { shift.0 } else { shift.1 }
   prove after.ages[low] == 0 and after.ages[joint] == 0 and after.ages[high] == 0
-  prove not (begin <= low <= end) and not (begin <= joint <= end) and not (begin <= high <= end)
-  prove after.ages[begin] >= age
   prove every leg in begin + offset..=end + offset { before.ages[leg] >= age } by {
     prove after.ages[leg - offset] >= age
   }
-
-  shift_has_origins(was, shift.0, shift.1, shift.2)
 }
 
-proof fn shift_has_origins(was: [Visit], begin: Int, end: Int, to: Int) {
-  require tour.is_shift(was.size, begin, end, to)
-
-  claim every at in 0..was.size {
-    shifted(was, begin, end, to)[at] == was[origin(at, begin, end, to)]
-  }
-}
-
-// The stretch that was at `first` has been tried too, or else marked.
+// What's at `first` after its stretch is shifted has either been tried or been marked.
 pub proof fn marks_cover_shift(
   before: Changes,
   after: Changes,
@@ -418,7 +376,6 @@ pub proof fn marks_cover_shift(
   claim tour.only_differ_in(was, now, min(first, place), max(last, place))
 
   shift = (first, last, place)
-  prove after.legs() == was.size + 1
   prove every begin in 0..now.size {
     every end in begin + 1..=now.size {
       if are_aged(after.ages, begin, end, 1) { not pays(job, tolerance, now, begin, end) }
@@ -438,7 +395,6 @@ pub proof fn marks_cover_shift(
     }
   }
 
-  prove rule_out_reversals(after.ages, job, tolerance, now, now.size)
   prove every begin in 0..now.size {
     every end in begin + 1..=min(begin + max_stretch, now.size) {
       every to in 0..=now.size {
@@ -454,9 +410,6 @@ pub proof fn marks_cover_shift(
       unmarked_shift_stays(before, after, job, tolerance, was, shift, begin, end, to)
     }
   }
-
-  prove rule_out_shifts(after.ages, job, tolerance, now, first + 1)
-  prove rule_out_shifts(after.ages, job, tolerance, now, first)
 }
 
 proof fn unmarked_shift_stays(
@@ -482,11 +435,11 @@ proof fn unmarked_shift_stays(
   spec now = shifted(was, shift.0, shift.1, shift.2)
   claim shift_saving(job, now, begin, end, to) <= tolerance
 
+  // The stretch and the place were both there before.
   unmarked_by_shift(before, after, was, shift, begin, end, age)
   unmarked_by_shift(before, after, was, shift, to, to, age)
   (from, place) = (origin(begin, shift.0, shift.1, shift.2), origin(to, shift.0, shift.1, shift.2))
   shift_is_same(job, was, now, begin, end, to, (from - begin, place - to))
-  prove age >= age_needed(from < shift.0)
   prove are_aged(before.ages, from, end + from - begin, age_needed(from < shift.0))
 }
 

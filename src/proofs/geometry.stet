@@ -170,8 +170,6 @@ pub proof fn ticks_give_room(ticks: Int) {
   require -2 * max_distance <= ticks <= 2 * max_distance
 
   claim is_room_for(room_for(ticks), ticks)
-
-  cases F64(ticks) >= 0.0, room_for(ticks) >= 0.0
 }
 
 pub proof fn length_gives_room(ticks: Ticks, length: F64) {
@@ -213,8 +211,6 @@ proof fn freeing_gives_room(
   spec freed = ticks.0 + ticks.1 - ticks.2 - tolerance
   spec room = room_freed(lengths.0 + lengths.1, lengths.2, tolerance)
   claim is_room_for(room, freed)
-
-  cases room >= 0.0
 }
 
 // The new air moves a-c and b-d come to fewer ticks than two rooms are for.
@@ -271,9 +267,10 @@ proof fn squares_fit(room: F64, one: Vec3, other: Vec3) {
   claim might_fit(room, one, other)
 
   (x, y, p, q) = (one.length(), other.length(), one.squared(), other.squared())
+
+  // Squaring either length undoes its square root.
   length_squares_back(one)
   length_squares_back(other)
-  spare_is_large(room, x, y, p, q)
   large_spare_is_enough(room * room.abs() - p - q, x, y, p, q)
 }
 
@@ -285,14 +282,6 @@ proof fn length_squares_back(v: Vec3) {
   require is_in_reach(v)
 
   claim is_square_of(v.squared(), v.length())
-}
-
-proof fn spare_is_large(room: F64, x: F64, y: F64, p: F64, q: F64) {
-  require fits_easily(room, x, y), is_square_of(p, x), is_square_of(q, y)
-
-  claim 2 * x * y * (1 + 2e-14) + 1e-19 <= room * room.abs() - p - q <= 1e21
-
-  prove room * room.abs() >= (x + y) * (x + y) * (1 + 8e-14) + 5e-19
 }
 
 proof fn large_spare_is_enough(spare: F64, x: F64, y: F64, p: F64, q: F64) {

@@ -75,16 +75,6 @@ pub proof fn forgetting_is_enough(
   require 0 <= begin < end, tour.only_differ_in(was, now, begin, end)
 
   claim after.are_of(job, now)
-
-  prove every at in 0..after.is_stale.size {
-    after.is_stale[at] or after.runs[at].has_legs(job, now, at * width)
-  } by {
-    if not after.is_stale[at] {
-      prove every leg in at * width..at * width + width {
-        source(now, leg) == source(was, leg) and target(now, leg) == target(was, leg)
-      }
-    }
-  }
 }
 
 proof fn might_join_if_shorter(
@@ -165,7 +155,6 @@ pub proof fn hopeful_if_last_place_pays(
 
   (head, tail) = (point(job, target(visits, begin)), point(job, source(visits, end)))
   place = Opening { from: last, to: stretch.to, room: room_for(0) }
-  geometry.ticks_give_room(0)
   ticks = (freed_by(job, visits, begin, end) - tolerance, 0)
   might_join_if_shorter(stretch, place, head, tail, last, tail, ticks)
   geometry.distance_is_symmetric(head, last)
@@ -198,6 +187,4 @@ pub proof fn skip_growing(
     rules.pays_by_gain(job, tolerance, visits, first, leg)
     geometry.distance_is_symmetric(before, point(job, source(visits, leg)))
   }
-
-  rules.skip_tries(job, tolerance, visits, first, from, to)
 }
