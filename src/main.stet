@@ -18,6 +18,7 @@ import ./tour { Improved }
 // A job has a line "start X Y Z", and a line "seam X1 Y1 Z1 X2 Y2 Z2" for each seam.
 // A line "oneway X1 Y1 Z1 X2 Y2 Z2" gives a seam that may only be welded from its first point.
 // A job that has one is always rearranged, and any other only with --rearrange.
+// That option's tour can be longer than without it, though never longer than yours, so try both.
 type Command =
   | tune(Input, Tune)  // improve a job's tour, and print it with the air distance before and after
   | time(Input)  // time the three improvers on more and more of a job's seams
@@ -28,9 +29,12 @@ Command is cli.Cli
 type Tolerance = F64 where 0.0 <= it <= 1e9, "must be from 0 to a billion"
 
 data Input {
-  file: cli.FileOrDash?,  // the job, which is otherwise read from standard input
+  file: cli.FileOrDash?,            // the job, which is otherwise read from standard input
   tolerance: Tolerance = 0.000001,  // take a move only if it saves more than this
-  rearrange: Bool,  // also try a nearest-first tour and shifts, even with no one-way seam
+
+  // use a nearest-first tour and shifts, even with no one-way seam; the tour can be longer than
+  // without this, though never longer than the one given
+  rearrange: Bool,
 }
 
 Input is cli.Cli { file as "FILE", tolerance as "-t --tolerance DISTANCE" }
