@@ -213,6 +213,8 @@ inline fn find_moves(
         leg = min(next - 1, limit)
         continue
       }
+
+      crowding = Crowding.new()
     }
 
     proof rules.within_limit(job, was, first, leg, limit)

@@ -114,6 +114,8 @@ fn sweep(job: Job, edit tour: Tour, edit changes: Changes, tolerance: Ticks) -> 
           proof rules.skip_tries(job, tolerance, tour.visits, first, last + 1, from + 1)
           continue
         }
+
+        crowding = Crowding.new()
       }
 
       proof rules.within_limit(job, tour.visits, first, last + 1, limit)

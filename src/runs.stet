@@ -191,7 +191,8 @@ simd fn Runs.lay_out(edit self, job: Job, visits: [Visit], at: Size) {
 }
 
 // Counts the tries in a row whose cubes touch close together, but that don't pay. After a few, the
-// air moves are likely to go on overlapping, and it's worth laying out their runs.
+// air moves are likely to go on overlapping, and it's worth laying out their runs. Begin again when
+// a run doesn't rule a try out, since runs only add to the cost of ties.
 pub type Crowding { misses: u8 }
 
 pub fn Crowding.new() -> Crowding { Crowding { misses: 0 } }
