@@ -1,6 +1,6 @@
 #!/bin/sh
-# Tunes regular jobs of up to 5,000 seams, each within ten seconds. They take hundreds or thousands
-# of rounds, where a random job takes about ten. With KEEP set to a folder, it leaves the jobs there.
+# Tunes regular jobs of up to 5,000 seams, each within ten seconds. Many take hundreds or thousands
+# of rounds, unlike a random job. With KEEP set to a folder, it leaves the jobs there.
 set -eu
 
 # Prints COUNT seams, given the coordinates of the first and how far each moves on for the next.
@@ -41,14 +41,12 @@ row 5000 '100 0 0 0 0 0' '100 0 0 100 0 0' | job 'k > 3334' > back-step.job
 row 5000 '100 0 0 0 0 0' '100 0 0 100 0 0' | job 'k > 0' > back-step-all.job
 row 5000 '10 0 0 10 300 0' '10 0 0 10 0 0' | job 'k % 2 == 0 && k >= 1670' > ribs.job
 row 5000 '10 0 0 10 300 0' '10 0 0 10 0 0' | job 'k % 2 == 0' > ribs-even.job
-row 4999 '4 0 0 0 4 0' '4 0 0 0 4 0' | job 0 > corner.job
 
 expect_reports '3851022840 251389' grating.job
 expect_reports '842317164 229164' back-step.job
 expect_reports '2719287119 229131' back-step-all.job
 expect_reports '2743514899 234167' ribs.job
 expect_reports '467381491 234167' ribs-even.job
-expect_reports '583406247 217431' corner.job
 
 # Sets `drawn` to one of its arguments. The shell's own random numbers differ between systems.
 state=1
@@ -78,7 +76,11 @@ for number in $(seq 30); do
 done
 expect_reports '3469480931 6784487' rows-?.job rows-??.job
 
-# Diagonals across any corner, whose long air moves all overlap. None is one-way.
+# Diagonals across a corner, whose long air moves all overlap. None is one-way.
+row 4999 '4 0 0 0 4 0' '4 0 0 0 4 0' | job 0 > corner.job
+expect_reports '583406247 217431' corner.job
+
+# The same, across any corner.
 for number in $(seq 8); do
   draw 2500 3333 4000 4500 5000; count=$drawn
   draw 1 4 10 -4; x=$drawn
