@@ -1,10 +1,10 @@
 # Notes
 
 ## Open questions
-- **What should the return pass do with a one-way seam?** Its ticket turns every seam round, and
-  doesn't mention one-way seams, which rule 1 says are never welded backwards. The rule is kept: a
-  one-way seam has its place in the opposite order, but is welded from its first point again. So its
-  two runs do start and stop at the same points. The other choice is to refuse such a job.
+- **Does every job of 5,000 seams, a third of them one-way, have to take under ten seconds?** The
+  shapes that the tickets name do. A few others take up to about 20, since the order of tries gives
+  them tens of thousands of shifts, or turns most of the tour round in every round. README.md has the
+  slowest. Their reports are kept, and a limit for every job would probably mean changing those.
 
 ## Rules that must always hold
 1. Every seam is welded exactly once in a tour, in one direction, and the return pass is a tour too.
@@ -31,11 +31,13 @@
 - A rearranged job begins with the nearest-first tour, if that's shorter by more than the tolerance.
   That counts as no move. Of two ends that are as near, it goes to that of the lower seam number,
   and then to the seam's first point.
+- `--rearrange` may give a longer tour than leaving it out, and the report doesn't say so.
 - The tour ends at the last seam, and no way home is counted.
 - The return pass begins where the tuned tour ends, and takes its seams in the opposite order. It
   isn't tuned, and no way home is counted for it either.
 - It welds each seam from the end at which the tuned tour left it, so `as given` and `flipped` trade
-  places, even for a spot weld. A one-way seam stays `one way`, even if its ends are one point.
+  places, even for a spot weld. A one-way seam stays `one way`, even if its ends are one point,
+  and a job that has one isn't refused.
 - If the tuned tour ends with a one-way seam, the air move back to that seam's first point counts in
   the return pass's distance.
 - Any one unit will do, and a coordinate is within a billion of zero.
@@ -52,7 +54,7 @@
   takes a good move at once. A shift counts as one move.
 - A stretch may be one seam long, which only flips that seam.
 - A job may have no seams. A seam's ends may be one point (a spot weld), and two seams may be alike.
-- A line of a job ends at an LF, a CR LF or a CR, and so does a comment.
+- A line of a job ends at an LF, a CR LF or a CR, and so does a comment. The last needs no line end.
 - The start line may come anywhere in a job, but only once.
 - The tolerance is from 0 to a billion, and is rounded to a billionth as air moves are. A move that
   saves exactly the tolerance isn't taken.

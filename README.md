@@ -15,7 +15,9 @@ may still exist.
 Build it with `stet build -o tmp/seamtune`.
 
 A job has one `start X Y Z` line, and a `seam X1 Y1 Z1 X2 Y2 Z2` line for each seam, in any one
-unit. `#` begins a comment. Seams are numbered from 1, in the order given.
+unit. `#` begins a comment. Seams are numbered from 1, in the order given. The last line needs no
+line end, and nothing else marks a job's end, so **a job that's cut short may not be noticed.** If
+`seam 3 0 0 4 0 12` loses its last digit, that seam is welded to `4 0 1`.
 
     $ tmp/seamtune tune demo/bracket.job
     tour           air distance  moves
@@ -42,6 +44,9 @@ that has one is always rearranged, and any other is with `--rearrange`:
   `nearest first`. That counts as no move.
 - **A shift** takes out a stretch of one, two or three seams, and puts it back where that saves
   most, in the same order and directions. A sweep of shifts follows each sweep of reversals.
+
+**With `--rearrange`, the tour can be longer than without it,** though it's never longer than the one
+that you gave. So try both. It was longer for 54 of 200 samples of 30 seams.
 
 Here are the same seams, with the two upright ones given as `oneway`.
 
@@ -88,16 +93,16 @@ the move to that point, even for the pass's first step.
 
     $ tmp/seamtune sample 5000 | tmp/seamtune time
     seams  moves  plain ms  list ms  flat ms  flat against plain  flat against list
-       16     38     0.012    0.010    0.017  1.45x slower        1.72x slower
-       32     90     0.057    0.024    0.028  2.02x faster        1.16x slower
-       64    244     0.229    0.059    0.061  3.75x faster        not clear (1.03x slower)
-      128    520     1.101    0.158    0.137  8.04x faster        1.15x faster
-      256   1119     5.851    0.450    0.299  19.62x faster       1.51x faster
-      512   2643    32.022    1.344    0.825  38.75x faster       1.63x faster
-     1024   5743   103.899    2.916    2.001  50.97x faster       1.46x faster
-     2048  12699         -    9.292    5.124  -                   1.80x faster
-     4096  28040         -   28.200   13.327  -                   2.11x faster
-     5000  34578         -   48.736   19.397  -                   2.02x faster
+       16     38     0.013    0.013    0.019  1.52x slower        1.52x slower
+       32     90     0.066    0.029    0.033  1.95x faster        1.17x slower
+       64    244     0.250    0.066    0.069  3.65x faster        not clear (1.03x slower)
+      128    520     1.336    0.200    0.167  7.75x faster        1.21x faster
+      256   1119     6.580    0.488    0.348  18.60x faster       1.40x faster
+      512   2643    35.625    1.623    1.029  37.85x faster       1.58x faster
+     1024   5743   139.752    3.341    2.449  53.06x faster       1.36x faster
+     2048  12699         -   11.222    6.354  -                   1.76x faster
+     4096  28040         -   35.855   17.224  -                   2.02x faster
+     5000  34578         -   45.740   23.701  -                   1.96x faster
 
 The plain improver is only run on rows of at most 1,024 seams, since more would take too long. A
 larger row has a `-` in both of its columns. A row is rearranged if its own seams would be, and its
@@ -109,15 +114,34 @@ which is 0.000001 by default. Only `tune` takes `--return-pass`, and `sample` ta
 exit code is 1 for a mistake in the job, and 2 for a wrong option or a file that can't be read. It's
 101 if the output can't be written.
 
-`tune` runs the list and flat improvers side by side. With AVX-512 it takes about 60 ms and 2.8 MB
+`tune` runs the list and flat improvers side by side. With AVX-512 it takes about 50 ms and 3.5 MB
 for 5,000 seams, and test/load.sh makes two such jobs. Their times grow at least with the square of
-the seam count: for 50,000 seams, the list improver takes about 7 seconds and the flat one 1.5. A
-job is slower if many of its air moves overlap. 5,000 seams take about 0.15 seconds in clusters that
-are far apart, and 2 seconds if they share one point, or 5 if the tolerance is also 0.
+the seam count, and 50,000 seams take about 5 seconds. A job is slower if many of its air moves
+overlap. 5,000 seams take about 0.1 seconds in clusters that are far apart, and 0.4 if they share one
+point, or 5 if the tolerance is also 0.
 
-Rearranging 5,000 seams, a third of them one-way, takes about 0.15 seconds, and 50,000 take 11. The
-slowest such job of 5,000 that was tried took 3.4 seconds. It has tall uprights on a small plate, so
-that the air moves down from them all overlap.
+Rearranging 5,000 seams, a third of them one-way, takes about 0.2 seconds, and 50,000 take 30. Tall
+uprights on a small plate take 0.6, since the air moves down from them all overlap.
+
+Regular jobs are often slower, since the order of tries can take thousands of rounds over them:
+
+| 5,000 seams                      | One-way        |     Moves | Seconds |
+|----------------------------------|----------------|----------:|--------:|
+| A back-step weld                 | the last third |     1,665 |       1 |
+| The same                         | all            |     4,999 |     2.5 |
+| A row of ribs                    | a third        |     3,329 |       1 |
+| The same                         | every other    |     4,997 |     1.5 |
+| A grating                        | the last third |     7,652 |     1.5 |
+| 4,999 diagonals across a corner  | none           | 2,152,021 |       5 |
+
+With `--rearrange`, the diagonals get the same air distance in 0.25 seconds. With `-t 0`, they take
+6 seconds, and the others take up to 3.5.
+
+**The slowest known job of 5,000 seams takes 18 seconds,** for 69,967 moves. Its seams are long and
+nearly in line, from `-10k 300 0` to `25000-10k 0 0` for k = 0 to 4,999, and the last 1,666 are
+one-way. With no one-way seam, the slowest takes 14. It's a back-step weld along a diagonal, whose
+seams overlap by half. slow/slowest.sh makes both. Of 1,600 drawn jobs with one or two rows of
+seams, five took over ten seconds, and there may well be slower ones.
 
 ## How the improvers work
 A reversal exchanges two air moves, and can only pay if those are close together. So each air move
@@ -131,9 +155,12 @@ has a 4-byte cube around it (src/cube.stet), and a try is only measured if its t
   other two are proved and tested against it.
 
 All three make the first tour in the same way (src/first_tour.stet). For a shift, the plain improver
-measures every place. The other two only look where a cube touches one around the stretch, and
-measure 16 places roughly at a time (src/shift.stet). The flat improver keeps no list of good moves
-for a rearranged job.
+measures every place. The other two only look where a cube touches one around the stretch
+(src/shift.stet). The flat improver keeps no list of good moves for a rearranged job.
+
+The list and flat improvers share two more shortcuts. They skip a try if none of its air moves has
+changed in this round or the last (src/changes.stet). For a shift, and for reversals whose cubes
+keep touching, they measure 16 air moves roughly at a time (src/runs.stet).
 
 src/rules.stet states the rules that all three follow, in the terms of src/legs.stet. Neither is
 compiled. The lemmas are in src/proofs.
@@ -186,7 +213,7 @@ Of the commands:
 
 Of the shortcuts and the distances:
 - Neither the cubes nor the rough measures ever rule out a reversal that pays, or the best place for
-  a shift that does.
+  a shift that does. Nor does skipping the tries whose air moves haven't changed.
 - An air move goes from where one seam is left to where the next is entered, and a flipped seam is
   entered at its second point.
 - Its length is that of the straight line as floats give it, to within two billionths of a unit and
@@ -207,7 +234,8 @@ The proofs begin with a job that has been read, and end with the tours and their
   the tests compare them at every call of each improver, whatever the times are.
 - The rest of `time`, such as which rows there are and which column a time goes in.
 - `sample`, and how fast anything is. test/load.sh gives three rearranged jobs of 5,000 seams ten
-  seconds each.
+  seconds each. test/regular.sh does the same for the regular jobs in the table above, and for
+  38 drawn ones of those kinds.
 - That a length is rounded to the nearest billionth, and not just to a near one.
 - That src/rules.stet says what the spec means. The list improver is also tested against a separate
   model, which makes the first tour, and measures, reverses and shifts tours, in its own way.
