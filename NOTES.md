@@ -3,8 +3,8 @@
 ## Open questions
 - **Does every job of 5,000 seams, a third of them one-way, have to take under ten seconds?** The
   shapes that the tickets name do. A few others take up to about 20, since the order of tries gives
-  them tens of thousands of shifts, or turns most of the tour round in every round. README.md has the
-  slowest. Their reports are kept, and a limit for every job would probably mean changing those.
+  them tens of thousands of shifts, or turns most of the tour round in every round. README.md has
+  the slowest. Their reports are kept, and a limit for every job would probably mean changing those.
 
 ## Rules that must always hold
 1. Every seam is welded exactly once in a tour, in one direction, and the return pass is a tour too.

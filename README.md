@@ -45,8 +45,8 @@ that has one is always rearranged, and any other is with `--rearrange`:
 - **A shift** takes out a stretch of one, two or three seams, and puts it back where that saves
   most, in the same order and directions. A sweep of shifts follows each sweep of reversals.
 
-**With `--rearrange`, the tour can be longer than without it,** though it's never longer than the one
-that you gave. So try both. It was longer for 54 of 200 samples of 30 seams.
+**With `--rearrange`, the tour can be longer than without it,** though it's never longer than the
+one that you gave. So try both. It was longer for 54 of 200 samples of 30 seams.
 
 Here are the same seams, with the two upright ones given as `oneway`.
 
@@ -117,8 +117,8 @@ exit code is 1 for a mistake in the job, and 2 for a wrong option or a file that
 `tune` runs the list and flat improvers side by side. With AVX-512 it takes about 50 ms and 3.5 MB
 for 5,000 seams, and test/load.sh makes two such jobs. Their times grow at least with the square of
 the seam count, and 50,000 seams take about 5 seconds. A job is slower if many of its air moves
-overlap. 5,000 seams take about 0.1 seconds in clusters that are far apart, and 0.4 if they share one
-point, or 5 if the tolerance is also 0.
+overlap. 5,000 seams take about 0.1 seconds in clusters that are far apart, and 0.4 if they share
+one point, or 5 if the tolerance is also 0.
 
 Rearranging 5,000 seams, a third of them one-way, takes about 0.2 seconds, and 50,000 take 30. Tall
 uprights on a small plate take 0.6, since the air moves down from them all overlap.
