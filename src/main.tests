@@ -6,8 +6,15 @@ import ./helpers { GridJob, Regular, file_text, with_one_way }
 // Three seams on a line. As given, the air moves are 9, 1 and 3 long, and at best 1, 1.5 and 1.
 const rail = "start 0 0 0\nseam 9 0 0  7 0 0\nseam 6 0 0  4 0 0\nseam 1 0 0  2.5 0 0\n"
 
-fn with_tool(scene: fn()) {
+pub fn with_tool(scene: fn()) {
   scenarios.run(main, autostart: false, files: [("rail", rail)], scene)
+}
+
+// The command succeeds on this job, and prints just this report.
+pub fn expect_report(command: Str, job: Str, report: Str) {
+  with_tool(() => {
+    expect run_command(command, input: job) == CommandResult { stdout: report }
+  })
 }
 
 const tuned_rail = """
@@ -626,45 +633,6 @@ test "a return pass has each seam once, no one-way seam backwards, and its steps
   })
 }
 
-test "--return-pass is an option of tune alone" with scenarios {
-  with_tool(() => {
-    expect run_command("tune --help").stdout.contains("--return-pass")
-    job = "start 0 0 0\nseam 1 0 0 2 0 0\n"
-    refused = run_command("{each("time", "sample 3")} --return-pass", input: job)
-    expect refused.exit_code == 2 and refused.stdout == ""
-    expect refused.stderr.contains("--return-pass")
-  })
-}
-
-test "a job with a mistake gets no return pass" with scenarios {
-  with_tool(() => {
-    job = "start 0 0 0\nseam 1 0 0 2 0 0\nseam 3 0 0 4 0\n"
-    expect run_command("tune --return-pass", input: job)
-      == CommandResult { exit_code: 1, stderr: "seamtune: line 3: a seam needs six coordinates\n" }
-  })
-}
-
-fn timed_moves(command: Str, job: Str) -> List<Text> {
-  run_command(command, input: job).stdout.lines()[1..].filter_map(line => line.words().get(1))
-}
-
-// The nearest-first tour turns all of these seams round, and leaves no move to take.
-test "time rearranges the rows that have a one-way seam, or all with --rearrange" with scenarios {
-  with_tool(() => {
-    job = "{backward_seams(32)}oneway 400 0 0 405 0 0\n"
-    expect timed_moves("time", job) == ["16", "32", "0"]
-    expect timed_moves("time --rearrange", job) == ["0", "0", "0"]
-  })
-}
-
-test "time refuses a one-way seam as it does another" with scenarios {
-  with_tool(() => {
-    job = "start 0 0 0\noneway 0 0 0 0 0 80\noneway 10 0 0 10 0\n"
-    expect run_command("time --rearrange", input: job)
-      == CommandResult { exit_code: 1, stderr: "seamtune: line 3: a seam needs six coordinates\n" }
-  })
-}
-
 const tuned_grating = """
   tour           air distance  moves
   as given           2811.939
@@ -960,17 +928,8 @@ test "a job with no seams has nothing to save" with scenarios {
   })
 }
 
-test "time has a row for each number of seams" with scenarios {
-  with_tool(() => {
-    timed = run_command("time", input: run_command("sample 40").stdout)
-    expect timed.exit_code == 0
-    expect timed.stdout.lines().filter_map(line => line.words().first())
-      == ["seams", "16", "32", "40"]
-  })
-}
-
 // Seams on a line, each of which takes one move to turn round.
-fn backward_seams(count: Size) -> Text {
+pub fn backward_seams(count: Size) -> Text {
   seams = List.filled_by(count, at => "seam {10 * at + 15} 0 0 {10 * at + 10} 0 0\n")
   "start 0 0 0\n{seams.join("")}"
 }
@@ -1009,55 +968,6 @@ test "tune takes a move for each backward seam" with scenarios {
   })
 }
 
-// The tested claims in benchmark.stet check which seams each timed call gets.
-test "time runs each improver on just the seams that the row names" with scenarios {
-  with_tool(() => {
-    timed = run_command("time", input: backward_seams(40))
-    expect timed.stdout.lines()[1..].map(line => line.words().list()[..2].join(" "))
-      == ["16 16", "32 32", "40 40"]
-  })
-}
-
-// A test's clock stands still, so every time is 0.
-const timed_1025 = """
-  seams  moves  plain ms  list ms  flat ms  flat against plain  flat against list
-     16     16     0.000    0.000    0.000  too short to tell   too short to tell
-     32     32     0.000    0.000    0.000  too short to tell   too short to tell
-     64     64     0.000    0.000    0.000  too short to tell   too short to tell
-    128    128     0.000    0.000    0.000  too short to tell   too short to tell
-    256    256     0.000    0.000    0.000  too short to tell   too short to tell
-    512    512     0.000    0.000    0.000  too short to tell   too short to tell
-   1024   1024     0.000    0.000    0.000  too short to tell   too short to tell
-   1025   1025         -    0.000    0.000  -                   too short to tell
-
-  """
-
-test "time has the plain improver's figures up to 1,024 seams, and then dashes" with scenarios {
-  with_tool(() => {
-    expect run_command("time", input: backward_seams(1025)) == CommandResult { stdout: timed_1025 }
-  })
-}
-
-test "time counts the moves of the job's first seams, at the tolerance given" with scenarios {
-  with_tool(() => {
-    job = run_command("sample 20").stdout
-    first_16 = job.lines()[..17].join("\n")
-    tuned = run_command("tune -t 300", input: first_16).stdout
-    timed = run_command("time -t 300", input: job).stdout
-    expect timed.lines()[1].words().get(1) == tuned.lines()[2].words().get(3)
-    expect tuned != run_command("tune", input: first_16).stdout
-  })
-}
-
-test "time refuses a coordinate or a tolerance of more than a billion" with scenarios {
-  with_tool(() => {
-    far = run_command("time", input: "start 0 0 0\nseam 10 0 0 1000000001 0 0\n")
-    expect far.exit_code == 1 and far.stdout == "" and far.stderr.contains("line 2")
-    wide = run_command("time -t 1000000001", input: "start 0 0 0\nseam 3 0 0 1 0 0\n")
-    expect wide.exit_code == 2 and wide.stdout == "" and wide.stderr.contains("billion")
-  })
-}
-
 test "sample prints a job that tune can read" with scenarios {
   with_tool(() => {
     job = run_command("sample 12").stdout
@@ -1065,33 +975,5 @@ test "sample prints a job that tune can read" with scenarios {
     expect job != run_command("sample 12 --seed 2").stdout
     expect run_command("tune", input: job).stdout.contains("% shorter")
     expect run_command("sample -1").exit_code == 2
-  })
-}
-
-test "a mistake in the job exits with 1" with scenarios {
-  with_tool(() => {
-    expect run_command("tune", input: "start 0 0 0\nseam 1 2 3")
-      == CommandResult { exit_code: 1, stderr: "seamtune: line 2: a seam needs six coordinates\n" }
-    expect run_command("tune", input: "")
-      == CommandResult { exit_code: 1, stderr: "seamtune: the job has no start line\n" }
-  })
-}
-
-test "a missing file or a wrong option exits with 2" with scenarios {
-  with_tool(() => {
-    expect run_command("tune x")
-      == CommandResult { exit_code: 2, stderr: "seamtune: \"x\": no such file or folder\n" }
-    for tolerance in ["-1", "2e9", "nan", "wide"] {
-      refused = run_command("tune rail --tolerance={tolerance}")
-      expect refused.exit_code == 2 and refused.stderr.contains("--tolerance")
-    }
-  })
-}
-
-test "a reader that goes away ends the tool with 141" with scenarios {
-  with_tool(() => {
-    process = start_command("tune rail")
-    process.close_output()
-    expect process.wait_for_exit(1m) == 141
   })
 }
