@@ -1,5 +1,6 @@
 // These tests run the real main on a simulated machine.
 import server/scenarios { CommandResult, run_command, start_command, write_file }
+import ./commands/printed { air_distance, is_printed_as, read_tour }
 import ./geometry { Vec3 }
 import ./helpers { GridJob, Regular, file_text, with_one_way }
 
@@ -158,12 +159,6 @@ test "the tour ends at the last seam, however far that is from the start" with s
   })
 }
 
-fn number(word: Str) -> F64 { word.to_float() else panic("the report has a number here") }
-
-fn point(words: [Str]) -> Vec3 {
-  Vec3 { x: number(words[0]), y: number(words[1]), z: number(words[2]) }
-}
-
 // The distances are worked out again from the job and the printed steps alone.
 test "a report has each seam once, no one-way seam backwards, and both tours' air distances" (
   grid: GridJob,
@@ -180,21 +175,9 @@ test "a report has each seam once, no one-way seam backwards, and both tours' ai
     report = run_command("tune", input: file_text(job)).stdout
     lines = report.lines().filter(line => not line.starts_with("nearest first"))
     rows = lines.map(line => line.words().list())
-    var at: Vec3 = job.start, tuned = 0.0, welded = List<Int>()
-    for row in rows[8..] {
-      seam = (row[1].to_int() else panic("a step names its seam")) - 1
-      (from, to) = (point(row[row.size - 6..]), point(row[row.size - 3..]))
-      (first, second) = if row[2] == "flipped" { (to, from) } else { (from, to) }
-      expect first == job.seams[seam].ends[0] and second == job.seams[seam].ends[1]
-      expect (row[2] == "one") == job.seams[seam].is_one_way
-      tuned += (from - at).length()
-      at = to
-      welded.push(seam)
-    }
-
-    expect welded.sorted() == List.filled_by(job.seams.size, seam => Int(seam))
-    expect (number(rows[1][2]) - given).abs() < 0.000501
-    expect (number(rows[2][2]) - tuned).abs() < 0.000501 and rows[3][1..] == rows[2][1..]
+    tuned = air_distance(job.start, read_tour(job, lines[8..]))
+    expect is_printed_as(given, rows[1][2])
+    expect is_printed_as(tuned, rows[2][2]) and rows[3][1..] == rows[2][1..]
   })
 }
 
@@ -609,27 +592,18 @@ test "a return pass has each seam once, no one-way seam backwards, and its steps
     report = run_command(command, input: file_text(job)).stdout
     both = run_command("{command} --return-pass", input: file_text(job)).stdout
     added = both.strip_prefix(report) else panic("the usual report comes first")
-    tuned = report.lines().last_items(job.seams.size).map(line => line.words().list())
-    rows = added.lines().map(line => line.words().list())
-    var at: Vec3 = job.start, traveled = 0.0, welded = List<Int>()
-    if tuned.last() is some(last) { at = point(last.last_items(3)) }
-    for step, row in rows[4..] {
-      seam = (row[1].to_int() else panic("a step names its seam")) - 1
-      (from, to) = (point(row[row.size - 6..]), point(row[row.size - 3..]))
-      (first, second) = if row[2] == "flipped" { (to, from) } else { (from, to) }
-      expect first == job.seams[seam].ends[0] and second == job.seams[seam].ends[1]
-
-      first_run = tuned[tuned.size - 1 - step]
-      turned = if first_run[2] == "flipped" { "as" } else { "flipped" }
-      expect row[0] == "{step + 1}" and row[1] == first_run[1]
-      expect row[2] == if job.seams[seam].is_one_way { "one" } else { turned }
-      traveled += (from - at).length()
-      at = to
-      welded.push(seam)
+    tuned = read_tour(job, report.lines().last_items(job.seams.size))
+    lines = added.lines()
+    pass = read_tour(job, lines[4..])
+    for at, step in pass {
+      first_run = tuned[tuned.size - 1 - at]
+      turned = if first_run.direction == "flipped" { "as given" } else { "flipped" }
+      expect step.seam == first_run.seam
+      expect step.direction == if job.seams[step.seam].is_one_way { "one way" } else { turned }
     }
 
-    expect welded.sorted() == List.filled_by(job.seams.size, seam => Int(seam))
-    expect (number(rows[1][8].trim_suffix(".")) - traveled).abs() < 0.000501
+    start: Vec3 = tuned.last()?.to else job.start
+    expect is_printed_as(air_distance(start, pass), lines[1].words().list()[8].trim_suffix("."))
   })
 }
 
