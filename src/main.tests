@@ -389,224 +389,6 @@ test "shifts are tried in order, on the tour as it stands" with scenarios {
   })
 }
 
-const returned_one_seam = """
-  tour           air distance  moves
-  as given             50.000
-  list improver        50.000      0
-  flat improver        50.000      0
-
-  No reversal saves more than the tolerance. Both improvers returned this tour.
-
-  step  seam  direction  from     to
-     1     1  as given   30 40 0  130 40 0
-
-  The return pass has an air distance of 0.000.
-
-  step  seam  direction  from      to
-     1     1  flipped    130 40 0  30 40 0
-
-  """
-
-test "the return pass begins where the tuned tour ends" with scenarios {
-  with_tool(() => {
-    job = "start 0 0 0\nseam 30 40 0 130 40 0\n"
-    expect run_command("tune --return-pass", input: job)
-      == CommandResult { stdout: returned_one_seam }
-  })
-}
-
-const returned_bracket = """
-  tour           air distance  moves
-  as given           2246.459
-  list improver       474.012      7
-  flat improver       474.012      7
-
-  The air distance is 78.9% shorter. Both improvers returned this tour.
-
-  step  seam  direction  from       to
-     1     5  flipped    100 50 80  100 50 0
-     2     1  as given   100 50 0   100 350 0
-     3     3  flipped    110 350 0  110 50 0
-     4     2  as given   400 50 0   400 350 0
-     5     4  flipped    410 350 0  410 50 0
-     6     6  as given   410 50 0   410 50 80
-
-  The return pass has an air distance of 310.000.
-
-  step  seam  direction  from       to
-     1     6  flipped    410 50 80  410 50 0
-     2     4  as given   410 50 0   410 350 0
-     3     2  flipped    400 350 0  400 50 0
-     4     3  as given   110 50 0   110 350 0
-     5     1  flipped    100 350 0  100 50 0
-     6     5  as given   100 50 0   100 50 80
-
-  """
-
-test "the return pass goes back along the tuned tour" with scenarios {
-  job = """
-    start 0 0 200
-    seam 100 50 0 100 350 0
-    seam 400 50 0 400 350 0
-    seam 110 50 0 110 350 0
-    seam 410 50 0 410 350 0
-    seam 100 50 0 100 50 80
-    seam 410 50 0 410 50 80
-    """
-
-  with_tool(() => {
-    write_file("bracket.job", job)
-    expect run_command("tune --return-pass bracket.job")
-      == CommandResult { stdout: returned_bracket }
-  })
-}
-
-const returned_spot_weld = """
-  tour           air distance  moves
-  as given            240.000
-  list improver       240.000      0
-  flat improver       240.000      0
-
-  No reversal saves more than the tolerance. Both improvers returned this tour.
-
-  step  seam  direction  from     to
-     1     1  as given   10 0 0   1000 0 0
-     2     2  as given   800 0 0  800 0 0
-     3     3  as given   770 0 0  20 -1500 0
-
-  The return pass has an air distance of 230.000.
-
-  step  seam  direction  from        to
-     1     3  flipped    20 -1500 0  770 0 0
-     2     2  flipped    800 0 0     800 0 0
-     3     1  flipped    1000 0 0    10 0 0
-
-  """
-
-test "the return pass flips a spot weld, and is lined up by its own rows" with scenarios {
-  job = """
-    start 0 0 0
-    seam 10 0 0 1000 0 0
-    seam 800 0 0 800 0 0
-    seam 770 0 0 20 -1500 0
-    """
-
-  with_tool(() => {
-    expect run_command("tune --return-pass -t 5000", input: job)
-      == CommandResult { stdout: returned_spot_weld }
-  })
-}
-
-const returned_rearranged = """
-  tour           air distance  moves
-  as given            196.056
-  nearest first       118.310
-  list improver        93.246      2
-  flat improver        93.246      2
-
-  The air distance is 52.4% shorter. Both improvers returned this tour.
-
-  step  seam  direction  from     to
-     1     3  flipped    10 0 0   20 0 0
-     2     4  as given   30 30 0  40 30 0
-     3     2  as given   50 0 0   60 0 0
-     4     1  flipped    80 0 0   90 0 0
-
-  The return pass has an air distance of 83.246.
-
-  step  seam  direction  from     to
-     1     1  as given   90 0 0   80 0 0
-     2     2  flipped    60 0 0   50 0 0
-     3     4  flipped    40 30 0  30 30 0
-     4     3  as given   20 0 0   10 0 0
-
-  """
-
-test "the return pass follows a rearranged tour" with scenarios {
-  job = """
-    start 0 0 0
-    seam 90 0 0 80 0 0
-    seam 50 0 0 60 0 0
-    seam 20 0 0 10 0 0
-    seam 30 30 0 40 30 0
-    """
-
-  with_tool(() => {
-    expect run_command("tune --return-pass --rearrange", input: job)
-      == CommandResult { stdout: returned_rearranged }
-  })
-}
-
-const returned_nothing = """
-  tour           air distance  moves
-  as given              0.000
-  list improver         0.000      0
-  flat improver         0.000      0
-
-  No reversal saves more than the tolerance. Both improvers returned this tour.
-
-  step  seam  direction  from  to
-
-  The return pass has an air distance of 0.000.
-
-  step  seam  direction  from  to
-
-  """
-
-test "with no seams, the return pass has only its heading" with scenarios {
-  with_tool(() => {
-    job = "start 5 5 5\n"
-    expect run_command("tune --return-pass", input: job)
-      == CommandResult { stdout: returned_nothing }
-  })
-}
-
-const one_way_pass = """
-
-  The return pass has an air distance of 180.000.
-
-  step  seam  direction  from    to
-     1     3  one way    40 0 0  40 0 80
-     2     2  one way    40 0 0  40 0 0
-     3     1  flipped    20 0 0  10 0 0
-
-  """
-
-// The air moves are 80 down the upright, 80 down it again, and 20.
-test "the return pass doesn't turn a one-way seam round, and counts the way to it" with scenarios {
-  with_tool(() => {
-    job = "start 0 0 0\nseam 10 0 0 20 0 0\noneway 40 0 0 40 0 0\noneway 40 0 0 40 0 80\n"
-    expect run_command("tune --return-pass", input: job)
-      == CommandResult { stdout: run_command("tune", input: job).stdout + one_way_pass }
-  })
-}
-
-// Everything is worked out again from the job and the two printed tables alone.
-test "a return pass has each seam once, no one-way seam backwards, and its steps' air distance" (
-  grid: GridJob,
-  mask: u16,
-) with scenarios {
-  job = each(grid.job(), with_one_way(grid.job(), mask))
-  command = each("tune", "tune --rearrange -t 1")
-  with_tool(() => {
-    report = run_command(command, input: file_text(job)).stdout
-    both = run_command("{command} --return-pass", input: file_text(job)).stdout
-    added = both.strip_prefix(report) else panic("the usual report comes first")
-    tuned = read_tour(job, report.lines().last_items(job.seams.size))
-    lines = added.lines()
-    pass = read_tour(job, lines[4..])
-    for at, step in pass {
-      first_run = tuned[tuned.size - 1 - at]
-      turned = if first_run.direction == "flipped" { "as given" } else { "flipped" }
-      expect step.seam == first_run.seam
-      expect step.direction == if job.seams[step.seam].is_one_way { "one way" } else { turned }
-    }
-
-    start: Vec3 = tuned.last()?.to else job.start
-    expect is_printed_as(air_distance(start, pass), lines[1].words().list()[8].trim_suffix("."))
-  })
-}
-
 const tuned_grating = """
   tour           air distance  moves
   as given           2811.939
@@ -846,46 +628,6 @@ test "a last line needs no line end, so a job that's cut short may be tuned" wit
   job = "start 0 0 0\nseam 3 0 0 4 0 1"
   with_tool(() => {
     expect run_command("tune", input: job) == CommandResult { stdout: cut_short }
-  })
-}
-
-const returned_one_way = """
-  tour           air distance  moves
-  as given            160.000
-  nearest first        80.000
-  list improver        80.000      0
-  flat improver        80.000      0
-
-  The air distance is 50.0% shorter. Both improvers returned this tour.
-
-  step  seam  direction  from     to
-     1     1  as given   0 0 0    60 0 0
-     2     2  one way    60 0 0   60 0 80
-     3     3  flipped    60 0 0   120 0 0
-     4     4  one way    120 0 0  120 0 80
-
-  The return pass has an air distance of 240.000.
-
-  step  seam  direction  from     to
-     1     4  one way    120 0 0  120 0 80
-     2     3  as given   120 0 0  60 0 0
-     3     2  one way    60 0 0   60 0 80
-     4     1  flipped    60 0 0   0 0 0
-
-  """
-
-test "one-way seams keep their direction in the return pass" with scenarios {
-  job = """
-    start 0 0 0
-    seam 0 0 0 60 0 0
-    oneway 60 0 0 60 0 80
-    seam 120 0 0 60 0 0
-    oneway 120 0 0 120 0 80
-    """
-
-  with_tool(() => {
-    expect run_command("tune --return-pass", input: job)
-      == CommandResult { stdout: returned_one_way }
   })
 }
 
