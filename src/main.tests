@@ -40,3 +40,15 @@ test "sample prints a job that tune can read" {
     expect run_command("sample -1").exit_code == 2
   })
 }
+
+test "a seed always gives the same sample" {
+  job = """
+    start 0 0 0
+    seam 1401 335 504  1459 394 549
+    seam 122 125 242  80 130 270
+    seam 1878 1057 271  1885 1028 267
+
+    """
+
+  expect_report("sample 3 --seed 7", "", job)
+}

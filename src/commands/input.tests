@@ -35,6 +35,24 @@ test "a comment ends at a carriage return, and doesn't hide the seams after it" 
   })
 }
 
+test "the start line may come last, after comments and a blank line" {
+  job = "# A plate\rseam 3 0 0 1 0 0  # its rib\r\rstart 0 0 0\r"
+  report = """
+    tour           air distance  moves
+    as given              3.000
+    list improver         1.000      1
+    flat improver         1.000      1
+
+    The air distance is 66.7% shorter. Both improvers returned this tour.
+
+    step  seam  direction  from   to
+       1     1  flipped    1 0 0  3 0 0
+
+    """
+
+  expect_report("tune -", job, report)
+}
+
 test "a last line needs no line end, so a job that's cut short may be tuned" {
   job = "start 0 0 0\nseam 3 0 0 4 0 1"
   report = """

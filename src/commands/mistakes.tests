@@ -13,6 +13,13 @@ test "a mistake in the job exits with 1" {
   })
 }
 
+test "a second start is refused with its line" {
+  with_tool(() => {
+    expect run_command("tune", input: "start 0 0 0\nseam 1 0 0 2 0 0\nstart 1 1 1\n")
+      == CommandResult { exit_code: 1, stderr: "seamtune: line 3: the job already has a start\n" }
+  })
+}
+
 test "a job with a mistake gets no return pass" {
   with_tool(() => {
     job = "start 0 0 0\nseam 1 0 0 2 0 0\nseam 3 0 0 4 0\n"
@@ -46,6 +53,15 @@ test "a missing file or a wrong option exits with 2" {
       refused = run_command("tune rail --tolerance={tolerance}")
       expect refused.exit_code == 2 and refused.stderr.contains("--tolerance")
     }
+  })
+}
+
+test "a missing file is named, and nothing is printed" {
+  with_tool(() => {
+    refused = run_command("tune missing.job")
+    expect refused.exit_code == 2
+      and refused.stdout == ""
+      and refused.stderr.contains("missing.job")
   })
 }
 

@@ -76,6 +76,33 @@ test "the nearest-first tour has its own row, and counts as no move" {
   expect_report("tune -t 10", job, report)
 }
 
+test "of two ends that are as near, the nearest-first tour takes the lower seam's" {
+  job = """
+    start 0 0 0
+    seam 10 0 0 40 0 0
+    seam 30 0 0 -50 0 0
+    seam 30 0 0 -60 0 0
+    """
+
+  report = """
+    tour           air distance  moves
+    as given            100.000
+    nearest first        30.000
+    list improver        30.000      0
+    flat improver        30.000      0
+
+    The air distance is 70.0% shorter. Both improvers returned this tour.
+
+    step  seam  direction  from     to
+       1     1  as given   10 0 0   40 0 0
+       2     2  as given   30 0 0   -50 0 0
+       3     3  flipped    -60 0 0  30 0 0
+
+    """
+
+  expect_report("tune --rearrange", job, report)
+}
+
 test "the given tour is kept if the nearest-first one is no shorter" {
   job = """
     start 0 0 0

@@ -249,3 +249,39 @@ test "one-way seams keep their direction in the return pass" {
 
   expect_report("tune --return-pass", job, report)
 }
+
+test "a one-way spot weld stops a reversal, and stays one-way in the return pass" {
+  job = """
+    start 0 0 0
+    seam 0 10 0 0 0 0
+    oneway 0 0 0 0 0 0
+    seam 10 30 0 50 10 0
+    seam 50 0 0 50 30 0
+    """
+
+  report = """
+    tour           air distance  moves
+    as given             51.623
+    list improver        51.623      0
+    flat improver        51.623      0
+
+    No move saves more than the tolerance. Both improvers returned this tour.
+
+    step  seam  direction  from     to
+       1     1  as given   0 10 0   0 0 0
+       2     2  one way    0 0 0    0 0 0
+       3     3  as given   10 30 0  50 10 0
+       4     4  as given   50 0 0   50 30 0
+
+    The return pass has an air distance of 41.623.
+
+    step  seam  direction  from     to
+       1     4  flipped    50 30 0  50 0 0
+       2     3  flipped    50 10 0  10 30 0
+       3     2  one way    0 0 0    0 0 0
+       4     1  flipped    0 0 0    0 10 0
+
+    """
+
+  expect_report("tune --return-pass", job, report)
+}

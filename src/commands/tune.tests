@@ -79,6 +79,24 @@ test "the tour ends at the last seam, however far that is from the start" {
   expect_report("tune", job, report)
 }
 
+test "a distance's half is rounded up, and a coordinate has all its digits" {
+  job = "start 0 0 0\nseam 0.0005 0 0 2.5 1e2 -0.125\n"
+  report = """
+    tour           air distance  moves
+    as given              0.001
+    list improver         0.001      0
+    flat improver         0.001      0
+
+    No reversal saves more than the tolerance. Both improvers returned this tour.
+
+    step  seam  direction  from        to
+       1     1  as given   0.0005 0 0  2.5 100 -0.125
+
+    """
+
+  expect_report("tune", job, report)
+}
+
 test "a job with no seams has nothing to save" {
   with_tool(() => {
     expect run_command("tune", input: "start 0 0 0").stdout.contains("No reversal saves more")
@@ -91,6 +109,24 @@ test "the tolerance is in the job's units" {
     expect run_command("tune -t 2.5", input: job).stdout.contains("No reversal saves more")
     expect run_command("tune -t 2.499", input: job).stdout.contains("83.3% shorter")
   })
+}
+
+test "a move that saves exactly the tolerance isn't taken" {
+  job = "start 0 0 0\nseam 3 0 0 1 0 0\n"
+  report = """
+    tour           air distance  moves
+    as given              3.000
+    list improver         3.000      0
+    flat improver         3.000      0
+
+    No reversal saves more than the tolerance. Both improvers returned this tour.
+
+    step  seam  direction  from   to
+       1     1  as given   3 0 0  1 0 0
+
+    """
+
+  expect_report("tune --tolerance 2", job, report)
 }
 
 test "the tolerance is a millionth unless it's given" {
