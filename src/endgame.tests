@@ -1,13 +1,8 @@
+import ./flat_tour { fitted }
 import ./geometry { ticks_per_unit }
 import ./helpers { Cell, GridJob, sample_job }
 import ./plain_improver
 import ./tour { Tour }
-
-fn fitted(job: Job, tolerance: Ticks) -> FlatTour {
-  var flat = FlatTour.of(job, Tour.as_given(job.seams.size), tolerance)
-  flat.fit_cubes(job, tolerance)
-  flat
-}
 
 // Plays the endgame from the tour as given, where it has far more to do than it usually would.
 fn expect_plain_result(job: Job, tolerance: Ticks) {

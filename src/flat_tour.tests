@@ -1,14 +1,15 @@
 import random
 import ./helpers { Cell, sample_job }
 
-fn fitted(job: Job) -> FlatTour {
-  var flat = FlatTour.of(job, Tour.as_given(job.seams.size), 0)
-  flat.fit_cubes(job, 0)
+// The tour as given, with its cubes.
+pub fn fitted(job: Job, tolerance: Ticks) -> FlatTour {
+  var flat = FlatTour.of(job, Tour.as_given(job.seams.size), tolerance)
+  flat.fit_cubes(job, tolerance)
   flat
 }
 
 fn expect_same_as_one_by_one(job: Job, cuts: [Size]) {
-  var flat = fitted(job), expected = Tour.as_given(job.seams.size)
+  var flat = fitted(job, 0), expected = Tour.as_given(job.seams.size)
   flat.reverse_each(job, cuts)
   for cut in cuts[1..] { expected.reverse(cuts[0], cut - 1) }
   expect flat.tour() == expected
@@ -32,7 +33,7 @@ test "reversals made together are the same as those made one by one" (seed: Int,
 }
 
 test "a search finds the next leg whose cube touches, or else the last leg" {
-  flat = fitted(Cell.rail.job(each(127, 128, 150), 1))
+  flat = fitted(Cell.rail.job(each(127, 128, 150), 1), 0)
   probe = flat.cube(each(5, 70))
   var expected = flat.size
   for from in reverse 0..=flat.size {

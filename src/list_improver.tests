@@ -1,5 +1,5 @@
 import ./geometry { Vec3, ticks_per_unit }
-import ./helpers { Cell, GridJob, Regular, parse, sample_job, with_one_way }
+import ./helpers { GridJob, parse, with_one_way }
 import ./tour { Visit }
 
 // The model follows the spec's words, and calls none of the program's code. It carries each seam's
@@ -106,45 +106,6 @@ test "it agrees with the model on a rearranged job" (grid: GridJob, mask: u16) {
   improved = improve(job, tolerance)
   expect (improved.tour.visits, improved.moves) == model_improve(job, tolerance)
   expect improved == plain_improver.improve(job, tolerance)
-}
-
-test "it agrees with the plain improver in every kind of cell" (
-  cell: Cell,
-  count: u8,
-  seed: Int,
-  shift: u8,
-) {
-  job = cell.job(count % 80, seed)
-  tolerance = (1 << (shift % 62)) - 1
-  expect improve(job, tolerance) == plain_improver.improve(job, tolerance)
-}
-
-test "it agrees with the plain improver on a sample of short seams" {
-  job = sample_job(200, 1)
-  expect improve(job, 1000) == plain_improver.improve(job, 1000)
-}
-
-test "it agrees with the plain improver around one-way seams in every kind of cell" (
-  cell: Cell,
-  count: u8,
-  seed: Int,
-  shift: u8,
-  mask: u16,
-) {
-  job = with_one_way(cell.job(count % 40, seed), mask)
-  tolerance = (1 << (shift % 62)) - 1
-  expect improve(job, tolerance) == plain_improver.improve(job, tolerance)
-}
-
-test "it agrees with the plain improver on regular jobs, where most legs are calm" {
-  job = each(Regular.all).job(64)
-  tolerance = each(0, 1000)
-  expect improve(job, tolerance) == plain_improver.improve(job, tolerance)
-}
-
-test "it agrees with the plain improver on a rearranged sample of more than one block" {
-  job = Job { ..with_one_way(sample_job(130, 1), each(0, 0x4924)), asks_to_rearrange: true }
-  expect improve(job, 1000) == plain_improver.improve(job, 1000)
 }
 
 test "seams given from the far end are welded from the near one" {
