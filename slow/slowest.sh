@@ -2,6 +2,8 @@
 # Tunes the slowest jobs of 5,000 seams that README.md names, and checks their reports. Each takes
 # over ten seconds. Run it in an empty folder, with PROGRAM set to the built tool.
 set -eu
+. "$(dirname "$0")/../test/helpers.sh"
+seconds_per_job=40
 
 awk 'BEGIN {
   print "start 0 0 0"
@@ -13,11 +15,5 @@ awk 'BEGIN {
   for (k = 1; k <= 5000; k++) print "seam", 100*k + 200, 100*k + 200, 0, 100*k, 100*k, 0
 }' > overlapping.job
 
-expect_report() {
-  timeout 40 "$PROGRAM" tune "$1" > tuned || { echo "$1: tune ended with $?"; exit 1; }
-  sum=$(cksum < tuned)
-  [ "$sum" = "$2" ] || { echo "$1: the report's checksum is $sum"; head -n 6 tuned; exit 1; }
-}
-
-expect_report slanted.job '2937589910 240623'
-expect_report overlapping.job '147451993 278041'
+expect_reports '2937589910 240623' slanted.job
+expect_reports '147451993 278041' overlapping.job

@@ -1,7 +1,8 @@
 #!/bin/sh
 # Tunes jobs of 5,000 seams, each within ten seconds, and checks that every byte of each report is
-# what the plain improver gave. With KEEP set to a folder, it leaves the jobs there, to be timed.
+# what the plain improver gave.
 set -eu
+. "$(dirname "$0")/helpers.sh"
 
 "$PROGRAM" sample 5000 > short.job
 
@@ -46,16 +47,8 @@ awk '
   }
 ' > crowded.job
 
-if [ -n "${KEEP:-}" ]; then cp ./*.job "$KEEP"; fi
-
-expect_report() {
-  timeout 10 "$PROGRAM" tune "$1" > tuned || { echo "$1: tune ended with $?"; exit 1; }
-  sum=$(cksum < tuned)
-  [ "$sum" = "$2" ] || { echo "$1: the report's checksum is $sum"; head -n 6 tuned; exit 1; }
-}
-
-expect_report short.job '3294346806 252032'
-expect_report ribs.job '1255896213 240500'
-expect_report short-oneway.job '1534341099 252112'
-expect_report ribs-oneway.job '36349284 236363'
-expect_report crowded.job '2231133790 224100'
+expect_reports '3294346806 252032' short.job
+expect_reports '1255896213 240500' ribs.job
+expect_reports '1534341099 252112' short-oneway.job
+expect_reports '36349284 236363' ribs-oneway.job
+expect_reports '2231133790 224100' crowded.job

@@ -1,7 +1,8 @@
 #!/bin/sh
 # Tunes regular jobs of up to 5,000 seams, each within ten seconds. Many take hundreds or thousands
-# of rounds, unlike a random job. With KEEP set to a folder, it leaves the jobs there.
+# of rounds, unlike a random job. The ten seconds are meant for an optimized build.
 set -eu
+. "$(dirname "$0")/helpers.sh"
 
 # Prints COUNT seams, given the coordinates of the first and how far each moves on for the next.
 row() {
@@ -19,18 +20,6 @@ row() {
 job() {
   echo 'start 0 0 0'
   awk "{ k = NR; if ($1) \$1 = \"oneway\"; print }"
-}
-
-# Tunes the jobs that follow a checksum, and compares that with their reports'.
-expect_reports() {
-  expected=$1
-  shift
-  for name; do
-    if [ -n "${KEEP:-}" ]; then cp "$name" "$KEEP"; fi
-    timeout 10 "$PROGRAM" tune "$name" || { echo "$name: tune ended with $?" >&2; exit 1; }
-  done > tuned
-  sum=$(cksum < tuned)
-  [ "$sum" = "$expected" ] || { echo "$*: the checksum is $sum"; head -n 6 tuned; exit 1; }
 }
 
 {
