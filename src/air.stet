@@ -76,20 +76,20 @@ pub fn total(job: Job, tour: Tour) -> i128 {
 
 // How many ticks shorter the tour would be with this stretch reversed. Only the air moves into and
 // out of the stretch change, since those inside it are just traveled backward.
-pub fn saving(job: Job, tour: Tour, first: Size, last: Size) -> Int {
-  require tour.visits.size == job.seams.size, first <= last < tour.visits.size
+pub fn saving(job: Job, tour: Tour, begin: Size, end: Size) -> Int {
+  require tour.visits.size == job.seams.size, begin < end <= tour.visits.size
 
   claim never panics
-  claim result == reversal_gain(job, tour.visits, first, last + 1)
+  claim result == reversal_gain(job, tour.visits, begin, end)
 
-  proof reversal_is_exchange(job, tour.visits, first, last + 1)
-  before = torch_before(job, tour.visits, first)
-  head = entry(job, tour.visits[first])
-  tail = exit(job, tour.visits[last])
+  proof reversal_is_exchange(job, tour.visits, begin, end)
+  before = torch_before(job, tour.visits, begin)
+  head = entry(job, tour.visits[begin])
+  tail = exit(job, tour.visits[end - 1])
   saved_going_in = shortening(before, head, tail)
-  if last + 1 == tour.visits.size { return saved_going_in }
+  if end == tour.visits.size { return saved_going_in }
 
-  after = entry(job, tour.visits[last + 1])
+  after = entry(job, tour.visits[end])
 
   // The air move out of the stretch is measured from its far end.
   proof geometry.distance_is_symmetric(tail, after)

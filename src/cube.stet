@@ -167,32 +167,30 @@ pub simd fn Grid.follow_reversal(
   edit cubes: [Cube],
   job: Job,
   visits: [Visit],
-  first: Size,
-  last: Size,
+  begin: Size,
+  end: Size,
 ) {
-  proved require first <= last < visits.size,
-    cubes.size == visits.size + 1,
-    legs.is_for(job, visits)
+  proved require begin < end <= visits.size, cubes.size == visits.size + 1, legs.is_for(job, visits)
 
   claim never panics
   claim cubes.size == old cubes.size
-  claim @is_around_leg(job, cubes[first], visits, first)
-  claim @is_around_leg(job, cubes[last + 1], visits, last + 1)
+  claim @is_around_leg(job, cubes[begin], visits, begin)
+  claim @is_around_leg(job, cubes[end], visits, end)
   claim every leg in 0..cubes.size {
-    if first < leg <= last {
-      cubes[leg] == (old cubes)[first + last + 1 - leg]
+    if begin < leg < end {
+      cubes[leg] == (old cubes)[begin + end - leg]
     } else {
-      leg == first or leg == last + 1 or cubes[leg] == (old cubes)[leg]
+      leg == begin or leg == end or cubes[leg] == (old cubes)[leg]
     }
   }
 
   simd512.enable()
-  cubes[first] = @cube_before(job, visits, first)
-  cubes[last + 1] = @cube_before(job, visits, last + 1)
+  cubes[begin] = @cube_before(job, visits, begin)
+  cubes[end] = @cube_before(job, visits, end)
 
   // The air moves inside the stretch are only traveled backward. `reverse` isn't vectorized for
   // records, but this is.
-  edit inside = cubes[first + 1..last + 1]
+  edit inside = cubes[begin + 1..end]
   half = inside.size / 2
   swap_backward(edit inside[..half], edit inside[half..][inside.size % 2..])
 }

@@ -99,9 +99,9 @@ test "cubes that follow a reversal are those of the new tour" {
   var tour = Tour.as_given(70)
   grid = Grid.fitting(job, tour.visits, 0)
   var cubes = grid.cubes(job, tour.visits)
-  (first, last) = each((0, 0), (0, 69), (1, 69), (5, 6), (5, 60), (69, 69))
-  tour.reverse(first, last)
-  grid.follow_reversal(edit cubes, job, tour.visits, first, last)
+  (begin, end) = each((0, 1), (0, 70), (1, 70), (5, 7), (5, 61), (69, 70))
+  tour.reverse(begin, end)
+  grid.follow_reversal(edit cubes, job, tour.visits, begin, end)
   expect cubes == grid.cubes(job, tour.visits)
 }
 

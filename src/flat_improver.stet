@@ -110,7 +110,7 @@ simd fn sweep(job: Job, edit flat: FlatTour, edit changes: Changes, tolerance: T
 
     // A stretch can only pay if it reaches a recent leg.
     from = min(max(first, recent - 1), limit)
-    proof skip_calm_reversals(changes, job, tolerance, flat.visits(), first, from)
+    proof skip_calm_reversals(changes, job, tolerance, flat.visits(), first, from + 1)
     find_moves(job, flat, first, from, limit, tolerance, edit runs, edit cuts)
     proof limit_survives(job, flat.visits(), cuts, cuts.size - 1, limit)
     if cuts.size > 1 {

@@ -11,7 +11,7 @@ pub fn fitted(job: Job, tolerance: Ticks) -> FlatTour {
 fn expect_same_as_one_by_one(job: Job, cuts: [Size]) {
   var flat = fitted(job, 0), expected = Tour.as_given(job.seams.size)
   flat.reverse_each(job, cuts)
-  for cut in cuts[1..] { expected.reverse(cuts[0], cut - 1) }
+  for cut in cuts[1..] { expected.reverse(cuts[0], cut) }
   expect flat.tour() == expected
   expect List.filled_by(flat.size + 1, leg => flat.cube(leg))
     == flat.grid.cubes(job, expected.visits)

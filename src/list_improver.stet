@@ -70,125 +70,109 @@ fn sweep(job: Job, edit tour: Tour, edit changes: Changes, tolerance: Ticks) -> 
   grid = Grid.fitting(job, tour.visits, tolerance)
   var cubes = grid.cubes(job, tour.visits), runs = Runs.new(job), moves = 0
   var limit = air.next_one_way(job, tour.visits, 0), recent = changes.next_recent(0)
-  for first in 0..job.seams.size {
-    invariant changes.are_of(job, tolerance, tour.visits, first, 0)
+  for begin in 0..job.seams.size {
+    invariant changes.are_of(job, tolerance, tour.visits, begin, 0)
       and runs.are_of(job, tour.visits)
-    invariant first >= recent or changes.are_calm(first, recent)
-    invariant first > limit or rules.is_limit(job, tour.visits, first, limit)
+    invariant begin >= recent or changes.are_calm(begin, recent)
+    invariant begin > limit or rules.is_limit(job, tour.visits, begin, limit)
 
     // Following the rules from here would finish the same sweep.
-    invariant is_on_course(whole, moves, swept_from(job, tolerance, tour.visits, first, first + 1))
+    invariant is_on_course(whole, moves, swept_from(job, tolerance, tour.visits, begin, begin + 1))
 
-    if first > limit { limit = air.next_one_way(job, tour.visits, first) }
-    if first > recent { recent = changes.next_recent(first) }
+    if begin > limit { limit = air.next_one_way(job, tour.visits, begin) }
+    if begin > recent { recent = changes.next_recent(begin) }
 
     // The air move out of a stretch is the one to the seam after it. A stretch can only pay if it
     // reaches a recent leg.
-    var from = min(max(first, recent - 1), limit), crowding = Crowding.new()
-    proof skip_calm_reversals(changes, job, tolerance, tour.visits, first, from)
-    proof rules.skip_tries(job, tolerance, tour.visits, first, first + 1, from + 1)
-    while cubes[first].first_touched(cubes[from + 1..limit + 1]) is some(skipped) {
-      invariant is_on_course(whole, moves, swept_from(job, tolerance, tour.visits, first, from + 1))
-      invariant 0 <= moves <= first * max_seams + from
-      invariant changes.are_of(job, tolerance, tour.visits, first, 0)
+    var from = min(max(begin, recent - 1), limit), crowding = Crowding.new()
+    proof skip_calm_reversals(changes, job, tolerance, tour.visits, begin, from + 1)
+    proof rules.skip_tries(job, tolerance, tour.visits, begin, begin + 1, from + 1)
+    while cubes[begin].first_touched(cubes[from + 1..limit + 1]) is some(skipped) {
+      invariant is_on_course(whole, moves, swept_from(job, tolerance, tour.visits, begin, from + 1))
+      invariant 0 <= moves <= begin * max_seams + from
+      invariant changes.are_of(job, tolerance, tour.visits, begin, 0)
         and runs.are_of(job, tour.visits)
-      invariant first >= recent or changes.are_calm(first, recent)
-      invariant changes.is_changed(first)
-        or none_pays(job, tolerance, tour.visits, first, first + 1, from + 1)
-      invariant first <= from <= limit and rules.is_limit(job, tour.visits, first, limit)
+      invariant begin >= recent or changes.are_calm(begin, recent)
+      invariant changes.is_changed(begin)
+        or none_pays(job, tolerance, tour.visits, begin, begin + 1, from + 1)
+      invariant begin <= from <= limit and rules.is_limit(job, tour.visits, begin, limit)
 
-      last = from + skipped
-      proof skip_apart(grid, job, tour.visits, cubes, first, from + 1, last + 1)
+      end = from + 1 + skipped
+      proof skip_apart(grid, job, tour.visits, cubes, begin, from + 1, end)
       if crowding.is_crowded(skipped) {
-        next = next_to_measure(
-          job,
-          tour.visits,
-          cubes[..limit + 1],
-          edit runs,
-          first,
-          last + 1,
-          tolerance,
-        )
-        if next > last + 1 {
+        next =
+          next_to_measure(job, tour.visits, cubes[..limit + 1], edit runs, begin, end, tolerance)
+        if next > end {
           from = min(next - 1, limit)
-          proof rules.skip_tries(job, tolerance, tour.visits, first, last + 1, from + 1)
+          proof rules.skip_tries(job, tolerance, tour.visits, begin, end, from + 1)
           continue
         }
 
         crowding = Crowding.new()
       }
 
-      proof rules.within_limit(job, tour.visits, first, last + 1, limit)
-      if reversal_pays(job, tour, first, last, tolerance) {
+      proof rules.within_limit(job, tour.visits, begin, end, limit)
+      if reversal_pays(job, tour, begin, end, tolerance) {
         spec (was, marked, laid_out) = (tour.visits, changes, runs)
-        reverse_stretch(job, edit tour, grid, edit cubes, first, last + 1)
-        changes.follow_reversal(first, last + 1)
-        runs.forget(first, last + 1)
-        proof marks_cover_reversal(
-          marked,
-          changes,
-          job,
-          tolerance,
-          was,
-          tour.visits,
-          first,
-          last + 1,
-        )
-        proof forgetting_is_enough(laid_out, runs, job, was, tour.visits, first, last + 1)
-        (recent, crowding) = (first, Crowding.new())
+        reverse_stretch(job, edit tour, grid, edit cubes, begin, end)
+        changes.follow_reversal(begin, end)
+        runs.forget(begin, end)
+        proof marks_cover_reversal(marked, changes, job, tolerance, was, tour.visits, begin, end)
+        proof forgetting_is_enough(laid_out, runs, job, was, tour.visits, begin, end)
+        (recent, crowding) = (begin, Crowding.new())
         moves += 1
       }
 
-      from = last + 1
+      from = end
     }
 
-    proof skip_apart(grid, job, tour.visits, cubes, first, from + 1, limit + 1)
-    proof rules.skip_past_limit(job, tolerance, tour.visits, first, limit)
-    proof reversals_are_tried(changes, job, tolerance, tour.visits, first)
-    proof if first < limit { rules.within_limit(job, tour.visits, first, limit, limit) }
+    proof skip_apart(grid, job, tour.visits, cubes, begin, from + 1, limit + 1)
+    proof rules.skip_past_limit(job, tolerance, tour.visits, begin, limit)
+    proof reversals_are_tried(changes, job, tolerance, tour.visits, begin)
+    proof if begin < limit { rules.within_limit(job, tour.visits, begin, limit, limit) }
   }
 
   moves
 }
 
-// Passes over legs from `from` on that can't pay to be exchanged with the one at `first`.
+// Passes over legs from `from` on that can't pay to be exchanged with the one at `begin`.
 fn next_to_measure(
   job: Job,
   visits: [Visit],
   cubes: [Cube],
   edit runs: Runs,
-  first: Size,
+  begin: Size,
   from: Size,
   tolerance: Ticks,
 ) -> Size {
-  proved require first < from < cubes.size <= visits.size + 1,
+  proved require begin < from < cubes.size <= visits.size + 1,
     legs.is_for(job, visits),
     runs.are_of(job, visits)
 
   claim never panics
   claim runs.are_of(job, visits) and from <= result <= visits.size
-  claim none_pays(job, tolerance, visits, first, from, result)
+  claim none_pays(job, tolerance, visits, begin, from, result)
 
-  (before, head) = (air.torch_before(job, visits, first), air.entry(job, visits[first]))
+  (before, head) = (air.torch_before(job, visits, begin), air.entry(job, visits[begin]))
   next = runs.next_to_exchange(job, visits, from, before, head, tolerance, leg => {
-    leg < cubes.size and cubes[first].touches(cubes[leg])
+    leg < cubes.size and cubes[begin].touches(cubes[leg])
   })
 
-  proof skip_growing(job, tolerance, visits, first, from, next)
+  proof skip_growing(job, tolerance, visits, begin, from, next)
   next
 }
 
-fn reversal_pays(job: Job, tour: Tour, first: Size, last: Size, tolerance: Ticks) -> Bool {
-  require tour.visits.size == job.seams.size, first <= last < job.seams.size
-  proved require rules.may_reverse(job, tour.visits, first, last + 1)
+fn reversal_pays(job: Job, tour: Tour, begin: Size, end: Size, tolerance: Ticks) -> Bool {
+  require tour.visits.size == job.seams.size, begin < end <= job.seams.size
+  proved require rules.may_reverse(job, tour.visits, begin, end)
 
-  claim result == pays(job, tolerance, tour.visits, first, last + 1)
+  claim result == pays(job, tolerance, tour.visits, begin, end)
 
-  proof rules.pays_by_gain(job, tolerance, tour.visits, first, last + 1)
-  proof air.reversal_is_exchange(job, tour.visits, first, last + 1)
-  before = air.torch_before(job, tour.visits, first)
-  (head, tail) = (air.entry(job, tour.visits[first]), air.exit(job, tour.visits[last]))
-  after = air.entry_at(job, tour.visits, last + 1)
+  proof rules.pays_by_gain(job, tolerance, tour.visits, begin, end)
+  proof air.reversal_is_exchange(job, tour.visits, begin, end)
+  before = air.torch_before(job, tour.visits, begin)
+  (head, tail) = (air.entry(job, tour.visits[begin]), air.exit(job, tour.visits[end - 1]))
+  after = air.entry_at(job, tour.visits, end)
   air.exchange_pays(before, head, tail, after, tolerance)
 }
 
@@ -208,8 +192,8 @@ fn reverse_stretch(
   claim tour.visits == reversed(old tour.visits, begin, end)
   claim cubes.size == old cubes.size and grid.are_around(job, cubes, tour.visits)
 
-  tour.reverse(begin, end - 1)
-  grid.follow_reversal(edit cubes, job, tour.visits, begin, end - 1)
+  tour.reverse(begin, end)
+  grid.follow_reversal(edit cubes, job, tour.visits, begin, end)
   prove every leg in 0..cubes.size { grid.is_around_leg(job, cubes[leg], tour.visits, leg) } by {
     if leg != begin and leg != end {
       cube.cube_survives_reversal(grid, job, cubes[leg], old tour.visits, begin, end, leg)

@@ -47,16 +47,16 @@ fn sweep(job: Job, edit tour: Tour, tolerance: Ticks) -> Int {
   claim never panics
 
   var moves = 0
-  for first in 0..job.seams.size {
-    invariant 0 <= moves <= first * max_seams
+  for begin in 0..job.seams.size {
+    invariant 0 <= moves <= begin * max_seams
 
     // Following the rules from here would finish the same sweep.
-    invariant is_on_course(whole, moves, swept_from(job, tolerance, tour.visits, first, first + 1))
+    invariant is_on_course(whole, moves, swept_from(job, tolerance, tour.visits, begin, begin + 1))
 
-    for last in first..job.seams.size {
-      invariant is_on_course(whole, moves, swept_from(job, tolerance, tour.visits, first, last + 1))
+    for end in begin + 1..job.seams.size + 1 {
+      invariant is_on_course(whole, moves, swept_from(job, tolerance, tour.visits, begin, end))
 
-      if try_reversal(job, edit tour, first, last, tolerance) { moves += 1 }
+      if try_reversal(job, edit tour, begin, end, tolerance) { moves += 1 }
     }
   }
 
@@ -64,17 +64,16 @@ fn sweep(job: Job, edit tour: Tour, tolerance: Ticks) -> Int {
 }
 
 // Reverses the stretch if that's allowed and worth it, and returns whether it did.
-fn try_reversal(job: Job, edit tour: Tour, first: Size, last: Size, tolerance: Ticks) -> Bool {
-  require tour.visits.size == job.seams.size, first <= last < job.seams.size
+fn try_reversal(job: Job, edit tour: Tour, begin: Size, end: Size, tolerance: Ticks) -> Bool {
+  require tour.visits.size == job.seams.size, begin < end <= job.seams.size
 
-  claim result == pays(job, tolerance, old tour.visits, first, last + 1)
-  claim tour.visits
-    == if result { reversed(old tour.visits, first, last + 1) } else { old tour.visits }
+  claim result == pays(job, tolerance, old tour.visits, begin, end)
+  claim tour.visits == if result { reversed(old tour.visits, begin, end) } else { old tour.visits }
 
-  proof rules.pays_by_gain(job, tolerance, tour.visits, first, last + 1)
-  if air.saving(job, tour, first, last) <= tolerance { return false }
-  if tour.visits[first..last + 1].any(visit => job.seams[visit.seam()].is_one_way) { return false }
-  tour.reverse(first, last)
+  proof rules.pays_by_gain(job, tolerance, tour.visits, begin, end)
+  if air.saving(job, tour, begin, end) <= tolerance { return false }
+  if tour.visits[begin..end].any(visit => job.seams[visit.seam()].is_one_way) { return false }
+  tour.reverse(begin, end)
   true
 }
 

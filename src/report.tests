@@ -18,7 +18,7 @@ fn plain_steps(job: Job, tour: Tour) -> Text {
 
 fn expect_plain_steps(job: Job) {
   var tour = Tour.as_given(job.seams.size), written = List<u8>()
-  if job.seams.size > 2 { tour.reverse(1, job.seams.size / 2) }
+  if job.seams.size > 2 { tour.reverse(1, job.seams.size / 2 + 1) }
   steps(job, tour, piece => written.extend(piece))
   expect written.utf8() == plain_steps(job, tour)
 }

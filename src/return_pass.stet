@@ -20,10 +20,10 @@ pub fn retrace(job: Job, tuned: Tour) -> Tour {
   claim keeps_one_way(job, result.visits)
 
   var pass = tuned
-  if job.seams.size > 0 { pass.reverse(0, job.seams.size - 1) }
+  if job.seams.size > 0 { pass.reverse(0, job.seams.size) }
   for at in 0..job.seams.size {
     visit = pass.visits[at]
-    if job.seams[visit.seam()].is_one_way and visit.is_flipped() { pass.reverse(at, at) }
+    if job.seams[visit.seam()].is_one_way and visit.is_flipped() { pass.reverse(at, at + 1) }
   }
 
   pass

@@ -6,7 +6,7 @@ import ./tour { Visit }
 test "the pass takes the seams in the opposite order, and turns all but the one-way ones round" {
   job = parse("start 0 0 0\nseam 1 0 0  2 0 0\noneway 3 0 0  4 0 0\nseam 6 0 0  5 0 0")
   var tuned = Tour.as_given(3)
-  tuned.reverse(2, 2)
+  tuned.reverse(2, 3)
   expect retrace(job, tuned).visits
     == [Visit.at_seam(2, false), Visit.at_seam(1, false), Visit.at_seam(0, true)]
 }

@@ -34,7 +34,7 @@ test "runs are laid out again after a move, up to the leg out of its stretch" {
   job = sample_job(4 * width, 1)
   var tour = Tour.as_given(job.seams.size), runs = Runs.new(job)
   for run in 0..4 { runs.lay_out(job, tour.visits, run) }
-  tour.reverse(width - 1, 2 * width - 1)
+  tour.reverse(width - 1, 2 * width)
   runs.forget(width - 1, 2 * width)
   expect runs.is_stale[..4] == [true, true, true, false]
 
@@ -50,7 +50,7 @@ test "an exchange isn't passed over if it beats the tolerance by one tick" (cell
   (before, head) = (job.start, job.seams[0].ends[0])
   var runs = Runs.new(job)
   for leg in 1..=job.seams.size {
-    tolerance = Ticks.of(air.saving(job, tour, 0, leg - 1) - 1) else continue
+    tolerance = Ticks.of(air.saving(job, tour, 0, leg) - 1) else continue
     expect runs.next_to_exchange(job, tour.visits, leg, before, head, tolerance, _ => true) == leg
   }
 }

@@ -1,4 +1,7 @@
 // A tour is an order for a job's seams, with a direction for each.
+//
+// In every module, a stretch is the seams from the position `begin` up to `end`, and doesn't
+// include the one at `end`. So the air moves into and out of it are those to `begin` and to `end`.
 part proofs/tour
 
 import cpu/simd512
@@ -93,11 +96,11 @@ pub fn Tour.from_visits(take visits: List<Visit>) -> Tour? {
 }
 
 // Each seam in the stretch moves to the mirror position and is flipped, and the others stay put.
-pub spec fn is_reversal(was: [Visit], now: [Visit], first: Int, last: Int) -> Bool {
-  require 0 <= first <= last < was.size
+pub spec fn is_reversal(was: [Visit], now: [Visit], begin: Int, end: Int) -> Bool {
+  require 0 <= begin < end <= was.size
 
   now.size == was.size and every at in 0..was.size {
-    if first <= at <= last { is_flip(was[first + last - at], now[at]) } else { now[at] == was[at] }
+    if begin <= at < end { is_flip(was[begin + end - 1 - at], now[at]) } else { now[at] == was[at] }
   }
 }
 
@@ -106,7 +109,7 @@ pub spec fn reversed(visits: [Visit], begin: Int, end: Int) -> List<Visit> {
   opaque
 
   claim result.size == visits.size
-  claim if 0 <= begin < end <= visits.size { is_reversal(visits, result, begin, end - 1) }
+  claim if 0 <= begin < end <= visits.size { is_reversal(visits, result, begin, end) }
 
   range_list(0, visits.size).map(at => {
     is_inside = 0 <= begin <= at < end <= visits.size
@@ -138,20 +141,19 @@ pub spec fn reversed_each(visits: [Visit], cuts: [Size], count: Int) -> List<Vis
   reversed(reversed_each(visits, cuts, count - 1), cuts[0], cuts[count])
 }
 
-// Reverses the stretch from `first` to `last`, which includes both.
-pub simd fn Tour.reverse(edit self, first: Size, last: Size) {
-  require first <= last < @visits.size
+pub simd fn Tour.reverse(edit self, begin: Size, end: Size) {
+  require begin < end <= @visits.size
 
-  claim is_reversal(old @visits, @visits, first, last)
-  claim @visits == reversed(old @visits, first, last + 1)
+  claim is_reversal(old @visits, @visits, begin, end)
+  claim @visits == reversed(old @visits, begin, end)
 
   simd512.enable()
-  edit stretch = @visits[first..last + 1]
+  edit stretch = @visits[begin..end]
   half = stretch.size / 2
   if stretch.size % 2 == 1 { stretch[half] = stretch[half].flipped() }
   swap_flipped(edit stretch[..half], edit stretch[half..][stretch.size % 2..])
   prove every seam in 0..@visits.size { times_welded(@visits, seam) == 1 } by {
-    welded_after_reversal(old @visits, @visits, first, last, seam, @visits.size)
+    welded_after_reversal(old @visits, @visits, begin, end, seam, @visits.size)
   }
 }
 
@@ -204,9 +206,9 @@ pub fn Tour.shift(edit self, begin: Size, end: Size, to: Size) {
   // These three reversals add up to the shift.
   proof three_reversals_shift(@visits, begin, end, to)
   (low, middle, high) = shift_cuts(begin, end, to)
-  @reverse(low, middle - 1)
-  @reverse(middle, high - 1)
-  @reverse(low, high - 1)
+  @reverse(low, middle)
+  @reverse(middle, high)
+  @reverse(low, high)
 }
 
 // What an improver returns: the tour that it began with, its own, and how many moves led there.

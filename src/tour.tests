@@ -7,26 +7,26 @@ fn Tour.sketch(self) -> Text {
 
 test "a reversal flips every seam in the stretch, and no other" {
   var tour = Tour.as_given(5)
-  tour.reverse(1, 3)
+  tour.reverse(1, 4)
   expect tour.sketch() == "0 3' 2' 1' 4"
-  tour.reverse(0, 1)
+  tour.reverse(0, 2)
   expect tour.sketch() == "3 0' 2' 1' 4"
-  tour.reverse(4, 4)
+  tour.reverse(4, 5)
   expect tour.sketch() == "3 0' 2' 1' 4'"
 }
 
 test "a second reversal undoes the first" {
-  first = each(0..5)
-  last = each(first..5)
+  begin = each(0..5)
+  end = each(begin + 1..6)
   var tour = Tour.as_given(5)
-  tour.reverse(first, last)
-  tour.reverse(first, last)
+  tour.reverse(begin, end)
+  tour.reverse(begin, end)
   expect tour == Tour.as_given(5)
 }
 
 test "a shift keeps the order and directions of the stretch, and of the other seams" {
   var tour = Tour.as_given(5)
-  tour.reverse(1, 1)
+  tour.reverse(1, 2)
   tour.shift(1, 3, 5)
   expect tour.sketch() == "0 3 4 1' 2"
   tour.shift(2, 5, 0)

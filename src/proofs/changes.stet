@@ -162,12 +162,12 @@ pub proof fn skip_calm_reversals(
   tolerance: Int,
   visits: [Visit],
   begin: Int,
-  last: Int,
+  until: Int,
 ) {
-  require 0 <= begin <= last <= visits.size, changes.are_of(job, tolerance, visits, begin, 0)
-  require begin == last or changes.are_calm(begin, last + 1)
+  require 0 <= begin < until <= visits.size + 1, changes.are_of(job, tolerance, visits, begin, 0)
+  require begin + 1 == until or changes.are_calm(begin, until)
 
-  claim rules.none_pays(job, tolerance, visits, begin, begin + 1, last + 1)
+  claim rules.none_pays(job, tolerance, visits, begin, begin + 1, until)
 }
 
 pub proof fn reversals_are_tried(
@@ -280,7 +280,7 @@ proof fn unmarked_by_reversal(
   claim have_moved(was, now, begin, end, 0) and are_aged(before.ages, begin, end, age)
 }
 
-// The seams from `first` up to `last` were rearranged by reversals.
+// The seams from `begin` up to `end` were rearranged by reversals.
 pub proof fn marks_cover_reversal(
   before: Changes,
   after: Changes,
@@ -288,40 +288,40 @@ pub proof fn marks_cover_reversal(
   tolerance: Int,
   was: [Visit],
   now: [Visit],
-  first: Int,
-  last: Int,
+  begin: Int,
+  end: Int,
 ) {
-  require before.are_of(job, tolerance, was, first, 0), after.follows_reversal(before, first, last)
-  require 0 <= first < last <= was.size, tour.only_differ_in(was, now, first, last)
+  require before.are_of(job, tolerance, was, begin, 0), after.follows_reversal(before, begin, end)
+  require 0 <= begin < end <= was.size, tour.only_differ_in(was, now, begin, end)
 
-  claim after.are_of(job, tolerance, now, first, 0) and after.is_changed(first)
+  claim after.are_of(job, tolerance, now, begin, 0) and after.is_changed(begin)
 
-  prove every begin in 0..now.size {
-    every end in begin + 1..=now.size {
-      if are_aged(after.ages, begin, end, age_needed(begin < first)) {
-        not pays(job, tolerance, now, begin, end)
+  prove every low in 0..now.size {
+    every high in low + 1..=now.size {
+      if are_aged(after.ages, low, high, age_needed(low < begin)) {
+        not pays(job, tolerance, now, low, high)
       }
     }
   } by {
-    if are_aged(after.ages, begin, end, age_needed(begin < first)) {
-      reversal_is_same(job, tolerance, was, now, begin, end, 0)
+    if are_aged(after.ages, low, high, age_needed(low < begin)) {
+      reversal_is_same(job, tolerance, was, now, low, high, 0)
     }
   }
 
   if not job.is_rearranged() { return }
-  prove every begin in 0..now.size {
-    every end in begin + 1..=min(begin + max_stretch, now.size) {
+  prove every low in 0..now.size {
+    every high in low + 1..=min(low + max_stretch, now.size) {
       every to in 0..=now.size {
-        if are_aged(after.ages, begin, end, calm) and after.ages[to] >= calm {
-          shift_saving(job, now, begin, end, to) <= tolerance
+        if are_aged(after.ages, low, high, calm) and after.ages[to] >= calm {
+          shift_saving(job, now, low, high, to) <= tolerance
         }
       }
     }
   } by {
-    if are_aged(after.ages, begin, end, calm) and after.ages[to] >= calm {
-      unmarked_by_reversal(before, after, was, now, (first, last), begin, end, calm)
-      unmarked_by_reversal(before, after, was, now, (first, last), to, to, calm)
-      shift_is_same(job, was, now, begin, end, to, (0, 0))
+    if are_aged(after.ages, low, high, calm) and after.ages[to] >= calm {
+      unmarked_by_reversal(before, after, was, now, (begin, end), low, high, calm)
+      unmarked_by_reversal(before, after, was, now, (begin, end), to, to, calm)
+      shift_is_same(job, was, now, low, high, to, (0, 0))
     }
   }
 }
@@ -355,59 +355,50 @@ proof fn unmarked_by_shift(
   }
 }
 
-// What's at `first` after its stretch is shifted has either been tried or been marked.
+// What's at `begin` after its stretch is shifted has either been tried or been marked.
 pub proof fn marks_cover_shift(
   before: Changes,
   after: Changes,
   job: Job,
   tolerance: Int,
   was: [Visit],
-  first: Int,
-  last: Int,
-  place: Int,
+  begin: Int,
+  end: Int,
+  to: Int,
 ) {
-  require before.are_of(job, tolerance, was, was.size, first), job.is_rearranged()
-  require after.follows_shift(before, first, last, place),
-    tour.is_shift(was.size, first, last, place)
+  require before.are_of(job, tolerance, was, was.size, begin), job.is_rearranged()
+  require after.follows_shift(before, begin, end, to), tour.is_shift(was.size, begin, end, to)
 
-  spec now = shifted(was, first, last, place)
-  claim after.are_of(job, tolerance, now, now.size, first + 1)
-  claim after.are_of(job, tolerance, now, now.size, first)
-  claim tour.only_differ_in(was, now, min(first, place), max(last, place))
+  spec now = shifted(was, begin, end, to)
+  claim after.are_of(job, tolerance, now, now.size, begin + 1)
+  claim after.are_of(job, tolerance, now, now.size, begin)
+  claim tour.only_differ_in(was, now, min(begin, to), max(end, to))
 
-  shift = (first, last, place)
-  prove every begin in 0..now.size {
-    every end in begin + 1..=now.size {
-      if are_aged(after.ages, begin, end, 1) { not pays(job, tolerance, now, begin, end) }
+  shift = (begin, end, to)
+  prove every low in 0..now.size {
+    every high in low + 1..=now.size {
+      if are_aged(after.ages, low, high, 1) { not pays(job, tolerance, now, low, high) }
     }
   } by {
-    if are_aged(after.ages, begin, end, 1) {
-      unmarked_by_shift(before, after, was, shift, begin, end, 1)
-      reversal_is_same(
-        job,
-        tolerance,
-        was,
-        now,
-        begin,
-        end,
-        origin(begin, first, last, place) - begin,
-      )
+    if are_aged(after.ages, low, high, 1) {
+      unmarked_by_shift(before, after, was, shift, low, high, 1)
+      reversal_is_same(job, tolerance, was, now, low, high, origin(low, begin, end, to) - low)
     }
   }
 
-  prove every begin in 0..now.size {
-    every end in begin + 1..=min(begin + max_stretch, now.size) {
-      every to in 0..=now.size {
-        age = age_needed(begin <= first)
-        if are_aged(after.ages, begin, end, age) and after.ages[to] >= age {
-          shift_saving(job, now, begin, end, to) <= tolerance
+  prove every low in 0..now.size {
+    every high in low + 1..=min(low + max_stretch, now.size) {
+      every leg in 0..=now.size {
+        age = age_needed(low <= begin)
+        if are_aged(after.ages, low, high, age) and after.ages[leg] >= age {
+          shift_saving(job, now, low, high, leg) <= tolerance
         }
       }
     }
   } by {
-    if are_aged(after.ages, begin, end, age_needed(begin <= first))
-        and after.ages[to] >= age_needed(begin <= first) {
-      unmarked_shift_stays(before, after, job, tolerance, was, shift, begin, end, to)
+    if are_aged(after.ages, low, high, age_needed(low <= begin))
+        and after.ages[leg] >= age_needed(low <= begin) {
+      unmarked_shift_stays(before, after, job, tolerance, was, shift, low, high, leg)
     }
   }
 }

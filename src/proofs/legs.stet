@@ -9,7 +9,7 @@ pub proof fn apart_is_symmetric(job: Job, a: Int, b: Int) {
 
 // The legs at `begin` and `end` trade an end, those between them turn around, and the rest stay.
 pub proof fn leg_after_reversal(was: [Visit], now: [Visit], begin: Int, end: Int, leg: Int) {
-  require 0 <= begin < end <= was.size, is_reversal(was, now, begin, end - 1)
+  require 0 <= begin < end <= was.size, is_reversal(was, now, begin, end)
 
   claim source(now, leg)
     == if begin < leg <= end { target(was, begin + end - leg) } else { source(was, leg) }
@@ -19,7 +19,7 @@ pub proof fn leg_after_reversal(was: [Visit], now: [Visit], begin: Int, end: Int
 
 // A reversal shortens the whole tour by exactly what its two exchanged legs gain.
 pub proof fn gain_is_exact(job: Job, was: [Visit], now: [Visit], begin: Int, end: Int) {
-  require 0 <= begin < end <= was.size, is_reversal(was, now, begin, end - 1)
+  require 0 <= begin < end <= was.size, is_reversal(was, now, begin, end)
 
   claim air_distance(job, now) == air_distance(job, was) - reversal_gain(job, was, begin, end)
 
@@ -34,7 +34,7 @@ proof fn traveled_after_reversal(
   end: Int,
   count: Int,
 ) {
-  require 0 <= begin < end <= was.size, is_reversal(was, now, begin, end - 1), count >= 0
+  require 0 <= begin < end <= was.size, is_reversal(was, now, begin, end), count >= 0
 
   claim traveled(job, now, count)
     == if count <= begin {

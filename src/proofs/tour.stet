@@ -7,24 +7,23 @@ pub proof fn holds_tour(tour: Tour) { claim is_tour(tour.visits) }
 proof fn welded_after_reversal(
   was: [Visit],
   now: [Visit],
-  first: Size,
-  last: Size,
+  begin: Size,
+  end: Size,
   seam: Int,
   count: Int,
 ) {
-  require first <= last < was.size, is_reversal(was, now, first, last), 0 <= count <= was.size
+  require begin < end <= was.size, is_reversal(was, now, begin, end), 0 <= count <= was.size
 
   claim times_welded(now[..count], seam)
-    == if first < count <= last {
-      mirrored =
-        times_welded(was[..last + 1], seam) - times_welded(was[..first + last + 1 - count], seam)
-      times_welded(was[..first], seam) + mirrored
+    == if begin < count < end {
+      mirrored = times_welded(was[..end], seam) - times_welded(was[..begin + end - count], seam)
+      times_welded(was[..begin], seam) + mirrored
     } else {
       times_welded(was[..count], seam)
     }
 
   if count == 0 { return }
-  welded_after_reversal(was, now, first, last, seam, count - 1)
+  welded_after_reversal(was, now, begin, end, seam, count - 1)
 }
 
 pub proof fn reversal_keeps_tour(visits: [Visit], begin: Int, end: Int) {
@@ -34,7 +33,7 @@ pub proof fn reversal_keeps_tour(visits: [Visit], begin: Int, end: Int) {
 
   now = reversed(visits, begin, end)
   prove every seam in 0..now.size { times_welded(now, seam) == 1 } by {
-    welded_after_reversal(visits, now, begin, end - 1, seam, now.size)
+    welded_after_reversal(visits, now, begin, end, seam, now.size)
   }
 }
 
