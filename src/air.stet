@@ -3,9 +3,7 @@ part proofs/air
 
 import ./geometry { Position, Ticks, distance, gap, might_save }
 import ./job { Job }
-import ./legs {
-  air_distance, apart, gain, nowhere, other_end, point, reversal_gain, source, target,
-}
+import ./legs { air_distance, nowhere, other_end, point, reversal_gain, source, target }
 import ./rules
 import ./tour { Tour, Visit }
 
@@ -49,7 +47,7 @@ pub fn next_one_way(job: Job, visits: [Visit], from: Size) -> Size {
   proved require from <= visits.size, legs.is_for(job, visits)
 
   claim never panics
-  claim rules.is_limit(job, visits, from, result)
+  claim rules.is_max_end(job, visits, from, result)
 
   for at in from..visits.size {
     if job.seams[visits[at].seam()].is_one_way { return at }

@@ -15,7 +15,7 @@ import ./geometry {
   Position, Ticks, Vec3, distance, float_error, gap, high_corner, low_corner, tick,
 }
 import ./job { Job }
-import ./legs { apart, gain, nowhere, point, source, target }
+import ./legs { gain, nowhere, point, source, target }
 import ./rules
 import ./tour { Visit, reversed }
 

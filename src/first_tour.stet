@@ -2,9 +2,9 @@
 part proofs/first_tour
 
 import ./air
-import ./geometry { Position, Ticks, distance }
+import ./geometry { Ticks, distance }
 import ./job { Job }
-import ./legs { apart, nowhere, point, source }
+import ./legs { apart, nowhere, source }
 import ./rules { nearest_end }
 import ./tour { Tour, Visit, times_welded }
 

@@ -23,7 +23,7 @@ import ./rules {
 }
 import ./runs { Crowding, Runs, forgetting_is_enough, growth, skip_growing }
 import ./shift
-import ./tour { Improved, Tour, Visit, are_cuts, reversed, reversed_each }
+import ./tour { Improved, Visit, are_cuts, reversed_each }
 
 // The endgame is quicker once a sweep takes no more than one move for this many seams. It only
 // knows of reversals, so a rearranged job never has one.
@@ -90,134 +90,138 @@ simd fn sweep(job: Job, edit flat: FlatTour, edit changes: Changes, tolerance: T
   claim never panics
 
   simd512.enable()
-  var moves = 0, cuts = List<Size>(), limit = air.next_one_way(job, flat.visits(), 0)
+  var moves = 0, cuts = List<Size>(), max_end = air.next_one_way(job, flat.visits(), 0)
   var recent = changes.next_recent(0), runs = Runs.new(job)
-  for first in 0..flat.size {
+  for begin in 0..flat.size {
     invariant flat.size == old flat.size and flat.is_ready(job, tolerance)
-    invariant 0 <= moves <= first * tour.max_seams
-    invariant changes.are_of(job, tolerance, flat.visits(), first, 0)
+    invariant 0 <= moves <= begin * tour.max_seams
+    invariant changes.are_of(job, tolerance, flat.visits(), begin, 0)
       and runs.are_of(job, flat.visits())
-    invariant first >= recent or changes.are_calm(first, recent)
-    invariant first > limit or rules.is_limit(job, flat.visits(), first, limit)
+    invariant begin >= recent or changes.are_calm(begin, recent)
+    invariant begin > max_end or rules.is_max_end(job, flat.visits(), begin, max_end)
     invariant is_on_course(
       whole,
       moves,
-      swept_from(job, tolerance, flat.visits(), first, first + 1),
+      swept_from(job, tolerance, flat.visits(), begin, begin + 1),
     )
 
-    if first > limit { limit = air.next_one_way(job, flat.visits(), first) }
-    if first > recent { recent = changes.next_recent(first) }
+    if begin > max_end { max_end = air.next_one_way(job, flat.visits(), begin) }
+    if begin > recent { recent = changes.next_recent(begin) }
 
     // A stretch can only pay if it reaches a recent leg.
-    from = min(max(first, recent - 1), limit)
-    proof skip_calm_reversals(changes, job, tolerance, flat.visits(), first, from + 1)
-    find_moves(job, flat, first, from, limit, tolerance, edit runs, edit cuts)
-    proof limit_survives(job, flat.visits(), cuts, cuts.size - 1, limit)
+    from = min(max(begin, recent - 1), max_end)
+    proof skip_calm_reversals(changes, job, tolerance, flat.visits(), begin, from + 1)
+    find_moves(job, flat, begin, from, max_end, tolerance, edit runs, edit cuts)
+    proof max_end_survives(job, flat.visits(), cuts, cuts.size - 1, max_end)
     if cuts.size > 1 {
       spec (was, marked, laid_out) = (flat.visits(), changes, runs)
       end = cuts[cuts.size - 1]
       proof only_stretch_changes(was, cuts)
       flat.reverse_each(job, cuts)
-      changes.follow_reversal(first, end)
-      runs.forget(first, end)
-      proof marks_cover_reversal(marked, changes, job, tolerance, was, flat.visits(), first, end)
-      proof forgetting_is_enough(laid_out, runs, job, was, flat.visits(), first, end)
-      recent = first
+      changes.follow_reversal(begin, end)
+      runs.forget(begin, end)
+      proof marks_cover_reversal(marked, changes, job, tolerance, was, flat.visits(), begin, end)
+      proof forgetting_is_enough(laid_out, runs, job, was, flat.visits(), begin, end)
+      recent = begin
     }
 
-    proof reversals_are_tried(changes, job, tolerance, flat.visits(), first)
-    proof if first < limit { rules.within_limit(job, flat.visits(), first, limit, limit) }
+    proof reversals_are_tried(changes, job, tolerance, flat.visits(), begin)
+    proof if begin < max_end {
+      rules.within_max_end(job, flat.visits(), begin, max_end, max_end)
+    }
+
     moves += cuts.size - 1
   }
 
   moves
 }
 
-// Leaves `first` in `cuts`, and then the position after each stretch from there that's to be
+// Leaves `begin` in `cuts`, and then the position after each stretch from there that's to be
 // reversed. None has to be reversed yet, since all that a later try sees of it is its new head. The
 // stretches that end by `from` are known not to pay.
 inline fn find_moves(
   job: Job,
   flat: FlatTour,
-  first: Size,
+  begin: Size,
   from: Size,
-  limit: Size,
+  max_end: Size,
   tolerance: Ticks,
   edit runs: Runs,
   edit cuts: List<Size>,
 ) {
-  proved require first < flat.size, flat.is_ready(job, tolerance)
-  proved require rules.is_limit(job, flat.visits(), first, limit), first <= from <= limit
-  proved require none_pays(job, tolerance, flat.visits(), first, first + 1, from + 1)
+  proved require begin < flat.size, flat.is_ready(job, tolerance)
+  proved require rules.is_max_end(job, flat.visits(), begin, max_end), begin <= from <= max_end
+  proved require none_pays(job, tolerance, flat.visits(), begin, begin + 1, from + 1)
   proved require runs.are_of(job, flat.visits())
 
   claim never panics
   claim runs.are_of(job, flat.visits())
-  claim cuts.size > 1 or none_pays(job, tolerance, flat.visits(), first, first + 1, flat.size + 1)
-  claim are_moves(job, tolerance, flat.visits(), first, cuts, limit) and cuts.size <= flat.size + 1
+  claim cuts.size > 1 or none_pays(job, tolerance, flat.visits(), begin, begin + 1, flat.size + 1)
+  claim are_moves(job, tolerance, flat.visits(), begin, cuts, max_end)
+    and cuts.size <= flat.size + 1
   claim is_on_course(
-    swept_from(job, tolerance, flat.visits(), first, first + 1),
+    swept_from(job, tolerance, flat.visits(), begin, begin + 1),
     cuts.size - 1,
     swept_from(
       job,
       tolerance,
       reversed_each(flat.visits(), cuts, cuts.size - 1),
-      first + 1,
-      first + 2,
+      begin + 1,
+      begin + 2,
     ),
   )
 
   cuts.clear()
-  cuts.push(first)
+  cuts.push(begin)
   visits = flat.visits()
   prove legs.is_for(job, visits)
-  prove legs.has_ends(job, visits, first)
-  before = air.torch_before(job, visits, first)
-  var head = air.entry(job, visits[first]), probe = flat.cube(first), leg = from
+  prove legs.has_ends(job, visits, begin)
+  before = air.torch_before(job, visits, begin)
+  var head = air.entry(job, visits[begin]), probe = flat.cube(begin), leg = from
   var crowding = Crowding.new()
   proof unfold reversed_each(visits, cuts, 0)
-  proof rules.skip_tries(job, tolerance, visits, first, first + 1, from + 1)
-  while leg < limit {
+  proof rules.skip_tries(job, tolerance, visits, begin, begin + 1, from + 1)
+  while leg < max_end {
     // The tour as it will be once the moves so far have been made.
     spec now = reversed_each(visits, cuts, cuts.size - 1)
 
-    invariant first + cuts.size - 1 <= leg <= limit
-      and are_moves(job, tolerance, visits, first, cuts, leg)
+    invariant begin + cuts.size - 1 <= leg <= max_end
+      and are_moves(job, tolerance, visits, begin, cuts, leg)
     invariant runs.are_of(job, visits)
-    invariant cuts.size > 1 or none_pays(job, tolerance, visits, first, first + 1, leg + 1)
-    invariant identical(head, point(job, target(now, first)))
-    invariant flat.grid.is_around_leg(job, probe, now, first)
+    invariant cuts.size > 1 or none_pays(job, tolerance, visits, begin, begin + 1, leg + 1)
+    invariant identical(head, point(job, target(now, begin)))
+    invariant flat.grid.is_around_leg(job, probe, now, begin)
     invariant is_on_course(
-      swept_from(job, tolerance, visits, first, first + 1),
+      swept_from(job, tolerance, visits, begin, begin + 1),
       cuts.size - 1,
-      swept_from(job, tolerance, now, first, leg + 1),
+      swept_from(job, tolerance, now, begin, leg + 1),
     )
 
     spec (earlier, was) = (cuts, now)
     tried = leg
     leg = flat.next_touching(probe, leg + 1)
-    proof limit_survives(job, visits, cuts, cuts.size - 1, limit)
-    if leg > limit {
-      proof skip_apart(job, flat, cuts, probe, tried + 1, limit + 1)
+    proof max_end_survives(job, visits, cuts, cuts.size - 1, max_end)
+    if leg > max_end {
+      proof skip_apart(job, flat, cuts, probe, tried + 1, max_end + 1)
       break
     }
 
     proof skip_apart(job, flat, cuts, probe, tried + 1, leg)
     if crowding.is_crowded(leg - tried - 1) {
       next = runs.next_to_exchange(job, visits, leg, before, head, tolerance, at => {
-        at <= limit and probe.touches(flat.cube(at))
+        at <= max_end and probe.touches(flat.cube(at))
       })
 
       if next > leg {
-        proof skip_hopeless(job, tolerance, visits, cuts, leg, min(next, limit + 1))
-        leg = min(next - 1, limit)
+        proof skip_hopeless(job, tolerance, visits, cuts, leg, min(next, max_end + 1))
+        leg = min(next - 1, max_end)
         continue
       }
 
       crowding = Crowding.new()
     }
 
-    proof rules.within_limit(job, was, first, leg, limit)
+    proof rules.within_max_end(job, was, begin, leg, max_end)
     proof measure_try(job, tolerance, visits, cuts, leg)
     prove 0 < leg <= visits.size and visits[leg - 1].seam() < job.seams.size
     prove leg == visits.size or visits[leg].seam() < job.seams.size
@@ -226,21 +230,21 @@ inline fn find_moves(
       cuts.push(leg)
       (head, probe, crowding) = (tail, flat.grid.cube(before, tail), Crowding.new())
       proof add_move(job, tolerance, visits, earlier, cuts)
-      proof cube.own_cube_is_around(flat.grid, job, source(visits, first), source(visits, leg))
+      proof cube.own_cube_is_around(flat.grid, job, source(visits, begin), source(visits, leg))
     } else {
-      proof rules.skip_tries(job, tolerance, was, first, leg, leg + 1)
+      proof rules.skip_tries(job, tolerance, was, begin, leg, leg + 1)
     }
   }
 
-  proof limit_survives(job, visits, cuts, cuts.size - 1, limit)
-  proof rules.skip_past_limit(
+  proof max_end_survives(job, visits, cuts, cuts.size - 1, max_end)
+  proof rules.skip_past_max_end(
     job,
     tolerance,
     reversed_each(visits, cuts, cuts.size - 1),
-    first,
-    limit,
+    begin,
+    max_end,
   )
-  proof rules.next_begin(job, tolerance, reversed_each(visits, cuts, cuts.size - 1), first)
+  proof rules.next_begin(job, tolerance, reversed_each(visits, cuts, cuts.size - 1), begin)
 }
 
 // Tries every stretch of up to three seams once, and returns how many it shifted.
@@ -255,14 +259,14 @@ fn sweep_shifts(job: Job, edit flat: FlatTour, edit changes: Changes, tolerance:
   claim flat.is_ready(job, tolerance)
   claim never panics
 
-  var places = Runs.new(job), moves = 0
+  var runs = Runs.new(job), moves = 0
 
   // No stretch pays to be shifted until this position.
   var next = changes.next_to_shift(job, flat.visits(), 0, tolerance)
   for begin in 0..job.seams.size {
     // What's known of the tour is still true, and the rules would finish the same sweep from here.
     invariant changes.are_of(job, tolerance, flat.visits(), job.seams.size, begin)
-    invariant places.are_of(job, flat.visits())
+    invariant runs.are_of(job, flat.visits())
       and all_stay_put(job, tolerance, flat.visits(), begin, next)
     invariant is_on_course(
       whole,
@@ -282,21 +286,21 @@ fn sweep_shifts(job: Job, edit flat: FlatTour, edit changes: Changes, tolerance:
 
     for end in begin + 1..min(begin + shift.max_stretch, job.seams.size) + 1 {
       invariant changes.are_of(job, tolerance, flat.visits(), job.seams.size, begin)
-        and places.are_of(job, flat.visits())
+        and runs.are_of(job, flat.visits())
       invariant changes.are_of(job, tolerance, flat.visits(), job.seams.size, begin + 1)
         or stay_put(job, tolerance, flat.visits(), begin, end)
       invariant is_on_course(whole, moves, shifts_from(job, tolerance, flat.visits(), begin, end))
 
       spec (was, marked) = (flat.visits(), changes)
-      to = best_place(job, flat, edit places, begin, end, tolerance) else continue
+      to = best_place(job, flat, edit runs, begin, end, tolerance) else continue
       flat.shift(job, begin, end, to)
       changes.follow_shift(begin, end, to)
       proof marks_cover_shift(marked, changes, job, tolerance, was, begin, end, to)
-      spec laid_out = places
-      places.forget(min(begin, to), max(end, to))
+      spec laid_out = runs
+      runs.forget(min(begin, to), max(end, to))
       proof forgetting_is_enough(
         laid_out,
-        places,
+        runs,
         job,
         was,
         flat.visits(),
@@ -318,16 +322,16 @@ fn sweep_shifts(job: Job, edit flat: FlatTour, edit changes: Changes, tolerance:
 simd fn best_place(
   job: Job,
   flat: FlatTour,
-  edit places: Runs,
+  edit runs: Runs,
   begin: Size,
   end: Size,
   tolerance: Ticks,
 ) -> Size? {
   proved require begin < end <= flat.size, flat.is_ready(job, tolerance)
-  proved require places.are_of(job, flat.visits())
+  proved require runs.are_of(job, flat.visits())
 
   claim never panics
-  claim places.are_of(job, flat.visits())
+  claim runs.are_of(job, flat.visits())
   claim result == paying_place(job, tolerance, flat.visits(), begin, end)
 
   simd512.enable()
@@ -336,11 +340,11 @@ simd fn best_place(
   spec fresh = search
   while from <= flat.size {
     invariant search.is_like(fresh) and search.has_tried(job, flat.visits(), from)
-    invariant places.are_of(job, flat.visits())
+    invariant runs.are_of(job, flat.visits())
 
     leg = flat.next_touching(probe, from)
     proof shift.skip_apart(search, job, flat.visits(), flat.grid, flat.cubes(), probe, from, leg)
-    from = search.try_runs(job, flat.visits(), edit places, leg, at => probe.touches(flat.cube(at)))
+    from = search.try_runs(job, flat.visits(), edit runs, leg, at => probe.touches(flat.cube(at)))
   }
 
   search.best

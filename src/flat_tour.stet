@@ -1,4 +1,4 @@
-// A tour in flat arrays, which vector code searches and rearranges a block at a time.
+// A tour in flat arrays, which vector code searches and reorders a block at a time.
 //
 // A leg is an air move, and has the position of the seam that it leads to. One more leg follows the
 // last seam. It goes nowhere, and its cube touches every other.
@@ -9,7 +9,7 @@ import cpu/simd512
 import ./cube { Cube, Grid, everywhere }
 import ./geometry { Ticks }
 import ./job { Job }
-import ./legs { is_for, source, target }
+import ./legs { is_for }
 import ./rules
 import ./tour { Tour, Visit, are_cuts, reversed, reversed_each }
 
@@ -38,14 +38,14 @@ spec fn Columns.cubes(self) -> List<Cube> {
   range_list(0, @visits.size).map(at => Cube { x: @x[at], y: @y[at], z: @z[at], side: @side[at] })
 }
 
-// The positions from `begin` up to `end` hold what the other columns do `shift` further on.
-spec fn Columns.matches(self, other: Columns, begin: Int, end: Int, shift: Int) -> Bool {
+// The positions from `begin` up to `end` hold what the other columns do `offset` further on.
+spec fn Columns.matches(self, other: Columns, begin: Int, end: Int, offset: Int) -> Bool {
   0 <= begin
     and end <= @visits.size
-    and 0 <= begin + shift
-    and end + shift <= other.visits.size
+    and 0 <= begin + offset
+    and end + offset <= other.visits.size
     and every at in begin..end {
-      @visits[at] == other.visits[at + shift] and @cubes()[at] == other.cubes()[at + shift]
+      @visits[at] == other.visits[at + offset] and @cubes()[at] == other.cubes()[at + offset]
     }
 }
 
@@ -214,7 +214,7 @@ pub inline fn FlatTour.reverse_each(edit self, job: Job, cuts: [Size]) {
 
   proof tour.reversals_keep_tour(@visits(), cuts, cuts.size - 1)
   [begin, end] = cuts else {
-    @rearrange(job, cuts)
+    @lay_pieces(job, cuts)
     proof outer_cubes_stay(old self, self, job, cuts)
     return
   }
@@ -264,7 +264,7 @@ simd fn FlatTour.reverse(edit self, job: Job, begin: Size, end: Size) {
   }
 
   spec swapped = self
-  @rearrange(job, [low, high])
+  @lay_pieces(job, [low, high])
   proof middle_finishes_reversal(old self, swapped, self, job, begin, low, high)
   if low > begin {
     @remake_cube(job, begin)
@@ -272,7 +272,8 @@ simd fn FlatTour.reverse(edit self, job: Job, begin: Size, end: Size) {
   }
 }
 
-simd fn FlatTour.rearrange(edit self, job: Job, cuts: [Size]) {
+// Puts each piece between two cuts where all the reversals would leave it.
+simd fn FlatTour.lay_pieces(edit self, job: Job, cuts: [Size]) {
   proved require cuts.size >= 2, are_cuts(cuts, @size), is_for(job, @visits())
   proved require @has_cubes_in(job, cuts[0] + 1, cuts[cuts.size - 1])
 

@@ -1,6 +1,6 @@
-// The straightforward improver. It keeps the tour as a list of visits, goes through every try in
-// turn, and reverses a stretch as soon as that pays. It only measures a try if one of its legs has
-// changed lately, and the cubes around its two air moves touch.
+// The straightforward improver. It keeps the tour as a list of visits, and reverses a stretch as
+// soon as that pays. It takes the plain improver's moves in the same order, but skips most of the
+// tries: those whose legs are calm, whose cubes don't touch, or that a rough measure rules out.
 part proofs/list_improver
 
 import cpu/simd512
@@ -69,25 +69,25 @@ fn sweep(job: Job, edit tour: Tour, edit changes: Changes, tolerance: Ticks) -> 
 
   grid = Grid.fitting(job, tour.visits, tolerance)
   var cubes = grid.cubes(job, tour.visits), runs = Runs.new(job), moves = 0
-  var limit = air.next_one_way(job, tour.visits, 0), recent = changes.next_recent(0)
+  var max_end = air.next_one_way(job, tour.visits, 0), recent = changes.next_recent(0)
   for begin in 0..job.seams.size {
     invariant changes.are_of(job, tolerance, tour.visits, begin, 0)
       and runs.are_of(job, tour.visits)
     invariant begin >= recent or changes.are_calm(begin, recent)
-    invariant begin > limit or rules.is_limit(job, tour.visits, begin, limit)
+    invariant begin > max_end or rules.is_max_end(job, tour.visits, begin, max_end)
 
     // Following the rules from here would finish the same sweep.
     invariant is_on_course(whole, moves, swept_from(job, tolerance, tour.visits, begin, begin + 1))
 
-    if begin > limit { limit = air.next_one_way(job, tour.visits, begin) }
+    if begin > max_end { max_end = air.next_one_way(job, tour.visits, begin) }
     if begin > recent { recent = changes.next_recent(begin) }
 
     // The air move out of a stretch is the one to the seam after it. A stretch can only pay if it
     // reaches a recent leg.
-    var from = min(max(begin, recent - 1), limit), crowding = Crowding.new()
+    var from = min(max(begin, recent - 1), max_end), crowding = Crowding.new()
     proof skip_calm_reversals(changes, job, tolerance, tour.visits, begin, from + 1)
     proof rules.skip_tries(job, tolerance, tour.visits, begin, begin + 1, from + 1)
-    while cubes[begin].first_touched(cubes[from + 1..limit + 1]) is some(skipped) {
+    while cubes[begin].first_touched(cubes[from + 1..max_end + 1]) is some(skipped) {
       invariant is_on_course(whole, moves, swept_from(job, tolerance, tour.visits, begin, from + 1))
       invariant 0 <= moves <= begin * max_seams + from
       invariant changes.are_of(job, tolerance, tour.visits, begin, 0)
@@ -95,15 +95,15 @@ fn sweep(job: Job, edit tour: Tour, edit changes: Changes, tolerance: Ticks) -> 
       invariant begin >= recent or changes.are_calm(begin, recent)
       invariant changes.is_changed(begin)
         or none_pays(job, tolerance, tour.visits, begin, begin + 1, from + 1)
-      invariant begin <= from <= limit and rules.is_limit(job, tour.visits, begin, limit)
+      invariant begin <= from <= max_end and rules.is_max_end(job, tour.visits, begin, max_end)
 
       end = from + 1 + skipped
       proof skip_apart(grid, job, tour.visits, cubes, begin, from + 1, end)
       if crowding.is_crowded(skipped) {
         next =
-          next_to_measure(job, tour.visits, cubes[..limit + 1], edit runs, begin, end, tolerance)
+          next_to_measure(job, tour.visits, cubes[..max_end + 1], edit runs, begin, end, tolerance)
         if next > end {
-          from = min(next - 1, limit)
+          from = min(next - 1, max_end)
           proof rules.skip_tries(job, tolerance, tour.visits, begin, end, from + 1)
           continue
         }
@@ -111,7 +111,7 @@ fn sweep(job: Job, edit tour: Tour, edit changes: Changes, tolerance: Ticks) -> 
         crowding = Crowding.new()
       }
 
-      proof rules.within_limit(job, tour.visits, begin, end, limit)
+      proof rules.within_max_end(job, tour.visits, begin, end, max_end)
       if reversal_pays(job, tour, begin, end, tolerance) {
         spec (was, marked, laid_out) = (tour.visits, changes, runs)
         reverse_stretch(job, edit tour, grid, edit cubes, begin, end)
@@ -126,10 +126,12 @@ fn sweep(job: Job, edit tour: Tour, edit changes: Changes, tolerance: Ticks) -> 
       from = end
     }
 
-    proof skip_apart(grid, job, tour.visits, cubes, begin, from + 1, limit + 1)
-    proof rules.skip_past_limit(job, tolerance, tour.visits, begin, limit)
+    proof skip_apart(grid, job, tour.visits, cubes, begin, from + 1, max_end + 1)
+    proof rules.skip_past_max_end(job, tolerance, tour.visits, begin, max_end)
     proof reversals_are_tried(changes, job, tolerance, tour.visits, begin)
-    proof if begin < limit { rules.within_limit(job, tour.visits, begin, limit, limit) }
+    proof if begin < max_end {
+      rules.within_max_end(job, tour.visits, begin, max_end, max_end)
+    }
   }
 
   moves
@@ -212,14 +214,14 @@ fn sweep_shifts(job: Job, edit tour: Tour, edit changes: Changes, tolerance: Tic
   claim never panics
 
   grid = Grid.fitting(job, tour.visits, tolerance)
-  var cubes = grid.cubes(job, tour.visits), places = Runs.new(job), moves = 0
+  var cubes = grid.cubes(job, tour.visits), runs = Runs.new(job), moves = 0
 
   // No stretch pays to be shifted until this position.
   var next = changes.next_to_shift(job, tour.visits, 0, tolerance)
   for begin in 0..job.seams.size {
     // What's known of the tour is still true, and the rules would finish the same sweep from here.
     invariant changes.are_of(job, tolerance, tour.visits, job.seams.size, begin)
-    invariant places.are_of(job, tour.visits)
+    invariant runs.are_of(job, tour.visits)
       and all_stay_put(job, tolerance, tour.visits, begin, next)
     invariant 0 <= moves <= 3 * begin
     invariant is_on_course(whole, moves, shifts_from(job, tolerance, tour.visits, begin, begin + 1))
@@ -236,14 +238,13 @@ fn sweep_shifts(job: Job, edit tour: Tour, edit changes: Changes, tolerance: Tic
 
     for end in begin + 1..min(begin + shift.max_stretch, job.seams.size) + 1 {
       invariant changes.are_of(job, tolerance, tour.visits, job.seams.size, begin)
-        and places.are_of(job, tour.visits)
+        and runs.are_of(job, tour.visits)
       invariant changes.are_of(job, tolerance, tour.visits, job.seams.size, begin + 1)
         or stay_put(job, tolerance, tour.visits, begin, end)
       invariant is_on_course(whole, moves, shifts_from(job, tolerance, tour.visits, begin, end))
 
       spec (was, marked) = (tour.visits, changes)
-      to = best_place(job, tour.visits, grid, cubes, edit places, begin, end, tolerance)
-        else continue
+      to = best_place(job, tour.visits, grid, cubes, edit runs, begin, end, tolerance) else continue
       proof three_reversals_shift(tour.visits, begin, end, to)
       (low, middle, high) = shift_cuts(begin, end, to)
       reverse_stretch(job, edit tour, grid, edit cubes, low, middle)
@@ -251,11 +252,11 @@ fn sweep_shifts(job: Job, edit tour: Tour, edit changes: Changes, tolerance: Tic
       reverse_stretch(job, edit tour, grid, edit cubes, low, high)
       changes.follow_shift(begin, end, to)
       proof marks_cover_shift(marked, changes, job, tolerance, was, begin, end, to)
-      spec laid_out = places
-      places.forget(min(begin, to), max(end, to))
+      spec laid_out = runs
+      runs.forget(min(begin, to), max(end, to))
       proof forgetting_is_enough(
         laid_out,
-        places,
+        runs,
         job,
         was,
         tour.visits,
@@ -279,17 +280,17 @@ simd fn best_place(
   visits: [Visit],
   grid: Grid,
   cubes: [Cube],
-  edit places: Runs,
+  edit runs: Runs,
   begin: Size,
   end: Size,
   tolerance: Ticks,
 ) -> Size? {
   proved require begin < end <= visits.size, legs.is_for(job, visits), grid.tolerance == tolerance
   proved require cubes.size == visits.size + 1, grid.are_around(job, cubes, visits)
-  proved require places.are_of(job, visits)
+  proved require runs.are_of(job, visits)
 
   claim never panics
-  claim places.are_of(job, visits)
+  claim runs.are_of(job, visits)
   claim result == paying_place(job, tolerance, visits, begin, end)
 
   simd512.enable()
@@ -298,11 +299,10 @@ simd fn best_place(
   spec fresh = search
   while probe.first_touched(cubes[from..]) is some(skipped) {
     invariant search.is_like(fresh) and search.has_tried(job, visits, from) and from <= cubes.size
-    invariant places.are_of(job, visits)
+    invariant runs.are_of(job, visits)
 
     proof shift.skip_apart(search, job, visits, grid, cubes, probe, from, from + skipped)
-    from =
-      search.try_runs(job, visits, edit places, from + skipped, leg => probe.touches(cubes[leg]))
+    from = search.try_runs(job, visits, edit runs, from + skipped, leg => probe.touches(cubes[leg]))
   }
 
   proof shift.skip_apart(search, job, visits, grid, cubes, probe, from, cubes.size)

@@ -66,11 +66,11 @@ pub spec fn may_reverse(job: Job, visits: [Visit], begin: Int, end: Int) -> Bool
   every at in max(begin, 0)..min(end, visits.size) { not is_one_way(job, visits[at]) }
 }
 
-// The stretches from `begin` that may be reversed are just those that end by `limit`.
-pub spec fn is_limit(job: Job, visits: [Visit], begin: Int, limit: Int) -> Bool {
-  0 <= begin <= limit <= visits.size
-    and may_reverse(job, visits, begin, limit)
-    and (limit == visits.size or is_one_way(job, visits[limit]))
+// The stretches from `begin` that may be reversed are just those that end by `max_end`.
+pub spec fn is_max_end(job: Job, visits: [Visit], begin: Int, max_end: Int) -> Bool {
+  0 <= begin <= max_end <= visits.size
+    and may_reverse(job, visits, begin, max_end)
+    and (max_end == visits.size or is_one_way(job, visits[max_end]))
 }
 
 // Whether reversing the seams from `begin` up to `end` is allowed, and shortens the whole tour by

@@ -117,7 +117,7 @@ pub fn Runs.new(job: Job) -> Runs {
   Runs { runs: [], is_stale: List.filled(job.seams.size / width + 1, true) }
 }
 
-// Call this when a move has rearranged the seams from `begin` up to `end`.
+// Call this when a move has reordered the seams from `begin` up to `end`.
 pub inline fn Runs.forget(edit self, begin: Size, end: Size) {
   proved require begin < end, end / width < @is_stale.size
 
@@ -126,9 +126,9 @@ pub inline fn Runs.forget(edit self, begin: Size, end: Size) {
   @is_stale[begin / width..end / width + 1].fill(true)
 }
 
-// Looks from `from` on for legs that might grow by fewer than `limit` ticks, if each led to `head`
-// instead, and went on from `tail`. It returns the first leg of a run and those of its lanes, once
-// there are some or the next run doesn't begin with a leg that `is_near`.
+// Looks from `from` on for legs that might grow by fewer than `to_beat` ticks, if each led to
+// `head` instead, and went on from `tail`. It returns the first leg of a run and those of its
+// lanes, once there are some or the next run doesn't begin with a leg that `is_near`.
 pub inline fn Runs.find_hopeful(
   edit self,
   job: Job,
@@ -136,11 +136,11 @@ pub inline fn Runs.find_hopeful(
   from: Size,
   head: Position,
   tail: Position,
-  limit: Int,
+  to_beat: Int,
   is_near: fn(Size) -> Bool,
 ) -> (Size, u16) {
   proved require from <= visits.size, is_for(job, visits), @are_of(job, visits)
-  proved require -2 * max_distance <= limit <= 2 * max_distance
+  proved require -2 * max_distance <= to_beat <= 2 * max_distance
 
   claim @are_of(job, visits)
   claim from - width < result.0 <= visits.size
@@ -150,21 +150,21 @@ pub inline fn Runs.find_hopeful(
 
   claim every leg in from..result.0 + width {
     (leg >= result.0 and has_bit(result.1, leg - result.0))
-      or (leg < visits.size and growth(job, visits, leg, head, tail) >= limit)
+      or (leg < visits.size and growth(job, visits, leg, head, tail) >= to_beat)
   }
 
-  other = Opening { from: head, to: tail, room: room_for(limit) }
-  proof geometry.ticks_give_room(limit)
+  other = Opening { from: head, to: tail, room: room_for(to_beat) }
+  proof geometry.ticks_give_room(to_beat)
   var at = from / width, wanted = u16.max_value() <<% (from % width)
 
   // The last run is short, and is left to be measured exactly.
   while at < visits.size / width {
     invariant from / width <= at <= visits.size / width and @are_of(job, visits)
     invariant every lane in 0..width { has_bit(wanted, lane) == (at * width + lane >= from) }
-    invariant every leg in from..at * width { growth(job, visits, leg, head, tail) >= limit }
+    invariant every leg in from..at * width { growth(job, visits, leg, head, tail) >= to_beat }
 
     if @is_stale[at] { @lay_out(job, visits, at) }
-    proof hopeful_if_under_limit(@runs[at], job, visits, at * width, other, head, tail, limit)
+    proof hopeful_if_it_grows_less(@runs[at], job, visits, at * width, other, head, tail, to_beat)
     wanted &= @runs[at].hopeful(other)
     if wanted != 0 or not is_near((at + 1) * width) { break }
     (at, wanted) = (at + 1, u16.max_value())
@@ -226,7 +226,7 @@ pub simd fn Runs.next_to_exchange(
   }
 
   simd512.enable()
-  limit = distance(before, head) - tolerance
-  (first, hopeful) = @find_hopeful(job, visits, from, before, head, limit, is_near)
-  first + hopeful.trailing_zeros()
+  to_beat = distance(before, head) - tolerance
+  (first_leg, hopeful) = @find_hopeful(job, visits, from, before, head, to_beat, is_near)
+  first_leg + hopeful.trailing_zeros()
 }

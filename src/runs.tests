@@ -14,9 +14,9 @@ test "the rough measure keeps a leg that's under the limit by one tick" (cell: C
   [head, tail] = job.seams[5].ends
   var runs = Runs.new(job)
   for leg in 0..visits.size {
-    limit = growth(job, visits, leg, head, tail) + 1
-    (first, lanes) = runs.find_hopeful(job, visits, leg, head, tail, limit, _ => true)
-    expect first + lanes.trailing_zeros() == leg
+    to_beat = growth(job, visits, leg, head, tail) + 1
+    (first_leg, lanes) = runs.find_hopeful(job, visits, leg, head, tail, to_beat, _ => true)
+    expect first_leg + lanes.trailing_zeros() == leg
   }
 }
 
@@ -24,10 +24,10 @@ test "it rules out a leg that's over the limit by a millionth, even one of no le
   job = helpers.parse("start 1 2 3" + "\nseam 1 2 3  1 2 3".repeat(2 * width))
   visits = Tour.as_given(job.seams.size).visits
   head = each(at(1, 2, 3), at(9, 9, 9))
-  limit = growth(job, visits, 0, head, job.start) - 1000
+  to_beat = growth(job, visits, 0, head, job.start) - 1000
   var runs = Runs.new(job)
-  expect runs.find_hopeful(job, visits, 3, head, job.start, limit, _ => false) == (0, 0)
-  expect runs.find_hopeful(job, visits, 3, head, job.start, limit, _ => true).0 == 2 * width
+  expect runs.find_hopeful(job, visits, 3, head, job.start, to_beat, _ => false) == (0, 0)
+  expect runs.find_hopeful(job, visits, 3, head, job.start, to_beat, _ => true).0 == 2 * width
 }
 
 test "runs are laid out again after a move, up to the leg out of its stretch" {

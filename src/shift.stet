@@ -6,9 +6,9 @@ import ./air
 import ./cube { Cube, Grid }
 import ./geometry { Position, Ticks, distance, max_distance }
 import ./job { Job }
-import ./legs { added_by, freed_by, is_for, point, source, target }
+import ./legs { freed_by, is_for, point, source, target }
 import ./rules { shift_saving }
-import ./runs { Runs }
+import ./runs { Runs, width }
 import ./tour { Visit }
 
 pub const max_stretch = 3
@@ -100,31 +100,31 @@ pub inline fn Search.try_runs(
   edit self,
   job: Job,
   visits: [Visit],
-  edit places: Runs,
+  edit runs: Runs,
   from: Size,
   is_near: fn(Size) -> Bool,
 ) -> Size {
   proved require from <= visits.size, is_for(job, visits), @has_tried(job, visits, from)
-  proved require places.are_of(job, visits)
+  proved require runs.are_of(job, visits)
 
-  claim from < result <= visits.size + 1 and places.are_of(job, visits)
+  claim from < result <= visits.size + 1 and runs.are_of(job, visits)
   claim @is_like(old self) and @has_tried(job, visits, result)
 
-  (first, hopeful) = places.find_hopeful(job, visits, from, @head, @tail, @to_beat, is_near)
-  end = min(first + runs.width, visits.size + 1)
+  (first_leg, hopeful) = runs.find_hopeful(job, visits, from, @head, @tail, @to_beat, is_near)
+  end = min(first_leg + width, visits.size + 1)
   spec fresh = self
   prove every leg in from..end {
-    (leg >= first and has_bit(hopeful, leg - first))
+    (leg >= first_leg and has_bit(hopeful, leg - first_leg))
       or shift_saving(job, visits, @begin, @end, leg) <= @freed - @to_beat
   } by {
     rules.saving_by_gain(job, visits, @begin, @end, leg)
   }
 
   if hopeful == 0 { return end }
-  for leg in max(first, from)..end {
+  for leg in max(first_leg, from)..end {
     invariant @is_like(fresh) and @to_beat <= fresh.to_beat and @has_tried(job, visits, leg)
 
-    if (hopeful >> (leg - first)) & 1 == 1 { @try_place(job, visits, leg) }
+    if (hopeful >> (leg - first_leg)) & 1 == 1 { @try_place(job, visits, leg) }
   }
 
   end

@@ -43,10 +43,10 @@ test "runs find the same place as single tries, wherever the last one ends" (
 ) {
   job = cell.job(each(15, 16, 17, 40), seed)
   visits = Tour.as_given(job.seams.size).visits
-  var search = Search.new(job, visits, 5, 7, 0), places = Runs.new(job), from = 0
+  var search = Search.new(job, visits, 5, 7, 0), runs = Runs.new(job), from = 0
   is_near = each(false, true)
   while from <= visits.size {
-    from = search.try_runs(job, visits, edit places, from, _ => is_near)
+    from = search.try_runs(job, visits, edit runs, from, _ => is_near)
   }
 
   expect search.best == searched(job, 5, 7, 0).best

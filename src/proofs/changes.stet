@@ -280,7 +280,7 @@ proof fn unmarked_by_reversal(
   claim have_moved(was, now, begin, end, 0) and are_aged(before.ages, begin, end, age)
 }
 
-// The seams from `begin` up to `end` were rearranged by reversals.
+// The seams from `begin` up to `end` were reordered by reversals.
 pub proof fn marks_cover_reversal(
   before: Changes,
   after: Changes,

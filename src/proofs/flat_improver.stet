@@ -1,18 +1,18 @@
 // Why a position's tries can be measured before any of its reversals is made.
 part of flat_improver
 
-// The cuts are paying reversals from `first`, which end no later than `limit`.
+// The cuts are paying reversals from `begin`, which end no later than `max_end`.
 spec fn are_moves(
   job: Job,
   tolerance: Int,
   visits: [Visit],
-  first: Int,
+  begin: Int,
   cuts: [Size],
-  limit: Int,
+  max_end: Int,
 ) -> Bool {
   cuts.size >= 1
-    and cuts[0] == first
-    and are_cuts(cuts, limit)
+    and cuts[0] == begin
+    and are_cuts(cuts, max_end)
     and each_pays(job, tolerance, visits, cuts)
 }
 
@@ -62,16 +62,16 @@ proof fn skip_hopeless(
 
   spec now = reversed_each(visits, cuts, cuts.size - 1)
   spec (before, head) = (point(job, source(visits, cuts[0])), point(job, target(now, cuts[0])))
-  spec limit = geometry.distance(before, head) - tolerance
+  spec to_beat = geometry.distance(before, head) - tolerance
 
-  require every leg in from..to { growth(job, visits, leg, before, head) >= limit }
+  require every leg in from..to { growth(job, visits, leg, before, head) >= to_beat }
 
   claim swept_from(job, tolerance, now, cuts[0], from)
     == swept_from(job, tolerance, now, cuts[0], to)
   claim none_pays(job, tolerance, now, cuts[0], from, to)
 
   later_leg_waits(visits, cuts, from)
-  prove every leg in from..to { growth(job, now, leg, before, head) >= limit } by {
+  prove every leg in from..to { growth(job, now, leg, before, head) >= to_beat } by {
     later_leg_waits(visits, cuts, leg)
   }
 
@@ -100,32 +100,34 @@ proof fn add_move(job: Job, tolerance: Int, visits: [Visit], cuts: [Size], more:
     more.size == cuts.size + 1,
     every at in 0..cuts.size { more[at] == cuts[at] }
 
-  spec (first, leg) = (cuts[0], more[cuts.size])
+  spec (begin, leg) = (cuts[0], more[cuts.size])
   spec was = reversed_each(visits, cuts, cuts.size - 1)
   spec now = reversed_each(visits, more, cuts.size)
 
-  require are_moves(job, tolerance, visits, first, cuts, leg - 1), leg <= visits.size
-  require pays(job, tolerance, was, first, leg)
+  require are_moves(job, tolerance, visits, begin, cuts, leg - 1), leg <= visits.size
+  require pays(job, tolerance, was, begin, leg)
 
-  claim are_moves(job, tolerance, visits, first, more, leg)
-  claim source(now, first) == source(visits, first) and target(now, first) == source(visits, leg)
+  claim are_moves(job, tolerance, visits, begin, more, leg)
+  claim source(now, begin) == source(visits, begin) and target(now, begin) == source(visits, leg)
   claim is_on_course(
-    swept_from(job, tolerance, was, first, leg),
+    swept_from(job, tolerance, was, begin, leg),
     1,
-    swept_from(job, tolerance, now, first, leg + 1),
+    swept_from(job, tolerance, now, begin, leg + 1),
   )
 
   later_leg_waits(visits, cuts, leg)
 }
 
 // Reversals that end by the next one-way seam leave it the next one.
-proof fn limit_survives(job: Job, visits: [Visit], cuts: [Size], count: Int, limit: Int) {
-  require 0 <= count < cuts.size, are_cuts(cuts, limit), rules.is_limit(job, visits, cuts[0], limit)
+proof fn max_end_survives(job: Job, visits: [Visit], cuts: [Size], count: Int, max_end: Int) {
+  require 0 <= count < cuts.size,
+    are_cuts(cuts, max_end),
+    rules.is_max_end(job, visits, cuts[0], max_end)
 
-  claim rules.is_limit(job, reversed_each(visits, cuts, count), cuts[0], limit)
+  claim rules.is_max_end(job, reversed_each(visits, cuts, count), cuts[0], max_end)
 
   if count == 0 { return }
-  limit_survives(job, visits, cuts, count - 1, limit)
+  max_end_survives(job, visits, cuts, count - 1, max_end)
 }
 
 proof fn only_stretch_changes(visits: [Visit], cuts: [Size]) {

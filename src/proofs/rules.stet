@@ -35,21 +35,27 @@ pub proof fn skip_tries(job: Job, tolerance: Int, visits: [Visit], begin: Int, f
 }
 
 // No stretch that reaches past a one-way seam pays.
-pub proof fn skip_past_limit(job: Job, tolerance: Int, visits: [Visit], begin: Int, limit: Int) {
-  require is_limit(job, visits, begin, limit)
+pub proof fn skip_past_max_end(
+  job: Job,
+  tolerance: Int,
+  visits: [Visit],
+  begin: Int,
+  max_end: Int,
+) {
+  require is_max_end(job, visits, begin, max_end)
 
-  claim swept_from(job, tolerance, visits, begin, limit + 1)
+  claim swept_from(job, tolerance, visits, begin, max_end + 1)
     == swept_from(job, tolerance, visits, begin, visits.size + 1)
-  claim none_pays(job, tolerance, visits, begin, limit + 1, visits.size + 1)
+  claim none_pays(job, tolerance, visits, begin, max_end + 1, visits.size + 1)
 
-  skip_tries(job, tolerance, visits, begin, limit + 1, visits.size + 1)
+  skip_tries(job, tolerance, visits, begin, max_end + 1, visits.size + 1)
 }
 
-pub proof fn within_limit(job: Job, visits: [Visit], begin: Int, end: Int, limit: Int) {
-  require is_limit(job, visits, begin, limit), begin < end <= limit
+pub proof fn within_max_end(job: Job, visits: [Visit], begin: Int, end: Int, max_end: Int) {
+  require is_max_end(job, visits, begin, max_end), begin < end <= max_end
 
-  claim may_reverse(job, visits, begin, end) and is_limit(job, visits, begin + 1, limit)
-  claim is_limit(job, reversed(visits, begin, end), begin, limit)
+  claim may_reverse(job, visits, begin, end) and is_max_end(job, visits, begin + 1, max_end)
+  claim is_max_end(job, reversed(visits, begin, end), begin, max_end)
 }
 
 pub proof fn may_reverse_all(job: Job, visits: [Visit], begin: Int, end: Int) {

@@ -47,10 +47,10 @@ pub spec fn Runs.are_of(self, job: Job, visits: [Visit]) -> Bool {
   }
 }
 
-spec fn Run.has_legs(self, job: Job, visits: [Visit], first: Int) -> Bool {
+spec fn Run.has_legs(self, job: Job, visits: [Visit], first_leg: Int) -> Bool {
   opaque
 
-  every lane in 0..width { @get(lane).is_leg(job, visits, first + lane) }
+  every lane in 0..width { @get(lane).is_leg(job, visits, first_leg + lane) }
 }
 
 // It's `was`, once the runs with legs from `begin` to `end` have been forgotten.
@@ -94,24 +94,24 @@ proof fn might_join_if_shorter(
   geometry.shorter_moves_fit(a, b, c, d, (one.room, other.room), ticks)
 }
 
-proof fn hopeful_if_under_limit(
+proof fn hopeful_if_it_grows_less(
   run: Run,
   job: Job,
   visits: [Visit],
-  first: Int,
+  first_leg: Int,
   other: Opening,
   head: Position,
   tail: Position,
-  limit: Int,
+  to_beat: Int,
 ) {
-  require run.has_legs(job, visits, first), other.is_between(head, tail, limit)
+  require run.has_legs(job, visits, first_leg), other.is_between(head, tail, to_beat)
 
   claim every lane in 0..width {
-    run.get(lane).might_join(other) or growth(job, visits, first + lane, head, tail) >= limit
+    run.get(lane).might_join(other) or growth(job, visits, first_leg + lane, head, tail) >= to_beat
   } by {
-    (from, to) = (source(visits, first + lane), target(visits, first + lane))
+    (from, to) = (source(visits, first_leg + lane), target(visits, first_leg + lane))
     (a, b) = (point(job, from), point(job, to))
-    might_join_if_shorter(run.get(lane), other, a, b, head, tail, (apart(job, from, to), limit))
+    might_join_if_shorter(run.get(lane), other, a, b, head, tail, (apart(job, from, to), to_beat))
     geometry.distance_is_symmetric(b, tail)
   }
 }
@@ -167,24 +167,24 @@ pub proof fn skip_growing(
   job: Job,
   tolerance: Int,
   visits: [Visit],
-  first: Int,
+  begin: Int,
   from: Int,
   to: Int,
 ) {
-  require 0 <= first < from <= to <= visits.size
+  require 0 <= begin < from <= to <= visits.size
 
-  spec (before, head) = (point(job, source(visits, first)), point(job, target(visits, first)))
+  spec (before, head) = (point(job, source(visits, begin)), point(job, target(visits, begin)))
 
   require every leg in from..to {
     growth(job, visits, leg, before, head) >= distance(before, head) - tolerance
   }
 
-  claim rules.none_pays(job, tolerance, visits, first, from, to)
-  claim rules.swept_from(job, tolerance, visits, first, from)
-    == rules.swept_from(job, tolerance, visits, first, to)
+  claim rules.none_pays(job, tolerance, visits, begin, from, to)
+  claim rules.swept_from(job, tolerance, visits, begin, from)
+    == rules.swept_from(job, tolerance, visits, begin, to)
 
-  prove every leg in from..to { not rules.pays(job, tolerance, visits, first, leg) } by {
-    rules.pays_by_gain(job, tolerance, visits, first, leg)
+  prove every leg in from..to { not rules.pays(job, tolerance, visits, begin, leg) } by {
+    rules.pays_by_gain(job, tolerance, visits, begin, leg)
     geometry.distance_is_symmetric(before, point(job, source(visits, leg)))
   }
 }

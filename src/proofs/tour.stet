@@ -56,14 +56,6 @@ pub proof fn reversals_keep_seams(visits: [Visit], cuts: [Size], count: Int) {
   if count > 0 { reversals_keep_seams(visits, cuts, count - 1) }
 }
 
-pub proof fn later_cuts_wait(visits: [Visit], cuts: [Size], more: [Size], count: Int) {
-  require count < cuts.size <= more.size, every at in 0..cuts.size { more[at] == cuts[at] }
-
-  claim reversed_each(visits, more, count) == reversed_each(visits, cuts, count)
-
-  if count > 0 { later_cuts_wait(visits, cuts, more, count - 1) }
-}
-
 pub proof fn outside_stays(visits: [Visit], cuts: [Size], count: Int, at: Int) {
   require are_cuts(cuts, visits.size), 0 <= count < cuts.size, 0 <= at < visits.size
   require at < cuts[0] or at >= cuts[count]
