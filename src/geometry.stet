@@ -80,9 +80,18 @@ pub proof fn distance_is_symmetric(a: Position, b: Position) {
   claim distance(a, b) == distance(b, a)
 }
 
+// The rough measures below work in floats, since rounding a length to ticks is slower than
+// measuring it. They mustn't rule out a move that pays in ticks, so each has a margin. All of those
+// come from `is_near`: in floats, an old air move may seem up to 0.51 ticks shorter than it counts
+// as, and a new one up to 1.51 longer. Each margin is the next whole tick above what it has to
+// cover. The terms in `float_error` cover the error that grows with the lengths.
+
 // Whether two new air moves might be shorter than two old ones by more than the tolerance, given
-// each pair's length. It leaves room for rounding them to ticks, which is slower than measuring
-// them.
+// each pair's length.
+//
+// The four moves may hide 2 * 0.51 + 2 * 1.51 ticks of the saving, and one that pays beats the
+// tolerance by at least 1. That leaves 3.04, so the margin is 4. The claim here depends on it, and
+// `two_moves_save_roughly` and `one_move_saves_roughly` show that it covers each move that pays.
 pub inline fn might_save(old_length: F64, new_length: F64, tolerance: Ticks) -> Bool {
   claim if saves_roughly(old_length, new_length, tolerance) { result }
 
@@ -91,21 +100,31 @@ pub inline fn might_save(old_length: F64, new_length: F64, tolerance: Ticks) -> 
 
 // Whether two new air moves might be no longer than `room` together. Square roots are slow, so it
 // goes by their squares: x + y <= r if r * r - x * x - y * y is at least 2 * x * y.
+//
+// Multiplying by `abs()` squares a number but keeps its sign. A negative `room` or `spare` means
+// that the moves don't fit, and a plain square would let them through.
 pub inline fn might_fit(room: F64, one: Vec3, other: Vec3) -> Bool {
   (p, q) = (one.squared(), other.squared())
   spare = room * room.abs() - p - q
   spare * spare.abs() >= 4 * p * q
 }
 
-// The room that a number of ticks gives, with some to spare for rounding.
+// A room is a length in floats that stands for a number of ticks. `might_fit` is given two rooms
+// for two new air moves, so each has 2 ticks to spare for one move's 1.51. That's `is_room_for`,
+// which `shorter_moves_fit` depends on.
+
+// The room for an exact number of ticks. It needs those 2, and a little for its own arithmetic, so
+// the margin is 3. `ticks_give_room` depends on it.
 pub inline fn room_for(ticks: Int) -> F64 {
   F64(ticks) * tick + F64(ticks).abs() * (2 * float_error * tick) + 3 * tick
 }
 
-// The same, of an old air move's length.
+// The room that an old air move leaves, given its length. It needs 2 + 0.51 ticks, so the margin is
+// 3. `length_gives_room` depends on it.
 pub inline fn room_in(length: F64) -> F64 { length * (1 + 2 * float_error) + 3 * tick }
 
-// The same, of what's left beyond the tolerance when old air moves are replaced with a new one.
+// The room that's left beyond the tolerance when two old air moves are replaced with one new one.
+// It needs 2 + 2 * 0.51 + 1.51 ticks, so the margin is 5. `freeing_gives_room` depends on it.
 pub inline fn room_freed(old_length: F64, new_length: F64, tolerance: Ticks) -> F64 {
   used = new_length + F64(tolerance) * tick
   old_length * (1 + 2 * float_error) - used * (1 - 2 * float_error) + 5 * tick

@@ -56,7 +56,8 @@ pub inline fn Opening.might_join(self, other: Opening) -> Bool {
   might_fit(@room + other.room, other.from - @from, other.to - @to)
 }
 
-// The same, of a tour's last end. No air move is freed there, and none leads on.
+// Whether it might have room for an air move from a tour's last end. No air move is freed there,
+// and none leads on.
 pub inline fn Opening.might_follow(self, end: Position) -> Bool {
   @might_join(Opening { from: end, to: @to, room: room_for(0) })
 }
