@@ -95,7 +95,7 @@ pub simd fn Changes.next_to_shift(
   tolerance: Ticks,
 ) -> Size {
   proved require from <= visits.size, is_for(job, visits), job.is_rearranged()
-  proved require @are_of(job, tolerance, visits, visits.size, from)
+  proved require @are_ready_to_shift(job, tolerance, visits, from)
 
   claim never panics
   claim from <= result and all_stay_put(job, tolerance, visits, from, result)

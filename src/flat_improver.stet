@@ -48,7 +48,7 @@ pub fn improve(job: Job, tolerance: Ticks) -> Improved {
   flat.fit_cubes(job, tolerance)
   proof first_round_begins(changes, job, tolerance, flat.visits())
   loop {
-    invariant changes.are_of(job, tolerance, flat.visits(), 0, 0)
+    invariant changes.are_ready_to_reverse(job, tolerance, flat.visits(), 0)
     invariant flat.is_ready(job, tolerance)
     invariant moves >= 0 and is_on_course(whole, moves, improved(job, tolerance, flat.visits()))
     decreases air_distance(job, flat.visits())
@@ -81,11 +81,11 @@ pub fn improve(job: Job, tolerance: Ticks) -> Improved {
 // Tries every stretch that may be reversed once, and returns how many it reversed.
 simd fn sweep(job: Job, edit flat: FlatTour, edit changes: Changes, tolerance: Ticks) -> Int {
   proved require flat.is_ready(job, tolerance)
-  proved require changes.are_of(job, tolerance, flat.visits(), 0, 0)
+  proved require changes.are_ready_to_reverse(job, tolerance, flat.visits(), 0)
 
   spec whole = swept(job, tolerance, old flat.visits())
   claim flat.visits() == whole.visits and result == whole.moves
-  claim changes.are_of(job, tolerance, flat.visits(), job.seams.size, 0)
+  claim changes.are_ready_to_shift(job, tolerance, flat.visits(), 0)
   claim flat.is_ready(job, tolerance)
   claim never panics
 
@@ -95,7 +95,7 @@ simd fn sweep(job: Job, edit flat: FlatTour, edit changes: Changes, tolerance: T
   for begin in 0..flat.size {
     invariant flat.size == old flat.size and flat.is_ready(job, tolerance)
     invariant 0 <= moves <= begin * tour.max_seams
-    invariant changes.are_of(job, tolerance, flat.visits(), begin, 0)
+    invariant changes.are_ready_to_reverse(job, tolerance, flat.visits(), begin)
       and runs.are_of(job, flat.visits())
     invariant begin >= recent or changes.are_calm(begin, recent)
     invariant begin > max_end or rules.is_max_end(job, flat.visits(), begin, max_end)
@@ -250,12 +250,11 @@ inline fn find_moves(
 // Tries every stretch of up to three seams once, and returns how many it shifted.
 fn sweep_shifts(job: Job, edit flat: FlatTour, edit changes: Changes, tolerance: Ticks) -> Int {
   proved require flat.is_ready(job, tolerance)
-  proved require job.is_rearranged(),
-    changes.are_of(job, tolerance, flat.visits(), job.seams.size, 0)
+  proved require job.is_rearranged(), changes.are_ready_to_shift(job, tolerance, flat.visits(), 0)
 
   spec whole = shifts_from(job, tolerance, old flat.visits(), 0, 1)
   claim flat.visits() == whole.visits and result == whole.moves
-  claim changes.are_of(job, tolerance, flat.visits(), job.seams.size, job.seams.size)
+  claim changes.are_ready_to_shift(job, tolerance, flat.visits(), job.seams.size)
   claim flat.is_ready(job, tolerance)
   claim never panics
 
@@ -265,7 +264,7 @@ fn sweep_shifts(job: Job, edit flat: FlatTour, edit changes: Changes, tolerance:
   var next = changes.next_to_shift(job, flat.visits(), 0, tolerance)
   for begin in 0..job.seams.size {
     // What's known of the tour is still true, and the rules would finish the same sweep from here.
-    invariant changes.are_of(job, tolerance, flat.visits(), job.seams.size, begin)
+    invariant changes.are_ready_to_shift(job, tolerance, flat.visits(), begin)
     invariant runs.are_of(job, flat.visits())
       and all_stay_put(job, tolerance, flat.visits(), begin, next)
     invariant is_on_course(
@@ -285,9 +284,9 @@ fn sweep_shifts(job: Job, edit flat: FlatTour, edit changes: Changes, tolerance:
     }
 
     for end in begin + 1..min(begin + shift.max_stretch, job.seams.size) + 1 {
-      invariant changes.are_of(job, tolerance, flat.visits(), job.seams.size, begin)
+      invariant changes.are_ready_to_shift(job, tolerance, flat.visits(), begin)
         and runs.are_of(job, flat.visits())
-      invariant changes.are_of(job, tolerance, flat.visits(), job.seams.size, begin + 1)
+      invariant changes.are_ready_to_shift(job, tolerance, flat.visits(), begin + 1)
         or stay_put(job, tolerance, flat.visits(), begin, end)
       invariant is_on_course(whole, moves, shifts_from(job, tolerance, flat.visits(), begin, end))
 
@@ -310,7 +309,7 @@ fn sweep_shifts(job: Job, edit flat: FlatTour, edit changes: Changes, tolerance:
       moves += 1
     }
 
-    proof if not changes.are_of(job, tolerance, flat.visits(), job.seams.size, begin + 1) {
+    proof if not changes.are_ready_to_shift(job, tolerance, flat.visits(), begin + 1) {
       shifts_are_tried(changes, job, tolerance, flat.visits(), begin)
     }
   }

@@ -40,7 +40,7 @@ pub fn improve(job: Job, tolerance: Ticks) -> Improved {
   var tour = first, changes = Changes.new(job.seams.size), moves = 0
   proof first_round_begins(changes, job, tolerance, tour.visits)
   loop {
-    invariant changes.are_of(job, tolerance, tour.visits, 0, 0)
+    invariant changes.are_ready_to_reverse(job, tolerance, tour.visits, 0)
     invariant moves >= 0 and is_on_course(whole, moves, improved(job, tolerance, tour.visits))
     decreases air_distance(job, tour.visits)
 
@@ -60,18 +60,18 @@ pub fn improve(job: Job, tolerance: Ticks) -> Improved {
 // Tries every stretch that may be reversed once, and returns how many it reversed.
 fn sweep(job: Job, edit tour: Tour, edit changes: Changes, tolerance: Ticks) -> Int {
   require tour.visits.size == job.seams.size
-  proved require changes.are_of(job, tolerance, tour.visits, 0, 0)
+  proved require changes.are_ready_to_reverse(job, tolerance, tour.visits, 0)
 
   spec whole = swept(job, tolerance, old tour.visits)
   claim tour.visits == whole.visits and result == whole.moves
-  claim changes.are_of(job, tolerance, tour.visits, job.seams.size, 0)
+  claim changes.are_ready_to_shift(job, tolerance, tour.visits, 0)
   claim never panics
 
   grid = Grid.fitting(job, tour.visits, tolerance)
   var cubes = grid.cubes(job, tour.visits), runs = Runs.new(job), moves = 0
   var max_end = air.next_one_way(job, tour.visits, 0), recent = changes.next_recent(0)
   for begin in 0..job.seams.size {
-    invariant changes.are_of(job, tolerance, tour.visits, begin, 0)
+    invariant changes.are_ready_to_reverse(job, tolerance, tour.visits, begin)
       and runs.are_of(job, tour.visits)
     invariant begin >= recent or changes.are_calm(begin, recent)
     invariant begin > max_end or rules.is_max_end(job, tour.visits, begin, max_end)
@@ -90,7 +90,7 @@ fn sweep(job: Job, edit tour: Tour, edit changes: Changes, tolerance: Ticks) -> 
     while cubes[begin].first_touched(cubes[from + 1..max_end + 1]) is some(skipped) {
       invariant is_on_course(whole, moves, swept_from(job, tolerance, tour.visits, begin, from + 1))
       invariant 0 <= moves <= begin * max_seams + from
-      invariant changes.are_of(job, tolerance, tour.visits, begin, 0)
+      invariant changes.are_ready_to_reverse(job, tolerance, tour.visits, begin)
         and runs.are_of(job, tour.visits)
       invariant begin >= recent or changes.are_calm(begin, recent)
       invariant changes.is_changed(begin)
@@ -206,11 +206,11 @@ fn reverse_stretch(
 // Tries every stretch of up to three seams once, and returns how many it shifted.
 fn sweep_shifts(job: Job, edit tour: Tour, edit changes: Changes, tolerance: Ticks) -> Int {
   require tour.visits.size == job.seams.size
-  proved require job.is_rearranged(), changes.are_of(job, tolerance, tour.visits, job.seams.size, 0)
+  proved require job.is_rearranged(), changes.are_ready_to_shift(job, tolerance, tour.visits, 0)
 
   spec whole = shifts_from(job, tolerance, old tour.visits, 0, 1)
   claim tour.visits == whole.visits and result == whole.moves
-  claim changes.are_of(job, tolerance, tour.visits, job.seams.size, job.seams.size)
+  claim changes.are_ready_to_shift(job, tolerance, tour.visits, job.seams.size)
   claim never panics
 
   grid = Grid.fitting(job, tour.visits, tolerance)
@@ -220,7 +220,7 @@ fn sweep_shifts(job: Job, edit tour: Tour, edit changes: Changes, tolerance: Tic
   var next = changes.next_to_shift(job, tour.visits, 0, tolerance)
   for begin in 0..job.seams.size {
     // What's known of the tour is still true, and the rules would finish the same sweep from here.
-    invariant changes.are_of(job, tolerance, tour.visits, job.seams.size, begin)
+    invariant changes.are_ready_to_shift(job, tolerance, tour.visits, begin)
     invariant runs.are_of(job, tour.visits)
       and all_stay_put(job, tolerance, tour.visits, begin, next)
     invariant 0 <= moves <= 3 * begin
@@ -237,9 +237,9 @@ fn sweep_shifts(job: Job, edit tour: Tour, edit changes: Changes, tolerance: Tic
     }
 
     for end in begin + 1..min(begin + shift.max_stretch, job.seams.size) + 1 {
-      invariant changes.are_of(job, tolerance, tour.visits, job.seams.size, begin)
+      invariant changes.are_ready_to_shift(job, tolerance, tour.visits, begin)
         and runs.are_of(job, tour.visits)
-      invariant changes.are_of(job, tolerance, tour.visits, job.seams.size, begin + 1)
+      invariant changes.are_ready_to_shift(job, tolerance, tour.visits, begin + 1)
         or stay_put(job, tolerance, tour.visits, begin, end)
       invariant is_on_course(whole, moves, shifts_from(job, tolerance, tour.visits, begin, end))
 
@@ -266,7 +266,7 @@ fn sweep_shifts(job: Job, edit tour: Tour, edit changes: Changes, tolerance: Tic
       moves += 1
     }
 
-    proof if not changes.are_of(job, tolerance, tour.visits, job.seams.size, begin + 1) {
+    proof if not changes.are_ready_to_shift(job, tolerance, tour.visits, begin + 1) {
       shifts_are_tried(changes, job, tolerance, tour.visits, begin)
     }
   }

@@ -46,23 +46,44 @@ spec fn rule_out_shifts(ages: [u8], job: Job, tolerance: Int, visits: [Visit], c
   }
 }
 
-// The ages are true of this tour, in a round that has tried this many positions for reversals, and
-// this many for shifts.
-pub spec fn Changes.are_of(
+// The ages are true of this tour, in a round that has tried the reversals before this position.
+pub spec fn Changes.are_ready_to_reverse(
   self,
   job: Job,
   tolerance: Int,
   visits: [Visit],
-  reversals: Int,
-  shifts: Int,
+  begin: Int,
+) -> Bool {
+  @are_of(job, tolerance, visits, reversals_tried: begin, shifts_tried: 0)
+}
+
+// The ages are true of this tour, in a round that has tried every reversal, and the shifts before
+// this position.
+pub spec fn Changes.are_ready_to_shift(
+  self,
+  job: Job,
+  tolerance: Int,
+  visits: [Visit],
+  begin: Int,
+) -> Bool {
+  @are_of(job, tolerance, visits, reversals_tried: visits.size, shifts_tried: begin)
+}
+
+spec fn Changes.are_of(
+  self,
+  job: Job,
+  tolerance: Int,
+  visits: [Visit],
+  reversals_tried: Int,
+  shifts_tried: Int,
 ) -> Bool {
   opaque
 
   claim if result { @legs() == visits.size + 1 }
 
   @legs() == visits.size + 1
-    and rule_out_reversals(@ages, job, tolerance, visits, reversals)
-    and (not job.is_rearranged() or rule_out_shifts(@ages, job, tolerance, visits, shifts))
+    and rule_out_reversals(@ages, job, tolerance, visits, reversals_tried)
+    and (not job.is_rearranged() or rule_out_shifts(@ages, job, tolerance, visits, shifts_tried))
 }
 
 pub spec fn Changes.legs(self) -> Int { @ages.size }
@@ -133,7 +154,7 @@ pub spec fn all_stay_put(job: Job, tolerance: Int, visits: [Visit], from: Int, u
 pub proof fn first_round_begins(changes: Changes, job: Job, tolerance: Int, visits: [Visit]) {
   require changes.is_new(), changes.legs() == visits.size + 1
 
-  claim changes.are_of(job, tolerance, visits, 0, 0)
+  claim changes.are_ready_to_reverse(job, tolerance, visits, 0)
 }
 
 pub proof fn next_round_begins(
@@ -143,16 +164,12 @@ pub proof fn next_round_begins(
   tolerance: Int,
   visits: [Visit],
 ) {
-  require before.are_of(
-    job,
-    tolerance,
-    visits,
-    visits.size,
-    if job.is_rearranged() { visits.size } else { 0 },
-  )
+  spec shifts_tried = if job.is_rearranged() { visits.size } else { 0 }
+
+  require before.are_ready_to_shift(job, tolerance, visits, shifts_tried)
   require after.is_round_after(before)
 
-  claim after.are_of(job, tolerance, visits, 0, 0)
+  claim after.are_ready_to_reverse(job, tolerance, visits, 0)
 }
 
 // Passing over stretches that don't reach a recent leg changes nothing.
@@ -164,7 +181,8 @@ pub proof fn skip_calm_reversals(
   begin: Int,
   until: Int,
 ) {
-  require 0 <= begin < until <= visits.size + 1, changes.are_of(job, tolerance, visits, begin, 0)
+  require 0 <= begin < until <= visits.size + 1,
+    changes.are_ready_to_reverse(job, tolerance, visits, begin)
   require begin + 1 == until or changes.are_calm(begin, until)
 
   claim rules.none_pays(job, tolerance, visits, begin, begin + 1, until)
@@ -177,11 +195,11 @@ pub proof fn reversals_are_tried(
   visits: [Visit],
   begin: Int,
 ) {
-  require changes.are_of(job, tolerance, visits, begin, 0)
+  require changes.are_ready_to_reverse(job, tolerance, visits, begin)
   require changes.is_changed(begin)
     or rules.none_pays(job, tolerance, visits, begin, begin + 1, visits.size + 1)
 
-  claim changes.are_of(job, tolerance, visits, begin + 1, 0)
+  claim changes.are_ready_to_reverse(job, tolerance, visits, begin + 1)
 }
 
 pub proof fn shifts_are_tried(
@@ -191,10 +209,10 @@ pub proof fn shifts_are_tried(
   visits: [Visit],
   begin: Int,
 ) {
-  require changes.are_of(job, tolerance, visits, visits.size, begin)
+  require changes.are_ready_to_shift(job, tolerance, visits, begin)
   require stay_put(job, tolerance, visits, begin, min(begin + max_stretch, visits.size) + 1)
 
-  claim changes.are_of(job, tolerance, visits, visits.size, begin + 1)
+  claim changes.are_ready_to_shift(job, tolerance, visits, begin + 1)
 }
 
 // The rules take no shift at a position whose stretches all stay put.
@@ -291,10 +309,11 @@ pub proof fn marks_cover_reversal(
   begin: Int,
   end: Int,
 ) {
-  require before.are_of(job, tolerance, was, begin, 0), after.follows_reversal(before, begin, end)
+  require before.are_ready_to_reverse(job, tolerance, was, begin),
+    after.follows_reversal(before, begin, end)
   require 0 <= begin < end <= was.size, tour.only_differ_in(was, now, begin, end)
 
-  claim after.are_of(job, tolerance, now, begin, 0) and after.is_changed(begin)
+  claim after.are_ready_to_reverse(job, tolerance, now, begin) and after.is_changed(begin)
 
   prove every low in 0..now.size {
     every high in low + 1..=now.size {
@@ -366,12 +385,12 @@ pub proof fn marks_cover_shift(
   end: Int,
   to: Int,
 ) {
-  require before.are_of(job, tolerance, was, was.size, begin), job.is_rearranged()
+  require before.are_ready_to_shift(job, tolerance, was, begin), job.is_rearranged()
   require after.follows_shift(before, begin, end, to), tour.is_shift(was.size, begin, end, to)
 
   spec now = shifted(was, begin, end, to)
-  claim after.are_of(job, tolerance, now, now.size, begin + 1)
-  claim after.are_of(job, tolerance, now, now.size, begin)
+  claim after.are_ready_to_shift(job, tolerance, now, begin + 1)
+  claim after.are_ready_to_shift(job, tolerance, now, begin)
   claim tour.only_differ_in(was, now, min(begin, to), max(end, to))
 
   shift = (begin, end, to)
@@ -453,7 +472,7 @@ proof fn calm_stretch_stays(
   end: Int,
   tried: Int,
 ) {
-  require changes.are_of(job, tolerance, visits, visits.size, tried), job.is_rearranged()
+  require changes.are_ready_to_shift(job, tolerance, visits, tried), job.is_rearranged()
   require begin < end < visits.size, end <= begin + max_stretch, changes.are_calm(begin, end + 1)
   require changes.are_listed(job, visits, places, visits.size),
     stretch.is_stretch(job, visits, begin, end, tolerance)
