@@ -6,12 +6,9 @@
 part proofs/changes
 
 import cpu/simd512
-import ./air
-import ./geometry { Ticks }
 import ./job { Job }
-import ./legs { is_for, point, source, target }
+import ./legs { source, target }
 import ./rules { pays, shift_saving }
-import ./runs { Opening, Run, width }
 import ./shift { max_stretch }
 import ./tour { Visit, shift_cuts, shifted }
 
@@ -82,126 +79,6 @@ pub simd fn Changes.next_recent(self, from: Size) -> Size {
   from + skipped
 }
 
-// With more than one recent leg for this many seams, it's as quick to search the whole tour.
-const recent_share = 8
+pub inline fn Changes.is_recent(self, leg: Size) -> Bool { @ages[leg] < calm }
 
-// Passes over positions from `from` on at which no stretch pays to be shifted, and returns the
-// first at which one might. A calm stretch is only measured against the recent legs.
-pub simd fn Changes.next_to_shift(
-  self,
-  job: Job,
-  visits: [Visit],
-  from: Size,
-  tolerance: Ticks,
-) -> Size {
-  proved require from <= visits.size, is_for(job, visits), job.is_rearranged()
-  proved require @are_ready_to_shift(job, tolerance, visits, from)
-
-  claim never panics
-  claim from <= result and all_stay_put(job, tolerance, visits, from, result)
-
-  simd512.enable()
-
-  // The stretches that begin before this are calm, and don't end the tour.
-  until = min(@next_recent(from), visits.size) - max_stretch
-  if until <= from or @ages.count(age => age < calm) > visits.size / recent_share { return from }
-
-  places = @recent_places(job, visits)
-  var stretches = Run.empty()
-  for begin in from..until by width {
-    invariant all_stay_put(job, tolerance, visits, from, min(begin, until))
-
-    var hopeful: u16 = 0
-    for count in 1..max_stretch + 1 {
-      invariant every lane in 0..min(width, until - begin) {
-        has_bit(hopeful, lane)
-          or stay_put(job, tolerance, visits, begin + lane, begin + lane + count)
-      }
-
-      // Any lanes that are left over repeat the last stretch.
-      for lane in 0..width {
-        invariant every done in 0..min(lane, until - begin) {
-          stretches.get(done).is_stretch(job, visits, begin + done, begin + done + count, tolerance)
-        }
-
-        at = min(begin + lane, until - 1)
-        stretches.set(lane, Opening.of_stretch(job, visits, at, at + count, tolerance))
-      }
-
-      found = @hopeful(job, visits, places, stretches)
-      prove every lane in 0..min(width, until - begin) {
-        has_bit(hopeful | found, lane)
-          or stay_put(job, tolerance, visits, begin + lane, begin + lane + count + 1)
-      } by {
-        if not has_bit(hopeful | found, lane) {
-          calm_stretch_stays(
-            self,
-            job,
-            tolerance,
-            visits,
-            places,
-            stretches.get(lane),
-            begin + lane,
-            begin + lane + count,
-            from,
-          )
-        }
-      }
-
-      hopeful |= found
-    }
-
-    if hopeful != 0 { return min(begin + hopeful.trailing_zeros(), until) }
-  }
-
-  until
-}
-
-// The stretches that might pay to go to a recent leg.
-inline fn Changes.hopeful(
-  self,
-  job: Job,
-  visits: [Visit],
-  places: [Opening],
-  stretches: Run,
-) -> u16 {
-  proved require @legs() == visits.size + 1, is_for(job, visits)
-
-  claim never panics
-  claim every lane in 0..width {
-    stretch = stretches.get(lane)
-    has_bit(result, lane)
-      or ((every place in places { not stretch.might_join(place) })
-        and (@ages[visits.size] >= calm
-          or not stretch.might_follow(point(job, source(visits, visits.size)))))
-  }
-
-  var lanes: u16 = 0
-  for at, place in places {
-    invariant every lane in 0..width {
-      has_bit(lanes, lane)
-        or every done in 0..at { not stretches.get(lane).might_join(places[done]) }
-    }
-
-    lanes |= stretches.hopeful(place)
-  }
-
-  if @ages[visits.size] >= calm { return lanes }
-  lanes | stretches.hopeful_after(air.torch_before(job, visits, visits.size))
-}
-
-// The recent legs, apart from the one after the last seam.
-inline fn Changes.recent_places(self, job: Job, visits: [Visit]) -> List<Opening> {
-  proved require @legs() == visits.size + 1, is_for(job, visits)
-
-  claim never panics
-  claim @are_listed(job, visits, result, visits.size)
-
-  var places = List<Opening>(), leg = @next_recent(0)
-  while leg < visits.size {
-    places.push(Opening.of_leg(job, visits, leg))
-    leg = @next_recent(leg + 1)
-  }
-
-  places
-}
+pub inline fn Changes.recent_count(self) -> Int { @ages.count(age => age < calm) }

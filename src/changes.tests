@@ -1,9 +1,12 @@
-import ./helpers { Cell, parse }
-import ./tour { Tour }
-
-fn all_calm(seam_count: Size) -> Changes {
+pub fn all_calm(seam_count: Size) -> Changes {
   var changes = Changes.new(seam_count)
   changes.end_round()
+  changes
+}
+
+pub fn calm_but_for(seam_count: Size, leg: Size) -> Changes {
+  var changes = all_calm(seam_count)
+  changes.ages[leg] = 1
   changes
 }
 
@@ -42,38 +45,4 @@ test "a shift marks its stretch and the gap that it leaves, and moves the other 
   backward.follow_reversal(8, 9)
   backward.follow_shift(15, 17, 2)
   expect backward.recent_legs() == [2, 3, 4, 10, 11, 17]
-}
-
-test "calm stretches are passed over, up to one that pays to go into a recent leg" {
-  // Spot welds along a line. The 21st belongs after the 50th, or else so far past the end that
-  // it even pays to take the two before it along.
-  (stray, leg, first) = each((505, 50, 20), (999, 60, 18))
-  xs = List.filled_by(60, seam => if seam == 20 { stray } else { 10 * (seam + 1) })
-  job = parse("start 0 0 0\n" + xs.map(x => "seam {x} 0 0  {x} 0 0\n").join(""))
-  visits = Tour.as_given(60).visits
-  var changes = all_calm(60)
-  expect changes.next_to_shift(job, visits, 0, 1000) == 57
-  changes.ages[leg] = 1
-  expect changes.next_to_shift(job, visits, 0, 1000) == first
-  expect changes.next_to_shift(job, visits, 21, 1000) == leg - max_stretch
-}
-
-test "a calm stretch isn't passed over if it beats the tolerance by one tick" (
-  cell: Cell,
-  seed: Int,
-) {
-  job = cell.job(24, seed)
-  visits = Tour.as_given(24).visits
-  (begin, count, leg) = (9, each(1, 2, 3), each(0, 20, 24))
-  saving = air.total(job, Tour.as_given(24)) - air.total(job, after_shift(24, begin, count, leg))
-  tolerance = Ticks.of(saving - 1) else return
-  var changes = all_calm(24)
-  changes.ages[leg] = 1
-  expect changes.next_to_shift(job, visits, begin, tolerance) == begin
-}
-
-fn after_shift(seam_count: Size, begin: Size, count: Size, to: Size) -> Tour {
-  var tour = Tour.as_given(seam_count)
-  tour.shift(begin, begin + count, to)
-  tour
 }

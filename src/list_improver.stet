@@ -5,6 +5,7 @@ part proofs/list_improver
 
 import cpu/simd512
 import ./air
+import ./calm_shifts { next_to_shift }
 import ./changes {
   Changes, all_stay_put, first_round_begins, marks_cover_reversal, marks_cover_shift,
   next_round_begins, reversals_are_tried, shifts_are_tried, skip_calm_reversals, skip_stretches,
@@ -217,7 +218,7 @@ fn sweep_shifts(job: Job, edit tour: Tour, edit changes: Changes, tolerance: Tic
   var cubes = grid.cubes(job, tour.visits), runs = Runs.new(job), moves = 0
 
   // No stretch pays to be shifted until this position.
-  var next = changes.next_to_shift(job, tour.visits, 0, tolerance)
+  var next = next_to_shift(changes, job, tour.visits, 0, tolerance)
   for begin in 0..job.seams.size {
     // What's known of the tour is still true, and the rules would finish the same sweep from here.
     invariant changes.are_ready_to_shift(job, tolerance, tour.visits, begin)
@@ -227,7 +228,7 @@ fn sweep_shifts(job: Job, edit tour: Tour, edit changes: Changes, tolerance: Tic
     invariant is_on_course(whole, moves, shifts_from(job, tolerance, tour.visits, begin, begin + 1))
 
     if begin > next {
-      next = changes.next_to_shift(job, tour.visits, begin, tolerance)
+      next = next_to_shift(changes, job, tour.visits, begin, tolerance)
     }
 
     if begin < next {

@@ -453,46 +453,23 @@ proof fn unmarked_shift_stays(
   prove are_aged(before.ages, from, end + from - begin, age_needed(from < shift.0))
 }
 
-// The list has an opening for each recent leg before `until`.
-spec fn Changes.are_listed(self, job: Job, visits: [Visit], places: [Opening], until: Int) -> Bool {
-  every leg in 0..min(until, @ages.size) {
-    @ages[leg] >= calm or any place in places { place.is_leg(job, visits, leg) }
-  }
-}
-
-// A calm stretch that can't be joined to any recent leg has nowhere to go.
-proof fn calm_stretch_stays(
+// A calm stretch can only pay to go to a recent leg.
+pub proof fn calm_stretch_needs_recent_leg(
   changes: Changes,
   job: Job,
-  tolerance: Ticks,
+  tolerance: Int,
   visits: [Visit],
-  places: [Opening],
-  stretch: Opening,
-  begin: Int,
-  end: Int,
   tried: Int,
+  begin: Int,
 ) {
   require changes.are_ready_to_shift(job, tolerance, visits, tried), job.is_rearranged()
-  require begin < end < visits.size, end <= begin + max_stretch, changes.are_calm(begin, end + 1)
-  require changes.are_listed(job, visits, places, visits.size),
-    stretch.is_stretch(job, visits, begin, end, tolerance)
-  require every place in places { not stretch.might_join(place) }
-  require changes.ages[visits.size] >= calm
-    or not stretch.might_follow(point(job, source(visits, visits.size)))
+  require changes.are_calm(begin, begin + max_stretch + 1)
 
-  claim every to in 0..=visits.size { shift_saving(job, visits, begin, end, to) <= tolerance } by {
-    if changes.ages[to] >= calm {
-      prove are_aged(changes.ages, begin, end, age_needed(begin < tried))
-    } else if to == visits.size {
-      runs.hopeful_if_last_place_pays(stretch, job, tolerance, visits, begin, end)
-    } else {
-      prove every place in places {
-        not place.is_leg(job, visits, to) or shift_saving(job, visits, begin, end, to) <= tolerance
-      } by {
-        if place.is_leg(job, visits, to) {
-          runs.hopeful_if_shift_pays(stretch, place, job, tolerance, visits, begin, end, to)
-        }
-      }
+  claim every end in begin + 1..=begin + max_stretch {
+    every to in 0..=visits.size {
+      changes.is_recent(to) or shift_saving(job, visits, begin, end, to) <= tolerance
     }
+  } by {
+    prove are_aged(changes.ages, begin, end, age_needed(begin < tried))
   }
 }
