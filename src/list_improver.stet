@@ -16,13 +16,14 @@ import ./first_tour
 import ./geometry { Ticks }
 import ./job { Job }
 import ./legs { air_distance }
+import ./list_tour { ListTour }
 import ./plain_improver
 import ./rules {
   improved, is_on_course, none_pays, paying_place, pays, shifts_from, swept, swept_from,
 }
 import ./runs { Crowding, Runs, forgetting_is_enough, skip_growing }
 import ./shift
-import ./tour { Improved, Tour, Visit, max_seams, reversed, shift_cuts, three_reversals_shift }
+import ./tour { Improved, Tour, Visit, max_seams }
 
 pub fn improve(job: Job, tolerance: Ticks) -> Improved {
   claim same as plain_improver.improve
@@ -38,88 +39,106 @@ pub fn improve(job: Job, tolerance: Ticks) -> Improved {
   prove plain_improver.improve.after(plain_improver.improve.passes()).moves == whole.moves
 
   first = first_tour.choose(job, tolerance)
-  var tour = first, changes = Changes.new(job.seams.size), moves = 0
-  proof first_round_begins(changes, job, tolerance, tour.visits)
+  var list = ListTour.of(job, first, tolerance), changes = Changes.new(job.seams.size), moves = 0
+  proof first_round_begins(changes, job, tolerance, list.visits())
   loop {
-    invariant changes.are_ready_to_reverse(job, tolerance, tour.visits, 0)
-    invariant moves >= 0 and is_on_course(whole, moves, improved(job, tolerance, tour.visits))
-    decreases air_distance(job, tour.visits)
+    invariant changes.are_ready_to_reverse(job, tolerance, list.visits(), 0)
+    invariant moves >= 0 and is_on_course(whole, moves, improved(job, tolerance, list.visits()))
+    decreases air_distance(job, list.visits())
 
-    var taken = sweep(job, edit tour, edit changes, tolerance)
+    proof rules.take_round(job, tolerance, list.visits())
+    var taken = sweep(job, edit list, edit changes, tolerance)
     if job.is_rearranged() {
-      taken += sweep_shifts(job, edit tour, edit changes, tolerance)
+      taken += sweep_shifts(job, edit list, edit changes, tolerance)
     }
 
-    if taken == 0 { return Improved { first, tour, moves } }
+    if taken == 0 { return Improved { first, tour: list.tour, moves } }
     moves += taken
     spec ended = changes
     changes.end_round()
-    proof next_round_begins(ended, changes, job, tolerance, tour.visits)
+    proof next_round_begins(ended, changes, job, tolerance, list.visits())
   }
 }
 
 // Tries every stretch that may be reversed once, and returns how many it reversed.
-fn sweep(job: Job, edit tour: Tour, edit changes: Changes, tolerance: Ticks) -> Int {
-  require tour.visits.size == job.seams.size
-  proved require changes.are_ready_to_reverse(job, tolerance, tour.visits, 0)
+fn sweep(job: Job, edit list: ListTour, edit changes: Changes, tolerance: Ticks) -> Int {
+  proved require list.visits().size == job.seams.size
+  proved require changes.are_ready_to_reverse(job, tolerance, list.visits(), 0)
 
-  spec whole = swept(job, tolerance, old tour.visits)
-  claim tour.visits == whole.visits and result == whole.moves
-  claim changes.are_ready_to_shift(job, tolerance, tour.visits, 0)
+  spec whole = swept(job, tolerance, old list.visits())
+  claim list.visits() == whole.visits and result == whole.moves
+  claim changes.are_ready_to_shift(job, tolerance, list.visits(), 0)
   claim never panics
 
-  grid = Grid.fitting(job, tour.visits, tolerance)
-  var cubes = grid.cubes(job, tour.visits), runs = Runs.new(job), moves = 0
-  var max_end = air.next_one_way(job, tour.visits, 0), recent = changes.next_recent(0)
+  list.fit_cubes(job, tolerance)
+  var runs = Runs.new(job), moves = 0
+  var max_end = air.next_one_way(job, list.visits(), 0), recent = changes.next_recent(0)
   for begin in 0..job.seams.size {
-    invariant changes.are_ready_to_reverse(job, tolerance, tour.visits, begin)
-      and runs.are_of(job, tour.visits)
+    invariant list.is_ready(job, tolerance)
+    invariant changes.are_ready_to_reverse(job, tolerance, list.visits(), begin)
+      and runs.are_of(job, list.visits())
     invariant begin >= recent or changes.are_calm(begin, recent)
-    invariant begin > max_end or rules.is_max_end(job, tour.visits, begin, max_end)
+    invariant begin > max_end or rules.is_max_end(job, list.visits(), begin, max_end)
 
     // Following the rules from here would finish the same sweep.
-    invariant is_on_course(whole, moves, swept_from(job, tolerance, tour.visits, begin, begin + 1))
+    invariant is_on_course(
+      whole,
+      moves,
+      swept_from(job, tolerance, list.visits(), begin, begin + 1),
+    )
 
-    if begin > max_end { max_end = air.next_one_way(job, tour.visits, begin) }
+    if begin > max_end { max_end = air.next_one_way(job, list.visits(), begin) }
     if begin > recent { recent = changes.next_recent(begin) }
 
     // The air move out of a stretch is the one to the seam after it. A stretch can only pay if it
     // reaches a recent leg.
     var from = min(max(begin, recent - 1), max_end), crowding = Crowding.new()
-    proof skip_calm_reversals(changes, job, tolerance, tour.visits, begin, from + 1)
-    proof rules.skip_tries(job, tolerance, tour.visits, begin, begin + 1, from + 1)
-    while cubes[begin].first_touched(cubes[from + 1..max_end + 1]) is some(skipped) {
-      invariant is_on_course(whole, moves, swept_from(job, tolerance, tour.visits, begin, from + 1))
+    proof skip_calm_reversals(changes, job, tolerance, list.visits(), begin, from + 1)
+    proof rules.skip_tries(job, tolerance, list.visits(), begin, begin + 1, from + 1)
+    while list.cubes[begin].first_touched(list.cubes[from + 1..max_end + 1]) is some(skipped) {
+      invariant is_on_course(
+        whole,
+        moves,
+        swept_from(job, tolerance, list.visits(), begin, from + 1),
+      )
       invariant 0 <= moves <= begin * max_seams + from
-      invariant changes.are_ready_to_reverse(job, tolerance, tour.visits, begin)
-        and runs.are_of(job, tour.visits)
+      invariant list.is_ready(job, tolerance)
+      invariant changes.are_ready_to_reverse(job, tolerance, list.visits(), begin)
+        and runs.are_of(job, list.visits())
       invariant begin >= recent or changes.are_calm(begin, recent)
       invariant changes.is_changed(begin)
-        or none_pays(job, tolerance, tour.visits, begin, begin + 1, from + 1)
-      invariant begin <= from <= max_end and rules.is_max_end(job, tour.visits, begin, max_end)
+        or none_pays(job, tolerance, list.visits(), begin, begin + 1, from + 1)
+      invariant begin <= from <= max_end and rules.is_max_end(job, list.visits(), begin, max_end)
 
       end = from + 1 + skipped
-      proof skip_apart(grid, job, tour.visits, cubes, begin, from + 1, end)
+      proof skip_apart(list.grid, job, list.visits(), list.cubes, begin, from + 1, end)
       if crowding.is_crowded(skipped) {
-        next =
-          next_to_measure(job, tour.visits, cubes[..max_end + 1], edit runs, begin, end, tolerance)
+        next = next_to_measure(
+          job,
+          list.visits(),
+          list.cubes[..max_end + 1],
+          edit runs,
+          begin,
+          end,
+          tolerance,
+        )
         if next > end {
           from = min(next - 1, max_end)
-          proof rules.skip_tries(job, tolerance, tour.visits, begin, end, from + 1)
+          proof rules.skip_tries(job, tolerance, list.visits(), begin, end, from + 1)
           continue
         }
 
         crowding = Crowding.new()
       }
 
-      proof rules.within_max_end(job, tour.visits, begin, end, max_end)
-      if reversal_pays(job, tour, begin, end, tolerance) {
-        spec (was, marked, laid_out) = (tour.visits, changes, runs)
-        reverse_stretch(job, edit tour, grid, edit cubes, begin, end)
+      proof rules.within_max_end(job, list.visits(), begin, end, max_end)
+      if reversal_pays(job, list.tour, begin, end, tolerance) {
+        spec (was, marked, laid_out) = (list.visits(), changes, runs)
+        list.reverse(job, begin, end)
         changes.follow_reversal(begin, end)
         runs.forget(begin, end)
-        proof marks_cover_reversal(marked, changes, job, tolerance, was, tour.visits, begin, end)
-        proof forgetting_is_enough(laid_out, runs, job, was, tour.visits, begin, end)
+        proof marks_cover_reversal(marked, changes, job, tolerance, was, list.visits(), begin, end)
+        proof forgetting_is_enough(laid_out, runs, job, was, list.visits(), begin, end)
         (recent, crowding) = (begin, Crowding.new())
         moves += 1
       }
@@ -127,11 +146,11 @@ fn sweep(job: Job, edit tour: Tour, edit changes: Changes, tolerance: Ticks) -> 
       from = end
     }
 
-    proof skip_apart(grid, job, tour.visits, cubes, begin, from + 1, max_end + 1)
-    proof rules.skip_past_max_end(job, tolerance, tour.visits, begin, max_end)
-    proof reversals_are_tried(changes, job, tolerance, tour.visits, begin)
+    proof skip_apart(list.grid, job, list.visits(), list.cubes, begin, from + 1, max_end + 1)
+    proof rules.skip_past_max_end(job, tolerance, list.visits(), begin, max_end)
+    proof reversals_are_tried(changes, job, tolerance, list.visits(), begin)
     proof if begin < max_end {
-      rules.within_max_end(job, tour.visits, begin, max_end, max_end)
+      rules.within_max_end(job, list.visits(), begin, max_end, max_end)
     }
   }
 
@@ -179,78 +198,53 @@ fn reversal_pays(job: Job, tour: Tour, begin: Size, end: Size, tolerance: Ticks)
   air.exchange_pays(before, head, tail, after, tolerance)
 }
 
-// Reverses the seams from `begin` up to `end`, and their cubes.
-fn reverse_stretch(
-  job: Job,
-  edit tour: Tour,
-  grid: Grid,
-  edit cubes: [Cube],
-  begin: Size,
-  end: Size,
-) {
-  proved require begin < end <= tour.visits.size == job.seams.size
-  proved require cubes.size == job.seams.size + 1, grid.are_around(job, cubes, tour.visits)
-
-  claim never panics
-  claim tour.visits == reversed(old tour.visits, begin, end)
-  claim cubes.size == old cubes.size and grid.are_around(job, cubes, tour.visits)
-
-  tour.reverse(begin, end)
-  grid.follow_reversal(edit cubes, job, tour.visits, begin, end)
-  prove every leg in 0..cubes.size { grid.is_around_leg(job, cubes[leg], tour.visits, leg) } by {
-    if leg != begin and leg != end {
-      cube.cube_survives_reversal(grid, job, cubes[leg], old tour.visits, begin, end, leg)
-    }
-  }
-}
-
 // Tries every stretch of up to three seams once, and returns how many it shifted.
-fn sweep_shifts(job: Job, edit tour: Tour, edit changes: Changes, tolerance: Ticks) -> Int {
-  require tour.visits.size == job.seams.size
-  proved require job.is_rearranged(), changes.are_ready_to_shift(job, tolerance, tour.visits, 0)
+fn sweep_shifts(job: Job, edit list: ListTour, edit changes: Changes, tolerance: Ticks) -> Int {
+  proved require list.visits().size == job.seams.size
+  proved require job.is_rearranged(), changes.are_ready_to_shift(job, tolerance, list.visits(), 0)
 
-  spec whole = shifts_from(job, tolerance, old tour.visits, 0, 1)
-  claim tour.visits == whole.visits and result == whole.moves
-  claim changes.are_ready_to_shift(job, tolerance, tour.visits, job.seams.size)
+  spec whole = shifts_from(job, tolerance, old list.visits(), 0, 1)
+  claim list.visits() == whole.visits and result == whole.moves
+  claim changes.are_ready_to_shift(job, tolerance, list.visits(), job.seams.size)
   claim never panics
 
-  grid = Grid.fitting(job, tour.visits, tolerance)
-  var cubes = grid.cubes(job, tour.visits), runs = Runs.new(job), moves = 0
+  list.fit_cubes(job, tolerance)
+  var runs = Runs.new(job), moves = 0
 
   // No stretch pays to be shifted until this position.
-  var next = next_to_shift(changes, job, tour.visits, 0, tolerance)
+  var next = next_to_shift(changes, job, list.visits(), 0, tolerance)
   for begin in 0..job.seams.size {
     // What's known of the tour is still true, and the rules would finish the same sweep from here.
-    invariant changes.are_ready_to_shift(job, tolerance, tour.visits, begin)
-    invariant runs.are_of(job, tour.visits)
-      and all_stay_put(job, tolerance, tour.visits, begin, next)
+    invariant changes.are_ready_to_shift(job, tolerance, list.visits(), begin)
+    invariant runs.are_of(job, list.visits())
+      and all_stay_put(job, tolerance, list.visits(), begin, next)
     invariant 0 <= moves <= 3 * begin
-    invariant is_on_course(whole, moves, shifts_from(job, tolerance, tour.visits, begin, begin + 1))
+    invariant is_on_course(
+      whole,
+      moves,
+      shifts_from(job, tolerance, list.visits(), begin, begin + 1),
+    )
 
     if begin > next {
-      next = next_to_shift(changes, job, tour.visits, begin, tolerance)
+      next = next_to_shift(changes, job, list.visits(), begin, tolerance)
     }
 
     if begin < next {
-      proof skip_stretches(job, tolerance, tour.visits, begin, begin + 1)
-      proof shifts_are_tried(changes, job, tolerance, tour.visits, begin)
+      proof skip_stretches(job, tolerance, list.visits(), begin, begin + 1)
+      proof shifts_are_tried(changes, job, tolerance, list.visits(), begin)
       continue
     }
 
     for end in begin + 1..min(begin + shift.max_stretch, job.seams.size) + 1 {
-      invariant changes.are_ready_to_shift(job, tolerance, tour.visits, begin)
-        and runs.are_of(job, tour.visits)
-      invariant changes.are_ready_to_shift(job, tolerance, tour.visits, begin + 1)
-        or stay_put(job, tolerance, tour.visits, begin, end)
-      invariant is_on_course(whole, moves, shifts_from(job, tolerance, tour.visits, begin, end))
+      invariant changes.are_ready_to_shift(job, tolerance, list.visits(), begin)
+        and runs.are_of(job, list.visits())
+      invariant changes.are_ready_to_shift(job, tolerance, list.visits(), begin + 1)
+        or stay_put(job, tolerance, list.visits(), begin, end)
+      invariant is_on_course(whole, moves, shifts_from(job, tolerance, list.visits(), begin, end))
 
-      spec (was, marked) = (tour.visits, changes)
-      to = best_place(job, tour.visits, grid, cubes, edit runs, begin, end, tolerance) else continue
-      proof three_reversals_shift(tour.visits, begin, end, to)
-      (low, middle, high) = shift_cuts(begin, end, to)
-      reverse_stretch(job, edit tour, grid, edit cubes, low, middle)
-      reverse_stretch(job, edit tour, grid, edit cubes, middle, high)
-      reverse_stretch(job, edit tour, grid, edit cubes, low, high)
+      spec (was, marked) = (list.visits(), changes)
+      to = best_place(job, list, edit runs, begin, end, tolerance) else continue
+      list.shift(job, begin, end, to)
       changes.follow_shift(begin, end, to)
       proof marks_cover_shift(marked, changes, job, tolerance, was, begin, end, to)
       spec laid_out = runs
@@ -260,15 +254,15 @@ fn sweep_shifts(job: Job, edit tour: Tour, edit changes: Changes, tolerance: Tic
         runs,
         job,
         was,
-        tour.visits,
+        list.visits(),
         min(begin, to),
         max(end, to),
       )
       moves += 1
     }
 
-    proof if not changes.are_ready_to_shift(job, tolerance, tour.visits, begin + 1) {
-      shifts_are_tried(changes, job, tolerance, tour.visits, begin)
+    proof if not changes.are_ready_to_shift(job, tolerance, list.visits(), begin + 1) {
+      shifts_are_tried(changes, job, tolerance, list.visits(), begin)
     }
   }
 
@@ -278,23 +272,21 @@ fn sweep_shifts(job: Job, edit tour: Tour, edit changes: Changes, tolerance: Tic
 // Only measures the places whose cubes touch the stretch's.
 simd fn best_place(
   job: Job,
-  visits: [Visit],
-  grid: Grid,
-  cubes: [Cube],
+  list: ListTour,
   edit runs: Runs,
   begin: Size,
   end: Size,
   tolerance: Ticks,
 ) -> Size? {
-  proved require begin < end <= visits.size, legs.is_for(job, visits), grid.tolerance == tolerance
-  proved require cubes.size == visits.size + 1, grid.are_around(job, cubes, visits)
-  proved require runs.are_of(job, visits)
+  proved require begin < end <= job.seams.size, list.is_ready(job, tolerance)
+  proved require runs.are_of(job, list.visits())
 
   claim never panics
-  claim runs.are_of(job, visits)
-  claim result == paying_place(job, tolerance, visits, begin, end)
+  claim runs.are_of(job, list.visits())
+  claim result == paying_place(job, tolerance, list.visits(), begin, end)
 
   simd512.enable()
+  (visits, grid, cubes) = (list.visits(), list.grid, list.cubes[..])
   var search = shift.Search.new(job, visits, begin, end, tolerance), from = 0
   probe = grid.cube_for_shift(search.head, search.tail, search.freed)
   spec fresh = search
