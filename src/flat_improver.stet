@@ -5,12 +5,7 @@ part proofs/flat_improver
 
 import cpu/simd512
 import ./air
-import ./calm_shifts { next_to_shift }
-import ./changes {
-  Changes, all_stay_put, first_round_begins, marks_cover_reversal, marks_cover_shift,
-  next_round_begins, reversals_are_tried, shifts_are_tried, skip_calm_reversals, skip_stretches,
-  stay_put,
-}
+import ./changes { Changes, marks_cover_reversal, reversals_are_tried, skip_calm_reversals }
 import ./cube { Cube }
 import ./endgame
 import ./first_tour
@@ -24,6 +19,7 @@ import ./rules {
 }
 import ./runs { Crowding, Runs, forgetting_is_enough, growth, skip_growing }
 import ./shift
+import ./shortcuts { Shortcuts }
 import ./tour { Improved, Visit, are_cuts, reversed_each }
 
 // The endgame is quicker once a sweep takes no more than one move for this many seams. It only
@@ -44,27 +40,25 @@ pub fn improve(job: Job, tolerance: Ticks) -> Improved {
   prove plain_improver.improve.after(plain_improver.improve.passes()).moves == whole.moves
 
   first = first_tour.choose(job, tolerance)
-  var flat = FlatTour.of(job, first, tolerance), changes = Changes.new(job.seams.size), moves = 0
+  var flat = FlatTour.of(job, first, tolerance), moves = 0
+  var shortcuts = Shortcuts.new(job, first.visits, tolerance)
   var few_moves = flat.size / endgame_share
   flat.fit_cubes(job, tolerance)
-  proof first_round_begins(changes, job, tolerance, flat.visits())
   loop {
-    invariant changes.are_ready_to_reverse(job, tolerance, flat.visits(), 0)
+    invariant shortcuts.are_ready_to_reverse(job, tolerance, flat.visits(), 0, 1)
     invariant flat.is_ready(job, tolerance)
     invariant moves >= 0 and is_on_course(whole, moves, improved(job, tolerance, flat.visits()))
     decreases air_distance(job, flat.visits())
 
     proof rules.take_round(job, tolerance, flat.visits())
-    var taken = sweep(job, edit flat, edit changes, tolerance)
+    var taken = sweep(job, edit flat, edit shortcuts.changes, edit shortcuts.runs, tolerance)
     if job.is_rearranged() {
-      taken += sweep_shifts(job, edit flat, edit changes, tolerance)
+      taken += sweep_shifts(job, edit flat, edit shortcuts, tolerance)
     }
 
     if taken == 0 { break }
     moves += taken
-    spec ended = changes
-    changes.end_round()
-    proof next_round_begins(ended, changes, job, tolerance, flat.visits())
+    shortcuts.end_round(job, flat.visits(), tolerance)
     flat.fit_cubes(job, tolerance)
     if taken > few_moves or job.is_rearranged() { continue }
     if endgame.finish(job, edit flat, tolerance, max_listed: 2 * flat.size) is some(rest) {
@@ -80,19 +74,27 @@ pub fn improve(job: Job, tolerance: Ticks) -> Improved {
 }
 
 // Tries every stretch that may be reversed once, and returns how many it reversed.
-simd fn sweep(job: Job, edit flat: FlatTour, edit changes: Changes, tolerance: Ticks) -> Int {
+simd fn sweep(
+  job: Job,
+  edit flat: FlatTour,
+  edit changes: Changes,
+  edit runs: Runs,
+  tolerance: Ticks,
+) -> Int {
   proved require flat.is_ready(job, tolerance)
   proved require changes.are_ready_to_reverse(job, tolerance, flat.visits(), 0)
+  proved require runs.are_of(job, flat.visits())
 
   spec whole = swept(job, tolerance, old flat.visits())
   claim flat.visits() == whole.visits and result == whole.moves
   claim changes.are_ready_to_shift(job, tolerance, flat.visits(), 0)
+  claim runs.are_of(job, flat.visits())
   claim flat.is_ready(job, tolerance)
   claim never panics
 
   simd512.enable()
   var moves = 0, cuts = List<Size>(), max_end = air.next_one_way(job, flat.visits(), 0)
-  var recent = changes.next_recent(0), runs = Runs.new(job)
+  var recent = changes.next_recent(0)
   for begin in 0..flat.size {
     invariant flat.size == old flat.size and flat.is_ready(job, tolerance)
     invariant 0 <= moves <= begin * tour.max_seams
@@ -249,70 +251,30 @@ inline fn find_moves(
 }
 
 // Tries every stretch of up to three seams once, and returns how many it shifted.
-fn sweep_shifts(job: Job, edit flat: FlatTour, edit changes: Changes, tolerance: Ticks) -> Int {
-  proved require flat.is_ready(job, tolerance)
-  proved require job.is_rearranged(), changes.are_ready_to_shift(job, tolerance, flat.visits(), 0)
+fn sweep_shifts(job: Job, edit flat: FlatTour, edit shortcuts: Shortcuts, tolerance: Ticks) -> Int {
+  proved require flat.is_ready(job, tolerance), job.is_rearranged()
+  proved require shortcuts.have_tried_reversals(job, tolerance, flat.visits())
 
   spec whole = shifts_from(job, tolerance, old flat.visits(), 0, 1)
   claim flat.visits() == whole.visits and result == whole.moves
-  claim changes.are_ready_to_shift(job, tolerance, flat.visits(), job.seams.size)
+  claim shortcuts.have_tried_shifts(job, tolerance, flat.visits())
   claim flat.is_ready(job, tolerance)
   claim never panics
 
-  var runs = Runs.new(job), moves = 0
+  var (begin, end) = shortcuts.first_stretch(job, flat.visits(), tolerance), moves = 0
+  while begin < job.seams.size {
+    invariant shortcuts.are_ready_to_shift(job, tolerance, flat.visits(), begin, end)
+    invariant flat.is_ready(job, tolerance) and 0 <= moves < 2 * begin + end
+    invariant is_on_course(whole, moves, shifts_from(job, tolerance, flat.visits(), begin, end))
+    decreases 3 * job.seams.size - 2 * begin - end
 
-  // No stretch pays to be shifted until this position.
-  var next = next_to_shift(changes, job, flat.visits(), 0, tolerance)
-  for begin in 0..job.seams.size {
-    // What's known of the tour is still true, and the rules would finish the same sweep from here.
-    invariant changes.are_ready_to_shift(job, tolerance, flat.visits(), begin)
-    invariant runs.are_of(job, flat.visits())
-      and all_stay_put(job, tolerance, flat.visits(), begin, next)
-    invariant is_on_course(
-      whole,
-      moves,
-      shifts_from(job, tolerance, flat.visits(), begin, begin + 1),
-    )
-
-    if begin > next {
-      next = next_to_shift(changes, job, flat.visits(), begin, tolerance)
-    }
-
-    if begin < next {
-      proof skip_stretches(job, tolerance, flat.visits(), begin, begin + 1)
-      proof shifts_are_tried(changes, job, tolerance, flat.visits(), begin)
-      continue
-    }
-
-    for end in begin + 1..min(begin + shift.max_stretch, job.seams.size) + 1 {
-      invariant changes.are_ready_to_shift(job, tolerance, flat.visits(), begin)
-        and runs.are_of(job, flat.visits())
-      invariant changes.are_ready_to_shift(job, tolerance, flat.visits(), begin + 1)
-        or stay_put(job, tolerance, flat.visits(), begin, end)
-      invariant is_on_course(whole, moves, shifts_from(job, tolerance, flat.visits(), begin, end))
-
-      spec (was, marked) = (flat.visits(), changes)
-      to = best_place(job, flat, edit runs, begin, end, tolerance) else continue
+    if best_place(job, flat, edit shortcuts.runs, begin, end, tolerance) is some(to) {
+      shortcuts.follow_shift(job, flat.visits(), begin, end, to, tolerance)
       flat.shift(job, begin, end, to)
-      changes.follow_shift(begin, end, to)
-      proof marks_cover_shift(marked, changes, job, tolerance, was, begin, end, to)
-      spec laid_out = runs
-      runs.forget(min(begin, to), max(end, to))
-      proof forgetting_is_enough(
-        laid_out,
-        runs,
-        job,
-        was,
-        flat.visits(),
-        min(begin, to),
-        max(end, to),
-      )
       moves += 1
     }
 
-    proof if not changes.are_ready_to_shift(job, tolerance, flat.visits(), begin + 1) {
-      shifts_are_tried(changes, job, tolerance, flat.visits(), begin)
-    }
+    (begin, end) = shortcuts.stretch_after(job, flat.visits(), begin, end, tolerance)
   }
 
   moves

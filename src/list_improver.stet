@@ -5,12 +5,7 @@ part proofs/list_improver
 
 import cpu/simd512
 import ./air
-import ./calm_shifts { next_to_shift }
-import ./changes {
-  Changes, all_stay_put, first_round_begins, marks_cover_reversal, marks_cover_shift,
-  next_round_begins, reversals_are_tried, shifts_are_tried, skip_calm_reversals, skip_stretches,
-  stay_put,
-}
+import ./changes { Changes, marks_cover_reversal, reversals_are_tried, skip_calm_reversals }
 import ./cube { Cube, Grid }
 import ./first_tour
 import ./geometry { Ticks }
@@ -23,6 +18,7 @@ import ./rules {
 }
 import ./runs { Crowding, Runs, forgetting_is_enough, skip_growing }
 import ./shift
+import ./shortcuts { Shortcuts }
 import ./tour { Improved, Tour, Visit, max_seams }
 
 pub fn improve(job: Job, tolerance: Ticks) -> Improved {
@@ -39,39 +35,45 @@ pub fn improve(job: Job, tolerance: Ticks) -> Improved {
   prove plain_improver.improve.after(plain_improver.improve.passes()).moves == whole.moves
 
   first = first_tour.choose(job, tolerance)
-  var list = ListTour.of(job, first, tolerance), changes = Changes.new(job.seams.size), moves = 0
-  proof first_round_begins(changes, job, tolerance, list.visits())
+  var list = ListTour.of(job, first, tolerance), moves = 0
+  var shortcuts = Shortcuts.new(job, first.visits, tolerance)
   loop {
-    invariant changes.are_ready_to_reverse(job, tolerance, list.visits(), 0)
+    invariant shortcuts.are_ready_to_reverse(job, tolerance, list.visits(), 0, 1)
     invariant moves >= 0 and is_on_course(whole, moves, improved(job, tolerance, list.visits()))
     decreases air_distance(job, list.visits())
 
     proof rules.take_round(job, tolerance, list.visits())
-    var taken = sweep(job, edit list, edit changes, tolerance)
+    var taken = sweep(job, edit list, edit shortcuts.changes, edit shortcuts.runs, tolerance)
     if job.is_rearranged() {
-      taken += sweep_shifts(job, edit list, edit changes, tolerance)
+      taken += sweep_shifts(job, edit list, edit shortcuts, tolerance)
     }
 
     if taken == 0 { return Improved { first, tour: list.tour, moves } }
     moves += taken
-    spec ended = changes
-    changes.end_round()
-    proof next_round_begins(ended, changes, job, tolerance, list.visits())
+    shortcuts.end_round(job, list.visits(), tolerance)
   }
 }
 
 // Tries every stretch that may be reversed once, and returns how many it reversed.
-fn sweep(job: Job, edit list: ListTour, edit changes: Changes, tolerance: Ticks) -> Int {
+fn sweep(
+  job: Job,
+  edit list: ListTour,
+  edit changes: Changes,
+  edit runs: Runs,
+  tolerance: Ticks,
+) -> Int {
   proved require list.visits().size == job.seams.size
   proved require changes.are_ready_to_reverse(job, tolerance, list.visits(), 0)
+  proved require runs.are_of(job, list.visits())
 
   spec whole = swept(job, tolerance, old list.visits())
   claim list.visits() == whole.visits and result == whole.moves
   claim changes.are_ready_to_shift(job, tolerance, list.visits(), 0)
+  claim runs.are_of(job, list.visits())
   claim never panics
 
   list.fit_cubes(job, tolerance)
-  var runs = Runs.new(job), moves = 0
+  var moves = 0
   var max_end = air.next_one_way(job, list.visits(), 0), recent = changes.next_recent(0)
   for begin in 0..job.seams.size {
     invariant list.is_ready(job, tolerance)
@@ -199,71 +201,30 @@ fn reversal_pays(job: Job, tour: Tour, begin: Size, end: Size, tolerance: Ticks)
 }
 
 // Tries every stretch of up to three seams once, and returns how many it shifted.
-fn sweep_shifts(job: Job, edit list: ListTour, edit changes: Changes, tolerance: Ticks) -> Int {
-  proved require list.visits().size == job.seams.size
-  proved require job.is_rearranged(), changes.are_ready_to_shift(job, tolerance, list.visits(), 0)
+fn sweep_shifts(job: Job, edit list: ListTour, edit shortcuts: Shortcuts, tolerance: Ticks) -> Int {
+  proved require list.visits().size == job.seams.size, job.is_rearranged()
+  proved require shortcuts.have_tried_reversals(job, tolerance, list.visits())
 
   spec whole = shifts_from(job, tolerance, old list.visits(), 0, 1)
   claim list.visits() == whole.visits and result == whole.moves
-  claim changes.are_ready_to_shift(job, tolerance, list.visits(), job.seams.size)
+  claim shortcuts.have_tried_shifts(job, tolerance, list.visits())
   claim never panics
 
   list.fit_cubes(job, tolerance)
-  var runs = Runs.new(job), moves = 0
+  var (begin, end) = shortcuts.first_stretch(job, list.visits(), tolerance), moves = 0
+  while begin < job.seams.size {
+    invariant shortcuts.are_ready_to_shift(job, tolerance, list.visits(), begin, end)
+    invariant list.is_ready(job, tolerance) and 0 <= moves < 2 * begin + end
+    invariant is_on_course(whole, moves, shifts_from(job, tolerance, list.visits(), begin, end))
+    decreases 3 * job.seams.size - 2 * begin - end
 
-  // No stretch pays to be shifted until this position.
-  var next = next_to_shift(changes, job, list.visits(), 0, tolerance)
-  for begin in 0..job.seams.size {
-    // What's known of the tour is still true, and the rules would finish the same sweep from here.
-    invariant changes.are_ready_to_shift(job, tolerance, list.visits(), begin)
-    invariant runs.are_of(job, list.visits())
-      and all_stay_put(job, tolerance, list.visits(), begin, next)
-    invariant 0 <= moves <= 3 * begin
-    invariant is_on_course(
-      whole,
-      moves,
-      shifts_from(job, tolerance, list.visits(), begin, begin + 1),
-    )
-
-    if begin > next {
-      next = next_to_shift(changes, job, list.visits(), begin, tolerance)
-    }
-
-    if begin < next {
-      proof skip_stretches(job, tolerance, list.visits(), begin, begin + 1)
-      proof shifts_are_tried(changes, job, tolerance, list.visits(), begin)
-      continue
-    }
-
-    for end in begin + 1..min(begin + shift.max_stretch, job.seams.size) + 1 {
-      invariant changes.are_ready_to_shift(job, tolerance, list.visits(), begin)
-        and runs.are_of(job, list.visits())
-      invariant changes.are_ready_to_shift(job, tolerance, list.visits(), begin + 1)
-        or stay_put(job, tolerance, list.visits(), begin, end)
-      invariant is_on_course(whole, moves, shifts_from(job, tolerance, list.visits(), begin, end))
-
-      spec (was, marked) = (list.visits(), changes)
-      to = best_place(job, list, edit runs, begin, end, tolerance) else continue
+    if best_place(job, list, edit shortcuts.runs, begin, end, tolerance) is some(to) {
+      shortcuts.follow_shift(job, list.visits(), begin, end, to, tolerance)
       list.shift(job, begin, end, to)
-      changes.follow_shift(begin, end, to)
-      proof marks_cover_shift(marked, changes, job, tolerance, was, begin, end, to)
-      spec laid_out = runs
-      runs.forget(min(begin, to), max(end, to))
-      proof forgetting_is_enough(
-        laid_out,
-        runs,
-        job,
-        was,
-        list.visits(),
-        min(begin, to),
-        max(end, to),
-      )
       moves += 1
     }
 
-    proof if not changes.are_ready_to_shift(job, tolerance, list.visits(), begin + 1) {
-      shifts_are_tried(changes, job, tolerance, list.visits(), begin)
-    }
+    (begin, end) = shortcuts.stretch_after(job, list.visits(), begin, end, tolerance)
   }
 
   moves
