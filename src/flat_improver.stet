@@ -115,11 +115,11 @@ simd fn sweep(
     from = min(max(begin, recent - 1), max_end)
     proof skip_calm_reversals(changes, job, tolerance, flat.visits(), begin, from + 1)
     find_moves(job, flat, begin, from, max_end, tolerance, edit runs, edit cuts)
-    proof max_end_survives(job, flat.visits(), cuts, cuts.size - 1, max_end)
+    proof rules.max_end_survives(job, flat.visits(), cuts, cuts.size - 1, max_end)
     if cuts.size > 1 {
       spec (was, marked, laid_out) = (flat.visits(), changes, runs)
       end = cuts[cuts.size - 1]
-      proof only_stretch_changes(was, cuts)
+      proof tour.only_stretch_changes(was, cuts)
       flat.reverse_each(job, cuts)
       changes.follow_reversal(begin, end)
       runs.forget(begin, end)
@@ -203,7 +203,7 @@ inline fn find_moves(
     spec (earlier, was) = (cuts, now)
     tried = leg
     leg = flat.next_touching(probe, leg + 1)
-    proof max_end_survives(job, visits, cuts, cuts.size - 1, max_end)
+    proof rules.max_end_survives(job, visits, cuts, cuts.size - 1, max_end)
     if leg > max_end {
       proof skip_apart(job, flat, cuts, probe, tried + 1, max_end + 1)
       break
@@ -239,7 +239,7 @@ inline fn find_moves(
     }
   }
 
-  proof max_end_survives(job, visits, cuts, cuts.size - 1, max_end)
+  proof rules.max_end_survives(job, visits, cuts, cuts.size - 1, max_end)
   proof rules.skip_past_max_end(
     job,
     tolerance,

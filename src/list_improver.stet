@@ -5,8 +5,8 @@ part proofs/list_improver
 
 import cpu/simd512
 import ./air
-import ./changes { Changes, marks_cover_reversal, reversals_are_tried, skip_calm_reversals }
 import ./cube { Cube, Grid }
+import ./ends { Ends }
 import ./first_tour
 import ./geometry { Ticks }
 import ./job { Job }
@@ -14,11 +14,11 @@ import ./legs { air_distance }
 import ./list_tour { ListTour }
 import ./plain_improver
 import ./rules {
-  improved, is_on_course, none_pays, paying_place, pays, shifts_from, swept, swept_from,
+  improved, is_max_end, is_on_course, none_pays, paying_place, pays, shifts_from, swept, swept_from,
 }
-import ./runs { Crowding, Runs, forgetting_is_enough, skip_growing }
+import ./runs { Runs, skip_growing }
 import ./shift
-import ./shortcuts { Shortcuts }
+import ./shortcuts { Shortcuts, position_is_tried }
 import ./tour { Improved, Tour, Visit, max_seams }
 
 pub fn improve(job: Job, tolerance: Ticks) -> Improved {
@@ -43,7 +43,7 @@ pub fn improve(job: Job, tolerance: Ticks) -> Improved {
     decreases air_distance(job, list.visits())
 
     proof rules.take_round(job, tolerance, list.visits())
-    var taken = sweep(job, edit list, edit shortcuts.changes, edit shortcuts.runs, tolerance)
+    var taken = sweep(job, edit list, edit shortcuts, tolerance)
     if job.is_rearranged() {
       taken += sweep_shifts(job, edit list, edit shortcuts, tolerance)
     }
@@ -55,32 +55,20 @@ pub fn improve(job: Job, tolerance: Ticks) -> Improved {
 }
 
 // Tries every stretch that may be reversed once, and returns how many it reversed.
-fn sweep(
-  job: Job,
-  edit list: ListTour,
-  edit changes: Changes,
-  edit runs: Runs,
-  tolerance: Ticks,
-) -> Int {
+fn sweep(job: Job, edit list: ListTour, edit shortcuts: Shortcuts, tolerance: Ticks) -> Int {
   proved require list.visits().size == job.seams.size
-  proved require changes.are_ready_to_reverse(job, tolerance, list.visits(), 0)
-  proved require runs.are_of(job, list.visits())
+  proved require shortcuts.are_ready_to_reverse(job, tolerance, list.visits(), 0, 1)
 
   spec whole = swept(job, tolerance, old list.visits())
   claim list.visits() == whole.visits and result == whole.moves
-  claim changes.are_ready_to_shift(job, tolerance, list.visits(), 0)
-  claim runs.are_of(job, list.visits())
+  claim shortcuts.have_tried_reversals(job, tolerance, list.visits())
   claim never panics
 
   list.fit_cubes(job, tolerance)
   var moves = 0
-  var max_end = air.next_one_way(job, list.visits(), 0), recent = changes.next_recent(0)
   for begin in 0..job.seams.size {
-    invariant list.is_ready(job, tolerance)
-    invariant changes.are_ready_to_reverse(job, tolerance, list.visits(), begin)
-      and runs.are_of(job, list.visits())
-    invariant begin >= recent or changes.are_calm(begin, recent)
-    invariant begin > max_end or rules.is_max_end(job, list.visits(), begin, max_end)
+    invariant shortcuts.are_ready_to_reverse(job, tolerance, list.visits(), begin, begin + 1)
+    invariant list.is_ready(job, tolerance) and 0 <= moves <= begin * max_seams
 
     // Following the rules from here would finish the same sweep.
     invariant is_on_course(
@@ -89,101 +77,101 @@ fn sweep(
       swept_from(job, tolerance, list.visits(), begin, begin + 1),
     )
 
-    if begin > max_end { max_end = air.next_one_way(job, list.visits(), begin) }
-    if begin > recent { recent = changes.next_recent(begin) }
+    moves += reverse_from(job, edit list, edit shortcuts, begin, tolerance)
+    proof position_is_tried(shortcuts, job, tolerance, list.visits(), begin)
+  }
 
-    // The air move out of a stretch is the one to the seam after it. A stretch can only pay if it
-    // reaches a recent leg.
-    var from = min(max(begin, recent - 1), max_end), crowding = Crowding.new()
-    proof skip_calm_reversals(changes, job, tolerance, list.visits(), begin, from + 1)
-    proof rules.skip_tries(job, tolerance, list.visits(), begin, begin + 1, from + 1)
-    while list.cubes[begin].first_touched(list.cubes[from + 1..max_end + 1]) is some(skipped) {
-      invariant is_on_course(
-        whole,
-        moves,
-        swept_from(job, tolerance, list.visits(), begin, from + 1),
-      )
-      invariant 0 <= moves <= begin * max_seams + from
-      invariant list.is_ready(job, tolerance)
-      invariant changes.are_ready_to_reverse(job, tolerance, list.visits(), begin)
-        and runs.are_of(job, list.visits())
-      invariant begin >= recent or changes.are_calm(begin, recent)
-      invariant changes.is_changed(begin)
-        or none_pays(job, tolerance, list.visits(), begin, begin + 1, from + 1)
-      invariant begin <= from <= max_end and rules.is_max_end(job, list.visits(), begin, max_end)
+  moves
+}
 
-      end = from + 1 + skipped
-      proof skip_apart(list.grid, job, list.visits(), list.cubes, begin, from + 1, end)
-      if crowding.is_crowded(skipped) {
-        next = next_to_measure(
-          job,
-          list.visits(),
-          list.cubes[..max_end + 1],
-          edit runs,
-          begin,
-          end,
-          tolerance,
-        )
-        if next > end {
-          from = min(next - 1, max_end)
-          proof rules.skip_tries(job, tolerance, list.visits(), begin, end, from + 1)
-          continue
-        }
+// Tries the stretches that begin at one position, and returns how many it reversed.
+inline fn reverse_from(
+  job: Job,
+  edit list: ListTour,
+  edit shortcuts: Shortcuts,
+  begin: Size,
+  tolerance: Ticks,
+) -> Int {
+  proved require begin < job.seams.size, list.is_ready(job, tolerance)
+  proved require shortcuts.are_ready_to_reverse(job, tolerance, list.visits(), begin, begin + 1)
 
-        crowding = Crowding.new()
-      }
+  spec whole = swept_from(job, tolerance, old list.visits(), begin, begin + 1)
+  spec past_all = job.seams.size + 1
+  claim is_on_course(whole, result, swept_from(job, tolerance, list.visits(), begin, past_all))
+  claim shortcuts.are_ready_to_reverse(job, tolerance, list.visits(), begin, past_all)
+  claim list.is_ready(job, tolerance) and 0 <= result <= job.seams.size
+  claim never panics
 
-      proof rules.within_max_end(job, list.visits(), begin, end, max_end)
-      if reversal_pays(job, list.tour, begin, end, tolerance) {
-        spec (was, marked, laid_out) = (list.visits(), changes, runs)
-        list.reverse(job, begin, end)
-        changes.follow_reversal(begin, end)
-        runs.forget(begin, end)
-        proof marks_cover_reversal(marked, changes, job, tolerance, was, list.visits(), begin, end)
-        proof forgetting_is_enough(laid_out, runs, job, was, list.visits(), begin, end)
-        (recent, crowding) = (begin, Crowding.new())
-        moves += 1
-      }
+  var ends = shortcuts.ends_to_try(job, list.visits(), begin, tolerance), moves = 0
+  proof rules.skip_tries(job, tolerance, list.visits(), begin, begin + 1, ends.next)
+  while next_end(job, list, edit shortcuts.runs, begin, edit ends, tolerance) is some(end) {
+    invariant shortcuts.are_ready_to_reverse(job, tolerance, list.visits(), begin, ends.next)
+    invariant list.is_ready(job, tolerance) and is_max_end(job, list.visits(), begin, ends.max)
+    invariant 0 <= moves and begin + moves < ends.next <= ends.max + 1
+    invariant is_on_course(
+      whole,
+      moves,
+      swept_from(job, tolerance, list.visits(), begin, ends.next),
+    )
+    decreases ends.max + 1 - ends.next
 
-      from = end
-    }
-
-    proof skip_apart(list.grid, job, list.visits(), list.cubes, begin, from + 1, max_end + 1)
-    proof rules.skip_past_max_end(job, tolerance, list.visits(), begin, max_end)
-    proof reversals_are_tried(changes, job, tolerance, list.visits(), begin)
-    proof if begin < max_end {
-      rules.within_max_end(job, list.visits(), begin, max_end, max_end)
+    proof rules.within_max_end(job, list.visits(), begin, end, ends.max)
+    if reversal_pays(job, list.tour, begin, end, tolerance) {
+      proof unfold tour.reversed_each(list.visits(), [begin, end], 1) 2
+      shortcuts.follow_reversals(job, list.visits(), [begin, end], tolerance)
+      ends.follow_reversal()
+      list.reverse(job, begin, end)
+      moves += 1
     }
   }
 
   moves
 }
 
-// Passes over legs from `from` on that can't pay to be exchanged with the one at `begin`.
-fn next_to_measure(
+// Takes the next of `ends` that has to be measured. None of those before it pays.
+inline fn next_end(
   job: Job,
-  visits: [Visit],
-  cubes: [Cube],
+  list: ListTour,
   edit runs: Runs,
   begin: Size,
-  from: Size,
+  edit ends: Ends,
   tolerance: Ticks,
-) -> Size {
-  proved require begin < from < cubes.size <= visits.size + 1,
-    legs.is_for(job, visits),
-    runs.are_of(job, visits)
+) -> Size? {
+  proved require list.is_ready(job, tolerance), runs.are_of(job, list.visits())
+  proved require begin < ends.next <= ends.max + 1, is_max_end(job, list.visits(), begin, ends.max)
 
+  spec from = old ends.next
+  spec until = result else job.seams.size + 1
   claim never panics
-  claim runs.are_of(job, visits) and from <= result <= visits.size
-  claim none_pays(job, tolerance, visits, begin, from, result)
+  claim runs.are_of(job, list.visits()) and ends.max == old ends.max
+  claim if result is some(end) { from <= end <= ends.max and ends.next == end + 1 }
+  claim none_pays(job, tolerance, list.visits(), begin, from, until)
+  claim swept_from(job, tolerance, list.visits(), begin, from)
+      == swept_from(job, tolerance, list.visits(), begin, until) by {
+    rules.skip_tries(job, tolerance, list.visits(), begin, from, until)
+  }
 
-  (before, head) = (air.torch_before(job, visits, begin), air.entry(job, visits[begin]))
-  next = runs.next_to_exchange(job, visits, from, before, head, tolerance, leg => {
-    leg < cubes.size and cubes[begin].touches(cubes[leg])
-  })
+  (visits, cubes) = (list.visits(), list.cubes[..ends.max + 1])
+  while cubes[begin].first_touched(cubes[ends.next..]) is some(skipped) {
+    invariant runs.are_of(job, visits) and ends.max == old ends.max
+    invariant old ends.next <= ends.next <= ends.max + 1
+    invariant none_pays(job, tolerance, visits, begin, old ends.next, ends.next)
+    decreases ends.max + 1 - ends.next
 
-  proof skip_growing(job, tolerance, visits, begin, from, next)
-  next
+    end = ends.next + skipped
+    proof skip_apart(list.grid, job, visits, list.cubes, begin, ends.next, end)
+    (before, head) = (air.torch_before(job, visits, begin), air.entry(job, visits[begin]))
+    is_hopeful = ends.go_past(end, job, visits, edit runs, before, head, tolerance, leg => {
+      cubes[begin].touches(cubes[leg])
+    })
+
+    if is_hopeful { return end }
+    proof skip_growing(job, tolerance, visits, begin, end, ends.next)
+  }
+
+  proof skip_apart(list.grid, job, visits, list.cubes, begin, ends.next, ends.max + 1)
+  proof rules.skip_past_max_end(job, tolerance, visits, begin, ends.max)
+  none
 }
 
 fn reversal_pays(job: Job, tour: Tour, begin: Size, end: Size, tolerance: Ticks) -> Bool {

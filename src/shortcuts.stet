@@ -2,20 +2,30 @@
 // them. An improver asks here which tries are left to make, and says here which moves it takes.
 part proofs/shortcuts
 
+import ./air
 import ./calm_shifts { next_to_shift }
 import ./changes {
-  Changes, all_stay_put, first_round_begins, marks_cover_shift, next_round_begins, shifts_are_tried,
-  skip_stretches, stay_put,
+  Changes, all_stay_put, first_round_begins, marks_cover_reversal, marks_cover_shift,
+  next_round_begins, reversals_are_tried, shifts_are_tried, skip_calm_reversals, skip_stretches,
+  stay_put,
 }
+import ./ends { Ends }
 import ./geometry { Ticks }
 import ./job { Job }
 import ./legs { is_for }
-import ./rules { paying_place, shifts_from }
+import ./rules { is_max_end, max_end_survives, none_pays, paying_place, shifts_from, swept_from }
 import ./runs { Runs, forgetting_is_enough }
 import ./shift { max_stretch }
-import ./tour { Visit, is_shift, shifted }
+import ./tour { Visit, are_cuts, is_shift, only_stretch_changes, reversed_each, shifted }
 
-pub type Shortcuts { pub changes: Changes, pub runs: Runs }
+pub type Shortcuts {
+  pub changes: Changes,
+  pub runs: Runs,
+
+  // Each of these is looked for again when a sweep of reversals comes to it.
+  next_recent: Size = 0,
+  next_one_way: Size = 0,
+}
 
 pub fn Shortcuts.new(job: Job, visits: [Visit], tolerance: Ticks) -> Shortcuts {
   proved require visits.size == job.seams.size
@@ -39,7 +49,59 @@ pub fn Shortcuts.end_round(edit self, job: Job, visits: [Visit], tolerance: Tick
   claim @are_ready_to_reverse(job, tolerance, visits, 0, 1)
 
   @changes.end_round()
+  (@next_recent, @next_one_way) = (0, 0)
   proof next_round_begins(old @changes, @changes, job, tolerance, visits)
+}
+
+// A reversal from `begin` has to reach a recent leg if it's to pay, and can't hold a one-way seam.
+pub inline fn Shortcuts.ends_to_try(
+  edit self,
+  job: Job,
+  visits: [Visit],
+  begin: Size,
+  tolerance: Ticks,
+) -> Ends {
+  proved require begin < visits.size, is_for(job, visits)
+  proved require @are_ready_to_reverse(job, tolerance, visits, begin, begin + 1)
+
+  claim never panics
+  claim begin < result.next <= result.max + 1 and is_max_end(job, visits, begin, result.max)
+  claim @are_ready_to_reverse(job, tolerance, visits, begin, result.next)
+  claim none_pays(job, tolerance, visits, begin, begin + 1, result.next)
+
+  if begin >= @next_one_way { @next_one_way = air.next_one_way(job, visits, begin) }
+  if begin >= @next_recent { @next_recent = @changes.next_recent(begin) }
+  next = min(max(begin + 1, @next_recent), @next_one_way + 1)
+  proof skip_calm_reversals(@changes, job, tolerance, visits, begin, next)
+  Ends.new(next, @next_one_way)
+}
+
+// Call this just before making the reversals that begin at `cuts[0]` and end at each later cut.
+pub inline fn Shortcuts.follow_reversals(
+  edit self,
+  job: Job,
+  visits: [Visit],
+  cuts: [Size],
+  tolerance: Ticks,
+) {
+  proved require cuts.size >= 2, are_cuts(cuts, visits.size)
+  proved require @are_ready_to_reverse(job, tolerance, visits, cuts[0], cuts[0] + 1)
+  proved require rules.may_reverse(job, visits, cuts[0], cuts[cuts.size - 1])
+
+  spec now = reversed_each(visits, cuts, cuts.size - 1)
+  claim never panics
+  claim @are_ready_to_reverse(job, tolerance, now, cuts[0], now.size + 1)
+
+  (begin, end) = (cuts[0], cuts[cuts.size - 1])
+  @changes.follow_reversal(begin, end)
+  @runs.forget(begin, end)
+  @next_recent = begin
+  proof only_stretch_changes(visits, cuts)
+  proof marks_cover_reversal(old @changes, @changes, job, tolerance, visits, now, begin, end)
+  proof forgetting_is_enough(old @runs, @runs, job, visits, now, begin, end)
+  proof if begin < @next_one_way {
+    max_end_survives(job, visits, cuts, cuts.size - 1, @next_one_way)
+  }
 }
 
 // The first stretch to try in a sweep of shifts. When there's none left, this and `stretch_after`

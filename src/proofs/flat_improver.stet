@@ -117,30 +117,3 @@ proof fn add_move(job: Job, tolerance: Int, visits: [Visit], cuts: [Size], more:
 
   later_leg_waits(visits, cuts, leg)
 }
-
-// Reversals that end by the next one-way seam leave it the next one.
-proof fn max_end_survives(job: Job, visits: [Visit], cuts: [Size], count: Int, max_end: Int) {
-  require 0 <= count < cuts.size,
-    are_cuts(cuts, max_end),
-    rules.is_max_end(job, visits, cuts[0], max_end)
-
-  claim rules.is_max_end(job, reversed_each(visits, cuts, count), cuts[0], max_end)
-
-  if count == 0 { return }
-  max_end_survives(job, visits, cuts, count - 1, max_end)
-}
-
-proof fn only_stretch_changes(visits: [Visit], cuts: [Size]) {
-  require cuts.size >= 1, are_cuts(cuts, visits.size)
-
-  spec now = reversed_each(visits, cuts, cuts.size - 1)
-  claim tour.only_differ_in(visits, now, cuts[0], cuts[cuts.size - 1])
-
-  prove every at in 0..now.size {
-    cuts[0] <= at < cuts[cuts.size - 1] or now[at] == visits[at]
-  } by {
-    if at < cuts[0] or at >= cuts[cuts.size - 1] {
-      tour.outside_stays(visits, cuts, cuts.size - 1, at)
-    }
-  }
-}

@@ -58,6 +58,18 @@ pub proof fn within_max_end(job: Job, visits: [Visit], begin: Int, end: Int, max
   claim is_max_end(job, reversed(visits, begin, end), begin, max_end)
 }
 
+// Reversals that end by the next one-way seam leave it the next one.
+pub proof fn max_end_survives(job: Job, visits: [Visit], cuts: [Size], count: Int, max_end: Int) {
+  require 0 <= count < cuts.size,
+    tour.are_cuts(cuts, max_end),
+    is_max_end(job, visits, cuts[0], max_end)
+
+  claim is_max_end(job, tour.reversed_each(visits, cuts, count), cuts[0], max_end)
+
+  if count == 0 { return }
+  max_end_survives(job, visits, cuts, count - 1, max_end)
+}
+
 pub proof fn may_reverse_all(job: Job, visits: [Visit], begin: Int, end: Int) {
   require not job.is_rearranged()
 

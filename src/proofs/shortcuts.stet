@@ -12,8 +12,9 @@ pub spec fn Shortcuts.are_ready_to_reverse(
 ) -> Bool {
   @runs.are_of(job, visits)
     and @changes.are_ready_to_reverse(job, tolerance, visits, begin)
-    and (@changes.is_changed(begin)
-      or rules.none_pays(job, tolerance, visits, begin, begin + 1, end))
+    and (@changes.is_changed(begin) or none_pays(job, tolerance, visits, begin, begin + 1, end))
+    and (begin >= @next_recent or @changes.are_calm(begin, @next_recent))
+    and (begin >= @next_one_way or is_max_end(job, visits, begin, @next_one_way))
 }
 
 pub spec fn Shortcuts.have_tried_reversals(
@@ -23,6 +24,28 @@ pub spec fn Shortcuts.have_tried_reversals(
   visits: [Visit],
 ) -> Bool {
   @are_ready_to_reverse(job, tolerance, visits, visits.size, visits.size + 1)
+}
+
+// Once every reversal from a position has been tried, the sweep is ready for the next.
+pub proof fn position_is_tried(
+  shortcuts: Shortcuts,
+  job: Job,
+  tolerance: Int,
+  visits: [Visit],
+  begin: Int,
+) {
+  require 0 <= begin < visits.size
+  require shortcuts.are_ready_to_reverse(job, tolerance, visits, begin, visits.size + 1)
+
+  claim shortcuts.are_ready_to_reverse(job, tolerance, visits, begin + 1, begin + 2)
+  claim swept_from(job, tolerance, visits, begin, visits.size + 1)
+    == swept_from(job, tolerance, visits, begin + 1, begin + 2)
+
+  reversals_are_tried(shortcuts.changes, job, tolerance, visits, begin)
+  rules.next_begin(job, tolerance, visits, begin)
+  if begin < shortcuts.next_one_way {
+    rules.within_max_end(job, visits, begin, begin + 1, shortcuts.next_one_way)
+  }
 }
 
 // The round has come to the try of shifting this stretch.

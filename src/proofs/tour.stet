@@ -65,6 +65,19 @@ pub proof fn outside_stays(visits: [Visit], cuts: [Size], count: Int, at: Int) {
   if count > 0 { outside_stays(visits, cuts, count - 1, at) }
 }
 
+pub proof fn only_stretch_changes(visits: [Visit], cuts: [Size]) {
+  require cuts.size >= 1, are_cuts(cuts, visits.size)
+
+  spec now = reversed_each(visits, cuts, cuts.size - 1)
+  claim only_differ_in(visits, now, cuts[0], cuts[cuts.size - 1])
+
+  prove every at in 0..now.size {
+    cuts[0] <= at < cuts[cuts.size - 1] or now[at] == visits[at]
+  } by {
+    if at < cuts[0] or at >= cuts[cuts.size - 1] { outside_stays(visits, cuts, cuts.size - 1, at) }
+  }
+}
+
 pub proof fn three_reversals_shift(visits: [Visit], begin: Int, end: Int, to: Int) {
   require is_shift(visits.size, begin, end, to)
 
