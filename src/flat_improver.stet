@@ -5,21 +5,22 @@ part proofs/flat_improver
 
 import cpu/simd512
 import ./air
-import ./changes { Changes, marks_cover_reversal, reversals_are_tried, skip_calm_reversals }
 import ./cube { Cube }
 import ./endgame
+import ./ends { Ends }
 import ./first_tour
 import ./flat_tour { FlatTour }
-import ./geometry { Ticks }
+import ./geometry { Position, Ticks }
 import ./job { Job }
 import ./legs { air_distance, point, source, target }
 import ./plain_improver
 import ./rules {
-  each_pays, improved, is_on_course, none_pays, paying_place, pays, shifts_from, swept, swept_from,
+  each_pays, improved, is_max_end, is_on_course, none_pays, paying_place, pays, shifts_from, swept,
+  swept_from,
 }
-import ./runs { Crowding, Runs, forgetting_is_enough, growth, skip_growing }
+import ./runs { Runs, growth, skip_growing }
 import ./shift
-import ./shortcuts { Shortcuts }
+import ./shortcuts { Shortcuts, position_is_tried }
 import ./tour { Improved, Visit, are_cuts, reversed_each }
 
 // The endgame is quicker once a sweep takes no more than one move for this many seams. It only
@@ -51,7 +52,7 @@ pub fn improve(job: Job, tolerance: Ticks) -> Improved {
     decreases air_distance(job, flat.visits())
 
     proof rules.take_round(job, tolerance, flat.visits())
-    var taken = sweep(job, edit flat, edit shortcuts.changes, edit shortcuts.runs, tolerance)
+    var taken = sweep(job, edit flat, edit shortcuts, tolerance)
     if job.is_rearranged() {
       taken += sweep_shifts(job, edit flat, edit shortcuts, tolerance)
     }
@@ -74,103 +75,76 @@ pub fn improve(job: Job, tolerance: Ticks) -> Improved {
 }
 
 // Tries every stretch that may be reversed once, and returns how many it reversed.
-simd fn sweep(
-  job: Job,
-  edit flat: FlatTour,
-  edit changes: Changes,
-  edit runs: Runs,
-  tolerance: Ticks,
-) -> Int {
+simd fn sweep(job: Job, edit flat: FlatTour, edit shortcuts: Shortcuts, tolerance: Ticks) -> Int {
   proved require flat.is_ready(job, tolerance)
-  proved require changes.are_ready_to_reverse(job, tolerance, flat.visits(), 0)
-  proved require runs.are_of(job, flat.visits())
+  proved require shortcuts.are_ready_to_reverse(job, tolerance, flat.visits(), 0, 1)
 
   spec whole = swept(job, tolerance, old flat.visits())
   claim flat.visits() == whole.visits and result == whole.moves
-  claim changes.are_ready_to_shift(job, tolerance, flat.visits(), 0)
-  claim runs.are_of(job, flat.visits())
+  claim shortcuts.have_tried_reversals(job, tolerance, flat.visits())
   claim flat.is_ready(job, tolerance)
   claim never panics
 
   simd512.enable()
-  var moves = 0, cuts = List<Size>(), max_end = air.next_one_way(job, flat.visits(), 0)
-  var recent = changes.next_recent(0)
+  var moves = 0, cuts = List<Size>()
   for begin in 0..flat.size {
+    invariant shortcuts.are_ready_to_reverse(job, tolerance, flat.visits(), begin, begin + 1)
     invariant flat.size == old flat.size and flat.is_ready(job, tolerance)
     invariant 0 <= moves <= begin * tour.max_seams
-    invariant changes.are_ready_to_reverse(job, tolerance, flat.visits(), begin)
-      and runs.are_of(job, flat.visits())
-    invariant begin >= recent or changes.are_calm(begin, recent)
-    invariant begin > max_end or rules.is_max_end(job, flat.visits(), begin, max_end)
     invariant is_on_course(
       whole,
       moves,
       swept_from(job, tolerance, flat.visits(), begin, begin + 1),
     )
 
-    if begin > max_end { max_end = air.next_one_way(job, flat.visits(), begin) }
-    if begin > recent { recent = changes.next_recent(begin) }
-
-    // A stretch can only pay if it reaches a recent leg.
-    from = min(max(begin, recent - 1), max_end)
-    proof skip_calm_reversals(changes, job, tolerance, flat.visits(), begin, from + 1)
-    find_moves(job, flat, begin, from, max_end, tolerance, edit runs, edit cuts)
-    proof rules.max_end_survives(job, flat.visits(), cuts, cuts.size - 1, max_end)
+    var ends = shortcuts.ends_to_try(job, flat.visits(), begin, tolerance)
+    find_moves(job, flat, edit shortcuts.runs, begin, edit ends, tolerance, edit cuts)
     if cuts.size > 1 {
-      spec (was, marked, laid_out) = (flat.visits(), changes, runs)
-      end = cuts[cuts.size - 1]
-      proof tour.only_stretch_changes(was, cuts)
+      proof rules.within_max_end(job, flat.visits(), begin, cuts[cuts.size - 1], ends.max)
+      shortcuts.follow_reversals(job, flat.visits(), cuts, tolerance)
       flat.reverse_each(job, cuts)
-      changes.follow_reversal(begin, end)
-      runs.forget(begin, end)
-      proof marks_cover_reversal(marked, changes, job, tolerance, was, flat.visits(), begin, end)
-      proof forgetting_is_enough(laid_out, runs, job, was, flat.visits(), begin, end)
-      recent = begin
+      moves += cuts.size - 1
     }
 
-    proof reversals_are_tried(changes, job, tolerance, flat.visits(), begin)
-    proof if begin < max_end {
-      rules.within_max_end(job, flat.visits(), begin, max_end, max_end)
-    }
-
-    moves += cuts.size - 1
+    proof position_is_tried(shortcuts, job, tolerance, flat.visits(), begin)
   }
 
   moves
 }
 
-// Leaves `begin` in `cuts`, and then the position after each stretch from there that's to be
-// reversed. None has to be reversed yet, since all that a later try sees of it is its new head. The
-// stretches that end by `from` are known not to pay.
+// The air move into the stretches from one position, and its cube.
+data WayIn { before: Position, head: Position, cube: Cube }
+
+// Leaves `begin` in `cuts`, and then the end of each stretch from there that's to be reversed. None
+// has to be reversed yet, since all that a later try sees of it is its new head.
 inline fn find_moves(
   job: Job,
   flat: FlatTour,
-  begin: Size,
-  from: Size,
-  max_end: Size,
-  tolerance: Ticks,
   edit runs: Runs,
+  begin: Size,
+  edit ends: Ends,
+  tolerance: Ticks,
   edit cuts: List<Size>,
 ) {
-  proved require begin < flat.size, flat.is_ready(job, tolerance)
-  proved require rules.is_max_end(job, flat.visits(), begin, max_end), begin <= from <= max_end
-  proved require none_pays(job, tolerance, flat.visits(), begin, begin + 1, from + 1)
-  proved require runs.are_of(job, flat.visits())
+  proved require begin < flat.size, flat.is_ready(job, tolerance), runs.are_of(job, flat.visits())
+  proved require begin < ends.next <= ends.max + 1, is_max_end(job, flat.visits(), begin, ends.max)
+  proved require none_pays(job, tolerance, flat.visits(), begin, begin + 1, ends.next)
 
+  spec whole = swept_from(job, tolerance, flat.visits(), begin, begin + 1)
   claim never panics
-  claim runs.are_of(job, flat.visits())
+  claim runs.are_of(job, flat.visits()) and ends.max == old ends.max
   claim cuts.size > 1 or none_pays(job, tolerance, flat.visits(), begin, begin + 1, flat.size + 1)
-  claim are_moves(job, tolerance, flat.visits(), begin, cuts, max_end)
+  claim are_moves(job, tolerance, flat.visits(), begin, cuts, ends.max)
     and cuts.size <= flat.size + 1
   claim is_on_course(
-    swept_from(job, tolerance, flat.visits(), begin, begin + 1),
+    whole,
     cuts.size - 1,
     swept_from(
       job,
       tolerance,
       reversed_each(flat.visits(), cuts, cuts.size - 1),
-      begin + 1,
-      begin + 2,
+      begin,
+      flat.size + 1,
     ),
   )
 
@@ -180,74 +154,82 @@ inline fn find_moves(
   prove legs.is_for(job, visits)
   prove legs.has_ends(job, visits, begin)
   before = air.torch_before(job, visits, begin)
-  var head = air.entry(job, visits[begin]), probe = flat.cube(begin), leg = from
-  var crowding = Crowding.new()
+  var way_in = WayIn { before, head: air.entry(job, visits[begin]), cube: flat.cube(begin) }
   proof unfold reversed_each(visits, cuts, 0)
-  proof rules.skip_tries(job, tolerance, visits, begin, begin + 1, from + 1)
-  while leg < max_end {
+  proof rules.skip_tries(job, tolerance, visits, begin, begin + 1, ends.next)
+  while next_end(job, flat, edit runs, cuts, way_in, edit ends, tolerance) is some(end) {
     // The tour as it will be once the moves so far have been made.
     spec now = reversed_each(visits, cuts, cuts.size - 1)
 
-    invariant begin + cuts.size - 1 <= leg <= max_end
-      and are_moves(job, tolerance, visits, begin, cuts, leg)
-    invariant runs.are_of(job, visits)
-    invariant cuts.size > 1 or none_pays(job, tolerance, visits, begin, begin + 1, leg + 1)
-    invariant identical(head, point(job, target(now, begin)))
-    invariant flat.grid.is_around_leg(job, probe, now, begin)
-    invariant is_on_course(
-      swept_from(job, tolerance, visits, begin, begin + 1),
-      cuts.size - 1,
-      swept_from(job, tolerance, now, begin, leg + 1),
-    )
+    invariant runs.are_of(job, visits) and ends.max == old ends.max
+    invariant begin + cuts.size <= ends.next <= ends.max + 1
+    invariant are_moves(job, tolerance, visits, begin, cuts, ends.next - 1)
+    invariant cuts.size > 1 or none_pays(job, tolerance, visits, begin, begin + 1, ends.next)
+    invariant way_in.is_after(job, flat, cuts)
+    invariant is_on_course(whole, cuts.size - 1, swept_from(job, tolerance, now, begin, ends.next))
+    decreases ends.max + 1 - ends.next
 
-    spec (earlier, was) = (cuts, now)
-    tried = leg
-    leg = flat.next_touching(probe, leg + 1)
-    proof rules.max_end_survives(job, visits, cuts, cuts.size - 1, max_end)
-    if leg > max_end {
-      proof skip_apart(job, flat, cuts, probe, tried + 1, max_end + 1)
-      break
-    }
-
-    proof skip_apart(job, flat, cuts, probe, tried + 1, leg)
-    if crowding.is_crowded(leg - tried - 1) {
-      next = runs.next_to_exchange(job, visits, leg, before, head, tolerance, at => {
-        at <= max_end and probe.touches(flat.cube(at))
-      })
-
-      if next > leg {
-        proof skip_hopeless(job, tolerance, visits, cuts, leg, min(next, max_end + 1))
-        leg = min(next - 1, max_end)
-        continue
-      }
-
-      crowding = Crowding.new()
-    }
-
-    proof rules.within_max_end(job, was, begin, leg, max_end)
-    proof measure_try(job, tolerance, visits, cuts, leg)
-    prove 0 < leg <= visits.size and visits[leg - 1].seam() < job.seams.size
-    prove leg == visits.size or visits[leg].seam() < job.seams.size
-    tail = air.exit(job, visits[leg - 1])
-    if air.exchange_pays(before, head, tail, air.entry_at(job, visits, leg), tolerance) {
-      cuts.push(leg)
-      (head, probe, crowding) = (tail, flat.grid.cube(before, tail), Crowding.new())
+    spec earlier = cuts
+    proof measure_try(job, tolerance, visits, cuts, end, ends.max)
+    tail = air.exit(job, visits[end - 1])
+    if air.exchange_pays(before, way_in.head, tail, air.entry_at(job, visits, end), tolerance) {
+      cuts.push(end)
+      ends.follow_reversal()
+      way_in = WayIn { before, head: tail, cube: flat.grid.cube(before, tail) }
       proof add_move(job, tolerance, visits, earlier, cuts)
-      proof cube.own_cube_is_around(flat.grid, job, source(visits, begin), source(visits, leg))
-    } else {
-      proof rules.skip_tries(job, tolerance, was, begin, leg, leg + 1)
+      proof cube.own_cube_is_around(flat.grid, job, source(visits, begin), source(visits, end))
     }
   }
+}
 
-  proof rules.max_end_survives(job, visits, cuts, cuts.size - 1, max_end)
-  proof rules.skip_past_max_end(
-    job,
-    tolerance,
-    reversed_each(visits, cuts, cuts.size - 1),
-    begin,
-    max_end,
-  )
-  proof rules.next_begin(job, tolerance, reversed_each(visits, cuts, cuts.size - 1), begin)
+// Takes the next of `ends` that has to be measured. None of those before it would pay, once the
+// moves in `cuts` had been made.
+inline fn next_end(
+  job: Job,
+  flat: FlatTour,
+  edit runs: Runs,
+  cuts: [Size],
+  way_in: WayIn,
+  edit ends: Ends,
+  tolerance: Ticks,
+) -> Size? {
+  proved require flat.is_ready(job, tolerance), runs.are_of(job, flat.visits())
+  proved require cuts.size >= 1, are_cuts(cuts, ends.next - 1), ends.next <= ends.max + 1
+  proved require is_max_end(job, flat.visits(), cuts[0], ends.max), way_in.is_after(job, flat, cuts)
+
+  spec now = reversed_each(flat.visits(), cuts, cuts.size - 1)
+  spec from = old ends.next
+  spec until = result else flat.size + 1
+  claim never panics
+  claim runs.are_of(job, flat.visits()) and ends.max == old ends.max
+  claim if result is some(end) { from <= end <= ends.max and ends.next == end + 1 }
+  claim none_pays(job, tolerance, now, cuts[0], from, until)
+  claim swept_from(job, tolerance, now, cuts[0], from)
+      == swept_from(job, tolerance, now, cuts[0], until) by {
+    rules.skip_tries(job, tolerance, now, cuts[0], from, until)
+  }
+
+  WayIn { before, head, cube: probe } = way_in
+  while ends.next <= ends.max {
+    invariant runs.are_of(job, flat.visits()) and ends.max == old ends.max
+    invariant from <= ends.next <= ends.max + 1
+    invariant none_pays(job, tolerance, now, cuts[0], from, ends.next)
+    decreases ends.max + 1 - ends.next
+
+    end = flat.next_touching(probe, ends.next)
+    proof skip_apart(job, flat, cuts, probe, ends.next, min(end, ends.max + 1))
+    if end > ends.max { break }
+    is_hopeful = ends.go_past(end, job, flat.visits(), edit runs, before, head, tolerance, leg => {
+      probe.touches(flat.cube(leg))
+    })
+
+    if is_hopeful { return end }
+    proof skip_hopeless(job, tolerance, flat.visits(), cuts, end, ends.next)
+  }
+
+  proof rules.max_end_survives(job, flat.visits(), cuts, cuts.size - 1, ends.max)
+  proof rules.skip_past_max_end(job, tolerance, now, cuts[0], ends.max)
+  none
 }
 
 // Tries every stretch of up to three seams once, and returns how many it shifted.

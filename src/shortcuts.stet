@@ -19,7 +19,7 @@ import ./shift { max_stretch }
 import ./tour { Visit, are_cuts, is_shift, only_stretch_changes, reversed_each, shifted }
 
 pub type Shortcuts {
-  pub changes: Changes,
+  changes: Changes,
   pub runs: Runs,
 
   // Each of these is looked for again when a sweep of reversals comes to it.

@@ -16,6 +16,16 @@ spec fn are_moves(
     and each_pays(job, tolerance, visits, cuts)
 }
 
+// It's the air move to `cuts[0]`, once the reversals in `cuts` have been made.
+spec fn WayIn.is_after(self, job: Job, flat: FlatTour, cuts: [Size]) -> Bool {
+  require cuts.size >= 1
+
+  now = reversed_each(flat.visits(), cuts, cuts.size - 1)
+  identical(@before, point(job, source(flat.visits(), cuts[0])))
+    and identical(@head, point(job, target(now, cuts[0])))
+    and flat.grid.is_around_leg(job, @cube, now, cuts[0])
+}
+
 // Those reversals leave the later legs alone, and the end that the torch leaves for `cuts[0]`.
 proof fn later_leg_waits(visits: [Visit], cuts: [Size], leg: Int) {
   require cuts.size >= 1, are_cuts(cuts, leg - 1), leg <= visits.size
@@ -78,8 +88,16 @@ proof fn skip_hopeless(
   skip_growing(job, tolerance, now, cuts[0], from, to)
 }
 
-proof fn measure_try(job: Job, tolerance: Int, visits: [Visit], cuts: [Size], leg: Int) {
-  require cuts.size >= 1, are_cuts(cuts, leg - 1), leg <= visits.size
+proof fn measure_try(
+  job: Job,
+  tolerance: Int,
+  visits: [Visit],
+  cuts: [Size],
+  leg: Int,
+  max_end: Int,
+) {
+  require cuts.size >= 1, are_cuts(cuts, leg - 1), leg <= max_end
+  require is_max_end(job, visits, cuts[0], max_end)
 
   spec now = reversed_each(visits, cuts, cuts.size - 1)
   spec saved = air.exchange_saving(
@@ -88,11 +106,16 @@ proof fn measure_try(job: Job, tolerance: Int, visits: [Visit], cuts: [Size], le
     point(job, source(visits, leg)),
     air.destination(job, target(visits, leg)),
   )
-  claim pays(job, tolerance, now, cuts[0], leg)
-    == (rules.may_reverse(job, now, cuts[0], leg) and saved > tolerance)
+  claim pays(job, tolerance, now, cuts[0], leg) == (saved > tolerance)
+  claim saved > tolerance
+    or swept_from(job, tolerance, now, cuts[0], leg)
+      == swept_from(job, tolerance, now, cuts[0], leg + 1)
 
+  rules.max_end_survives(job, visits, cuts, cuts.size - 1, max_end)
+  rules.within_max_end(job, now, cuts[0], leg, max_end)
   later_leg_waits(visits, cuts, leg)
   rules.pays_by_gain(job, tolerance, now, cuts[0], leg)
+  if saved <= tolerance { rules.skip_tries(job, tolerance, now, cuts[0], leg, leg + 1) }
 }
 
 proof fn add_move(job: Job, tolerance: Int, visits: [Visit], cuts: [Size], more: [Size]) {
