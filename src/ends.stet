@@ -1,9 +1,41 @@
 // The ends that are left to try, for the reversals that begin at one position.
+import ./air
+import ./cube { Cube }
 import ./geometry { Position, Ticks, distance }
 import ./job { Job }
-import ./legs { is_for }
+import ./legs { is_for, point, source, target }
 import ./runs { Crowding, Runs, growth }
 import ./tour { Visit }
+
+// The air move into the stretches from that position, and its cube.
+pub data WayIn { before: Position, head: Position, cube: Cube }
+
+// Whether it pays to exchange this with the air move out of the stretch that ends at `end`.
+pub inline fn WayIn.pays_up_to(
+  self,
+  end: Size,
+  job: Job,
+  visits: [Visit],
+  tolerance: Ticks,
+) -> Bool {
+  proved require 0 < end <= visits.size, is_for(job, visits)
+
+  spec tail = point(job, source(visits, end))
+  spec after = air.destination(job, target(visits, end))
+  claim never panics
+  claim result == (air.exchange_saving(@before, @head, tail, after) > tolerance)
+
+  // These keep guards out of the hottest loops.
+  prove 0 < end <= visits.size and visits[end - 1].seam() < job.seams.size
+  prove end == visits.size or visits[end].seam() < job.seams.size
+  air.exchange_pays(
+    @before,
+    @head,
+    air.exit(job, visits[end - 1]),
+    air.entry_at(job, visits, end),
+    tolerance,
+  )
+}
 
 // They go from `next` to `max`, and include both.
 pub type Ends { pub readonly next: Size, pub readonly max: Size, crowding: Crowding }
@@ -12,19 +44,23 @@ pub inline fn Ends.new(next: Size, max: Size) -> Ends {
   Ends { next, max, crowding: Crowding.new() }
 }
 
-// Goes on past `end`, which is the next whose cube `touches` that of the air move into the stretch,
-// and returns whether it has to be measured. Where such ends are crowded, a rough measure may rule
-// out this one and more. That air move leads from `before` to `head`.
+pub inline fn Ends.is_empty(self) -> Bool { @next > @max }
+
+// Call this when none of those that are left has a cube that touches.
+pub inline fn Ends.clear(edit self) { @next = @max + 1 }
+
+// Goes on past `end`, which is the next whose cube touches that of the way in, and returns whether
+// it has to be measured. Where such ends are crowded, a rough measure may rule out this one and
+// more.
 pub inline fn Ends.go_past(
   edit self,
   end: Size,
   job: Job,
   visits: [Visit],
   edit runs: Runs,
-  before: Position,
-  head: Position,
+  way_in: WayIn,
   tolerance: Ticks,
-  touches: fn(Size) -> Bool,
+  cube_at: fn(Size) -> Cube,
 ) -> Bool {
   proved require @next <= end <= @max <= visits.size, is_for(job, visits), runs.are_of(job, visits)
 
@@ -33,14 +69,15 @@ pub inline fn Ends.go_past(
     @next == end + 1
   } else {
     @next <= visits.size and every leg in end..@next {
-      growth(job, visits, leg, before, head) >= distance(before, head) - tolerance
+      growth(job, visits, leg, way_in.before, way_in.head)
+        >= distance(way_in.before, way_in.head) - tolerance
     }
   }
 
   if @crowding.is_crowded(end - @next) {
-    max_end = @max
+    (WayIn { before, head, cube }, max_end) = (way_in, @max)
     hopeful = runs.next_to_exchange(job, visits, end, before, head, tolerance, leg => {
-      leg <= max_end and touches(leg)
+      leg <= max_end and cube.touches(cube_at(leg))
     })
 
     if hopeful > end {

@@ -7,7 +7,7 @@ import cpu/simd512
 import ./air
 import ./cube { Cube }
 import ./endgame
-import ./ends { Ends }
+import ./ends { Ends, WayIn }
 import ./first_tour
 import ./flat_tour { FlatTour }
 import ./geometry { Position, Ticks }
@@ -97,13 +97,14 @@ simd fn sweep(job: Job, edit flat: FlatTour, edit shortcuts: Shortcuts, toleranc
       swept_from(job, tolerance, flat.visits(), begin, begin + 1),
     )
 
-    var ends = shortcuts.ends_to_try(job, flat.visits(), begin, tolerance)
-    find_moves(job, flat, edit shortcuts.runs, begin, edit ends, tolerance, edit cuts)
-    if cuts.size > 1 {
-      proof rules.within_max_end(job, flat.visits(), begin, cuts[cuts.size - 1], ends.max)
-      shortcuts.follow_reversals(job, flat.visits(), cuts, tolerance)
-      flat.reverse_each(job, cuts)
-      moves += cuts.size - 1
+    if shortcuts.ends_to_try(job, flat.visits(), begin, tolerance) is some(ends) {
+      find_moves(job, flat, edit shortcuts.runs, begin, ends, tolerance, edit cuts)
+      if cuts.size > 1 {
+        proof rules.within_max_end(job, flat.visits(), begin, cuts[cuts.size - 1], ends.max)
+        shortcuts.follow_reversals(job, flat.visits(), cuts, tolerance)
+        flat.reverse_each(job, cuts)
+        moves += cuts.size - 1
+      }
     }
 
     proof position_is_tried(shortcuts, job, tolerance, flat.visits(), begin)
@@ -112,9 +113,6 @@ simd fn sweep(job: Job, edit flat: FlatTour, edit shortcuts: Shortcuts, toleranc
   moves
 }
 
-// The air move into the stretches from one position, and its cube.
-data WayIn { before: Position, head: Position, cube: Cube }
-
 // Leaves `begin` in `cuts`, and then the end of each stretch from there that's to be reversed. None
 // has to be reversed yet, since all that a later try sees of it is its new head.
 inline fn find_moves(
@@ -122,19 +120,20 @@ inline fn find_moves(
   flat: FlatTour,
   edit runs: Runs,
   begin: Size,
-  edit ends: Ends,
+  to_try: Ends,
   tolerance: Ticks,
   edit cuts: List<Size>,
 ) {
   proved require begin < flat.size, flat.is_ready(job, tolerance), runs.are_of(job, flat.visits())
-  proved require begin < ends.next <= ends.max + 1, is_max_end(job, flat.visits(), begin, ends.max)
-  proved require none_pays(job, tolerance, flat.visits(), begin, begin + 1, ends.next)
+  proved require begin < to_try.next <= to_try.max,
+    is_max_end(job, flat.visits(), begin, to_try.max)
+  proved require none_pays(job, tolerance, flat.visits(), begin, begin + 1, to_try.next)
 
-  spec whole = swept_from(job, tolerance, flat.visits(), begin, begin + 1)
+  spec whole = swept_from(job, tolerance, flat.visits(), begin, to_try.next)
   claim never panics
-  claim runs.are_of(job, flat.visits()) and ends.max == old ends.max
+  claim runs.are_of(job, flat.visits())
   claim cuts.size > 1 or none_pays(job, tolerance, flat.visits(), begin, begin + 1, flat.size + 1)
-  claim are_moves(job, tolerance, flat.visits(), begin, cuts, ends.max)
+  claim are_moves(job, tolerance, flat.visits(), begin, cuts, to_try.max)
     and cuts.size <= flat.size + 1
   claim is_on_course(
     whole,
@@ -155,24 +154,25 @@ inline fn find_moves(
   prove legs.has_ends(job, visits, begin)
   before = air.torch_before(job, visits, begin)
   var way_in = WayIn { before, head: air.entry(job, visits[begin]), cube: flat.cube(begin) }
+  var ends = to_try
   proof unfold reversed_each(visits, cuts, 0)
-  proof rules.skip_tries(job, tolerance, visits, begin, begin + 1, ends.next)
-  while next_end(job, flat, edit runs, cuts, way_in, edit ends, tolerance) is some(end) {
+  while not ends.is_empty() {
     // The tour as it will be once the moves so far have been made.
     spec now = reversed_each(visits, cuts, cuts.size - 1)
 
-    invariant runs.are_of(job, visits) and ends.max == old ends.max
+    invariant runs.are_of(job, visits) and ends.max == to_try.max
     invariant begin + cuts.size <= ends.next <= ends.max + 1
     invariant are_moves(job, tolerance, visits, begin, cuts, ends.next - 1)
     invariant cuts.size > 1 or none_pays(job, tolerance, visits, begin, begin + 1, ends.next)
-    invariant way_in.is_after(job, flat, cuts)
+    invariant is_way_in(way_in, job, flat, cuts)
     invariant is_on_course(whole, cuts.size - 1, swept_from(job, tolerance, now, begin, ends.next))
     decreases ends.max + 1 - ends.next
 
     spec earlier = cuts
+    end = take_end(job, flat, edit runs, cuts, way_in, edit ends, tolerance) else continue
     proof measure_try(job, tolerance, visits, cuts, end, ends.max)
-    tail = air.exit(job, visits[end - 1])
-    if air.exchange_pays(before, way_in.head, tail, air.entry_at(job, visits, end), tolerance) {
+    if way_in.pays_up_to(end, job, visits, tolerance) {
+      tail = air.exit(job, visits[end - 1])
       cuts.push(end)
       ends.follow_reversal()
       way_in = WayIn { before, head: tail, cube: flat.grid.cube(before, tail) }
@@ -180,11 +180,13 @@ inline fn find_moves(
       proof cube.own_cube_is_around(flat.grid, job, source(visits, begin), source(visits, end))
     }
   }
+
+  proof skip_past_max_end(job, tolerance, visits, cuts, ends.max)
 }
 
-// Takes the next of `ends` that has to be measured. None of those before it would pay, once the
-// moves in `cuts` had been made.
-inline fn next_end(
+// Takes one or more of `ends`, and returns the last if it has to be measured. No other one would
+// pay, once the moves in `cuts` had been made.
+inline fn take_end(
   job: Job,
   flat: FlatTour,
   edit runs: Runs,
@@ -194,41 +196,30 @@ inline fn next_end(
   tolerance: Ticks,
 ) -> Size? {
   proved require flat.is_ready(job, tolerance), runs.are_of(job, flat.visits())
-  proved require cuts.size >= 1, are_cuts(cuts, ends.next - 1), ends.next <= ends.max + 1
-  proved require is_max_end(job, flat.visits(), cuts[0], ends.max), way_in.is_after(job, flat, cuts)
+  proved require cuts.size >= 1, are_cuts(cuts, ends.next - 1), ends.next <= ends.max <= flat.size
+  proved require is_way_in(way_in, job, flat, cuts)
 
   spec now = reversed_each(flat.visits(), cuts, cuts.size - 1)
-  spec from = old ends.next
-  spec until = result else flat.size + 1
   claim never panics
   claim runs.are_of(job, flat.visits()) and ends.max == old ends.max
-  claim if result is some(end) { from <= end <= ends.max and ends.next == end + 1 }
-  claim none_pays(job, tolerance, now, cuts[0], from, until)
-  claim swept_from(job, tolerance, now, cuts[0], from)
-      == swept_from(job, tolerance, now, cuts[0], until) by {
-    rules.skip_tries(job, tolerance, now, cuts[0], from, until)
+  claim old ends.next < ends.next <= ends.max + 1
+  claim if result is some(end) { end == ends.next - 1 }
+  claim none_pays(job, tolerance, now, cuts[0], old ends.next, result else ends.next)
+  claim swept_from(job, tolerance, now, cuts[0], old ends.next)
+    == swept_from(job, tolerance, now, cuts[0], result else ends.next)
+
+  end = flat.next_touching(way_in.cube, ends.next)
+  proof skip_apart(job, flat, cuts, way_in.cube, ends.next, min(end, ends.max + 1))
+  if end > ends.max {
+    ends.clear()
+    return none
   }
 
-  WayIn { before, head, cube: probe } = way_in
-  while ends.next <= ends.max {
-    invariant runs.are_of(job, flat.visits()) and ends.max == old ends.max
-    invariant from <= ends.next <= ends.max + 1
-    invariant none_pays(job, tolerance, now, cuts[0], from, ends.next)
-    decreases ends.max + 1 - ends.next
-
-    end = flat.next_touching(probe, ends.next)
-    proof skip_apart(job, flat, cuts, probe, ends.next, min(end, ends.max + 1))
-    if end > ends.max { break }
-    is_hopeful = ends.go_past(end, job, flat.visits(), edit runs, before, head, tolerance, leg => {
-      probe.touches(flat.cube(leg))
-    })
-
-    if is_hopeful { return end }
-    proof skip_hopeless(job, tolerance, flat.visits(), cuts, end, ends.next)
+  if ends.go_past(end, job, flat.visits(), edit runs, way_in, tolerance, leg => flat.cube(leg)) {
+    return end
   }
 
-  proof rules.max_end_survives(job, flat.visits(), cuts, cuts.size - 1, ends.max)
-  proof rules.skip_past_max_end(job, tolerance, now, cuts[0], ends.max)
+  proof skip_hopeless(job, tolerance, flat.visits(), cuts, end, ends.next)
   none
 }
 

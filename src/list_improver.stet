@@ -6,11 +6,11 @@ part proofs/list_improver
 import cpu/simd512
 import ./air
 import ./cube { Cube, Grid }
-import ./ends { Ends }
+import ./ends { Ends, WayIn }
 import ./first_tour
 import ./geometry { Ticks }
 import ./job { Job }
-import ./legs { air_distance }
+import ./legs { air_distance, point, source, target }
 import ./list_tour { ListTour }
 import ./plain_improver
 import ./rules {
@@ -55,7 +55,7 @@ pub fn improve(job: Job, tolerance: Ticks) -> Improved {
 }
 
 // Tries every stretch that may be reversed once, and returns how many it reversed.
-fn sweep(job: Job, edit list: ListTour, edit shortcuts: Shortcuts, tolerance: Ticks) -> Int {
+simd fn sweep(job: Job, edit list: ListTour, edit shortcuts: Shortcuts, tolerance: Ticks) -> Int {
   proved require list.visits().size == job.seams.size
   proved require shortcuts.are_ready_to_reverse(job, tolerance, list.visits(), 0, 1)
 
@@ -64,6 +64,7 @@ fn sweep(job: Job, edit list: ListTour, edit shortcuts: Shortcuts, tolerance: Ti
   claim shortcuts.have_tried_reversals(job, tolerance, list.visits())
   claim never panics
 
+  simd512.enable()
   list.fit_cubes(job, tolerance)
   var moves = 0
   for begin in 0..job.seams.size {
@@ -77,7 +78,10 @@ fn sweep(job: Job, edit list: ListTour, edit shortcuts: Shortcuts, tolerance: Ti
       swept_from(job, tolerance, list.visits(), begin, begin + 1),
     )
 
-    moves += reverse_from(job, edit list, edit shortcuts, begin, tolerance)
+    if shortcuts.ends_to_try(job, list.visits(), begin, tolerance) is some(ends) {
+      moves += reverse_from(job, edit list, edit shortcuts, begin, ends, tolerance)
+    }
+
     proof position_is_tried(shortcuts, job, tolerance, list.visits(), begin)
   }
 
@@ -90,24 +94,27 @@ inline fn reverse_from(
   edit list: ListTour,
   edit shortcuts: Shortcuts,
   begin: Size,
+  to_try: Ends,
   tolerance: Ticks,
 ) -> Int {
-  proved require begin < job.seams.size, list.is_ready(job, tolerance)
-  proved require shortcuts.are_ready_to_reverse(job, tolerance, list.visits(), begin, begin + 1)
+  proved require begin < to_try.next <= to_try.max,
+    is_max_end(job, list.visits(), begin, to_try.max)
+  proved require shortcuts.are_ready_to_reverse(job, tolerance, list.visits(), begin, to_try.next)
+  proved require list.is_ready(job, tolerance)
 
-  spec whole = swept_from(job, tolerance, old list.visits(), begin, begin + 1)
+  spec whole = swept_from(job, tolerance, old list.visits(), begin, to_try.next)
   spec past_all = job.seams.size + 1
   claim is_on_course(whole, result, swept_from(job, tolerance, list.visits(), begin, past_all))
   claim shortcuts.are_ready_to_reverse(job, tolerance, list.visits(), begin, past_all)
   claim list.is_ready(job, tolerance) and 0 <= result <= job.seams.size
   claim never panics
 
-  var ends = shortcuts.ends_to_try(job, list.visits(), begin, tolerance), moves = 0
-  proof rules.skip_tries(job, tolerance, list.visits(), begin, begin + 1, ends.next)
-  while next_end(job, list, edit shortcuts.runs, begin, edit ends, tolerance) is some(end) {
+  var ends = to_try, way_in = list.way_in(job, begin), moves = 0
+  while not ends.is_empty() {
     invariant shortcuts.are_ready_to_reverse(job, tolerance, list.visits(), begin, ends.next)
     invariant list.is_ready(job, tolerance) and is_max_end(job, list.visits(), begin, ends.max)
     invariant 0 <= moves and begin + moves < ends.next <= ends.max + 1
+    invariant list.is_way_in(way_in, job, begin)
     invariant is_on_course(
       whole,
       moves,
@@ -115,77 +122,56 @@ inline fn reverse_from(
     )
     decreases ends.max + 1 - ends.next
 
-    proof rules.within_max_end(job, list.visits(), begin, end, ends.max)
-    if reversal_pays(job, list.tour, begin, end, tolerance) {
+    end = take_end(job, list, edit shortcuts.runs, begin, way_in, edit ends, tolerance)
+      else continue
+    proof measure_try(job, tolerance, list.visits(), begin, end, ends.max)
+    if way_in.pays_up_to(end, job, list.visits(), tolerance) {
       proof unfold tour.reversed_each(list.visits(), [begin, end], 1) 2
       shortcuts.follow_reversals(job, list.visits(), [begin, end], tolerance)
       ends.follow_reversal()
       list.reverse(job, begin, end)
+      way_in = list.way_in(job, begin)
       moves += 1
     }
   }
 
+  proof rules.skip_past_max_end(job, tolerance, list.visits(), begin, ends.max)
   moves
 }
 
-// Takes the next of `ends` that has to be measured. None of those before it pays.
-inline fn next_end(
+// Takes one or more of `ends`, and returns the last if it has to be measured. No other one pays.
+inline fn take_end(
   job: Job,
   list: ListTour,
   edit runs: Runs,
   begin: Size,
+  way_in: WayIn,
   edit ends: Ends,
   tolerance: Ticks,
 ) -> Size? {
   proved require list.is_ready(job, tolerance), runs.are_of(job, list.visits())
-  proved require begin < ends.next <= ends.max + 1, is_max_end(job, list.visits(), begin, ends.max)
+  proved require begin < ends.next <= ends.max <= job.seams.size, list.is_way_in(way_in, job, begin)
 
-  spec from = old ends.next
-  spec until = result else job.seams.size + 1
   claim never panics
   claim runs.are_of(job, list.visits()) and ends.max == old ends.max
-  claim if result is some(end) { from <= end <= ends.max and ends.next == end + 1 }
-  claim none_pays(job, tolerance, list.visits(), begin, from, until)
-  claim swept_from(job, tolerance, list.visits(), begin, from)
-      == swept_from(job, tolerance, list.visits(), begin, until) by {
-    rules.skip_tries(job, tolerance, list.visits(), begin, from, until)
+  claim old ends.next < ends.next <= ends.max + 1
+  claim if result is some(end) { end == ends.next - 1 }
+  claim none_pays(job, tolerance, list.visits(), begin, old ends.next, result else ends.next)
+  claim swept_from(job, tolerance, list.visits(), begin, old ends.next)
+    == swept_from(job, tolerance, list.visits(), begin, result else ends.next)
+
+  (visits, cubes) = (list.visits(), list.cubes[..])
+  skipped = way_in.cube.first_touched(cubes[ends.next..ends.max + 1]) else {
+    proof skip_apart(list.grid, job, visits, cubes, begin, ends.next, ends.max + 1)
+    ends.clear()
+    return none
   }
 
-  (visits, cubes) = (list.visits(), list.cubes[..ends.max + 1])
-  while cubes[begin].first_touched(cubes[ends.next..]) is some(skipped) {
-    invariant runs.are_of(job, visits) and ends.max == old ends.max
-    invariant old ends.next <= ends.next <= ends.max + 1
-    invariant none_pays(job, tolerance, visits, begin, old ends.next, ends.next)
-    decreases ends.max + 1 - ends.next
-
-    end = ends.next + skipped
-    proof skip_apart(list.grid, job, visits, list.cubes, begin, ends.next, end)
-    (before, head) = (air.torch_before(job, visits, begin), air.entry(job, visits[begin]))
-    is_hopeful = ends.go_past(end, job, visits, edit runs, before, head, tolerance, leg => {
-      cubes[begin].touches(cubes[leg])
-    })
-
-    if is_hopeful { return end }
-    proof skip_growing(job, tolerance, visits, begin, end, ends.next)
-  }
-
-  proof skip_apart(list.grid, job, visits, list.cubes, begin, ends.next, ends.max + 1)
-  proof rules.skip_past_max_end(job, tolerance, visits, begin, ends.max)
+  end = ends.next + skipped
+  proof skip_apart(list.grid, job, visits, cubes, begin, ends.next, end)
+  if ends.go_past(end, job, visits, edit runs, way_in, tolerance, leg => cubes[leg]) { return end }
+  proof skip_growing(job, tolerance, visits, begin, end, ends.next)
   none
-}
-
-fn reversal_pays(job: Job, tour: Tour, begin: Size, end: Size, tolerance: Ticks) -> Bool {
-  require tour.visits.size == job.seams.size, begin < end <= job.seams.size
-  proved require rules.may_reverse(job, tour.visits, begin, end)
-
-  claim result == pays(job, tolerance, tour.visits, begin, end)
-
-  proof rules.pays_by_gain(job, tolerance, tour.visits, begin, end)
-  proof air.reversal_is_exchange(job, tour.visits, begin, end)
-  before = air.torch_before(job, tour.visits, begin)
-  (head, tail) = (air.entry(job, tour.visits[begin]), air.exit(job, tour.visits[end - 1]))
-  after = air.entry_at(job, tour.visits, end)
-  air.exchange_pays(before, head, tail, after, tolerance)
 }
 
 // Tries every stretch of up to three seams once, and returns how many it shifted.

@@ -1,7 +1,10 @@
 // A tour as a list of visits, with a list of its legs' cubes beside it.
+import ./air
 import ./cube { Cube, Grid }
+import ./ends { WayIn }
 import ./geometry { Ticks }
 import ./job { Job }
+import ./legs { point, source, target }
 import ./tour { Tour, Visit, is_shift, reversed, shift_cuts, shifted, three_reversals_shift }
 
 pub type ListTour {
@@ -40,6 +43,23 @@ pub fn ListTour.fit_cubes(edit self, job: Job, tolerance: Ticks) {
 
   @grid = Grid.fitting(job, @visits(), tolerance)
   @cubes = @grid.cubes(job, @visits())
+}
+
+pub inline fn ListTour.way_in(self, job: Job, begin: Size) -> WayIn {
+  proved require begin < job.seams.size, @has_cubes(job)
+
+  claim never panics
+  claim @is_way_in(result, job, begin)
+
+  (before, head) = (air.torch_before(job, @visits(), begin), air.entry(job, @visits()[begin]))
+  WayIn { before, head, cube: @cubes[begin] }
+}
+
+pub spec fn ListTour.is_way_in(self, way_in: WayIn, job: Job, begin: Int) -> Bool {
+  0 <= begin < @cubes.size
+    and identical(way_in.before, point(job, source(@visits(), begin)))
+    and identical(way_in.head, point(job, target(@visits(), begin)))
+    and way_in.cube == @cubes[begin]
 }
 
 pub fn ListTour.reverse(edit self, job: Job, begin: Size, end: Size) {

@@ -54,26 +54,36 @@ pub fn Shortcuts.end_round(edit self, job: Job, visits: [Visit], tolerance: Tick
 }
 
 // A reversal from `begin` has to reach a recent leg if it's to pay, and can't hold a one-way seam.
+// Returns none if that leaves no try to make.
 pub inline fn Shortcuts.ends_to_try(
   edit self,
   job: Job,
   visits: [Visit],
   begin: Size,
   tolerance: Ticks,
-) -> Ends {
+) -> Ends? {
   proved require begin < visits.size, is_for(job, visits)
   proved require @are_ready_to_reverse(job, tolerance, visits, begin, begin + 1)
 
   claim never panics
-  claim begin < result.next <= result.max + 1 and is_max_end(job, visits, begin, result.max)
-  claim @are_ready_to_reverse(job, tolerance, visits, begin, result.next)
-  claim none_pays(job, tolerance, visits, begin, begin + 1, result.next)
+  claim if result is some(ends) {
+    begin < ends.next <= ends.max and is_max_end(job, visits, begin, ends.max)
+  }
+
+  spec until = result?.next else visits.size + 1
+  claim @are_ready_to_reverse(job, tolerance, visits, begin, until)
+  claim none_pays(job, tolerance, visits, begin, begin + 1, until)
+  claim swept_from(job, tolerance, visits, begin, begin + 1)
+      == swept_from(job, tolerance, visits, begin, until) by {
+    rules.skip_tries(job, tolerance, visits, begin, begin + 1, until)
+  }
 
   if begin >= @next_one_way { @next_one_way = air.next_one_way(job, visits, begin) }
   if begin >= @next_recent { @next_recent = @changes.next_recent(begin) }
-  next = min(max(begin + 1, @next_recent), @next_one_way + 1)
-  proof skip_calm_reversals(@changes, job, tolerance, visits, begin, next)
-  Ends.new(next, @next_one_way)
+  next = max(begin + 1, @next_recent)
+  proof skip_calm_reversals(@changes, job, tolerance, visits, begin, min(next, @next_one_way + 1))
+  proof rules.skip_past_max_end(job, tolerance, visits, begin, @next_one_way)
+  if next <= @next_one_way { Ends.new(next, @next_one_way) } else { none }
 }
 
 // Call this just before making the reversals that begin at `cuts[0]` and end at each later cut.

@@ -17,13 +17,13 @@ spec fn are_moves(
 }
 
 // It's the air move to `cuts[0]`, once the reversals in `cuts` have been made.
-spec fn WayIn.is_after(self, job: Job, flat: FlatTour, cuts: [Size]) -> Bool {
+spec fn is_way_in(way_in: WayIn, job: Job, flat: FlatTour, cuts: [Size]) -> Bool {
   require cuts.size >= 1
 
   now = reversed_each(flat.visits(), cuts, cuts.size - 1)
-  identical(@before, point(job, source(flat.visits(), cuts[0])))
-    and identical(@head, point(job, target(now, cuts[0])))
-    and flat.grid.is_around_leg(job, @cube, now, cuts[0])
+  identical(way_in.before, point(job, source(flat.visits(), cuts[0])))
+    and identical(way_in.head, point(job, target(now, cuts[0])))
+    and flat.grid.is_around_leg(job, way_in.cube, now, cuts[0])
 }
 
 // Those reversals leave the later legs alone, and the end that the torch leaves for `cuts[0]`.
@@ -86,6 +86,19 @@ proof fn skip_hopeless(
   }
 
   skip_growing(job, tolerance, now, cuts[0], from, to)
+}
+
+// Nor does passing over those that would hold a one-way seam.
+proof fn skip_past_max_end(job: Job, tolerance: Int, visits: [Visit], cuts: [Size], max_end: Int) {
+  require cuts.size >= 1, are_cuts(cuts, max_end), is_max_end(job, visits, cuts[0], max_end)
+
+  spec now = reversed_each(visits, cuts, cuts.size - 1)
+  claim swept_from(job, tolerance, now, cuts[0], max_end + 1)
+    == swept_from(job, tolerance, now, cuts[0], visits.size + 1)
+  claim none_pays(job, tolerance, now, cuts[0], max_end + 1, visits.size + 1)
+
+  rules.max_end_survives(job, visits, cuts, cuts.size - 1, max_end)
+  rules.skip_past_max_end(job, tolerance, now, cuts[0], max_end)
 }
 
 proof fn measure_try(

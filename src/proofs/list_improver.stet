@@ -22,3 +22,29 @@ proof fn skip_apart(
     cube.touch_if_reversal_pays(grid, job, visits, cubes[begin], cubes[leg], begin, leg)
   }
 }
+
+// A stretch that may be reversed pays just when exchanging the air moves into and out of it does.
+proof fn measure_try(
+  job: Job,
+  tolerance: Int,
+  visits: [Visit],
+  begin: Int,
+  end: Int,
+  max_end: Int,
+) {
+  require begin < end <= max_end, is_max_end(job, visits, begin, max_end)
+
+  spec saved = air.exchange_saving(
+    point(job, source(visits, begin)),
+    point(job, target(visits, begin)),
+    point(job, source(visits, end)),
+    air.destination(job, target(visits, end)),
+  )
+  claim pays(job, tolerance, visits, begin, end) == (saved > tolerance)
+  claim rules.may_reverse(job, visits, begin, end)
+  claim is_max_end(job, tour.reversed(visits, begin, end), begin, max_end)
+
+  rules.within_max_end(job, visits, begin, end, max_end)
+  rules.pays_by_gain(job, tolerance, visits, begin, end)
+  air.reversal_is_exchange(job, visits, begin, end)
+}
