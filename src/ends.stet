@@ -1,4 +1,5 @@
-// The ends that are left to try, for the reversals that begin at one position.
+// The reversals that begin at one position all have the same air move into their stretch, and
+// differ only in their ends. This is what the list and flat improvers share of trying them.
 import ./air
 import ./cube { Cube }
 import ./geometry { Position, Ticks, distance }
@@ -7,7 +8,7 @@ import ./legs { is_for, point, source, target }
 import ./runs { Crowding, Runs, growth }
 import ./tour { Visit }
 
-// The air move into the stretches from that position, and its cube.
+// The air move into a stretch, and its cube.
 pub data WayIn { before: Position, head: Position, cube: Cube }
 
 // Whether it pays to exchange this with the air move out of the stretch that ends at `end`.
@@ -25,9 +26,6 @@ pub inline fn WayIn.pays_up_to(
   claim never panics
   claim result == (air.exchange_saving(@before, @head, tail, after) > tolerance)
 
-  // These keep guards out of the hottest loops.
-  prove 0 < end <= visits.size and visits[end - 1].seam() < job.seams.size
-  prove end == visits.size or visits[end].seam() < job.seams.size
   air.exchange_pays(
     @before,
     @head,
@@ -37,7 +35,7 @@ pub inline fn WayIn.pays_up_to(
   )
 }
 
-// They go from `next` to `max`, and include both.
+// The ends that are left to try go from `next` to `max`, and include both.
 pub type Ends { pub readonly next: Size, pub readonly max: Size, crowding: Crowding }
 
 pub inline fn Ends.new(next: Size, max: Size) -> Ends {
@@ -51,7 +49,7 @@ pub inline fn Ends.clear(edit self) { @next = @max + 1 }
 
 // Goes on past `end`, which is the next whose cube touches that of the way in, and returns whether
 // it has to be measured. Where such ends are crowded, a rough measure may rule out this one and
-// more.
+// more. `cube_at` gives a leg's cube.
 pub inline fn Ends.go_past(
   edit self,
   end: Size,

@@ -10,7 +10,7 @@ import ./endgame
 import ./ends { Ends, WayIn }
 import ./first_tour
 import ./flat_tour { FlatTour }
-import ./geometry { Position, Ticks }
+import ./geometry { Ticks }
 import ./job { Job }
 import ./legs { air_distance, point, source, target }
 import ./plain_improver
@@ -124,6 +124,8 @@ inline fn find_moves(
   tolerance: Ticks,
   edit cuts: List<Size>,
 ) {
+  // Testing this once takes guards out of the loop.
+  require 0 < to_try.next <= to_try.max <= flat.size
   proved require begin < flat.size, flat.is_ready(job, tolerance), runs.are_of(job, flat.visits())
   proved require begin < to_try.next <= to_try.max,
     is_max_end(job, flat.visits(), begin, to_try.max)

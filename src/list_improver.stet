@@ -19,7 +19,7 @@ import ./rules {
 import ./runs { Runs, skip_growing }
 import ./shift
 import ./shortcuts { Shortcuts, position_is_tried }
-import ./tour { Improved, Tour, Visit, max_seams }
+import ./tour { Improved, Visit, max_seams }
 
 pub fn improve(job: Job, tolerance: Ticks) -> Improved {
   claim same as plain_improver.improve

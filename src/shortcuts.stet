@@ -1,5 +1,6 @@
 // What the list and flat improvers remember from one try to the next, so that they can skip most of
 // them. An improver asks here which tries are left to make, and says here which moves it takes.
+// Some of these functions only take the job, the visits or the tolerance for their proofs.
 part proofs/shortcuts
 
 import ./air
