@@ -40,8 +40,6 @@ pub simd fn next_to_shift(
 
   recent = RecentLegs.of(changes, job, visits)
   for begin in from..until by width {
-    invariant all_stay_put(job, tolerance, visits, from, min(begin, until))
-
     hopeful = hopeful_positions(job, visits, recent, begin, until, tolerance)
     next = min(begin + hopeful.trailing_zeros(), until)
     proof calm_stretches_stay(changes, recent, job, tolerance, visits, from, begin, next)

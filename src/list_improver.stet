@@ -19,7 +19,7 @@ import ./rules {
 import ./runs { Runs, skip_growing }
 import ./shift
 import ./shortcuts { Shortcuts, position_is_tried }
-import ./tour { Improved, Visit, max_seams }
+import ./tour { Improved, Visit }
 
 pub fn improve(job: Job, tolerance: Ticks) -> Improved {
   claim same as plain_improver.improve
@@ -38,6 +38,7 @@ pub fn improve(job: Job, tolerance: Ticks) -> Improved {
   var list = ListTour.of(job, first, tolerance), moves = 0
   var shortcuts = Shortcuts.new(job, first.visits, tolerance)
   loop {
+    // What the shortcuts remember is true of the tour at the start of each round.
     invariant shortcuts.are_ready_to_reverse(job, tolerance, list.visits(), 0, 1)
     invariant moves >= 0 and is_on_course(whole, moves, improved(job, tolerance, list.visits()))
     decreases air_distance(job, list.visits())
@@ -68,9 +69,6 @@ simd fn sweep(job: Job, edit list: ListTour, edit shortcuts: Shortcuts, toleranc
   list.fit_cubes(job, tolerance)
   var moves = 0
   for begin in 0..job.seams.size {
-    invariant shortcuts.are_ready_to_reverse(job, tolerance, list.visits(), begin, begin + 1)
-    invariant list.is_ready(job, tolerance) and 0 <= moves <= begin * max_seams
-
     // Following the rules from here would finish the same sweep.
     invariant is_on_course(
       whole,
@@ -114,7 +112,6 @@ inline fn reverse_from(
     invariant shortcuts.are_ready_to_reverse(job, tolerance, list.visits(), begin, ends.next)
     invariant list.is_ready(job, tolerance) and is_max_end(job, list.visits(), begin, ends.max)
     invariant 0 <= moves and begin + moves < ends.next <= ends.max + 1
-    invariant list.is_way_in(way_in, job, begin)
     invariant is_on_course(
       whole,
       moves,

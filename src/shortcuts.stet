@@ -35,6 +35,8 @@ pub fn Shortcuts.new(job: Job, visits: [Visit], tolerance: Ticks) -> Shortcuts {
   claim result.are_ready_to_reverse(job, tolerance, visits, 0, 1)
 
   changes = Changes.new(visits.size)
+
+  // Every leg is recent, so nothing is ruled out yet.
   proof first_round_begins(changes, job, tolerance, visits)
   Shortcuts { changes, runs: Runs.new(job) }
 }
@@ -51,6 +53,8 @@ pub fn Shortcuts.end_round(edit self, job: Job, visits: [Visit], tolerance: Tick
 
   @changes.end_round()
   (@next_recent, @next_one_way) = (0, 0)
+
+  // A try whose legs have just become calm was made in the round that ended.
   proof next_round_begins(old @changes, @changes, job, tolerance, visits)
 }
 
@@ -83,7 +87,6 @@ pub inline fn Shortcuts.ends_to_try(
   if begin >= @next_recent { @next_recent = @changes.next_recent(begin) }
   next = max(begin + 1, @next_recent)
   proof skip_calm_reversals(@changes, job, tolerance, visits, begin, min(next, @next_one_way + 1))
-  proof rules.skip_past_max_end(job, tolerance, visits, begin, @next_one_way)
   if next <= @next_one_way { Ends.new(next, @next_one_way) } else { none }
 }
 
@@ -107,6 +110,8 @@ pub inline fn Shortcuts.follow_reversals(
   @changes.follow_reversal(begin, end)
   @runs.forget(begin, end)
   @next_recent = begin
+
+  // Only the longest stretch changes, and all of its legs are now marked and forgotten.
   proof only_stretch_changes(visits, cuts)
   proof marks_cover_reversal(old @changes, @changes, job, tolerance, visits, now, begin, end)
   proof forgetting_is_enough(old @runs, @runs, job, visits, now, begin, end)
@@ -150,6 +155,8 @@ pub inline fn Shortcuts.stretch_after(
     == shifts_from(job, tolerance, visits, begin, end + 1)
 
   if end < min(begin + max_stretch, visits.size) { return (begin, end + 1) }
+
+  // That was the longest stretch at this position.
   proof if not @have_shifted(job, tolerance, visits, begin) {
     shifts_are_tried(@changes, job, tolerance, visits, begin)
   }

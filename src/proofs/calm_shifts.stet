@@ -132,6 +132,7 @@ proof fn calm_stretches_stay(
   claim every begin in from..until {
     stay_put(job, tolerance, visits, begin, begin + max_stretch + 1)
   } by {
+    // Every leg is either calm or one of the recent ones.
     calm_stretch_needs_recent_leg(changes, job, tolerance, visits, tried, begin)
   }
 }

@@ -469,7 +469,5 @@ pub proof fn calm_stretch_needs_recent_leg(
     every to in 0..=visits.size {
       changes.is_recent(to) or shift_saving(job, visits, begin, end, to) <= tolerance
     }
-  } by {
-    prove are_aged(changes.ages, begin, end, age_needed(begin < tried))
   }
 }

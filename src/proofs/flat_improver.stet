@@ -125,10 +125,8 @@ proof fn measure_try(
       == swept_from(job, tolerance, now, cuts[0], leg + 1)
 
   rules.max_end_survives(job, visits, cuts, cuts.size - 1, max_end)
-  rules.within_max_end(job, now, cuts[0], leg, max_end)
   later_leg_waits(visits, cuts, leg)
   rules.pays_by_gain(job, tolerance, now, cuts[0], leg)
-  if saved <= tolerance { rules.skip_tries(job, tolerance, now, cuts[0], leg, leg + 1) }
 }
 
 proof fn add_move(job: Job, tolerance: Int, visits: [Visit], cuts: [Size], more: [Size]) {

@@ -44,7 +44,5 @@ proof fn measure_try(
   claim rules.may_reverse(job, visits, begin, end)
   claim is_max_end(job, tour.reversed(visits, begin, end), begin, max_end)
 
-  rules.within_max_end(job, visits, begin, end, max_end)
   rules.pays_by_gain(job, tolerance, visits, begin, end)
-  air.reversal_is_exchange(job, visits, begin, end)
 }

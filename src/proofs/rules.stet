@@ -76,13 +76,6 @@ pub proof fn may_reverse_all(job: Job, visits: [Visit], begin: Int, end: Int) {
   claim may_reverse(job, visits, begin, end)
 }
 
-pub proof fn next_begin(job: Job, tolerance: Int, visits: [Visit], begin: Int) {
-  require begin < visits.size
-
-  claim swept_from(job, tolerance, visits, begin, visits.size + 1)
-    == swept_from(job, tolerance, visits, begin + 1, begin + 2)
-}
-
 // Passes over every try from one stretch until another, when none of them pays.
 pub proof fn skip_until(
   job: Job,

@@ -41,11 +41,8 @@ pub proof fn position_is_tried(
   claim swept_from(job, tolerance, visits, begin, visits.size + 1)
     == swept_from(job, tolerance, visits, begin + 1, begin + 2)
 
+  // Either none of them paid, or the leg into them has changed.
   reversals_are_tried(shortcuts.changes, job, tolerance, visits, begin)
-  rules.next_begin(job, tolerance, visits, begin)
-  if begin < shortcuts.next_one_way {
-    rules.within_max_end(job, visits, begin, begin + 1, shortcuts.next_one_way)
-  }
 }
 
 // The round has come to the try of shifting this stretch.
