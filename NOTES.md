@@ -21,14 +21,11 @@ There are none.
 8. `tune` never runs the plain improver, so I don't wait for it.
 
 ## Other rules
-- The tour as given is the seams in the order given, each welded from its first point to its second.
-  A tour ends at its last seam, and no way home is counted.
-- The report doesn't say when `--rearrange` has given a longer tour than leaving it out.
 - A line of a job ends at an LF, a CR LF or a CR, and so does a comment.
 - The start line may come anywhere in a job.
-- A job may have from no seams up to 2^31, and two of them may be alike. More is a mistake in the
-  job, or a wrong option of `sample`.
-- A coordinate is within a billion of zero, and the tolerance is from 0 to a billion.
+- A job may have no seams, and two seams may be alike. More than 2^31 seams is a mistake in the job,
+  or a wrong option of `sample`.
+- A coordinate is within a billion of zero.
 - A seam's ends may be one point (a spot weld), and it still has a direction. The return pass flips
   it, unless it's one-way. Then it stays `one way`, and a stretch that holds it is never reversed.
 - The order of tries is fixed. A round is a sweep of reversals, and then a sweep of shifts if the
@@ -44,6 +41,4 @@ There are none.
   that saves exactly nothing.
 - Air distances are printed to three decimal places, with a half rounded up, and coordinates with
   all their digits.
-- The rows of `time` are for the job's first 16, 32, 64 seams and so on, and the last is for all of
-  them.
 - If the improvers ever disagreed, the tool would panic and print no tour or table.
